@@ -1,0 +1,14 @@
+# Notes
+
+## Open questions about the spec
+- **What form does a constraint take?** The spec only speaks of "variables fixed by a constraint". Here the caller lists those variables, and the rate function returns, in each one's place, an amount that has to be zero. The constraints have to fix those variables directly (index 1). Others, such as a pendulum's length, are refused.
+- **When is a bad start corrected, and when refused?** It's corrected if that can be done by moving only the constrained variables, and the caller hasn't asked for a refusal. Otherwise it's refused.
+- **Does "by at most one at a time" count rejected steps?** It holds both ways: from one attempt to the next, and from one accepted step to the next.
+
+## Rules that must always hold
+1. A step whose inner solve failed never gets into my trajectory, and nor does one whose estimated error is over my tolerances.
+2. The order changes by at most one at a time, and stays between 1 and the highest that I allow.
+3. Attempted steps equal accepted plus rejected steps, and the account tells me what was really done.
+4. Starting values that break a constraint are corrected and reported, or refused. Nothing that I passed in is changed without my being told.
+5. A run that succeeds goes forward in time from my start to exactly my end. One that can't get there fails, and never passes for a finished one.
+6. My answers are about as accurate as I asked, and fast processes that have died away don't make the solver crawl.
