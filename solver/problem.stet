@@ -1,0 +1,107 @@
+// What the caller asks for, and the reasons for turning it down.
+
+// Backward differences above order 6 are unstable, and order 6 is stable for too few stiff systems.
+pub const highest_order = 5
+
+// Below this, the rounding in a step is mistaken for its error.
+pub const smallest_relative_tolerance = 1e-13
+
+pub type Order = Int where 1 <= it <= highest_order
+
+// The size below which a variable's value doesn't matter: one for all of them, or one for each.
+pub type AbsoluteTolerance = all(F64) | per_variable(List<F64>)
+
+pub data Problem {
+  // The value of each variable at the time `from`.
+  start: List<F64>,
+  from: F64 = 0.0,
+  to: F64,
+  // Each step's estimated error in each variable y is held within absolute + relative * |y|.
+  relative_tolerance: F64 = 1e-6,
+  absolute_tolerance: AbsoluteTolerance = :all(1e-9),
+  // Set this to less than the briefest event, such as a pulse, that a step mustn't jump over.
+  max_step: F64? = none,
+}
+
+// Why a problem was turned down before its first step. A number is a variable's position.
+pub type Refusal =
+  | no_variables
+  | start_not_finite(Int)
+  | bad_time_span
+  | bad_relative_tolerance
+  | bad_absolute_tolerance(Int)
+  | wrong_tolerance_count
+  | bad_max_step
+
+pub Refusal is Shown {
+  fn text(self) -> Text {
+    match self {
+      :no_variables => "there are no starting values"
+      :start_not_finite(i) => "the starting value of variable {i} isn't finite"
+      :bad_time_span => "the time span has to be finite, and `to` can't be before `from`"
+      :bad_relative_tolerance => {
+        "relative_tolerance has to be at least {smallest_relative_tolerance}, and less than 1"
+      }
+      :bad_absolute_tolerance(i) => {
+        "the absolute tolerance of variable {i} has to be finite and more than 0"
+      }
+      :wrong_tolerance_count => "there has to be one absolute tolerance for each variable"
+      :bad_max_step => "max_step is too short to move the time forward"
+    }
+  }
+}
+
+// A problem's variables, once they've been checked, and how closely each has to be followed.
+pub type Variables { pub readonly absolute: List<F64>, relative: F64 }
+
+// The shortest step from `time` that isn't mostly rounding.
+pub fn shortest_step(time: F64) -> F64 {
+  max(4.0 * F64.epsilon() * time.abs(), F64.smallest_normal())
+}
+
+// Refuses a problem that makes no sense, and otherwise describes its variables.
+pub fn check(problem: Problem) -> Variables fails Refusal {
+  Problem { start, from, to, .. } = problem
+  if start.is_empty() { fail :no_variables }
+  if start.find_where(value => not value.is_finite()) is some(i) { fail :start_not_finite(i) }
+  if not (from <= to and (to - from).is_finite()) { fail :bad_time_span }
+  if problem.max_step is some(step) and not (step >= shortest_step(max(from.abs(), to.abs()))) {
+    fail :bad_max_step
+  }
+
+  relative = problem.relative_tolerance
+  if not (smallest_relative_tolerance <= relative < 1.0) { fail :bad_relative_tolerance }
+
+  absolute = match problem.absolute_tolerance {
+    :all(tolerance) => List.filled(start.size, tolerance)
+    :per_variable(tolerances) => tolerances
+  }
+
+  if absolute.size != start.size { fail :wrong_tolerance_count }
+  if absolute.find_where(tolerance => not (0.0 < tolerance < F64.infinity())) is some(i) {
+    fail :bad_absolute_tolerance(i)
+  }
+
+  Variables { absolute, relative }
+}
+
+// The error that's allowed in variable i when it has this value.
+pub fn Variables.tolerance(self, i: Int, value: F64) -> F64 {
+  @absolute[i] + @relative * value.abs()
+}
+
+// How many tolerances apart two states are, in the variable where they're furthest apart. An
+// average would let one wrong variable hide among many quiet ones. It's infinite if a value isn't
+// finite.
+pub fn Variables.distance(self, a: [F64], b: [F64]) -> F64 {
+  require a.size == @absolute.size, b.size == a.size
+
+  var furthest = 0.0
+  for i in 0..a.size {
+    apart = (a[i] - b[i]).abs() / @tolerance(i, max(a[i].abs(), b[i].abs()))
+    if apart.is_nan() { return F64.infinity() }
+    furthest = max(furthest, apart)
+  }
+
+  furthest
+}
