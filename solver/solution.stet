@@ -1,0 +1,85 @@
+// A trajectory, with the account of how it was made. Only this module can add to either.
+
+import ./bdf { Point }
+import ./problem { Order, highest_order }
+
+pub data Effort {
+  attempted_steps: Int = 0,
+  accepted_steps: Int = 0,
+  rejected_steps: Int = 0,
+  // The rejected steps whose inner solve failed. The rest had too large an error.
+  failed_solves: Int = 0,
+  // Every call of the rate function, including those that estimate slopes.
+  rate_calls: Int = 0,
+  // How often the steps estimated a new slope matrix, and how often they factored one.
+  slope_matrices: Int = 0,
+  factorizations: Int = 0,
+}
+
+pub Effort is Shown {
+  fn text(self) -> Text {
+    steps = "{@accepted_steps} accepted, {@rejected_steps} rejected"
+    "attempted steps: {@attempted_steps} ({steps}), failed solves: {@failed_solves}, "
+      + "rate calls: {@rate_calls}, slope matrices: {@slope_matrices}, "
+      + "factorizations: {@factorizations}"
+  }
+}
+
+// Why a step was rejected.
+pub type Rejection = solve_failed | error_too_large
+
+pub type Solution {
+  // The start, and then the end of each accepted step.
+  pub readonly points: List<Point>,
+  pub readonly effort: Effort,
+}
+  claim @effort.attempted_steps == @effort.accepted_steps + @effort.rejected_steps
+  claim 0 <= @effort.failed_solves <= @effort.rejected_steps
+  claim @points.size == @effort.accepted_steps + 1 and @points.size > 0
+  claim @points[0].order == 0
+  claim every i in 1..@points.size { follows(@points[i - 1], @points[i]) }
+
+// Time moves forward, and the order changes by at most one.
+pub spec fn follows(before: Point, after: Point) -> Bool {
+  before.time < after.time
+    and 1 <= after.order <= highest_order
+    and before.order - 1 <= after.order <= before.order + 1
+}
+
+// The latest point. In a finished run, it's at the problem's `to`.
+pub fn Solution.last(self) -> read Point { @points[@points.size - 1] }
+
+// The values at any time that the run covered, from the polynomial of the step that crossed it.
+pub fn Solution.at(self, time: F64) -> List<F64>? {
+  if not (@points[0].time <= time <= @last().time) { return none }
+  end = @points.partition_point(point => point.time < time)
+  if @points[end].time == time { return @points[end].values }
+  bdf.polynomial(@points[end - @points[end].order..end + 1], time)
+}
+
+internal fn begin(time: F64, values: [F64]) -> Solution {
+  Solution { points: [Point { time, values, order: 0 }], effort: Effort {} }
+}
+
+internal fn Solution.accept(edit self, time: F64, take values: List<F64>, order: Order) {
+  proved require follows(@last(), Point { time, values, order })
+
+  @points.push(Point { time, values, order })
+  @effort.attempted_steps += 1
+  @effort.accepted_steps += 1
+}
+
+internal fn Solution.reject(edit self, why: Rejection) {
+  @effort.attempted_steps += 1
+  @effort.rejected_steps += 1
+  if why is :solve_failed { @effort.failed_solves += 1 }
+}
+
+internal fn Solution.record_work(
+  edit self,
+  rate_calls: Int,
+  slope_matrices: Int,
+  factorizations: Int,
+) {
+  @effort = Effort { ..@effort, rate_calls, slope_matrices, factorizations }
+}
