@@ -1,0 +1,58 @@
+import ./problem { Problem }
+
+// Solves y = base + gamma * rate(y), starting from a guess.
+fn Newton.solve_one(edit self, base: F64, gamma: F64, guess: F64, rate: fn(F64) -> F64) -> F64? {
+  variables = problem.check(Problem { start: [guess], to: 1.0 }) catch _ { panic("it's valid") }
+  equation = Equation { time: 1.0, base: [base], gamma }
+  match @solve(equation, [guess], variables, (_, y) => [rate(y[0])]) {
+    :converged(values) => values[0]
+    :failed => none
+  }
+}
+
+fn is_close(found: F64?, wanted: F64) -> Bool { found is some(y) and y.is_near(wanted, 1e-7) }
+
+test "a stiff nonlinear equation is solved" {
+  var newton = Newton()
+  expect is_close(newton.solve_one(1e6 + 1.0, 1.0, 1.001, y => -1e6 * y * y), 1.0)
+}
+
+test "slopes are kept while they work, and factors while gamma stays close" {
+  var newton = Newton()
+  for gamma in [1.0, 1.0, 1.1, 5.0] {
+    wanted = 100.0 / (1.0 + 99.0 * gamma)
+    expect is_close(newton.solve_one(100.0, gamma, wanted + 1e-6, y => -99.0 * y), wanted)
+  }
+
+  expect newton.slope_matrices == 1 and newton.factorizations == 2
+}
+
+test "slopes that no longer work are replaced within the same solve" {
+  var newton = Newton()
+  expect is_close(newton.solve_one(2.0, 1.0, 0.0, y => -y), 1.0)
+  expect is_close(newton.solve_one(1000.0, 1.0, 0.0, y => -999.0 * y), 1.0)
+  expect newton.slope_matrices == 2
+}
+
+test "an equation with no solution fails" {
+  var newton = Newton()
+  expect newton.solve_one(1.0, 1.0, each(0.0, 0.5, 1.0, 100.0), y => y * y) is none
+  expect newton.solve_one(1.0, 1.0, 0.0, y => y) is none
+}
+
+test "a rate that isn't finite fails, at the guess or later" {
+  var newton = Newton()
+  bad = each(F64.nan(), F64.infinity())
+  expect newton.solve_one(2.0, 1.0, each(0.0, 0.9), y => if y > 0.5 { bad } else { -y }) is none
+}
+
+test has_converged {
+  0.0, 0.0            => true
+  0.001, 0.001        => true
+  0.1, 1.0            => true
+  0.1, 0.11           => false
+  0.1, 0.1            => false
+  0.1, 0.0            => false
+  2.0, 1e6            => false
+  F64.infinity(), 1.0 => false
+}
