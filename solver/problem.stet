@@ -21,6 +21,8 @@ pub data Problem {
   absolute_tolerance: AbsoluteTolerance = :all(1e-9),
   // Set this to less than the briefest event, such as a pulse, that a step mustn't jump over.
   max_step: F64? = none,
+  // The run stops once it has attempted this many steps.
+  max_attempts: Size? = none,
 }
 
 // Why a problem was turned down before its first step. A number is a variable's position.
@@ -32,6 +34,7 @@ pub type Refusal =
   | bad_absolute_tolerance(Int)
   | wrong_tolerance_count
   | bad_max_step
+  | rate_not_finite(Int)
 
 pub Refusal is Shown {
   fn text(self) -> Text {
@@ -47,6 +50,7 @@ pub Refusal is Shown {
       }
       :wrong_tolerance_count => "there has to be one absolute tolerance for each variable"
       :bad_max_step => "max_step is too short to move the time forward"
+      :rate_not_finite(i) => "the rate function's result for variable {i} isn't finite at the start"
     }
   }
 }
@@ -104,4 +108,14 @@ pub fn Variables.distance(self, a: [F64], b: [F64]) -> F64 {
   }
 
   furthest
+}
+
+// How many tolerances the fastest variable moves in a unit of time.
+pub fn Variables.speed(self, values: [F64], rates: [F64]) -> F64 {
+  var fastest = 0.0
+  for i, rate in rates {
+    fastest = max(fastest, rate.abs() / @tolerance(i, values[i]))
+  }
+
+  fastest
 }

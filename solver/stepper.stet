@@ -1,0 +1,156 @@
+// Carries a problem from its start to its end, one attempted step at a time.
+
+import ./bdf { Point }
+import ./control { Control }
+import ./newton { Newton }
+import ./problem as problems { Order, Problem, Refusal, Variables }
+import ./solution { Rejection, Solution }
+
+// A run that couldn't reach its end. `partial` has the trajectory and the effort up to there.
+pub data Stopped { reason: StopReason, partial: Solution }
+
+// `step_too_small` says why the last and shortest step was rejected.
+pub type StopReason = step_too_small(Rejection) | out_of_attempts
+
+pub Stopped is Shown {
+  fn text(self) -> Text {
+    why = match @reason {
+      :step_too_small(:solve_failed) => "the inner solve fails even for the shortest step"
+      :step_too_small(:error_too_large) => "the error is too large even for the shortest step"
+      :out_of_attempts => "max_attempts steps have been attempted"
+    }
+
+    "stopped at time {@partial.last().time}: {why}"
+  }
+}
+
+// The rate function didn't return one number for each variable.
+pub data WrongRateCount { expected: Int, found: Int }
+
+pub WrongRateCount is Shown {
+  fn text(self) -> Text {
+    "the rate function returned {@found.with_noun("number", "numbers")}, and not {@expected}"
+  }
+}
+
+type Stepper {
+  problem: read Problem,
+  variables: Variables,
+  // The first step has no earlier points to go by, so it's predicted from these.
+  start_rates: List<F64>,
+  solution: Solution,
+  newton: Newton,
+  control: Control,
+}
+
+pub fn run<E>(problem: Problem, rates: fn(F64, [F64]) -> List<F64> fails E) -> Solution
+    fails Refusal | WrongRateCount | Stopped | E {
+  var rate_calls = 0
+  (stepper, stop) = integrate(problem, (time, values) => {
+    rate_calls += 1
+    checked_rates(time, values, rates)
+  })
+
+  var finished = take stepper.solution
+  finished.record_work(rate_calls, stepper.newton.slope_matrices, stepper.newton.factorizations)
+  if stop is some(reason) { fail Stopped { reason, partial: finished } }
+  finished
+}
+
+fn checked_rates<E>(
+  time: F64,
+  values: [F64],
+  rates: fn(F64, [F64]) -> List<F64> fails E,
+) -> List<F64> fails WrongRateCount | E {
+  found = rates(time, values)
+  if found.size != values.size {
+    fail WrongRateCount { expected: values.size, found: found.size }
+  }
+
+  found
+}
+
+fn integrate<E>(
+  problem: Problem,
+  rates: fn(F64, [F64]) -> List<F64> fails E,
+) -> (Stepper, StopReason?) fails Refusal | E {
+  var stepper = Stepper.new(problem, rates)
+  while stepper.solution.last().time < problem.to {
+    if problem.max_attempts is some(limit) and stepper.solution.effort.attempted_steps >= limit {
+      return (stepper, :out_of_attempts)
+    }
+
+    rejection = stepper.attempt(rates)
+    if rejection is some(why) and stepper.control.is_exhausted(stepper.solution.last().time) {
+      return (stepper, :step_too_small(why))
+    }
+  }
+
+  (stepper, none)
+}
+
+fn Stepper.new<E>(problem: Problem, rates: fn(F64, [F64]) -> List<F64> fails E) -> Stepper
+    fails Refusal | E {
+  variables = problems.check(problem)
+  start_rates = rates(problem.from, problem.start)
+  if start_rates.find_where(rate => not rate.is_finite()) is some(i) {
+    fail Refusal.rate_not_finite(i)
+  }
+
+  first_step = control.first_step(problem, variables.speed(problem.start, start_rates))
+  Stepper {
+    problem,
+    variables,
+    start_rates,
+    solution: solution.begin(problem.from, problem.start),
+    newton: Newton(),
+    control: Control(first_step),
+  }
+}
+
+// Tries one step, and returns why it was rejected, if it was.
+fn Stepper.attempt<E>(edit self, rates: fn(F64, [F64]) -> List<F64> fails E) -> Rejection? fails E {
+  now = @solution.last().time
+  time = @control.next_time(now, @problem)
+  order = @control.order
+  equation = bdf.equation(@solution.points.last_items(order), time)
+  prediction = @predict(order, time)
+  :converged(values) = @newton.solve(equation, prediction.values, @variables, rates) else {
+    @solution.reject(:solve_failed)
+    @control.after_failed_solve(time - now)
+    return :solve_failed
+  }
+
+  error = prediction.error_of(values, @variables)
+  if not (error <= 1.0) {
+    @solution.reject(:error_too_large)
+    @control.after_large_error(time - now, error)
+    return :error_too_large
+  }
+
+  @control.after_accepted(time - now, error)
+  @solution.accept(time, values, order)
+  none
+}
+
+// Where the trajectory seems to be going. A step's error is a known share of its distance from
+// that.
+data Prediction { values: List<F64>, error_share: F64 }
+
+fn Prediction.error_of(self, values: [F64], variables: Variables) -> F64 {
+  @error_share * variables.distance(@values, values)
+}
+
+fn Stepper.predict(self, order: Order, time: F64) -> Prediction {
+  if @solution.points is [start] {
+    values = List.filled_by(start.values.size, i => {
+      start.values[i] + (time - start.time) * @start_rates[i]
+    })
+
+    // The tangent and a step of order 1 miss the curve by the same amount, on opposite sides.
+    return Prediction { values, error_share: 0.5 }
+  }
+
+  history = @solution.points.last_items(order + 1)
+  Prediction { values: bdf.polynomial(history, time), error_share: bdf.error_share(history, time) }
+}

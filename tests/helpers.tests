@@ -1,0 +1,60 @@
+import stiff { Problem, Solution, Stopped }
+
+// Solves a problem, and checks the rules that every run has to keep.
+pub fn solved(problem: Problem, rates: fn(F64, [F64]) -> List<F64>) -> Solution {
+  (solution, reason) = watched_run(problem, rates)
+  expect reason is none
+  expect solution.last().time == problem.to
+  solution
+}
+
+// The same, for a problem that can't be finished.
+pub fn stopped(problem: Problem, rates: fn(F64, [F64]) -> List<F64>) -> Stopped {
+  (partial, reason) = watched_run(problem, rates)
+  expect partial.last().time < problem.to
+  Stopped { reason: reason else panic("the run finished"), partial }
+}
+
+fn watched_run(
+  problem: Problem,
+  rates: fn(F64, [F64]) -> List<F64>,
+) -> (Solution, stiff.StopReason?) {
+  var calls = 0, reason: stiff.StopReason? = none
+  solution = stiff.solve(problem, (time, values) => {
+    calls += 1
+    if not (problem.from <= time <= problem.to) { panic("asked for rates at time {time}") }
+    if not values.all(value => value.is_finite()) { panic("asked for rates at {values}") }
+    rates(time, values)
+  }) catch Stopped(stop) {
+    reason = stop.reason
+    stop.partial
+  }
+
+  effort = solution.effort
+  expect effort.rate_calls == calls
+  expect effort.attempted_steps == effort.accepted_steps + effort.rejected_steps
+  expect solution.points.size == effort.accepted_steps + 1
+  expect solution.points[0].time == problem.from
+  for i in 1..solution.points.size {
+    (before, after) = (solution.points[i - 1], solution.points[i])
+    expect before.time < after.time and (after.order - before.order).abs() <= 1
+    expect after.values.all(value => value.is_finite())
+  }
+
+  (solution, reason)
+}
+
+// The largest error in a variable, at the points and halfway between them.
+pub fn worst_error(solution: Solution, variable: Int, exact: fn(F64) -> F64) -> F64 {
+  var worst = 0.0, before = solution.points[0].time
+  for point in solution.points {
+    for time in [before + (point.time - before) / 2.0, point.time] {
+      values = solution.at(time) else panic("{time} is in the run")
+      worst = max(worst, (values[variable] - exact(time)).abs())
+    }
+
+    before = point.time
+  }
+
+  worst
+}

@@ -1,0 +1,88 @@
+// How a run begins and ends.
+
+import stiff { Problem, Refusal, WrongRateCount }
+import ./helpers { solved, stopped, worst_error }
+
+const plain = Problem { start: [1.0], to: 1.0, relative_tolerance: 1e-4 }
+
+fn decay(_time: F64, y: [F64]) -> List<F64> { [-y[0]] }
+
+test "a decay is followed to its end" {
+  expect worst_error(solved(plain, decay), 0, t => (-t).exp()) < 2e-3
+}
+
+test "a process a million times faster doesn't make the run crawl" {
+  solution = solved(plain, (t, y) => [-1e6 * (y[0] - t.cos()) - t.sin()])
+  expect worst_error(solution, 0, t => t.cos()) < 1e-4
+  expect solution.effort.attempted_steps < 250 and solution.effort.slope_matrices == 1
+}
+
+test "an empty span gives just the start" {
+  solution = solved(Problem { ..plain, from: 1.0 }, decay)
+  expect solution.effort.attempted_steps == 0 and solution.at(1.0) == [1.0]
+}
+
+test "a span of a few floats is crossed" {
+  to = 1.0 + F64(each(1..=12)) * F64.epsilon()
+  expect solved(Problem { ..plain, from: 1.0, to }, decay).last().values[0].is_near(1.0, 1e-14)
+}
+
+test "max_step keeps a brief pulse from being missed" {
+  problem = Problem { ..plain, to: 10.0, max_step: 0.05 }
+  solution = solved(problem, (t, _) => [if 7.0 <= t < 7.1 { 10.0 } else { 0.0 }])
+  expect solution.last().values[0].is_near(2.0, 2e-3)
+  for i in 1..solution.points.size {
+    expect solution.points[i].time - solution.points[i - 1].time <= 0.05 + 1e-14
+  }
+}
+
+test "max_attempts stops a run, unless it's just enough" {
+  needed = solved(plain, decay).effort.attempted_steps
+  _ = solved(Problem { ..plain, max_attempts: needed }, decay)
+
+  limit = each(0, 1, needed - 1)
+  stop = stopped(Problem { ..plain, max_attempts: limit }, decay)
+  expect stop.reason == :out_of_attempts and stop.partial.effort.attempted_steps == limit
+}
+
+test "a solution that blows up is followed until it does" {
+  stop = stopped(Problem { ..plain, to: 2.0 }, (_, y) => [y[0] * y[0]])
+  expect stop.reason == :step_too_small(:error_too_large)
+  expect 0.99 < stop.partial.last().time < 1.0
+}
+
+test "no step is accepted where the inner solve fails" {
+  edge = each(0.0, 0.5)
+  stop = stopped(plain, (t, y) => [if t > edge { F64.nan() } else { -y[0] }])
+  expect stop.reason == :step_too_small(:solve_failed)
+  expect edge - 1e-12 < stop.partial.last().time <= edge
+  expect stop.partial.effort.failed_solves > 0
+}
+
+test "a stopped run says where and why" {
+  stop = stopped(Problem { ..plain, max_attempts: 0 }, decay)
+  expect "{stop}" == "stopped at time 0: max_attempts steps have been attempted"
+}
+
+test "a start whose rate isn't finite is refused" {
+  expect stiff.solve(plain, (_, y) => [1.0 / (y[0] - 1.0)]) fails Refusal.rate_not_finite(0)
+}
+
+test "a rate function has to return one number for each variable, on every call" {
+  from = each(0.0, 0.5)
+  expect stiff.solve(plain, (t, _) => if t >= from {
+    [0.0, 0.0]
+  } else {
+    [0.0]
+  }) fails WrongRateCount { expected: 1, found: 2 }
+}
+
+data OffTheTable {}
+
+test "the rate function's own failure ends the run" {
+  expect stiff.solve(plain, (t, y) => if t > 0.5 {
+    fail OffTheTable {}
+  } else {
+    [-y[0]]
+  }) fails OffTheTable {}
+}
