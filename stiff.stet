@@ -7,6 +7,8 @@ import ./solver/problem as problems
 import ./solver/solution
 import ./solver/stepper
 
+pub type Order = problems.Order
+
 pub type Problem = problems.Problem
 pub type AbsoluteTolerance = problems.AbsoluteTolerance
 

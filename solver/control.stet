@@ -1,16 +1,25 @@
-// Chooses the size of each step. Errors here are in tolerances, so 1 is just acceptable.
+// Chooses the size and the order of each step. Errors here are in tolerances, so 1 is just
+// acceptable.
 
-import ./problem { Order, Problem, shortest_step }
+import ./problem { Order, Problem, highest_order, shortest_step }
 
 // Aiming well under the tolerance costs fewer steps than being rejected does.
 const target_error = 0.2
 
 const max_growth = 10.0
 const max_shrink = 0.1
+const shrink_after_large_error = 0.8
 const shrink_after_failed_solve = 0.25
 
 // A smaller gain isn't worth factoring the matrix again.
 const worthwhile_growth = 1.3
+
+// Another order's error is counted this many times over, so that a near tie changes nothing.
+const change_penalty = 1.5
+
+// An order that doesn't cut the error of the one below to this share is near its limit of
+// stability.
+const stability_ratio = 0.25
 
 // An accepted step with more error than this is followed by a shorter one.
 const worrying_error = 0.5
@@ -21,9 +30,13 @@ const first_step_share = 1e-3
 pub type Control {
   pub readonly order: Order = 1,
   step: F64,
-  // The steps that were accepted since the last growth or rejection.
+  // The steps that were accepted since the last growth, change of order or rejection.
   steady_steps: Int = 0,
 }
+
+// A step's estimated error, and what it would have been at the orders on either side, if those can
+// be used next.
+pub data Errors { own: F64, lower: F64? = none, higher: F64? = none }
 
 pub fn Control.new(first_step: F64) -> Control { Control { step: first_step } }
 
@@ -45,27 +58,58 @@ pub fn Control.next_time(self, now: F64, problem: Problem) -> F64 {
 // Whether rejections have left no step that's both shorter and able to move the time forward.
 pub fn Control.is_exhausted(self, now: F64) -> Bool { @step < shortest_step(now) }
 
-pub fn Control.after_accepted(edit self, step: F64, error: F64) {
-  @steady_steps += 1
-  factor = step_factor(error, @order)
+// Whether the step that's being taken completes a steady run, after which steps may grow or change
+// their order. The formulas are only stable with such a run between changes.
+pub fn Control.is_change_due(self) -> Bool { @steady_steps >= @order }
 
-  // The formulas are only stable if each growth is followed by a run of steps without one.
-  if @steady_steps > @order and factor >= worthwhile_growth {
-    @step = step * factor
-    @steady_steps = 0
-  } else {
-    @step = if error > worrying_error { step * factor } else { step }
+pub fn Control.after_accepted(edit self, step: F64, errors: Errors) {
+  claim (@order - old @order).abs() <= 1
+
+  if @is_change_due() {
+    (order, factor) = best_order(@order, errors)
+    if order != @order or factor >= worthwhile_growth {
+      (@order, @step, @steady_steps) = (order, step * factor, 0)
+      return
+    }
   }
+
+  @steady_steps += 1
+  if errors.own > worrying_error { @step = step * step_factor(errors.own, @order) }
 }
 
-pub fn Control.after_large_error(edit self, step: F64, error: F64) {
-  @step = step * step_factor(error, @order)
-  @steady_steps = 0
+pub fn Control.after_large_error(edit self, step: F64, errors: Errors) {
+  claim (@order - old @order).abs() <= 1
+
+  (order, factor) = best_order(@order, errors)
+  (@order, @step, @steady_steps) = (order, step * min(factor, shrink_after_large_error), 0)
 }
 
 pub fn Control.after_failed_solve(edit self, step: F64) {
   @step = step * shrink_after_failed_solve
   @steady_steps = 0
+}
+
+// The order that allows the longest step, and what to multiply the step by for it.
+fn best_order(order: Order, errors: Errors) -> (Order, F64) {
+  // Above order 2, a fast oscillation that should have died away can be kept alive by the formula
+  // itself, and would then limit every step. A lower order damps it, even if it looks no better
+  // now.
+  if order > 2 and errors.lower is some(error) and errors.own > stability_ratio * error {
+    return (order - 1, step_factor(error, order - 1))
+  }
+
+  var best = (order, step_factor(errors.own, order))
+  if order > 1 and errors.lower is some(error) {
+    factor = step_factor(error * change_penalty, order - 1)
+    if factor > best.1 { best = (order - 1, factor) }
+  }
+
+  if order < highest_order and errors.higher is some(error) {
+    factor = step_factor(error * change_penalty, order + 1)
+    if factor > best.1 { best = (order + 1, factor) }
+  }
+
+  best
 }
 
 // What to multiply a step by, to bring its error to the target.

@@ -21,6 +21,9 @@ pub data Problem {
   absolute_tolerance: AbsoluteTolerance = :all(1e-9),
   // Set this to less than the briefest event, such as a pulse, that a step mustn't jump over.
   max_step: F64? = none,
+  // Orders 1 and 2 are stable for every decaying system. Higher ones take longer steps, but can be
+  // held back by a fast oscillation that's barely damped.
+  max_order: Order = highest_order,
   // The run stops once it has attempted this many steps.
   max_attempts: Size? = none,
 }

@@ -1,7 +1,7 @@
 // Carries a problem from its start to its end, one attempted step at a time.
 
 import ./bdf { Point }
-import ./control { Control }
+import ./control { Control, Errors }
 import ./newton { Newton }
 import ./problem as problems { Order, Problem, Refusal, Variables }
 import ./solution { Rejection, Solution }
@@ -123,14 +123,30 @@ fn Stepper.attempt<E>(edit self, rates: fn(F64, [F64]) -> List<F64> fails E) -> 
 
   error = prediction.error_of(values, @variables)
   if not (error <= 1.0) {
+    // Rejections in a row mustn't take the order more than one below the last accepted step's.
+    may_lower = order > 1 and order >= @solution.last().order
+    lower = if may_lower { @error_at(order - 1, time, values) } else { none }
     @solution.reject(:error_too_large)
-    @control.after_large_error(time - now, error)
+    @control.after_large_error(time - now, Errors { own: error, lower })
     return :error_too_large
   }
 
-  @control.after_accepted(time - now, error)
+  var errors = Errors { own: error }
+  if @control.is_change_due() {
+    if order > 1 { errors.lower = @error_at(order - 1, time, values) }
+    if order < @problem.max_order and order + 2 <= @solution.points.size {
+      errors.higher = @error_at(order + 1, time, values)
+    }
+  }
+
+  @control.after_accepted(time - now, errors)
   @solution.accept(time, values, order)
   none
+}
+
+// The error that a step of this order would have had, in tolerances.
+fn Stepper.error_at(self, order: Order, time: F64, values: [F64]) -> F64 {
+  @predict(order, time).error_of(values, @variables)
 }
 
 // Where the trajectory seems to be going. A step's error is a known share of its distance from

@@ -1,0 +1,85 @@
+// The field's standard stiff problems, against their published answers (the Bari test set for
+// initial value problem solvers).
+
+import stiff { Problem, Solution }
+import ./helpers { solved }
+
+fn expect_end(solution: Solution, published: [F64], relative_error: F64) {
+  for i, value in published {
+    expect solution.last().values[i].is_near(value, relative_error * value.abs())
+  }
+}
+
+fn tight(start: [F64], to: F64) -> Problem {
+  Problem { start, to, relative_tolerance: 1e-8, absolute_tolerance: :all(1e-12) }
+}
+
+fn robertson(_time: F64, y: [F64]) -> List<F64> {
+  (slow, back, fast) = (0.04 * y[0], 1e4 * y[1] * y[2], 3e7 * y[1] * y[1])
+  [back - slow, slow - back - fast, fast]
+}
+
+const robertson_end = [0.2083340149701255e-7, 0.8333360770334713e-13, 0.9999999791665050]
+
+test "Robertson's reactions, over eleven decades" {
+  problem = Problem { ..tight([1.0, 0.0, 0.0], 1e11), absolute_tolerance: :all(1e-18) }
+  solution = solved(problem, robertson)
+  expect_end(solution, robertson_end, 1e-6)
+  expect solution.points.all(point => point.values.sum().is_near(1.0, 1e-10))
+
+  effort = solution.effort
+  expect effort.attempted_steps < 2500
+  expect effort.slope_matrices < effort.attempted_steps / 20
+  expect effort.factorizations < effort.attempted_steps / 4
+}
+
+test "Robertson's reactions, with one concentration far below its tolerance" {
+  solution = solved(Problem { start: [1.0, 0.0, 0.0], to: 1e11 }, robertson)
+  expect solution.last().values[0].is_near(robertson_end[0], 3e-9)
+  expect solution.effort.attempted_steps < 1000
+}
+
+test "Van der Pol's oscillator" {
+  solution = solved(tight([2.0, 0.0], 2000.0), (_, y) => {
+    [y[1], 1000.0 * (1.0 - y[0] * y[0]) * y[1] - y[0]]
+  })
+
+  expect_end(solution, [1.706167732170469, -0.8928097010248125e-3], 1e-6)
+  expect solution.effort.attempted_steps < 4000
+}
+
+test "the Oregonator" {
+  solution = solved(tight([1.0, 2.0, 3.0], 360.0), (_, y) => [
+    77.27 * (y[1] + y[0] * (1.0 - 8.375e-6 * y[0] - y[1])),
+    (y[2] - (1.0 + y[0]) * y[1]) / 77.27,
+    0.161 * (y[0] - y[2]),
+  ])
+
+  expect_end(solution, [1.000814870318523, 1228.178521549917, 132.0554942846706], 2e-6)
+  expect solution.effort.attempted_steps < 5000
+}
+
+test "HIRES, a plant's response to light" {
+  start = [1.0, 0.0, 0.0, 0.0, 0.0, 0.0, 0.0, 0.0057]
+  solution = solved(tight(start, 321.8122), (_, y) => {
+    binding = 280.0 * y[5] * y[7]
+    [
+      -1.71 * y[0] + 0.43 * y[1] + 8.32 * y[2] + 0.0007,
+      1.71 * y[0] - 8.75 * y[1],
+      -10.03 * y[2] + 0.43 * y[3] + 0.035 * y[4],
+      8.32 * y[1] + 1.71 * y[2] - 1.12 * y[3],
+      -1.745 * y[4] + 0.43 * y[5] + 0.43 * y[6],
+      -binding + 0.69 * y[3] + 1.71 * y[4] - 0.43 * y[5] + 0.69 * y[6],
+      binding - 1.81 * y[6],
+      -binding + 1.81 * y[6],
+    ]
+  })
+
+  published = [
+    0.7371312573325668e-3, 0.1442485726316185e-3, 0.5888729740967575e-4, 0.1175651343283149e-2,
+    0.2386356198831331e-2, 0.6238968252742796e-2, 0.2849998395185769e-2, 0.2850001604814231e-2,
+  ]
+
+  expect_end(solution, published, 1e-6)
+  expect solution.effort.attempted_steps < 1200
+}
