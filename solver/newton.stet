@@ -4,6 +4,7 @@
 import ./bdf { Equation }
 import ./lu { Matrix }
 import ./problem { Variables }
+import ./residuals { Residuals, Round }
 import ./slopes
 
 // A solve that needs more than this is better served by new slopes or a shorter step.
@@ -20,12 +21,14 @@ const max_gamma_drift = 1.3
 
 pub type Outcome = converged(List<F64>) | failed
 
-// The factors of the equation's own slopes, `1 - gamma * slopes`.
+// The factors of the residuals' slopes, for one gamma.
 type Factored { gamma: F64, factors: lu.Factors }
 
 pub type Newton {
   slopes: Matrix? = none,
   factored: Factored? = none,
+  // Set when new slopes fail. They may have been taken across a kink, such as a valve that opens.
+  nudges_other_side: Bool = false,
   pub readonly slope_matrices: Int = 0,
   pub readonly factorizations: Int = 0,
 }
@@ -43,36 +46,47 @@ pub fn Newton.solve<E>(
   at_guess = rates(equation.time, guess)
   if not at_guess.all(rate => rate.is_finite()) { return :failed }
 
-  with_old_slopes = @iterate(equation, guess, at_guess, variables, rates)
+  residuals = Residuals { equation, variables }
+  left = residuals.at(guess, at_guess)
+  with_old_slopes = @iterate(residuals, guess, left, rates)
   if with_old_slopes is :converged(_) { return with_old_slopes }
 
-  nudges = slopes.nudges(guess, variables.absolute)
+  side = if @nudges_other_side { -1.0 } else { 1.0 }
+  nudges = slopes.nudges(guess, variables.absolute).map(nudge => side * nudge)
   @slopes = slopes.estimate(guess, at_guess, nudges, values => rates(equation.time, values))
   @factored = none
   @slope_matrices += 1
-  @iterate(equation, guess, at_guess, variables, rates)
+
+  outcome = @iterate(residuals, guess, left, rates)
+  if outcome is :failed { (@slopes, @factored) = (none, none) }
+  @nudges_other_side = outcome is :failed and not @nudges_other_side
+  outcome
 }
 
 fn Newton.iterate<E>(
   edit self,
-  equation: Equation,
+  residuals: Residuals,
   guess: [F64],
-  at_guess: [F64],
-  variables: Variables,
+  left_at_guess: [F64],
   rates: fn(F64, [F64]) -> List<F64> fails E,
 ) -> Outcome fails E {
-  @factor_for(equation.gamma)
+  @factor_for(residuals)
+  matrix = @slopes else return :failed
   factored = @factored else return :failed
 
-  // One correction is never enough: only a second shows whether the slopes can be trusted.
-  var values = factored.corrected(guess, residuals(equation, guess, at_guess), equation.gamma)
-  var size_before = variables.distance(guess, values)
+  // One correction is never enough: only a second shows how fast they're shrinking.
+  var values = factored.round(residuals, guess, left_at_guess).moved(1.0)
+  var size_before = residuals.variables.distance(guess, values)
+  if not size_before.is_finite() { return :failed }
   for _ in 1..max_iterations {
-    if not size_before.is_finite() { return :failed }
-    left = residuals(equation, values, rates(equation.time, values))
-    next = factored.corrected(values, left, equation.gamma)
-    size = variables.distance(values, next)
-    if has_converged(size, size_before) { return :converged(next) }
+    left = residuals.at(values, rates(residuals.equation.time, values))
+    round = factored.round(residuals, values, left)
+    next = round.moved(1.0)
+    size = residuals.variables.distance(values, next)
+    if has_converged(size, size_before) {
+      return if residuals.confirm(round, matrix, rates) { :converged(next) } else { :failed }
+    }
+
     if size >= size_before { return :failed }
     (values, size_before) = (next, size)
   }
@@ -87,22 +101,15 @@ fn has_converged(size: F64, size_before: F64) -> Bool {
     or (size <= 1.0 and size * ratio <= allowed_remainder * (1.0 - ratio))
 }
 
-// How far each variable's equation is from being met.
-fn residuals(equation: Equation, values: [F64], rates: [F64]) -> List<F64> {
-  List.filled_by(values.size, i => equation.base[i] - values[i] + equation.gamma * rates[i])
-}
-
-fn Newton.factor_for(edit self, gamma: F64) {
+fn Newton.factor_for(edit self, residuals: Residuals) {
+  gamma = residuals.equation.gamma
   if @factored is some(kept) and max(gamma / kept.gamma, kept.gamma / gamma) <= max_gamma_drift {
     return
   }
 
-  var matrix = copy (@slopes else return)
-  for i, edit row in matrix {
-    for edit entry in row { entry *= -gamma }
-    row[i] += 1.0
-  }
-
+  rows = @slopes else return
+  matrix =
+    List.filled_by(rows.size, i => List.filled_by(rows.size, j => residuals.slope(rows, i, j)))
   @factorizations += 1
   @factored = match lu.factor(matrix) {
     some(factors) => Factored { gamma, factors }
@@ -110,11 +117,15 @@ fn Newton.factor_for(edit self, gamma: F64) {
   }
 }
 
-fn Factored.corrected(self, values: [F64], residuals: [F64], gamma: F64) -> List<F64> {
+fn Factored.round(
+  self,
+  residuals: Residuals,
+  take values: List<F64>,
+  take left: List<F64>,
+) -> Round {
   // With factors for another gamma, a fast variable's correction is off by the ratio of the two,
   // and a slow one's isn't. This splits the difference.
-  damping = 2.0 / (1.0 + gamma / @gamma)
-  var next = @factors.solve(residuals.map(residual => damping * residual))
-  for i, value in values { next[i] += value }
-  next
+  damping = 2.0 / (1.0 + residuals.equation.gamma / @gamma)
+  change = @factors.solve(left.map(residual => damping * residual))
+  Round { values, left, change }
 }

@@ -56,3 +56,22 @@ test has_converged {
   2.0, 1e6            => false
   F64.infinity(), 1.0 => false
 }
+
+test "old slopes that are far too steep don't pass for convergence" {
+  var newton = Newton()
+  expect is_close(newton.solve_one(1.0, 1.0, 1.0, y => -1e15 * (y - 1.0)), 1.0)
+  expect is_close(newton.solve_one(1.0, 1.0, 1.0, _ => 1.0), 2.0)
+}
+
+test "a residual that only rounding keeps large is no reason to fail" {
+  var newton = Newton()
+  expect is_close(newton.solve_one(1.0, 1.0, 1.0, y => 1e-3 - 1e15 * (y - 1.0)), 1.0)
+}
+
+test "a guess just past a steep kink doesn't hide an answer far from it" {
+  var newton = Newton()
+  guess = 0.5 + each(1e-12, 1e-9, 1e-6, 1e-3)
+  expect is_close(newton.solve_one(0.6, 1.0, guess, y => -1e9 * max(y - 0.5, 0.0)), 0.5)
+  found = newton.solve_one(0.4, 1.0, guess, y => -1e9 * max(y - 0.5, 0.0))
+  expect found is none or is_close(found, 0.4)
+}

@@ -1,0 +1,37 @@
+// Fast processes that stop abruptly. Slopes from before then are far too steep, and an inner solve
+// that trusted them would freeze a variable and report success.
+
+import math { pi }
+import stiff { Problem }
+import ./helpers { solved, worst_error }
+
+fn any_stiffness() -> F64 { each(1e7, 1e9, 1e12, 1e15, 1e18) }
+
+test "a variable moves again once its fast process is switched off" {
+  stiffness = any_stiffness()
+  solution = solved(Problem { start: [0.0, 0.0], to: 10.0 }, (t, y) => {
+    [t.cos() - if t < pi { stiffness * y[0] } else { 0.0 }, t.cos()]
+  })
+
+  expect worst_error(solution, 0, t => if t < pi { 0.0 } else { t.sin() }) < 3e-5
+}
+
+test "two variables part once a fast exchange between them is switched off" {
+  stiffness = each(1e7, 1e9, 1e12)
+  solution = solved(Problem { start: [1.0, 1.0], to: 10.0 }, (t, y) => {
+    exchange = if t < pi { stiffness * (y[0] - y[1]) } else { 0.0 }
+    [2.0 * t.cos() - exchange, exchange]
+  })
+
+  expect worst_error(solution, 1, t => if t < pi { 1.0 + t.sin() } else { 1.0 }) < 3e-5
+}
+
+test "a level falls again once its overflow valve closes" {
+  stiffness = any_stiffness()
+  solution = solved(Problem { start: [0.0], to: 7.0 }, (t, y) => {
+    [t.cos() - stiffness * max(y[0] - 0.5, 0.0)]
+  })
+
+  expect worst_error(solution, 0, t => if t < pi / 2.0 { min(t.sin(), 0.5) } else { t.sin() - 0.5 })
+    < 3e-5
+}
