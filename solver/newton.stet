@@ -19,16 +19,22 @@ const negligible_correction = 0.005
 // for.
 const max_gamma_drift = 1.3
 
+// Each new slope matrix in one solve is estimated where the last one led, with nudges to these
+// sides. A shorter step doesn't help at a kink, such as a valve that opens, but slopes from its far
+// side do.
+const nudge_sides = [1.0, -1.0, 1.0]
+
 pub type Outcome = converged(List<F64>) | failed
 
 // The factors of the residuals' slopes, for one gamma.
 type Factored { gamma: F64, factors: lu.Factors }
 
+// Some values, and the rate function's results there. All of them are finite.
+data Trial { values: List<F64>, results: List<F64> }
+
 pub type Newton {
   slopes: Matrix? = none,
   factored: Factored? = none,
-  // Set when new slopes fail. They may have been taken across a kink, such as a valve that opens.
-  nudges_other_side: Bool = false,
   pub readonly slope_matrices: Int = 0,
   pub readonly factorizations: Int = 0,
 }
@@ -42,32 +48,33 @@ pub fn Newton.solve<E>(
   variables: Variables,
   rates: fn(F64, [F64]) -> List<F64> fails E,
 ) -> Outcome fails E {
-  if not guess.all(value => value.is_finite()) { return :failed }
-  at_guess = rates(equation.time, guess)
-  if not at_guess.all(rate => rate.is_finite()) { return :failed }
-
+  var trial = try_at(equation.time, guess, rates) else return :failed
   residuals = Residuals { equation, variables }
-  left = residuals.at(guess, at_guess)
-  with_old_slopes = @iterate(residuals, guess, left, rates)
+
+  // Old slopes may lead anywhere, so new ones start again from the guess.
+  var disposable = copy trial
+  with_old_slopes = @iterate(residuals, edit disposable, rates)
   if with_old_slopes is :converged(_) { return with_old_slopes }
 
-  side = if @nudges_other_side { -1.0 } else { 1.0 }
-  nudges = slopes.nudges(guess, variables.absolute).map(nudge => side * nudge)
-  @slopes = slopes.estimate(guess, at_guess, nudges, values => rates(equation.time, values))
-  @factored = none
-  @slope_matrices += 1
+  for side in nudge_sides {
+    nudges = slopes.nudges(trial.values, variables.absolute).map(nudge => side * nudge)
+    @slopes =
+      slopes.estimate(trial.values, trial.results, nudges, values => rates(equation.time, values))
+    @factored = none
+    @slope_matrices += 1
+    outcome = @iterate(residuals, edit trial, rates)
+    if outcome is :converged(_) { return outcome }
+  }
 
-  outcome = @iterate(residuals, guess, left, rates)
-  if outcome is :failed { (@slopes, @factored) = (none, none) }
-  @nudges_other_side = outcome is :failed and not @nudges_other_side
-  outcome
+  (@slopes, @factored) = (none, none)
+  :failed
 }
 
+// Corrects the trial with the slopes that are at hand, and leaves it at the last values it tried.
 fn Newton.iterate<E>(
   edit self,
   residuals: Residuals,
-  guess: [F64],
-  left_at_guess: [F64],
+  edit trial: Trial,
   rates: fn(F64, [F64]) -> List<F64> fails E,
 ) -> Outcome fails E {
   @factor_for(residuals)
@@ -75,23 +82,29 @@ fn Newton.iterate<E>(
   factored = @factored else return :failed
 
   // One correction is never enough: only a second shows how fast they're shrinking.
-  var values = factored.round(residuals, guess, left_at_guess).moved(1.0)
-  var size_before = residuals.variables.distance(guess, values)
-  if not size_before.is_finite() { return :failed }
+  var next = factored.round(residuals, trial).moved(1.0)
+  var size_before = residuals.variables.distance(trial.values, next)
   for _ in 1..max_iterations {
-    left = residuals.at(values, rates(residuals.equation.time, values))
-    round = factored.round(residuals, values, left)
+    trial = try_at(residuals.equation.time, next, rates) else return :failed
+    round = factored.round(residuals, trial)
     next = round.moved(1.0)
-    size = residuals.variables.distance(values, next)
+    size = residuals.variables.distance(trial.values, next)
     if has_converged(size, size_before) {
       return if residuals.confirm(round, matrix, rates) { :converged(next) } else { :failed }
     }
 
     if size >= size_before { return :failed }
-    (values, size_before) = (next, size)
+    size_before = size
   }
 
   :failed
+}
+
+fn try_at<E>(time: F64, values: [F64], rates: fn(F64, [F64]) -> List<F64> fails E) -> Trial?
+    fails E {
+  if not values.all(value => value.is_finite()) { return none }
+  results = rates(time, values)
+  if results.all(result => result.is_finite()) { Trial { values, results } } else { none }
 }
 
 // Judges the last two corrections, whose sizes are in tolerances.
@@ -108,24 +121,22 @@ fn Newton.factor_for(edit self, residuals: Residuals) {
   }
 
   rows = @slopes else return
-  matrix =
-    List.filled_by(rows.size, i => List.filled_by(rows.size, j => residuals.slope(rows, i, j)))
   @factorizations += 1
-  @factored = match lu.factor(matrix) {
+  @factored = match lu.factor(residuals.matrix(rows)) {
     some(factors) => Factored { gamma, factors }
     none => none
   }
 }
 
-fn Factored.round(
-  self,
-  residuals: Residuals,
-  take values: List<F64>,
-  take left: List<F64>,
-) -> Round {
+fn Factored.round(self, residuals: Residuals, trial: Trial) -> Round {
+  left = residuals.at(trial.values, trial.results)
+
   // With factors for another gamma, a fast variable's correction is off by the ratio of the two,
-  // and a slow one's isn't. This splits the difference.
+  // and a slow one's isn't. This splits the difference. Gamma has no part in a constraint.
   damping = 2.0 / (1.0 + residuals.equation.gamma / @gamma)
-  change = @factors.solve(left.map(residual => damping * residual))
-  Round { values, left, change }
+  damped = List.filled_by(left.size, i => {
+    if residuals.variables.is_algebraic[i] { left[i] } else { damping * left[i] }
+  })
+
+  Round { values: trial.values, left, change: @factors.solve(damped) }
 }

@@ -16,6 +16,9 @@ pub data Problem {
   start: List<F64>,
   from: F64 = 0.0,
   to: F64,
+  // The positions of the variables that are fixed by a constraint. In their places, the rate
+  // function returns amounts that have to be zero.
+  algebraic: List<Int> = [],
   // Each step's estimated error in each variable y is held within absolute + relative * |y|.
   relative_tolerance: F64 = 1e-6,
   absolute_tolerance: AbsoluteTolerance = :all(1e-9),
@@ -37,6 +40,8 @@ pub type Refusal =
   | bad_absolute_tolerance(Int)
   | wrong_tolerance_count
   | bad_max_step
+  | no_such_variable(Int)
+  | repeated_variable(Int)
   | rate_not_finite(Int)
 
 pub Refusal is Shown {
@@ -53,13 +58,19 @@ pub Refusal is Shown {
       }
       :wrong_tolerance_count => "there has to be one absolute tolerance for each variable"
       :bad_max_step => "max_step is too short to move the time forward"
+      :no_such_variable(i) => "`algebraic` lists variable {i}, which doesn't exist"
+      :repeated_variable(i) => "`algebraic` lists variable {i} twice"
       :rate_not_finite(i) => "the rate function's result for variable {i} isn't finite at the start"
     }
   }
 }
 
 // A problem's variables, once they've been checked, and how closely each has to be followed.
-pub type Variables { pub readonly absolute: List<F64>, relative: F64 }
+pub type Variables {
+  pub readonly is_algebraic: List<Bool>,
+  pub readonly absolute: List<F64>,
+  relative: F64,
+}
 
 // The shortest step from `time` that isn't mostly rounding.
 pub fn shortest_step(time: F64) -> F64 {
@@ -89,7 +100,14 @@ pub fn check(problem: Problem) -> Variables fails Refusal {
     fail :bad_absolute_tolerance(i)
   }
 
-  Variables { absolute, relative }
+  var is_algebraic = List.filled(start.size, false)
+  for i in problem.algebraic {
+    if not (0 <= i < start.size) { fail :no_such_variable(i) }
+    if is_algebraic[i] { fail :repeated_variable(i) }
+    is_algebraic[i] = true
+  }
+
+  Variables { is_algebraic, absolute, relative }
 }
 
 // The error that's allowed in variable i when it has this value.

@@ -54,3 +54,9 @@ test "a value that isn't finite is infinitely far away" {
   bad = each(F64.nan(), F64.infinity())
   expect check(plain).distance([bad, 1.0], [each(bad, 1.0), 1.0]) == F64.infinity()
 }
+
+test "an algebraic variable has to exist, and be listed once" {
+  missing = each(-1, 2, Int.max_value())
+  expect check(Problem { ..plain, algebraic: [0, missing] }) fails :no_such_variable(missing)
+  expect check(Problem { ..plain, algebraic: [1, 0, 1] }) fails :repeated_variable(1)
+}

@@ -11,12 +11,21 @@ pub data Residuals { equation: read Equation, variables: read Variables }
 
 // What's left over in each equation, given the rate function's results at these values.
 pub fn Residuals.at(self, values: [F64], results: [F64]) -> List<F64> {
-  List.filled_by(values.size, i => @equation.base[i] - values[i] + @equation.gamma * results[i])
+  List.filled_by(values.size, i => {
+    if @variables.is_algebraic[i] { return results[i] }
+    @equation.base[i] - values[i] + @equation.gamma * results[i]
+  })
 }
 
 // How fast equation i's residual falls as variable j rises.
-pub fn Residuals.slope(self, slopes: Matrix, i: Int, j: Int) -> F64 {
+fn Residuals.slope(self, slopes: Matrix, i: Int, j: Int) -> F64 {
+  if @variables.is_algebraic[i] { return -slopes[i][j] }
   F64(Int(i == j)) - @equation.gamma * slopes[i][j]
+}
+
+// The matrix that turns a change in the values into the fall in their residuals.
+pub fn Residuals.matrix(self, slopes: Matrix) -> Matrix {
+  List.filled_by(slopes.size, i => List.filled_by(slopes.size, j => @slope(slopes, i, j)))
 }
 
 // One round of Newton's method: the residuals at some values, and the change that should clear
@@ -60,8 +69,10 @@ pub fn Residuals.confirm<E>(
   true
 }
 
-// Whether a residual is too small to matter, whatever the slopes are.
+// Whether a residual is too small to matter, whatever the slopes are. A constraint's could be in
+// any units, so no size is safe.
 fn Residuals.is_slight(self, round: Round, i: Int) -> Bool {
+  if @variables.is_algebraic[i] { return round.left[i] == 0.0 }
   round.left[i].abs() <= probe_reach * @variables.tolerance(i, round.values[i])
 }
 

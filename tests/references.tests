@@ -83,3 +83,48 @@ test "HIRES, a plant's response to light" {
   expect_end(solution, published, 1e-6)
   expect solution.effort.attempted_steps < 1200
 }
+
+test "Robertson's reactions, with the total as a constraint" {
+  problem = Problem {
+    ..tight([1.0, 0.0, 0.0], 1e11),
+    algebraic: [2],
+    absolute_tolerance: :per_variable([1e-18, 1e-18, 1e-12]),
+  }
+
+  solution = solved(problem, (t, y) => robertson(t, y)[..2] + [y.sum() - 1.0])
+  expect_end(solution, robertson_end, 1e-6)
+  expect solution.effort.attempted_steps < 2500
+
+  // The inner solve meets a constraint to within a tenth of its variable's tolerance.
+  for point in solution.points {
+    expect point.values.sum().is_near(1.0, 0.1 * (1e-12 + 1e-8 * point.values[2]))
+  }
+}
+
+test "Akzo Nobel's reactor, which has an equilibrium and a square root" {
+  start = [0.444, 0.00123, 0.0, 0.007, 0.0, 115.83 * 0.444 * 0.007]
+  solution = solved(Problem { ..tight(start, 180.0), algebraic: [5] }, (_, y) => {
+    r1 = 18.7 * y[0].powi(4) * y[1].sqrt()
+    r2 = 0.58 * y[2] * y[3]
+    r3 = 0.58 / 34.4 * y[0] * y[4]
+    r4 = 0.09 * y[0] * y[3] * y[3]
+    r5 = 0.42 * y[5] * y[5] * y[1].sqrt()
+    inflow = 3.3 * (0.9 / 737.0 - y[1])
+    [
+      -2.0 * r1 + r2 - r3 - r4,
+      -0.5 * r1 - r4 - 0.5 * r5 + inflow,
+      r1 - r2 + r3,
+      -r2 + r3 - 2.0 * r4,
+      r2 - r3 + r5,
+      115.83 * y[0] * y[3] - y[5],
+    ]
+  })
+
+  published = [
+    0.1150794920661702, 0.1203831471567715e-2, 0.1611562887407974,
+    0.3656156421249283e-3, 0.1708010885264404e-1, 0.4873531310307455e-2,
+  ]
+
+  expect_end(solution, published, 1e-6)
+  expect solution.effort.attempted_steps < 800
+}
