@@ -131,12 +131,22 @@ pub fn Variables.distance(self, a: [F64], b: [F64]) -> F64 {
   furthest
 }
 
-// How many tolerances the fastest variable moves in a unit of time.
-pub fn Variables.speed(self, values: [F64], rates: [F64]) -> F64 {
-  var fastest = 0.0
-  for i, rate in rates {
-    fastest = max(fastest, rate.abs() / @tolerance(i, values[i]))
+// How many tolerances a change to these values comes to, measured as `distance` is.
+pub fn Variables.size_of(self, values: [F64], change: [F64]) -> F64 {
+  var largest = 0.0
+  for i, amount in change {
+    if amount.is_nan() { return F64.infinity() }
+    largest = max(largest, amount.abs() / @tolerance(i, values[i]))
   }
 
-  fastest
+  largest
+}
+
+// The variables at these positions.
+pub fn Variables.only(self, positions: [Int]) -> Variables {
+  Variables {
+    is_algebraic: positions.map(i => @is_algebraic[i]),
+    absolute: positions.map(i => @absolute[i]),
+    relative: @relative,
+  }
 }

@@ -57,7 +57,7 @@ pub fn Residuals.confirm<E>(
   if doubtful.is_empty() { return true }
 
   // Overshooting the change usually settles all of them, with one call.
-  size = @variables.speed(round.values, round.change)
+  size = @variables.size_of(round.values, round.change)
   overshoot = round.moved(max(2.0, probe_reach / max(size, F64.epsilon())))
   beyond = @at(overshoot, rates(@equation.time, overshoot))
   for i in doubtful {

@@ -97,7 +97,7 @@ fn Stepper.new<E>(problem: Problem, rates: fn(F64, [F64]) -> List<F64> fails E) 
     fail Refusal.rate_not_finite(i)
   }
 
-  first_step = control.first_step(problem, variables.speed(problem.start, start_rates))
+  first_step = control.first_step(problem, variables.size_of(problem.start, start_rates))
   Stepper {
     problem,
     variables,

@@ -1,0 +1,124 @@
+// Finds the values of the algebraic variables that meet their constraints at one moment, while the
+// others are held still. Unlike a step's inner solve, it may begin far from the answer.
+
+import ./bdf { Equation }
+import ./lu
+import ./problem { Problem, Variables }
+import ./residuals { Residuals, Round }
+import ./slopes
+
+// Coming down an exponential takes one round for each factor of e, and floats span about 1,400.
+const max_rounds = 1500
+
+// A change of less than this many tolerances is the last.
+const settled_change = 0.01
+
+// Nudges are multiplied by each of these until one makes progress. The other side helps at a kink,
+// and a wider nudge helps when a constraint is so far off that a small one is lost in rounding.
+const nudge_scales = [1.0, -1.0, 1e3, -1e3, 1e6, -1e6, 1e9, -1e9, 1e12, -1e12, 1e15, -1e15]
+
+// `singular` means that the constraints' slopes in the algebraic variables leave those undecided.
+pub type Search = found(List<F64>) | singular | not_found
+
+type Progress = settled(List<F64>) | closer(List<F64>) | singular | stuck
+
+// Returns `values` with new values for the algebraic variables.
+pub fn satisfy<E>(
+  problem: Problem,
+  variables: Variables,
+  time: F64,
+  values: [F64],
+  rates: fn(F64, [F64]) -> List<F64> fails E,
+) -> Search fails E {
+  positions = problem.algebraic
+  if positions.is_empty() { return :found(values) }
+
+  equation = Equation { time, base: List.filled(positions.size, 0.0), gamma: 0.0 }
+  algebraic = variables.only(positions)
+  residuals = Residuals { equation, variables: algebraic }
+  outcome = search(residuals, positions.map(i => values[i]), (_, unknowns) => {
+    results = rates(time, placed(unknowns, positions, values))
+    positions.map(i => results[i])
+  })
+
+  if outcome is :found(unknowns) { :found(placed(unknowns, positions, values)) } else { outcome }
+}
+
+fn placed(unknowns: [F64], positions: [Int], others: [F64]) -> List<F64> {
+  var values = copy others
+  for k, i in positions { values[i] = unknowns[k] }
+  values
+}
+
+// From here on, there are only the algebraic variables and their constraints.
+fn search<E>(
+  residuals: Residuals,
+  guess: [F64],
+  constraints: fn(F64, [F64]) -> List<F64> fails E,
+) -> Search fails E {
+  var values = copy guess
+  for round in 0..max_rounds {
+    match improve(residuals, values, constraints) {
+      :settled(answer) => return :found(answer)
+      :closer(next) => values = next
+      :singular if round == 0 => return :singular
+      :singular | :stuck => break
+    }
+  }
+
+  :not_found
+}
+
+fn improve<E>(
+  residuals: Residuals,
+  values: [F64],
+  constraints: fn(F64, [F64]) -> List<F64> fails E,
+) -> Progress fails E {
+  time = residuals.equation.time
+  left = constraints(time, values)
+  var is_singular = true
+  for scale in nudge_scales {
+    nudges = slopes.nudges(values, residuals.variables.absolute).map(nudge => scale * nudge)
+    matrix =
+      slopes.estimate(values, left, nudges, nudged => constraints(time, nudged)) else continue
+    factors = lu.factor(residuals.matrix(matrix)) else continue
+    is_narrow = scale.abs() == 1.0
+    if is_narrow { is_singular = false }
+
+    round = Round { values, left, change: factors.solve(left) }
+    if residuals.variables.size_of(values, round.change) <= settled_change {
+      if is_narrow and residuals.confirm(round, matrix, constraints) {
+        return :settled(round.moved(1.0))
+      }
+    } else if shortened(residuals, round, factors, constraints) is some(next) {
+      return :closer(next)
+    }
+  }
+
+  if is_singular { :singular } else { :stuck }
+}
+
+// Halves a round's change until the change that would follow it is smaller. Comparing changes, and
+// not residuals, keeps the constraints' units out of it.
+fn shortened<E>(
+  residuals: Residuals,
+  round: Round,
+  factors: lu.Factors,
+  constraints: fn(F64, [F64]) -> List<F64> fails E,
+) -> List<F64>? fails E {
+  size = residuals.variables.size_of(round.values, round.change)
+  if not size.is_finite() { return none }
+
+  var share = 1.0
+  while share * size > settled_change {
+    next = round.moved(share)
+    if next.all(value => value.is_finite()) {
+      following = factors.solve(constraints(residuals.equation.time, next))
+      if residuals.variables.size_of(round.values, following) < size { return next }
+    }
+
+    share /= 2.0
+  }
+
+  none
+}
