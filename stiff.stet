@@ -11,10 +11,12 @@ pub type Order = problems.Order
 
 pub type Problem = problems.Problem
 pub type AbsoluteTolerance = problems.AbsoluteTolerance
+pub type BadStart = problems.BadStart
 
 pub type Solution = solution.Solution
 pub type Point = bdf.Point
 pub type Effort = solution.Effort
+pub type Correction = problems.Correction
 
 pub type Refusal = problems.Refusal
 pub type WrongRateCount = stepper.WrongRateCount

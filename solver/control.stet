@@ -38,11 +38,10 @@ pub type Control {
 // be used next.
 pub data Errors { own: F64, lower: F64? = none, higher: F64? = none }
 
-pub fn Control.new(first_step: F64) -> Control { Control { step: first_step } }
-
-// A step in which the fastest variable, at this many tolerances per unit of time, barely moves.
-pub fn first_step(problem: Problem, speed: F64) -> F64 {
-  min(first_step_share * (problem.to - problem.from), 0.5 / speed)
+// Begins with a step in which the fastest variable, at `speed` tolerances per unit of time, barely
+// moves.
+pub fn Control.new(problem: Problem, speed: F64) -> Control {
+  Control { step: min(first_step_share * (problem.to - problem.from), 0.5 / speed) }
 }
 
 // Where the next step ends. The last one lands exactly on `to`.

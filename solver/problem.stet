@@ -11,6 +11,16 @@ pub type Order = Int where 1 <= it <= highest_order
 // The size below which a variable's value doesn't matter: one for all of them, or one for each.
 pub type AbsoluteTolerance = all(F64) | per_variable(List<F64>)
 
+// What to do with starting values that break a constraint.
+pub type BadStart = correct | refuse
+
+// A starting value that broke a constraint, and the value that meets it.
+pub data Correction { variable: Int, given: F64, corrected: F64 }
+
+pub Correction is Shown {
+  fn text(self) -> Text { "variable {@variable} from {@given} to {@corrected}" }
+}
+
 pub data Problem {
   // The value of each variable at the time `from`.
   start: List<F64>,
@@ -19,6 +29,7 @@ pub data Problem {
   // The positions of the variables that are fixed by a constraint. In their places, the rate
   // function returns amounts that have to be zero.
   algebraic: List<Int> = [],
+  bad_start: BadStart = :correct,
   // Each step's estimated error in each variable y is held within absolute + relative * |y|.
   relative_tolerance: F64 = 1e-6,
   absolute_tolerance: AbsoluteTolerance = :all(1e-9),
@@ -43,6 +54,9 @@ pub type Refusal =
   | no_such_variable(Int)
   | repeated_variable(Int)
   | rate_not_finite(Int)
+  | inconsistent_start(List<Correction>)
+  | constraints_singular
+  | constraints_not_met
 
 pub Refusal is Shown {
   fn text(self) -> Text {
@@ -61,6 +75,14 @@ pub Refusal is Shown {
       :no_such_variable(i) => "`algebraic` lists variable {i}, which doesn't exist"
       :repeated_variable(i) => "`algebraic` lists variable {i} twice"
       :rate_not_finite(i) => "the rate function's result for variable {i} isn't finite at the start"
+      :inconsistent_start(needed) => {
+        changes = needed.map(correction => "{correction}").join(", and ")
+        "the starting values break a constraint, which would be met by changing {changes}"
+      }
+      :constraints_singular => "the constraints don't fix the algebraic variables at the start"
+      :constraints_not_met => {
+        "no starting values were found that meet the constraints to within the tolerances"
+      }
     }
   }
 }

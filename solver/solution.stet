@@ -1,7 +1,7 @@
 // A trajectory, with the account of how it was made. Only this module can add to either.
 
 import ./bdf { Point }
-import ./problem { Order, highest_order }
+import ./problem { Correction, Order, highest_order }
 
 pub data Effort {
   attempted_steps: Int = 0,
@@ -32,6 +32,8 @@ pub type Solution {
   // The start, and then the end of each accepted step.
   pub readonly points: List<Point>,
   pub readonly effort: Effort,
+  // The starting values that had to be changed to meet the constraints.
+  pub readonly corrections: List<Correction>,
 }
   claim @effort.attempted_steps == @effort.accepted_steps + @effort.rejected_steps
   claim 0 <= @effort.failed_solves <= @effort.rejected_steps
@@ -57,8 +59,8 @@ pub fn Solution.at(self, time: F64) -> List<F64>? {
   bdf.polynomial(@points[end - @points[end].order..end + 1], time)
 }
 
-internal fn begin(time: F64, values: [F64]) -> Solution {
-  Solution { points: [Point { time, values, order: 0 }], effort: Effort {} }
+internal fn begin(time: F64, values: [F64], corrections: [Correction]) -> Solution {
+  Solution { points: [Point { time, values, order: 0 }], effort: Effort {}, corrections }
 }
 
 internal fn Solution.accept(edit self, time: F64, take values: List<F64>, order: Order) {

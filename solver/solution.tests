@@ -1,6 +1,6 @@
 // The squares of the times, with steps of order 1, 2, 2 and 1.
 fn squares() -> Solution {
-  var solution = begin(0.0, [0.0])
+  var solution = begin(0.0, [0.0], [])
   solution.accept(1.0, [1.0], 1)
   solution.accept(2.0, [4.0], 2)
   solution.accept(4.0, [16.0], 2)

@@ -1,10 +1,11 @@
 // Carries a problem from its start to its end, one attempted step at a time.
 
-import ./bdf { Point }
+import ./bdf
 import ./control { Control, Errors }
 import ./newton { Newton }
 import ./problem as problems { Order, Problem, Refusal, Variables }
 import ./solution { Rejection, Solution }
+import ./start { Start }
 
 // A run that couldn't reach its end. `partial` has the trajectory and the effort up to there.
 pub data Stopped { reason: StopReason, partial: Solution }
@@ -92,19 +93,15 @@ fn integrate<E>(
 fn Stepper.new<E>(problem: Problem, rates: fn(F64, [F64]) -> List<F64> fails E) -> Stepper
     fails Refusal | E {
   variables = problems.check(problem)
-  start_rates = rates(problem.from, problem.start)
-  if start_rates.find_where(rate => not rate.is_finite()) is some(i) {
-    fail Refusal.rate_not_finite(i)
-  }
-
-  first_step = control.first_step(problem, variables.size_of(problem.start, start_rates))
+  Start { values, corrections } = start.consistent(problem, variables, rates)
+  start_rates = start.direction(problem, variables, values, rates)
   Stepper {
     problem,
     variables,
     start_rates,
-    solution: solution.begin(problem.from, problem.start),
+    solution: solution.begin(problem.from, values, corrections),
     newton: Newton(),
-    control: Control(first_step),
+    control: Control(problem, variables.size_of(values, start_rates)),
   }
 }
 
@@ -158,10 +155,8 @@ fn Prediction.error_of(self, values: [F64], variables: Variables) -> F64 {
 }
 
 fn Stepper.predict(self, order: Order, time: F64) -> Prediction {
-  if @solution.points is [start] {
-    values = List.filled_by(start.values.size, i => {
-      start.values[i] + (time - start.time) * @start_rates[i]
-    })
+  if @solution.points is [first] {
+    values = start.along(first.values, @start_rates, time - first.time)
 
     // The tangent and a step of order 1 miss the curve by the same amount, on opposite sides.
     return Prediction { values, error_share: 0.5 }

@@ -1,0 +1,71 @@
+// Makes sure that a run begins at values which meet its constraints, and finds which way it sets
+// off.
+
+import ./constraints
+import ./control { Control }
+import ./problem { Correction, Problem, Refusal, Variables }
+
+pub data Start { values: List<F64>, corrections: List<Correction> }
+
+// Corrects the algebraic variables that are more than a tolerance from meeting the constraints.
+pub fn consistent<E>(
+  problem: Problem,
+  variables: Variables,
+  rates: fn(F64, [F64]) -> List<F64> fails E,
+) -> Start fails Refusal | E {
+  var start = Start { values: problem.start, corrections: [] }
+  if problem.algebraic.is_empty() { return start }
+
+  results = rates(problem.from, problem.start)
+  if problem.algebraic.first_where(i => not results[i].is_finite()) is some(i) {
+    fail Refusal.rate_not_finite(i)
+  }
+
+  found = match constraints.satisfy(problem, variables, problem.from, problem.start, rates) {
+    :found(values) => values
+    :singular => fail Refusal.constraints_singular
+    :not_found => fail Refusal.constraints_not_met
+  }
+
+  for i, given in problem.start {
+    if variables.is_algebraic[i] and (found[i] - given).abs() > variables.tolerance(i, found[i]) {
+      start.values[i] = found[i]
+      start.corrections.push(Correction { variable: i, given, corrected: found[i] })
+    }
+  }
+
+  if problem.bad_start is :refuse and not start.corrections.is_empty() {
+    fail Refusal.inconsistent_start(start.corrections)
+  }
+
+  start
+}
+
+// Each variable's rate of change at the start.
+pub fn direction<E>(
+  problem: Problem,
+  variables: Variables,
+  values: [F64],
+  rates: fn(F64, [F64]) -> List<F64> fails E,
+) -> List<F64> fails Refusal | E {
+  var found = rates(problem.from, values)
+  if found.find_where(rate => not rate.is_finite()) is some(i) { fail Refusal.rate_not_finite(i) }
+  if problem.algebraic.is_empty() { return found }
+
+  // An algebraic variable has no rate of its own, so see where its constraint puts it a moment
+  // later. If that's nowhere, it's predicted to stay still, and the first step will find out.
+  for i in problem.algebraic { found[i] = 0.0 }
+  soon = Control(problem, variables.size_of(values, found)).next_time(problem.from, problem)
+  step = soon - problem.from
+  ahead = along(values, found, step)
+  if step > 0.0 and constraints.satisfy(problem, variables, soon, ahead, rates) is :found(later) {
+    for i in problem.algebraic { found[i] = (later[i] - values[i]) / step }
+  }
+
+  found
+}
+
+// Where the values would be after a step at constant rates.
+pub fn along(values: [F64], rates: [F64], step: F64) -> List<F64> {
+  List.filled_by(values.size, i => values[i] + step * rates[i])
+}

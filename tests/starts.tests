@@ -1,0 +1,78 @@
+// Starting values that break a constraint are corrected and reported, or refused.
+
+import stiff { Correction, Problem, Refusal }
+import ./helpers { solved, worst_error }
+
+// Variable 1 is the square of variable 0, and variable 2 is 3.
+fn squared(_time: F64, y: [F64]) -> List<F64> { [-y[1], y[1] - y[0] * y[0], y[2] - 3.0] }
+
+const broken = Problem { start: [2.0, 7.0, 3.0], to: 1.0, algebraic: [1, 2] }
+
+test "a start that breaks a constraint is corrected, and that's reported" {
+  solution = solved(broken, squared)
+  expect solution.corrections is [Correction { variable: 1, given, corrected }]
+    and given == 7.0
+    and corrected.is_near(4.0, 1e-9)
+    and solution.points[0].values == [2.0, corrected, 3.0]
+  expect worst_error(solution, 0, t => 2.0 / (1.0 + 2.0 * t)) < 2e-5
+}
+
+test "a caller can have it refused instead, and is told what would meet it" {
+  expect stiff.solve(
+    Problem { ..broken, bad_start: :refuse },
+    squared,
+  ) fails Refusal.inconsistent_start([Correction { variable: 1, .. }])
+
+  refusal = Refusal.inconsistent_start([Correction { variable: 1, given: 7.0, corrected: 4.0 }])
+  expect "{refusal}"
+    == "the starting values break a constraint, which would be met by changing variable 1 from 7 to 4"
+}
+
+test "a start within its tolerance is left alone, and one just outside isn't" {
+  close = Problem {
+    ..broken,
+    start: [2.0, 4.0 + each(0.0, 3.9e-6, -3.9e-6), 3.0],
+    bad_start: :refuse,
+  }
+
+  solution = solved(close, squared)
+  expect solution.corrections.is_empty() and solution.points[0].values == close.start
+
+  outside = Problem { ..broken, start: [2.0, 4.0 + each(4.1e-6, -4.1e-6), 3.0] }
+  expect solved(outside, squared).corrections.size == 1
+}
+
+test "a run can carry on from the end of another" {
+  end = solved(broken, squared).last()
+  _ = solved(
+    Problem { ..broken, start: end.values, from: 1.0, to: 2.0, bad_start: :refuse },
+    squared,
+  )
+}
+
+test "an empty span just corrects the start" {
+  solution = solved(Problem { ..broken, to: 0.0 }, squared)
+  expect solution.points.size == 1 and solution.corrections.size == 1
+}
+
+test "a constraint that can't be met is refused" {
+  problem = Problem { start: [1.0, 3.0], to: 1.0, algebraic: [1] }
+  expect stiff.solve(problem, (_, y) => [0.0, y[1] * y[1] + y[0]]) fails Refusal.constraints_not_met
+}
+
+test "a constraint that doesn't involve any algebraic variable is refused" {
+  problem = Problem { start: [each(0.0, 1.0), 1.0], to: 1.0, algebraic: [1] }
+  expect stiff.solve(problem, (t, y) => [y[1], y[0] - t.sin()]) fails Refusal.constraints_singular
+}
+
+test "a constraint has to be finite at the guess, but a rate only once that's corrected" {
+  problem = Problem { start: [0.0, 0.0], to: 1.0, algebraic: [1] }
+  expect stiff.solve(problem, (_, y) => [0.0, y[1].ln()]) fails Refusal.rate_not_finite(1)
+  expect solved(problem, (_, y) => [1.0 / y[1], y[1] - 2.0]).last().values[0].is_near(0.5, 1e-9)
+}
+
+test "an algebraic variable can be moving at a start so late that steps can't be tiny" {
+  problem = Problem { start: [0.0], from: 1.8e9, to: 1.8e9 + 10.0, algebraic: [0] }
+  solution = solved(problem, (t, y) => [y[0] - (t - 1.8e9).sin()])
+  expect worst_error(solution, 0, t => (t - 1.8e9).sin()) < 3e-6
+}
