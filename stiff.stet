@@ -25,8 +25,9 @@ pub type StopReason = stepper.StopReason
 pub type Rejection = solution.Rejection
 
 // Follows the problem's variables from its start to its end. `rates(time, values)` returns each
-// variable's rate of change. It's only called at times within the span, but also with trial values.
-// If it returns a number that isn't finite, a shorter step is tried. If it fails, so does the run.
+// variable's rate of change. It's only called at times within the span and with finite values,
+// though many are just trials. If it returns a number that isn't finite, a shorter step is tried.
+// If it fails, so does the run.
 pub fn solve<E>(problem: Problem, rates: fn(F64, [F64]) -> List<F64> fails E) -> Solution
     fails Refusal | WrongRateCount | Stopped | E {
   stepper.run(problem, rates)

@@ -85,7 +85,7 @@ fn improve<E>(
     is_narrow = scale.abs() == 1.0
     if is_narrow { is_singular = false }
 
-    round = Round { values, left, change: factors.solve(left) }
+    round = Round { values: copy values, left: copy left, change: factors.solve(left) }
     if residuals.variables.size_of(values, round.change) <= settled_change {
       if is_narrow and residuals.confirm(round, matrix, constraints) {
         return :settled(round.moved(1.0))
@@ -112,11 +112,8 @@ fn shortened<E>(
   var share = 1.0
   while share * size > settled_change {
     next = round.moved(share)
-    if next.all(value => value.is_finite()) {
-      following = factors.solve(constraints(residuals.equation.time, next))
-      if residuals.variables.size_of(round.values, following) < size { return next }
-    }
-
+    following = factors.solve(constraints(residuals.equation.time, next))
+    if residuals.variables.size_of(round.values, following) < size { return next }
     share /= 2.0
   }
 

@@ -29,7 +29,7 @@ pub type Outcome = converged(List<F64>) | failed
 // The factors of the residuals' slopes, for one gamma.
 type Factored { gamma: F64, factors: lu.Factors }
 
-// Some values, and the rate function's results there. All of them are finite.
+// Some values, and the rate function's results there, which are finite.
 data Trial { values: List<F64>, results: List<F64> }
 
 pub type Newton {
@@ -102,7 +102,6 @@ fn Newton.iterate<E>(
 
 fn try_at<E>(time: F64, values: [F64], rates: fn(F64, [F64]) -> List<F64> fails E) -> Trial?
     fails E {
-  if not values.all(value => value.is_finite()) { return none }
   results = rates(time, values)
   if results.all(result => result.is_finite()) { Trial { values, results } } else { none }
 }

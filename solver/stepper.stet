@@ -48,6 +48,9 @@ pub fn run<E>(problem: Problem, rates: fn(F64, [F64]) -> List<F64> fails E) -> S
     fails Refusal | WrongRateCount | Stopped | E {
   var rate_calls = 0
   (stepper, stop) = integrate(problem, (time, values) => {
+    // A trial that has overflowed is hopeless, and the caller's function shouldn't have to expect
+    // it.
+    if not values.all(value => value.is_finite()) { return List.filled(values.size, F64.nan()) }
     rate_calls += 1
     checked_rates(time, values, rates)
   })

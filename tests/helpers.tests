@@ -15,7 +15,8 @@ pub fn stopped(problem: Problem, rates: fn(F64, [F64]) -> List<F64>) -> Stopped 
   Stopped { reason: reason else panic("the run finished"), partial }
 }
 
-fn watched_run(
+// The same, for a problem that may or may not be finished.
+pub fn watched_run(
   problem: Problem,
   rates: fn(F64, [F64]) -> List<F64>,
 ) -> (Solution, stiff.StopReason?) {

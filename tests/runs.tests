@@ -1,7 +1,7 @@
 // How a run begins and ends.
 
 import stiff { Problem, Refusal, WrongRateCount }
-import ./helpers { solved, stopped, worst_error }
+import ./helpers { solved, stopped, watched_run, worst_error }
 
 const plain = Problem { start: [1.0], to: 1.0, relative_tolerance: 1e-4 }
 
@@ -85,4 +85,45 @@ test "the rate function's own failure ends the run" {
   } else {
     [-y[0]]
   }) fails OffTheTable {}
+}
+
+test "any numbers at all are refused, or give a run that keeps the rules" (
+  start: (F64, F64),
+  from: F64,
+  span: F64,
+  tolerance: F64,
+  pull: F64,
+  push: F64,
+  has_constraint: Bool,
+  max_order: stiff.Order,
+) {
+  problem = Problem {
+    start: [start.0, start.1],
+    from,
+    to: from + span.abs(),
+    algebraic: if has_constraint { [1] } else { [] },
+    absolute_tolerance: :all(tolerance.abs()),
+    max_order,
+    max_attempts: 60,
+  }
+
+  _ = watched_run(problem, (t, y) => [
+    pull * y[0] * y[1] + push,
+    y[0] - y[1] + t,
+  ]) catch Refusal(_) {
+    return
+  }
+}
+
+test "a trial that overflows isn't shown to the rate function" {
+  from = -2.158020071332986e285
+  problem = Problem {
+    start: [0.0, from],
+    from,
+    to: from + 1.9e270,
+    algebraic: [1],
+    max_attempts: 60,
+  }
+
+  _ = stopped(problem, (t, y) => [-1.5e39, y[0] - y[1] + t])
 }
