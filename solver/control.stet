@@ -54,8 +54,8 @@ pub fn Control.next_time(self, now: F64, problem: Problem) -> F64 {
   now + min(step, left / 2.0)
 }
 
-// Whether rejections have left no step that's both shorter and able to move the time forward.
-pub fn Control.is_exhausted(self, now: F64) -> Bool { @step < shortest_step(now) }
+// Whether the next step is already as short as it can be while moving the time forward.
+pub fn Control.is_at_shortest(self, now: F64) -> Bool { @step <= shortest_step(now) }
 
 // Whether the step that's being taken completes a steady run, after which steps may grow or change
 // their order. The formulas are only stable with such a run between changes.

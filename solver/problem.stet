@@ -79,7 +79,9 @@ pub Refusal is Shown {
         changes = needed.map(correction => "{correction}").join(", and ")
         "the starting values break a constraint, which would be met by changing {changes}"
       }
-      :constraints_singular => "the constraints don't fix the algebraic variables at the start"
+      :constraints_singular => {
+        "the constraints don't fix the algebraic variables at the start, to within the tolerances"
+      }
       :constraints_not_met => {
         "no starting values were found that meet the constraints to within the tolerances"
       }

@@ -84,8 +84,8 @@ fn integrate<E>(
       return (stepper, :out_of_attempts)
     }
 
-    rejection = stepper.attempt(rates)
-    if rejection is some(why) and stepper.control.is_exhausted(stepper.solution.last().time) {
+    is_last_chance = stepper.control.is_at_shortest(stepper.solution.last().time)
+    if stepper.attempt(rates) is some(why) and is_last_chance {
       return (stepper, :step_too_small(why))
     }
   }

@@ -127,3 +127,9 @@ test "a trial that overflows isn't shown to the rate function" {
 
   _ = stopped(problem, (t, y) => [-1.5e39, y[0] - y[1] + t])
 }
+
+test "a run only stops for a short step once the shortest has been tried" {
+  edge = each(0.3, 0.5, 0.7, 0.9)
+  stop = stopped(plain, (t, y) => [if t > edge { F64.nan() } else { -y[0] }])
+  expect edge - stop.partial.last().time <= 4.5 * F64.epsilon() * edge
+}
