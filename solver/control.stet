@@ -38,6 +38,13 @@ pub type Control {
 // be used next.
 pub data Errors { own: F64, lower: F64? = none, higher: F64? = none }
 
+// The order only moves by one, and only to a side that has an estimate.
+pub spec fn is_offered(next: Int, order: Int, errors: Errors) -> Bool {
+  next == order
+    or (next == order - 1 and errors.lower is not none)
+    or (next == order + 1 and errors.higher is not none)
+}
+
 // Begins with a step in which the fastest variable, at `speed` tolerances per unit of time, barely
 // moves.
 pub fn Control.new(problem: Problem, speed: F64) -> Control {
@@ -46,12 +53,15 @@ pub fn Control.new(problem: Problem, speed: F64) -> Control {
 
 // Where the next step ends. The last one lands exactly on `to`.
 pub fn Control.next_time(self, now: F64, problem: Problem) -> F64 {
+  claim now < result <= problem.to
+
   step = max(min(@step, problem.max_step else F64.infinity()), shortest_step(now))
   left = problem.to - now
-  if left <= step { return problem.to }
 
-  // Two even steps are better than a full one and a sliver.
-  now + min(step, left / 2.0)
+  // Near the end, two even steps are better than a full one and a sliver.
+  time = if left <= step { problem.to } else { now + min(step, left / 2.0) }
+  if not (now < time <= problem.to) { panic("even the shortest step moves the time forward") }
+  time
 }
 
 // Whether the next step is already as short as it can be while moving the time forward.
@@ -62,7 +72,7 @@ pub fn Control.is_at_shortest(self, now: F64) -> Bool { @step <= shortest_step(n
 pub fn Control.is_change_due(self) -> Bool { @steady_steps >= @order }
 
 pub fn Control.after_accepted(edit self, step: F64, errors: Errors) {
-  claim (@order - old @order).abs() <= 1
+  claim is_offered(@order, old @order, errors)
 
   if @is_change_due() {
     (order, factor) = best_order(@order, errors)
@@ -77,7 +87,7 @@ pub fn Control.after_accepted(edit self, step: F64, errors: Errors) {
 }
 
 pub fn Control.after_large_error(edit self, step: F64, errors: Errors) {
-  claim (@order - old @order).abs() <= 1
+  claim is_offered(@order, old @order, errors)
 
   (order, factor) = best_order(@order, errors)
   (@order, @step, @steady_steps) = (order, step * min(factor, shrink_after_large_error), 0)
@@ -90,6 +100,8 @@ pub fn Control.after_failed_solve(edit self, step: F64) {
 
 // The order that allows the longest step, and what to multiply the step by for it.
 fn best_order(order: Order, errors: Errors) -> (Order, F64) {
+  claim is_offered(result.0, order, errors)
+
   // Above order 2, a fast oscillation that should have died away can be kept alive by the formula
   // itself, and would then limit every step. A lower order damps it, even if it looks no better
   // now.

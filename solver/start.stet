@@ -55,10 +55,11 @@ pub fn direction<E>(
   // An algebraic variable has no rate of its own, so see where its constraint puts it a moment
   // later. If that's nowhere, it's predicted to stay still, and the first step will find out.
   for i in problem.algebraic { found[i] = 0.0 }
+  if problem.from == problem.to { return found }
   soon = Control(problem, variables.size_of(values, found)).next_time(problem.from, problem)
   step = soon - problem.from
   ahead = along(values, found, step)
-  if step > 0.0 and constraints.satisfy(problem, variables, soon, ahead, rates) is :found(later) {
+  if constraints.satisfy(problem, variables, soon, ahead, rates) is :found(later) {
     for i in problem.algebraic { found[i] = (later[i] - values[i]) / step }
   }
 

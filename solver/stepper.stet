@@ -43,6 +43,11 @@ type Stepper {
   newton: Newton,
   control: Control,
 }
+  claim (@control.order - @solution.last().order).abs() <= 1
+  claim @control.order <= @problem.max_order
+  claim every point in @solution.points { point.order <= @problem.max_order }
+  // The next step has all the earlier points that its order needs.
+  claim @control.order <= max(1, @solution.points.size - 1)
 
 pub fn run<E>(problem: Problem, rates: fn(F64, [F64]) -> List<F64> fails E) -> Solution
     fails Refusal | WrongRateCount | Stopped | E {
@@ -110,6 +115,25 @@ fn Stepper.new<E>(problem: Problem, rates: fn(F64, [F64]) -> List<F64> fails E) 
 
 // Tries one step, and returns why it was rejected, if it was.
 fn Stepper.attempt<E>(edit self, rates: fn(F64, [F64]) -> List<F64> fails E) -> Rejection? fails E {
+  // A step is only accepted with the very values that its inner solve converged to, and only if
+  // their error is within the tolerances.
+  claim before Solution.accept(_, _, accepted, _) {
+    last Newton.solve returned :converged(solved) and identical(accepted, solved)
+  }
+
+  claim before Solution.accept(_, _, accepted, _) {
+    any Prediction.error_of(_, judged, _) returned error {
+      identical(judged, accepted) and error <= 1.0
+    }
+  }
+
+  // Whatever is accepted or not, a failed solve leaves no trace in the trajectory.
+  claim if Newton.solve returned :failed { identical(@solution.points, old @solution.points) }
+  claim (@control.order - old @control.order).abs() <= 1
+  claim if succeeds {
+    @solution.effort.attempted_steps == old @solution.effort.attempted_steps + 1
+  }
+
   now = @solution.last().time
   time = @control.next_time(now, @problem)
   order = @control.order
@@ -139,8 +163,8 @@ fn Stepper.attempt<E>(edit self, rates: fn(F64, [F64]) -> List<F64> fails E) -> 
     }
   }
 
-  @control.after_accepted(time - now, errors)
   @solution.accept(time, values, order)
+  @control.after_accepted(time - now, errors)
   none
 }
 
