@@ -5,6 +5,7 @@ pub module
 import ./solver/bdf
 import ./solver/problem as problems
 import ./solver/solution
+import ./solver/start
 import ./solver/stepper
 
 pub type Order = problems.Order
@@ -30,5 +31,19 @@ pub type Rejection = solution.Rejection
 // If it fails, so does the run.
 pub fn solve<E>(problem: Problem, rates: fn(F64, [F64]) -> List<F64> fails E) -> Solution
     fails Refusal | WrongRateCount | Stopped | E {
+  claim if succeeds {
+    identical(result.points[0].time, problem.from) and result.last().time == problem.to
+  }
+
+  claim if succeeds {
+    every point in result.points { point.order <= problem.max_order }
+  }
+
+  claim if succeeds {
+    start.is_reported(problem, result.points[0].values, result.corrections)
+  }
+
+  claim if succeeds and problem.bad_start is :refuse { result.corrections.is_empty() }
+
   stepper.run(problem, rates)
 }

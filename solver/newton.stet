@@ -48,6 +48,8 @@ pub fn Newton.solve<E>(
   variables: Variables,
   rates: fn(F64, [F64]) -> List<F64> fails E,
 ) -> Outcome fails E {
+  claim if succeeds and result is :converged(_) { last Residuals.confirm returned true }
+
   var trial = try_at(equation.time, guess, rates) else return :failed
   residuals = Residuals { equation, variables }
 

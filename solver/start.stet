@@ -7,12 +7,30 @@ import ./problem { Correction, Problem, Refusal, Variables }
 
 pub data Start { values: List<F64>, corrections: List<Correction> }
 
+// The values are the problem's own apart from the corrections, and each correction tells the truth.
+pub spec fn is_reported(problem: Problem, values: [F64], corrections: [Correction]) -> Bool {
+  values.size == problem.start.size
+    and every i in 0..values.size {
+      identical(values[i], problem.start[i])
+        or any correction in corrections { correction.variable == i }
+    }
+    and every correction in corrections {
+      0 <= correction.variable < values.size
+        and problem.algebraic.has(correction.variable)
+        and identical(correction.given, problem.start[correction.variable])
+        and identical(correction.corrected, values[correction.variable])
+    }
+}
+
 // Corrects the algebraic variables that are more than a tolerance from meeting the constraints.
 pub fn consistent<E>(
   problem: Problem,
   variables: Variables,
   rates: fn(F64, [F64]) -> List<F64> fails E,
 ) -> Start fails Refusal | E {
+  claim if succeeds { is_reported(problem, result.values, result.corrections) }
+  claim if succeeds and problem.bad_start is :refuse { result.corrections.is_empty() }
+
   var start = Start { values: problem.start, corrections: [] }
   if problem.algebraic.is_empty() { return start }
 
@@ -28,7 +46,10 @@ pub fn consistent<E>(
   }
 
   for i, given in problem.start {
-    if variables.is_algebraic[i] and (found[i] - given).abs() > variables.tolerance(i, found[i]) {
+    invariant is_reported(problem, start.values, start.corrections)
+    invariant every correction in start.corrections { correction.variable < i }
+
+    if problem.algebraic.has(i) and (found[i] - given).abs() > variables.tolerance(i, found[i]) {
       start.values[i] = found[i]
       start.corrections.push(Correction { variable: i, given, corrected: found[i] })
     }

@@ -45,12 +45,18 @@ type Stepper {
 }
   claim (@control.order - @solution.last().order).abs() <= 1
   claim @control.order <= @problem.max_order
+  claim identical(@solution.points[0].time, @problem.from) and @solution.last().time <= @problem.to
+  claim start.is_reported(@problem, @solution.points[0].values, @solution.corrections)
+  claim if @problem.bad_start is :refuse { @solution.corrections.is_empty() }
   claim every point in @solution.points { point.order <= @problem.max_order }
   // The next step has all the earlier points that its order needs.
   claim @control.order <= max(1, @solution.points.size - 1)
 
 pub fn run<E>(problem: Problem, rates: fn(F64, [F64]) -> List<F64> fails E) -> Solution
     fails Refusal | WrongRateCount | Stopped | E {
+  // The account counts the calls that were really made.
+  claim if succeeds { result.effort.attempted_steps == Stepper.attempt.calls.size }
+
   var rate_calls = 0
   (stepper, stop) = integrate(problem, (time, values) => {
     // A trial that has overflowed is hopeless, and the caller's function shouldn't have to expect
