@@ -1,0 +1,55 @@
+// Runs the package at sizes that are too slow for the other tests.
+
+import math { pi }
+import stiff { Problem }
+
+data Wrong { what: Text }
+
+// A rod of 1,000 cells cools between two ends that are held at zero by constraints. A sine keeps
+// its shape, and decays at a rate that's known exactly.
+fn cooling_rod() {
+  cells = 1000
+  width = 1.0 / F64(cells - 1)
+  shape = List.filled_by(cells, i => (pi * F64(i) * width).sin())
+  problem = Problem { start: [5.0] + shape[1..], to: 0.2, algebraic: [0, cells - 1] }
+  solution = stiff.solve(problem, (_, y) => List.filled_by(cells, i => {
+    if i == 0 or i == cells - 1 {
+      y[i]
+    } else {
+      (y[i - 1] - 2.0 * y[i] + y[i + 1]) / (width * width)
+    }
+  }))
+
+  Console.print("rod: {solution.effort}")
+  decay = (-problem.to * (2.0 * (pi * width / 2.0).sin() / width).powi(2)).exp()
+  for i, value in solution.last().values {
+    if not value.is_near(decay * shape[i], 1e-5) { fail Wrong { what: "cell {i} is at {value}" } }
+  }
+
+  if solution.corrections.size != 1 { fail Wrong { what: "just one end should be corrected" } }
+  if solution.effort.attempted_steps > 200 { fail Wrong { what: "the rod took too many steps" } }
+}
+
+// Van der Pol's oscillator changes sign abruptly every 807.2 units of time.
+fn long_oscillation() {
+  solution = stiff.solve(Problem { start: [2.0, 0.0], to: 200.5 * 807.2 }, (_, y) => {
+    [y[1], 1000.0 * (1.0 - y[0] * y[0]) * y[1] - y[0]]
+  })
+
+  Console.print("oscillator: {solution.effort}")
+  var flips = 0
+  for i in 1..solution.points.size {
+    if (solution.points[i - 1].values[0] < 0.0) != (solution.points[i].values[0] < 0.0) {
+      flips += 1
+    }
+  }
+
+  if flips != 200 {
+    fail Wrong { what: "the oscillator changed sign {flips} times" }
+  }
+}
+
+fn main() {
+  cooling_rod()
+  long_oscillation()
+}
