@@ -12,3 +12,12 @@
 4. Starting values that break a constraint are corrected and reported, or refused. Nothing that I passed in is changed without my being told.
 5. A run that succeeds goes forward in time from my start to exactly my end. One that can't get there fails, and never passes for a finished one.
 6. My answers are about as accurate as I asked, and fast processes that have died away don't make the solver crawl.
+
+## Other rules
+- A starting value counts as breaking a constraint when it's more than its own tolerance from the value that meets it. A closer one is left as it is, and isn't reported.
+- Where a constraint has several solutions, the correction is whichever one Newton's method reaches from the guess. A guess where the constraint is flat may be refused.
+- A span whose `to` equals its `from` takes no steps, but its start is still corrected.
+- A result from the rate function that isn't finite is refused at the start. Later it fails that inner solve, and a shorter step is tried.
+- A step that's rejected at the shortest size stops the run.
+- The start's `order` is 0, and the first step's is 1.
+- `slope_matrices` and `factorizations` count only the steps' own. The work of checking and correcting the start shows in `rate_calls`.

@@ -1,3 +1,76 @@
 # stiff
 
-Integrates equations that mix very fast and very slow changes, with or without algebraic constraints.
+Integrates equations that mix very fast and very slow changes, such as reaction networks and thermal models. It uses implicit backward differences of order 1 to 5, adjusts its step size and order as it goes, and keeps its slope matrix for as long as that works. Some variables can be fixed by constraints.
+
+Add it to a Stet program with `stet add PATH/TO/THIS/FOLDER local/stiff`. Then:
+
+```stet
+import local/stiff
+
+// A probe follows a block a million times faster than the block cools.
+fn rates(_time: F64, y: [F64]) -> List<F64> {
+  (block, probe, heat_loss) = (y[0], y[1], y[2])
+  [
+    -heat_loss,
+    1e6 * (block - probe),
+    heat_loss - 0.5 * (block - 20.0),  // A constraint: this has to be zero.
+  ]
+}
+
+fn main() {
+  problem = stiff.Problem { start: [100.0, 20.0, 0.0], to: 10.0, algebraic: [2] }
+  solution = stiff.solve(problem, rates)
+  for correction in solution.corrections { Console.print("corrected {correction}") }
+  if solution.at(2.0) is some(y) { Console.print("probe at time 2: {y[1].to_fixed(2)}") }
+  Console.print("{solution.effort}")
+}
+```
+
+The rate function returns one number for each variable: its rate of change or, for a variable that's listed in `algebraic`, an amount that has to be zero. It can be a closure, and it can fail. demo/main.stet solves a reaction network.
+
+## The problem
+| Field | Default | What it is |
+|-|-|-|
+| `start` | | The starting values. An algebraic variable's can be a guess. |
+| `from`, `to` | 0, and none | The span of time, which runs forward. |
+| `algebraic` | `[]` | The positions of the variables that constraints fix. |
+| `bad_start` | `:correct` | Or `:refuse`, to fail if the start breaks a constraint. |
+| `relative_tolerance` | `1e-6` | At least 1e-13, and less than 1. |
+| `absolute_tolerance` | `:all(1e-9)` | Or `:per_variable([…])`. Set it below the smallest value that matters, or that can grow to matter. |
+| `max_step` | none | Set it below the briefest pulse in your inputs, since a step can't see one that it jumps over. |
+| `max_order` | 5 | Use 2 if a fast oscillation that's barely damped holds the steps back. |
+| `max_attempts` | none | Stops the run after this many steps. Set it if a rate can chatter, as `-sign(y)` does at zero, since that takes billions. |
+
+Each step's estimated error in each variable `y` is held within `absolute + relative * |y|`. Those errors add up, so the error of a whole run is often tens of times that, and more if the system never forgets them.
+
+## The solution
+| | |
+|-|-|
+| `points` | The start and each accepted step, with its `time`, `values` and `order`. |
+| `last()` | The last of those. |
+| `at(time)` | The values at any time in the run, or none outside it. |
+| `corrections` | Each starting value that was changed, as `variable`, `given` and `corrected`. |
+| `effort` | `attempted_steps`, `accepted_steps`, `rejected_steps`, `failed_solves`, `rate_calls`, `slope_matrices` and `factorizations`. |
+
+`solve` can fail with:
+- `Refusal`, before any step, if the problem makes no sense or its start can't be made to meet the constraints.
+- `Stopped`, if the end can't be reached, as when the solution blows up. It has the `reason`, and the solution so far as `partial`.
+- `WrongRateCount`, or the rate function's own failure.
+
+## Limits
+- The constraints have to fix the algebraic variables directly (index 1). If one of those would jump, the run stops there. Solve each side of the jump as its own problem, and the second start will be corrected.
+- A step can't be shorter than about 1e-15 times the current time. If something very sudden happens late, begin a new problem there with its time counted from 0.
+- The slope matrix is dense. A rod of 1,000 cells takes about half a second, and one of 2,000 about two seconds. A system of two variables takes about two million steps a second.
+
+## What's proved, and what's only tested
+Proved, for stopped runs as well as finished ones:
+- A step is only accepted with values that its inner solve reported as converged, and with an estimated error within the tolerances. A failed solve leaves the trajectory as it was. That the solve's verdict and the estimate are right is only tested.
+- The order changes by at most one from each attempt to the next, and from each accepted step to the next. It stays between 1 and `max_order`.
+- Attempted steps equal accepted plus rejected steps, and there's one point for each accepted step, after the start.
+- The first point has your starting values, apart from the corrections that are listed. Each of those is to an algebraic variable, and gives its true old and new values. With `:refuse` there are none. That a broken constraint is noticed, and that the new values meet it, is only tested.
+
+Proved for a finished run: it begins at `from` and ends exactly at `to`, and `attempted_steps` is the number of steps that were really tried.
+
+Checked on every step: time moves forward, and not past `to`.
+
+Everything numerical is only tested, including accuracy, `at`, the reuse of slopes, the other counts of effort, and that a run gets to its end at all. The tests compare with exact answers, with published ones (Robertson, Van der Pol, the Oregonator, HIRES and Akzo Nobel), and with an explicit method on generated reaction networks.
