@@ -32,18 +32,18 @@ pub type Rejection = solution.Rejection
 pub fn solve<E>(problem: Problem, rates: fn(F64, [F64]) -> List<F64> fails E) -> Solution
     fails Refusal | WrongRateCount | Stopped | E {
   claim if succeeds {
-    identical(result.points[0].time, problem.from) and result.last().time == problem.to
+    is_faithful(result, problem) and result.last().time == problem.to
   }
 
-  claim if succeeds {
-    every point in result.points { point.order <= problem.max_order }
-  }
-
-  claim if succeeds {
-    start.is_reported(problem, result.points[0].values, result.corrections)
-  }
-
-  claim if succeeds and problem.bad_start is :refuse { result.corrections.is_empty() }
+  claim if fails Stopped(stop) { is_faithful(stop.partial, problem) }
 
   stepper.run(problem, rates)
+}
+
+// The solution begins where the problem does, apart from what it reports, and keeps to its options.
+spec fn is_faithful(found: Solution, problem: Problem) -> Bool {
+  identical(found.points[0].time, problem.from)
+    and start.is_reported(problem, found.points[0].values, found.corrections)
+    and (problem.bad_start is :correct or found.corrections.is_empty())
+    and every point in found.points { point.order <= problem.max_order }
 }

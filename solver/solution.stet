@@ -49,7 +49,11 @@ pub spec fn follows(before: Point, after: Point) -> Bool {
 }
 
 // The latest point. In a finished run, it's at the problem's `to`.
-pub fn Solution.last(self) -> read Point { @points[@points.size - 1] }
+pub fn Solution.last(self) -> read Point {
+  claim identical(result, @points[@points.size - 1])
+
+  @points[@points.size - 1]
+}
 
 // The values at any time that the run covered, from the polynomial of the step that crossed it.
 pub fn Solution.at(self, time: F64) -> List<F64>? {
@@ -65,6 +69,7 @@ internal fn begin(time: F64, values: [F64], corrections: [Correction]) -> Soluti
 
 internal fn Solution.accept(edit self, time: F64, take values: List<F64>, order: Order) {
   proved require follows(@last(), Point { time, values, order })
+  claim identical(@points, old @points + [Point { time, values: old values, order }])
 
   @points.push(Point { time, values, order })
   @effort.attempted_steps += 1

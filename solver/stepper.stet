@@ -133,8 +133,12 @@ fn Stepper.attempt<E>(edit self, rates: fn(F64, [F64]) -> List<F64> fails E) -> 
     }
   }
 
-  // Whatever is accepted or not, a failed solve leaves no trace in the trajectory.
+  // A failed solve leaves no trace in the trajectory.
   claim if Newton.solve returned :failed { identical(@solution.points, old @solution.points) }
+
+  // The order that's chosen is the one that's used, and the one that's recorded.
+  claim before bdf.equation(history, _) { history.size == old @control.order }
+  claim before Solution.accept(_, _, _, recorded) { recorded == old @control.order }
   claim (@control.order - old @control.order).abs() <= 1
   claim if succeeds {
     @solution.effort.attempted_steps == old @solution.effort.attempted_steps + 1
