@@ -16,6 +16,7 @@
 ## Other rules
 - A starting value counts as breaking a constraint when it's more than its own tolerance from the value that meets it. A closer one is left as it is, and isn't reported.
 - Where a constraint has several solutions, the correction is whichever one Newton's method reaches from the guess. A guess where the constraint is flat may be refused.
+- A constraint counts as met where it changes sign within a tolerance. So one that jumps across zero can be corrected to its jump, and the run then usually stops at its first step.
 - A span whose `to` equals its `from` takes no steps, but its start is still corrected.
 - A result from the rate function that isn't finite is refused at the start. Later it fails that inner solve, and a shorter step is tried.
 - A step that's rejected at the shortest size stops the run.

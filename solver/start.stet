@@ -46,6 +46,7 @@ pub fn consistent<E>(
   }
 
   for i, given in problem.start {
+    // Each variable is corrected at most once, so no correction goes out of date.
     invariant is_reported(problem, start.values, start.corrections)
     invariant every correction in start.corrections { correction.variable < i }
 
