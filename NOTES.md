@@ -1,9 +1,7 @@
 # Notes
 
 ## Open questions about the spec
-- **What form does a constraint take?** The spec only speaks of "variables fixed by a constraint". Here the caller lists those variables, and the rate function returns, in each one's place, an amount that has to be zero. The constraints have to fix those variables directly (index 1). Others, such as a pendulum's length, are refused.
-- **When is a bad start corrected, and when refused?** It's corrected if that can be done by moving only the constrained variables, and the caller hasn't asked for a refusal. Otherwise it's refused.
-- **Does "by at most one at a time" count rejected steps?** It holds both ways: from one attempt to the next, and from one accepted step to the next.
+None.
 
 ## Rules that must always hold
 1. A step whose inner solve failed never gets into my trajectory, and nor does one whose estimated error is over my tolerances.
@@ -14,6 +12,10 @@
 6. My answers are about as accurate as I asked, and fast processes that have died away don't make the solver crawl.
 
 ## Other rules
+The owner has settled the first three, which are readings of the spec.
+- The caller lists the variables that constraints fix, and the rate function returns, in each one's place, an amount that has to be zero. The constraints have to fix those variables directly (index 1). Others, such as a pendulum's length, are refused.
+- A bad start is corrected if that can be done by moving only the constrained variables, and the caller hasn't asked for a refusal. Otherwise it's refused.
+- The order changes by at most one both from one attempt to the next, and from one accepted step to the next.
 - A starting value counts as breaking a constraint when it's more than its own tolerance from the value that meets it. A closer one is left as it is, and isn't reported.
 - Where a constraint has several solutions, the correction is whichever one Newton's method reaches from the guess. A guess where the constraint is flat may be refused.
 - A constraint counts as met where it changes sign within a tolerance. So one that jumps across zero can be corrected to its jump, and the run then usually stops at its first step.
