@@ -48,8 +48,19 @@ pub fn watched_run(
 
 // The largest error in a variable, at the points and halfway between them.
 pub fn worst_error(solution: Solution, variable: Int, exact: fn(F64) -> F64) -> F64 {
-  var worst = 0.0, before = solution.points[0].time
+  worst_error_from(solution.points[0].time, solution, variable, exact)
+}
+
+// The same, leaving out what comes before a time.
+pub fn worst_error_from(
+  from: F64,
+  solution: Solution,
+  variable: Int,
+  exact: fn(F64) -> F64,
+) -> F64 {
+  var worst = 0.0, before = from
   for point in solution.points {
+    if point.time < from { continue }
     for time in [before + (point.time - before) / 2.0, point.time] {
       values = solution.at(time) else panic("{time} is in the run")
       worst = max(worst, (values[variable] - exact(time)).abs())

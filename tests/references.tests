@@ -39,6 +39,14 @@ test "Robertson's reactions, with one concentration far below its tolerance" {
   expect solution.effort.attempted_steps < 1000
 }
 
+test "Robertson's reactions need few steps and few slope matrices at the default tolerances" {
+  solution = solved(Problem { start: [1.0, 0.0, 0.0], to: 4e10 }, robertson)
+  expect solution.last().values[0].is_near(5.2083e-8, 3e-9)
+
+  effort = solution.effort
+  expect effort.attempted_steps < 1000 and 10 * effort.slope_matrices <= effort.attempted_steps
+}
+
 test "Van der Pol's oscillator" {
   solution = solved(tight([2.0, 0.0], 2000.0), (_, y) => {
     [y[1], 1000.0 * (1.0 - y[0] * y[0]) * y[1] - y[0]]

@@ -1,0 +1,85 @@
+// A fast reagent runs out early in a long run. From then on, what's left has to stay still, or
+// change at its own slow rate.
+
+import stiff { Problem, Solution }
+import ./helpers { solved, worst_error_from }
+
+// The reagent is long gone by this time.
+const used_up = 0.001
+
+// Solves a problem, and checks that it neither crawled nor kept asking for new slopes.
+fn briskly_solved(problem: Problem, rates: fn(F64, [F64]) -> List<F64>) -> Solution {
+  solution = solved(problem, rates)
+  effort = solution.effort
+  expect effort.attempted_steps < 1000 and 10 * effort.slope_matrices <= effort.attempted_steps
+  solution
+}
+
+test "a reaction stops when its catalyst has decayed" {
+  problem = Problem { start: [1.0, 1.0], to: each(1e6, 1e15) }
+  solution = briskly_solved(problem, (_, y) => [-1e6 * y[0], -1e6 * y[0] * y[1]])
+  expect worst_error_from(used_up, solution, 1, _ => 0.367879) < 1e-4
+}
+
+// A becomes B, and A and B become C.
+fn two_reactions(k: F64, y: [F64]) -> List<F64> {
+  (first, second) = (k * y[0], k * y[0] * y[1])
+  [-first - second, first - second, second]
+}
+
+const mixture = Problem { start: [1.0, 2.0, 0.0], to: 1e6 }
+
+// The first solves B + 2 ln(B - 1) = 1, and the second follows from the mass balance.
+const final_b = 1.703467
+const final_c = 0.648266
+
+test "the products of two fast reactions stay as they were left" {
+  problem = Problem { ..mixture, to: each(1e6, 1e15) }
+  solution = briskly_solved(problem, (_, y) => two_reactions(1e6, y))
+  expect worst_error_from(used_up, solution, 1, _ => final_b) < 1e-4
+  expect worst_error_from(used_up, solution, 2, _ => final_c) < 1e-4
+}
+
+test "they stay there when the mass balance is a constraint" {
+  problem = Problem { ..mixture, start: [1.0, 2.0, 5.0], algebraic: [2] }
+  solution = briskly_solved(problem, (_, y) => {
+    two_reactions(1e6, y)[..2] + [y[0] + y[1] + 2.0 * y[2] - 3.0]
+  })
+
+  expect solution.corrections is [only]
+    and (only.variable, only.given) == (2, 5.0)
+    and only.corrected.is_near(0.0, 1e-9)
+  expect worst_error_from(used_up, solution, 1, _ => final_b) < 1e-4
+  expect worst_error_from(used_up, solution, 2, _ => final_c) < 1e-4
+}
+
+test "they stay there with other options" {
+  (problem, bound) = each(
+    (Problem { ..mixture, relative_tolerance: 1e-3, absolute_tolerance: :all(1e-6) }, 0.02),
+    (Problem { ..mixture, max_order: 2 }, 1e-3),
+    (Problem { ..mixture, max_step: 100.0 }, 1e-4),
+  )
+
+  solution = solved(problem, (_, y) => two_reactions(1e6, y))
+  expect worst_error_from(used_up, solution, 1, _ => final_b) < bound
+}
+
+test "a slow loss of one product goes on at its own rate" {
+  solution = briskly_solved(Problem { ..mixture, to: 1000.0 }, (_, y) => {
+    var rates = two_reactions(1e9, y)
+    rates[1] -= 1e-4 * y[1]
+    rates
+  })
+
+  expect worst_error_from(used_up, solution, 1, t => final_b * (-1e-4 * t).exp()) < 1e-4
+  expect worst_error_from(used_up, solution, 2, _ => final_c) < 1e-4
+}
+
+test "a part goes on cooling slowly after a quench" {
+  k = each(1e6, 1e9)
+  solution = briskly_solved(Problem { start: [1.0, 900.0], to: 1e4 }, (_, y) => {
+    [-k * y[0], -(k * y[0] + 1e-4) * (y[1] - 300.0)]
+  })
+
+  expect worst_error_from(used_up, solution, 1, t => 300.0 + 600.0 * (-1.0 - 1e-4 * t).exp()) < 0.02
+}
