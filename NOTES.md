@@ -5,11 +5,13 @@ None.
 
 ## Rules that must always hold
 1. A step whose inner solve failed never gets into my trajectory, and nor does one whose estimated error is over my tolerances.
-2. The order changes by at most one at a time, and stays between 1 and the highest that I allow.
-3. Attempted steps equal accepted plus rejected steps, and the account tells me what was really done.
-4. Starting values that break a constraint are corrected and reported, or refused. Nothing that I passed in is changed without my being told.
-5. A run that succeeds goes forward in time from my start to exactly my end. One that can't get there fails, and never passes for a finished one.
-6. My answers are about as accurate as I asked, and fast processes that have died away don't make the solver crawl.
+2. Every accepted step solves its implicit equation to within my tolerances, in every variable, whatever the rates were earlier in the run.
+3. The order changes by at most one at a time, and stays between 1 and the highest that I allow.
+4. Attempted steps equal accepted plus rejected steps, and the account tells me what was really done.
+5. Starting values that break a constraint are corrected and reported, or refused. Nothing that I passed in is changed without my being told.
+6. A run that succeeds goes forward in time from my start to exactly my end. One that can't get there fails, and never passes for a finished one.
+7. My answers are about as accurate as I asked. Once a fast process is over, the slow ones go on at their true rates, and what should stay still does, however long the span.
+8. Fast processes that have died away don't make the solver crawl, and the slope matrix is reused while it works.
 
 ## Other rules
 The owner has settled the first three, which are readings of the spec.
@@ -18,7 +20,7 @@ The owner has settled the first three, which are readings of the spec.
 - The order changes by at most one both from one attempt to the next, and from one accepted step to the next.
 - A starting value counts as breaking a constraint when it's more than its own tolerance from the value that meets it. A closer one is left as it is, and isn't reported.
 - Where a constraint has several solutions, the correction is whichever one Newton's method reaches from the guess. A guess where the constraint is flat may be refused.
-- A constraint counts as met where it changes sign within a tolerance. So one that jumps across zero can be corrected to its jump, and the run then usually stops at its first step.
+- Constraints count as met where Newton's method settles and comes back to after a push, or where they all change sign together within a tolerance. So one that jumps across zero can be corrected to its jump, and the run then usually stops at its first step.
 - A span whose `to` equals its `from` takes no steps, but its start is still corrected.
 - A result from the rate function that isn't finite is refused at the start. Later it fails that inner solve, and a shorter step is tried.
 - A step that's rejected at the shortest size stops the run.

@@ -3,6 +3,7 @@
 
 import ./bdf { Equation }
 import ./lu
+import ./probe
 import ./problem { Problem, Variables }
 import ./residuals { Residuals, Round }
 import ./slopes
@@ -87,7 +88,8 @@ fn improve<E>(
 
     round = Round { values: copy values, left: copy left, change: factors.solve(left) }
     if residuals.variables.size_of(values, round.change) <= settled_change {
-      if is_narrow and residuals.confirm(round, matrix, constraints) {
+      if not is_narrow { continue }
+      if residuals.are_slight(round) or probe.confirm(residuals, round, factors, constraints) {
         return :settled(round.moved(1.0))
       }
     } else if shortened(residuals, round, factors, constraints) is some(next) {

@@ -55,6 +55,13 @@ test "nor is it when its constraint is steep in another variable too" {
   expect search is :found([a, b]) and a.is_near(-1.0, 1e-8) and b.is_near(0.0, 1e-10)
 }
 
+test "a root is found where the constraint has no slope to go by" {
+  guess = each(-3.0, 1.0)
+  expect_root(guess, 0.0, z => z * z.abs())
+  expect_root(guess, 0.3, z => (z - 0.3).cbrt())
+  expect_root(guess, 0.3, z => z - 0.3 + (z - 0.3).sign())
+}
+
 test "constraints in very different units are solved together" {
   search = search_from([5.0, 1.0], z => [1e20 * (z[0] * z[1] - 6.0), 1e-20 * (z[0] - z[1] - 1.0)])
   expect search is :found([a, b]) and a.is_near(3.0, 1e-8) and b.is_near(2.0, 1e-8)

@@ -3,6 +3,7 @@
 
 import ./bdf { Equation }
 import ./lu { Matrix }
+import ./probe
 import ./problem { Variables }
 import ./residuals { Residuals, Round }
 import ./slopes
@@ -48,7 +49,9 @@ pub fn Newton.solve<E>(
   variables: Variables,
   rates: fn(F64, [F64]) -> List<F64> fails E,
 ) -> Outcome fails E {
-  claim if succeeds and result is :converged(_) { last Residuals.confirm returned true }
+  claim if succeeds and result is :converged(_) {
+    last Residuals.are_slight returned true or last probe.confirm returned true
+  }
 
   var trial = try_at(equation.time, guess, rates) else return :failed
   residuals = Residuals { equation, variables }
@@ -80,7 +83,6 @@ fn Newton.iterate<E>(
   rates: fn(F64, [F64]) -> List<F64> fails E,
 ) -> Outcome fails E {
   @factor_for(residuals)
-  matrix = @slopes else return :failed
   factored = @factored else return :failed
 
   // One correction is never enough: only a second shows how fast they're shrinking.
@@ -92,7 +94,10 @@ fn Newton.iterate<E>(
     next = round.moved(1.0)
     size = residuals.variables.distance(trial.values, next)
     if has_converged(size, size_before) {
-      return if residuals.confirm(round, matrix, rates) { :converged(next) } else { :failed }
+      if residuals.are_slight(round) { return :converged(next) }
+      if size <= probe.largest_correction {
+        return if factored.confirm(residuals, trial, rates) { :converged(next) } else { :failed }
+      }
     }
 
     if size >= size_before { return :failed }
@@ -140,4 +145,20 @@ fn Factored.round(self, residuals: Residuals, trial: Trial) -> Round {
   })
 
   Round { values: trial.values, left, change: @factors.solve(damped) }
+}
+
+// Whether the trial really is next to the answer. So that a drift in gamma isn't held against these
+// factors, they're probed on the same step, stretched about the trial to their own gamma.
+fn Factored.confirm<E>(
+  self,
+  residuals: Residuals,
+  trial: Trial,
+  rates: fn(F64, [F64]) -> List<F64> fails E,
+) -> Bool fails E {
+  Equation { time, base, gamma } = residuals.equation
+  ratio = @gamma / gamma
+  far_base = List.filled_by(base.size, i => trial.values[i] + ratio * (base[i] - trial.values[i]))
+  equation = Equation { time, base: far_base, gamma: @gamma }
+  stretched = Residuals { equation, variables: residuals.variables }
+  probe.confirm(stretched, @round(stretched, trial), @factors, rates)
 }

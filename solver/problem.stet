@@ -93,7 +93,7 @@ pub Refusal is Shown {
 pub type Variables {
   pub readonly is_algebraic: List<Bool>,
   pub readonly absolute: List<F64>,
-  relative: F64,
+  pub readonly relative: F64,
 }
 
 // The shortest step from `time` that isn't mostly rounding.

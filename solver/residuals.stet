@@ -4,8 +4,11 @@ import ./bdf { Equation }
 import ./lu { Matrix }
 import ./problem { Variables }
 
-// An answer is confirmed by looking this many tolerances away from it.
-const probe_reach = 0.1
+// In tolerances.
+const largest_slight_residual = 0.1
+
+// A residual that's this share of its variable's relative tolerance is next to nothing.
+const slight_share = 1e-3
 
 pub data Residuals { equation: read Equation, variables: read Variables }
 
@@ -37,54 +40,24 @@ pub fn Round.moved(self, times: F64) -> List<F64> {
   List.filled_by(@values.size, i => @values[i] + times * @change[i])
 }
 
-// Whether each equation is really met near the end of this round.
-//
-// Slopes that are far too steep, as after a fast process is switched off, give tiny changes that
-// look like convergence. A large residual doesn't prove that, since a stiff equation has one even
-// very near its answer. But only an equation that's met nearby has a residual that changes sign
-// there.
-pub fn Residuals.confirm<E>(
-  self,
-  round: Round,
-  slopes: Matrix,
-  rates: fn(F64, [F64]) -> List<F64> fails E,
-) -> Bool fails E {
-  var doubtful = List<Int>()
-  for i in 0..round.left.size {
-    if not @is_slight(round, i) { doubtful.push(i) }
-  }
-
-  if doubtful.is_empty() { return true }
-
-  // Overshooting the change usually settles all of them, with one call.
-  size = @variables.size_of(round.values, round.change)
-  overshoot = round.moved(max(2.0, probe_reach / max(size, F64.epsilon())))
-  beyond = @at(overshoot, rates(@equation.time, overshoot))
-  for i in doubtful {
-    if changes_sign(round.left[i], beyond[i]) { continue }
-    probe = @probe_for(round, slopes, i)
-    if not changes_sign(round.left[i], @at(probe, rates(@equation.time, probe))[i]) { return false }
+// Whether the residuals show by themselves that the equations are met, whatever the slopes are.
+pub fn Residuals.are_slight(self, round: Round) -> Bool {
+  for i, left in round.left {
+    if left.abs() > @slight_size(round, i) or left.is_nan() { return false }
   }
 
   true
 }
 
-// Whether a residual is too small to matter, whatever the slopes are. A constraint's could be in
-// any units, so no size is safe.
-fn Residuals.is_slight(self, round: Round, i: Int) -> Bool {
-  if @variables.is_algebraic[i] { return round.left[i] == 0.0 }
-  round.left[i].abs() <= probe_reach * @variables.tolerance(i, round.values[i])
+// The largest residual that equation i can be left with.
+pub fn Residuals.slight_size(self, round: Round, i: Int) -> F64 {
+  // A constraint's residual could be in any units, so no size is safe.
+  if @variables.is_algebraic[i] { return 0.0 }
+
+  // Being within its own tolerance isn't enough, since a trace of a catalyst can move another
+  // variable by many of that one's. It also has to be cleared by the change, or be next to nothing.
+  next_to_nothing = slight_share * @variables.relative * round.values[i].abs()
+    + F64.epsilon() * @variables.absolute[i]
+  harmless = max(2.0 * round.change[i].abs(), next_to_nothing)
+  min(harmless, largest_slight_residual * @variables.tolerance(i, round.values[i]))
 }
-
-// The round's end, with each variable moved in the direction that helps equation i.
-fn Residuals.probe_for(self, round: Round, slopes: Matrix, i: Int) -> List<F64> {
-  var probe = round.moved(1.0)
-  for j, edit value in probe {
-    direction = round.left[i].sign() * @slope(slopes, i, j).sign()
-    value += direction * probe_reach * @variables.tolerance(j, value)
-  }
-
-  probe
-}
-
-fn changes_sign(before: F64, after: F64) -> Bool { before.sign() * after <= 0.0 }

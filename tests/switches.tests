@@ -35,3 +35,20 @@ test "a level falls again once its overflow valve closes" {
   expect worst_error(solution, 0, t => if t < pi / 2.0 { min(t.sin(), 0.5) } else { t.sin() - 0.5 })
     < 3e-5
 }
+
+test "a valve that's barely open doesn't make a run crawl, whatever else is fast" {
+  stiffness = any_stiffness()
+  solution = solved(Problem { start: [0.0, 0.0], to: 1.5 }, (t, y) => {
+    exchange = 1e7 * (y[0] - y[1])
+    [2.0 * t.cos() - stiffness * max(y[0] - 0.1, 0.0) - exchange, exchange]
+  })
+
+  expect worst_error(solution, 1, t => min(t.sin(), 0.1)) < 3e-6
+  expect solution.effort.attempted_steps < 300
+}
+
+test "a level comes to rest where its outflow is a square root" {
+  problem = Problem { start: [2.0], to: 10.0, max_attempts: 300 }
+  solution = solved(problem, (_, y) => [-(y[0] - 1.0).abs().sqrt().copysign(y[0] - 1.0)])
+  expect worst_error(solution, 0, t => 1.0 + max(1.0 - t / 2.0, 0.0).powi(2)) < 3e-5
+}
