@@ -20,10 +20,12 @@ const negligible_correction = 0.005
 // for.
 const max_gamma_drift = 1.3
 
-// Each new slope matrix in one solve is estimated where the last one led, with nudges to these
-// sides. A shorter step doesn't help at a kink, such as a valve that opens, but slopes from its far
-// side do.
-const nudge_sides = [1.0, -1.0, 1.0]
+type Nudging = outward | inward | fine
+
+// Each new slope matrix in one solve is estimated where the last one led, with these nudges. A
+// shorter step doesn't help at a kink, such as a valve that opens, but slopes from its far side do,
+// or ones whose nudges don't cross it.
+const nudgings: List<Nudging> = [:outward, :inward, :fine, :outward]
 
 pub type Outcome = converged(List<F64>) | failed
 
@@ -61,8 +63,13 @@ pub fn Newton.solve<E>(
   with_old_slopes = @iterate(residuals, edit disposable, rates)
   if with_old_slopes is :converged(_) { return with_old_slopes }
 
-  for side in nudge_sides {
-    nudges = slopes.nudges(trial.values, variables.absolute).map(nudge => side * nudge)
+  for nudging in nudgings {
+    nudges = match nudging {
+      :outward => slopes.nudges(trial.values, variables.absolute)
+      :inward => slopes.nudges(trial.values, variables.absolute).map(nudge => -nudge)
+      :fine => slopes.fine_nudges(trial.values, variables.absolute)
+    }
+
     @slopes =
       slopes.estimate(trial.values, trial.results, nudges, values => rates(equation.time, values))
     @factored = none

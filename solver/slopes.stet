@@ -5,10 +5,27 @@ import ./lu { Matrix }
 // About the square root of a float's precision.
 const relative_nudge = 1.5e-8
 
+// A fine nudge is this share of an ordinary one, at most.
+const fine_share = 1e-4
+
 // How far to nudge each variable. It's never less than the absolute tolerance, or a variable at
 // zero would be lost in the rounding of a sum such as `a + b - 1`.
 pub fn nudges(values: [F64], absolute_tolerances: [F64]) -> List<F64> {
   List.filled_by(values.size, i => absolute_tolerances[i] + relative_nudge * values[i].abs())
+}
+
+// Nudges that are small enough to stay clear of a kink close by, or to follow a curve at a value
+// far below its tolerance. They give rougher slopes, since more of them is lost in rounding.
+pub fn fine_nudges(values: [F64], absolute_tolerances: [F64]) -> List<F64> {
+  floors = List.filled_by(values.size, i => {
+    if values[i] == 0.0 {
+      absolute_tolerances[i]
+    } else {
+      min(absolute_tolerances[i], values[i].abs())
+    }
+  })
+
+  nudges(values, floors).map(nudge => fine_share * nudge)
 }
 
 // Returns the slope of each of f's results (a row) in each variable (a column), given that f

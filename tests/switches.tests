@@ -52,3 +52,22 @@ test "a level comes to rest where its outflow is a square root" {
   solution = solved(problem, (_, y) => [-(y[0] - 1.0).abs().sqrt().copysign(y[0] - 1.0)])
   expect worst_error(solution, 0, t => 1.0 + max(1.0 - t / 2.0, 0.0).powi(2)) < 3e-5
 }
+
+test "a one-way valve between two tanks doesn't make a run crawl" {
+  stiffness = each(1e6, 1e8, 1e10)
+  tolerance = each(1e-6, 1e-9)
+  problem = Problem {
+    start: [1.0, 1.1],
+    to: 5.0,
+    relative_tolerance: tolerance,
+    max_attempts: 1000,
+  }
+
+  solution = solved(problem, (t, y) => {
+    flow = stiffness * max(y[0] - y[1], 0.0)
+    [t.cos() - flow, flow]
+  })
+
+  expect worst_error(solution, 1, t => max(1.1, 1.05 + min(t, pi / 2.0).sin() / 2.0)) < 1e-5
+  expect solution.effort.slope_matrices < 100
+}
