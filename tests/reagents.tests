@@ -83,3 +83,18 @@ test "a part goes on cooling slowly after a quench" {
 
   expect worst_error_from(used_up, solution, 1, t => 300.0 + 600.0 * (-1.0 - 1e-4 * t).exp()) < 0.02
 }
+
+test "a reagent that reacts with itself dies away, and doesn't go negative and blow up" {
+  k = each(1e4, 1e5, 1e6, 1e7, 1e8, 1e9)
+  solution = solved(Problem { start: [1.0, 0.0], to: 1e12 }, (_, y) => {
+    [-2.0 * k * y[0] * y[0], k * y[0] * y[0]]
+  })
+
+  expect worst_error_from(used_up, solution, 0, t => 1.0 / (1.0 + 2.0 * k * t)) < 1e-6
+}
+
+test "a reagent whose rate is a power of it dies away, and doesn't stop the run" {
+  order = each(1.01, 1.1, 1.5)
+  problem = Problem { start: [1.0], to: 1e9, max_attempts: 1000 }
+  expect solved(problem, (_, y) => [-1e6 * y[0].pow(order)]).last().values[0].abs() < 1e-9
+}
