@@ -1,6 +1,7 @@
 // A fast reagent runs out early in a long run. From then on, what's left has to stay still, or
 // change at its own slow rate.
 
+import random
 import stiff { Problem, Solution }
 import ./helpers { solved, worst_error_from }
 
@@ -97,4 +98,19 @@ test "a reagent whose rate is a power of it dies away, and doesn't stop the run"
   order = each(1.01, 1.1, 1.5)
   problem = Problem { start: [1.0], to: 1e9, max_attempts: 1000 }
   expect solved(problem, (_, y) => [-1e6 * y[0].pow(order)]).last().values[0].abs() < 1e-9
+}
+
+test "a reagent of any order from 1 to 3 is followed to the end of a long run" (seed: u32) {
+  var rng = random.new(seed)
+  (k, amount) = (10.0.pow(4.0 + 5.0 * rng.float()), 0.5 + rng.float())
+
+  // Only a whole power is defined below zero.
+  order = if rng.chance(0.5) { F64(2 + rng.below(2)) } else { 1.01 + 2.0 * rng.float() }
+  problem = Problem { start: [amount, 0.0], to: 1e12, max_attempts: 2000 }
+  solution = solved(problem, (_, y) => [-k * y[0].pow(order), k * y[0].pow(order)])
+  error = worst_error_from(used_up, solution, 1, t => {
+    amount - (amount.pow(1.0 - order) + (order - 1.0) * k * t).pow(1.0 / (1.0 - order))
+  })
+
+  expect error < 1e-5
 }
