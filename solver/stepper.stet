@@ -6,6 +6,7 @@ import ./newton { Newton }
 import ./problem as problems { Order, Problem, Refusal, Variables }
 import ./solution { Rejection, Solution }
 import ./start { Start }
+import ./zero
 
 // A run that couldn't reach its end. `partial` has the trajectory and the effort up to there.
 pub data Stopped { reason: StopReason, partial: Solution }
@@ -149,13 +150,17 @@ fn Stepper.attempt<E>(edit self, rates: fn(F64, [F64]) -> List<F64> fails E) -> 
   order = @control.order
   equation = bdf.equation(@solution.points.last_items(order), time)
   prediction = @predict(order, time)
-  :converged(values) = @newton.solve(equation, prediction.values, @variables, rates) else {
+  guess = zero.guess(@solution.last().values, prediction.values, @variables)
+  :converged(values) = @newton.solve(equation, guess, @variables, rates) else {
     @solution.reject(:solve_failed)
     @control.after_failed_solve(time - now)
     return :solve_failed
   }
 
-  error = prediction.error_of(values, @variables)
+  // No error is small enough if it leaves a variable on the wrong side of zero for good.
+  is_astray =
+    zero.is_falsely_crossed(@solution.last().values, values, @variables, y => rates(time, y))
+  error = if is_astray { F64.infinity() } else { prediction.error_of(values, @variables) }
   if not (error <= 1.0) {
     // Rejections in a row mustn't take the order more than one below the last accepted step's.
     may_lower = order > 1 and order >= @solution.last().order

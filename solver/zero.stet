@@ -1,0 +1,51 @@
+// A reagent that's nearly used up can be taken below zero by an error that's well within its
+// tolerance. Usually its rate brings it back. But a reaction such as A + A → B would drive it on
+// down until it blew up, and a fractional power isn't defined there at all.
+
+import ./problem { Variables }
+
+// In absolute tolerances. A predicted change this small may cross zero by its error alone.
+const doubtful_crossing = 100.0
+
+// Where a step's inner solve begins. It isn't led across zero by a prediction that's too small to
+// trust, because the step's equation may have a second, false solution there.
+pub fn guess(before: [F64], predicted: [F64], variables: Variables) -> List<F64> {
+  List.filled_by(before.size, i => {
+    is_small = (predicted[i] - before[i]).abs() <= doubtful_crossing * variables.absolute[i]
+    if is_small and predicted[i].sign() != before[i].sign() { before[i] } else { predicted[i] }
+  })
+}
+
+// Whether a step takes a variable across zero, where it wouldn't have gone and can't come back
+// from.
+pub fn is_falsely_crossed<E>(
+  before: [F64],
+  after: [F64],
+  variables: Variables,
+  rates: fn([F64]) -> List<F64> fails E,
+) -> Bool fails E {
+  var crossed = List<Int>()
+  for i, value in after {
+    if value * before[i].sign() < 0.0 { crossed.push(i) }
+  }
+
+  if crossed.is_empty() { return false }
+  beyond = rates(after)
+  if not beyond.all(rate => rate.is_finite()) { return true }
+
+  // A value that's next to nothing isn't solved for closely enough to trust its rate's sign.
+  leaving = crossed.filter(i => {
+    not variables.is_algebraic[i]
+      and after[i].abs() > F64.epsilon() * variables.absolute[i]
+      and beyond[i] * after[i].sign() > 0.0
+  })
+
+  if leaving.is_empty() { return false }
+
+  // A variable can only get past zero if its rate there carries it over. One that does may take the
+  // others with it.
+  var at_zero = copy after
+  for i in leaving { at_zero[i] = 0.0 }
+  there = rates(at_zero)
+  leaving.all(i => there[i] * after[i].sign() <= 0.0)
+}
