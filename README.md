@@ -60,7 +60,9 @@ Each step's estimated error in each variable `y` is held within `absolute + rela
 ## Limits
 - The constraints have to fix the algebraic variables directly (index 1). If one of those would jump, the run stops there. Solve each side of the jump as its own problem, and the second start will be corrected.
 - A step can't be shorter than about 1e-15 times the current time. If something very sudden happens late, begin a new problem there with its time counted from 0.
-- The slope matrix is dense. A rod of 1,000 cells takes about half a second, and one of 2,000 about two seconds. A system of two variables takes about two million steps a second.
+- The answers can't be better than your rates. Adding a slow rate to a huge flow, and then taking off the reverse flow, rounds the slow one away, and a long run may then crawl or drift. Work out a fast equilibrium's net flow first, as in `(forward - back) + slow`.
+- A power below 1 takes its reagent all the way to zero, so give it a value beyond there, as in `max(y, 0.0).sqrt()`. Otherwise the run stops at that point.
+- The slope matrix is dense. A rod of 1,000 cells takes about half a second, and one of 2,000 about two seconds. A system of two variables takes over a million steps a second.
 
 ## What's proved, and what's only tested
 Proved, for stopped runs as well as finished ones:
@@ -73,4 +75,4 @@ Proved for a finished run: it begins at `from` and ends exactly at `to`, and `at
 
 Checked on every step: time moves forward, and not past `to`.
 
-Everything numerical is only tested, including accuracy, `at`, the reuse of slopes, the other counts of effort, and that a run gets to its end at all. The tests compare with exact answers, with published ones (Robertson, Van der Pol, the Oregonator, HIRES and Akzo Nobel), and with an explicit method on generated reaction networks.
+Everything numerical is only tested, including accuracy, that each step solves its equation to within the tolerances, `at`, the reuse of slopes, the other counts of effort, and that a run gets to its end at all. The tests compare with exact answers, with published ones (Robertson, Van der Pol, the Oregonator, HIRES and Akzo Nobel), and with an explicit method on generated reaction networks. In generated systems whose fast processes end, they solve every accepted step again with exact slopes.

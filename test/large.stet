@@ -49,7 +49,30 @@ fn long_oscillation() {
   }
 }
 
+// One fast reagent uses up part of each of 1,000 others, which then decay slowly.
+fn spent_reagent() {
+  size = 1001
+  solution = stiff.solve(Problem { start: List.filled(size, 1.0), to: 1e6 }, (_, y) => {
+    List.filled_by(size, i => if i == 0 {
+      -1e9 * y[0]
+    } else {
+      -(1e6 * F64(i) * y[0] + 1e-6) * y[i]
+    })
+  })
+
+  Console.print("reagent: {solution.effort}")
+  for i in 1..size {
+    value = solution.last().values[i]
+    if not value.is_near((-1e-3 * F64(i) - 1.0).exp(), 1e-4) {
+      fail Wrong { what: "amount {i} is {value}" }
+    }
+  }
+
+  if solution.effort.slope_matrices > 20 { fail Wrong { what: "the slopes weren't reused" } }
+}
+
 fn main() {
   cooling_rod()
   long_oscillation()
+  spent_reagent()
 }
