@@ -21,10 +21,10 @@ const corrections_per_push = 30.0
 const smallest_relative_push = 1e-11
 
 // In tolerances. A variable that didn't come back gets a push like this, in case the first one was
-// lost in the rounding of larger values.
+// lost in rounding, or among the effects of the others' pushes.
 const second_push = 30.0
 
-// A variable has come back if no more than this share of its distance is left after these rounds.
+// A variable has come back if no more than this share of its push is left after these rounds.
 const allowed_share = 1e-3
 const max_rounds = 5
 
@@ -96,7 +96,7 @@ fn Probe.passes<E>(self, shares: [F64], rates: fn(F64, [F64]) -> List<F64> fails
     shares[i] * min(wanted, largest_push * @tolerance(i))
   })
 
-  stuck = @stuck_after(push, rates)
+  stuck = @stuck_after(push, push.map(distance => distance.abs()), rates)
   if stuck.is_empty() { return true }
 
   // Just past a kink, as when a valve is barely open, the values still drift toward the answer,
@@ -108,24 +108,27 @@ fn Probe.passes<E>(self, shares: [F64], rates: fn(F64, [F64]) -> List<F64> fails
     push[i] = (shares[i] * second_push * @tolerance(i)).copysign(direction)
   }
 
-  @stuck_after(push, rates).is_empty()
+  // The rest have already shown that they come back, and these pushes may move them a long way.
+  scales = List.filled_by(push.size, i => max(push[i].abs(), @tolerance(i)))
+  @stuck_after(push, scales, rates).is_empty()
 }
 
-// The variables that Newton's method doesn't bring back from this push.
-fn Probe.stuck_after<E>(self, push: [F64], rates: fn(F64, [F64]) -> List<F64> fails E) -> List<Int>
-    fails E {
-  var values = @pushed(push), furthest = push.map(distance => distance.abs()), stuck = List<Int>()
+// The variables that Newton's method doesn't bring back from this push, each judged by its scale.
+fn Probe.stuck_after<E>(
+  self,
+  push: [F64],
+  scales: [F64],
+  rates: fn(F64, [F64]) -> List<F64> fails E,
+) -> List<Int> fails E {
+  var values = @pushed(push), stuck = List<Int>()
   for _ in 0..max_rounds {
     stuck.clear()
     for i, change in @change_at(values, rates) {
       // Without the round's own change, the way back leads to exactly the values that were pushed.
       values[i] += change - @round.change[i]
       distance = (values[i] - @round.values[i]).abs()
-
-      // The others' pushes may move a variable further than its own did.
-      furthest[i] = max(furthest[i], min(distance, @tolerance(i)))
       rounding = 4.0 * F64.epsilon() * @round.values[i].abs() + F64.smallest_normal()
-      if not (distance <= allowed_share * furthest[i] + rounding) { stuck.push(i) }
+      if not (distance <= allowed_share * scales[i] + rounding) { stuck.push(i) }
     }
 
     if stuck.is_empty() { break }

@@ -167,6 +167,14 @@ fn drawn_problem(edit rng: random.Rng, start: [F64], to: F64) -> Problem {
 }
 
 test "every step is solved in a network whose fast reagent runs out" (seed: u32) {
+  check_network(seed)
+}
+
+test "a frozen difference is noticed even where both variables are jostled by others" {
+  check_network(1282257906)
+}
+
+fn check_network(seed: u32) {
   var rng = random.new(seed)
   size = 3 + rng.below(3)
   start =
