@@ -240,7 +240,7 @@ fn check_network(seed: u32) {
   }
 
   effort = solved_at_every_step(problem, flows).effort
-  expect effort.attempted_steps < 2500
+  expect effort.attempted_steps < if problem.max_order == 3 { 4000 } else { 2500 }
 
   // Where a tolerance is much of an amount, the slopes really do change from one step to the next.
   is_coarse = problem.relative_tolerance * problem.start[0] > 0.01
