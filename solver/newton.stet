@@ -51,8 +51,11 @@ pub fn Newton.solve<E>(
   variables: Variables,
   rates: fn(F64, [F64]) -> List<F64> fails E,
 ) -> Outcome fails E {
-  claim if succeeds and result is :converged(_) {
-    last Residuals.are_slight returned true or last probe.confirm returned true
+  // The answer is one small correction from values at which this very equation passed a check.
+  spec own = Residuals { equation, variables }
+
+  claim if succeeds and result is :converged(values) {
+    passed_as_slight(values, own) or passed_by_probe(values, own)
   }
 
   var trial = try_at(equation.time, guess, rates) else return :failed
@@ -80,6 +83,37 @@ pub fn Newton.solve<E>(
 
   (@slopes, @factored) = (none, none)
   :failed
+}
+
+spec fn passed_as_slight(values: [F64], own: Residuals) -> Bool {
+  last Residuals.are_slight(checked, round) returned true
+    and identical(checked, own)
+    and leads_to(values, round, own)
+}
+
+spec fn passed_by_probe(values: [F64], own: Residuals) -> Bool {
+  last Factored.confirm(factored, checked, trial, _) returned true
+    and identical(checked, own)
+    and was_tried(trial, own.equation.time)
+    and leads_to(values, factored.round(own, trial), own)
+}
+
+// The round has the equation's true residuals, and its change is within the tolerances and ends at
+// `values`.
+spec fn leads_to(values: [F64], round: Round, own: Residuals) -> Bool {
+  identical(values, round.moved(1.0))
+    and own.variables.distance(round.values, values) <= 1.0
+    and any try_at(time, tried, _) returned some(trial) {
+      identical(time, own.equation.time)
+        and identical(tried, round.values)
+        and identical(round.left, own.at(tried, trial.results))
+    }
+}
+
+spec fn was_tried(trial: Trial, time: F64) -> Bool {
+  any try_at(asked, _, _) returned some(found) {
+    identical(asked, time) and identical(found, trial)
+  }
 }
 
 // Corrects the trial with the slopes that are at hand, and leaves it at the last values it tried.
@@ -162,10 +196,32 @@ fn Factored.confirm<E>(
   trial: Trial,
   rates: fn(F64, [F64]) -> List<F64> fails E,
 ) -> Bool fails E {
+  // The verdict is the probe's, on this step and this trial.
+  claim if succeeds and result { last probe.confirm returned true }
+  claim before probe.confirm(probed, round, factors, _) {
+    is_stretched(probed.equation, residuals.equation, trial.values, @gamma)
+      and identical(probed.variables, residuals.variables)
+      and identical(round.values, trial.values)
+      and identical(round.left, probed.at(trial.values, trial.results))
+      and identical(factors, @factors)
+  }
+
   Equation { time, base, gamma } = residuals.equation
   ratio = @gamma / gamma
   far_base = List.filled_by(base.size, i => trial.values[i] + ratio * (base[i] - trial.values[i]))
   equation = Equation { time, base: far_base, gamma: @gamma }
   stretched = Residuals { equation, variables: residuals.variables }
   probe.confirm(stretched, @round(stretched, trial), @factors, rates)
+}
+
+// Both gamma and the way from `about` to the base are longer by one ratio, so the residuals at
+// `about` are only scaled.
+spec fn is_stretched(stretched: Equation, own: Equation, about: [F64], gamma: F64) -> Bool {
+  identical(stretched.time, own.time)
+    and identical(stretched.gamma, gamma)
+    and stretched.base.size == own.base.size
+    and every i, base in own.base {
+      about.get(i) is some(value)
+        and identical(stretched.base[i], value + gamma / own.gamma * (base - value))
+    }
 }

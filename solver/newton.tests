@@ -1,3 +1,4 @@
+import random
 import ./problem { Problem }
 
 // Solves y = base + gamma * rate(y), starting from a guess.
@@ -74,4 +75,24 @@ test "a guess just past a steep kink doesn't hide an answer far from it" {
   expect is_close(newton.solve_one(0.6, 1.0, guess, y => -1e9 * max(y - 0.5, 0.0)), 0.5)
   found = newton.solve_one(0.4, 1.0, guess, y => -1e9 * max(y - 0.5, 0.0))
   expect found is none or is_close(found, 0.4)
+}
+
+test "each answer solves its own equation, whichever ones were solved before it" (seed: u32) {
+  var rng = random.new(seed), newton = Newton()
+  is_constraint = rng.chance(0.3)
+  algebraic: List<Int> = if is_constraint { [0] } else { [] }
+  variables = problem.check(Problem { start: [0.0], to: 1.0, algebraic })
+  for _ in 0..20 {
+    (time, base, gamma) = (1.0 + rng.float(), 1.0 + rng.float(), 0.5 + rng.float())
+    pull = 10.0.pow(F64(3 * rng.below(7) - 3))
+    wanted = if is_constraint { time } else { (base + gamma * pull * time) / (1.0 + gamma * pull) }
+
+    // The guess is from a thousandth of a tolerance off to a million of them.
+    guess = wanted * (1.0 + (rng.float() - 0.5) * 10.0.pow(-9.0 * rng.float()))
+    outcome = newton.solve(Equation { time, base: [base], gamma }, [guess], variables, (t, y) => {
+      [pull * (t - y[0])]
+    })
+
+    expect outcome is :converged([found]) and found.is_near(wanted, 1e-6 * wanted)
+  }
 }

@@ -14,6 +14,15 @@ pub data Residuals { equation: read Equation, variables: read Variables }
 
 // What's left over in each equation, given the rate function's results at these values.
 pub fn Residuals.at(self, values: [F64], results: [F64]) -> List<F64> {
+  claim result.size == values.size
+  claim every i, left in result {
+    if @variables.is_algebraic[i] {
+      identical(left, results[i])
+    } else {
+      identical(left, @equation.base[i] - values[i] + @equation.gamma * results[i])
+    }
+  }
+
   List.filled_by(values.size, i => {
     if @variables.is_algebraic[i] { return results[i] }
     @equation.base[i] - values[i] + @equation.gamma * results[i]
@@ -37,13 +46,27 @@ pub data Round { values: List<F64>, left: List<F64>, change: List<F64> }
 
 // The values after `times` this round's change.
 pub fn Round.moved(self, times: F64) -> List<F64> {
+  claim result.size == @values.size
+  claim every i, value in result { identical(value, @values[i] + times * @change[i]) }
+
   List.filled_by(@values.size, i => @values[i] + times * @change[i])
 }
 
 // Whether the residuals show by themselves that the equations are met, whatever the slopes are.
 pub fn Residuals.are_slight(self, round: Round) -> Bool {
+  // No equation passes with more than a tenth of a tolerance left, and no constraint with anything.
+  claim if result {
+    every i, left in round.left {
+      if @variables.is_algebraic[i] {
+        left == 0.0
+      } else {
+        left.abs() <= 0.1 * @variables.tolerance(i, round.values[i])
+      }
+    }
+  }
+
   for i, left in round.left {
-    if left.abs() > @slight_size(round, i) or left.is_nan() { return false }
+    if not (left.abs() <= @slight_size(round, i)) { return false }
   }
 
   true
