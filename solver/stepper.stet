@@ -1,6 +1,6 @@
 // Carries a problem from its start to its end, one attempted step at a time.
 
-import ./bdf
+import ./bdf { Point }
 import ./control { Control, Errors }
 import ./newton { Newton }
 import ./problem as problems { Order, Problem, Refusal, Variables }
@@ -57,6 +57,9 @@ pub fn run<E>(problem: Problem, rates: fn(F64, [F64]) -> List<F64> fails E) -> S
     fails Refusal | WrongRateCount | Stopped | E {
   // The account counts the calls that were really made.
   claim if succeeds { result.effort.attempted_steps == Stepper.attempt.calls.size }
+
+  // Nothing else adds to the trajectory, so the claims about an attempt cover every step.
+  claim never uses Solution.accept except [Stepper.attempt]
 
   var rate_calls = 0
   (stepper, stop) = integrate(problem, (time, values) => {
@@ -122,20 +125,34 @@ fn Stepper.new<E>(problem: Problem, rates: fn(F64, [F64]) -> List<F64> fails E) 
 
 // Tries one step, and returns why it was rejected, if it was.
 fn Stepper.attempt<E>(edit self, rates: fn(F64, [F64]) -> List<F64> fails E) -> Rejection? fails E {
-  // A step is only accepted with the very values that its inner solve converged to, and only if
-  // their error is within the tolerances.
-  claim before Solution.accept(_, _, accepted, _) {
-    last Newton.solve returned :converged(solved) and identical(accepted, solved)
+  spec earlier = old @solution.points
+
+  // A step is only accepted with the very values that its inner solve converged to. That solve was
+  // of the formula through the latest points, for the time and the order that are recorded.
+  claim before Solution.accept(_, time, accepted, order) {
+    last Newton.solve(_, equation, _, variables, _) returned :converged(solved)
+      and identical(accepted, solved)
+      and identical(equation, bdf.equation(earlier.last_items(order), time))
+      and identical(equation.time, time)
+      and identical(variables, old @variables)
   }
 
-  claim before Solution.accept(_, _, accepted, _) {
-    any Prediction.error_of(_, judged, _) returned error {
-      identical(judged, accepted) and error <= 1.0
-    }
+  // Its error, as estimated for that same time and order, is within the tolerances.
+  claim before Solution.accept(_, time, accepted, order) {
+    (old self).estimated_error(Point { time, values: accepted, order }) <= 1.0
   }
 
-  // A failed solve leaves no trace in the trajectory.
-  claim if Newton.solve returned :failed { identical(@solution.points, old @solution.points) }
+  // It was checked for a false crossing of zero, and had none.
+  claim before Solution.accept(_, _, accepted, _) {
+    last zero.is_falsely_crossed(from, to, variables, _) returned false
+      and identical(from, earlier[earlier.size - 1].values)
+      and identical(to, accepted)
+      and identical(variables, old @variables)
+  }
+
+  // A failed solve leaves no trace in the trajectory, and nor does any other rejected step.
+  claim if Newton.solve returned :failed { identical(@solution.points, earlier) }
+  claim if fails or result is not none { identical(@solution.points, earlier) }
 
   // The order that's chosen is the one that's used, and the one that's recorded.
   claim before bdf.equation(history, _) { history.size == old @control.order }
@@ -181,6 +198,20 @@ fn Stepper.attempt<E>(edit self, rates: fn(F64, [F64]) -> List<F64> fails E) -> 
   @solution.accept(time, values, order)
   @control.after_accepted(time - now, errors)
   none
+}
+
+// In tolerances. A step is measured against the polynomial through one more point than its order,
+// or the first one against the tangent.
+spec fn Stepper.estimated_error(self, end: Point) -> F64 {
+  points = @solution.points
+  if points.size == 1 {
+    tangent = start.along(points[0].values, @start_rates, end.time - points[0].time)
+    return 0.5 * @variables.distance(tangent, end.values)
+  }
+
+  history = points.last_items(end.order + 1)
+  bdf.error_share(history, end.time)
+    * @variables.distance(bdf.polynomial(history, end.time), end.values)
 }
 
 // The error that a step of this order would have had, in tolerances.

@@ -59,6 +59,17 @@ test "no step is accepted where the inner solve fails" {
   expect stop.partial.effort.failed_solves > 0
 }
 
+test "the first step is rejected too if its error is too large" {
+  // The start is so flat that the first try covers a thousandth of the span.
+  solution = solved(Problem { start: [0.0], to: 1000.0, max_order: each(1, 5) }, (t, _) => {
+    [min(t, 1.0) * (-t).exp()]
+  })
+
+  first = solution.points[1]
+  expect solution.effort.rejected_steps > 0
+  expect first.values[0].is_near(first.time * first.time / 2.0, 1.01e-9)
+}
+
 test "a stopped run says where and why" {
   stop = stopped(Problem { ..plain, max_attempts: 0 }, decay)
   expect "{stop}" == "stopped at time 0: max_attempts steps have been attempted"

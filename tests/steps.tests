@@ -1,5 +1,6 @@
-// Every accepted step has to solve its own implicit equation. Here each step of a drawn system is
-// solved again, with exact slopes and none of the package's code.
+// Every accepted step has to solve its own implicit equation, with an estimated error that's within
+// the tolerances. Here each step of a drawn system is solved again, with exact slopes, and its
+// error is estimated again, with none of the package's code.
 
 import random
 import stiff { Point, Problem, Solution }
@@ -123,16 +124,49 @@ fn tolerances_apart(problem: Problem, a: [F64], b: [F64]) -> F64 {
   furthest
 }
 
+// The polynomial through the points, by Neville's scheme.
+fn extrapolated(points: [Point], variable: Int, time: F64) -> F64 {
+  var values = points.map(point => point.values[variable])
+  for span in 1..points.size {
+    for k in 0..points.size - span {
+      (from, to) = (points[k].time, points[k + span].time)
+      values[k] = values[k + 1] + (values[k + 1] - values[k]) * (time - to) / (to - from)
+    }
+  }
+
+  values[0]
+}
+
+// In tolerances. There's one more earlier point than the step's order.
+fn estimated_error(problem: Problem, earlier: [Point], end: Point) -> F64 {
+  step = end.time - earlier[end.order].time
+  share = max(step / (end.time - earlier[0].time), 1.0 / F64(end.order + 1))
+  predicted = List.filled_by(end.values.size, i => extrapolated(earlier, i, end.time))
+
+  // The larger of the two values sets a variable's tolerance.
+  var furthest = 0.0
+  for i, value in end.values {
+    apart = tolerances_apart(problem, [predicted[i]], [value])
+    furthest = max(furthest, min(apart, tolerances_apart(problem, [value], [predicted[i]])))
+  }
+
+  share * furthest
+}
+
 fn solved_at_every_step(problem: Problem, flows: [Flow]) -> Solution {
   solution = solved(Problem { ..problem, max_attempts: 5000 }, (t, y) => rates_of(flows, t, y))
-  var worst = 0.0
+  var worst = 0.0, worst_estimate = 0.0
   for n, end in solution.points {
     if n == 0 { continue }
     exact = exact_step(problem, flows, solution.points[n - end.order..n], end)
     worst = max(worst, tolerances_apart(problem, end.values, exact))
+    if n == 1 { continue }
+    estimate = estimated_error(problem, solution.points[n - end.order - 1..n], end)
+    worst_estimate = max(worst_estimate, estimate)
   }
 
   expect worst <= 1.0
+  expect worst_estimate <= 1.001  // This estimate is rounded differently.
   solution
 }
 
