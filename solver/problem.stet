@@ -101,8 +101,40 @@ pub fn shortest_step(time: F64) -> F64 {
   max(4.0 * F64.epsilon() * time.abs(), F64.smallest_normal())
 }
 
+// Each variable has the tolerances that the caller gave it, and is algebraic just if it's listed.
+pub spec fn describes(variables: Variables, problem: Problem) -> Bool {
+  identical(variables.relative, problem.relative_tolerance)
+    and variables.absolute.size == problem.start.size
+    and variables.is_algebraic.size == problem.start.size
+    and every i, is_algebraic in variables.is_algebraic { is_algebraic == problem.algebraic.has(i) }
+    and match problem.absolute_tolerance {
+      :all(given) => every tolerance in variables.absolute { identical(tolerance, given) }
+      :per_variable(given) => identical(variables.absolute, given)
+    }
+}
+
+pub spec fn makes_sense(problem: Problem) -> Bool {
+  Problem { start, from, to, algebraic, .. } = problem
+  start.size > 0
+    and every value in start { value.is_finite() }
+    and from <= to
+    and (to - from).is_finite()
+    and if problem.max_step is some(step) { step >= shortest_step(max(from.abs(), to.abs())) }
+    and 1e-13 <= problem.relative_tolerance < 1.0
+    and match problem.absolute_tolerance {
+      :all(given) => 0.0 < given < F64.infinity()
+      :per_variable(given) => {
+        given.size == start.size and every one in given { 0.0 < one < F64.infinity() }
+      }
+    }
+    and every k, i in algebraic { 0 <= i < start.size and not algebraic[..k].has(i) }
+}
+
 // Refuses a problem that makes no sense, and otherwise describes its variables.
 pub fn check(problem: Problem) -> Variables fails Refusal {
+  claim succeeds == makes_sense(problem)
+  claim if succeeds { describes(result, problem) }
+
   Problem { start, from, to, .. } = problem
   if start.is_empty() { fail :no_variables }
   if start.find_where(value => not value.is_finite()) is some(i) { fail :start_not_finite(i) }
@@ -145,14 +177,26 @@ pub fn Variables.tolerance(self, i: Int, value: F64) -> F64 {
 pub fn Variables.distance(self, a: [F64], b: [F64]) -> F64 {
   require a.size == @absolute.size, b.size == a.size
 
+  // No variable is further apart than this says.
+  claim result == F64.infinity() or every i in 0..a.size { @is_within(i, a[i], b[i], result) }
+  claim result == F64.infinity() or every value in b { value.is_finite() }
+
   var furthest = 0.0
   for i in 0..a.size {
+    invariant furthest >= 0.0 and every j in 0..i { @is_within(j, a[j], b[j], furthest) }
+    invariant every j in 0..i { b[j].is_finite() }
+
     apart = (a[i] - b[i]).abs() / @tolerance(i, max(a[i].abs(), b[i].abs()))
     if apart.is_nan() { return F64.infinity() }
     furthest = max(furthest, apart)
   }
 
   furthest
+}
+
+spec fn Variables.is_within(self, i: Int, a: F64, b: F64, tolerances: F64) -> Bool {
+  @absolute.get(i) is some(absolute)
+    and (a - b).abs() / (absolute + @relative * max(a.abs(), b.abs())) <= tolerances
 }
 
 // How many tolerances a change to these values comes to, measured as `distance` is.

@@ -44,14 +44,20 @@ type Stepper {
   newton: Newton,
   control: Control,
 }
+  claim problems.describes(@variables, @problem)
   claim (@control.order - @solution.last().order).abs() <= 1
   claim @control.order <= @problem.max_order
   claim identical(@solution.points[0].time, @problem.from) and @solution.last().time <= @problem.to
   claim start.is_reported(@problem, @solution.points[0].values, @solution.corrections)
   claim if @problem.bad_start is :refuse { @solution.corrections.is_empty() }
   claim every point in @solution.points { point.order <= @problem.max_order }
+  claim every i in 1..@solution.points.size { has_every_value(@solution.points[i], @problem) }
   // The next step has all the earlier points that its order needs.
   claim @control.order <= max(1, @solution.points.size - 1)
+
+pub spec fn has_every_value(point: Point, problem: Problem) -> Bool {
+  point.values.size == problem.start.size and every value in point.values { value.is_finite() }
+}
 
 pub fn run<E>(problem: Problem, rates: fn(F64, [F64]) -> List<F64> fails E) -> Solution
     fails Refusal | WrongRateCount | Stopped | E {
@@ -224,10 +230,16 @@ fn Stepper.error_at(self, order: Order, time: F64, values: [F64]) -> F64 {
 data Prediction { values: List<F64>, error_share: F64 }
 
 fn Prediction.error_of(self, values: [F64], variables: Variables) -> F64 {
+  claim if result <= 1.0 and not (@error_share <= 0.0) {
+    every value in values { value.is_finite() }
+  }
+
   @error_share * variables.distance(@values, values)
 }
 
 fn Stepper.predict(self, order: Order, time: F64) -> Prediction {
+  claim not (result.error_share <= 0.0)
+
   if @solution.points is [first] {
     values = start.along(first.values, @start_rates, time - first.time)
 
