@@ -45,6 +45,10 @@ pub spec fn is_offered(next: Int, order: Int, errors: Errors) -> Bool {
     or (next == order + 1 and errors.higher is not none)
 }
 
+pub spec fn is_short_enough(from: F64, to: F64, problem: Problem) -> Bool {
+  if problem.max_step is some(longest) { not (to - from > longest) }
+}
+
 // Begins with a step in which the fastest variable, at `speed` tolerances per unit of time, barely
 // moves.
 pub fn Control.new(problem: Problem, speed: F64) -> Control {
@@ -54,12 +58,17 @@ pub fn Control.new(problem: Problem, speed: F64) -> Control {
 // Where the next step ends. The last one lands exactly on `to`.
 pub fn Control.next_time(self, now: F64, problem: Problem) -> F64 {
   claim now < result <= problem.to
+  claim is_short_enough(now, result, problem)
 
-  step = max(min(@step, problem.max_step else F64.infinity()), shortest_step(now))
+  longest = problem.max_step else F64.infinity()
+  step = max(min(@step, longest), shortest_step(now))
   left = problem.to - now
 
   // Near the end, two even steps are better than a full one and a sliver.
-  time = if left <= step { problem.to } else { now + min(step, left / 2.0) }
+  var time = if left <= step { problem.to } else { now + min(step, left / 2.0) }
+
+  // That sum may have been rounded up, which at a late time can be much of a step.
+  while time - now > longest { time = time.nextafter(now) }
   if not (now < time <= problem.to) { panic("even the shortest step moves the time forward") }
   time
 }

@@ -52,11 +52,18 @@ type Stepper {
   claim if @problem.bad_start is :refuse { @solution.corrections.is_empty() }
   claim every point in @solution.points { point.order <= @problem.max_order }
   claim every i in 1..@solution.points.size { has_every_value(@solution.points[i], @problem) }
+  claim keeps_to_max_step(@solution.points, @problem)
   // The next step has all the earlier points that its order needs.
   claim @control.order <= max(1, @solution.points.size - 1)
 
 pub spec fn has_every_value(point: Point, problem: Problem) -> Bool {
   point.values.size == problem.start.size and every value in point.values { value.is_finite() }
+}
+
+pub spec fn keeps_to_max_step(points: [Point], problem: Problem) -> Bool {
+  every i in 1..points.size {
+    control.is_short_enough(points[i - 1].time, points[i].time, problem)
+  }
 }
 
 pub fn run<E>(problem: Problem, rates: fn(F64, [F64]) -> List<F64> fails E) -> Solution

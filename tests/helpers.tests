@@ -39,6 +39,7 @@ pub fn watched_run(
   for i in 1..solution.points.size {
     (before, after) = (solution.points[i - 1], solution.points[i])
     expect before.time < after.time and (after.order - before.order).abs() <= 1
+    if problem.max_step is some(longest) { expect after.time - before.time <= longest }
     expect 1 <= after.order <= problem.max_order
     expect after.values.all(value => value.is_finite())
   }

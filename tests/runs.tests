@@ -1,5 +1,6 @@
 // How a run begins and ends.
 
+import random
 import stiff { Problem, Refusal, WrongRateCount }
 import ./helpers { solved, stopped, watched_run, worst_error }
 
@@ -31,9 +32,22 @@ test "max_step keeps a brief pulse from being missed" {
   problem = Problem { ..plain, to: 10.0, max_step: 0.05 }
   solution = solved(problem, (t, _) => [if 7.0 <= t < 7.1 { 10.0 } else { 0.0 }])
   expect solution.last().values[0].is_near(2.0, 2e-3)
-  for i in 1..solution.points.size {
-    expect solution.points[i].time - solution.points[i - 1].time <= 0.05 + 1e-14
-  }
+}
+
+test "rounding a late time doesn't take a step past max_step" {
+  // Times near here are 2.4e-7 apart, so the nearest to a full step is 4% too far.
+  from = each(1.8e9, -1.8e9)
+  _ = solved(Problem { ..plain, from, to: from + 1e-3, max_step: 2.06e-6 }, decay)
+}
+
+test "steps grow to max_step and no further, wherever the span lies" (seed: u32) {
+  var rng = random.new(seed)
+  span = 10.0.pow(20.0 * rng.float() - 10.0)
+  from = span * 10.0.pow(12.0 * rng.float()) * [0.0, -0.5, 1.0, -1.0][rng.below(4)]
+  longest = span / (10.0 + 90.0 * rng.float())
+  problem = Problem { ..plain, from, to: from + span, max_step: longest }
+  solution = solved(problem, (_, _) => [0.0])
+  expect F64(solution.effort.attempted_steps) <= 1.02 * span / longest + 8.0
 }
 
 test "max_attempts stops a run, unless it's just enough" {
@@ -107,6 +121,7 @@ test "any numbers at all are refused, or give a run that keeps the rules" (
   push: F64,
   has_constraint: Bool,
   max_order: stiff.Order,
+  max_step: F64?,
 ) {
   problem = Problem {
     start: [start.0, start.1],
@@ -114,6 +129,7 @@ test "any numbers at all are refused, or give a run that keeps the rules" (
     to: from + span.abs(),
     algebraic: if has_constraint { [1] } else { [] },
     absolute_tolerance: :all(tolerance.abs()),
+    max_step: max_step.map(step => step.abs()),
     max_order,
     max_attempts: 60,
   }
