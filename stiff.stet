@@ -35,7 +35,14 @@ pub fn solve<E>(problem: Problem, rates: fn(F64, [F64]) -> List<F64> fails E) ->
     is_faithful(result, problem) and result.last().time == problem.to
   }
 
-  claim if fails Stopped(stop) { is_faithful(stop.partial, problem) }
+  claim if fails Stopped(stop) {
+    is_faithful(stop.partial, problem) and stop.partial.last().time < problem.to
+  }
+
+  // A run is only out of attempts once it has had every one that it was allowed.
+  claim if fails Stopped(stop) and stop.reason is :out_of_attempts {
+    problem.max_attempts is some(limit) and stop.partial.effort.attempted_steps == limit
+  }
 
   stepper.run(problem, rates)
 }
@@ -46,6 +53,7 @@ spec fn is_faithful(found: Solution, problem: Problem) -> Bool {
     and start.is_reported(problem, found.points[0].values, found.corrections)
     and (problem.bad_start is :correct or found.corrections.is_empty())
     and every point in found.points { point.order <= problem.max_order }
+    and if problem.max_attempts is some(limit) { found.effort.attempted_steps <= limit }
     and stepper.keeps_to_max_step(found.points, problem)
     and every i in 1..found.points.size { stepper.has_every_value(found.points[i], problem) }
 }

@@ -71,6 +71,18 @@ pub fn run<E>(problem: Problem, rates: fn(F64, [F64]) -> List<F64> fails E) -> S
   // The account counts the calls that were really made.
   claim if succeeds { result.effort.attempted_steps == Stepper.attempt.calls.size }
 
+  // No attempt goes past the limit, even in a run that the rate function then fails.
+  claim before Stepper.attempt(_, _) {
+    if problem.max_attempts is some(limit) { Stepper.attempt.calls.size < limit }
+  }
+
+  // Otherwise a run only stops when its shortest step has been rejected, and it says why that was.
+  claim if fails Stopped(stop) and stop.reason is :step_too_small(why) {
+    last Stepper.attempt returned some(rejection)
+      and rejection == why
+      and last Control.is_at_shortest returned true
+  }
+
   // Nothing else adds to the trajectory, so the claims about an attempt cover every step.
   claim never uses Solution.accept except [Stepper.attempt]
 

@@ -34,6 +34,9 @@ pub fn watched_run(
   effort = solution.effort
   expect effort.rate_calls == calls
   expect effort.attempted_steps == effort.accepted_steps + effort.rejected_steps
+  if problem.max_attempts is some(limit) { expect effort.attempted_steps <= limit }
+  if reason is some(:out_of_attempts) { expect problem.max_attempts == effort.attempted_steps }
+  expect (reason is none) == (solution.last().time == problem.to)
   expect solution.points.size == effort.accepted_steps + 1
   expect solution.points[0].time == problem.from
   for i in 1..solution.points.size {

@@ -59,6 +59,13 @@ test "max_attempts stops a run, unless it's just enough" {
   expect stop.reason == :out_of_attempts and stop.partial.effort.attempted_steps == limit
 }
 
+test "rejected steps count toward max_attempts" {
+  limit = each(1..=40)
+  problem = Problem { ..plain, max_attempts: limit }
+  stop = stopped(problem, (t, y) => [if t > 0.0 { F64.nan() } else { -y[0] }])
+  expect stop.reason == :out_of_attempts and stop.partial.effort.rejected_steps == limit
+}
+
 test "a solution that blows up is followed until it does" {
   stop = stopped(Problem { ..plain, to: 2.0 }, (_, y) => [y[0] * y[0]])
   expect stop.reason == :step_too_small(:error_too_large)
