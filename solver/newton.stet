@@ -58,6 +58,8 @@ pub fn Newton.solve<E>(
     passed_as_slight(values, own) or passed_by_probe(values, own)
   }
 
+  claim if succeeds { @has_counted_work_since(old self) }
+
   var trial = try_at(equation.time, guess, rates) else return :failed
   residuals = Residuals { equation, variables }
 
@@ -67,6 +69,8 @@ pub fn Newton.solve<E>(
   if with_old_slopes is :converged(_) { return with_old_slopes }
 
   for nudging in nudgings {
+    invariant @has_counted_work_since(old self)
+
     nudges = match nudging {
       :outward => slopes.nudges(trial.values, variables.absolute)
       :inward => slopes.nudges(trial.values, variables.absolute).map(nudge => -nudge)
@@ -83,6 +87,12 @@ pub fn Newton.solve<E>(
 
   (@slopes, @factored) = (none, none)
   :failed
+}
+
+// The counts have gone up by the calls that were really made.
+pub spec fn Newton.has_counted_work_since(self, before: Newton) -> Bool {
+  @slope_matrices == before.slope_matrices + slopes.estimate.calls.size
+    and @factorizations == before.factorizations + lu.factor.calls.size
 }
 
 spec fn passed_as_slight(values: [F64], own: Residuals) -> Bool {
@@ -123,6 +133,8 @@ fn Newton.iterate<E>(
   edit trial: Trial,
   rates: fn(F64, [F64]) -> List<F64> fails E,
 ) -> Outcome fails E {
+  claim if succeeds { @has_counted_work_since(old self) }
+
   @factor_for(residuals)
   factored = @factored else return :failed
 

@@ -2,9 +2,11 @@
 
 import ./bdf { Point }
 import ./control { Control, Errors }
+import ./lu
 import ./newton { Newton }
 import ./problem as problems { Order, Problem, Refusal, Variables }
-import ./solution { Rejection, Solution }
+import ./slopes
+import ./solution { Effort, Rejection, Solution }
 import ./start { Start }
 import ./zero
 
@@ -66,21 +68,19 @@ pub spec fn keeps_to_max_step(points: [Point], problem: Problem) -> Bool {
   }
 }
 
+pub spec fn keeps_to_max_attempts(effort: Effort, problem: Problem) -> Bool {
+  if problem.max_attempts is some(limit) { effort.attempted_steps <= limit }
+}
+
 pub fn run<E>(problem: Problem, rates: fn(F64, [F64]) -> List<F64> fails E) -> Solution
     fails Refusal | WrongRateCount | Stopped | E {
   // The account counts the calls that were really made.
-  claim if succeeds { result.effort.attempted_steps == Stepper.attempt.calls.size }
+  claim if succeeds { is_true_account(result.effort) }
+  claim if fails Stopped(stop) { is_true_account(stop.partial.effort) }
 
-  // No attempt goes past the limit, even in a run that the rate function then fails.
-  claim before Stepper.attempt(_, _) {
-    if problem.max_attempts is some(limit) { Stepper.attempt.calls.size < limit }
-  }
-
-  // Otherwise a run only stops when its shortest step has been rejected, and it says why that was.
-  claim if fails Stopped(stop) and stop.reason is :step_too_small(why) {
-    last Stepper.attempt returned some(rejection)
-      and rejection == why
-      and last Control.is_at_shortest returned true
+  // A run that stops gives the reason that its steps did.
+  claim if fails Stopped(stop) {
+    last Stepper.advance returned some(why) and why == stop.reason
   }
 
   // Nothing else adds to the trajectory, so the claims about an attempt cover every step.
@@ -88,6 +88,8 @@ pub fn run<E>(problem: Problem, rates: fn(F64, [F64]) -> List<F64> fails E) -> S
 
   var rate_calls = 0
   (stepper, stop) = integrate(problem, (time, values) => {
+    claim rate_calls == old rate_calls + checked_rates.calls.size
+
     // A trial that has overflowed is hopeless, and the caller's function shouldn't have to expect
     // it.
     if not values.all(value => value.is_finite()) { return List.filled(values.size, F64.nan()) }
@@ -99,6 +101,22 @@ pub fn run<E>(problem: Problem, rates: fn(F64, [F64]) -> List<F64> fails E) -> S
   finished.record_work(rate_calls, stepper.newton.slope_matrices, stepper.newton.factorizations)
   if stop is some(reason) { fail Stopped { reason, partial: finished } }
   finished
+}
+
+// The start estimates and factors slopes too, which isn't counted. So those two counts are the ones
+// that `advance` left, and it claims that they're true of the steps.
+spec fn is_true_account(effort: Effort) -> Bool {
+  effort.attempted_steps == Stepper.attempt.calls.size
+    and effort.failed_solves == failed_solves_so_far()
+    and Stepper.advance.calls.size == 1
+    and any Stepper.advance(advanced, _) returned _ {
+      effort.slope_matrices == advanced.newton.slope_matrices
+        and effort.factorizations == advanced.newton.factorizations
+    }
+}
+
+spec fn failed_solves_so_far() -> Int {
+  Newton.solve.calls.count(call => call.result is some(:failed))
 }
 
 fn checked_rates<E>(
@@ -119,22 +137,63 @@ fn integrate<E>(
   rates: fn(F64, [F64]) -> List<F64> fails E,
 ) -> (Stepper, StopReason?) fails Refusal | E {
   var stepper = Stepper.new(problem, rates)
-  while stepper.solution.last().time < problem.to {
-    if problem.max_attempts is some(limit) and stepper.solution.effort.attempted_steps >= limit {
-      return (stepper, :out_of_attempts)
-    }
+  stop = stepper.advance(rates)
+  (stepper, stop)
+}
 
-    is_last_chance = stepper.control.is_at_shortest(stepper.solution.last().time)
-    if stepper.attempt(rates) is some(why) and is_last_chance {
-      return (stepper, :step_too_small(why))
-    }
+// Attempts steps until the run is over, and returns why it stopped short, if it did.
+fn Stepper.advance<E>(edit self, rates: fn(F64, [F64]) -> List<F64> fails E) -> StopReason?
+    fails E {
+  proved require @is_unused()
+  claim identical(@problem, old @problem)
+  claim if succeeds { @has_counted_its_work() }
+  claim if succeeds { (result is none) == (@solution.last().time == @problem.to) }
+  claim if succeeds { keeps_to_max_attempts(@solution.effort, @problem) }
+  claim if succeeds and result is some(:out_of_attempts) {
+    @problem.max_attempts is some(limit) and @solution.effort.attempted_steps == limit
   }
 
-  (stepper, none)
+  // No attempt goes past the limit, even in a run that the rate function then fails.
+  claim before Stepper.attempt(_, _) {
+    if old @problem.max_attempts is some(limit) { Stepper.attempt.calls.size < limit }
+  }
+
+  // Otherwise a run only stops when its shortest step has been rejected, and it says why that was.
+  claim if succeeds and result is some(:step_too_small(why)) {
+    last Stepper.attempt returned some(rejection)
+      and rejection == why
+      and last Control.is_at_shortest returned true
+  }
+
+  while @solution.last().time < @problem.to {
+    invariant @has_counted_its_work() and keeps_to_max_attempts(@solution.effort, @problem)
+
+    if @problem.max_attempts is some(limit) and @solution.effort.attempted_steps >= limit {
+      return :out_of_attempts
+    }
+
+    is_last_chance = @control.is_at_shortest(@solution.last().time)
+    if @attempt(rates) is some(why) and is_last_chance { return :step_too_small(why) }
+  }
+
+  none
+}
+
+spec fn Stepper.is_unused(self) -> Bool {
+  @solution.effort == Effort {} and @newton.slope_matrices == 0 and @newton.factorizations == 0
+}
+
+spec fn Stepper.has_counted_its_work(self) -> Bool {
+  @solution.effort.attempted_steps == Stepper.attempt.calls.size
+    and @solution.effort.failed_solves == failed_solves_so_far()
+    and @newton.slope_matrices == slopes.estimate.calls.size
+    and @newton.factorizations == lu.factor.calls.size
 }
 
 fn Stepper.new<E>(problem: Problem, rates: fn(F64, [F64]) -> List<F64> fails E) -> Stepper
     fails Refusal | E {
+  claim if succeeds { identical(result.problem, problem) and result.is_unused() }
+
   variables = problems.check(problem)
   Start { values, corrections } = start.consistent(problem, variables, rates)
   start_rates = start.direction(problem, variables, values, rates)
@@ -183,8 +242,13 @@ fn Stepper.attempt<E>(edit self, rates: fn(F64, [F64]) -> List<F64> fails E) -> 
   claim before bdf.equation(history, _) { history.size == old @control.order }
   claim before Solution.accept(_, _, _, recorded) { recorded == old @control.order }
   claim (@control.order - old @control.order).abs() <= 1
+  claim identical(@problem, old @problem)
+
   claim if succeeds {
     @solution.effort.attempted_steps == old @solution.effort.attempted_steps + 1
+      and @solution.effort.failed_solves
+        == old @solution.effort.failed_solves + failed_solves_so_far()
+      and @newton.has_counted_work_since(old @newton)
   }
 
   now = @solution.last().time
