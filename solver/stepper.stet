@@ -49,7 +49,8 @@ type Stepper {
   claim problems.describes(@variables, @problem)
   claim (@control.order - @solution.last().order).abs() <= 1
   claim @control.order <= @problem.max_order
-  claim identical(@solution.points[0].time, @problem.from) and @solution.last().time <= @problem.to
+  claim identical(@solution.points[0].time, @problem.from)
+  claim @problem.from <= @solution.last().time <= @problem.to
   claim start.is_reported(@problem, @solution.points[0].values, @solution.corrections)
   claim if @problem.bad_start is :refuse { @solution.corrections.is_empty() }
   claim every point in @solution.points { point.order <= @problem.max_order }
@@ -81,6 +82,17 @@ pub fn run<E>(problem: Problem, rates: fn(F64, [F64]) -> List<F64> fails E) -> S
   // A run that stops gives the reason that its steps did.
   claim if fails Stopped(stop) {
     last Stepper.advance returned some(why) and why == stop.reason
+  }
+
+  // The caller's function only sees times within the span, and finite values.
+  claim before checked_rates(time, values, _) {
+    problem.from <= time <= problem.to and every value in values { value.is_finite() }
+  }
+
+  // During a step it's only asked about that step's own time, whether for the solve, the slopes,
+  // the probe or a crossing.
+  claim before checked_rates(time, _, _) {
+    not Stepper.attempt called or (last bdf.equation(_, end) returned _ and identical(time, end))
   }
 
   // Nothing else adds to the trajectory, so the claims about an attempt cover every step.
