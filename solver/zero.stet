@@ -34,18 +34,22 @@ pub fn is_falsely_crossed<E>(
   if not beyond.all(rate => rate.is_finite()) { return true }
 
   // A value that's next to nothing isn't solved for closely enough to trust its rate's sign.
-  leaving = crossed.filter(i => {
+  var leaving = crossed.filter(i => {
     not variables.is_algebraic[i]
       and after[i].abs() > F64.epsilon() * variables.absolute[i]
       and beyond[i] * after[i].sign() > 0.0
   })
 
-  if leaving.is_empty() { return false }
+  // A variable can only get past zero if its rate there carries it over. One that does may take
+  // others with it, so the rest are asked again with it on the far side.
+  while not leaving.is_empty() {
+    var at_zero = copy after
+    for i in leaving { at_zero[i] = 0.0 }
+    there = rates(at_zero)
+    held = leaving.filter(i => there[i] * after[i].sign() <= 0.0)
+    if held.size == leaving.size { return true }
+    leaving = held
+  }
 
-  // A variable can only get past zero if its rate there carries it over. One that does may take the
-  // others with it.
-  var at_zero = copy after
-  for i in leaving { at_zero[i] = 0.0 }
-  there = rates(at_zero)
-  leaving.all(i => there[i] * after[i].sign() <= 0.0)
+  false
 }

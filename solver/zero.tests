@@ -31,3 +31,31 @@ test "a variable may be taken across by another that's crossing" {
   variables = problem.check(Problem { start: [0.0, 0.0], to: 1.0 })
   expect not is_falsely_crossed([1e-10, 1e-10], [-1e-10, -1e-11], variables, y => [-1.0, y[0]])
 }
+
+test "each variable in a chain may be taken across by the one before it" {
+  variables = problem.check(Problem { start: [0.0, 0.0, 0.0], to: 1.0 })
+  expect not is_falsely_crossed([1e-10; 3], [-1e-10; 3], variables, y => [y[1], y[2], -1.0])
+}
+
+type Kind = self_reacting | decaying | falling | fractional | level
+
+fn Kind.rate(self, y: F64) -> F64 {
+  match self {
+    :self_reacting => -y * y
+    :decaying => -y
+    :falling => -1.0
+    :fractional => -y.pow(1.5)
+    :level => 0.0
+  }
+}
+
+test "a false crossing isn't excused by what unrelated variables do" {
+  kinds = [each(Kind.all), each(Kind.all), each(Kind.all)]
+  after = [each(1e-10, -1e-10), each(1e-10, -1e-10), -1e-10]
+  variables = problem.check(Problem { start: [0.0, 0.0, 0.0], to: 1.0 })
+  found = is_falsely_crossed([1e-10; 3], after, variables, y => {
+    List.filled_by(3, i => kinds[i].rate(y[i]))
+  })
+
+  expect found == any i in 0..3 { after[i] < 0.0 and kinds[i] is :self_reacting | :fractional }
+}

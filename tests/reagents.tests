@@ -94,6 +94,18 @@ test "a reagent that reacts with itself dies away, and doesn't go negative and b
   expect worst_error_from(used_up, solution, 0, t => 1.0 / (1.0 + 2.0 * k * t)) < 1e-6
 }
 
+test "it doesn't do so when some other variable passes zero in the same step" {
+  (k, level, tolerance) = each(
+    (86686.94779083495, 1.3863838655981875, 3.8628550291216224e-5),
+    (2201460.099721145, 7.215711398056561, 2.686484793522328e-7),
+    (1692890.424140993, 6.523998969407166, 3.7267992927470833e-7),
+  )
+
+  problem = Problem { start: [1.0, 0.0, level], to: 1e12, absolute_tolerance: :all(tolerance) }
+  solution = solved(problem, (_, y) => [-2.0 * k * y[0] * y[0], k * y[0] * y[0], -1.0])
+  expect worst_error_from(1.0, solution, 0, t => 1.0 / (1.0 + 2.0 * k * t)) < 3.0 * tolerance
+}
+
 test "a reagent whose rate is a power of it dies away, and doesn't stop the run" {
   order = each(1.01, 1.1, 1.5)
   problem = Problem { start: [1.0], to: 1e9, max_attempts: 1000 }
