@@ -239,10 +239,11 @@ fn Stepper.attempt<E>(edit self, rates: fn(F64, [F64]) -> List<F64> fails E) -> 
   }
 
   // It was checked for a false crossing of zero, and had none.
-  claim before Solution.accept(_, _, accepted, _) {
-    last zero.is_falsely_crossed(from, to, variables, _) returned false
+  claim before Solution.accept(_, time, accepted, _) {
+    last zero.is_falsely_crossed(from, to, step, variables, _) returned false
       and identical(from, earlier[earlier.size - 1].values)
       and identical(to, accepted)
+      and identical(step, time - earlier[earlier.size - 1].time)
       and identical(variables, old @variables)
   }
 
@@ -276,8 +277,13 @@ fn Stepper.attempt<E>(edit self, rates: fn(F64, [F64]) -> List<F64> fails E) -> 
   }
 
   // No error is small enough if it leaves a variable on the wrong side of zero for good.
-  is_astray =
-    zero.is_falsely_crossed(@solution.last().values, values, @variables, y => rates(time, y))
+  is_astray = zero.is_falsely_crossed(
+    @solution.last().values,
+    values,
+    time - now,
+    @variables,
+    y => rates(time, y),
+  )
   error = if is_astray { F64.infinity() } else { prediction.error_of(values, @variables) }
   if not (error <= 1.0) {
     // Rejections in a row mustn't take the order more than one below the last accepted step's.

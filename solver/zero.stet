@@ -7,6 +7,11 @@ import ./problem { Variables }
 // In absolute tolerances. A predicted change this small may cross zero by its error alone.
 const doubtful_crossing = 100.0
 
+// A rate at zero doesn't explain a crossing if, in the whole step, it would cover less than this
+// share of the way to zero, and it's less than this share of the rate beyond. The error that's left
+// in a spent reagent gives its products such rates.
+const feeble_share = 0.5
+
 // Where a step's inner solve begins. It isn't led across zero by a prediction that's too small to
 // trust, because the step's equation may have a second, false solution there.
 pub fn guess(before: [F64], predicted: [F64], variables: Variables) -> List<F64> {
@@ -21,6 +26,7 @@ pub fn guess(before: [F64], predicted: [F64], variables: Variables) -> List<F64>
 pub fn is_falsely_crossed<E>(
   before: [F64],
   after: [F64],
+  step: F64,
   variables: Variables,
   rates: fn([F64]) -> List<F64> fails E,
 ) -> Bool fails E {
@@ -46,7 +52,13 @@ pub fn is_falsely_crossed<E>(
     var at_zero = copy after
     for i in leaving { at_zero[i] = 0.0 }
     there = rates(at_zero)
-    held = leaving.filter(i => there[i] * after[i].sign() <= 0.0)
+    held = leaving.filter(i => {
+      onward = there[i] * after[i].sign()
+      is_feeble =
+        onward * step < feeble_share * before[i].abs() and onward < feeble_share * beyond[i].abs()
+      onward <= 0.0 or is_feeble
+    })
+
     if held.size == leaving.size { return true }
     leaving = held
   }

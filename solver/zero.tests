@@ -5,7 +5,7 @@ fn one_variable() -> Variables {
 }
 
 fn is_false(before: F64, after: F64, rate: fn(F64) -> F64) -> Bool {
-  is_falsely_crossed([before], [after], one_variable(), y => [rate(y[0])])
+  is_falsely_crossed([before], [after], 1.0, one_variable(), y => [rate(y[0])])
 }
 
 test "a guess only crosses zero if the prediction is clear about it" {
@@ -27,14 +27,24 @@ test "a crossing stands if the rate causes it or undoes it, or if it's next to n
   expect not is_false(1e-40, -1e-40, y => -y * y)
 }
 
+test "a rate at zero that's far too feeble doesn't explain a crossing" {
+  expect is_false(1e-10, -1e-10, y => -1e-200 - y * y)
+  expect is_false(-1e-10, 1e-10, y => 1e-12 + 1e10 * y * y)
+}
+
+test "it does if it could reach zero in the step, or if the rate beyond is no greater" {
+  expect not is_false(1e-10, -1e-10, y => if y < 0.0 { -1.0 } else { -1e-10 })
+  expect not is_false(1e-10, -1e-10, y => if y > 0.0 { -1.0 } else { -1e-20 })
+}
+
 test "a variable may be taken across by another that's crossing" {
   variables = problem.check(Problem { start: [0.0, 0.0], to: 1.0 })
-  expect not is_falsely_crossed([1e-10, 1e-10], [-1e-10, -1e-11], variables, y => [-1.0, y[0]])
+  expect not is_falsely_crossed([1e-10, 1e-10], [-1e-10, -1e-11], 1.0, variables, y => [-1.0, y[0]])
 }
 
 test "each variable in a chain may be taken across by the one before it" {
   variables = problem.check(Problem { start: [0.0, 0.0, 0.0], to: 1.0 })
-  expect not is_falsely_crossed([1e-10; 3], [-1e-10; 3], variables, y => [y[1], y[2], -1.0])
+  expect not is_falsely_crossed([1e-10; 3], [-1e-10; 3], 1.0, variables, y => [y[1], y[2], -1.0])
 }
 
 type Kind = self_reacting | decaying | falling | fractional | level
@@ -53,7 +63,7 @@ test "a false crossing isn't excused by what unrelated variables do" {
   kinds = [each(Kind.all), each(Kind.all), each(Kind.all)]
   after = [each(1e-10, -1e-10), each(1e-10, -1e-10), -1e-10]
   variables = problem.check(Problem { start: [0.0, 0.0, 0.0], to: 1.0 })
-  found = is_falsely_crossed([1e-10; 3], after, variables, y => {
+  found = is_falsely_crossed([1e-10; 3], after, 1.0, variables, y => {
     List.filled_by(3, i => kinds[i].rate(y[i]))
   })
 

@@ -126,3 +126,25 @@ test "a reagent of any order from 1 to 3 is followed to the end of a long run" (
 
   expect error < 1e-5
 }
+
+// A becomes B, which reacts with itself. The error that's left in A may be below zero.
+fn check_intermediate(making: F64, using: F64, tolerance: F64) {
+  problem = Problem { start: [1.0, 0.0], to: 1e12, absolute_tolerance: :all(tolerance) }
+  solution = solved(problem, (_, y) => [-making * y[0], making * y[0] - 2.0 * using * y[1] * y[1]])
+  expect worst_error_from(1.0, solution, 1, t => 1.0 / (2.0 * using * t)) < 1e-6 + 3.0 * tolerance
+}
+
+test "what's left of a spent reagent doesn't take its product across zero" {
+  (making, using, tolerance) = each(
+    (12508764.600802029, 17692201.355579156, 1e-9),
+    (62990.12840162937, 729134.3596480376, 1e-9),
+    (22343.152211002187, 546183821.1547999, 3.7933520888728634e-6),
+  )
+
+  check_intermediate(making, using, tolerance)
+}
+
+test "an intermediate that reacts with itself is followed to the end of a long run" (seed: u32) {
+  var rng = random.new(seed)
+  check_intermediate(10.0.pow(4.0 + 5.0 * rng.float()), 10.0.pow(4.0 + 5.0 * rng.float()), 1e-9)
+}

@@ -71,3 +71,21 @@ test "a one-way valve between two tanks doesn't make a run crawl" {
   expect worst_error(solution, 1, t => max(1.1, 1.05 + min(t, pi / 2.0).sin() / 2.0)) < 1e-5
   expect solution.effort.slope_matrices < 100
 }
+
+test "a variable that really crosses zero gets across, even if its rate jumps there" {
+  beyond = each(1e-12, 1.0, 1e3)
+  is_zero_beyond = each(false, true)
+  solution = solved(Problem { start: [-1.0], to: 2.0, max_attempts: 300 }, (_, y) => {
+    [if y[0] > 0.0 or (y[0] == 0.0 and is_zero_beyond) { beyond } else { 1.0 }]
+  })
+
+  expect solution.last().values[0].is_near(beyond, 1e-8 + 1e-5 * beyond)
+}
+
+test "a variable gets through a bottleneck at zero" {
+  push = each(1e-2, 1e-6, 1e-10)
+  problem = Problem { start: [-1.0], to: 2.5 / push.sqrt(), max_attempts: 1000 }
+  solution = solved(problem, (_, y) => [push + y[0] * y[0]])
+  wanted = push.sqrt() * (2.5 - (1.0 / push.sqrt()).atan()).tan()
+  expect solution.last().values[0].is_near(wanted, 0.01 * wanted)
+}
