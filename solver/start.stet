@@ -22,6 +22,10 @@ pub spec fn is_reported(problem: Problem, values: [F64], corrections: [Correctio
     }
 }
 
+spec fn is_settled(value: F64, met: F64, tolerance: F64) -> Bool {
+  identical(value, met) or not ((met - value).abs() > tolerance)
+}
+
 // Corrects the algebraic variables that are more than a tolerance from meeting the constraints.
 pub fn consistent<E>(
   problem: Problem,
@@ -30,6 +34,16 @@ pub fn consistent<E>(
 ) -> Start fails Refusal | E {
   claim if succeeds { is_reported(problem, result.values, result.corrections) }
   claim if succeeds and problem.bad_start is :refuse { result.corrections.is_empty() }
+
+  // The constraints were solved at the start, and no variable is left out of tolerance of that.
+  claim if succeeds and not problem.algebraic.is_empty() {
+    last constraints.satisfy(_, _, time, given, _) returned :found(met)
+      and identical(time, problem.from)
+      and identical(given, problem.start)
+      and every i, value in result.values {
+        if problem.algebraic.has(i) { is_settled(value, met[i], variables.tolerance(i, met[i])) }
+      }
+  }
 
   var start = Start { values: problem.start, corrections: [] }
   if problem.algebraic.is_empty() { return start }

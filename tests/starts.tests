@@ -42,6 +42,19 @@ test "a start within its tolerance is left alone, and one just outside isn't" {
   expect solved(outside, squared).corrections.size == 1
 }
 
+test "each starting value is judged by its own tolerance" {
+  (tight, loose) = each((1, 2), (2, 1))
+  var tolerances = List.filled(3, each(1e-12, 1.0))
+  (tolerances[tight], tolerances[loose]) = (1e-9, 0.1)
+  problem = Problem {
+    ..broken,
+    start: [2.0, 4.01, 3.01],
+    absolute_tolerance: :per_variable(tolerances),
+  }
+
+  expect solved(problem, squared).corrections is [only] and only.variable == tight
+}
+
 test "a run can carry on from the end of another" {
   end = solved(broken, squared).last()
   _ = solved(
