@@ -106,6 +106,8 @@ spec fn passed_by_probe(values: [F64], own: Residuals) -> Bool {
     and identical(checked, own)
     and was_tried(trial, own.equation.time)
     and leads_to(values, factored.round(own, trial), own)
+    // The probe's pushes only mean something if they reach well past the correction.
+    and own.variables.distance(trial.values, values) <= 0.02
 }
 
 // The round has the equation's true residuals, and its change is within the tolerances and ends at

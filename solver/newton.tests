@@ -64,6 +64,13 @@ test "old slopes that are far too steep don't pass for convergence" {
   expect is_close(newton.solve_one(1.0, 1.0, 1.0, _ => 1.0), 2.0)
 }
 
+test "nor do they where the rates around the guess aren't finite, so that no push comes back" {
+  var newton = Newton()
+  bad = each(F64.nan(), F64.infinity())
+  expect is_close(newton.solve_one(1.0, 1.0, 1.0, y => -1e15 * (y - 1.0)), 1.0)
+  expect newton.solve_one(1.0, 1.0, 1.0, y => if y.is_near(1.0, 1e-13) { 1.0 } else { bad }) is none
+}
+
 test "a residual that only rounding keeps large is no reason to fail" {
   var newton = Newton()
   expect is_close(newton.solve_one(1.0, 1.0, 1.0, y => 1e-3 - 1e15 * (y - 1.0)), 1.0)

@@ -37,6 +37,35 @@ test "it does if it could reach zero in the step, or if the rate beyond is no gr
   expect not is_false(1e-10, -1e-10, y => if y > 0.0 { -1.0 } else { -1e-20 })
 }
 
+test "whether a rate could reach zero depends on the step's length" {
+  (step, wanted) = each((1e-3, true), (1e3, false))
+  found = is_falsely_crossed([1e-10], [-1e-10], step, one_variable(), y => {
+    [-1e-12 - 1e10 * y[0] * y[0]]
+  })
+
+  expect found == wanted
+}
+
+test "a crossing is false even from so near zero that half of the way there rounds to nothing" {
+  expect is_false(F64.from_bits(1), -1e-10, y => -y * y)
+}
+
+test "a constraint's residual isn't taken for a rate" {
+  variables = problem.check(Problem { start: [0.0], to: 1.0, algebraic: [0] })
+  expect not is_falsely_crossed([1e-10], [-1e-10], 1.0, variables, y => [-y[0] * y[0]])
+}
+
+test "each variable's guess and crossing go by its own tolerance" {
+  absolute_tolerance: problem.AbsoluteTolerance = :per_variable([1e10, 1e-20])
+  variables = problem.check(Problem { start: [0.0, 0.0], to: 1.0, absolute_tolerance })
+  expect guess([1e-10, 1e-10], [-1e-10, -1e-10], variables) == [1e-10, -1e-10]
+
+  crossing = each(0, 1)
+  after = List.filled_by(2, i => if i == crossing { -1e-10 } else { 1e-10 })
+  found = is_falsely_crossed([1e-10, 1e-10], after, 1.0, variables, y => y.map(v => -v * v))
+  expect found == (crossing == 1)
+}
+
 test "a variable may be taken across by another that's crossing" {
   variables = problem.check(Problem { start: [0.0, 0.0], to: 1.0 })
   expect not is_falsely_crossed([1e-10, 1e-10], [-1e-10, -1e-11], 1.0, variables, y => [-1.0, y[0]])
