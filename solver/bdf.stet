@@ -28,6 +28,7 @@ pub fn equation(points: [Point], time: F64) -> Equation {
 // A step's error, as a share of how far its answer is from the polynomial through these points, of
 // which there's one more than its order.
 pub fn error_share(points: [Point], time: F64) -> F64 {
+  // A share of zero or less would excuse any step.
   claim not (result <= 0.0)
 
   step = time - points[points.size - 1].time

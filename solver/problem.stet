@@ -177,14 +177,13 @@ pub fn Variables.tolerance(self, i: Int, value: F64) -> F64 {
 pub fn Variables.distance(self, a: [F64], b: [F64]) -> F64 {
   require a.size == @absolute.size, b.size == a.size
 
-  // No variable is further apart than this says.
+  // No variable is further apart than this says, and none that isn't finite is near.
   claim result == F64.infinity() or every i in 0..a.size { @is_within(i, a[i], b[i], result) }
   claim result == F64.infinity() or every value in b { value.is_finite() }
 
   var furthest = 0.0
   for i in 0..a.size {
     invariant furthest >= 0.0 and every j in 0..i { @is_within(j, a[j], b[j], furthest) }
-    invariant every j in 0..i { b[j].is_finite() }
 
     apart = (a[i] - b[i]).abs() / @tolerance(i, max(a[i].abs(), b[i].abs()))
     if apart.is_nan() { return F64.infinity() }

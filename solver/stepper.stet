@@ -206,6 +206,14 @@ fn Stepper.new<E>(problem: Problem, rates: fn(F64, [F64]) -> List<F64> fails E) 
     fails Refusal | E {
   claim if succeeds { identical(result.problem, problem) and result.is_unused() }
 
+  // The run begins with the start that was checked, by the tolerances that its steps will use.
+  claim if succeeds {
+    last start.consistent(given, judged_by, _) returned checked
+      and identical(given, problem)
+      and identical(judged_by, result.variables)
+      and identical(checked.values, result.solution.points[0].values)
+  }
+
   variables = problems.check(problem)
   Start { values, corrections } = start.consistent(problem, variables, rates)
   start_rates = start.direction(problem, variables, values, rates)
@@ -331,6 +339,7 @@ fn Stepper.error_at(self, order: Order, time: F64, values: [F64]) -> F64 {
 data Prediction { values: List<F64>, error_share: F64 }
 
 fn Prediction.error_of(self, values: [F64], variables: Variables) -> F64 {
+  // A value that isn't finite never passes for one within the tolerances.
   claim if result <= 1.0 and not (@error_share <= 0.0) {
     every value in values { value.is_finite() }
   }
