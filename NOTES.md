@@ -12,6 +12,7 @@ None.
 6. A run that succeeds goes forward in time from my start to exactly my end. One that can't get there fails, and never passes for a finished one.
 7. My answers are about as accurate as I asked. Once a fast process is over, the slow ones go on at their true rates, and what should stay still does, however long the span.
 8. Fast processes that have died away don't make the solver crawl, and the slope matrix is reused while it works.
+9. No step is longer than my `max_step`, even by rounding, and no more steps are attempted than my `max_attempts`.
 
 ## Other rules
 The owner has settled the first three, which are readings of the spec.
@@ -26,4 +27,4 @@ The owner has settled the first three, which are readings of the spec.
 - A step counts as having too large an error, however small its estimate, if it takes a variable across zero to where the rates aren't finite, or to where its rate leads further away although it couldn't have carried it across. A rate at zero counts as unable to if it points back or is zero, or if it's both less than half the rate beyond and too slow to cover half the way to zero in the step. One variable's crossing only excuses another's if it really carries that one over.
 - A step that's rejected at the shortest size stops the run.
 - The start's `order` is 0, and the first step's is 1.
-- `slope_matrices` and `factorizations` count only the steps' own. The work of checking and correcting the start shows in `rate_calls`.
+- `slope_matrices` and `factorizations` count only the steps' own, including any that came to nothing, as when the matrix was singular. The work of checking and correcting the start shows in `rate_calls`.

@@ -62,17 +62,34 @@ Each step's estimated error in each variable `y` is held within `absolute + rela
 - A step can't be shorter than about 1e-15 times the current time. If something very sudden happens late, begin a new problem there with its time counted from 0.
 - The answers can't be better than your rates. Adding a slow rate to a huge flow, and then taking off the reverse flow, rounds the slow one away, and a long run may then crawl or drift. Work out a fast equilibrium's net flow first, as in `(forward - back) + slow`.
 - A power below 1 takes its reagent all the way to zero, so give it a value beyond there, as in `max(y, 0.0).sqrt()`. Otherwise the run stops at that point.
+- A reagent that reacts with itself blows up if it gets below zero. Steps that would take it there are rejected, but with an absolute tolerance of 1e-6 or more, a rare one gets through and the run stops. Tighten the tolerance, or write its rate as `k * y * y.abs()`.
 - The slope matrix is dense. A rod of 1,000 cells takes about half a second, and one of 2,000 about two seconds. A system of two variables takes over a million steps a second.
 
 ## What's proved, and what's only tested
-Proved, for stopped runs as well as finished ones:
-- A step is only accepted with values that its inner solve reported as converged, and with an estimated error within the tolerances. A failed solve leaves the trajectory as it was. That the solve's verdict and the estimate are right is only tested.
+These are proved for stopped runs as well as finished ones, in the floating-point arithmetic that really runs. Each says where its proof stops.
+
+**A step is only accepted if all of these hold,** and a rejected one leaves the trajectory as it was.
+- Its values are the ones that its inner solve converged to, and they're finite. That solve was of the equation through the latest points, for the time and the order that are recorded. That the equation's coefficients are those of backward differences is only tested.
+- Those values are one correction, of at most a tolerance, from a trial at which that same equation passed a check. Either no equation had more than a tenth of a tolerance left and no constraint had anything, or the correction was at most a fiftieth of a tolerance and a probe of the slopes confirmed it. That the probe is right, and so that the step is within the tolerances of its equation's exact solution, is only tested.
+- Its error, as estimated for the recorded time and order, is within your tolerances in every variable. That the estimate is close to the true error is only tested.
+- The check for a false crossing of zero was made on that very step, and found none. That it recognizes one is only tested.
+
+**The run**
+- It begins at `from`. A finished run ends exactly at `to`, and a stopped one before it.
 - The order changes by at most one from each attempt to the next, and from each accepted step to the next. It stays between 1 and `max_order`.
+- No point's time is more than `max_step` after the one before.
+- There are never more than `max_attempts` attempts, and a run is only out of attempts when it has had them all. Otherwise it only stops after a rejection of a step that was judged to be the shortest, and it gives that rejection's reason. That the step really was the shortest is only tested.
+- Your rate function is only called at times within the span, with finite values, and during a step only at that step's time. That its results reach the solver unchanged is only tested.
+
+**The account**
 - Attempted steps equal accepted plus rejected steps, and there's one point for each accepted step, after the start.
-- The first point has your starting values, apart from the corrections that are listed. Each of those is to an algebraic variable, and gives its true old and new values. With `:refuse` there are none. That a broken constraint is noticed, and that the new values meet it, is only tested.
+- `attempted_steps` and `failed_solves` are the numbers of steps that were really tried and of inner solves that really failed. `slope_matrices` and `factorizations` are the numbers of times that the steps really set out to estimate slopes and to factor them. The total of `rate_calls` is only tested, against the real calls in nearly every test of a whole run.
 
-Proved for a finished run: it begins at `from` and ends exactly at `to`, and `attempted_steps` is the number of steps that were really tried.
+**The start**
+- The first point has your starting values, apart from the corrections that are listed. Each of those is to an algebraic variable, and gives its true old and new values. With `:refuse` there are none.
+- Every algebraic variable begins within its tolerance of the value that the search for a consistent start found. That those values meet the constraints, and that they're found when they exist, is only tested.
+- A problem's own fields are refused just when they make no sense, such as a backward span or a tolerance of zero. Which `Refusal` you get is only tested.
 
-Checked on every step: time moves forward, and not past `to`.
+Checked on every step, with a panic if it's false: time moves forward, and not past `to`. Indexes and counts are guarded, and it isn't proved that a run never panics or that it ends.
 
-Everything numerical is only tested, including accuracy, that each step solves its equation to within the tolerances, `at`, the reuse of slopes, the other counts of effort, and that a run gets to its end at all. The tests compare with exact answers, with published ones (Robertson, Van der Pol, the Oregonator, HIRES and Akzo Nobel), and with an explicit method on generated reaction networks. In generated systems whose fast processes end, they solve every accepted step again with exact slopes.
+Everything else that's numerical is only tested, including accuracy, `at`, the choice of step sizes and the reuse of slopes. The tests compare with exact answers, with published ones (Robertson, Van der Pol, the Oregonator, HIRES and Akzo Nobel), and with an explicit method on generated reaction networks. In generated systems whose fast processes end, they solve every accepted step again with exact slopes, and estimate its error again.
