@@ -26,5 +26,6 @@ The owner has settled the first three, which are readings of the spec.
 - A result from the rate function that isn't finite is refused at the start. Later it fails that inner solve, and a shorter step is tried.
 - A step counts as having too large an error, however small its estimate, if it takes a variable across zero to where the rates aren't finite, or to where its rate leads further away although it couldn't have carried it across. A rate at zero counts as unable to if it points back or is zero, or if it's both less than half the rate beyond and too slow to cover half the way to zero in the step. One variable's crossing only excuses another's if it really carries that one over.
 - A step that's rejected at the shortest size stops the run.
+- The first step is about 1e-16 of the span, or the shortest there is at that time. So an input that builds up from the start is seen without a `max_step`, unless it's over by then.
 - The start's `order` is 0, and the first step's is 1.
 - `slope_matrices` and `factorizations` count only the steps' own, including any that came to nothing, as when the matrix was singular. The work of checking and correcting the start shows in `rate_calls`.

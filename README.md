@@ -37,7 +37,7 @@ The rate function returns one number for each variable: its rate of change or, f
 | `bad_start` | `:correct` | Or `:refuse`, to fail if the start breaks a constraint. |
 | `relative_tolerance` | `1e-6` | At least 1e-13, and less than 1. |
 | `absolute_tolerance` | `:all(1e-9)` | Or `:per_variable([…])`. Set it below the smallest value that matters, or that can grow to matter. |
-| `max_step` | none | Set it below the briefest pulse in your inputs, since a step can't see one that it jumps over. |
+| `max_step` | none | Set it below the briefest pulse or cycle of an input that begins later in the run, since a step can't see one that it jumps over. |
 | `max_order` | 5 | Use 2 if a fast oscillation that's barely damped holds the steps back. |
 | `max_attempts` | none | Stops the run after this many steps. Set it if a rate can chatter, as `-sign(y)` does at zero, since that takes billions. |
 

@@ -24,8 +24,9 @@ const stability_ratio = 0.25
 // An accepted step with more error than this is followed by a shorter one.
 const worrying_error = 0.5
 
-// Before anything is known about the solution, a step covers no more than this much of the span.
-const first_step_share = 1e-3
+// The first step covers no more than this much of the span. The rates at the start say nothing of
+// an input that builds up from there, so the steps have to climb through every time scale.
+const first_step_share = F64.epsilon()
 
 pub type Control {
   pub readonly order: Order = 1,

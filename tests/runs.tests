@@ -47,7 +47,9 @@ test "steps grow to max_step and no further, wherever the span lies" (seed: u32)
   longest = span / (10.0 + 90.0 * rng.float())
   problem = Problem { ..plain, from, to: from + span, max_step: longest }
   solution = solved(problem, (_, _) => [0.0])
-  expect F64(solution.effort.attempted_steps) <= 1.02 * span / longest + 8.0
+
+  // Steps climb from about 1e-16 of the span to at most a tenth, with two to each power of ten.
+  expect F64(solution.effort.attempted_steps) <= 1.02 * span / longest + 34.0
 }
 
 test "max_attempts stops a run, unless it's just enough" {
@@ -81,8 +83,8 @@ test "no step is accepted where the inner solve fails" {
 }
 
 test "the first step is rejected too if its error is too large" {
-  // The start is so flat that the first try covers a thousandth of the span.
-  solution = solved(Problem { start: [0.0], to: 1000.0, max_order: each(1, 5) }, (t, _) => {
+  // The start is so flat and the span so long that the first try ends at about time 1.
+  solution = solved(Problem { start: [0.0], to: 5e15, max_order: each(1, 5) }, (t, _) => {
     [min(t, 1.0) * (-t).exp()]
   })
 
