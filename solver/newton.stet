@@ -20,6 +20,11 @@ const negligible_correction = 0.005
 // for.
 const max_gamma_drift = 1.3
 
+// Slopes that are far too steep freeze a slow process. In short steps that leaves too little undone
+// for any one solve to fail, but it adds up. So the slopes are also probed once in this many
+// solves.
+const solves_per_review = 32
+
 type Nudging = outward | inward | fine
 
 // Each new slope matrix in one solve is estimated where the last one led, with these nudges. A
@@ -38,6 +43,7 @@ data Trial { values: List<F64>, results: List<F64> }
 pub type Newton {
   slopes: Matrix? = none,
   factored: Factored? = none,
+  solves_since_review: Int = 0,
   pub readonly slope_matrices: Int = 0,
   pub readonly factorizations: Int = 0,
 }
@@ -62,6 +68,7 @@ pub fn Newton.solve<E>(
 
   var trial = try_at(equation.time, guess, rates) else return :failed
   residuals = Residuals { equation, variables }
+  @review_slopes(residuals, trial, rates)
 
   // Old slopes may lead anywhere, so new ones start again from the guess.
   var disposable = copy trial
@@ -125,6 +132,27 @@ spec fn leads_to(values: [F64], round: Round, own: Residuals) -> Bool {
 spec fn was_tried(trial: Trial, time: F64) -> Bool {
   any try_at(asked, _, _) returned some(found) {
     identical(asked, time) and identical(found, trial)
+  }
+}
+
+// Drops the slopes if it's time to probe them, and they're no longer true.
+fn Newton.review_slopes<E>(
+  edit self,
+  residuals: Residuals,
+  trial: Trial,
+  rates: fn(F64, [F64]) -> List<F64> fails E,
+) fails E {
+  claim if succeeds { @has_counted_work_since(old self) }
+
+  @solves_since_review = (@solves_since_review + 1) % solves_per_review
+  if @solves_since_review != 0 { return }
+
+  @factor_for(residuals)
+  factored = @factored else return
+  equation = factored.stretch(residuals.equation, trial.values)
+  stretched = Residuals { equation, variables: residuals.variables }
+  if not probe.undoes_pushes(stretched, factored.round(stretched, trial), factored.factors, rates) {
+    (@slopes, @factored) = (none, none)
   }
 }
 
@@ -202,8 +230,7 @@ fn Factored.round(self, residuals: Residuals, trial: Trial) -> Round {
   Round { values: trial.values, left, change: @factors.solve(damped) }
 }
 
-// Whether the trial really is next to the answer. So that a drift in gamma isn't held against these
-// factors, they're probed on the same step, stretched about the trial to their own gamma.
+// Whether the trial really is next to the answer.
 fn Factored.confirm<E>(
   self,
   residuals: Residuals,
@@ -220,12 +247,20 @@ fn Factored.confirm<E>(
       and identical(factors, @factors)
   }
 
-  Equation { time, base, gamma } = residuals.equation
-  ratio = @gamma / gamma
-  far_base = List.filled_by(base.size, i => trial.values[i] + ratio * (base[i] - trial.values[i]))
-  equation = Equation { time, base: far_base, gamma: @gamma }
+  equation = @stretch(residuals.equation, trial.values)
   stretched = Residuals { equation, variables: residuals.variables }
   probe.confirm(stretched, @round(stretched, trial), @factors, rates)
+}
+
+// So that a drift in gamma isn't held against these factors, they're probed on the same step,
+// stretched about the trial's values to their own gamma.
+fn Factored.stretch(self, equation: Equation, about: [F64]) -> Equation {
+  claim is_stretched(result, equation, about, @gamma)
+
+  Equation { time, base, gamma } = equation
+  ratio = @gamma / gamma
+  far_base = List.filled_by(base.size, i => about[i] + ratio * (base[i] - about[i]))
+  Equation { time, base: far_base, gamma: @gamma }
 }
 
 // Both gamma and the way from `about` to the base are longer by one ratio, so the residuals at

@@ -45,8 +45,18 @@ pub fn confirm<E>(
   factors: lu.Factors,
   rates: fn(F64, [F64]) -> List<F64> fails E,
 ) -> Bool fails E {
+  Probe { residuals, round, factors }.straddles_answer(rates)
+    or undoes_pushes(residuals, round, factors, rates)
+}
+
+// Whether the factors' slopes are true at the round's values, which needn't be next to the answer.
+pub fn undoes_pushes<E>(
+  residuals: Residuals,
+  round: Round,
+  factors: lu.Factors,
+  rates: fn(F64, [F64]) -> List<F64> fails E,
+) -> Bool fails E {
   probe = Probe { residuals, round, factors }
-  if probe.straddles_answer(rates) { return true }
 
   // Uneven pushes disturb a difference between two variables too. The same time gives the same
   // ones.
