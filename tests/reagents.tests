@@ -148,3 +148,29 @@ test "an intermediate that reacts with itself is followed to the end of a long r
   var rng = random.new(seed)
   check_intermediate(10.0.pow(4.0 + 5.0 * rng.float()), 10.0.pow(4.0 + 5.0 * rng.float()), 1e-9)
 }
+
+// How a reagent's reaction with itself depends on a second variable.
+type Route = returned | in_equilibrium | with_its_isomer | rate_as_constraint | copy_as_constraint
+
+// Each has a single reagent, or two forms of one, and nearly all of it is gone by the end.
+fn check_route(route: Route, using: F64, forward: F64, back: F64) {
+  algebraic: List<Int> = if route is :rate_as_constraint | :copy_as_constraint { [1] } else { [] }
+  solution = solved(Problem { start: [1.0, 0.0], to: 1e6, algebraic }, (_, y) => {
+    (paired, mixed) = (using * y[0] * y[0], using * y[0] * y[1])
+    net = forward * y[0] - back * y[1]
+    match route {
+      :returned => [back * y[1] - 2.0 * paired, paired - back * y[1]]
+      :in_equilibrium => [-net - paired, net]
+      :with_its_isomer => [-net - mixed, net - mixed]
+      :rate_as_constraint => [-y[1], y[1] - paired]
+      :copy_as_constraint => [-mixed, y[1] - y[0]]
+    }
+  })
+
+  expect solution.last().values.all(value => value.abs() < 1e-7)
+}
+
+test "a reagent doesn't blow up where it reacts with itself by way of another variable" {
+  check_route(:in_equilibrium, 2e6, 1e4, 1e6)
+  check_route(:with_its_isomer, 2e7, 1e4, 1e5)
+}
