@@ -174,3 +174,9 @@ test "a reagent doesn't blow up where it reacts with itself by way of another va
   check_route(:in_equilibrium, 2e6, 1e4, 1e6)
   check_route(:with_its_isomer, 2e7, 1e4, 1e5)
 }
+
+test "nor does it by any route, at any rates" (route: Route, seed: u32) {
+  var rng = random.new(seed)
+  (using, back) = (10.0.pow(5.0 + 3.0 * rng.float()), 10.0.pow(2.0 + 4.0 * rng.float()))
+  check_route(route, using, back * 10.0.pow(2.0 * rng.float() - 1.0), back)
+}
