@@ -62,7 +62,7 @@ Each step's estimated error in each variable `y` is held within `absolute + rela
 - A step can't be shorter than about 1e-15 times the current time. If something very sudden happens late, begin a new problem there with its time counted from 0.
 - The answers can't be better than your rates. Adding a slow rate to a huge flow, and then taking off the reverse flow, rounds the slow one away, and a long run may then crawl or drift. Work out a fast equilibrium's net flow first, as in `(forward - back) + slow`.
 - A power below 1 takes its reagent all the way to zero, so give it a value beyond there, as in `max(y, 0.0).sqrt()`. Otherwise the run stops at that point.
-- A reagent that reacts with itself blows up if it gets below zero. Steps that would take it there are rejected, but with an absolute tolerance of 1e-6 or more, a rare one gets through and the run stops. Tighten the tolerance, or write its rate as `k * y * y.abs()`.
+- A reagent that reacts with itself blows up if it gets below zero. Steps that would take it there are rejected, but a rare one gets through and the run stops, more often at a loose absolute tolerance. Only zero is watched, so a conversion whose rate is `k * (1 - x)²` blows up once it's within a tolerance of 1. To be safe from both, write the square as `y * y.abs()`.
 - The slope matrix is dense. A rod of 1,000 cells takes about half a second, and one of 2,000 about two seconds. A system of two variables takes over a million steps a second.
 
 ## What's proved, and what's only tested

@@ -135,6 +135,15 @@ spec fn was_tried(trial: Trial, time: F64) -> Bool {
   }
 }
 
+// The average rates over a step like the one that was just solved, from values where the rate
+// function has these results. Fast and algebraic variables settle in such a step.
+pub fn Newton.settled_rates(self, results: [F64], variables: Variables) -> List<F64> {
+  factored = @factored else panic("a solve that converges keeps its factors")
+  factored.factors.solve(List.filled_by(results.size, i => {
+    if variables.is_algebraic[i] { results[i] / factored.gamma } else { results[i] }
+  }))
+}
+
 // Drops the slopes if it's time to probe them, and they're no longer true.
 fn Newton.review_slopes<E>(
   edit self,

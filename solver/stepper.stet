@@ -248,7 +248,7 @@ fn Stepper.attempt<E>(edit self, rates: fn(F64, [F64]) -> List<F64> fails E) -> 
 
   // It was checked for a false crossing of zero, and had none.
   claim before Solution.accept(_, time, accepted, _) {
-    last zero.is_falsely_crossed(from, to, step, variables, _) returned false
+    last zero.is_falsely_crossed(from, to, step, variables, _, _) returned false
       and identical(from, earlier[earlier.size - 1].values)
       and identical(to, accepted)
       and identical(step, time - earlier[earlier.size - 1].time)
@@ -291,6 +291,7 @@ fn Stepper.attempt<E>(edit self, rates: fn(F64, [F64]) -> List<F64> fails E) -> 
     time - now,
     @variables,
     y => rates(time, y),
+    results => @newton.settled_rates(results, @variables),
   )
   error = if is_astray { F64.infinity() } else { prediction.error_of(values, @variables) }
   if not (error <= 1.0) {

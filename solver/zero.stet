@@ -22,8 +22,22 @@ pub fn guess(before: [F64], predicted: [F64], variables: Variables) -> List<F64>
 }
 
 // Whether a step takes a variable across zero, where it wouldn't have gone and can't come back
-// from.
+// from. Another variable may lag behind and seem to carry it, so it's also judged by what `settled`
+// says that the rates come to once the fast and the algebraic variables have caught up. That goes
+// by old slopes, so it can't excuse a crossing.
 pub fn is_falsely_crossed<E>(
+  before: [F64],
+  after: [F64],
+  step: F64,
+  variables: Variables,
+  rates: fn([F64]) -> List<F64> fails E,
+  settled: fn([F64]) -> List<F64>,
+) -> Bool fails E {
+  is_false_by(before, after, step, variables, rates)
+    or is_false_by(before, after, step, variables, values => settled(rates(values)))
+}
+
+fn is_false_by<E>(
   before: [F64],
   after: [F64],
   step: F64,
@@ -40,27 +54,26 @@ pub fn is_falsely_crossed<E>(
   if not beyond.all(rate => rate.is_finite()) { return true }
 
   // A value that's next to nothing isn't solved for closely enough to trust its rate's sign.
-  var leaving = crossed.filter(i => {
-    not variables.is_algebraic[i]
-      and after[i].abs() > F64.epsilon() * variables.absolute[i]
-      and beyond[i] * after[i].sign() > 0.0
+  is_leaving = List.filled_by(after.size, i => {
+    after[i].abs() > F64.epsilon() * variables.absolute[i] and beyond[i] * after[i].sign() > 0.0
   })
 
-  // A variable can only get past zero if its rate there carries it over. One that does may take
-  // others with it, so the rest are asked again with it on the far side.
-  while not leaving.is_empty() {
+  // A variable can only get past zero if its rate there carries it over. Only one that does may
+  // take others with it, so the rest are asked again with it on the far side.
+  var unexplained = crossed.filter(i => not variables.is_algebraic[i])
+  while unexplained.any(i => is_leaving[i]) {
     var at_zero = copy after
-    for i in leaving { at_zero[i] = 0.0 }
+    for i in unexplained { at_zero[i] = 0.0 }
     there = rates(at_zero)
-    held = leaving.filter(i => {
+    held = unexplained.filter(i => {
       onward = there[i] * after[i].sign()
       is_feeble =
         onward * step < feeble_share * before[i].abs() and onward < feeble_share * beyond[i].abs()
       onward <= 0.0 or is_feeble
     })
 
-    if held.size == leaving.size { return true }
-    leaving = held
+    if held.size == unexplained.size { return true }
+    unexplained = held
   }
 
   false

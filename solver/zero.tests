@@ -5,7 +5,7 @@ fn one_variable() -> Variables {
 }
 
 fn is_false(before: F64, after: F64, rate: fn(F64) -> F64) -> Bool {
-  is_falsely_crossed([before], [after], 1.0, one_variable(), y => [rate(y[0])])
+  is_false_by([before], [after], 1.0, one_variable(), y => [rate(y[0])])
 }
 
 test "a guess only crosses zero if the prediction is clear about it" {
@@ -39,9 +39,8 @@ test "it does if it could reach zero in the step, or if the rate beyond is no gr
 
 test "whether a rate could reach zero depends on the step's length" {
   (step, wanted) = each((1e-3, true), (1e3, false))
-  found = is_falsely_crossed([1e-10], [-1e-10], step, one_variable(), y => {
-    [-1e-12 - 1e10 * y[0] * y[0]]
-  })
+  found =
+    is_false_by([1e-10], [-1e-10], step, one_variable(), y => { [-1e-12 - 1e10 * y[0] * y[0]] })
 
   expect found == wanted
 }
@@ -52,7 +51,7 @@ test "a crossing is false even from so near zero that half of the way there roun
 
 test "a constraint's residual isn't taken for a rate" {
   variables = problem.check(Problem { start: [0.0], to: 1.0, algebraic: [0] })
-  expect not is_falsely_crossed([1e-10], [-1e-10], 1.0, variables, y => [-y[0] * y[0]])
+  expect not is_false_by([1e-10], [-1e-10], 1.0, variables, y => [-y[0] * y[0]])
 }
 
 test "each variable's guess and crossing go by its own tolerance" {
@@ -62,18 +61,37 @@ test "each variable's guess and crossing go by its own tolerance" {
 
   crossing = each(0, 1)
   after = List.filled_by(2, i => if i == crossing { -1e-10 } else { 1e-10 })
-  found = is_falsely_crossed([1e-10, 1e-10], after, 1.0, variables, y => y.map(v => -v * v))
+  found = is_false_by([1e-10, 1e-10], after, 1.0, variables, y => y.map(v => -v * v))
   expect found == (crossing == 1)
 }
 
 test "a variable may be taken across by another that's crossing" {
   variables = problem.check(Problem { start: [0.0, 0.0], to: 1.0 })
-  expect not is_falsely_crossed([1e-10, 1e-10], [-1e-10, -1e-11], 1.0, variables, y => [-1.0, y[0]])
+  expect not is_false_by([1e-10, 1e-10], [-1e-10, -1e-11], 1.0, variables, y => [-1.0, y[0]])
 }
 
 test "each variable in a chain may be taken across by the one before it" {
   variables = problem.check(Problem { start: [0.0, 0.0, 0.0], to: 1.0 })
-  expect not is_falsely_crossed([1e-10; 3], [-1e-10; 3], 1.0, variables, y => [y[1], y[2], -1.0])
+  expect not is_false_by([1e-10; 3], [-1e-10; 3], 1.0, variables, y => [y[1], y[2], -1.0])
+}
+
+test "but not by one that only crossed by its own error" {
+  variables = problem.check(Problem { start: [0.0, 0.0], to: 1.0 })
+  expect is_false_by([1e-10; 2], [-1e-10; 2], 1.0, variables, y => [-y[0], y[0]])
+}
+
+test "a crossing has to stand both by the rates and by what they settle to" {
+  (rate, settled) = (each(-1.0, 0.0), each(-1.0, 0.0))
+  found = is_falsely_crossed(
+    [1e-10],
+    [-1e-10],
+    1.0,
+    one_variable(),
+    y => [rate + 1e9 * y[0]],
+    results => [results[0] - rate + settled],
+  )
+
+  expect found == (rate == 0.0 or settled == 0.0)
 }
 
 type Kind = self_reacting | decaying | falling | fractional | level
@@ -92,7 +110,7 @@ test "a false crossing isn't excused by what unrelated variables do" {
   kinds = [each(Kind.all), each(Kind.all), each(Kind.all)]
   after = [each(1e-10, -1e-10), each(1e-10, -1e-10), -1e-10]
   variables = problem.check(Problem { start: [0.0, 0.0, 0.0], to: 1.0 })
-  found = is_falsely_crossed([1e-10; 3], after, 1.0, variables, y => {
+  found = is_false_by([1e-10; 3], after, 1.0, variables, y => {
     List.filled_by(3, i => kinds[i].rate(y[i]))
   })
 
