@@ -89,3 +89,10 @@ test "an algebraic variable can be moving at a start so late that steps can't be
   solution = solved(problem, (t, y) => [y[0] - (t - 1.8e9).sin()])
   expect worst_error(solution, 0, t => (t - 1.8e9).sin()) < 3e-6
 }
+
+test "a constraint that only repeats another is refused" {
+  problem = Problem { start: [1.0, 0.3, 0.7], to: 1.0, algebraic: [1, 2] }
+  expect stiff.solve(problem, (_, y) => {
+    [-y[1], y[1] + y[2] - y[0], 3.0 * (y[1] + y[2]) - 3.0 * y[0]]
+  }) fails Refusal.constraints_singular
+}
