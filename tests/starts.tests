@@ -1,5 +1,6 @@
 // Starting values that break a constraint are corrected and reported, or refused.
 
+import random
 import stiff { Correction, Problem, Refusal }
 import ./helpers { solved, worst_error }
 
@@ -95,4 +96,53 @@ test "a constraint that only repeats another is refused" {
   expect stiff.solve(problem, (_, y) => {
     [-y[1], y[1] + y[2] - y[0], 3.0 * (y[1] + y[2]) - 3.0 * y[0]]
   }) fails Refusal.constraints_singular
+}
+
+// The flow into each node of a network, whose links may conduct more as they're driven harder.
+fn inflows(links: [List<F64>], curve: F64, levels: [F64]) -> List<F64> {
+  List.filled_by(levels.size, i => {
+    var sum = 0.0
+    for j, level in levels {
+      drop = level - levels[i]
+      sum += links[min(i, j)][max(i, j)] * (drop + curve * drop.powi(3))
+    }
+
+    sum
+  })
+}
+
+test "a network's levels are found if one is tied down, and refused if none is" (
+  is_tied_down: Bool,
+  is_start_right: Bool,
+  seed: u32,
+) {
+  var rng = random.new(seed)
+  size = 2 + rng.below(4)
+  links = List.filled_by(size, _ => List.filled_by(size, _ => 10.0.pow(4.0 * rng.float() - 2.0)))
+  curve = F64(rng.below(2))
+  levels = List.filled_by(size, _ => if rng.chance(0.2) { 0.0 } else { 3.0 * rng.float() })
+  drains = inflows(links, curve, levels)
+  tolerance = 10.0.pow(-2.0 - 5.0 * rng.float())
+  problem = Problem {
+    start: if is_start_right { levels } else { levels.map(level => level + rng.float()) },
+    to: 0.0,
+    algebraic: List.filled_by(size, i => i),
+    relative_tolerance: tolerance,
+    absolute_tolerance: :all(0.1 * tolerance),
+  }
+
+  solution = solved(problem, (_, y) => {
+    var left = inflows(links, curve, y)
+    for i, drain in drains { left[i] -= drain }
+    if is_tied_down { left[0] -= y[0] - levels[0] }
+    left
+  }) catch Refusal(why) {
+    expect not is_tied_down and why is :constraints_singular | :constraints_not_met
+    return
+  }
+
+  expect is_tied_down
+  for i, level in levels {
+    expect solution.points[0].values[i].is_near(level, 1.1 * tolerance * (0.1 + level))
+  }
 }
