@@ -22,6 +22,7 @@ The owner has settled the first three, which are readings of the spec.
 - A starting value counts as breaking a constraint when it's more than its own tolerance from the value that meets it. A closer one is left as it is, and isn't reported.
 - Where a constraint has several solutions, the correction is whichever one Newton's method reaches from the guess. A guess where the constraint is flat may be refused.
 - Constraints count as met where Newton's method settles and comes back to after a push, or where they all change sign together within a tolerance. So one that jumps across zero can be corrected to its jump, and the run then usually stops at its first step.
+- The constraints count as fixing their variables at the start if searches from a tolerance away, or from a thousand, come back to the same answer. So a start may be refused where another solution is within a tolerance of it, or where rounding in a constraint is larger than the tolerance.
 - A span whose `to` equals its `from` takes no steps, but its start is still corrected.
 - A result from the rate function that isn't finite is refused at the start. Later it fails that inner solve, and a shorter step is tried.
 - A step counts as having too large an error, however small its estimate, if it takes a variable across zero to where the rates aren't finite, or to where its rate leads further away although it couldn't have carried it across. A rate at zero counts as unable to if it points back or is zero, or if it's both less than half the rate beyond and too slow to cover half the way to zero in the step. One variable's crossing only excuses another's if it was itself carried over, and really carries that one. A crossing has to pass both by the rates as they are, and by what they come to once fast and algebraic variables have settled.

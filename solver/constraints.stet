@@ -1,6 +1,7 @@
 // Finds the values of the algebraic variables that meet their constraints at one moment, while the
 // others are held still. Unlike a step's inner solve, it may begin far from the answer.
 
+import random
 import ./bdf { Equation }
 import ./lu
 import ./probe
@@ -18,8 +19,16 @@ const settled_change = 0.01
 // and a wider nudge helps when a constraint is so far off that a small one is lost in rounding.
 const nudge_scales = [1.0, -1.0, 1e3, -1e3, 1e6, -1e6, 1e9, -1e9, 1e12, -1e12, 1e15, -1e15]
 
+// In tolerances. An answer is pushed away from zero or toward it, and then much further, for
+// constraints that a search only meets roughly.
+const isolating_pushes = [1.0, -1.0, 1e3, -1e3]
+
+// A search has come back if no more than this share of the push is left.
+const returned_share = 1e-3
+
 // `singular` means that the constraints' slopes in the algebraic variables leave those undecided.
-pub type Search = found(List<F64>) | singular | not_found
+// `not_found` has the closest values that were reached.
+pub type Search = found(List<F64>) | singular | not_found(List<F64>)
 
 type Progress = settled(List<F64>) | closer(List<F64>) | singular | stuck
 
@@ -42,7 +51,49 @@ pub fn satisfy<E>(
     positions.map(i => results[i])
   })
 
-  if outcome is :found(unknowns) { :found(placed(unknowns, positions, values)) } else { outcome }
+  match outcome {
+    :found(unknowns) => :found(placed(unknowns, positions, values))
+    :not_found(unknowns) => :not_found(placed(unknowns, positions, values))
+    :singular => :singular
+  }
+}
+
+// Whether the constraints decide these values, which meet them. Their slopes can't be trusted to
+// say: where one constraint repeats the others, rounding leaves those not quite singular. But a
+// search from nearby then ends at some other answer.
+pub fn is_isolated<E>(
+  problem: Problem,
+  variables: Variables,
+  time: F64,
+  answer: [F64],
+  rates: fn(F64, [F64]) -> List<F64> fails E,
+) -> Bool fails E {
+  var rng = random.new(0)
+  for push in isolating_pushes {
+    // It has to come back twice, since one uneven push may happen to miss what's undecided.
+    var returns = 0
+    while returns < 2 {
+      var pushed = copy answer
+      for i in problem.algebraic {
+        share = (0.3 + 0.7 * rng.float()).copysign(answer[i])
+        pushed[i] += push * share * variables.tolerance(i, answer[i])
+      }
+
+      // Where a constraint is flat at its answer, a search may come back without being sure of it.
+      again = match satisfy(problem, variables, time, pushed, rates) {
+        :found(values) | :not_found(values) => values
+        :singular => break
+      }
+
+      moved = List.filled_by(answer.size, i => again[i] - answer[i])
+      if variables.size_of(answer, moved) > returned_share * push.abs() { break }
+      returns += 1
+    }
+
+    if returns == 2 { return true }
+  }
+
+  false
 }
 
 fn placed(unknowns: [F64], positions: [Int], others: [F64]) -> List<F64> {
@@ -67,7 +118,7 @@ fn search<E>(
     }
   }
 
-  :not_found
+  :not_found(values)
 }
 
 fn improve<E>(

@@ -1,10 +1,15 @@
 import ./problem as problems
 
-// Treats every variable as algebraic.
+// Treats every variable as algebraic, and checks that whatever it finds is the only answer nearby.
 fn search_from(start: [F64], constraints: fn([F64]) -> List<F64>) -> Search {
   problem = Problem { start, to: 1.0, algebraic: List.filled_by(start.size, i => i) }
   variables = problems.check(problem) catch _ { panic("it's valid") }
-  satisfy(problem, variables, 0.0, start, (_, values) => constraints(values))
+  search = satisfy(problem, variables, 0.0, start, (_, values) => constraints(values))
+  if search is :found(answer) {
+    expect is_isolated(problem, variables, 0.0, answer, (_, values) => constraints(values))
+  }
+
+  search
 }
 
 fn expect_root(guess: F64, root: F64, constraint: fn(F64) -> F64) {
@@ -69,12 +74,19 @@ test "constraints in very different units are solved together" {
 
 test "a constraint with no root isn't met, even where it's very small" {
   guess = each(-3.0, 1.0, 7.5)
-  expect search_from([guess], z => [z[0] * z[0] + 1.0]) == :not_found
-  expect search_from([guess], z => [1e-30 * (z[0].abs() + 1.0)]) == :not_found
+  expect search_from([guess], z => [z[0] * z[0] + 1.0]) is :not_found(_)
+  expect search_from([guess], z => [1e-30 * (z[0].abs() + 1.0)]) is :not_found(_)
 }
 
 test "constraints that leave a variable undecided are singular" {
   constant = each(0.0, 1.0)
   expect search_from([1.0], _ => [constant]) == :singular
   expect search_from([1.0, 2.0], z => [z[0] - 1.0, 2.0 * z[0] - 2.0]) == :singular
+}
+
+test "an answer is the only one nearby even where its constraint is flat there" {
+  problem = Problem { start: [0.0, 0.0], to: 1.0, algebraic: [0, 1] }
+  expect is_isolated(problem, problems.check(problem), 0.0, problem.start, (_, z) => {
+    [z[0].powi(3), z[1] - 2.0 * z[0]]
+  })
 }

@@ -35,11 +35,14 @@ pub fn consistent<E>(
   claim if succeeds { is_reported(problem, result.values, result.corrections) }
   claim if succeeds and problem.bad_start is :refuse { result.corrections.is_empty() }
 
-  // The constraints were solved at the start, and no variable is left out of tolerance of that.
+  // The constraints were solved at the start, that answer was checked to be the only one nearby,
+  // and no variable is left out of tolerance of it.
   claim if succeeds and not problem.algebraic.is_empty() {
-    last constraints.satisfy(_, _, time, given, _) returned :found(met)
-      and identical(time, problem.from)
-      and identical(given, problem.start)
+    last constraints.is_isolated(_, _, checked_at, met, _) returned true
+      and identical(checked_at, problem.from)
+      and any constraints.satisfy(_, _, time, given, _) returned :found(answer) {
+        identical(time, problem.from) and identical(given, problem.start) and identical(answer, met)
+      }
       and every i, value in result.values {
         if problem.algebraic.has(i) { is_settled(value, met[i], variables.tolerance(i, met[i])) }
       }
@@ -56,13 +59,22 @@ pub fn consistent<E>(
   found = match constraints.satisfy(problem, variables, problem.from, problem.start, rates) {
     :found(values) => values
     :singular => fail Refusal.constraints_singular
-    :not_found => fail Refusal.constraints_not_met
+    :not_found(_) => fail Refusal.constraints_not_met
+  }
+
+  if not constraints.is_isolated(problem, variables, problem.from, found, rates) {
+    fail Refusal.constraints_singular
   }
 
   for i, given in problem.start {
     // Each variable is corrected at most once, so no correction goes out of date.
     invariant is_reported(problem, start.values, start.corrections)
     invariant every correction in start.corrections { correction.variable < i }
+    invariant every j in 0..i {
+      if problem.algebraic.has(j) {
+        is_settled(start.values[j], found[j], variables.tolerance(j, found[j]))
+      }
+    }
 
     if problem.algebraic.has(i) and (found[i] - given).abs() > variables.tolerance(i, found[i]) {
       start.values[i] = found[i]
