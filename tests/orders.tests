@@ -91,3 +91,10 @@ test "max_order 2 gets past an oscillation that's barely damped" {
   solution = solved(problem, (_, y) => ringing(y, 1.0))
   expect solution.points.count(point => point.time > 50.0) < 500
 }
+
+test "a short max_step doesn't make the answer worse" {
+  free = Problem { start: [1.0], to: 1.0 }
+  error = worst_error(solved(free, (_, y) => [y[0]]), 0, t => t.exp())
+  held = solved(Problem { ..free, max_step: 6e-5 }, (_, y) => [y[0]])
+  expect worst_error(held, 0, t => t.exp()) < error
+}
