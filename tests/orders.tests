@@ -1,5 +1,6 @@
 // How the order and the accuracy follow the problem, on equations whose answers are known exactly.
 
+import random
 import stiff { Problem, Solution }
 import ./helpers { solved, worst_error }
 
@@ -97,4 +98,24 @@ test "a short max_step doesn't make the answer worse" {
   error = worst_error(solved(free, (_, y) => [y[0]]), 0, t => t.exp())
   held = solved(Problem { ..free, max_step: 6e-5 }, (_, y) => [y[0]])
   expect worst_error(held, 0, t => t.exp()) < error
+}
+
+test "steps that are far shorter than they need be give an answer within a tolerance" (seed: u32) {
+  var rng = random.new(seed)
+  tolerance = 10.0.pow(-5.0 - 5.0 * rng.float())
+  rate = 10.0.pow(6.0 * rng.float() - 3.0) * [1.0, -1.0][rng.below(2)]
+
+  // At order 1, each of these 3,000 steps would be off by 0.0005 to 0.05 tolerances.
+  longest = (tolerance * 10.0.pow(2.0 * rng.float() - 3.0)).sqrt() / rate.abs()
+  problem = Problem {
+    start: [1.0],
+    to: 3000.0 * longest,
+    max_step: longest,
+    relative_tolerance: tolerance,
+    absolute_tolerance: :all(1e-3 * tolerance),
+  }
+
+  end = solved(problem, (_, y) => [rate * y[0]]).last()
+  wanted = (rate * end.time).exp()
+  expect end.values[0].is_near(wanted, tolerance * max(wanted, 1.0))
 }
