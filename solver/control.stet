@@ -119,19 +119,23 @@ fn best_order(order: Order, errors: Errors) -> (Order, F64) {
     return (order - 1, step_factor(error, order - 1))
   }
 
-  var best = (order, step_factor(errors.own, order))
+  var best = order, best_merit = merit(errors.own, order)
   if order > 1 and errors.lower is some(error) {
-    factor = step_factor(error * change_penalty, order - 1)
-    if factor > best.1 { best = (order - 1, factor) }
+    lower = merit(error * change_penalty, order - 1)
+    if lower > best_merit { (best, best_merit) = (order - 1, lower) }
   }
 
   if order < highest_order and errors.higher is some(error) {
-    factor = step_factor(error * change_penalty, order + 1)
-    if factor > best.1 { best = (order + 1, factor) }
+    higher = merit(error * change_penalty, order + 1)
+    if higher > best_merit { (best, best_merit) = (order + 1, higher) }
   }
 
-  best
+  (best, best_merit.0)
 }
+
+// An order is better for a longer step, and then for a smaller error. Steps that `max_step` holds
+// back could grow all that they're allowed at any order, and their errors still add up.
+fn merit(error: F64, order: Int) -> (F64, F64) { (step_factor(error, order), -error) }
 
 // What to multiply a step by, to bring its error to the target.
 fn step_factor(error: F64, order: Int) -> F64 {
