@@ -38,7 +38,7 @@ The rate function returns one number for each variable: its rate of change or, f
 | `relative_tolerance` | `1e-6` | At least 1e-13, and less than 1. |
 | `absolute_tolerance` | `:all(1e-9)` | Or `:per_variable([…])`. Set it below the smallest value that matters, or that can grow to matter. |
 | `max_step` | none | Set it below the briefest pulse or cycle of an input that begins later in the run, since a step can't see one that it jumps over. |
-| `max_order` | 5 | Use 2 if a fast oscillation that's barely damped holds the steps back. |
+| `max_order` | 5 | Use 2 if a fast oscillation that's barely damped, at a ratio under about 0.01, holds the steps back. |
 | `max_attempts` | none | Stops the run after this many steps. Set it if a rate can chatter, as `-sign(y)` does at zero, since that takes billions. |
 
 Each step's estimated error in each variable `y` is held within `absolute + relative * |y|`. Those errors add up, so the error of a whole run is often tens of times that, and more if the system never forgets them.
@@ -59,8 +59,8 @@ Each step's estimated error in each variable `y` is held within `absolute + rela
 
 ## Limits
 - The constraints have to fix the algebraic variables directly (index 1). If one of those would jump, the run stops there. Solve each side of the jump as its own problem, and the second start will be corrected.
-- A step can't be shorter than about 1e-15 times the current time. If something very sudden happens late, begin a new problem there with its time counted from 0.
-- The answers can't be better than your rates. Adding a slow rate to a huge flow, and then taking off the reverse flow, rounds the slow one away, and a long run may then crawl or drift. Work out a fast equilibrium's net flow first, as in `(forward - back) + slow`.
+- A step can't be shorter than about 1e-15 times the current time. That can stop a run as early as time 10, if an input jumps and sets a variable at zero moving at 1e6. If something very sudden happens, begin a new problem there with its time counted from 0.
+- The answers can't be better than your rates. Adding a slow rate to a huge flow, and then taking off the reverse flow, rounds the slow one away, and a long run may then crawl, or succeed without that rate. Work out a fast equilibrium's net flow first, as in `(forward - back) + slow`.
 - A power below 1 takes its reagent all the way to zero, so give it a value beyond there, as in `max(y, 0.0).sqrt()`. Otherwise the run stops at that point.
 - A reagent that reacts with itself blows up if it gets below zero. Steps that would take it there are rejected, but a rare one gets through and the run stops, more often at a loose absolute tolerance. Only zero is watched, so a conversion whose rate is `k * (1 - x)²` blows up once it's within a tolerance of 1. To be safe from both, write the square as `y * y.abs()`.
 - The slope matrix is dense. A rod of 1,000 cells takes about half a second, and one of 2,000 about two seconds. A system of two variables takes over a million steps a second.
@@ -70,7 +70,7 @@ These are proved for stopped runs as well as finished ones, in the floating-poin
 
 **A step is only accepted if all of these hold,** and a rejected one leaves the trajectory as it was.
 - Its values are the ones that its inner solve converged to, and they're finite. That solve was of the equation through the latest points, for the time and the order that are recorded. That the equation's coefficients are those of backward differences is only tested.
-- Those values are one correction, of at most a tolerance, from a trial at which that same equation passed a check. Either no equation had more than a tenth of a tolerance left and no constraint had anything, or the correction was at most a fiftieth of a tolerance and a probe of the slopes confirmed it. That the probe is right, and so that the step is within the tolerances of its equation's exact solution, is only tested.
+- Those values are one correction, of at most a tolerance, from a trial at which that same equation passed a check. Either no equation had more than a tenth of a tolerance left and no constraint had anything, or the correction was at most a fiftieth of a tolerance and a probe of the rates nearby confirmed it. That the probe is right, and so that the step is within the tolerances of its equation's exact solution, is only tested.
 - Its error, as estimated for the recorded time and order, is within your tolerances in every variable. That the estimate is close to the true error is only tested.
 - The check for a false crossing of zero was made on that very step, and found none. That it recognizes one is only tested.
 
@@ -87,9 +87,9 @@ These are proved for stopped runs as well as finished ones, in the floating-poin
 
 **The start**
 - The first point has your starting values, apart from the corrections that are listed. Each of those is to an algebraic variable, and gives its true old and new values. With `:refuse` there are none.
-- Every algebraic variable begins within its tolerance of the value that the search for a consistent start found. That those values meet the constraints, and that they're found when they exist, is only tested.
+- Every algebraic variable begins within its tolerance of the value that the search for a consistent start found. Those values passed a check that the constraints decide them. That the check is right, that they meet the constraints, and that they're found when they exist, is only tested.
 - A problem's own fields are refused just when they make no sense, such as a backward span or a tolerance of zero. Which `Refusal` you get is only tested.
 
-Checked on every step, with a panic if it's false: time moves forward, and not past `to`. Indexes and counts are guarded, and it isn't proved that a run never panics or that it ends.
+Checked on every step, with a panic if it's false: time moves forward, and not past `to`. Indexes and counts are guarded, and it isn't proved that a run never panics, that it ends, or that a step which could be accepted is.
 
-Everything else that's numerical is only tested, including accuracy, `at`, the choice of step sizes and the reuse of slopes. The tests compare with exact answers, with published ones (Robertson, Van der Pol, the Oregonator, HIRES and Akzo Nobel), and with an explicit method on generated reaction networks. In generated systems whose fast processes end, they solve every accepted step again with exact slopes, and estimate its error again.
+Everything else that's numerical is only tested, including accuracy, `at`, the choice of step sizes, and when slopes are reused or replaced. The tests compare with exact answers, with published ones (Robertson, Van der Pol, the Oregonator, HIRES and Akzo Nobel), and with an explicit method on generated reaction networks. In generated systems whose fast processes end, they solve every accepted step again with exact slopes, and estimate its error again.
