@@ -30,7 +30,7 @@ The owner has settled the first three, which are readings of the spec.
 - The constraints count as fixing their variables at the start if searches from a tolerance away, or from a thousand, come back to the same answer. So a start may be refused where another solution is within a tolerance of it, or where rounding in a constraint is larger than the tolerance.
 - A span whose `to` equals its `from` takes no steps, but its start is still corrected.
 - A result from the rate function that isn't finite is refused at the start. Later it fails that inner solve, and a shorter step is tried.
-- A step counts as having too large an error, however small its estimate, if it takes a variable across zero to where the rates aren't finite, or to where its rate leads further away although it couldn't have carried it across. A rate at zero counts as unable to if it points back or is zero, or if it's both less than half the rate beyond and too slow to cover half the way to zero in the step. One variable's crossing only excuses another's if it was itself carried over, and really carries that one. A crossing has to pass both by the rates as they are, and by what they come to once fast and algebraic variables have settled.
+- A step counts as having too large an error, however small its estimate, if it takes a variable across zero to where the rates aren't finite, or to where its rate leads further away although it couldn't have carried it across. A rate at zero counts as unable to if it points back or is zero, or if it's both less than half the rate beyond and too slow to cover half the way to zero in the step. One variable's crossing only excuses another's if it was itself carried over, and really carries that one. A crossing has to pass both by the rates as they are, and by what they come to once fast and algebraic variables have settled. But where the rates are straight beyond zero, a crossing is only false if the variables that are leaving do so with no help from the rest, since spent ones die away on either side.
 - The slopes are probed once in 32 solves, and replaced if they're no longer true. So a slow process may stand still for that many steps after a fast one ends.
 - A step that's rejected at the shortest size stops the run.
 - The first step is about 1e-16 of the span, or the shortest there is at that time. So an input that builds up from the start is seen without a `max_step`, unless it's over by then.

@@ -12,6 +12,13 @@ const doubtful_crossing = 100.0
 // in a spent reagent gives its products such rates.
 const feeble_share = 0.5
 
+// The rates count as straight beyond zero if, in the whole step, their curve would move no value by
+// more than this share of itself.
+const straight_share = 1e-6
+
+// Which of the variables that crossed zero have to be explained, before they may explain others.
+type Suspects = all_that_crossed | those_leaving
+
 // Where a step's inner solve begins. It isn't led across zero by a prediction that's too small to
 // trust, because the step's equation may have a second, false solution there.
 pub fn guess(before: [F64], predicted: [F64], variables: Variables) -> List<F64> {
@@ -33,8 +40,43 @@ pub fn is_falsely_crossed<E>(
   rates: fn([F64]) -> List<F64> fails E,
   settled: fn([F64]) -> List<F64>,
 ) -> Bool fails E {
-  is_false_by(before, after, step, variables, rates)
+  is_unexplained = is_false_by(before, after, step, variables, rates)
     or is_false_by(before, after, step, variables, values => settled(rates(values)))
+  if not is_unexplained { return false }
+
+  // What a solve leaves of spent variables is on either side of zero by chance, and at any moment
+  // one may be taking another further away. Where the rates are straight, they still die away
+  // together, as they would on the near side, unless some are leaving with no help from the rest.
+  is_curved(before, after, step, rates, settled)
+    or is_false_by(before, after, step, variables, rates, :those_leaving)
+}
+
+// The variables that are on the other side of zero afterward.
+fn crossings(before: [F64], after: [F64]) -> List<Int> {
+  var crossed = List<Int>()
+  for i, value in after {
+    if value * before[i].sign() < 0.0 { crossed.push(i) }
+  }
+
+  crossed
+}
+
+// Whether the rates bend, between zero and the values that crossed it, by enough to matter to
+// those.
+fn is_curved<E>(
+  before: [F64],
+  after: [F64],
+  step: F64,
+  rates: fn([F64]) -> List<F64> fails E,
+  settled: fn([F64]) -> List<F64>,
+) -> Bool fails E {
+  var at_zero = copy after, halfway = copy after
+  crossed = crossings(before, after)
+  for i in crossed { (at_zero[i], halfway[i]) = (0.0, after[i] / 2.0) }
+
+  (near, middle, far) = (rates(at_zero), rates(halfway), rates(after))
+  bend = settled(List.filled_by(after.size, i => (far[i] - middle[i]) - (middle[i] - near[i])))
+  crossed.any(i => not (step * bend[i].abs() <= straight_share * after[i].abs()))
 }
 
 fn is_false_by<E>(
@@ -43,12 +85,9 @@ fn is_false_by<E>(
   step: F64,
   variables: Variables,
   rates: fn([F64]) -> List<F64> fails E,
+  suspects: Suspects = :all_that_crossed,
 ) -> Bool fails E {
-  var crossed = List<Int>()
-  for i, value in after {
-    if value * before[i].sign() < 0.0 { crossed.push(i) }
-  }
-
+  crossed = crossings(before, after)
   if crossed.is_empty() { return false }
   beyond = rates(after)
   if not beyond.all(rate => rate.is_finite()) { return true }
@@ -61,6 +100,7 @@ fn is_false_by<E>(
   // A variable can only get past zero if its rate there carries it over. Only one that does may
   // take others with it, so the rest are asked again with it on the far side.
   var unexplained = crossed.filter(i => not variables.is_algebraic[i])
+  if suspects is :those_leaving { unexplained.retain(i => is_leaving[i]) }
   while unexplained.any(i => is_leaving[i]) {
     var at_zero = copy after
     for i in unexplained { at_zero[i] = 0.0 }

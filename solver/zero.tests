@@ -87,11 +87,25 @@ test "a crossing has to stand both by the rates and by what they settle to" {
     [-1e-10],
     1.0,
     one_variable(),
-    y => [rate + 1e9 * y[0]],
+    y => [rate - 1e19 * y[0] * y[0]],
     results => [results[0] - rate + settled],
   )
 
   expect found == (rate == 0.0 or settled == 0.0)
+}
+
+// Both variables cross, and the second is taking the first further away.
+fn is_pair_false(rates: fn([F64]) -> List<F64>) -> Bool {
+  variables = problem.check(Problem { start: [0.0, 0.0], to: 1.0 }) catch _ { panic("it's valid") }
+  is_falsely_crossed([1e-10; 2], [-1e-10; 2], 1.0, variables, rates, results => copy results)
+}
+
+test "variables that die away together may cross, unless the rates curve or one runs away" {
+  expect not is_pair_false(y => [2.0 * y[1] - y[0], -y[1]])
+  expect not is_pair_false(y => [2.0 * y[1] - y[0] - y[0] * y[0], -y[1]])
+  expect is_pair_false(y => [2.0 * y[1] - y[0] - 1e6 * y[0] * y[0], -y[1]])
+  expect is_pair_false(y => [y[0], -y[1]])
+  expect is_pair_false(y => [-y[0].pow(1.5), -y[1]])
 }
 
 type Kind = self_reacting | decaying | falling | fractional | level
