@@ -1,12 +1,7 @@
 # Notes
 
 ## Open questions about the spec
-Each says what happens today, and then what could be done instead.
-1. **Should a run give up by itself when a rate chatters?** An on/off thermostat at its set point takes billions of steps and keeps them all, so without `max_attempts` it runs until memory is gone. A default limit would stop it, but would also stop some long runs that are sound.
-2. **May a sudden change be crossed by one step that's over the tolerances?** `y' = 1e6 * (heater - y)` from 0, with the heater switched on at time 10, stops there, since even the shortest step is too long. So does README.md's example if it begins at time 1e6. Rule 1 forbids that step, so the caller has to split the run or count time from 0.
-3. **Should a start be refused where its constraint only jumps across zero?** It's reported as corrected to the jump, though the constraint isn't met there. A run then stops almost at once, but an empty span succeeds. Refusing it would also refuse a constraint that's only very steep.
-4. **Should callers be able to give a variable bounds?** The solver guesses which crossings of zero are false, and misses about 1 run in 100,000 of those drawn at the default options. It doesn't watch other bounds at all, so `x' = (1 - x)²` from 0 blows up near time 1e8. Both stop with a failure.
-5. **Should the solver hold its own order at 2 for an oscillation that's barely damped?** With a damping ratio of 0.005 or less it takes millions of steps after the oscillation has died away, which is against rule 8 unless the caller sets `max_order` to 2. That setting makes the rest of the run up to ten times as many steps.
+There are none.
 
 ## Rules that must always hold
 1. A step whose inner solve failed never gets into my trajectory, and nor does one whose estimated error is over my tolerances.
@@ -16,8 +11,11 @@ Each says what happens today, and then what could be done instead.
 5. Starting values that break a constraint are corrected and reported, or refused. Nothing that I passed in is changed without my being told.
 6. A run that succeeds goes forward in time from my start to exactly my end. One that can't get there fails, and never passes for a finished one.
 7. My answers are about as accurate as I asked. Once a fast process is over, the slow ones go on at their true rates, and what should stay still does, however long the span.
-8. Fast processes that have died away don't make the solver crawl, and the slope matrix is reused while it works.
-9. No step is longer than my `max_step`, even by rounding, and no more steps are attempted than my `max_attempts`.
+8. Fast processes that have died away don't make the solver crawl or cost me accuracy, with bounds or without, and the slope matrix is reused while it works. The one exception is an oscillation that's barely damped, for which I lower `max_order` myself.
+9. No step is longer than my `max_step`, even by rounding, and no more steps are attempted than my `max_attempts`, which is 1,000,000 unless I set or lift it.
+10. No value that I get back is outside the bounds that I gave, even by rounding.
+11. Bounds excuse nothing: every accepted step still solves its equation, and keeps its error, within my tolerances. A run that can't do that inside them fails.
+12. If my equations really lead beyond a bound, by more than the tolerances, the run stops promptly where they reach it and names the variable. It's never held there and passed off as a success. A variable that only comes near its bound, or rests on it, neither stops the run nor makes it crawl.
 
 ## Other rules
 The owner has settled the first three, which are readings of the spec.
@@ -32,7 +30,7 @@ The owner has settled the first three, which are readings of the spec.
 - A result from the rate function that isn't finite is refused at the start. Later it fails that inner solve, and a shorter step is tried.
 - A step counts as having too large an error, however small its estimate, if it takes a variable across zero to where the rates aren't finite, or to where its rate leads further away although it couldn't have carried it across. A rate at zero counts as unable to if it points back or is zero, or if it's both less than half the rate beyond and too slow to cover half the way to zero in the step. One variable's crossing only excuses another's if it was itself carried over, and really carries that one. A crossing has to pass both by the rates as they are, and by what they come to once fast and algebraic variables have settled. But where the rates are straight beyond zero, a crossing is only false if the variables that are leaving do so with no help from the rest, since spent ones die away on either side.
 - The slopes are probed once in 32 solves, and replaced if they're no longer true. So a slow process may stand still for that many steps after a fast one ends.
-- A step that's rejected at the shortest size stops the run.
+- A step that's rejected at the shortest size stops the run. Not even a sudden change is crossed by a step that's over the tolerances.
 - The first step is about 1e-16 of the span, or the shortest there is at that time. So an input that builds up from the start is seen without a `max_step`, unless it's over by then.
 - The start's `order` is 0, and the first step's is 1.
 - `slope_matrices` and `factorizations` count only the steps' own, including any that came to nothing, as when the matrix was singular. The work of checking and correcting the start shows in `rate_calls`.

@@ -59,6 +59,7 @@ Each step's estimated error in each variable `y` is held within `absolute + rela
 
 ## Limits
 - The constraints have to fix the algebraic variables directly (index 1). If one of those would jump, the run stops there. Solve each side of the jump as its own problem, and the second start will be corrected.
+- A constraint that only jumps across zero can't be told from a very steep one. So a start is reported as corrected to the jump, though the constraint isn't met there. The run then usually stops at once, but an empty span succeeds.
 - A step can't be shorter than about 1e-15 times the current time. That can stop a run as early as time 10, if an input jumps and sets a variable at zero moving at 1e6. If something very sudden happens, begin a new problem there with its time counted from 0.
 - The answers can't be better than your rates. Adding a slow rate to a huge flow, and then taking off the reverse flow, rounds the slow one away, and a long run may then crawl, or succeed without that rate. Work out a fast equilibrium's net flow first, as in `(forward - back) + slow`.
 - A power below 1 takes its reagent all the way to zero, so give it a value beyond there, as in `max(y, 0.0).sqrt()`. Otherwise the run stops at that point.
