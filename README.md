@@ -39,7 +39,7 @@ The rate function returns one number for each variable: its rate of change or, f
 | `absolute_tolerance` | `:all(1e-9)` | Or `:per_variable([…])`. Set it below the smallest value that matters, or that can grow to matter. |
 | `max_step` | none | Set it below the briefest pulse or cycle of an input that begins later in the run, since a step can't see one that it jumps over. |
 | `max_order` | 5 | Use 2 if a fast oscillation that's barely damped, at a ratio under about 0.01, holds the steps back. |
-| `max_attempts` | none | Stops the run after this many steps. Set it if a rate can chatter, as `-sign(y)` does at zero, since that takes billions. |
+| `max_attempts` | 1,000,000 | Stops the run after this many steps, since a rate that chatters, as an on/off thermostat's does, would take billions. A long, sound run may need a higher limit, or `none` to lift it. |
 
 Each step's estimated error in each variable `y` is held within `absolute + relative * |y|`. Those errors add up, so the error of a whole run is often tens of times that, and more if the system never forgets them.
 

@@ -38,8 +38,9 @@ pub data Problem {
   // Orders 1 and 2 are stable for every decaying system. Higher ones take longer steps, but can be
   // held back by a fast oscillation that's barely damped.
   max_order: Order = highest_order,
-  // The run stops once it has attempted this many steps.
-  max_attempts: Size? = none,
+  // The run stops once it has attempted this many steps, so that a rate which chatters can't fill
+  // the memory. A long run that's sound may need more, or `none` for no limit.
+  max_attempts: Size? = 1_000_000,
 }
 
 // Why a problem was turned down before its first step. A number is a variable's position.

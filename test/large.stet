@@ -1,7 +1,7 @@
 // Runs the package at sizes that are too slow for the other tests.
 
 import math { pi }
-import stiff { Problem }
+import stiff { Problem, Stopped }
 
 data Wrong { what: Text }
 
@@ -71,8 +71,38 @@ fn spent_reagent() {
   if solution.effort.slope_matrices > 20 { fail Wrong { what: "the slopes weren't reused" } }
 }
 
+fn check_out_of_attempts(problem: Problem, rates: fn(F64, [F64]) -> List<F64>) {
+  _ = stiff.solve(problem, rates) catch Stopped(stop) {
+    effort = stop.partial.effort
+    if stop.reason is :out_of_attempts and effort.attempted_steps == 1_000_000 { return }
+    fail Wrong { what: "{stop}, with {effort}" }
+  }
+
+  fail Wrong { what: "the run should have been out of attempts" }
+}
+
+// An on/off thermostat chatters at its set point.
+fn thermostat() {
+  check_out_of_attempts(Problem { start: [15.0], to: 100.0 }, (_, y) => {
+    heat = if y[0] < 20.0 { 2.0 } else { 0.0 }
+    [heat - 0.1 * (y[0] - 10.0)]
+  })
+}
+
+// A sound run that needs more attempts than the default limit.
+fn long_decay() {
+  problem = Problem { start: [1.0], to: 1.5e6, max_step: 1.0 }
+  check_out_of_attempts(problem, (_, y) => [-1e-6 * y[0]])
+
+  solution = stiff.solve(Problem { ..problem, max_attempts: none }, (_, y) => [-1e-6 * y[0]])
+  left = solution.last().values[0]
+  if not left.is_near(0.223130, 1e-5) { fail Wrong { what: "the long decay ended at {left}" } }
+}
+
 fn main() {
   cooling_rod()
   long_oscillation()
   spent_reagent()
+  thermostat()
+  long_decay()
 }
