@@ -12,6 +12,7 @@ pub type Order = problems.Order
 
 pub type Problem = problems.Problem
 pub type AbsoluteTolerance = problems.AbsoluteTolerance
+pub type Bounds = problems.Bounds
 pub type BadStart = problems.BadStart
 
 pub type Solution = solution.Solution

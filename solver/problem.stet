@@ -11,6 +11,9 @@ pub type Order = Int where 1 <= it <= highest_order
 // The size below which a variable's value doesn't matter: one for all of them, or one for each.
 pub type AbsoluteTolerance = all(F64) | per_variable(List<F64>)
 
+// The least or the most that variables can be: one bound for all of them, or a place for each.
+pub type Bounds = all(F64) | per_variable(List<F64?>)
+
 // What to do with starting values that break a constraint.
 pub type BadStart = correct | refuse
 
@@ -30,6 +33,9 @@ pub data Problem {
   // function returns amounts that have to be zero.
   algebraic: List<Int> = [],
   bad_start: BadStart = :correct,
+  // A value may equal its bound. `lower_bounds: :all(0.0)` says that nothing is ever negative.
+  lower_bounds: Bounds? = none,
+  upper_bounds: Bounds? = none,
   // Each step's estimated error in each variable y is held within absolute + relative * |y|.
   relative_tolerance: F64 = 1e-6,
   absolute_tolerance: AbsoluteTolerance = :all(1e-9),
@@ -54,6 +60,10 @@ pub type Refusal =
   | bad_max_step
   | no_such_variable(Int)
   | repeated_variable(Int)
+  | wrong_bound_count
+  | bad_bounds(Int)
+  | start_out_of_bounds(Int)
+  | correction_out_of_bounds(Int)
   | rate_not_finite(Int)
   | inconsistent_start(List<Correction>)
   | constraints_singular
@@ -75,6 +85,12 @@ pub Refusal is Shown {
       :bad_max_step => "max_step is too short to move the time forward"
       :no_such_variable(i) => "`algebraic` lists variable {i}, which doesn't exist"
       :repeated_variable(i) => "`algebraic` lists variable {i} twice"
+      :wrong_bound_count => "a list of bounds has to have one place for each variable"
+      :bad_bounds(i) =>
+        "the bounds of variable {i} have to be numbers, with the lower below the upper"
+      :start_out_of_bounds(i) => "the starting value of variable {i} is outside its bounds"
+      :correction_out_of_bounds(i) =>
+        "the constraints put variable {i} outside its bounds at the start"
       :rate_not_finite(i) => "the rate function's result for variable {i} isn't finite at the start"
       :inconsistent_start(needed) => {
         changes = needed.map(correction => "{correction}").join(", and ")

@@ -4,6 +4,7 @@
 import ./constraints
 import ./control { Control }
 import ./problem { Correction, Problem, Refusal, Variables }
+import ./region { Region }
 
 pub data Start { values: List<F64>, corrections: List<Correction> }
 
@@ -27,9 +28,11 @@ spec fn is_settled(value: F64, met: F64, tolerance: F64) -> Bool {
 }
 
 // Corrects the algebraic variables that are more than a tolerance from meeting the constraints.
+// A correction that would be just outside the region is to its bound.
 pub fn consistent<E>(
   problem: Problem,
   variables: Variables,
+  region: Region,
   rates: fn(F64, [F64]) -> List<F64> fails E,
 ) -> Start fails Refusal | E {
   claim if succeeds { is_reported(problem, result.values, result.corrections) }
@@ -76,9 +79,12 @@ pub fn consistent<E>(
       }
     }
 
-    if problem.algebraic.has(i) and (found[i] - given).abs() > variables.tolerance(i, found[i]) {
-      start.values[i] = found[i]
-      start.corrections.push(Correction { variable: i, given, corrected: found[i] })
+    tolerance = variables.tolerance(i, found[i])
+    if problem.algebraic.has(i) and (found[i] - given).abs() > tolerance {
+      corrected = found[i].clamp(region.lower[i], region.upper[i])
+      if (found[i] - corrected).abs() > tolerance { fail Refusal.correction_out_of_bounds(i) }
+      start.values[i] = corrected
+      start.corrections.push(Correction { variable: i, given, corrected })
     }
   }
 

@@ -5,6 +5,7 @@ import ./control { Control, Errors }
 import ./lu
 import ./newton { Newton }
 import ./problem as problems { Order, Problem, Refusal, Variables }
+import ./region as regions
 import ./slopes
 import ./solution { Effort, Rejection, Solution }
 import ./start { Start }
@@ -208,14 +209,15 @@ fn Stepper.new<E>(problem: Problem, rates: fn(F64, [F64]) -> List<F64> fails E) 
 
   // The run begins with the start that was checked, by the tolerances that its steps will use.
   claim if succeeds {
-    last start.consistent(given, judged_by, _) returned checked
+    last start.consistent(given, judged_by, _, _) returned checked
       and identical(given, problem)
       and identical(judged_by, result.variables)
       and identical(checked.values, result.solution.points[0].values)
   }
 
   variables = problems.check(problem)
-  Start { values, corrections } = start.consistent(problem, variables, rates)
+  region = regions.check(problem)
+  Start { values, corrections } = start.consistent(problem, variables, region, rates)
   start_rates = start.direction(problem, variables, values, rates)
   Stepper {
     problem,

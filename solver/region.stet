@@ -1,0 +1,78 @@
+// The values that the caller's bounds allow.
+
+import ./problem { Bounds, Problem, Refusal }
+
+// A side that has no bound is at infinity.
+pub type Region { pub readonly lower: List<F64>, pub readonly upper: List<F64> }
+  claim @lower.size == @upper.size
+  claim every i in 0..@lower.size { @lower[i] < @upper[i] }
+
+// The bound that the caller gave variable i, or `otherwise` if there's none.
+spec fn given(bounds: Bounds?, i: Int, otherwise: F64) -> F64 {
+  match bounds {
+    none => otherwise
+    some(:all(bound)) => bound
+    some(:per_variable(listed)) => if 0 <= i < listed.size {
+      listed[i] else otherwise
+    } else {
+      otherwise
+    }
+  }
+}
+
+spec fn lower_of(problem: Problem, i: Int) -> F64 {
+  given(problem.lower_bounds, i, -F64.infinity())
+}
+
+spec fn upper_of(problem: Problem, i: Int) -> F64 { given(problem.upper_bounds, i, F64.infinity()) }
+
+spec fn fits(bounds: Bounds?, size: Int) -> Bool {
+  if bounds is some(:per_variable(listed)) { listed.size == size }
+}
+
+// Each variable has just the bounds that the caller gave it.
+pub spec fn describes(region: Region, problem: Problem) -> Bool {
+  region.lower.size == problem.start.size and every i in 0..region.lower.size {
+    identical(region.lower[i], lower_of(problem, i))
+      and identical(region.upper[i], upper_of(problem, i))
+  }
+}
+
+pub spec fn Region.has(self, values: [F64]) -> Bool {
+  values.size == @lower.size and every i in 0..values.size { @lower[i] <= values[i] <= @upper[i] }
+}
+
+// Refuses bounds that make no sense, or that the start is outside.
+pub fn check(problem: Problem) -> Region fails Refusal {
+  spec size = problem.start.size
+
+  claim succeeds
+    == (fits(problem.lower_bounds, size)
+      and fits(problem.upper_bounds, size)
+      and every i, value in problem.start {
+        lower_of(problem, i) < upper_of(problem, i)
+          and lower_of(problem, i) <= value <= upper_of(problem, i)
+      })
+
+  claim if succeeds { describes(result, problem) and result.has(problem.start) }
+
+  lower = one_each(problem.lower_bounds, problem.start.size, -F64.infinity())
+  upper = one_each(problem.upper_bounds, problem.start.size, F64.infinity())
+  for i, value in problem.start {
+    if not (lower[i] < upper[i]) { fail :bad_bounds(i) }
+    if not (lower[i] <= value <= upper[i]) { fail :start_out_of_bounds(i) }
+  }
+
+  Region { lower, upper }
+}
+
+fn one_each(bounds: Bounds?, size: Size, otherwise: F64) -> List<F64> fails Refusal {
+  match bounds {
+    none => List.filled(size, otherwise)
+    some(:all(bound)) => List.filled(size, bound)
+    some(:per_variable(listed)) => {
+      if listed.size != size { fail :wrong_bound_count }
+      listed.map(bound => bound else otherwise)
+    }
+  }
+}
