@@ -1,0 +1,19 @@
+// Radicals are made slowly and pair off fast. Below zero they would go on pairing off, and blow up.
+
+import stiff { Problem, Solution }
+import ./helpers { solved }
+
+// A becomes B, and two of B become C.
+fn paired_off(amount: F64, making: F64, pairing: F64, to: F64) -> Solution {
+  solved(Problem { start: [amount, 0.0, 0.0], to, lower_bounds: :all(0.0) }, (_, y) => {
+    (made, paired) = (making * y[0], pairing * y[1] * y[1])
+    [-made, made - 2.0 * paired, paired]
+  })
+}
+
+test "radicals that can't be negative pair off to the end of the run" {
+  solution = paired_off(1.0, 0.1, 1e9, 1000.0)
+  end = solution.last().values
+  expect solution.effort.attempted_steps < 2000
+  expect end[1] <= 1e-8 and end[2].is_near(0.5, 1e-5)
+}
