@@ -39,6 +39,7 @@ pub fn watched_run(
   expect (reason is none) == (solution.last().time == problem.to)
   expect solution.points.size == effort.accepted_steps + 1
   expect solution.points[0].time == problem.from
+  expect_within_bounds(problem, solution)
   for i in 1..solution.points.size {
     (before, after) = (solution.points[i - 1], solution.points[i])
     expect before.time < after.time and (after.order - before.order).abs() <= 1
@@ -48,6 +49,28 @@ pub fn watched_run(
   }
 
   (solution, reason)
+}
+
+// At the points, and halfway between them.
+fn expect_within_bounds(problem: Problem, solution: Solution) {
+  if problem.lower_bounds is none and problem.upper_bounds is none { return }
+  var before = problem.from
+  for point in solution.points {
+    halfway = solution.at(before + (point.time - before) / 2.0) else panic("it's in the run")
+    for i, value in point.values {
+      if bound_of(problem.lower_bounds, i) is some(lower) { expect min(value, halfway[i]) >= lower }
+      if bound_of(problem.upper_bounds, i) is some(upper) { expect max(value, halfway[i]) <= upper }
+    }
+
+    before = point.time
+  }
+}
+
+fn bound_of(bounds: stiff.Bounds?, i: Int) -> F64? {
+  match try bounds {
+    :all(bound) => bound
+    :per_variable(listed) => listed[i]
+  }
 }
 
 // The largest error in a variable, at the points and halfway between them.

@@ -1,5 +1,6 @@
 // Radicals are made slowly and pair off fast. Below zero they would go on pairing off, and blow up.
 
+import random
 import stiff { Problem, Solution }
 import ./helpers { solved }
 
@@ -16,4 +17,16 @@ test "radicals that can't be negative pair off to the end of the run" {
   end = solution.last().values
   expect solution.effort.attempted_steps < 2000
   expect end[1] <= 1e-8 and end[2].is_near(0.5, 1e-5)
+}
+
+test "they do at any rates, and over any span" (is_dilute: Bool, seed: u32) {
+  var rng = random.new(seed)
+  (making, pairing) = (10.0.pow(7.0 * rng.float() - 6.0), 10.0.pow(5.0 + 6.0 * rng.float()))
+  (amount, lifetimes) = (if is_dilute { 0.01 } else { 1.0 }, 10.0.pow(1.0 + 4.0 * rng.float()))
+  solution = paired_off(amount, making, pairing, lifetimes / making)
+  end = solution.last().values
+  expect solution.effort.attempted_steps < 2000
+  expect end[0].is_near(amount * (-lifetimes).exp(), 1e-7)
+  expect end[1] <= 1e-7 + (making * amount * (-lifetimes).exp() / pairing).sqrt()
+  expect (end[0] + end[1] + 2.0 * end[2]).is_near(amount, 1e-7)
 }
