@@ -4,6 +4,7 @@ pub module
 
 import ./solver/bdf
 import ./solver/problem as problems
+import ./solver/region
 import ./solver/solution
 import ./solver/start
 import ./solver/stepper
@@ -25,11 +26,12 @@ pub type WrongRateCount = stepper.WrongRateCount
 pub type Stopped = stepper.Stopped
 pub type StopReason = stepper.StopReason
 pub type Rejection = solution.Rejection
+pub type Breach = region.Breach
 
 // Follows the problem's variables from its start to its end. `rates(time, values)` returns each
 // variable's rate of change. It's only called at times within the span and with finite values,
-// though many are just trials. If it returns a number that isn't finite, a shorter step is tried.
-// If it fails, so does the run.
+// though many are just trials, and may be outside the bounds. If it returns a number that isn't
+// finite, a shorter step is tried. If it fails, so does the run.
 pub fn solve<E>(problem: Problem, rates: fn(F64, [F64]) -> List<F64> fails E) -> Solution
     fails Refusal | WrongRateCount | Stopped | E {
   claim if succeeds {

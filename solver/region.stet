@@ -1,6 +1,16 @@
 // The values that the caller's bounds allow.
 
-import ./problem { Bounds, Problem, Refusal }
+import ./problem { Bounds, Problem, Refusal, Variables }
+
+// In tolerances. A step may end this far beyond a bound, and is then brought back to it. The rest
+// of the tolerance is for what its inner solve left undone.
+pub const allowed_overshoot = 0.9
+
+// A variable that goes beyond one of its bounds, and which bound that is.
+pub data Breach { variable: Int, bound: F64 }
+
+// How far beyond it goes.
+pub data Overshoot { breach: Breach, tolerances: F64 }
 
 // A side that has no bound is at infinity.
 pub type Region { pub readonly lower: List<F64>, pub readonly upper: List<F64> }
@@ -75,4 +85,35 @@ fn one_each(bounds: Bounds?, size: Size, otherwise: F64) -> List<F64> fails Refu
       listed.map(bound => bound else otherwise)
     }
   }
+}
+
+// The closest values that are within the bounds.
+pub fn Region.nearest(self, values: [F64]) -> List<F64> {
+  List.filled_by(values.size, i => values[i].clamp(@lower[i], @upper[i]))
+}
+
+// Where a step's inner solve begins. It isn't led beyond a bound, where the step's equation may
+// have a second, false solution, and where the rates needn't even be finite.
+pub fn Region.guess(self, before: [F64], take predicted: List<F64>) -> List<F64> {
+  var guess = take predicted
+  for i, edit value in guess {
+    if value < @lower[i] or value > @upper[i] { value = before[i] }
+  }
+
+  guess
+}
+
+// The variable that's furthest beyond a bound, if that's too far for it to be brought back.
+pub fn Region.overshoot(self, values: [F64], variables: Variables) -> Overshoot? {
+  var worst: Overshoot? = none, furthest = allowed_overshoot
+  for i, value in values {
+    bound = value.clamp(@lower[i], @upper[i])
+    tolerances = (value - bound).abs() / variables.tolerance(i, bound)
+    if tolerances > furthest {
+      (worst, furthest) =
+        (Overshoot { breach: Breach { variable: i, bound }, tolerances }, tolerances)
+    }
+  }
+
+  worst
 }

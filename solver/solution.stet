@@ -2,12 +2,14 @@
 
 import ./bdf { Point }
 import ./problem { Correction, Order, highest_order }
+import ./region { Region }
 
 pub data Effort {
   attempted_steps: Int = 0,
   accepted_steps: Int = 0,
   rejected_steps: Int = 0,
-  // The rejected steps whose inner solve failed. The rest had too large an error.
+  // The rejected steps whose inner solve failed. The rest had too large an error, or overshot a
+  // bound.
   failed_solves: Int = 0,
   // Every call of the rate function, including those that estimate slopes.
   rate_calls: Int = 0,
@@ -34,12 +36,15 @@ pub type Solution {
   pub readonly effort: Effort,
   // The starting values that had to be changed to meet the constraints.
   pub readonly corrections: List<Correction>,
+  region: Region,
 }
   claim @effort.attempted_steps == @effort.accepted_steps + @effort.rejected_steps
   claim 0 <= @effort.failed_solves <= @effort.rejected_steps
   claim @points.size == @effort.accepted_steps + 1 and @points.size > 0
   claim @points[0].order == 0
   claim every i in 1..@points.size { follows(@points[i - 1], @points[i]) }
+
+pub Solution is Equal
 
 // Time moves forward, and the order changes by at most one.
 pub spec fn follows(before: Point, after: Point) -> Bool {
@@ -56,15 +61,16 @@ pub fn Solution.last(self) -> read Point {
 }
 
 // The values at any time that the run covered, from the polynomial of the step that crossed it.
+// Where that strays beyond a bound, they're at the bound.
 pub fn Solution.at(self, time: F64) -> List<F64>? {
   if not (@points[0].time <= time <= @last().time) { return none }
   end = @points.partition_point(point => point.time < time)
   if @points[end].time == time { return @points[end].values }
-  bdf.polynomial(@points[end - @points[end].order..end + 1], time)
+  @region.nearest(bdf.polynomial(@points[end - @points[end].order..end + 1], time))
 }
 
-internal fn begin(time: F64, values: [F64], corrections: [Correction]) -> Solution {
-  Solution { points: [Point { time, values, order: 0 }], effort: Effort {}, corrections }
+internal fn begin(time: F64, values: [F64], corrections: [Correction], region: Region) -> Solution {
+  Solution { points: [Point { time, values, order: 0 }], effort: Effort {}, corrections, region }
 }
 
 internal fn Solution.accept(edit self, time: F64, take values: List<F64>, order: Order) {

@@ -5,7 +5,7 @@ import ./control { Control, Errors }
 import ./lu
 import ./newton { Newton }
 import ./problem as problems { Order, Problem, Refusal, Variables }
-import ./region as regions
+import ./region as regions { Breach, Region }
 import ./slopes
 import ./solution { Effort, Rejection, Solution }
 import ./start { Start }
@@ -15,7 +15,10 @@ import ./zero
 pub data Stopped { reason: StopReason, partial: Solution }
 
 // `step_too_small` says why the last and shortest step was rejected.
-pub type StopReason = step_too_small(Rejection) | out_of_attempts
+pub type StopReason = step_too_small(Rejection) | out_of_attempts | out_of_bounds(Breach)
+
+// Why an attempt came to nothing.
+type Setback = rejected(Rejection) | overshot(Breach)
 
 pub Stopped is Shown {
   fn text(self) -> Text {
@@ -23,6 +26,8 @@ pub Stopped is Shown {
       :step_too_small(:solve_failed) => "the inner solve fails even for the shortest step"
       :step_too_small(:error_too_large) => "the error is too large even for the shortest step"
       :out_of_attempts => "max_attempts steps have been attempted"
+      :out_of_bounds(Breach { variable, bound }) =>
+        "variable {variable} is led beyond its bound of {bound}"
     }
 
     "stopped at time {@partial.last().time}: {why}"
@@ -41,6 +46,7 @@ pub WrongRateCount is Shown {
 type Stepper {
   problem: read Problem,
   variables: Variables,
+  region: Region,
   // The first step has no earlier points to go by, so it's predicted from these.
   start_rates: List<F64>,
   solution: Solution,
@@ -173,7 +179,7 @@ fn Stepper.advance<E>(edit self, rates: fn(F64, [F64]) -> List<F64> fails E) -> 
 
   // Otherwise a run only stops when its shortest step has been rejected, and it says why that was.
   claim if succeeds and result is some(:step_too_small(why)) {
-    last Stepper.attempt returned some(rejection)
+    last Stepper.attempt returned some(:rejected(rejection))
       and rejection == why
       and last Control.is_at_shortest returned true
   }
@@ -186,7 +192,11 @@ fn Stepper.advance<E>(edit self, rates: fn(F64, [F64]) -> List<F64> fails E) -> 
     }
 
     is_last_chance = @control.is_at_shortest(@solution.last().time)
-    if @attempt(rates) is some(why) and is_last_chance { return :step_too_small(why) }
+    match @attempt(rates) {
+      some(:rejected(why)) if is_last_chance => return :step_too_small(why)
+      some(:overshot(breach)) if is_last_chance => return :out_of_bounds(breach)
+      else => {}
+    }
   }
 
   none
@@ -222,22 +232,24 @@ fn Stepper.new<E>(problem: Problem, rates: fn(F64, [F64]) -> List<F64> fails E) 
   Stepper {
     problem,
     variables,
+    region,
     start_rates,
-    solution: solution.begin(problem.from, values, corrections),
+    solution: solution.begin(problem.from, values, corrections, region),
     newton: Newton(),
     control: Control(problem, variables.size_of(values, start_rates)),
   }
 }
 
 // Tries one step, and returns why it was rejected, if it was.
-fn Stepper.attempt<E>(edit self, rates: fn(F64, [F64]) -> List<F64> fails E) -> Rejection? fails E {
+fn Stepper.attempt<E>(edit self, rates: fn(F64, [F64]) -> List<F64> fails E) -> Setback? fails E {
   spec earlier = old @solution.points
 
-  // A step is only accepted with the very values that its inner solve converged to. That solve was
-  // of the formula through the latest points, for the time and the order that are recorded.
+  // A step is only accepted with the values that its inner solve converged to, or the nearest to
+  // them within the bounds. That solve was of the formula through the latest points, for the time
+  // and the order that are recorded.
   claim before Solution.accept(_, time, accepted, order) {
-    last Newton.solve(_, equation, _, variables, _) returned :converged(solved)
-      and identical(accepted, solved)
+    last Newton.solve(_, equation, _, variables, _) returned :converged(answer)
+      and identical(accepted, (old @region).nearest(answer))
       and identical(equation, bdf.equation(earlier.last_items(order), time))
       and identical(equation.time, time)
       and identical(variables, old @variables)
@@ -280,11 +292,15 @@ fn Stepper.attempt<E>(edit self, rates: fn(F64, [F64]) -> List<F64> fails E) -> 
   equation = bdf.equation(@solution.points.last_items(order), time)
   prediction = @predict(order, time)
   guess = zero.guess(@solution.last().values, prediction.values, @variables)
-  :converged(values) = @newton.solve(equation, guess, @variables, rates) else {
+  inside = @region.guess(@solution.last().values, guess)
+  :converged(solved) = @newton.solve(equation, inside, @variables, rates) else {
     @solution.reject(:solve_failed)
     @control.after_failed_solve(time - now)
-    return :solve_failed
+    return :rejected(:solve_failed)
   }
+
+  overshoot = @region.overshoot(solved, @variables)
+  values = @region.nearest(solved)
 
   // No error is small enough if it leaves a variable on the wrong side of zero for good.
   is_astray = zero.is_falsely_crossed(
@@ -296,13 +312,18 @@ fn Stepper.attempt<E>(edit self, rates: fn(F64, [F64]) -> List<F64> fails E) -> 
     results => @newton.settled_rates(results, @variables),
   )
   error = if is_astray { F64.infinity() } else { prediction.error_of(values, @variables) }
-  if not (error <= 1.0) {
+  if overshoot is not none or not (error <= 1.0) {
     // Rejections in a row mustn't take the order more than one below the last accepted step's.
     may_lower = order > 1 and order >= @solution.last().order
     lower = if may_lower { @error_at(order - 1, time, values) } else { none }
     @solution.reject(:error_too_large)
-    @control.after_large_error(time - now, Errors { own: error, lower })
-    return :error_too_large
+    own = max(error, overshoot?.tolerances else 0.0)
+    @control.after_large_error(time - now, Errors { own, lower })
+    return if overshoot is some(found) {
+      :overshot(found.breach)
+    } else {
+      :rejected(:error_too_large)
+    }
   }
 
   var errors = Errors { own: error }

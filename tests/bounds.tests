@@ -1,7 +1,7 @@
 // Runs whose variables have bounds.
 
 import stiff { Problem, Refusal }
-import ./helpers { solved }
+import ./helpers { solved, watched_run }
 
 const mixture = Problem { start: [0.1, 0.2, 1.0], to: 1.0, algebraic: [2], lower_bounds: :all(0.0) }
 
@@ -48,4 +48,46 @@ test "a correction that's refused is within the bounds too" {
   }
 
   panic("the start was taken")
+}
+
+fn value_at(solution: stiff.Solution, time: F64) -> F64 {
+  (solution.at(time) else panic("{time} is in the run"))[0]
+}
+
+test "a conversion creeps up to its upper bound, and doesn't blow up" {
+  problem = Problem { start: [0.0], to: 1e12, upper_bounds: :all(1.0) }
+  solution = solved(problem, (_, y) => [(1.0 - y[0]).powi(2)])
+  expect solution.effort.attempted_steps < 1000
+  expect value_at(solution, 1.0).is_near(0.5, 1e-4) and value_at(solution, 1e12).is_near(1.0, 1e-5)
+}
+
+test "a tank drains, rests at its bound and then fills again" {
+  problem = Problem { start: [1.0], to: 4.0, lower_bounds: :all(0.0) }
+  solution = solved(problem, (t, y) => [max(t - 3.0, 0.0) - max(y[0], 0.0).sqrt()])
+  expect solution.effort.attempted_steps < 2000
+  expect value_at(solution, 1.0).is_near(0.25, 1e-4)
+  expect value_at(solution, 2.5) <= 1e-7
+  expect value_at(solution, 4.0).is_near(0.25, 1e-4)
+}
+
+const titration = Problem {
+  start: [0.0, 0.001],
+  to: 200.0,
+  algebraic: [1],
+  lower_bounds: :per_variable([none, 0.0]),
+}
+
+fn titrated(_time: F64, y: [F64]) -> List<F64> {
+  (base, acidity) = (y[0], y[1])
+  [0.001, acidity + base - 1e-14 / acidity - 1.8e-6 / (1.8e-5 + acidity)]
+}
+
+test "a titration never finishes on its constraint's negative solution" {
+  (solution, reason) = watched_run(titration, titrated)
+  expect reason is not none or solution.last().values[1] <= 1e-8
+}
+
+test "it finishes on the true one if its tolerance is small enough" {
+  solution = solved(Problem { ..titration, absolute_tolerance: :all(1e-16) }, titrated)
+  expect solution.last().values[1].is_near(1e-13, 1e-15)
 }

@@ -27,6 +27,10 @@ test "they do at any rates, and over any span" (is_dilute: Bool, seed: u32) {
   end = solution.last().values
   expect solution.effort.attempted_steps < 2000
   expect end[0].is_near(amount * (-lifetimes).exp(), 1e-7)
-  expect end[1] <= 1e-7 + (making * amount * (-lifetimes).exp() / pairing).sqrt()
   expect (end[0] + end[1] + 2.0 * end[2]).is_near(amount, 1e-7)
+
+  // B is at most what its source kept up halfway through, plus what's not had time to pair off
+  // since.
+  kept_up = (making * amount * (-lifetimes / 2.0).exp() / (2.0 * pairing)).sqrt()
+  expect end[1] <= 1e-8 + kept_up + making / (pairing * lifetimes)
 }

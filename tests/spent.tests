@@ -10,7 +10,8 @@ fn value_at(solution: Solution, time: F64, variable: Int) -> F64 {
 }
 
 test "a spent catalyst and its intermediate don't hold back a slow reaction" {
-  solution = solved(Problem { start: [1.0, 0.2, 0.9, 0.0], to: 1e5 }, (_, y) => {
+  problem = Problem { start: [1.0, 0.2, 0.9, 0.0], to: 1e5, lower_bounds: each(none, :all(0.0)) }
+  solution = solved(problem, (_, y) => {
     (a, b, c, d) = (y[0], y[1], y[2], y[3])
     [0.01 * c - 0.1 * a * b, 4e6 * d - 5e5 * b, 5e5 * b - 0.01 * c, 0.1 * a * b - 4e6 * d]
   })
@@ -26,6 +27,7 @@ type Cycle = catalyzed | branching | in_equilibrium
 test "no cycle of spent species slows a run, or costs it accuracy" (
   cycle: Cycle,
   does_pair_off: Bool,
+  has_bounds: Bool,
   seed: u32,
 ) {
   var rng = random.new(seed)
@@ -36,7 +38,8 @@ test "no cycle of spent species slows a run, or costs it accuracy" (
 
   // Variable 1 slowly becomes variable 0. The rest are a chain that drains into variable 1, and the
   // last of them is made from the first at a rate that depends on variable 0.
-  solution = solved(Problem { start, to: 1e5, max_attempts: 1000 }, (_, y) => {
+  lower_bounds: stiff.Bounds? = if has_bounds { :all(0.0) } else { none }
+  solution = solved(Problem { start, to: 1e5, lower_bounds, max_attempts: 1000 }, (_, y) => {
     var rates = List.filled(y.size, 0.0)
     for k, link in links {
       back = if k > 0 and cycle is :in_equilibrium { 0.5 * link * y[k + 1] } else { 0.0 }
