@@ -1,16 +1,9 @@
 // The values that the caller's bounds allow.
 
-import ./problem { Bounds, Problem, Refusal, Variables }
-
-// In tolerances. A step may end this far beyond a bound, and is then brought back to it. The rest
-// of the tolerance is for what its inner solve left undone.
-pub const allowed_overshoot = 0.9
+import ./problem { Bounds, Problem, Refusal }
 
 // A variable that goes beyond one of its bounds, and which bound that is.
 pub data Breach { variable: Int, bound: F64 }
-
-// How far beyond it goes.
-pub data Overshoot { breach: Breach, tolerances: F64 }
 
 // A side that has no bound is at infinity.
 pub type Region { pub readonly lower: List<F64>, pub readonly upper: List<F64> }
@@ -101,19 +94,4 @@ pub fn Region.guess(self, before: [F64], take predicted: List<F64>) -> List<F64>
   }
 
   guess
-}
-
-// The variable that's furthest beyond a bound, if that's too far for it to be brought back.
-pub fn Region.overshoot(self, values: [F64], variables: Variables) -> Overshoot? {
-  var worst: Overshoot? = none, furthest = allowed_overshoot
-  for i, value in values {
-    bound = value.clamp(@lower[i], @upper[i])
-    tolerances = (value - bound).abs() / variables.tolerance(i, bound)
-    if tolerances > furthest {
-      (worst, furthest) =
-        (Overshoot { breach: Breach { variable: i, bound }, tolerances }, tolerances)
-    }
-  }
-
-  worst
 }

@@ -9,6 +9,7 @@ import ./region as regions { Breach, Region }
 import ./slopes
 import ./solution { Effort, Rejection, Solution }
 import ./start { Start }
+import ./strain { Step, Strain }
 import ./zero
 
 // A run that couldn't reach its end. `partial` has the trajectory and the effort up to there.
@@ -52,6 +53,7 @@ type Stepper {
   solution: Solution,
   newton: Newton,
   control: Control,
+  strain: Strain,
 }
   claim problems.describes(@variables, @problem)
   claim (@control.order - @solution.last().order).abs() <= 1
@@ -194,7 +196,10 @@ fn Stepper.advance<E>(edit self, rates: fn(F64, [F64]) -> List<F64> fails E) -> 
     is_last_chance = @control.is_at_shortest(@solution.last().time)
     match @attempt(rates) {
       some(:rejected(why)) if is_last_chance => return :step_too_small(why)
-      some(:overshot(breach)) if is_last_chance => return :out_of_bounds(breach)
+      some(:overshot(breach)) => {
+        is_spent = @strain.is_spent(breach, @solution.last().values, @variables)
+        if is_spent or is_last_chance { return :out_of_bounds(breach) }
+      }
       else => {}
     }
   }
@@ -237,6 +242,7 @@ fn Stepper.new<E>(problem: Problem, rates: fn(F64, [F64]) -> List<F64> fails E) 
     solution: solution.begin(problem.from, values, corrections, region),
     newton: Newton(),
     control: Control(problem, variables.size_of(values, start_rates)),
+    strain: Strain(values.size),
   }
 }
 
@@ -299,8 +305,16 @@ fn Stepper.attempt<E>(edit self, rates: fn(F64, [F64]) -> List<F64> fails E) -> 
     return :rejected(:solve_failed)
   }
 
-  overshoot = @region.overshoot(solved, @variables)
   values = @region.nearest(solved)
+  step = Step { solved, values, length: time - now, gamma: equation.gamma }
+  strained = @strain.after(
+    step,
+    @region,
+    @variables,
+    y => rates(time, y),
+    results => @newton.settled_rates(results, @variables),
+  )
+  overshoot = strained.overshoot(step, @variables)
 
   // No error is small enough if it leaves a variable on the wrong side of zero for good.
   is_astray = zero.is_falsely_crossed(
@@ -334,6 +348,7 @@ fn Stepper.attempt<E>(edit self, rates: fn(F64, [F64]) -> List<F64> fails E) -> 
     }
   }
 
+  @strain = strained
   @solution.accept(time, values, order)
   @control.after_accepted(time - now, errors)
   none

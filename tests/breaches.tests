@@ -1,0 +1,97 @@
+// Equations that really lead beyond a bound stop the run there. Those that only reach one don't.
+
+import random
+import stiff { Breach, Problem, Solution }
+import ./helpers { solved, stopped }
+
+// Expects a prompt stop for this bound, and returns when that was.
+fn stop_time(problem: Problem, breach: Breach, rates: fn(F64, [F64]) -> List<F64>) -> F64 {
+  stop = stopped(Problem { ..problem, max_attempts: 999 }, rates)
+  expect stop.reason == :out_of_bounds(breach)
+  stop.partial.last().time
+}
+
+test "a variable that falls through its bound stops the run there, however slowly it falls" {
+  lifetime = each(1.0, 1e6)
+  problem = Problem { start: [1.0, 1.0], to: 2.0 * lifetime, lower_bounds: :all(0.0) }
+  time = stop_time(problem, Breach { variable: 1, bound: 0.0 }, (_, _) => [0.0, -1.0 / lifetime])
+  expect time.is_near(lifetime, 1e-5 * lifetime)
+}
+
+test "the reason names the variable and its bound" {
+  stop =
+    stopped(Problem { start: [1.0, 1.0], to: 9.0, upper_bounds: :all(2.5) }, (_, _) => [0.0, 1.0])
+  expect "{stop}".ends_with(": variable 1 is led beyond its bound of 2.5")
+}
+
+// How a steady drift gets to variable 0.
+type Route = direct | algebraic | from_a_constraint | fast_follower | shared | shared_with_bounded
+
+// Variable 1 begins level with variable 0, and stays so.
+fn Route.rates(self, drift: F64, y: [F64]) -> List<F64> {
+  gap = y[1] - y[0]
+  match self {
+    :direct => [drift, drift]
+    :algebraic => [gap, drift]
+    :from_a_constraint => [drift, gap]
+    :fast_follower => [1e12 * gap, drift]
+    :shared | :shared_with_bounded => [1e12 * gap, 1.001 * drift - 1e9 * gap]
+  }
+}
+
+test "any drift stops the run if it adds up to a few tolerances, and not if to a fraction of one" (
+  route: Route,
+  is_upper: Bool,
+  has_short_steps: Bool,
+  is_too_far: Bool,
+  seed: u32,
+) {
+  var rng = random.new(seed)
+  bound = [0.0, 1.0, -300.0][rng.below(3)]
+  (outward, tolerance) = (if is_upper { 1.0 } else { -1.0 }, 1e-9 + 1e-6 * bound.abs())
+
+  // It would end this many tolerances beyond the bound, and it begins on it or as far inside.
+  beyond = if is_too_far { 10.0.pow(0.5 + 8.0 * rng.float().powi(2)) } else { 0.3 * rng.float() }
+  inside = F64(rng.below(2)) * beyond
+  to = 10.0.pow(6.0 * rng.float())
+  bounds: stiff.Bounds = if route is :shared_with_bounded {
+    :all(bound)
+  } else {
+    :per_variable([bound, none])
+  }
+
+  problem = Problem {
+    start: List.filled(2, bound - outward * inside * tolerance),
+    to,
+    algebraic: match route {
+      :algebraic => [0]
+      :from_a_constraint => [1]
+      else => []
+    },
+    lower_bounds: if is_upper { none } else { bounds },
+    upper_bounds: if is_upper { bounds } else { none },
+    max_step: if has_short_steps { to / 200.0 } else { none },
+    max_attempts: 999,
+  }
+
+  pace = (inside + beyond) / to
+  if not is_too_far {
+    _ = solved(problem, (_, y) => route.rates(outward * pace * tolerance, y))
+    return
+  }
+
+  stop = stopped(problem, (_, y) => route.rates(outward * pace * tolerance, y))
+  expect stop.reason is :out_of_bounds(breach)
+    and breach.bound == bound
+    and (breach.variable == 0 or route is :shared_with_bounded)
+  expect (stop.partial.last().time * pace).is_near(inside, 3.0 + 1e-5 * inside)
+}
+
+test "a variable may settle less than a tolerance beyond its bound, but not further" {
+  pull = each(1.0, 1e6)
+  problem = Problem { start: [1.0], to: 1e4, lower_bounds: :all(0.0), max_step: each(none, 20.0) }
+  expect solved(problem, (_, y) => [-pull * (y[0] + 3e-10)]).effort.attempted_steps < 1000
+
+  time = stop_time(problem, Breach { variable: 0, bound: 0.0 }, (_, y) => [-pull * (y[0] + 3e-9)])
+  expect 19.0 < pull * time < 30.0
+}
