@@ -16,6 +16,14 @@ pub fn polynomial(points: [Point], time: F64) -> List<F64> {
   blend(points, j => basis(points, j, time))
 }
 
+// The Bernstein coefficients of that polynomial between the last two points, each for every
+// variable. The first and the last are its values there, and it never leaves the range of them all.
+pub fn hull(points: [Point]) -> List<List<F64>> {
+  (from, to) = (points[points.size - 2].time, points[points.size - 1].time)
+  bases = List.filled_by(points.size - 1, j => basis_hull(points, j, from, to))
+  List.filled_by(points.size, k => blend(points, j => bases[j][k]))
+}
+
 // The equation which says that the polynomial through these points, and a new one at `time`, has
 // the right slope there. Its order is the number of points.
 pub fn equation(points: [Point], time: F64) -> Equation {
@@ -46,6 +54,26 @@ fn basis(points: [Point], j: Int, time: F64) -> F64 {
     if m != j {
       product *= (time - other.time) / (points[j].time - other.time)
     }
+  }
+
+  product
+}
+
+// Its Bernstein coefficients between two times, built up one straight factor at a time.
+fn basis_hull(points: [Point], j: Int, from: F64, to: F64) -> List<F64> {
+  var product = List.filled(points.size, 0.0), degree = 0
+  product[0] = 1.0
+  for m, other in points {
+    if m == j { continue }
+    gap = points[j].time - other.time
+    (first, last) = ((from - other.time) / gap, (to - other.time) / gap)
+    degree += 1
+    for k in reverse 1..degree + 1 {
+      share = F64(k) / F64(degree)
+      product[k] = (1.0 - share) * first * product[k] + share * last * product[k - 1]
+    }
+
+    product[0] *= first
   }
 
   product

@@ -50,3 +50,16 @@ test "the error's share grows with a long step, and doesn't vanish with a short 
   expect error_share(points, 8.0) == 0.75
   expect error_share(points, 2.000001) == 1.0 / 3.0
 }
+
+test "a hull's coefficients give the polynomial between the last two points" {
+  times = [-3.0, -1.5, 0.0, 0.25, 1.0, 3.0].last_items(each(2..=6))
+  points = sampled(times, t => t.sin())
+  way = each(0.0, 0.3, 0.5, 1.0)
+
+  var mixed = hull(points).map(values => values[0])
+  while mixed.size > 1 {
+    mixed = List.filled_by(mixed.size - 1, k => (1.0 - way) * mixed[k] + way * mixed[k + 1])
+  }
+
+  expect mixed[0].is_near(polynomial(points, 1.0 + 2.0 * way)[0], 1e-13)
+}

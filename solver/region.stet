@@ -95,3 +95,7 @@ pub fn Region.guess(self, before: [F64], take predicted: List<F64>) -> List<F64>
 
   guess
 }
+
+pub fn Region.has_bounds(self) -> Bool {
+  @lower.any(bound => bound.is_finite()) or @upper.any(bound => bound.is_finite())
+}

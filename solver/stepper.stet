@@ -9,7 +9,7 @@ import ./region as regions { Breach, Region }
 import ./slopes
 import ./solution { Effort, Rejection, Solution }
 import ./start { Start }
-import ./strain { Step, Strain }
+import ./strain { Overshoot, Step, Strain }
 import ./zero
 
 // A run that couldn't reach its end. `partial` has the trajectory and the effort up to there.
@@ -314,7 +314,7 @@ fn Stepper.attempt<E>(edit self, rates: fn(F64, [F64]) -> List<F64> fails E) -> 
     y => rates(time, y),
     results => @newton.settled_rates(results, @variables),
   )
-  overshoot = strained.overshoot(step, @variables)
+  overshoot = strained.overshoot(step, @variables) else @dip(order, time, values)
 
   // No error is small enough if it leaves a variable on the wrong side of zero for good.
   is_astray = zero.is_falsely_crossed(
@@ -352,6 +352,13 @@ fn Stepper.attempt<E>(edit self, rates: fn(F64, [F64]) -> List<F64> fails E) -> 
   @solution.accept(time, values, order)
   @control.after_accepted(time - now, errors)
   none
+}
+
+// Where a step to these values would go too far beyond a bound on its way there, if it would.
+fn Stepper.dip(self, order: Order, time: F64, values: [F64]) -> Overshoot? {
+  if not @region.has_bounds() { return none }
+  points = @solution.points.last_items(order) + [Point { time, values, order }]
+  strain.dip(points, @region, @variables)
 }
 
 // In tolerances. A step is measured against the polynomial through one more point than its order,

@@ -3,6 +3,7 @@
 // carried from step to step as the equations would carry any small change. It then only grows if
 // they go on leading outward.
 
+import ./bdf { Point }
 import ./problem { Variables }
 import ./region { Breach, Region }
 
@@ -97,4 +98,38 @@ pub fn Strain.overshoot(self, step: Step, variables: Variables) -> Overshoot? {
 pub fn Strain.is_spent(self, breach: Breach, values: [F64], variables: Variables) -> Bool {
   Breach { variable: i, bound } = breach
   values[i] == bound and @held[i].abs() >= spent_overshoot * variables.tolerance(i, bound)
+}
+
+// A step may also pass beyond a bound and come back, with both of its ends inside. `points` are
+// those of its polynomial, and end with its own.
+pub fn dip(points: [Point], region: Region, variables: Variables) -> Overshoot? {
+  hull = bdf.hull(points)
+  for i in 0..region.lower.size {
+    for (bound, outward) in [(region.lower[i], -1.0), (region.upper[i], 1.0)] {
+      if not hull.any(values => outward * (values[i] - bound) > 0.0) { continue }
+      beyond = hull.map(values => outward * (values[i] - bound) / variables.tolerance(i, bound))
+      if peak(beyond) is some(tolerances) {
+        return Overshoot { breach: Breach { variable: i, bound }, tolerances }
+      }
+    }
+  }
+
+  none
+}
+
+// Searches the polynomial with these Bernstein coefficients, half by half, for a value that's over
+// what's allowed. It finds one if there's any over 1.
+fn peak(coefficients: [F64]) -> F64? {
+  if not coefficients.any(coefficient => coefficient > 1.0) { return none }
+  if not coefficients.all(coefficient => coefficient.is_finite()) { return F64.infinity() }
+
+  // This is de Casteljau's scheme, which leaves `later` as the second half.
+  var earlier: List<F64> = [coefficients[0]], later = copy coefficients
+  for left in reverse 1..later.size {
+    for k in 0..left { later[k] = later[k] / 2.0 + later[k + 1] / 2.0 }
+    earlier.push(later[0])
+  }
+
+  if later[0] > allowed_overshoot { return later[0] }
+  peak(earlier) else peak(later)
 }

@@ -2,7 +2,7 @@
 
 import random
 import stiff { Breach, Problem, Solution }
-import ./helpers { solved, stopped }
+import ./helpers { solved, stopped, watched_run }
 
 // Expects a prompt stop for this bound, and returns when that was.
 fn stop_time(problem: Problem, breach: Breach, rates: fn(F64, [F64]) -> List<F64>) -> F64 {
@@ -94,4 +94,42 @@ test "a variable may settle less than a tolerance beyond its bound, but not furt
 
   time = stop_time(problem, Breach { variable: 0, bound: 0.0 }, (_, y) => [-pull * (y[0] + 3e-9)])
   expect 19.0 < pull * time < 30.0
+}
+
+test "a brief dip beyond a bound stops the run, though one step could have leapt it" {
+  problem = Problem { start: [0.99], to: 30.0, lower_bounds: :all(0.0) }
+  time = stop_time(problem, Breach { variable: 0, bound: 0.0 }, (t, _) => [2.0 * (t - 1.0)])
+  expect time.is_near(0.9, 1e-4)
+
+  wave = Problem { start: [0.0], to: 10.0, upper_bounds: :all(0.9999) }
+  crest = stop_time(wave, Breach { variable: 0, bound: 0.9999 }, (t, _) => [t.cos()])
+  expect crest.is_near(0.9999.asin(), 2e-3)
+}
+
+// Steps follow a polynomial exactly, so they grow as long as they're allowed to.
+test "so does a dip of any width, unless it stays inside" (
+  is_upper: Bool,
+  is_inside: Bool,
+  seed: u32,
+) {
+  var rng = random.new(seed)
+  (depth, when) = (10.0.pow(-8.5 + 8.0 * rng.float()), 10.0.pow(4.0 * rng.float() - 2.0))
+  (power, outward) = (2 + 2 * rng.below(2), if is_upper { 1.0 } else { -1.0 })
+  problem = Problem {
+    start: [-outward],
+    to: 30.0 * when,
+    algebraic: [0],
+    lower_bounds: if is_upper { none } else { :all(0.0) },
+    upper_bounds: if is_upper { :all(0.0) } else { none },
+    max_attempts: 999,
+  }
+
+  (solution, reason) = watched_run(problem, (t, y) => {
+    [y[0] + outward * ((t / when - 1.0).powi(power) + if is_inside { depth } else { -depth })]
+  })
+
+  expect (reason is none) == is_inside
+  if is_inside { return }
+  expect reason == :out_of_bounds(Breach { variable: 0, bound: 0.0 })
+  expect solution.last().time < when and solution.last().values[0].abs() < 1e-9
 }

@@ -169,3 +169,31 @@ test "a run only stops for a short step once the shortest has been tried" {
   stop = stopped(plain, (t, y) => [if t > edge { F64.nan() } else { -y[0] }])
   expect edge - stop.partial.last().time <= 4.5 * F64.epsilon() * edge
 }
+
+test "any bounds at all are refused, or give a run that keeps to them" (
+  start: (F64, F64),
+  room_below: F64?,
+  room_above: F64?,
+  span: F64,
+  tolerance: F64,
+  pull: F64,
+  push: F64,
+  has_constraint: Bool,
+) {
+  problem = Problem {
+    start: [start.0, start.1],
+    to: span.abs(),
+    algebraic: if has_constraint { [1] } else { [] },
+    lower_bounds: room_below.map(room => :all(min(start.0, start.1) - room.abs())),
+    upper_bounds: room_above.map(room => :per_variable([start.0 + room.abs(), none])),
+    absolute_tolerance: :all(tolerance.abs()),
+    max_attempts: 100,
+  }
+
+  _ = watched_run(problem, (t, y) => [
+    pull * y[0] * y[1] + push,
+    y[0] - y[1] + t,
+  ]) catch Refusal(_) {
+    return
+  }
+}
