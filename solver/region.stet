@@ -1,6 +1,6 @@
 // The values that the caller's bounds allow.
 
-import ./problem { Bounds, Problem, Refusal }
+import ./problem { Bounds, Problem, Refusal, Variables }
 
 // A variable that goes beyond one of its bounds, and which bound that is.
 pub data Breach { variable: Int, bound: F64 }
@@ -98,4 +98,34 @@ pub fn Region.guess(self, before: [F64], take predicted: List<F64>) -> List<F64>
 
 pub fn Region.has_bounds(self) -> Bool {
   @lower.any(bound => bound.is_finite()) or @upper.any(bound => bound.is_finite())
+}
+
+// The rates as the steps see them, such that a variable can come to rest on a bound however they're
+// written there.
+pub fn Region.rates_at<E>(
+  self,
+  values: [F64],
+  variables: Variables,
+  rates: fn([F64]) -> List<F64> fails E,
+) -> List<F64> fails E {
+  found = rates(values)
+
+  // Where they have no value beyond a bound, as with a square root, those at the bound go on.
+  if not found.all(rate => rate.is_finite()) {
+    inside = @nearest(values)
+    return if inside == values { found } else { rates(inside) }
+  }
+
+  // One that's only switched off past the bound, as by `if y < 0`, is off at the bound too.
+  var past = copy values
+  for i, rate in found {
+    is_leaving = (rate < 0.0 and values[i] == @lower[i]) or (rate > 0.0 and values[i] == @upper[i])
+    if is_leaving and not variables.is_algebraic[i] {
+      past[i] = values[i].nextafter(rate * F64.infinity())
+    }
+  }
+
+  if past == values { return found }
+  beyond = rates(past)
+  if beyond.all(rate => rate.is_finite()) { beyond } else { found }
 }

@@ -158,7 +158,16 @@ fn integrate<E>(
   rates: fn(F64, [F64]) -> List<F64> fails E,
 ) -> (Stepper, StopReason?) fails Refusal | E {
   var stepper = Stepper.new(problem, rates)
-  stop = stepper.advance(rates)
+  (region, variables) = (stepper.region, stepper.variables)
+  has_bounds = region.has_bounds()
+  stop = stepper.advance((time, values) => {
+    if has_bounds {
+      region.rates_at(values, variables, y => rates(time, y))
+    } else {
+      rates(time, values)
+    }
+  })
+
   (stepper, stop)
 }
 

@@ -91,3 +91,33 @@ test "it finishes on the true one if its tolerance is small enough" {
   solution = solved(Problem { ..titration, absolute_tolerance: :all(1e-16) }, titrated)
   expect solution.last().values[1].is_near(1e-13, 1e-15)
 }
+
+// How an outflow ends when its tank is empty.
+type Ending = switched_at | switched_past | bare_root | saturating
+
+fn Ending.outflow(self, level: F64) -> F64 {
+  match self {
+    :switched_at => if level > 0.0 { 1.0 } else { 0.0 }
+    :switched_past => if level < 0.0 { 0.0 } else { 1.0 }
+    :bare_root => level.sqrt()
+    :saturating => level / (1e-12 + level)
+  }
+}
+
+test "a variable comes to rest on its bound and leaves it again, however its rate ends there" {
+  (ending, bound, inward) = (each(Ending.all), each(0.0, 5.0), each(1.0, -1.0))
+  problem = Problem {
+    start: [bound + inward],
+    to: 1001.0,
+    lower_bounds: if inward > 0.0 { :all(bound) } else { none },
+    upper_bounds: if inward > 0.0 { none } else { :all(bound) },
+    max_attempts: 1000,
+  }
+
+  solution = solved(problem, (t, y) => {
+    [inward * if t > 1000.0 { 1.0 } else { -ending.outflow(inward * (y[0] - bound)) }]
+  })
+
+  expect value_at(solution, 500.0).is_near(bound, 1e-9 + 1e-6 * bound)
+  expect value_at(solution, 1001.0).is_near(bound + inward, 1e-4)
+}

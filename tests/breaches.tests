@@ -133,3 +133,20 @@ test "so does a dip of any width, unless it stays inside" (
   expect reason == :out_of_bounds(Breach { variable: 0, bound: 0.0 })
   expect solution.last().time < when and solution.last().values[0].abs() < 1e-9
 }
+
+test "the variable is named even if its rate has no value beyond the bound" {
+  problem = Problem { start: [1.0], to: 2.0, lower_bounds: :all(0.0) }
+  time = stop_time(problem, Breach { variable: 0, bound: 0.0 }, (_, y) => [-1.0 - y[0].sqrt()])
+  expect time.is_near(2.0 - 2.0 * 2.0.ln(), 1e-5)
+}
+
+test "it's named if it jumps beyond, or if the time is so late that any step takes it too far" {
+  late = 10.0.pow(F64(each(4..=12)))
+  problem = Problem { start: [late], to: 2.0 * late, lower_bounds: :all(0.0) }
+  breach = Breach { variable: 0, bound: 0.0 }
+  expect stop_time(problem, breach, (_, _) => [-1.0]).is_near(late, 1e-5 * late)
+
+  fixed = Problem { ..problem, algebraic: [0] }
+  jump = stop_time(fixed, breach, (t, y) => [y[0] - late.copysign(late - t)])
+  expect jump.is_near(late, 1e-5 * late)
+}
