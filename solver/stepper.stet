@@ -9,7 +9,7 @@ import ./region as regions { Breach, Region }
 import ./slopes
 import ./solution { Effort, Rejection, Solution }
 import ./start { Start }
-import ./strain { Overshoot, Step, Strain }
+import ./strain { Step, Strain, Verdict }
 import ./zero
 
 // A run that couldn't reach its end. `partial` has the trajectory and the effort up to there.
@@ -315,15 +315,8 @@ fn Stepper.attempt<E>(edit self, rates: fn(F64, [F64]) -> List<F64> fails E) -> 
   }
 
   values = @region.nearest(solved)
-  step = Step { solved, values, length: time - now, gamma: equation.gamma }
-  strained = @strain.after(
-    step,
-    @region,
-    @variables,
-    y => rates(time, y),
-    results => @newton.settled_rates(results, @variables),
-  )
-  overshoot = strained.overshoot(step, @variables) else @dip(order, time, values)
+  verdict = @judge_bounds(equation, order, solved, rates)
+  overshoot = if verdict is some(:too_far(found)) { found } else { none }
 
   // No error is small enough if it leaves a variable on the wrong side of zero for good.
   is_astray = zero.is_falsely_crossed(
@@ -357,17 +350,30 @@ fn Stepper.attempt<E>(edit self, rates: fn(F64, [F64]) -> List<F64> fails E) -> 
     }
   }
 
-  @strain = strained
+  if verdict is some(:bearable(strained)) { @strain = strained }
   @solution.accept(time, values, order)
   @control.after_accepted(time - now, errors)
   none
 }
 
-// Where a step to these values would go too far beyond a bound on its way there, if it would.
-fn Stepper.dip(self, order: Order, time: F64, values: [F64]) -> Overshoot? {
+// Judges the step that was just solved against the bounds, if there are any.
+fn Stepper.judge_bounds<E>(
+  self,
+  equation: bdf.Equation,
+  order: Order,
+  solved: [F64],
+  rates: fn(F64, [F64]) -> List<F64> fails E,
+) -> Verdict? fails E {
   if not @region.has_bounds() { return none }
-  points = @solution.points.last_items(order) + [Point { time, values, order }]
-  strain.dip(points, @region, @variables)
+  end = Point { time: equation.time, values: @region.nearest(solved), order }
+  points = @solution.points.last_items(order) + [end]
+  @strain.judge(
+    Step { points, solved, gamma: equation.gamma },
+    @region,
+    @variables,
+    y => rates(equation.time, y),
+    results => @newton.settled_rates(results, @variables),
+  )
 }
 
 // In tolerances. A step is measured against the polynomial through one more point than its order,

@@ -13,56 +13,71 @@ import ./region { Breach, Region }
 const allowed_overshoot = 0.9
 const spent_overshoot = 0.85
 
-// A step whose solve has converged. `values` are the nearest to `solved` that are within the
-// bounds.
-pub data Step { solved: [F64], values: [F64], length: F64, gamma: F64 }
+// A step whose solve has converged. `points` are those of its polynomial, and the last has the
+// nearest values to `solved` that are within the bounds.
+pub data Step { points: [Point], solved: [F64], gamma: F64 }
 
-// How far beyond its bound a step would leave a variable.
+fn Step.end(self) -> read Point { @points[@points.size - 1] }
+
+fn Step.length(self) -> F64 { @end().time - @points[@points.size - 2].time }
+
+// How far beyond its bound a step would take a variable.
 pub data Overshoot { breach: Breach, tolerances: F64 }
+
+pub type Verdict = bearable(Strain) | too_far(Overshoot)
 
 // `held` is what would be added to the latest values if there were no bounds.
 pub type Strain { held: List<F64> }
 
 pub fn Strain.new(size: Size) -> Strain { Strain { held: List.filled(size, 0.0) } }
 
-// The strain if this step is accepted. `settled` is as for `Newton.settled_rates`.
-pub fn Strain.after<E>(
+// Whether a step may be accepted as far as the bounds go, and the strain afterward if so. `settled`
+// is as for `Newton.settled_rates`.
+pub fn Strain.judge<E>(
   self,
   step: Step,
   region: Region,
   variables: Variables,
   rates: fn([F64]) -> List<F64> fails E,
   settled: fn([F64]) -> List<F64>,
-) -> Strain fails E {
-  Step { solved, values, .. } = step
+) -> Verdict fails E {
+  values = step.end().values
   var held = List.filled(values.size, 0.0)
-  if @is_near_a_bound(values, region, variables) {
-    held = settled(List.filled_by(values.size, i => if variables.is_algebraic[i] {
-      0.0
-    } else {
-      @held[i]
-    }))
-  }
+  if @is_near_a_bound(values, region, variables) { held = carried(@held, variables, settled) }
 
-  if solved == values { return Strain { held } }
+  drift = if step.solved == values { List<F64>() } else { settled(rates(values)) }
+  for i, bound in values {
+    if step.solved[i] == bound { continue }
+    (outward, cut) = ((step.solved[i] - bound).sign(), (step.solved[i] - bound).abs())
 
-  // What the rates at the bound wouldn't have taken beyond it is only the step's error.
-  drift = settled(rates(values))
-  for i, value in values {
-    cut = solved[i] - value
-    if cut == 0.0 { continue }
-    outward = cut.sign()
-    push = if variables.is_algebraic[i] and drift[i].is_finite() {
-      cut.abs()
+    // What the rates at the bound wouldn't have taken beyond it is only the step's error. The rest
+    // is scaled up, since a formula's later steps spread a change that's made to one point.
+    most = cut * step.length() / step.gamma
+    push = if variables.is_algebraic[i] {
+      cut
     } else {
-      // A formula's later steps spread a change to one point, until it's this many times as large.
-      (outward * drift[i] * step.length).clamp(0.0, cut.abs() * step.length / step.gamma)
+      (outward * drift[i] * step.length()).clamp(0.0, most)
     }
 
     held[i] = outward * (max(outward * held[i], 0.0) + push)
+
+    beyond = if drift[i].is_finite() { max(cut, held[i].abs()) } else { F64.infinity() }
+    tolerances = beyond / variables.tolerance(i, bound)
+    if tolerances > allowed_overshoot {
+      return :too_far(Overshoot { breach: Breach { variable: i, bound }, tolerances })
+    }
   }
 
-  Strain { held }
+  if dip(step.points, region, variables) is some(found) {
+    :too_far(found)
+  } else {
+    :bearable(Strain { held })
+  }
+}
+
+// What a small change to the values comes to after a step. An algebraic variable has no memory.
+fn carried(change: [F64], variables: Variables, settled: fn([F64]) -> List<F64>) -> List<F64> {
+  settled(List.filled_by(change.size, i => if variables.is_algebraic[i] { 0.0 } else { change[i] }))
 }
 
 // What was held back is forgotten once every variable has moved clear.
@@ -75,34 +90,14 @@ fn Strain.is_near_a_bound(self, values: [F64], region: Region, variables: Variab
   false
 }
 
-// A variable that the step which led to this strain takes too far beyond a bound, if there is one.
-pub fn Strain.overshoot(self, step: Step, variables: Variables) -> Overshoot? {
-  for i, bound in step.values {
-    if step.solved[i] == bound { continue }
-    beyond = max((step.solved[i] - bound).abs(), @held[i].abs())
-    tolerances = if beyond.is_nan() {
-      F64.infinity()
-    } else {
-      beyond / variables.tolerance(i, bound)
-    }
-
-    if tolerances > allowed_overshoot {
-      return Overshoot { breach: Breach { variable: i, bound }, tolerances }
-    }
-  }
-
-  none
-}
-
 // Whether a variable is at this bound, and has been held back all that it may be.
 pub fn Strain.is_spent(self, breach: Breach, values: [F64], variables: Variables) -> Bool {
   Breach { variable: i, bound } = breach
   values[i] == bound and @held[i].abs() >= spent_overshoot * variables.tolerance(i, bound)
 }
 
-// A step may also pass beyond a bound and come back, with both of its ends inside. `points` are
-// those of its polynomial, and end with its own.
-pub fn dip(points: [Point], region: Region, variables: Variables) -> Overshoot? {
+// A step may also pass beyond a bound and come back, with both of its ends inside.
+fn dip(points: [Point], region: Region, variables: Variables) -> Overshoot? {
   hull = bdf.hull(points)
   for i in 0..region.lower.size {
     for (bound, outward) in [(region.lower[i], -1.0), (region.upper[i], 1.0)] {
