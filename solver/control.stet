@@ -108,6 +108,8 @@ pub fn Control.after_failed_solve(edit self, step: F64) {
   @steady_steps = 0
 }
 
+pub fn Control.shorten_to(edit self, longest: F64) { @step = min(@step, longest) }
+
 // The order that allows the longest step, and what to multiply the step by for it.
 fn best_order(order: Order, errors: Errors) -> (Order, F64) {
   claim is_offered(result.0, order, errors)

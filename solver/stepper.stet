@@ -315,7 +315,7 @@ fn Stepper.attempt<E>(edit self, rates: fn(F64, [F64]) -> List<F64> fails E) -> 
   }
 
   values = @region.nearest(solved)
-  verdict = @judge_bounds(equation, order, solved, rates)
+  verdict = @judge_bounds(equation, order, prediction, solved, rates)
   overshoot = if verdict is some(:too_far(found)) { found } else { none }
 
   // No error is small enough if it leaves a variable on the wrong side of zero for good.
@@ -350,9 +350,13 @@ fn Stepper.attempt<E>(edit self, rates: fn(F64, [F64]) -> List<F64> fails E) -> 
     }
   }
 
-  if verdict is some(:bearable(strained)) { @strain = strained }
   @solution.accept(time, values, order)
   @control.after_accepted(time - now, errors)
+  if verdict is some(:bearable(strained)) {
+    @control.shorten_to(strained.longest_step)
+    @strain = strained
+  }
+
   none
 }
 
@@ -361,14 +365,19 @@ fn Stepper.judge_bounds<E>(
   self,
   equation: bdf.Equation,
   order: Order,
+  prediction: Prediction,
   solved: [F64],
   rates: fn(F64, [F64]) -> List<F64> fails E,
 ) -> Verdict? fails E {
   if not @region.has_bounds() { return none }
   end = Point { time: equation.time, values: @region.nearest(solved), order }
   points = @solution.points.last_items(order) + [end]
+  errors = List.filled_by(solved.size, i => {
+    prediction.error_share * (end.values[i] - prediction.values[i]).abs()
+  })
+
   @strain.judge(
-    Step { points, solved, gamma: equation.gamma },
+    Step { points, solved, gamma: equation.gamma, errors, time_left: @problem.to - end.time },
     @region,
     @variables,
     y => rates(equation.time, y),

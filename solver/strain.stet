@@ -4,6 +4,7 @@
 // they go on leading outward.
 
 import ./bdf { Point }
+import ./doubt { Doubt, Push }
 import ./problem { Variables }
 import ./region { Breach, Region }
 
@@ -13,9 +14,12 @@ import ./region { Breach, Region }
 const allowed_overshoot = 0.9
 const spent_overshoot = 0.85
 
+// Steps that are excused aim for this, since their errors don't hold them back.
+const excused_overshoot = 0.7
+
 // A step whose solve has converged. `points` are those of its polynomial, and the last has the
-// nearest values to `solved` that are within the bounds.
-pub data Step { points: [Point], solved: [F64], gamma: F64 }
+// nearest values to `solved` that are within the bounds. `errors` has each variable's estimate.
+pub data Step { points: [Point], solved: [F64], gamma: F64, errors: [F64], time_left: F64 }
 
 fn Step.end(self) -> read Point { @points[@points.size - 1] }
 
@@ -26,10 +30,17 @@ pub data Overshoot { breach: Breach, tolerances: F64 }
 
 pub type Verdict = bearable(Strain) | too_far(Overshoot)
 
-// `held` is what would be added to the latest values if there were no bounds.
-pub type Strain { held: List<F64> }
+pub type Strain {
+  // What would be added to the latest values if there were no bounds, apart from what was excused.
+  held: List<F64>,
+  doubt: Doubt,
+  // A longer step than this would probably go too far.
+  pub readonly longest_step: F64 = F64.infinity(),
+}
 
-pub fn Strain.new(size: Size) -> Strain { Strain { held: List.filled(size, 0.0) } }
+pub fn Strain.new(size: Size) -> Strain {
+  Strain { held: List.filled(size, 0.0), doubt: Doubt(size) }
+}
 
 // Whether a step may be accepted as far as the bounds go, and the strain afterward if so. `settled`
 // is as for `Newton.settled_rates`.
@@ -42,37 +53,58 @@ pub fn Strain.judge<E>(
   settled: fn([F64]) -> List<F64>,
 ) -> Verdict fails E {
   values = step.end().values
-  var held = List.filled(values.size, 0.0)
-  if @is_near_a_bound(values, region, variables) { held = carried(@held, variables, settled) }
+  is_near = @is_near_a_bound(values, region, variables)
+  var next = Strain {
+    held: if is_near { carried(@held, variables, settled) } else { List.filled(values.size, 0.0) },
+    doubt: @doubt.after(values, step.errors, variables, old_errors => {
+      carried(old_errors, variables, settled)
+    }),
+  }
 
-  drift = if step.solved == values { List<F64>() } else { settled(rates(values)) }
-  for i, bound in values {
-    if step.solved[i] == bound { continue }
-    (outward, cut) = ((step.solved[i] - bound).sign(), (step.solved[i] - bound).abs())
+  if step.solved != values {
+    results = rates(values)
+    drifts = settled(results)
+    for i, bound in values {
+      if step.solved[i] == bound { continue }
+      next.hold_back(i, step, results[i], drifts[i], variables)
 
-    // What the rates at the bound wouldn't have taken beyond it is only the step's error. The rest
-    // is scaled up, since a formula's later steps spread a change that's made to one point.
-    most = cut * step.length() / step.gamma
-    push = if variables.is_algebraic[i] {
-      cut
-    } else {
-      (outward * drift[i] * step.length()).clamp(0.0, most)
-    }
+      // A variable can't rest where the rates have no value.
+      beyond = max((step.solved[i] - bound).abs(), next.held[i].abs())
+      tolerances = if drifts[i].is_finite() {
+        beyond / variables.tolerance(i, bound)
+      } else {
+        F64.infinity()
+      }
 
-    held[i] = outward * (max(outward * held[i], 0.0) + push)
-
-    beyond = if drift[i].is_finite() { max(cut, held[i].abs()) } else { F64.infinity() }
-    tolerances = beyond / variables.tolerance(i, bound)
-    if tolerances > allowed_overshoot {
-      return :too_far(Overshoot { breach: Breach { variable: i, bound }, tolerances })
+      if not (tolerances <= allowed_overshoot) {
+        return :too_far(Overshoot { breach: Breach { variable: i, bound }, tolerances })
+      }
     }
   }
 
-  if dip(step.points, region, variables) is some(found) {
-    :too_far(found)
-  } else {
-    :bearable(Strain { held })
+  if dip(step.points, region, variables) is some(found) { return :too_far(found) }
+  :bearable(next)
+}
+
+// Counts what the step took variable i beyond its bound by. `rate` is its rate at the bound, and
+// `drift` is what that comes to once fast and algebraic variables have settled.
+fn Strain.hold_back(edit self, i: Int, step: Step, rate: F64, drift: F64, variables: Variables) {
+  (bound, length) = (step.end().values[i], step.length())
+  (outward, cut) = ((step.solved[i] - bound).sign(), (step.solved[i] - bound).abs())
+  var amount = cut
+  if not variables.is_algebraic[i] {
+    // What the drift wouldn't have taken beyond the bound is only the step's error. The rest is
+    // scaled up, since a formula's later steps spread a change that's made to one point.
+    amount = (outward * drift * length).clamp(0.0, cut * length / step.gamma)
+    tolerance = variables.tolerance(i, bound)
+    push = Push { amount, pace: outward * rate, tolerance, step: length, time_left: step.time_left }
+    if push.pace > 0.0 and @doubt.excuse(i, push) {
+      @longest_step = min(@longest_step, length * excused_overshoot * tolerance / cut)
+      amount = 0.0
+    }
   }
+
+  @held[i] = outward * (max(outward * @held[i], 0.0) + amount)
 }
 
 // What a small change to the values comes to after a step. An algebraic variable has no memory.
