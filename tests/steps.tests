@@ -4,7 +4,7 @@
 
 import random
 import stiff { Point, Problem, Solution }
-import ./helpers { solved }
+import ./helpers { solved, watched_run }
 
 // A constant plus a weighted sum of variables. A one-way factor is never below zero.
 data Factor { terms: List<(Int, F64)>, constant: F64 = 0.0, is_one_way: Bool = false }
@@ -155,6 +155,11 @@ fn estimated_error(problem: Problem, earlier: [Point], end: Point) -> F64 {
 
 fn solved_at_every_step(problem: Problem, flows: [Flow]) -> Solution {
   solution = solved(Problem { ..problem, max_attempts: 5000 }, (t, y) => rates_of(flows, t, y))
+  expect_every_step_solved(problem, flows, solution)
+  solution
+}
+
+fn expect_every_step_solved(problem: Problem, flows: [Flow], solution: Solution) {
   var worst = 0.0, worst_estimate = 0.0
   for n, end in solution.points {
     if n == 0 { continue }
@@ -167,7 +172,6 @@ fn solved_at_every_step(problem: Problem, flows: [Flow]) -> Solution {
 
   expect worst <= 1.0
   expect worst_estimate <= 1.001  // This estimate is rounded differently.
-  solution
 }
 
 fn amount(i: Int) -> Factor { Factor { terms: [(i, 1.0)] } }
@@ -204,17 +208,20 @@ test "every step is solved in a network whose fast reagent runs out" (seed: u32)
   check_network(seed)
 }
 
+test "so it is when no amount can be negative" (seed: u32) { check_network(seed, has_bounds: true) }
+
 test "a frozen difference is noticed even where both variables are jostled by others" {
   check_network(1282257906)
 }
 
-fn check_network(seed: u32) {
+fn check_network(seed: u32, has_bounds: Bool = false) {
   var rng = random.new(seed)
   size = 3 + rng.below(3)
   start =
     [1.0] + List.filled_by(size - 1, _ => if rng.chance(0.25) { 0.0 } else { 2.0 * rng.float() })
   to = power_of_ten(edit rng, 2.0, 7.0)
   var problem = drawn_problem(edit rng, start, to)
+  if has_bounds { problem.lower_bounds = :all(0.0) }
 
   // Variable 0 is the reagent. It reacts with the others, or lets a pair of them exchange.
   fast = power_of_ten(edit rng, 4.0, 10.0)
@@ -264,6 +271,7 @@ fn check_network(seed: u32) {
     // The variables are counted from 300, as temperatures might be.
     3 => {
       for edit value in problem.start { value += 300.0 }
+      if has_bounds { problem.lower_bounds = :all(300.0) }
       for edit flow in flows {
         for edit factor in flow.factors {
           factor.constant = -300.0 * factor.terms.sum(term => term.1)
@@ -304,4 +312,17 @@ test "every step is solved when one fast flow stops and others go on" (seed: u32
   }
 
   expect solved_at_every_step(problem, flows).effort.attempted_steps < 1500
+}
+
+test "every step is solved while a bound holds a variable back, until the run stops" (seed: u32) {
+  var rng = random.new(seed)
+  problem = Problem { ..drawn_problem(edit rng, [1.0, 1.0], 9.0), lower_bounds: :all(0.0) }
+
+  // Two linked tanks are drained by a wave, which just empties them or would take a little more.
+  excess = if rng.chance(0.5) { 0.0 } else { power_of_ten(edit rng, -9.0, -1.0) }
+  drain = Flow { rate: 1.0 + excess, effects: [(0, -1.0), (1, -1.0)], pace: 1.0 }
+  flows: List<Flow> = [drain, exchange(power_of_ten(edit rng, -3.0, 6.0), 0, 1)]
+  (solution, reason) = watched_run(problem, (t, y) => rates_of(flows, t, y))
+  expect reason is none | some(:out_of_bounds(_))
+  expect_every_step_solved(problem, flows, solution)
 }
