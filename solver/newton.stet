@@ -135,6 +135,11 @@ spec fn was_tried(trial: Trial, time: F64) -> Bool {
   }
 }
 
+// The slopes that the latest solve converged by.
+pub fn Newton.latest_slopes(self) -> read Matrix {
+  @slopes else panic("a solve that converges keeps its slopes")
+}
+
 // The average rates over a step like the one that was just solved, from values where the rate
 // function has these results. Fast and algebraic variables settle in such a step.
 pub fn Newton.settled_rates(self, results: [F64], variables: Variables) -> List<F64> {

@@ -85,12 +85,17 @@ pub fn Region.nearest(self, values: [F64]) -> List<F64> {
   List.filled_by(values.size, i => values[i].clamp(@lower[i], @upper[i]))
 }
 
+pub fn Region.excludes(self, i: Int, value: F64) -> Bool { value < @lower[i] or value > @upper[i] }
+
+// How far a value of variable i is from its nearer bound.
+pub fn Region.room(self, i: Int, value: F64) -> F64 { min(value - @lower[i], @upper[i] - value) }
+
 // Where a step's inner solve begins. It isn't led beyond a bound, where the step's equation may
 // have a second, false solution, and where the rates needn't even be finite.
 pub fn Region.guess(self, before: [F64], take predicted: List<F64>) -> List<F64> {
   var guess = take predicted
   for i, edit value in guess {
-    if value < @lower[i] or value > @upper[i] { value = before[i] }
+    if @excludes(i, value) { value = before[i] }
   }
 
   guess

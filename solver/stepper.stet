@@ -2,6 +2,7 @@
 
 import ./bdf { Point }
 import ./control { Control, Errors }
+import ./fit { Fit }
 import ./lu
 import ./newton { Newton }
 import ./problem as problems { Order, Problem, Refusal, Variables }
@@ -314,8 +315,9 @@ fn Stepper.attempt<E>(edit self, rates: fn(F64, [F64]) -> List<F64> fails E) -> 
     return :rejected(:solve_failed)
   }
 
-  values = @region.nearest(solved)
-  verdict = @judge_bounds(equation, order, prediction, solved, rates)
+  fitted = fit.within(@region, solved, @newton.latest_slopes(), @variables)
+  verdict = @judge_bounds(equation, order, prediction, solved, fitted, rates)
+  values = take fitted.values
   overshoot = if verdict is some(:too_far(found)) { found } else { none }
 
   // No error is small enough if it leaves a variable on the wrong side of zero for good.
@@ -367,17 +369,25 @@ fn Stepper.judge_bounds<E>(
   order: Order,
   prediction: Prediction,
   solved: [F64],
+  fitted: Fit,
   rates: fn(F64, [F64]) -> List<F64> fails E,
 ) -> Verdict? fails E {
   if not @region.has_bounds() { return none }
-  end = Point { time: equation.time, values: @region.nearest(solved), order }
+  end = Point { time: equation.time, values: fitted.values, order }
   points = @solution.points.last_items(order) + [end]
   errors = List.filled_by(solved.size, i => {
     prediction.error_share * (end.values[i] - prediction.values[i]).abs()
   })
 
   @strain.judge(
-    Step { points, solved, gamma: equation.gamma, errors, time_left: @problem.to - end.time },
+    Step {
+      solved,
+      points,
+      offsets: fitted.offsets,
+      gamma: equation.gamma,
+      errors,
+      time_left: @problem.to - end.time,
+    },
     @region,
     @variables,
     y => rates(equation.time, y),

@@ -17,9 +17,17 @@ const spent_overshoot = 0.85
 // Steps that are excused aim for this, since their errors don't hold them back.
 const excused_overshoot = 0.7
 
-// A step whose solve has converged. `points` are those of its polynomial, and the last has the
-// nearest values to `solved` that are within the bounds. `errors` has each variable's estimate.
-pub data Step { points: [Point], solved: [F64], gamma: F64, errors: [F64], time_left: F64 }
+// A step whose inner solve has converged.
+pub data Step {
+  solved: [F64],
+  // The points of its polynomial. The last has the values of its fit within the bounds.
+  points: [Point],
+  offsets: [F64],
+  gamma: F64,
+  // The estimate for each variable.
+  errors: [F64],
+  time_left: F64,
+}
 
 fn Step.end(self) -> read Point { @points[@points.size - 1] }
 
@@ -65,23 +73,24 @@ pub fn Strain.judge<E>(
     results = rates(values)
     drifts = settled(results)
     for i, bound in values {
-      if step.solved[i] == bound { continue }
+      if not region.excludes(i, step.solved[i]) { continue }
       next.hold_back(i, step, results[i], drifts[i], variables)
 
-      // A variable can't rest where the rates have no value.
+      // A variable can't rest where the rates have no value, and what's held may have overflowed.
       beyond = max((step.solved[i] - bound).abs(), next.held[i].abs())
-      tolerances = if drifts[i].is_finite() {
+      tolerances = if drifts[i].is_finite() and beyond.is_finite() {
         beyond / variables.tolerance(i, bound)
       } else {
         F64.infinity()
       }
 
-      if not (tolerances <= allowed_overshoot) {
+      if tolerances > allowed_overshoot {
         return :too_far(Overshoot { breach: Breach { variable: i, bound }, tolerances })
       }
     }
   }
 
+  for i, offset in step.offsets { next.held[i] += offset }
   if dip(step.points, region, variables) is some(found) { return :too_far(found) }
   :bearable(next)
 }
@@ -116,7 +125,7 @@ fn carried(change: [F64], variables: Variables, settled: fn([F64]) -> List<F64>)
 fn Strain.is_near_a_bound(self, values: [F64], region: Region, variables: Variables) -> Bool {
   for i, amount in @held {
     further = values[i] + amount.sign() * variables.tolerance(i, values[i])
-    if further < region.lower[i] or further > region.upper[i] { return true }
+    if region.excludes(i, further) { return true }
   }
 
   false

@@ -1,5 +1,6 @@
 // Runs whose variables have bounds.
 
+import random
 import stiff { Problem, Refusal }
 import ./helpers { solved, watched_run }
 
@@ -120,4 +121,28 @@ test "a variable comes to rest on its bound and leaves it again, however its rat
 
   expect value_at(solution, 500.0).is_near(bound, 1e-9 + 1e-6 * bound)
   expect value_at(solution, 1001.0).is_near(bound + inward, 1e-4)
+}
+
+test "bringing a spent reagent back to zero doesn't drive the rest of a total below it" (
+  seed: u32,
+) {
+  var rng = random.new(seed)
+  (decay, loss) = (10.0.pow(5.0 * rng.float()), 10.0.pow(5.0 * rng.float()))
+  catalysis = 10.0.pow(8.0 * rng.float() - 1.0)
+  problem = Problem {
+    start: [0.0, 0.7, 0.0, 0.8, 0.0],
+    to: 1e5,
+    algebraic: [0],
+    lower_bounds: :all(0.0),
+  }
+
+  // Variables 0 and 3 become variable 4. There's none of variable 0, which would turn 1 into 2.
+  solution = solved(problem, (_, y) => {
+    turned = catalysis * y[0] * y[1]
+    [y.sum() - 1.5, -turned, turned, -decay * y[3], decay * y[3] + loss * y[0]]
+  })
+
+  // Beyond this ratio, the rounding in the total alone moves variable 2 by its tolerance.
+  expect solution.effort.attempted_steps < 1000 or catalysis > 1e6 * loss
+  expect solution.last().values[4].is_near(0.8, 1e-5)
 }

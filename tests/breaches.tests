@@ -150,3 +150,18 @@ test "it's named if it jumps beyond, or if the time is so late that any step tak
   jump = stop_time(fixed, breach, (t, y) => [y[0] - late.copysign(late - t)])
   expect jump.is_near(late, 1e-5 * late)
 }
+
+test "what's left of a total stops the run as it runs out, however slowly and however short the steps" {
+  (rate, steps) = (each(1.0, 1e-6, 1e-12), each(1.0, 300.0))
+  to = 2e-8 / rate
+  problem = Problem {
+    start: [1.0 - 1e-8, 1e-8],
+    to,
+    algebraic: [1],
+    lower_bounds: :all(0.0),
+    max_step: to / steps,
+  }
+
+  time = stop_time(problem, Breach { variable: 1, bound: 0.0 }, (_, y) => [rate, y[0] + y[1] - 1.0])
+  expect 1e-8 <= rate * time < 1.3e-8
+}

@@ -34,3 +34,16 @@ test "they do at any rates, and over any span" (is_dilute: Bool, seed: u32) {
   kept_up = (making * amount * (-lifetimes / 2.0).exp() / (2.0 * pairing)).sqrt()
   expect end[1] <= 1e-8 + kept_up + making / (pairing * lifetimes)
 }
+
+test "they also do where their amount is what's left of a total" (seed: u32) {
+  var rng = random.new(seed)
+  (making, pairing) = (10.0.pow(7.0 * rng.float() - 6.0), 10.0.pow(5.0 + 4.0 * rng.float()))
+  to = 10.0.pow(2.0 + 3.0 * rng.float()) / making
+  problem = Problem { start: [1.0, 0.0, 0.0], to, algebraic: [1], lower_bounds: :all(0.0) }
+  solution = solved(problem, (_, y) => {
+    [-making * y[0], y[0] + y[1] + 2.0 * y[2] - 1.0, pairing * y[1] * y[1]]
+  })
+
+  expect solution.effort.attempted_steps < 2000
+  expect solution.last().values[2].is_near(0.5, 1e-5)
+}
