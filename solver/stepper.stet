@@ -320,15 +320,17 @@ fn Stepper.attempt<E>(edit self, rates: fn(F64, [F64]) -> List<F64> fails E) -> 
   values = take fitted.values
   overshoot = if verdict is some(:too_far(found)) { found } else { none }
 
-  // No error is small enough if it leaves a variable on the wrong side of zero for good.
-  is_astray = zero.is_falsely_crossed(
-    @solution.last().values,
-    values,
-    time - now,
-    @variables,
-    y => rates(time, y),
-    results => @newton.settled_rates(results, @variables),
-  )
+  // No error is small enough if it leaves a variable on the wrong side of zero for good. That's
+  // judged as the step was solved, since a bound that holds another variable back would hide it.
+  is_astray = zero.is_crossed(@solution.last().values, values)
+    and zero.is_falsely_crossed(
+      @solution.last().values,
+      solved,
+      time - now,
+      @variables,
+      y => rates(time, y),
+      results => @newton.settled_rates(results, @variables),
+    )
   error = if is_astray { F64.infinity() } else { prediction.error_of(values, @variables) }
   if overshoot is not none or not (error <= 1.0) {
     // Rejections in a row mustn't take the order more than one below the last accepted step's.

@@ -51,6 +51,8 @@ pub fn is_falsely_crossed<E>(
     or is_false_by(before, after, step, variables, rates, :those_leaving)
 }
 
+pub fn is_crossed(before: [F64], after: [F64]) -> Bool { not crossings(before, after).is_empty() }
+
 // The variables that are on the other side of zero afterward.
 fn crossings(before: [F64], after: [F64]) -> List<Int> {
   var crossed = List<Int>()

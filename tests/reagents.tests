@@ -153,9 +153,15 @@ test "an intermediate that reacts with itself is followed to the end of a long r
 type Route = returned | in_equilibrium | with_its_isomer | rate_as_constraint | copy_as_constraint
 
 // Each has a single reagent, or two forms of one, and nearly all of it is gone by the end.
-fn check_route(route: Route, using: F64, forward: F64, back: F64) {
+fn check_route(
+  route: Route,
+  using: F64,
+  forward: F64,
+  back: F64,
+  lower_bounds: stiff.Bounds? = none,
+) {
   algebraic: List<Int> = if route is :rate_as_constraint | :copy_as_constraint { [1] } else { [] }
-  solution = solved(Problem { start: [1.0, 0.0], to: 1e6, algebraic }, (_, y) => {
+  solution = solved(Problem { start: [1.0, 0.0], to: 1e6, algebraic, lower_bounds }, (_, y) => {
     (paired, mixed) = (using * y[0] * y[0], using * y[0] * y[1])
     net = forward * y[0] - back * y[1]
     match route {
@@ -179,4 +185,18 @@ test "nor does it by any route, at any rates" (route: Route, seed: u32) {
   var rng = random.new(seed)
   (using, back) = (10.0.pow(5.0 + 3.0 * rng.float()), 10.0.pow(2.0 + 4.0 * rng.float()))
   check_route(route, using, back * 10.0.pow(2.0 * rng.float() - 1.0), back)
+}
+
+test "nor does a bound on either variable, or on both, stop it" (
+  route: Route,
+  is_bounded: (Bool, Bool),
+  seed: u32,
+) {
+  var rng = random.new(seed)
+  (using, back) = (10.0.pow(5.0 + 3.0 * rng.float()), 10.0.pow(2.0 + 4.0 * rng.float()))
+  bounds: List<F64?> = [
+    if is_bounded.0 { 0.0 } else { none },
+    if is_bounded.1 { 0.0 } else { none },
+  ]
+  check_route(route, using, back * 10.0.pow(2.0 * rng.float() - 1.0), back, :per_variable(bounds))
 }
