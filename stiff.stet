@@ -56,6 +56,10 @@ spec fn is_faithful(found: Solution, problem: Problem) -> Bool {
     and start.is_reported(problem, found.points[0].values, found.corrections)
     and (problem.bad_start is :correct or found.corrections.is_empty())
     and every point in found.points { point.order <= problem.max_order }
+    and region.describes(solution.bounds(found), problem)
+    and every point in found.points {
+      every i, value in point.values { region.allows(problem, i, value) }
+    }
     and stepper.keeps_to_max_attempts(found.effort, problem)
     and stepper.keeps_to_max_step(found.points, problem)
     and every i in 1..found.points.size { stepper.has_every_value(found.points[i], problem) }

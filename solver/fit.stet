@@ -15,7 +15,19 @@ const largest_offset = 0.1
 // `offsets` has how far each variable was held back on behalf of algebraic ones, if any was.
 pub data Fit { values: List<F64>, offsets: List<F64> = [] }
 
+// Values that are all inside are left alone. Otherwise each ends within a tenth of a tolerance of
+// the nearest that's inside.
+pub spec fn is_next_to(values: [F64], solved: [F64], region: Region, variables: Variables) -> Bool {
+  (identical(values, region.nearest(solved))
+      or variables.distance(region.nearest(solved), values) <= 0.1)
+    and if region.has(solved) and every value in solved { value.is_finite() } {
+      identical(values, solved)
+    }
+}
+
 pub fn within(region: Region, solved: [F64], slopes: Matrix, variables: Variables) -> Fit {
+  claim region.has(result.values) and is_next_to(result.values, solved, region, variables)
+
   nearest = region.nearest(solved)
   if nearest != solved and has_cramped_algebraic(region, nearest, variables) {
     fit = offset(region, solved, slopes, variables)

@@ -6,9 +6,15 @@ import ./problem { Bounds, Problem, Refusal, Variables }
 pub data Breach { variable: Int, bound: F64 }
 
 // A side that has no bound is at infinity.
-pub type Region { pub readonly lower: List<F64>, pub readonly upper: List<F64> }
+pub type Region {
+  pub readonly lower: List<F64>,
+  pub readonly upper: List<F64>,
+  pub readonly has_bounds: Bool,
+}
   claim @lower.size == @upper.size
   claim every i in 0..@lower.size { @lower[i] < @upper[i] }
+  claim @has_bounds
+    or every i in 0..@lower.size { @lower[i] == -F64.infinity() and @upper[i] == F64.infinity() }
 
 // The bound that the caller gave variable i, or `otherwise` if there's none.
 spec fn given(bounds: Bounds?, i: Int, otherwise: F64) -> F64 {
@@ -41,8 +47,15 @@ pub spec fn describes(region: Region, problem: Problem) -> Bool {
   }
 }
 
+// No value is outside its bounds.
 pub spec fn Region.has(self, values: [F64]) -> Bool {
-  values.size == @lower.size and every i in 0..values.size { @lower[i] <= values[i] <= @upper[i] }
+  values.size == @lower.size
+    and every i, value in values { not (value < @lower[i]) and not (value > @upper[i]) }
+}
+
+// The same, by the caller's own words.
+pub spec fn allows(problem: Problem, i: Int, value: F64) -> Bool {
+  not (value < lower_of(problem, i)) and not (value > upper_of(problem, i))
 }
 
 // Refuses bounds that make no sense, or that the start is outside.
@@ -66,7 +79,8 @@ pub fn check(problem: Problem) -> Region fails Refusal {
     if not (lower[i] <= value <= upper[i]) { fail :start_out_of_bounds(i) }
   }
 
-  Region { lower, upper }
+  has_bounds = lower.any(bound => bound.is_finite()) or upper.any(bound => bound.is_finite())
+  Region { lower, upper, has_bounds }
 }
 
 fn one_each(bounds: Bounds?, size: Size, otherwise: F64) -> List<F64> fails Refusal {
@@ -82,7 +96,19 @@ fn one_each(bounds: Bounds?, size: Size, otherwise: F64) -> List<F64> fails Refu
 
 // The closest values that are within the bounds.
 pub fn Region.nearest(self, values: [F64]) -> List<F64> {
-  List.filled_by(values.size, i => values[i].clamp(@lower[i], @upper[i]))
+  require values.size == @lower.size
+  claim @has(result)
+  claim every i, value in values { @excludes(i, value) or identical(result[i], value) }
+
+  List.filled_by(values.size, i => {
+    if values[i] < @lower[i] {
+      @lower[i]
+    } else if values[i] > @upper[i] {
+      @upper[i]
+    } else {
+      values[i]
+    }
+  })
 }
 
 pub fn Region.excludes(self, i: Int, value: F64) -> Bool { value < @lower[i] or value > @upper[i] }
@@ -101,10 +127,6 @@ pub fn Region.guess(self, before: [F64], take predicted: List<F64>) -> List<F64>
   guess
 }
 
-pub fn Region.has_bounds(self) -> Bool {
-  @lower.any(bound => bound.is_finite()) or @upper.any(bound => bound.is_finite())
-}
-
 // The rates as the steps see them, such that a variable can come to rest on a bound however they're
 // written there.
 pub fn Region.rates_at<E>(
@@ -113,24 +135,31 @@ pub fn Region.rates_at<E>(
   variables: Variables,
   rates: fn([F64]) -> List<F64> fails E,
 ) -> List<F64> fails E {
-  found = rates(values)
+  results = rates(values)
+  if @has_bounds and @stand_in(values, results, variables) is some(others) {
+    instead = rates(others)
+    if instead.all(rate => rate.is_finite()) { return instead }
+  }
 
-  // Where they have no value beyond a bound, as with a square root, those at the bound go on.
-  if not found.all(rate => rate.is_finite()) {
+  results
+}
+
+// Other values whose rates should stand in for these results.
+fn Region.stand_in(self, values: [F64], results: [F64], variables: Variables) -> List<F64>? {
+  // Where the rates have no value beyond a bound, as with a square root, those at the bound go on.
+  if not results.all(rate => rate.is_finite()) {
     inside = @nearest(values)
-    return if inside == values { found } else { rates(inside) }
+    return if inside == values { none } else { inside }
   }
 
   // One that's only switched off past the bound, as by `if y < 0`, is off at the bound too.
   var past = copy values
-  for i, rate in found {
+  for i, rate in results {
     is_leaving = (rate < 0.0 and values[i] == @lower[i]) or (rate > 0.0 and values[i] == @upper[i])
     if is_leaving and not variables.is_algebraic[i] {
       past[i] = values[i].nextafter(rate * F64.infinity())
     }
   }
 
-  if past == values { return found }
-  beyond = rates(past)
-  if beyond.all(rate => rate.is_finite()) { beyond } else { found }
+  if past == values { none } else { past }
 }

@@ -43,6 +43,7 @@ pub type Solution {
   claim @points.size == @effort.accepted_steps + 1 and @points.size > 0
   claim @points[0].order == 0
   claim every i in 1..@points.size { follows(@points[i - 1], @points[i]) }
+  claim every point in @points { @region.has(point.values) }
 
 pub Solution is Equal
 
@@ -52,6 +53,9 @@ pub spec fn follows(before: Point, after: Point) -> Bool {
     and 1 <= after.order <= highest_order
     and before.order - 1 <= after.order <= before.order + 1
 }
+
+// The bounds that its points and `at` keep to.
+pub spec fn bounds(solution: Solution) -> Region { solution.region }
 
 // The latest point. In a finished run, it's at the problem's `to`.
 pub fn Solution.last(self) -> read Point {
@@ -63,6 +67,8 @@ pub fn Solution.last(self) -> read Point {
 // The values at any time that the run covered, from the polynomial of the step that crossed it.
 // Where that strays beyond a bound, they're at the bound.
 pub fn Solution.at(self, time: F64) -> List<F64>? {
+  claim if result is some(values) { bounds(self).has(values) }
+
   if not (@points[0].time <= time <= @last().time) { return none }
   end = @points.partition_point(point => point.time < time)
   if @points[end].time == time { return @points[end].values }
@@ -70,11 +76,15 @@ pub fn Solution.at(self, time: F64) -> List<F64>? {
 }
 
 internal fn begin(time: F64, values: [F64], corrections: [Correction], region: Region) -> Solution {
+  proved require region.has(values)
+
   Solution { points: [Point { time, values, order: 0 }], effort: Effort {}, corrections, region }
 }
 
 internal fn Solution.accept(edit self, time: F64, take values: List<F64>, order: Order) {
   proved require follows(@last(), Point { time, values, order })
+  proved require bounds(self).has(values)
+  claim identical(bounds(self), bounds(old self))
   claim identical(@points, old @points + [Point { time, values: old values, order }])
 
   @points.push(Point { time, values, order })

@@ -35,7 +35,16 @@ pub fn consistent<E>(
   region: Region,
   rates: fn(F64, [F64]) -> List<F64> fails E,
 ) -> Start fails Refusal | E {
+  proved require region.has(problem.start)
   claim if succeeds { is_reported(problem, result.values, result.corrections) }
+  claim if succeeds { region.has(result.values) }
+  claim if fails Refusal.inconsistent_start(needed) {
+    every correction in needed {
+      0 <= correction.variable < region.lower.size
+        and not region.excludes(correction.variable, correction.corrected)
+    }
+  }
+
   claim if succeeds and problem.bad_start is :refuse { result.corrections.is_empty() }
 
   // The constraints were solved at the start, that answer was checked to be the only one nearby,
@@ -73,6 +82,7 @@ pub fn consistent<E>(
     // Each variable is corrected at most once, so no correction goes out of date.
     invariant is_reported(problem, start.values, start.corrections)
     invariant every correction in start.corrections { correction.variable < i }
+    invariant region.has(start.values)
     invariant every j in 0..i {
       if problem.algebraic.has(j) {
         is_settled(start.values[j], found[j], variables.tolerance(j, found[j]))

@@ -57,6 +57,7 @@ type Stepper {
   strain: Strain,
 }
   claim problems.describes(@variables, @problem)
+  claim regions.describes(@region, @problem) and identical(solution.bounds(@solution), @region)
   claim (@control.order - @solution.last().order).abs() <= 1
   claim @control.order <= @problem.max_order
   claim identical(@solution.points[0].time, @problem.from)
@@ -91,7 +92,7 @@ pub fn run<E>(problem: Problem, rates: fn(F64, [F64]) -> List<F64> fails E) -> S
 
   // A run that stops gives the reason that its steps did.
   claim if fails Stopped(stop) {
-    last Stepper.advance returned some(why) and why == stop.reason
+    last Stepper.advance returned some(why) and identical(why, stop.reason)
   }
 
   // The caller's function only sees times within the span, and finite values.
@@ -159,16 +160,7 @@ fn integrate<E>(
   rates: fn(F64, [F64]) -> List<F64> fails E,
 ) -> (Stepper, StopReason?) fails Refusal | E {
   var stepper = Stepper.new(problem, rates)
-  (region, variables) = (stepper.region, stepper.variables)
-  has_bounds = region.has_bounds()
-  stop = stepper.advance((time, values) => {
-    if has_bounds {
-      region.rates_at(values, variables, y => rates(time, y))
-    } else {
-      rates(time, values)
-    }
-  })
-
+  stop = stepper.advance(rates)
   (stepper, stop)
 }
 
@@ -189,11 +181,16 @@ fn Stepper.advance<E>(edit self, rates: fn(F64, [F64]) -> List<F64> fails E) -> 
     if old @problem.max_attempts is some(limit) { Stepper.attempt.calls.size < limit }
   }
 
-  // Otherwise a run only stops when its shortest step has been rejected, and it says why that was.
+  // A step is only too small when the shortest has been rejected, and the run says why that was.
   claim if succeeds and result is some(:step_too_small(why)) {
     last Stepper.attempt returned some(:rejected(rejection))
       and rejection == why
       and last Control.is_at_shortest returned true
+  }
+
+  // A bound only stops a run when a step has just overshot it, and the reason names that one.
+  claim if succeeds and result is some(:out_of_bounds(named)) {
+    last Stepper.attempt returned some(:overshot(breach)) and identical(breach, named)
   }
 
   while @solution.last().time < @problem.to {
@@ -260,12 +257,13 @@ fn Stepper.new<E>(problem: Problem, rates: fn(F64, [F64]) -> List<F64> fails E) 
 fn Stepper.attempt<E>(edit self, rates: fn(F64, [F64]) -> List<F64> fails E) -> Setback? fails E {
   spec earlier = old @solution.points
 
-  // A step is only accepted with the values that its inner solve converged to, or the nearest to
-  // them within the bounds. That solve was of the formula through the latest points, for the time
-  // and the order that are recorded.
+  // A step is only accepted with the very values that its inner solve converged to, unless some are
+  // outside the bounds, and then with values less than a tolerance from them. That solve was of the
+  // formula through the latest points, for the time and the order that are recorded.
   claim before Solution.accept(_, time, accepted, order) {
     last Newton.solve(_, equation, _, variables, _) returned :converged(answer)
-      and identical(accepted, (old @region).nearest(answer))
+      and fit.is_next_to(accepted, answer, old @region, variables)
+      and strain.is_near_enough(accepted, answer, old @region, variables)
       and identical(equation, bdf.equation(earlier.last_items(order), time))
       and identical(equation.time, time)
       and identical(variables, old @variables)
@@ -276,13 +274,15 @@ fn Stepper.attempt<E>(edit self, rates: fn(F64, [F64]) -> List<F64> fails E) -> 
     (old self).estimated_error(Point { time, values: accepted, order }) <= 1.0
   }
 
-  // It was checked for a false crossing of zero, and had none.
+  // If it takes any variable across zero, it was checked for a false crossing, and had none.
   claim before Solution.accept(_, time, accepted, _) {
-    last zero.is_falsely_crossed(from, to, step, variables, _, _) returned false
-      and identical(from, earlier[earlier.size - 1].values)
-      and identical(to, accepted)
-      and identical(step, time - earlier[earlier.size - 1].time)
-      and identical(variables, old @variables)
+    spec latest = earlier[earlier.size - 1]
+    zero.keeps_signs(latest.values, accepted)
+      or (last zero.is_falsely_crossed(from, to, step, variables, _, _) returned false
+        and identical(from, latest.values)
+        and (last Newton.solve returned :converged(answer) and identical(to, answer))
+        and identical(step, time - latest.time)
+        and identical(variables, old @variables))
   }
 
   // A failed solve leaves no trace in the trajectory, and nor does any other rejected step.
@@ -309,7 +309,11 @@ fn Stepper.attempt<E>(edit self, rates: fn(F64, [F64]) -> List<F64> fails E) -> 
   prediction = @predict(order, time)
   guess = zero.guess(@solution.last().values, prediction.values, @variables)
   inside = @region.guess(@solution.last().values, guess)
-  :converged(solved) = @newton.solve(equation, inside, @variables, rates) else {
+  outcome = @newton.solve(equation, inside, @variables, (asked, trial) => {
+    @region.rates_at(trial, @variables, y => rates(asked, y))
+  })
+
+  :converged(solved) = outcome else {
     @solution.reject(:solve_failed)
     @control.after_failed_solve(time - now)
     return :rejected(:solve_failed)
@@ -328,10 +332,11 @@ fn Stepper.attempt<E>(edit self, rates: fn(F64, [F64]) -> List<F64> fails E) -> 
       solved,
       time - now,
       @variables,
-      y => rates(time, y),
+      trial => @region.rates_at(trial, @variables, y => rates(time, y)),
       results => @newton.settled_rates(results, @variables),
     )
   error = if is_astray { F64.infinity() } else { prediction.error_of(values, @variables) }
+  prove is_astray or identical(error, @estimated_error(Point { time, values, order }))
   if overshoot is not none or not (error <= 1.0) {
     // Rejections in a row mustn't take the order more than one below the last accepted step's.
     may_lower = order > 1 and order >= @solution.last().order
@@ -374,7 +379,7 @@ fn Stepper.judge_bounds<E>(
   fitted: Fit,
   rates: fn(F64, [F64]) -> List<F64> fails E,
 ) -> Verdict? fails E {
-  if not @region.has_bounds() { return none }
+  if not @region.has_bounds { return none }
   end = Point { time: equation.time, values: fitted.values, order }
   points = @solution.points.last_items(order) + [end]
   errors = List.filled_by(solved.size, i => {
@@ -392,7 +397,7 @@ fn Stepper.judge_bounds<E>(
     },
     @region,
     @variables,
-    y => rates(equation.time, y),
+    trial => @region.rates_at(trial, @variables, y => rates(equation.time, y)),
     results => @newton.settled_rates(results, @variables),
   )
 }

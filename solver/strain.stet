@@ -50,6 +50,23 @@ pub fn Strain.new(size: Size) -> Strain {
   Strain { held: List.filled(size, 0.0), doubt: Doubt(size) }
 }
 
+// Nothing that was solved to be outside has been moved by more than 0.9 of its tolerance.
+pub spec fn is_near_enough(
+  values: [F64],
+  solved: [F64],
+  region: Region,
+  variables: Variables,
+) -> Bool {
+  every i, value in values { is_near(value, i, solved, region, variables) }
+}
+
+spec fn is_near(value: F64, i: Int, solved: [F64], region: Region, variables: Variables) -> Bool {
+  solved.get(i) is some(wanted)
+    and (wanted == value
+      or not region.excludes(i, wanted)
+      or (wanted - value).abs() / variables.tolerance(i, value) <= 0.9)
+}
+
 // Whether a step may be accepted as far as the bounds go, and the strain afterward if so. `settled`
 // is as for `Newton.settled_rates`.
 pub fn Strain.judge<E>(
@@ -60,10 +77,14 @@ pub fn Strain.judge<E>(
   rates: fn([F64]) -> List<F64> fails E,
   settled: fn([F64]) -> List<F64>,
 ) -> Verdict fails E {
+  claim if succeeds and result is :bearable(_) {
+    is_near_enough(step.points[step.points.size - 1].values, step.solved, region, variables)
+  }
+
   values = step.end().values
-  is_near = @is_near_a_bound(values, region, variables)
+  is_held = @is_near_a_bound(values, region, variables)
   var next = Strain {
-    held: if is_near { carried(@held, variables, settled) } else { List.filled(values.size, 0.0) },
+    held: if is_held { carried(@held, variables, settled) } else { List.filled(values.size, 0.0) },
     doubt: @doubt.after(values, step.errors, variables, old_errors => {
       carried(old_errors, variables, settled)
     }),
@@ -73,18 +94,16 @@ pub fn Strain.judge<E>(
     results = rates(values)
     drifts = settled(results)
     for i, bound in values {
+      invariant every j in 0..i { is_near(values[j], j, step.solved, region, variables) }
+
       if not region.excludes(i, step.solved[i]) { continue }
       next.hold_back(i, step, results[i], drifts[i], variables)
 
       // A variable can't rest where the rates have no value, and what's held may have overflowed.
-      beyond = max((step.solved[i] - bound).abs(), next.held[i].abs())
-      tolerances = if drifts[i].is_finite() and beyond.is_finite() {
-        beyond / variables.tolerance(i, bound)
-      } else {
-        F64.infinity()
-      }
-
-      if tolerances > allowed_overshoot {
+      tolerance = variables.tolerance(i, bound)
+      (cut, held) = ((step.solved[i] - bound).abs() / tolerance, next.held[i].abs() / tolerance)
+      if not (cut <= allowed_overshoot and held <= allowed_overshoot and drifts[i].is_finite()) {
+        tolerances = if drifts[i].is_finite() { cut.max_ignoring_nan(held) } else { F64.infinity() }
         return :too_far(Overshoot { breach: Breach { variable: i, bound }, tolerances })
       }
     }
@@ -167,5 +186,7 @@ fn peak(coefficients: [F64]) -> F64? {
   }
 
   if later[0] > allowed_overshoot { return later[0] }
+
+  // allow(may-not-terminate): the coefficients close in on the values, so a half is soon ruled out.
   peak(earlier) else peak(later)
 }

@@ -51,7 +51,17 @@ pub fn is_falsely_crossed<E>(
     or is_false_by(before, after, step, variables, rates, :those_leaving)
 }
 
-pub fn is_crossed(before: [F64], after: [F64]) -> Bool { not crossings(before, after).is_empty() }
+pub spec fn keeps_signs(before: [F64], after: [F64]) -> Bool {
+  every i, value in after {
+    before.get(i) is some(earlier) and not (value * earlier.sign() < 0.0)
+  }
+}
+
+pub fn is_crossed(before: [F64], after: [F64]) -> Bool {
+  claim result or keeps_signs(before, after)
+
+  not crossings(before, after).is_empty()
+}
 
 // The variables that are on the other side of zero afterward.
 fn crossings(before: [F64], after: [F64]) -> List<Int> {
