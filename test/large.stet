@@ -7,11 +7,11 @@ data Wrong { what: Text }
 
 // A rod of 1,000 cells cools between two ends that are held at zero by constraints. A sine keeps
 // its shape, and decays at a rate that's known exactly.
-fn cooling_rod() {
+fn cooling_rod(lower_bounds: stiff.Bounds?) {
   cells = 1000
   width = 1.0 / F64(cells - 1)
   shape = List.filled_by(cells, i => (pi * F64(i) * width).sin())
-  problem = Problem { start: [5.0] + shape[1..], to: 0.2, algebraic: [0, cells - 1] }
+  problem = Problem { start: [5.0] + shape[1..], to: 0.2, algebraic: [0, cells - 1], lower_bounds }
   solution = stiff.solve(problem, (_, y) => List.filled_by(cells, i => {
     if i == 0 or i == cells - 1 {
       y[i]
@@ -50,9 +50,10 @@ fn long_oscillation() {
 }
 
 // One fast reagent uses up part of each of 1,000 others, which then decay slowly.
-fn spent_reagent() {
+fn spent_reagent(lower_bounds: stiff.Bounds?) {
   size = 1001
-  solution = stiff.solve(Problem { start: List.filled(size, 1.0), to: 1e6 }, (_, y) => {
+  problem = Problem { start: List.filled(size, 1.0), to: 1e6, lower_bounds }
+  solution = stiff.solve(problem, (_, y) => {
     List.filled_by(size, i => if i == 0 {
       -1e9 * y[0]
     } else {
@@ -100,9 +101,11 @@ fn long_decay() {
 }
 
 fn main() {
-  cooling_rod()
+  cooling_rod(none)
+  cooling_rod(:all(0.0))
   long_oscillation()
-  spent_reagent()
+  spent_reagent(none)
+  spent_reagent(:all(0.0))
   thermostat()
   long_decay()
 }

@@ -26,6 +26,11 @@ test "a correction that's only beyond a bound by rounding is brought back to it"
   expect solution.last().values[2].is_near(0.189636, 1e-5)
 }
 
+test "so is one that's beyond it by part of a tolerance, and the run goes on" {
+  solution = solved(mixture, (_, y) => make_up(0.3 - 8e-10, y))
+  expect solution.corrections is [only] and only.corrected == 0.0
+}
+
 test "a start is refused if its correction would be more than a tolerance outside" {
   bad_start: stiff.BadStart = each(:correct, :refuse)
   total = each(0.2, 0.3 - 1.1e-9)
