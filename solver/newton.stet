@@ -41,7 +41,7 @@ type Factored { gamma: F64, factors: lu.Factors }
 data Trial { values: List<F64>, results: List<F64> }
 
 pub type Newton {
-  slopes: Matrix? = none,
+  pub readonly slopes: Matrix? = none,
   factored: Factored? = none,
   solves_since_review: Int = 0,
   pub readonly slope_matrices: Int = 0,
@@ -133,11 +133,6 @@ spec fn was_tried(trial: Trial, time: F64) -> Bool {
   any try_at(asked, _, _) returned some(found) {
     identical(asked, time) and identical(found, trial)
   }
-}
-
-// The slopes that the latest solve converged by.
-pub fn Newton.latest_slopes(self) -> read Matrix {
-  @slopes else panic("a solve that converges keeps its slopes")
 }
 
 // The average rates over a step like the one that was just solved, from values where the rate

@@ -129,7 +129,7 @@ pub fn Region.guess(self, before: [F64], take predicted: List<F64>) -> List<F64>
 
 // The rates as the steps see them, such that a variable can come to rest on a bound however they're
 // written there.
-pub fn Region.rates_at<E>(
+pub inline fn Region.rates_at<E>(
   self,
   values: [F64],
   variables: Variables,

@@ -319,7 +319,8 @@ fn Stepper.attempt<E>(edit self, rates: fn(F64, [F64]) -> List<F64> fails E) -> 
     return :rejected(:solve_failed)
   }
 
-  fitted = fit.within(@region, solved, @newton.latest_slopes(), @variables)
+  matrix = @newton.slopes else panic("a solve that converges keeps its slopes")
+  fitted = fit.within(@region, solved, matrix, @variables)
   verdict = @judge_bounds(equation, order, prediction, solved, fitted, rates)
   values = take fitted.values
   overshoot = if verdict is some(:too_far(found)) { found } else { none }
