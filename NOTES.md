@@ -1,7 +1,8 @@
 # Notes
 
 ## Open questions about the spec
-There are none.
+Each says what happens today, and then what could be done instead.
+1. **What should happen when a run's own error is thousands of tolerances at a bound?** Rules 11 and 12 clash there. `y' = sin(t)` from 0 only touches a lower bound of 0, but comes back to it about 7e-6 too low, where the tolerance is 1e-9. Rule 11 lets a step take up less than a tolerance, so the first touch takes thousands of steps, and the second stops the run. By the same token, a true breach that's smaller than the run's estimated error can pass: `y' = -exp(-t)` from 0.999999 ends at 0 and succeeds. Such a run could instead be begun again at tighter tolerances, or the tolerance at a bound could go by the variable's largest size.
 
 ## Rules that must always hold
 1. A step whose inner solve failed never gets into my trajectory, and nor does one whose estimated error is over my tolerances.
@@ -27,7 +28,14 @@ The owner has settled the first three, which are readings of the spec.
 - Constraints count as met where Newton's method settles and comes back to after a push, or where they all change sign together within a tolerance. So one that jumps across zero can be corrected to its jump, and the run then usually stops at its first step.
 - The constraints count as fixing their variables at the start if searches from a tolerance away, or from a thousand, come back to the same answer. So a start may be refused where another solution is within a tolerance of it, or where rounding in a constraint is larger than the tolerance.
 - A span whose `to` equals its `from` takes no steps, but its start is still corrected.
-- A result from the rate function that isn't finite is refused at the start. Later it fails that inner solve, and a shorter step is tried.
+- A result from the rate function that isn't finite is refused at the start. Later it fails that inner solve, and a shorter step is tried. But outside the bounds, the results at the nearest values inside are used if those are finite.
+- A rate that points outward at a bound is taken from just past it, so `if y < 0` switches it off there as `if y <= 0` would.
+- An infinite bound on its own side is the same as none. A list of bounds is refused unless it has one place for each variable.
+- A correction that's at most a tolerance outside the bounds is to the bound. A step may only be 0.9 of a tolerance outside, so a start beyond that is taken, and the run then stops.
+- What the rates push beyond a bound is added up from step to step, and fades as the equations would make it. The run stops as it nears 0.9 of a tolerance. It's forgotten once the variables have moved a tolerance clear.
+- A push isn't counted if the variable isn't algebraic, and will have turned back, or the run ended, within its estimated errors so far. Those count for at most 50 tolerances at the variable's own size, and a whole run excuses at most 10,000 at the bound.
+- A step that passes more than a tolerance beyond a bound between its ends is rejected. A step that overshoots a bound counts as rejected, and not as a failed solve.
+- While an algebraic variable is at a bound, another variable may be moved by up to a tenth of its tolerance in a step, so that the constraints still hold when values are brought back to their bounds.
 - A step counts as having too large an error, however small its estimate, if it takes a variable across zero to where the rates aren't finite, or to where its rate leads further away although it couldn't have carried it across. A rate at zero counts as unable to if it points back or is zero, or if it's both less than half the rate beyond and too slow to cover half the way to zero in the step. One variable's crossing only excuses another's if it was itself carried over, and really carries that one. A crossing has to pass both by the rates as they are, and by what they come to once fast and algebraic variables have settled. But where the rates are straight beyond zero, a crossing is only false if the variables that are leaving do so with no help from the rest, since spent ones die away on either side.
 - The slopes are probed once in 32 solves, and replaced if they're no longer true. So a slow process may stand still for that many steps after a fast one ends.
 - A step that's rejected at the shortest size stops the run. Not even a sudden change is crossed by a step that's over the tolerances.

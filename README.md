@@ -1,6 +1,6 @@
 # stiff
 
-Integrates equations that mix very fast and very slow changes, such as reaction networks and thermal models. It uses implicit backward differences of order 1 to 5, adjusts its step size and order as it goes, and keeps its slope matrix for as long as that works. Some variables can be fixed by constraints.
+Integrates equations that mix very fast and very slow changes, such as reaction networks and thermal models. It uses implicit backward differences of order 1 to 5, adjusts its step size and order as it goes, and keeps its slope matrix for as long as that works. Some variables can be fixed by constraints, and any can be given bounds.
 
 Add it to a Stet program with `stet add PATH/TO/THIS/FOLDER local/stiff`. Then:
 
@@ -35,6 +35,7 @@ The rate function returns one number for each variable: its rate of change or, f
 | `from`, `to` | 0, and none | The span of time, which runs forward. |
 | `algebraic` | `[]` | The positions of the variables that constraints fix. |
 | `bad_start` | `:correct` | Or `:refuse`, to fail if the start breaks a constraint. |
+| `lower_bounds`, `upper_bounds` | none | `:all(0.0)`, or `:per_variable([0.0, none, …])` with a place for each variable. **For amounts that can't be negative, set `lower_bounds: :all(0.0)`.** |
 | `relative_tolerance` | `1e-6` | At least 1e-13, and less than 1. |
 | `absolute_tolerance` | `:all(1e-9)` | Or `:per_variable([…])`. Set it below the smallest value that matters, or that can grow to matter. |
 | `max_step` | none | Set it below the briefest pulse or cycle of an input that begins later in the run, since a step can't see one that it jumps over. |
@@ -42,6 +43,14 @@ The rate function returns one number for each variable: its rate of change or, f
 | `max_attempts` | 1,000,000 | Stops the run after this many steps, since a rate that chatters, as an on/off thermostat's does, would take billions. A long, sound run may need a higher limit, or `none` to lift it. |
 
 Each step's estimated error in each variable `y` is held within `absolute + relative * |y|`. Those errors add up, so the error of a whole run is often tens of times that, and more if the system never forgets them.
+
+## Bounds
+Give bounds wherever you know them. An error that's well within the tolerances can take an amount below zero, where a reagent that reacts with itself blows up. Without bounds, that stops about 7% of runs in which radicals are made slowly and pair off (29,573 of 400,000 that were drawn). With them it stopped none. A conversion whose rate is `k * (1 - x)²` needs an upper bound of 1 in the same way.
+
+- No value that you get back is outside its bounds, though it may equal one. **Your rate function may still be asked about values outside them.** If it isn't finite there, its results at the bounds are used.
+- A variable may rest on its bound, and leave it again. A step that ends less than a tolerance beyond is brought back, and one that ends further out is tried again shorter.
+- If the equations lead beyond a bound by about a tolerance, in one step or over many, the run stops there. Its reason is `:out_of_bounds(Breach { variable, bound })`.
+- A start or a guess outside its bounds is refused, and so is one whose correction would be more than a tolerance outside.
 
 ## The solution
 | | |
@@ -53,8 +62,8 @@ Each step's estimated error in each variable `y` is held within `absolute + rela
 | `effort` | `attempted_steps`, `accepted_steps`, `rejected_steps`, `failed_solves`, `rate_calls`, `slope_matrices` and `factorizations`. |
 
 `solve` can fail with:
-- `Refusal`, before any step, if the problem makes no sense or its start can't be made to meet the constraints.
-- `Stopped`, if the end can't be reached, as when the solution blows up. It has the `reason`, and the solution so far as `partial`.
+- `Refusal`, before any step, if the problem makes no sense or its start can't be made to meet the constraints within the bounds.
+- `Stopped`, if the end can't be reached, as when the solution blows up or is led beyond a bound. It has the `reason`, and the solution so far as `partial`.
 - `WrongRateCount`, or the rate function's own failure.
 
 ## Limits
@@ -62,25 +71,30 @@ Each step's estimated error in each variable `y` is held within `absolute + rela
 - A constraint that only jumps across zero can't be told from a very steep one. So a start is reported as corrected to the jump, though the constraint isn't met there. The run then usually stops at once, but an empty span succeeds.
 - A step can't be shorter than about 1e-15 times the current time. That can stop a run as early as time 10, if an input jumps and sets a variable at zero moving at 1e6. If something very sudden happens, begin a new problem there with its time counted from 0.
 - The answers can't be better than your rates. Adding a slow rate to a huge flow, and then taking off the reverse flow, rounds the slow one away, and a long run may then crawl, or succeed without that rate. Work out a fast equilibrium's net flow first, as in `(forward - back) + slow`.
-- A power below 1 takes its reagent all the way to zero, so give it a value beyond there, as in `max(y, 0.0).sqrt()`. Otherwise the run stops at that point.
-- A reagent that reacts with itself blows up if it gets below zero. Steps that would take it there are rejected, but a rare one gets through and the run stops, more often at a loose absolute tolerance. Only zero is watched, so a conversion whose rate is `k * (1 - x)²` blows up once it's within a tolerance of 1. To be safe from both, write the square as `y * y.abs()`.
-- The slope matrix is dense. A rod of 1,000 cells takes about half a second, and one of 2,000 about two seconds. A system of two variables takes over a million steps a second.
+- A power below 1 takes its reagent all the way to zero, so give it a lower bound, or a value beyond there as in `max(y, 0.0).sqrt()`. Otherwise the run stops at that point.
+- A run can't tell its own errors from a breach of a bound that's no bigger. A variable that's turning back within its estimated errors is held at the bound, at about a step for each tolerance there, and by no more than 10,000 of them in the whole run. So `y' = sin(t)` from 0, with a lower bound of 0, stops at its second touch. A variable that's algebraic, or that arrives at full speed just as its rate is switched off, gets no such allowance. For either, raise its absolute tolerance to the run's real error, or leave its bound out.
+- A species that falls below its absolute tolerance may be set to a bound of zero, and one that only grows from itself then never comes back.
+- The slope matrix is dense. A rod of 1,000 cells takes about half a second, and one of 2,000 about two seconds. A system of two variables takes about a million steps a second, or half that with bounds.
 
 ## What's proved, and what's only tested
 These are proved for stopped runs as well as finished ones, in the floating-point arithmetic that really runs. Each says where its proof stops.
 
 **A step is only accepted if all of these hold,** and a rejected one leaves the trajectory as it was.
-- Its values are the ones that its inner solve converged to, and they're finite. That solve was of the equation through the latest points, for the time and the order that are recorded. That the equation's coefficients are those of backward differences is only tested.
-- Those values are one correction, of at most a tolerance, from a trial at which that same equation passed a check. Either no equation had more than a tenth of a tolerance left and no constraint had anything, or the correction was at most a fiftieth of a tolerance and a probe of the rates nearby confirmed it. That the probe is right, and so that the step is within the tolerances of its equation's exact solution, is only tested.
+- Its values are finite, and are the ones that its inner solve converged to if those are within the bounds. Otherwise each that was outside has been moved by at most 0.9 of its tolerance, and all are within a tenth of a tolerance of the nearest values inside. That solve was of the equation through the latest points, for the time and the order that are recorded. That the equation's coefficients are those of backward differences is only tested.
+- The solve's values are one correction, of at most a tolerance, from a trial at which that same equation passed a check. Either no equation had more than a tenth of a tolerance left and no constraint had anything, or the correction was at most a fiftieth of a tolerance and a probe of the rates nearby confirmed it. That the probe is right, and so that the step is within the tolerances of its equation's exact solution, is only tested.
 - Its error, as estimated for the recorded time and order, is within your tolerances in every variable. That the estimate is close to the true error is only tested.
-- The check for a false crossing of zero was made on that very step, and found none. That it recognizes one is only tested.
+- If it takes a variable across zero, the check for a false crossing was made on that very step, and found none. That it recognizes one is only tested.
 
 **The run**
 - It begins at `from`. A finished run ends exactly at `to`, and a stopped one before it.
 - The order changes by at most one from each attempt to the next, and from each accepted step to the next. It stays between 1 and `max_order`.
 - No point's time is more than `max_step` after the one before.
-- There are never more than `max_attempts` attempts, and a run is only out of attempts when it has had them all. Otherwise it only stops after a rejection of a step that was judged to be the shortest, and it gives that rejection's reason. That the step really was the shortest is only tested.
+- There are never more than `max_attempts` attempts, and a run is only out of attempts when it has had them all. Otherwise it only stops after a rejection, and gives that rejection's reason: either the step overshot a bound, or it was judged to be the shortest. That it really was the shortest is only tested.
 - Your rate function is only called at times within the span, with finite values, and during a step only at that step's time. That its results reach the solver unchanged is only tested.
+
+**Bounds**
+- No value of any point, of any correction or from `at` is below the lower bound that you gave it, or above the upper one.
+- That a run stops when its equations lead beyond a bound, that it names the right variable, and that it doesn't stop when they only reach one, is only tested.
 
 **The account**
 - Attempted steps equal accepted plus rejected steps, and there's one point for each accepted step, after the start.
@@ -89,8 +103,8 @@ These are proved for stopped runs as well as finished ones, in the floating-poin
 **The start**
 - The first point has your starting values, apart from the corrections that are listed. Each of those is to an algebraic variable, and gives its true old and new values. With `:refuse` there are none.
 - Every algebraic variable begins within its tolerance of the value that the search for a consistent start found. Those values passed a check that the constraints decide them. That the check is right, that they meet the constraints, and that they're found when they exist, is only tested.
-- A problem's own fields are refused just when they make no sense, such as a backward span or a tolerance of zero. Which `Refusal` you get is only tested.
+- A problem's own fields are refused just when they make no sense, such as a backward span, a tolerance of zero or a start outside its bounds. Which `Refusal` you get is only tested.
 
 Checked on every step, with a panic if it's false: time moves forward, and not past `to`. Indexes and counts are guarded, and it isn't proved that a run never panics, that it ends, or that a step which could be accepted is.
 
-Everything else that's numerical is only tested, including accuracy, `at`, the choice of step sizes, and when slopes are reused or replaced. The tests compare with exact answers, with published ones (Robertson, Van der Pol, the Oregonator, HIRES and Akzo Nobel), and with an explicit method on generated reaction networks. In generated systems whose fast processes end, they solve every accepted step again with exact slopes, and estimate its error again.
+Everything else that's numerical is only tested, including accuracy at and between the points, the choice of step sizes, and when slopes are reused or replaced. The tests compare with exact answers, with published ones (Robertson, Van der Pol, the Oregonator, HIRES and Akzo Nobel), and with an explicit method on generated reaction networks. In generated systems whose fast processes end, with bounds and without, they solve every accepted step again with exact slopes, and estimate its error again.
