@@ -74,7 +74,7 @@ Give bounds wherever you know them. An error that's well within the tolerances c
 - A power below 1 takes its reagent all the way to zero, so give it a lower bound, or a value beyond there as in `max(y, 0.0).sqrt()`. Otherwise the run stops at that point.
 - A run can't tell its own errors from a breach of a bound that's no bigger. A variable that's turning back within its estimated errors is held at the bound, at about a step for each tolerance there, and by no more than 10,000 of them in the whole run. So `y' = sin(t)` from 0, with a lower bound of 0, stops at its second touch. A variable that's algebraic, or that arrives at full speed just as its rate is switched off, gets no such allowance. For either, raise its absolute tolerance to the run's real error, or leave its bound out.
 - A species that falls below its absolute tolerance may be set to a bound of zero, and one that only grows from itself then never comes back.
-- The slope matrix is dense. A rod of 1,000 cells takes about half a second, and one of 2,000 about two seconds. A system of two variables takes about a million steps a second, or half that with bounds.
+- The slope matrix is dense. A rod of 1,000 cells takes about half a second, and one of 2,000 about two seconds. A system of two variables takes over a million steps a second, and about half as many with bounds.
 
 ## What's proved, and what's only tested
 These are proved for stopped runs as well as finished ones, in the floating-point arithmetic that really runs. Each says where its proof stops.
