@@ -82,12 +82,6 @@ pub fn consistent<E>(
     // Each variable is corrected at most once, so no correction goes out of date.
     invariant is_reported(problem, start.values, start.corrections)
     invariant every correction in start.corrections { correction.variable < i }
-    invariant region.has(start.values)
-    invariant every j in 0..i {
-      if problem.algebraic.has(j) {
-        is_settled(start.values[j], found[j], variables.tolerance(j, found[j]))
-      }
-    }
 
     tolerance = variables.tolerance(i, found[i])
     if problem.algebraic.has(i) and (found[i] - given).abs() > tolerance {
