@@ -2,29 +2,32 @@
 
 ## Open questions about the spec
 Each says what happens today, and then what could be done instead.
-1. **What should happen when a run's own error is thousands of tolerances at a bound?** Rules 11 and 12 clash there. `y' = sin(t)` from 0 only touches a lower bound of 0, but comes back to it about 7e-6 too low, where the tolerance is 1e-9. Rule 11 lets a step take up less than a tolerance, so the first touch takes thousands of steps, and the second stops the run. By the same token, a true breach that's smaller than the run's estimated error can pass: `y' = -exp(-t)` from 0.999999 ends at 0 and succeeds. Such a run could instead be begun again at tighter tolerances, or the tolerance at a bound could go by the variable's largest size.
+1. **Which rates judge the start, when a set time is at the start and a constraint jumps there?** It mustn't matter which side the instant has, and the rates are never asked about a time before the span. So the start is judged by the rates that follow it. The jump is then reported as the start's correction and not the event's, sets off no level, and is refused with `bad_start: :refuse`. The start could instead be judged by the rates a moment before `from`.
 
 ## Rules that must always hold
 1. A step whose inner solve failed never gets into my trajectory, and nor does one whose estimated error is over my tolerances.
 2. Every accepted step solves its implicit equation to within my tolerances, in every variable, whatever the rates were earlier in the run.
-3. The order changes by at most one at a time, and stays between 1 and the highest that I allow.
+3. The order changes by at most one at a time, across events too, and stays between 1 and the highest that I allow.
 4. Attempted steps equal accepted plus rejected steps, and the account tells me what was really done.
-5. Starting values that break a constraint are corrected and reported, or refused. Nothing that I passed in is changed without my being told.
-6. A run that succeeds goes forward in time from my start to exactly my end. One that can't get there fails, and never passes for a finished one.
+5. Starting values that break a constraint are corrected and reported, or refused. Nothing changes my values without my being told, at the start or at an event.
+6. A run that succeeds goes forward in time from my start to exactly my end, or to a finishing event. One that can't get there fails, and never passes for a finished one.
 7. My answers are about as accurate as I asked. Once a fast process is over, the slow ones go on at their true rates, and what should stay still does, however long the span.
 8. Fast processes that have died away don't make the solver crawl or cost me accuracy, with bounds or without, and the slope matrix is reused while it works. The one exception is an oscillation that's barely damped, for which I lower `max_order` myself.
 9. No step is longer than my `max_step`, even by rounding, and no more steps are attempted than my `max_attempts`, which is 1,000,000 unless I set or lift it.
 10. No value that I get back is outside the bounds that I gave, even by rounding.
 11. Bounds excuse nothing: every accepted step still solves its equation, and keeps its error, within my tolerances. A run that can't do that inside them fails.
-12. If my equations really lead beyond a bound, by more than the tolerances, the run stops promptly where they reach it and names the variable. It's never held there and passed off as a success. A variable that only comes near its bound, or rests on it, neither stops the run nor makes it crawl.
+12. If my equations really lead beyond a bound, by more than the tolerances, the run stops promptly where they reach it and names the variable. It's never held there and passed off as a success. A variable that only comes near its bound, or rests on it, neither stops the run nor makes it crawl. The exception is where the run's own error is thousands of tolerances at the bound. A touch may then take thousands of steps or stop the run, as `y' = sin(t)` from 0 does at a lower bound of 0, and a breach that's smaller than that error may pass.
+13. No event is missed or happens twice. Each set time in the run has its event once, and so does each passage from over a tolerance short of a level to over a tolerance beyond.
+14. Values at an event's own time are those afterward, and no value between points blends the two sides.
+15. Noting a level changes no point of the run.
 
 ## Other rules
-The owner has settled the first three, which are readings of the spec.
+The owner has settled the first three, which are readings of the spec. Those about events come last.
 - The caller lists the variables that constraints fix, and the rate function returns, in each one's place, an amount that has to be zero. The constraints have to fix those variables directly (index 1). Others, such as a pendulum's length, are refused.
 - A bad start is corrected if that can be done by moving only the constrained variables, and the caller hasn't asked for a refusal. Otherwise it's refused.
 - The order changes by at most one both from one attempt to the next, and from one accepted step to the next.
 - A starting value counts as breaking a constraint when it's more than its own tolerance from the value that meets it. A closer one is left as it is, and isn't reported.
-- Where a constraint has several solutions, the correction is whichever one Newton's method reaches from the guess. A guess where the constraint is flat may be refused.
+- Where a constraint has several solutions, the correction is whichever one Newton's method reaches from the guess. If that's none, or is outside the bounds, it's sought inside them, first from the guess and then from others that are spread between the bounds. A guess where the constraint is flat may be refused.
 - Constraints count as met where Newton's method settles and comes back to after a push, or where they all change sign together within a tolerance. So one that jumps across zero can be corrected to its jump, and the run then usually stops at its first step.
 - The constraints count as fixing their variables at the start if searches from a tolerance away, or from a thousand, come back to the same answer. So a start may be refused where another solution is within a tolerance of it, or where rounding in a constraint is larger than the tolerance.
 - A span whose `to` equals its `from` takes no steps, but its start is still corrected.
@@ -39,6 +42,14 @@ The owner has settled the first three, which are readings of the spec.
 - A step counts as having too large an error, however small its estimate, if it takes a variable across zero to where the rates aren't finite, or to where its rate leads further away although it couldn't have carried it across. A rate at zero counts as unable to if it points back or is zero, or if it's both less than half the rate beyond and too slow to cover half the way to zero in the step. One variable's crossing only excuses another's if it was itself carried over, and really carries that one. A crossing has to pass both by the rates as they are, and by what they come to once fast and algebraic variables have settled. But where the rates are straight beyond zero, a crossing is only false if the variables that are leaving do so with no help from the rest, since spent ones die away on either side.
 - The slopes are probed once in 32 solves, and replaced if they're no longer true. So a slow process may stand still for that many steps after a fast one ends.
 - A step that's rejected at the shortest size stops the run. Not even a sudden change is crossed by a step that's over the tolerances.
-- The first step is about 1e-16 of the span, or the shortest there is at that time. So an input that builds up from the start is seen without a `max_step`, unless it's over by then.
+- The first step is about 1e-16 of the span, or the shortest there is at that time. So is the first after any event but a noted level. So an input that builds up from there is seen without a `max_step`, unless it's over by then.
 - The start's `order` is 0, and the first step's is 1.
-- `slope_matrices` and `factorizations` count only the steps' own, including any that came to nothing, as when the matrix was singular. The work of checking and correcting the start shows in `rate_calls`.
+- `slope_matrices` and `factorizations` count only the steps' own, including any that came to nothing, as when the matrix was singular. The work of checking and correcting values, at the start or at an event, shows in `rate_calls`.
+- A set time in an empty span doesn't happen, since it's at the end. A level that's reached just at the end does.
+- The rates may jump at a set time that's at the end, though its event doesn't happen.
+- A level's tolerance is its variable's at that level. A level outside the bounds is never reached.
+- A variable that starts short of a level by however little has yet to reach it. One that creeps or comes to rest within a tenth of a tolerance of a level has reached it.
+- Levels that a run is at when it halts for an event count as simultaneous with that event. Once an event is due it happens, even if an earlier one at that time takes its variable away again.
+- The levels that one jump sets off go in the order listed, and each is followed at once by any that it sets off itself. A correction counts as a jump.
+- A set time that finishes the run is corrected too. An event that stops the run isn't listed, and changes nothing, unless it's only the rates afterward that aren't finite.
+- A step that goes too far past a level that changes the values or finishes counts as rejected, and not as a failed solve. The order then comes down in up to three steps of the least time there is, as it does before a set time.
