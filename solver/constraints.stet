@@ -6,6 +6,7 @@ import ./bdf { Equation }
 import ./lu
 import ./probe
 import ./problem { Problem, Variables }
+import ./region { Region }
 import ./residuals { Residuals, Round }
 import ./slopes
 
@@ -26,19 +27,86 @@ const isolating_pushes = [1.0, -1.0, 1e3, -1e3]
 // A search has come back if no more than this share of the push is left.
 const returned_share = 1e-3
 
+// A search that keeps within the bounds goes no more than this share of the way to one in a round,
+// since a constraint often has no value there.
+const share_of_room = 0.99
+
+// Other guesses are these shares of the way between two bounds, or these distances from a lone one.
+const spread: List<(F64, F64)> = [
+  (0.5, 1.0),
+  (0.9, 1e3),
+  (0.1, 1e-3),
+  (0.999, 1e6),
+  (0.001, 1e-6),
+  (0.7, 30.0),
+  (0.3, 0.03),
+  (0.999999, 1e12),
+  (0.000001, 1e-12),
+]
+
 // `singular` means that the constraints' slopes in the algebraic variables leave those undecided.
 // `not_found` has the closest values that were reached.
 pub type Search = found(List<F64>) | singular | not_found(List<F64>)
 
+// The least and the most that each algebraic variable may be.
+type Ranges = List<(F64, F64)>
+
 type Progress = settled(List<F64>) | closer(List<F64>) | singular | stuck
 
-// Returns `values` with new values for the algebraic variables.
+// As `satisfy`, but it prefers a solution that's inside the bounds, or within a tolerance of them.
+pub fn satisfy_within<E>(
+  problem: Problem,
+  variables: Variables,
+  region: Region,
+  time: F64,
+  values: [F64],
+  rates: fn(F64, [F64]) -> List<F64> fails E,
+) -> Search fails E {
+  free = satisfy(problem, variables, time, values, rates)
+  is_bounded = problem.algebraic.any(i => region.room(i, values[i]).is_finite())
+  if not is_bounded or is_inside(free, region, variables) { return free }
+
+  for guess in guesses(problem, region, values) {
+    confined = satisfy(problem, variables, time, guess, rates, region)
+    if is_inside(confined, region, variables) { return confined }
+  }
+
+  free
+}
+
+fn is_inside(search: Search, region: Region, variables: Variables) -> Bool {
+  search is :found(values) and variables.distance(region.nearest(values), values) <= 1.0
+}
+
+// The caller's own comes first. From there, the way may lead only to a solution outside.
+fn guesses(problem: Problem, region: Region, values: [F64]) -> List<List<F64>> {
+  var all: List<List<F64>> = [values]
+  for (share, distance) in spread {
+    unknowns = problem.algebraic.map(i => {
+      (lower, upper) = (region.lower[i], region.upper[i])
+      match (lower.is_finite(), upper.is_finite()) {
+        (true, true) => (1.0 - share) * lower + share * upper
+        (true, false) => lower + distance
+        (false, true) => upper - distance
+        (false, false) => values[i]
+      }
+    })
+
+    all.push(placed(unknowns, problem.algebraic, values))
+  }
+
+  all
+}
+
+// Returns `values` with new values for the algebraic variables. If there's a region, the search
+// keeps within it until its last, small change.
 pub fn satisfy<E>(
   problem: Problem,
   variables: Variables,
   time: F64,
   values: [F64],
   rates: fn(F64, [F64]) -> List<F64> fails E,
+  region: Region? = none,
 ) -> Search fails E {
   positions = problem.algebraic
   if positions.is_empty() { return :found(values) }
@@ -46,7 +114,8 @@ pub fn satisfy<E>(
   equation = Equation { time, base: List.filled(positions.size, 0.0), gamma: 0.0 }
   algebraic = variables.only(positions)
   residuals = Residuals { equation, variables: algebraic }
-  outcome = search(residuals, positions.map(i => values[i]), (_, unknowns) => {
+  ranges = region.map(bounds => positions.map(i => (bounds.lower[i], bounds.upper[i])))
+  outcome = search(residuals, ranges, positions.map(i => values[i]), (_, unknowns) => {
     results = rates(time, placed(unknowns, positions, values))
     positions.map(i => results[i])
   })
@@ -105,12 +174,13 @@ fn placed(unknowns: [F64], positions: [Int], others: [F64]) -> List<F64> {
 // From here on, there are only the algebraic variables and their constraints.
 fn search<E>(
   residuals: Residuals,
+  ranges: Ranges?,
   guess: [F64],
   constraints: fn(F64, [F64]) -> List<F64> fails E,
 ) -> Search fails E {
   var values = copy guess
   for round in 0..max_rounds {
-    match improve(residuals, values, constraints) {
+    match improve(residuals, ranges, values, constraints) {
       :settled(answer) => return :found(answer)
       :closer(next) => values = next
       :singular if round == 0 => return :singular
@@ -123,6 +193,7 @@ fn search<E>(
 
 fn improve<E>(
   residuals: Residuals,
+  ranges: Ranges?,
   values: [F64],
   constraints: fn(F64, [F64]) -> List<F64> fails E,
 ) -> Progress fails E {
@@ -143,7 +214,7 @@ fn improve<E>(
       if residuals.are_slight(round) or probe.confirm(residuals, round, factors, constraints) {
         return :settled(round.moved(1.0))
       }
-    } else if shortened(residuals, round, factors, constraints) is some(next) {
+    } else if shortened(residuals, ranges, round, factors, constraints) is some(next) {
       return :closer(next)
     }
   }
@@ -155,6 +226,7 @@ fn improve<E>(
 // not residuals, keeps the constraints' units out of it.
 fn shortened<E>(
   residuals: Residuals,
+  ranges: Ranges?,
   round: Round,
   factors: lu.Factors,
   constraints: fn(F64, [F64]) -> List<F64> fails E,
@@ -164,7 +236,17 @@ fn shortened<E>(
 
   var share = 1.0
   while share * size > settled_change {
-    next = round.moved(share)
+    var next = round.moved(share)
+    if ranges is some(limits) {
+      for k, (lower, upper) in limits {
+        from = round.values[k]
+        next[k] = min(
+          max(next[k], from + share_of_room * (lower - from)),
+          from + share_of_room * (upper - from),
+        )
+      }
+    }
+
     following = factors.solve(constraints(residuals.equation.time, next))
     if residuals.variables.size_of(round.values, following) < size { return next }
     share /= 2.0

@@ -52,7 +52,7 @@ pub fn consistent<E>(
   claim if succeeds and not problem.algebraic.is_empty() {
     last constraints.is_isolated(_, _, checked_at, met, _) returned true
       and identical(checked_at, problem.from)
-      and any constraints.satisfy(_, _, time, given, _) returned :found(answer) {
+      and any constraints.satisfy_within(_, _, _, time, given, _) returned :found(answer) {
         identical(time, problem.from) and identical(given, problem.start) and identical(answer, met)
       }
       and every i, value in result.values {
@@ -68,7 +68,9 @@ pub fn consistent<E>(
     fail Refusal.rate_not_finite(i)
   }
 
-  found = match constraints.satisfy(problem, variables, problem.from, problem.start, rates) {
+  search =
+    constraints.satisfy_within(problem, variables, region, problem.from, problem.start, rates)
+  found = match search {
     :found(values) => values
     :singular => fail Refusal.constraints_singular
     :not_found(_) => fail Refusal.constraints_not_met

@@ -98,6 +98,69 @@ test "it finishes on the true one if its tolerance is small enough" {
   expect solution.last().values[1].is_near(1e-13, 1e-15)
 }
 
+test "a start is corrected to the solution that's inside the bounds" {
+  problem = Problem {
+    ..titration,
+    start: [0.15, 1e-7],
+    to: 2.0,
+    absolute_tolerance: :all(1e-16),
+    lower_bounds: :all(0.0),
+  }
+
+  solution = solved(problem, (t, y) => [0.0, titrated(t, y)[1]])
+  expect solution.corrections is [only]
+    and only.given == 1e-7
+    and only.corrected.is_near(2e-13, 2e-15)
+}
+
+test "so it is for any amount of base, and from any guess" (seed: u32) {
+  var rng = random.new(seed)
+  start = [0.3 * rng.float(), 10.0.pow(-15.0 * rng.float())]
+  solution =
+    solved(Problem { ..titration, start, to: 0.0, absolute_tolerance: :all(1e-16) }, titrated)
+  [base, acidity] = solution.last().values else panic("there are two")
+  expect titrated(0.0, [base, 0.99 * acidity])[1] < 0.0 < titrated(0.0, [base, 1.01 * acidity])[1]
+}
+
+test "so it is when the equilibrium is written as three constraints" (seed: u32) {
+  var rng = random.new(seed)
+  base = 0.3 * rng.float()
+  problem = Problem {
+    start: List.filled_by(3, _ => 10.0.pow(-1.0 - 12.0 * rng.float())),
+    to: 0.0,
+    algebraic: [0, 1, 2],
+    lower_bounds: :all(0.0),
+    absolute_tolerance: :all(1e-16),
+  }
+
+  solution = solved(problem, (_, y) => {
+    (acidity, hydroxide, anion) = (y[0], y[1], y[2])
+    [
+      acidity + base - hydroxide - anion,
+      acidity * hydroxide - 1e-14,
+      acidity * anion - 1.8e-5 * (0.1 - anion),
+    ]
+  })
+
+  acidity = solution.last().values[0]
+  expect titrated(0.0, [base, 0.99 * acidity])[1] < 0.0 < titrated(0.0, [base, 1.01 * acidity])[1]
+}
+
+test "so it is when the way from the guess leads only to a solution outside" {
+  (side, size, is_enclosed) = (each(1.0, -1.0), each(1e-4, 1.0, 1e7), each(false, true))
+  far: stiff.Bounds? = if is_enclosed { :all(side * 4.0 * size) } else { none }
+  problem = Problem {
+    start: [side * size * each(0.0, 0.5, 1.0)],
+    to: 1.0,
+    algebraic: [0],
+    lower_bounds: if side > 0.0 { :all(0.0) } else { far },
+    upper_bounds: if side > 0.0 { far } else { :all(0.0) },
+  }
+
+  solution = solved(problem, (_, y) => [(side * y[0] + size) * (side * y[0] - 3.0 * size)])
+  expect solution.corrections is [only] and only.corrected.is_near(side * 3.0 * size, 1e-6 * size)
+}
+
 // How an outflow ends when its tank is empty.
 type Ending = switched_at | switched_past | bare_root | saturating
 
