@@ -3,6 +3,7 @@
 pub module
 
 import ./solver/bdf
+import ./solver/events
 import ./solver/problem as problems
 import ./solver/region
 import ./solver/solution
@@ -15,11 +16,14 @@ pub type Problem = problems.Problem
 pub type AbsoluteTolerance = problems.AbsoluteTolerance
 pub type Bounds = problems.Bounds
 pub type BadStart = problems.BadStart
+pub type Event = problems.Event
+pub type Trigger = problems.Trigger
 
 pub type Solution = solution.Solution
 pub type Point = bdf.Point
 pub type Effort = solution.Effort
 pub type Correction = problems.Correction
+pub type Occurrence = solution.Occurrence
 
 pub type Refusal = problems.Refusal
 pub type WrongRateCount = stepper.WrongRateCount
@@ -27,6 +31,8 @@ pub type Stopped = stepper.Stopped
 pub type StopReason = stepper.StopReason
 pub type Rejection = solution.Rejection
 pub type Breach = region.Breach
+pub type EventFailure = events.EventFailure
+pub type EventFault = events.EventFault
 
 // Follows the problem's variables from its start to its end. `rates(time, values)` returns each
 // variable's rate of change. It's only called at times within the span and with finite values,

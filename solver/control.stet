@@ -56,21 +56,32 @@ pub fn Control.new(problem: Problem, speed: F64) -> Control {
   Control { step: min(first_step_share * (problem.to - problem.from), 0.5 / speed) }
 }
 
-// Where the next step ends. The last one lands exactly on `to`.
-pub fn Control.next_time(self, now: F64, problem: Problem) -> F64 {
-  claim now < result <= problem.to
+// Where the next step ends. The last one lands exactly on `until`.
+pub fn Control.next_time(self, now: F64, until: F64, problem: Problem) -> F64 {
+  claim now < result <= until
   claim is_short_enough(now, result, problem)
 
   longest = problem.max_step else F64.infinity()
   step = max(min(@step, longest), shortest_step(now))
-  left = problem.to - now
+  left = until - now
 
   // Near the end, two even steps are better than a full one and a sliver.
-  var time = if left <= step { problem.to } else { now + min(step, left / 2.0) }
+  var time = if left <= step { until } else { now + min(step, left / 2.0) }
 
   // That sum may have been rounded up, which at a late time can be much of a step.
   while time - now > longest { time = time.nextafter(now) }
-  if not (now < time <= problem.to) { panic("even the shortest step moves the time forward") }
+  if not (now < time <= until) { panic("even the shortest step moves the time forward") }
+  time
+}
+
+// A run starts again from order 1 after an event, so the step that reaches one can't be above order
+// 2. This is the latest that a step may end, to leave a moment for each order on the way down.
+pub fn latest_end(event_time: F64, order: Int) -> F64 {
+  var time = event_time
+  for _ in 2..order {
+    time = min(time.nextafter(-F64.infinity()), time - F64.smallest_normal())
+  }
+
   time
 }
 
@@ -107,6 +118,9 @@ pub fn Control.after_failed_solve(edit self, step: F64) {
   @step = step * shrink_after_failed_solve
   @steady_steps = 0
 }
+
+// Brings the order down by one, on the way to an event.
+pub fn Control.wind_down(edit self) { @order = max(@order - 1, 1) }
 
 pub fn Control.shorten_to(edit self, longest: F64) { @step = min(@step, longest) }
 

@@ -17,12 +17,17 @@ pub type Bounds = all(F64) | per_variable(List<F64?>)
 // What to do with starting values that break a constraint.
 pub type BadStart = correct | refuse
 
-// A starting value that broke a constraint, and the value that meets it.
+// A value that broke a constraint, and the value that meets it.
 pub data Correction { variable: Int, given: F64, corrected: F64 }
 
 pub Correction is Shown {
   fn text(self) -> Text { "variable {@variable} from {@given} to {@corrected}" }
 }
+
+// When an event happens.
+pub type Trigger = | time(F64)
+
+pub data Event { when: Trigger }
 
 pub data Problem {
   // The value of each variable at the time `from`.
@@ -39,7 +44,7 @@ pub data Problem {
   // Each step's estimated error in each variable y is held within absolute + relative * |y|.
   relative_tolerance: F64 = 1e-6,
   absolute_tolerance: AbsoluteTolerance = :all(1e-9),
-  // Set this to less than the briefest event, such as a pulse, that a step mustn't jump over.
+  // Set this to less than the briefest pulse that has no event, so that no step jumps over it.
   max_step: F64? = none,
   // Orders 1 and 2 are stable for every decaying system. Higher ones take longer steps, but can be
   // held back by a fast oscillation that's barely damped.
@@ -47,9 +52,12 @@ pub data Problem {
   // The run stops once it has attempted this many steps, so that a rate which chatters can't fill
   // the memory. A long run that's sound may need more, or `none` for no limit.
   max_attempts: Size? = 1_000_000,
+  // Each is known by its position here.
+  events: List<Event> = [],
 }
 
-// Why a problem was turned down before its first step. A number is a variable's position.
+// Why a problem was turned down before its first step. A number is a variable's position, or an
+// event's in the cases that say so.
 pub type Refusal =
   | no_variables
   | start_not_finite(Int)
@@ -68,6 +76,7 @@ pub type Refusal =
   | inconsistent_start(List<Correction>)
   | constraints_singular
   | constraints_not_met
+  | event_not_finite(Int)
 
 pub Refusal is Shown {
   fn text(self) -> Text {
@@ -102,6 +111,7 @@ pub Refusal is Shown {
       :constraints_not_met => {
         "no starting values were found that meet the constraints to within the tolerances"
       }
+      :event_not_finite(i) => "the time or level of event {i} isn't finite"
     }
   }
 }

@@ -30,12 +30,25 @@ pub Effort is Shown {
 // Why a step was rejected.
 pub type Rejection = solve_failed | error_too_large
 
+// An event that happened, by its position in the problem's list.
+pub data Occurrence {
+  event: Int,
+  time: F64,
+  before: List<F64>,
+  after: List<F64>,
+  // The algebraic variables that then had to be changed to meet the constraints. `after` has these.
+  corrections: List<Correction> = [],
+}
+
 pub type Solution {
-  // The start, and then the end of each accepted step.
+  // The start, and then the end of each accepted step. One at an event's time has the values
+  // afterward.
   pub readonly points: List<Point>,
   pub readonly effort: Effort,
   // The starting values that had to be changed to meet the constraints.
   pub readonly corrections: List<Correction>,
+  // What happened, in order.
+  pub readonly events: List<Occurrence> = [],
   region: Region,
 }
   claim @effort.attempted_steps == @effort.accepted_steps + @effort.rejected_steps
@@ -65,14 +78,23 @@ pub fn Solution.last(self) -> read Point {
 }
 
 // The values at any time that the run covered, from the polynomial of the step that crossed it.
-// Where that strays beyond a bound, they're at the bound.
+// Where that strays beyond a bound, they're at the bound. At an event's own time they're those
+// afterward.
 pub fn Solution.at(self, time: F64) -> List<F64>? {
   claim if result is some(values) { bounds(self).has(values) }
 
   if not (@points[0].time <= time <= @last().time) { return none }
   end = @points.partition_point(point => point.time < time)
   if @points[end].time == time { return @points[end].values }
-  @region.nearest(bdf.polynomial(@points[end - @points[end].order..end + 1], time))
+  var points = copy @points[end - @points[end].order..end + 1]
+
+  // The step itself ended at the values before any event there.
+  first = @events.partition_point(happened => happened.time < @points[end].time)
+  if @events.get(first) is some(happened) and happened.time == @points[end].time {
+    points[points.size - 1].values = happened.before
+  }
+
+  @region.nearest(bdf.polynomial(points, time))
 }
 
 internal fn begin(time: F64, values: [F64], corrections: [Correction], region: Region) -> Solution {
@@ -90,6 +112,15 @@ internal fn Solution.accept(edit self, time: F64, take values: List<F64>, order:
   @points.push(Point { time, values, order })
   @effort.attempted_steps += 1
   @effort.accepted_steps += 1
+}
+
+// Lists an event at the latest point, which then has its values.
+internal fn Solution.jump(edit self, event: Int, values: [F64], corrections: [Correction]) {
+  proved require bounds(self).has(values)
+
+  edit last = @points[@points.size - 1]
+  before = replace(edit last.values, values)
+  @events.push(Occurrence { event, time: last.time, before, after: values, corrections })
 }
 
 internal fn Solution.reject(edit self, why: Rejection) {

@@ -116,7 +116,8 @@ pub fn direction<E>(
   // later. If that's nowhere, it's predicted to stay still, and the first step will find out.
   for i in problem.algebraic { found[i] = 0.0 }
   if problem.from == problem.to { return found }
-  soon = Control(problem, variables.size_of(values, found)).next_time(problem.from, problem)
+  soon =
+    Control(problem, variables.size_of(values, found)).next_time(problem.from, problem.to, problem)
   step = soon - problem.from
   ahead = along(values, found, step)
   if constraints.satisfy(problem, variables, soon, ahead, rates) is :found(later) {

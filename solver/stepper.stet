@@ -2,6 +2,7 @@
 
 import ./bdf { Point }
 import ./control { Control, Errors }
+import ./events { EventFailure, EventFault }
 import ./fit { Fit }
 import ./lu
 import ./newton { Newton }
@@ -11,13 +12,18 @@ import ./slopes
 import ./solution { Effort, Rejection, Solution }
 import ./start { Start }
 import ./strain { Step, Strain, Verdict }
+import ./timetable { Timetable }
 import ./zero
 
 // A run that couldn't reach its end. `partial` has the trajectory and the effort up to there.
 pub data Stopped { reason: StopReason, partial: Solution }
 
 // `step_too_small` says why the last and shortest step was rejected.
-pub type StopReason = step_too_small(Rejection) | out_of_attempts | out_of_bounds(Breach)
+pub type StopReason =
+  | step_too_small(Rejection)
+  | out_of_attempts
+  | out_of_bounds(Breach)
+  | event_failed(EventFailure)
 
 // Why an attempt came to nothing.
 type Setback = rejected(Rejection) | overshot(Breach)
@@ -30,6 +36,7 @@ pub Stopped is Shown {
       :out_of_attempts => "max_attempts steps have been attempted"
       :out_of_bounds(Breach { variable, bound }) =>
         "variable {variable} is led beyond its bound of {bound}"
+      :event_failed(failure) => "{failure}"
     }
 
     "stopped at time {@partial.last().time}: {why}"
@@ -49,12 +56,15 @@ type Stepper {
   problem: read Problem,
   variables: Variables,
   region: Region,
-  // The first step has no earlier points to go by, so it's predicted from these.
+  // The position of the point that the steps last set out from, at the start or after an event.
+  // Earlier ones are no guide, so the first step from it is predicted from its rates.
+  origin: Size = 0,
   start_rates: List<F64>,
   solution: Solution,
   newton: Newton,
   control: Control,
   strain: Strain,
+  timetable: Timetable,
 }
   claim problems.describes(@variables, @problem)
   claim regions.describes(@region, @problem) and identical(solution.bounds(@solution), @region)
@@ -67,8 +77,9 @@ type Stepper {
   claim every point in @solution.points { point.order <= @problem.max_order }
   claim every i in 1..@solution.points.size { has_every_value(@solution.points[i], @problem) }
   claim keeps_to_max_step(@solution.points, @problem)
-  // The next step has all the earlier points that its order needs.
-  claim @control.order <= max(1, @solution.points.size - 1)
+  // The next step has all the earlier points that its order needs, with no event among them.
+  claim @origin < @solution.points.size
+  claim @control.order <= max(1, @solution.points.size - 1 - @origin)
 
 pub spec fn has_every_value(point: Point, problem: Problem) -> Bool {
   point.values.size == problem.start.size and every value in point.values { value.is_finite() }
@@ -196,12 +207,18 @@ fn Stepper.advance<E>(edit self, rates: fn(F64, [F64]) -> List<F64> fails E) -> 
   while @solution.last().time < @problem.to {
     invariant @has_counted_its_work() and keeps_to_max_attempts(@solution.effort, @problem)
 
+    if @timetable.next_time() == @solution.last().time
+        and @carry_out_events(rates) is some(failure) {
+      return :event_failed(failure)
+    }
+
     if @problem.max_attempts is some(limit) and @solution.effort.attempted_steps >= limit {
       return :out_of_attempts
     }
 
     is_last_chance = @control.is_at_shortest(@solution.last().time)
-    match @attempt(rates) {
+    stretch = @timetable.stretch
+    match @attempt((time, y) => stretch.rates_at(time, asked => rates(asked, y))) {
       some(:rejected(why)) if is_last_chance => return :step_too_small(why)
       some(:overshot(breach)) => {
         is_spent = @strain.is_spent(breach, @solution.last().values, @variables)
@@ -239,8 +256,18 @@ fn Stepper.new<E>(problem: Problem, rates: fn(F64, [F64]) -> List<F64> fails E) 
 
   variables = problems.check(problem)
   region = regions.check(problem)
-  Start { values, corrections } = start.consistent(problem, variables, region, rates)
-  start_rates = start.direction(problem, variables, values, rates)
+  events.check(problem)
+  timetable = Timetable(problem)
+  stretch = timetable.stretch
+  Start { values, corrections } = start.consistent(problem, variables, region, (time, y) => {
+    stretch.rates_at(time, asked => rates(asked, y))
+  })
+
+  leg = events.leg(problem, problem.from, stretch.to, values)
+  start_rates = start.direction(leg, variables, values, (time, y) => {
+    stretch.rates_at(time, asked => rates(asked, y))
+  })
+
   Stepper {
     problem,
     variables,
@@ -248,9 +275,67 @@ fn Stepper.new<E>(problem: Problem, rates: fn(F64, [F64]) -> List<F64> fails E) 
     start_rates,
     solution: solution.begin(problem.from, values, corrections, region),
     newton: Newton(),
-    control: Control(problem, variables.size_of(values, start_rates)),
+    control: Control(leg, variables.size_of(values, start_rates)),
     strain: Strain(values.size),
+    timetable,
   }
+}
+
+// Has every event happen that's due at the latest point, and gets ready to go on from there.
+fn Stepper.carry_out_events<E>(
+  edit self,
+  rates: fn(F64, [F64]) -> List<F64> fails E,
+) -> EventFailure? fails E {
+  now = @solution.last().time
+  var latest = 0
+  for event in @timetable.take_due(now) {
+    @happen(event, rates) catch EventFault(fault) { return EventFailure { event, fault } }
+    latest = event
+  }
+
+  @set_out_again(rates) catch Refusal(why) {
+    return EventFailure { event: latest, fault: events.fault_of(why) }
+  }
+
+  none
+}
+
+fn Stepper.happen<E>(edit self, event: Int, rates: fn(F64, [F64]) -> List<F64> fails E)
+    fails EventFault | E {
+  now = @solution.last().time
+  @timetable.pass(now)
+  stretch = @timetable.stretch
+  after = events.corrected(
+    @problem,
+    @variables,
+    @region,
+    now,
+    @solution.last().values,
+    (time, y) => { stretch.rates_at(time, asked => rates(asked, y)) },
+  )
+
+  @solution.jump(event, after.values, after.corrections)
+}
+
+// Goes on from the latest point as from a start. The slopes are kept for as long as they work, and
+// what the bounds have held back still counts.
+fn Stepper.set_out_again<E>(edit self, rates: fn(F64, [F64]) -> List<F64> fails E)
+    fails Refusal | E {
+  require @control.order == 1
+
+  stretch = @timetable.stretch
+  leg = events.leg(@problem, @solution.last().time, stretch.to, @solution.last().values)
+  @start_rates = start.direction(leg, @variables, leg.start, (time, y) => {
+    stretch.rates_at(time, asked => rates(asked, y))
+  })
+
+  @control = Control(leg, @variables.size_of(leg.start, @start_rates))
+  @origin = @solution.points.size - 1
+}
+
+// The latest that the next step may end, at this order.
+fn Stepper.latest_end(self, order: Int) -> F64 {
+  if @timetable.next_time() is some(time) { control.latest_end(time, order) } else { @problem.to }
 }
 
 // Tries one step, and returns why it was rejected, if it was.
@@ -303,8 +388,9 @@ fn Stepper.attempt<E>(edit self, rates: fn(F64, [F64]) -> List<F64> fails E) -> 
   }
 
   now = @solution.last().time
-  time = @control.next_time(now, @problem)
   order = @control.order
+  until = @latest_end(order)
+  time = @control.next_time(now, until, @problem)
   equation = bdf.equation(@solution.points.last_items(order), time)
   prediction = @predict(order, time)
   guess = zero.guess(@solution.last().values, prediction.values, @variables)
@@ -355,13 +441,14 @@ fn Stepper.attempt<E>(edit self, rates: fn(F64, [F64]) -> List<F64> fails E) -> 
   var errors = Errors { own: error }
   if @control.is_change_due() {
     if order > 1 { errors.lower = @error_at(order - 1, time, values) }
-    if order < @problem.max_order and order + 2 <= @solution.points.size {
+    has_room = order + 2 <= @solution.points.size - @origin and time < @latest_end(order + 1)
+    if order < @problem.max_order and has_room {
       errors.higher = @error_at(order + 1, time, values)
     }
   }
 
   @solution.accept(time, values, order)
-  @control.after_accepted(time - now, errors)
+  if time == until { @control.wind_down() } else { @control.after_accepted(time - now, errors) }
   if verdict is some(:bearable(strained)) {
     @control.shorten_to(strained.longest_step)
     @strain = strained
@@ -394,7 +481,7 @@ fn Stepper.judge_bounds<E>(
       offsets: fitted.offsets,
       gamma: equation.gamma,
       errors,
-      time_left: @problem.to - end.time,
+      time_left: @timetable.stretch.to - end.time,
     },
     @region,
     @variables,
@@ -404,11 +491,11 @@ fn Stepper.judge_bounds<E>(
 }
 
 // In tolerances. A step is measured against the polynomial through one more point than its order,
-// or the first one against the tangent.
+// or the first from the origin against the tangent.
 spec fn Stepper.estimated_error(self, end: Point) -> F64 {
   points = @solution.points
-  if points.size == 1 {
-    tangent = start.along(points[0].values, @start_rates, end.time - points[0].time)
+  if points.size == @origin + 1 {
+    tangent = start.along(points[@origin].values, @start_rates, end.time - points[@origin].time)
     return 0.5 * @variables.distance(tangent, end.values)
   }
 
@@ -438,7 +525,7 @@ fn Prediction.error_of(self, values: [F64], variables: Variables) -> F64 {
 fn Stepper.predict(self, order: Order, time: F64) -> Prediction {
   claim not (result.error_share <= 0.0)
 
-  if @solution.points is [first] {
+  if @solution.points[@origin..] is [first] {
     values = start.along(first.values, @start_rates, time - first.time)
 
     // The tangent and a step of order 1 miss the curve by the same amount, on opposite sides.

@@ -73,6 +73,10 @@ fn bound_of(bounds: stiff.Bounds?, i: Int) -> F64? {
   }
 }
 
+pub fn values_at(solution: Solution, time: F64) -> List<F64> {
+  solution.at(time) else panic("{time} is in the run")
+}
+
 // The largest error in a variable, at the points and halfway between them.
 pub fn worst_error(solution: Solution, variable: Int, exact: fn(F64) -> F64) -> F64 {
   worst_error_from(solution.points[0].time, solution, variable, exact)

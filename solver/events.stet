@@ -1,0 +1,61 @@
+// Which events make sense, and what one leaves the values as.
+
+import ./problem { Problem, Refusal, Variables }
+import ./region { Region }
+import ./start { Start }
+
+// An event that stopped the run, by its position in the problem's list.
+pub data EventFailure { event: Int, fault: EventFault }
+
+// A number is a variable's position.
+pub type EventFault = rate_not_finite(Int) | constraints_not_met | out_of_bounds(Int)
+
+pub EventFailure is Shown {
+  fn text(self) -> Text {
+    what = match @fault {
+      :out_of_bounds(i) => "puts variable {i} outside its bounds"
+      :constraints_not_met => "leaves no values that meet the constraints"
+      :rate_not_finite(i) => "leaves the rate function's result for variable {i} not finite"
+    }
+
+    "event {@event} {what}"
+  }
+}
+
+// Refuses events that make no sense.
+pub fn check(problem: Problem) fails Refusal {
+  for i, event in problem.events {
+    match event.when {
+      :time(time) => if not time.is_finite() { fail :event_not_finite(i) }
+    }
+  }
+}
+
+// The part of a problem from one time to another, as a problem of its own.
+pub fn leg(problem: Problem, from: F64, to: F64, values: [F64]) -> Problem {
+  Problem { ..problem, start: values, from, to, bad_start: :correct, events: [] }
+}
+
+// Corrects an event's new values, as if a run were to start from them.
+pub fn corrected<E>(
+  problem: Problem,
+  variables: Variables,
+  region: Region,
+  time: F64,
+  values: [F64],
+  rates: fn(F64, [F64]) -> List<F64> fails E,
+) -> Start fails EventFault | E {
+  start.consistent(leg(problem, time, time, values), variables, region, rates) catch Refusal(why) {
+    fail fault_of(why)
+  }
+}
+
+// What it means for an event, that a start from its values would be refused.
+pub fn fault_of(refusal: Refusal) -> EventFault {
+  match refusal {
+    :rate_not_finite(i) => :rate_not_finite(i)
+    :correction_out_of_bounds(i) => :out_of_bounds(i)
+    :constraints_singular | :constraints_not_met => :constraints_not_met
+    else => panic("the problem's own fields were checked before the run")
+  }
+}

@@ -1,0 +1,91 @@
+// The set times that a run has yet to reach, and which side of each its rates are taken from.
+
+import ./problem { Problem, shortest_step }
+
+data Entry { time: F64, event: Int }
+
+pub type Timetable {
+  // The soonest is last, and of those at one time, the first that was listed.
+  entries: List<Entry>,
+  end: F64,
+  pub readonly stretch: Stretch,
+}
+
+// The part of the span between two set times, or between one and an end. The rates may jump at a
+// set time, or within rounding of it, so they're only asked about from `earliest` to `latest`.
+pub type Stretch { pub readonly to: F64, earliest: F64, latest: F64 }
+
+pub fn Timetable.new(problem: Problem) -> Timetable {
+  // An event at the end doesn't happen, but the rates may still jump there.
+  var entries = List<Entry>()
+  for event, listed in problem.events {
+    if listed.when is :time(time) and problem.from <= time <= problem.to {
+      entries.push(Entry { time, event })
+    }
+  }
+
+  entries.sort_with((a, b) => a.time < b.time)
+  entries.reverse()
+  is_set = entries.last()?.time == problem.from
+  Timetable {
+    entries,
+    end: problem.to,
+    stretch: stretch_from(problem.from, is_set, entries, problem.to, problem.from),
+  }
+}
+
+// The next time at which an event is to happen.
+pub fn Timetable.next_time(self) -> F64? {
+  time = (try @entries.last()).time
+  if time < @end { time } else { none }
+}
+
+// Takes off the events that are set for now, and returns them in the order listed.
+pub fn Timetable.take_due(edit self, now: F64) -> List<Int> {
+  var due = List<Int>()
+  while @next_time() == now and @entries.pop() is some(entry) { due.push(entry.event) }
+  due
+}
+
+// From now on, the rates are those after this set time.
+pub fn Timetable.pass(edit self, now: F64) {
+  @stretch = stretch_from(now, true, @entries, @end, @stretch.latest)
+}
+
+// `earlier` is the time that the rates were last taken from.
+fn stretch_from(from: F64, is_set: Bool, entries: [Entry], end: F64, earlier: F64) -> Stretch {
+  next = entries.last_where(entry => entry.time > from)?.time
+  to = next else end
+  earliest = if is_set { from + shortest_step(from) } else { from }
+  latest = if next is none { end } else { to - shortest_step(to) }
+  if earliest <= latest { return Stretch { to, earliest, latest } }
+
+  // The ends only differ by rounding, so the first time that isn't a set one stands for it all.
+  var clear = if is_set { from.nextafter(F64.infinity()) } else { from }
+  for entry in reverse entries {
+    if entry.time > clear { break }
+    if entry.time == clear { clear = clear.nextafter(F64.infinity()) }
+  }
+
+  if clear > end { clear = earlier }
+  Stretch { to, earliest: clear, latest: clear }
+}
+
+// The rates at a time in the stretch. Next to a set time they're extended in a straight line from
+// further in. Just holding them would put a kink in a fast input, at a time that's late enough.
+pub inline fn Stretch.rates_at<E>(self, time: F64, rates: fn(F64) -> List<F64> fails E) -> List<F64>
+    fails E {
+  if @earliest <= time <= @latest { return rates(time) }
+
+  (near, far) = if time < @earliest {
+    (@earliest, min(@earliest + shortest_step(@earliest), @latest))
+  } else {
+    (@latest, max(@latest - shortest_step(@latest), @earliest))
+  }
+
+  var results = rates(near)
+  if far == near { return results }
+  reach = (time - near) / (near - far)
+  for i, further in rates(far) { results[i] += reach * (results[i] - further) }
+  results
+}
