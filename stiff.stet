@@ -18,6 +18,7 @@ pub type Bounds = problems.Bounds
 pub type BadStart = problems.BadStart
 pub type Event = problems.Event
 pub type Trigger = problems.Trigger
+pub type Action = problems.Action
 
 pub type Solution = solution.Solution
 pub type Point = bdf.Point
@@ -38,8 +39,14 @@ pub type EventFault = events.EventFault
 // variable's rate of change. It's only called at times within the span and with finite values,
 // though many are just trials, and may be outside the bounds. If it returns a number that isn't
 // finite, a shorter step is tried. If it fails, so does the run.
-pub fn solve<E>(problem: Problem, rates: fn(F64, [F64]) -> List<F64> fails E) -> Solution
-    fails Refusal | WrongRateCount | Stopped | E {
+//
+// `change(event, time, values)` returns the new values for each event whose action is `:change`,
+// which it's told by its position in the problem's list. It may fail too.
+pub fn solve<E>(
+  problem: Problem,
+  rates: fn(F64, [F64]) -> List<F64> fails E,
+  change: fn(Int, F64, [F64]) -> List<F64> fails E = no_rule,
+) -> Solution fails Refusal | WrongRateCount | Stopped | E {
   claim if succeeds {
     is_faithful(result, problem) and result.last().time == problem.to
   }
@@ -53,8 +60,11 @@ pub fn solve<E>(problem: Problem, rates: fn(F64, [F64]) -> List<F64> fails E) ->
     problem.max_attempts is some(limit) and stop.partial.effort.attempted_steps == limit
   }
 
-  stepper.run(problem, rates)
+  stepper.run(problem, rates, change)
 }
+
+// Stands in when no rule is passed. It gives no values, so an event that needs some stops the run.
+pub fn no_rule(_event: Int, _time: F64, _values: [F64]) -> List<F64> { [] }
 
 // The solution begins where the problem does, apart from what it reports, and keeps to its options.
 spec fn is_faithful(found: Solution, problem: Problem) -> Bool {

@@ -7,12 +7,20 @@ import ./start { Start }
 // An event that stopped the run, by its position in the problem's list.
 pub data EventFailure { event: Int, fault: EventFault }
 
-// A number is a variable's position.
-pub type EventFault = rate_not_finite(Int) | constraints_not_met | out_of_bounds(Int)
+// A number is a variable's position, or for `wrong_count`, how many values the rule gave.
+pub type EventFault =
+  | wrong_count(Int)
+  | not_finite(Int)
+  | rate_not_finite(Int)
+  | constraints_not_met
+  | out_of_bounds(Int)
 
 pub EventFailure is Shown {
   fn text(self) -> Text {
     what = match @fault {
+      :wrong_count(found) =>
+        "gives {found.with_noun("value", "values")}, and not one for each variable"
+      :not_finite(i) => "gives variable {i} a value that isn't finite"
       :out_of_bounds(i) => "puts variable {i} outside its bounds"
       :constraints_not_met => "leaves no values that meet the constraints"
       :rate_not_finite(i) => "leaves the rate function's result for variable {i} not finite"
@@ -36,7 +44,7 @@ pub fn leg(problem: Problem, from: F64, to: F64, values: [F64]) -> Problem {
   Problem { ..problem, start: values, from, to, bad_start: :correct, events: [] }
 }
 
-// Corrects an event's new values, as if a run were to start from them.
+// Checks an event's new values and corrects them, as if a run were to start from them.
 pub fn corrected<E>(
   problem: Problem,
   variables: Variables,
@@ -45,6 +53,12 @@ pub fn corrected<E>(
   values: [F64],
   rates: fn(F64, [F64]) -> List<F64> fails E,
 ) -> Start fails EventFault | E {
+  if values.size != problem.start.size { fail EventFault.wrong_count(values.size) }
+  for i, value in values {
+    if not value.is_finite() { fail EventFault.not_finite(i) }
+    if region.excludes(i, value) { fail EventFault.out_of_bounds(i) }
+  }
+
   start.consistent(leg(problem, time, time, values), variables, region, rates) catch Refusal(why) {
     fail fault_of(why)
   }

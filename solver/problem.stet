@@ -27,7 +27,10 @@ pub Correction is Shown {
 // When an event happens.
 pub type Trigger = | time(F64)
 
-pub data Event { when: Trigger }
+// What it does. New values come from the rule that's passed to `solve`.
+pub type Action = note | change | finish
+
+pub data Event { when: Trigger, action: Action = :note }
 
 pub data Problem {
   // The value of each variable at the time `from`.

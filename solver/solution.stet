@@ -49,6 +49,8 @@ pub type Solution {
   pub readonly corrections: List<Correction>,
   // What happened, in order.
   pub readonly events: List<Occurrence> = [],
+  // The event that finished the run, if one did.
+  pub readonly finished_by: Int? = none,
   region: Region,
 }
   claim @effort.attempted_steps == @effort.accepted_steps + @effort.rejected_steps
@@ -70,7 +72,7 @@ pub spec fn follows(before: Point, after: Point) -> Bool {
 // The bounds that its points and `at` keep to.
 pub spec fn bounds(solution: Solution) -> Region { solution.region }
 
-// The latest point. In a finished run, it's at the problem's `to`.
+// The latest point. In a finished run, it's at the problem's `to` or at the finishing event.
 pub fn Solution.last(self) -> read Point {
   claim identical(result, @points[@points.size - 1])
 
@@ -122,6 +124,8 @@ internal fn Solution.jump(edit self, event: Int, values: [F64], corrections: [Co
   before = replace(edit last.values, values)
   @events.push(Occurrence { event, time: last.time, before, after: values, corrections })
 }
+
+internal fn Solution.finish(edit self, event: Int) { @finished_by = event }
 
 internal fn Solution.reject(edit self, why: Rejection) {
   @effort.attempted_steps += 1

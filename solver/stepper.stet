@@ -95,8 +95,11 @@ pub spec fn keeps_to_max_attempts(effort: Effort, problem: Problem) -> Bool {
   if problem.max_attempts is some(limit) { effort.attempted_steps <= limit }
 }
 
-pub fn run<E>(problem: Problem, rates: fn(F64, [F64]) -> List<F64> fails E) -> Solution
-    fails Refusal | WrongRateCount | Stopped | E {
+pub fn run<E>(
+  problem: Problem,
+  rates: fn(F64, [F64]) -> List<F64> fails E,
+  change: fn(Int, F64, [F64]) -> List<F64> fails E,
+) -> Solution fails Refusal | WrongRateCount | Stopped | E {
   // The account counts the calls that were really made.
   claim if succeeds { is_true_account(result.effort) }
   claim if fails Stopped(stop) { is_true_account(stop.partial.effort) }
@@ -129,7 +132,7 @@ pub fn run<E>(problem: Problem, rates: fn(F64, [F64]) -> List<F64> fails E) -> S
     if not values.all(value => value.is_finite()) { return List.filled(values.size, F64.nan()) }
     rate_calls += 1
     checked_rates(time, values, rates)
-  })
+  }, change)
 
   var finished = take stepper.solution
   finished.record_work(rate_calls, stepper.newton.slope_matrices, stepper.newton.factorizations)
@@ -169,15 +172,19 @@ fn checked_rates<E>(
 fn integrate<E>(
   problem: Problem,
   rates: fn(F64, [F64]) -> List<F64> fails E,
+  change: fn(Int, F64, [F64]) -> List<F64> fails E,
 ) -> (Stepper, StopReason?) fails Refusal | E {
   var stepper = Stepper.new(problem, rates)
-  stop = stepper.advance(rates)
+  stop = stepper.advance(rates, change)
   (stepper, stop)
 }
 
 // Attempts steps until the run is over, and returns why it stopped short, if it did.
-fn Stepper.advance<E>(edit self, rates: fn(F64, [F64]) -> List<F64> fails E) -> StopReason?
-    fails E {
+fn Stepper.advance<E>(
+  edit self,
+  rates: fn(F64, [F64]) -> List<F64> fails E,
+  change: fn(Int, F64, [F64]) -> List<F64> fails E,
+) -> StopReason? fails E {
   proved require @is_unused()
   claim identical(@problem, old @problem)
   claim if succeeds { @has_counted_its_work() }
@@ -208,10 +215,11 @@ fn Stepper.advance<E>(edit self, rates: fn(F64, [F64]) -> List<F64> fails E) -> 
     invariant @has_counted_its_work() and keeps_to_max_attempts(@solution.effort, @problem)
 
     if @timetable.next_time() == @solution.last().time
-        and @carry_out_events(rates) is some(failure) {
+        and @carry_out_events(rates, change) is some(failure) {
       return :event_failed(failure)
     }
 
+    if @solution.finished_by is not none { break }
     if @problem.max_attempts is some(limit) and @solution.effort.attempted_steps >= limit {
       return :out_of_attempts
     }
@@ -285,11 +293,17 @@ fn Stepper.new<E>(problem: Problem, rates: fn(F64, [F64]) -> List<F64> fails E) 
 fn Stepper.carry_out_events<E>(
   edit self,
   rates: fn(F64, [F64]) -> List<F64> fails E,
+  change: fn(Int, F64, [F64]) -> List<F64> fails E,
 ) -> EventFailure? fails E {
   now = @solution.last().time
   var latest = 0
   for event in @timetable.take_due(now) {
-    @happen(event, rates) catch EventFault(fault) { return EventFailure { event, fault } }
+    @happen(event, rates, change) catch EventFault(fault) { return EventFailure { event, fault } }
+    if @problem.events[event].action is :finish {
+      @solution.finish(event)
+      return none
+    }
+
     latest = event
   }
 
@@ -300,19 +314,19 @@ fn Stepper.carry_out_events<E>(
   none
 }
 
-fn Stepper.happen<E>(edit self, event: Int, rates: fn(F64, [F64]) -> List<F64> fails E)
-    fails EventFault | E {
-  now = @solution.last().time
+fn Stepper.happen<E>(
+  edit self,
+  event: Int,
+  rates: fn(F64, [F64]) -> List<F64> fails E,
+  change: fn(Int, F64, [F64]) -> List<F64> fails E,
+) fails EventFault | E {
+  Point { time: now, values: before, .. } = @solution.last()
   @timetable.pass(now)
   stretch = @timetable.stretch
-  after = events.corrected(
-    @problem,
-    @variables,
-    @region,
-    now,
-    @solution.last().values,
-    (time, y) => { stretch.rates_at(time, asked => rates(asked, y)) },
-  )
+  given = if @problem.events[event].action is :change { change(event, now, before) } else { before }
+  after = events.corrected(@problem, @variables, @region, now, given, (time, y) => {
+    stretch.rates_at(time, asked => rates(asked, y))
+  })
 
   @solution.jump(event, after.values, after.corrections)
 }

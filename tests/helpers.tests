@@ -1,16 +1,26 @@
-import stiff { Problem, Solution, Stopped }
+import stiff { Event, Problem, Solution, Stopped }
+
+pub fn unchanged(_event: Int, _time: F64, values: [F64]) -> List<F64> { values }
 
 // Solves a problem, and checks the rules that every run has to keep.
-pub fn solved(problem: Problem, rates: fn(F64, [F64]) -> List<F64>) -> Solution {
-  (solution, reason) = watched_run(problem, rates)
+pub fn solved(
+  problem: Problem,
+  rates: fn(F64, [F64]) -> List<F64>,
+  change: fn(Int, F64, [F64]) -> List<F64> = unchanged,
+) -> Solution {
+  (solution, reason) = watched_run(problem, rates, change)
   expect reason is none
-  expect solution.last().time == problem.to
+  expect solution.last().time == problem.to or solution.finished_by is not none
   solution
 }
 
 // The same, for a problem that can't be finished.
-pub fn stopped(problem: Problem, rates: fn(F64, [F64]) -> List<F64>) -> Stopped {
-  (partial, reason) = watched_run(problem, rates)
+pub fn stopped(
+  problem: Problem,
+  rates: fn(F64, [F64]) -> List<F64>,
+  change: fn(Int, F64, [F64]) -> List<F64> = unchanged,
+) -> Stopped {
+  (partial, reason) = watched_run(problem, rates, change)
   expect partial.last().time < problem.to
   Stopped { reason: reason else panic("the run finished"), partial }
 }
@@ -19,6 +29,7 @@ pub fn stopped(problem: Problem, rates: fn(F64, [F64]) -> List<F64>) -> Stopped 
 pub fn watched_run(
   problem: Problem,
   rates: fn(F64, [F64]) -> List<F64>,
+  change: fn(Int, F64, [F64]) -> List<F64> = unchanged,
 ) -> (Solution, stiff.StopReason?) {
   var calls = 0, reason: stiff.StopReason? = none
   solution = stiff.solve(problem, (time, values) => {
@@ -26,7 +37,7 @@ pub fn watched_run(
     if not (problem.from <= time <= problem.to) { panic("asked for rates at time {time}") }
     if not values.all(value => value.is_finite()) { panic("asked for rates at {values}") }
     rates(time, values)
-  }) catch Stopped(stop) {
+  }, change) catch Stopped(stop) {
     reason = stop.reason
     stop.partial
   }
@@ -36,10 +47,12 @@ pub fn watched_run(
   expect effort.attempted_steps == effort.accepted_steps + effort.rejected_steps
   if problem.max_attempts is some(limit) { expect effort.attempted_steps <= limit }
   if reason is some(:out_of_attempts) { expect problem.max_attempts == effort.attempted_steps }
-  expect (reason is none) == (solution.last().time == problem.to)
+  is_over = solution.last().time == problem.to or solution.finished_by is not none
+  expect (reason is none) == is_over
   expect solution.points.size == effort.accepted_steps + 1
   expect solution.points[0].time == problem.from
   expect_within_bounds(problem, solution)
+  expect_true_events(problem, solution, reason)
   for i in 1..solution.points.size {
     (before, after) = (solution.points[i - 1], solution.points[i])
     expect before.time < after.time and (after.order - before.order).abs() <= 1
@@ -49,6 +62,42 @@ pub fn watched_run(
   }
 
   (solution, reason)
+}
+
+fn expect_true_events(problem: Problem, solution: Solution, reason: stiff.StopReason?) {
+  for k, happened in solution.events {
+    Event { when, action } = problem.events[happened.event]
+    if when is :time(time) { expect happened.time == time }
+    expect (action is :finish) == (solution.finished_by == happened.event)
+    if action is :finish {
+      expect k == solution.events.size - 1 and happened.time == solution.last().time
+    }
+
+    if action is not :change {
+      var told = copy happened.before
+      for correction in happened.corrections { told[correction.variable] = correction.corrected }
+      expect happened.after == told
+    }
+
+    // Each sees what the last one left, and the last at a time leaves the values for that time.
+    if solution.events.get(k + 1) is some(next) and next.time <= happened.time {
+      expect (next.time, next.before) == (happened.time, happened.after)
+    } else {
+      expect solution.at(happened.time) == happened.after
+    }
+  }
+
+  if solution.finished_by is some(event) { expect solution.events.last()?.event == event }
+  for event, listed in problem.events {
+    :time(time) = listed.when else continue
+    count = solution.events.count(happened => happened.event == event)
+    is_cut_short = solution.finished_by is not none or reason is some(:event_failed(_))
+    if is_cut_short and time == solution.last().time {
+      expect count <= 1
+    } else {
+      expect count == Int(problem.from <= time <= solution.last().time and time < problem.to)
+    }
+  }
 }
 
 // At the points, and halfway between them.
