@@ -4,6 +4,7 @@
 // they go on leading outward.
 
 import ./bdf { Point }
+import ./bernstein
 import ./doubt { Doubt, Push }
 import ./problem { Variables }
 import ./region { Breach, Region }
@@ -178,13 +179,7 @@ fn peak(coefficients: [F64]) -> F64? {
   if not coefficients.any(coefficient => coefficient > 1.0) { return none }
   if not coefficients.all(coefficient => coefficient.is_finite()) { return F64.infinity() }
 
-  // This is de Casteljau's scheme, which leaves `later` as the second half.
-  var earlier: List<F64> = [coefficients[0]], later = copy coefficients
-  for left in reverse 1..later.size {
-    for k in 0..left { later[k] = later[k] / 2.0 + later[k + 1] / 2.0 }
-    earlier.push(later[0])
-  }
-
+  (earlier, later) = bernstein.halves(coefficients)
   if later[0] > allowed_overshoot { return later[0] }
 
   // allow(may-not-terminate): the coefficients close in on the values, so a half is soon ruled out.
