@@ -14,6 +14,7 @@ pub type EventFault =
   | rate_not_finite(Int)
   | constraints_not_met
   | out_of_bounds(Int)
+  | repeated
 
 pub EventFailure is Shown {
   fn text(self) -> Text {
@@ -24,6 +25,7 @@ pub EventFailure is Shown {
       :out_of_bounds(i) => "puts variable {i} outside its bounds"
       :constraints_not_met => "leaves no values that meet the constraints"
       :rate_not_finite(i) => "leaves the rate function's result for variable {i} not finite"
+      :repeated => "would happen twice at one time"
     }
 
     "event {@event} {what}"
@@ -35,6 +37,11 @@ pub fn check(problem: Problem) fails Refusal {
   for i, event in problem.events {
     match event.when {
       :time(time) => if not time.is_finite() { fail :event_not_finite(i) }
+      :rises(variable, level) | :falls(variable, level) => {
+        if not level.is_finite() { fail :event_not_finite(i) }
+        if not (0 <= variable < problem.start.size) { fail :event_without_variable(i) }
+        if event.action is not :note { panic("so far, a level can only be noted") }
+      }
     }
   }
 }

@@ -24,13 +24,16 @@ pub Correction is Shown {
   fn text(self) -> Text { "variable {@variable} from {@given} to {@corrected}" }
 }
 
-// When an event happens.
-pub type Trigger = | time(F64)
+// When an event happens: at a set time, or when a variable, by its position, reaches a level.
+pub type Trigger = time(F64) | rises(Int, F64) | falls(Int, F64)
 
 // What it does. New values come from the rule that's passed to `solve`.
 pub type Action = note | change | finish
 
 pub data Event { when: Trigger, action: Action = :note }
+
+// Whether the values or the rates may jump at it.
+internal fn Event.is_upsetting(self) -> Bool { @when is :time(_) or @action is :change }
 
 pub data Problem {
   // The value of each variable at the time `from`.
@@ -80,6 +83,7 @@ pub type Refusal =
   | constraints_singular
   | constraints_not_met
   | event_not_finite(Int)
+  | event_without_variable(Int)
 
 pub Refusal is Shown {
   fn text(self) -> Text {
@@ -115,6 +119,7 @@ pub Refusal is Shown {
         "no starting values were found that meet the constraints to within the tolerances"
       }
       :event_not_finite(i) => "the time or level of event {i} isn't finite"
+      :event_without_variable(i) => "event {i} waits for a variable that doesn't exist"
     }
   }
 }

@@ -116,6 +116,18 @@ internal fn Solution.accept(edit self, time: F64, take values: List<F64>, order:
   @effort.accepted_steps += 1
 }
 
+// Lists an event that changed nothing, at a time in the latest step.
+internal fn Solution.note(edit self, event: Int, time: F64) {
+  values = @at(time) else panic("the time is in the run")
+  @events.push(Occurrence { event, time, before: values, after: values })
+}
+
+// Whether an event has already happened at the latest point.
+internal fn Solution.has_just_had(self, event: Int) -> Bool {
+  first = @events.partition_point(happened => happened.time < @last().time)
+  @events[first..].any(happened => happened.event == event)
+}
+
 // Lists an event at the latest point, which then has its values.
 internal fn Solution.jump(edit self, event: Int, values: [F64], corrections: [Correction]) {
   proved require bounds(self).has(values)

@@ -4,6 +4,7 @@ import ./bdf { Point }
 import ./control { Control, Errors }
 import ./events { EventFailure, EventFault }
 import ./fit { Fit }
+import ./levels { Levels }
 import ./lu
 import ./newton { Newton }
 import ./problem as problems { Order, Problem, Refusal, Variables }
@@ -65,6 +66,7 @@ type Stepper {
   control: Control,
   strain: Strain,
   timetable: Timetable,
+  levels: Levels,
 }
   claim problems.describes(@variables, @problem)
   claim regions.describes(@region, @problem) and identical(solution.bounds(@solution), @region)
@@ -286,6 +288,7 @@ fn Stepper.new<E>(problem: Problem, rates: fn(F64, [F64]) -> List<F64> fails E) 
     control: Control(leg, variables.size_of(values, start_rates)),
     strain: Strain(values.size),
     timetable,
+    levels: Levels(problem, variables, region, values),
   }
 }
 
@@ -296,15 +299,18 @@ fn Stepper.carry_out_events<E>(
   change: fn(Int, F64, [F64]) -> List<F64> fails E,
 ) -> EventFailure? fails E {
   now = @solution.last().time
-  var latest = 0
-  for event in @timetable.take_due(now) {
+
+  // The next to happen is last.
+  var queue = (@timetable.take_due(now) + @levels.due()).sorted().reversed(), latest = 0
+  while queue.pop() is some(event) {
     @happen(event, rates, change) catch EventFault(fault) { return EventFailure { event, fault } }
     if @problem.events[event].action is :finish {
       @solution.finish(event)
       return none
     }
 
-    latest = event
+    if @problem.events[event].is_upsetting() { latest = event }
+    queue.append(@levels.after_event(event, @solution.last().values).reversed())
   }
 
   @set_out_again(rates) catch Refusal(why) {
@@ -321,9 +327,16 @@ fn Stepper.happen<E>(
   change: fn(Int, F64, [F64]) -> List<F64> fails E,
 ) fails EventFault | E {
   Point { time: now, values: before, .. } = @solution.last()
-  @timetable.pass(now)
+  listed = @problem.events[event]
+  if listed.when is :time(_) {
+    @timetable.pass(now)
+  } else if @solution.has_just_had(event) {
+    fail EventFault.repeated
+  }
+
+  if not listed.is_upsetting() { return @solution.note(event, now) }
   stretch = @timetable.stretch
-  given = if @problem.events[event].action is :change { change(event, now, before) } else { before }
+  given = if listed.action is :change { change(event, now, before) } else { before }
   after = events.corrected(@problem, @variables, @region, now, given, (time, y) => {
     stretch.rates_at(time, asked => rates(asked, y))
   })
@@ -462,7 +475,12 @@ fn Stepper.attempt<E>(edit self, rates: fn(F64, [F64]) -> List<F64> fails E) -> 
   }
 
   @solution.accept(time, values, order)
-  if time == until { @control.wind_down() } else { @control.after_accepted(time - now, errors) }
+  is_halting = time == until and @timetable.next_time() is not none
+  for passage in @levels.follow(@solution.points.last_items(order + 1), is_halting) {
+    @solution.note(passage.event, passage.time)
+  }
+
+  if is_halting { @control.wind_down() } else { @control.after_accepted(time - now, errors) }
   if verdict is some(:bearable(strained)) {
     @control.shorten_to(strained.longest_step)
     @strain = strained

@@ -67,7 +67,16 @@ pub fn watched_run(
 fn expect_true_events(problem: Problem, solution: Solution, reason: stiff.StopReason?) {
   for k, happened in solution.events {
     Event { when, action } = problem.events[happened.event]
-    if when is :time(time) { expect happened.time == time }
+    match when {
+      :time(time) => expect happened.time == time
+      :rises(variable, level) | :falls(variable, level) => {
+        // It's at its level, unless an earlier event at that time has moved it.
+        is_first = k == 0 or solution.events[k - 1].time < happened.time
+        expect not is_first
+          or happened.before[variable].is_near(level, tolerance_of(problem, variable, level))
+      }
+    }
+
     expect (action is :finish) == (solution.finished_by == happened.event)
     if action is :finish {
       expect k == solution.events.size - 1 and happened.time == solution.last().time
@@ -98,6 +107,20 @@ fn expect_true_events(problem: Problem, solution: Solution, reason: stiff.StopRe
       expect count == Int(problem.from <= time <= solution.last().time and time < problem.to)
     }
   }
+}
+
+pub fn tolerance_of(problem: Problem, variable: Int, value: F64) -> F64 {
+  absolute = match problem.absolute_tolerance {
+    :all(tolerance) => tolerance
+    :per_variable(tolerances) => tolerances[variable]
+  }
+
+  absolute + problem.relative_tolerance * value.abs()
+}
+
+// Each event that happened, by its position.
+pub fn happenings(solution: Solution) -> List<Int> {
+  solution.events.map(happened => happened.event)
 }
 
 // At the points, and halfway between them.
