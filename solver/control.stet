@@ -33,6 +33,8 @@ pub type Control {
   step: F64,
   // The steps that were accepted since the last growth, change of order or rejection.
   steady_steps: Int = 0,
+  // A time that the steps are to land on, unless it's past.
+  goal: F64 = -F64.infinity(),
 }
 
 // A step's estimated error, and what it would have been at the orders on either side, if those can
@@ -63,10 +65,11 @@ pub fn Control.next_time(self, now: F64, until: F64, problem: Problem) -> F64 {
 
   longest = problem.max_step else F64.infinity()
   step = max(min(@step, longest), shortest_step(now))
-  left = until - now
+  end = if now < @goal < until { @goal } else { until }
+  left = end - now
 
   // Near the end, two even steps are better than a full one and a sliver.
-  var time = if left <= step { until } else { now + min(step, left / 2.0) }
+  var time = if left <= step { end } else { now + min(step, left / 2.0) }
 
   // That sum may have been rounded up, which at a late time can be much of a step.
   while time - now > longest { time = time.nextafter(now) }
@@ -83,6 +86,11 @@ pub fn latest_end(event_time: F64, order: Int) -> F64 {
   }
 
   time
+}
+
+// The end of one of those moments.
+pub fn moment_after(now: F64) -> F64 {
+  max(now.nextafter(F64.infinity()), now + F64.smallest_normal())
 }
 
 // Whether the next step is already as short as it can be while moving the time forward.
@@ -117,6 +125,10 @@ pub fn Control.after_large_error(edit self, step: F64, errors: Errors) {
 pub fn Control.after_failed_solve(edit self, step: F64) {
   @step = step * shrink_after_failed_solve
   @steady_steps = 0
+}
+
+pub fn Control.aim_at(edit self, now: F64, goal: F64) {
+  (@goal, @step) = (goal, min(@step, goal - now))
 }
 
 // Brings the order down by one, on the way to an event.

@@ -1,6 +1,6 @@
 // Which events make sense, and what one leaves the values as.
 
-import ./problem { Problem, Refusal, Variables }
+import ./problem { Event, Problem, Refusal, Variables }
 import ./region { Region }
 import ./start { Start }
 
@@ -33,14 +33,24 @@ pub EventFailure is Shown {
 }
 
 // Refuses events that make no sense.
-pub fn check(problem: Problem) fails Refusal {
+pub fn check(problem: Problem, variables: Variables) fails Refusal {
   for i, event in problem.events {
     match event.when {
       :time(time) => if not time.is_finite() { fail :event_not_finite(i) }
       :rises(variable, level) | :falls(variable, level) => {
         if not level.is_finite() { fail :event_not_finite(i) }
         if not (0 <= variable < problem.start.size) { fail :event_without_variable(i) }
-        if event.action is not :note { panic("so far, a level can only be noted") }
+      }
+    }
+  }
+
+  for i, rising in problem.events {
+    Event { when: :rises(variable, high), action: :change } = rising else continue
+    for j, falling in problem.events {
+      Event { when: :falls(other, low), action: :change } = falling else continue
+      tolerance = variables.tolerance(variable, max(high.abs(), low.abs()))
+      if other == variable and (high - low).abs() <= 2.0 * tolerance {
+        fail :chattering_events(i, j)
       }
     }
   }

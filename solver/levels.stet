@@ -10,12 +10,17 @@ import ./region { Region }
 const allowed_shortfall = 0.1
 const allowed_excess = 0.5
 
+// In tolerances. A step that's to land on a level aims this far beyond, so as not to fall short.
+const aimed_excess = 0.1
+
 // A level is `due` once it's been reached, until its event happens. It's then `spent` until its
 // variable has been more than a tolerance back.
 type State = waiting | due | spent
 
 type Watch {
   event: Int,
+  // Whether the run has to halt for it, since it changes the values or finishes.
+  halts: Bool,
   variable: Int,
   level: F64,
   // This is 1 for rising to the level, and -1 for falling to it.
@@ -31,6 +36,10 @@ type Watch {
 pub type Levels { watches: List<Watch> }
 
 pub data Passage { event: Int, time: F64 }
+
+// A step that goes too far past a level that the run has to halt for. `time` is where it should
+// have ended, and `events` has those whose levels it reaches by then.
+pub data Overrun { time: F64, events: List<Int> }
 
 pub fn Levels.new(problem: Problem, variables: Variables, region: Region, start: [F64]) -> Levels {
   var watches = List<Watch>()
@@ -51,7 +60,8 @@ pub fn Levels.new(problem: Problem, variables: Variables, region: Region, start:
     gap = direction * (level - start[variable])
     near = -min(allowed_shortfall * tolerance, if gap > 0.0 { gap / 2.0 } else { F64.infinity() })
     state: State = if gap > 0.0 { :waiting } else { :spent }
-    watches.push(Watch { event, variable, level, direction, tolerance, near, back, state })
+    halts = listed.action is not :note
+    watches.push(Watch { event, halts, variable, level, direction, tolerance, near, back, state })
   }
 
   Levels { watches }
@@ -102,23 +112,77 @@ fn Watch.pass_along(edit self, heights: [F64]) -> List<F64> {
   shares
 }
 
-// Follows an accepted step, and returns the levels that it passed, in order. If the run is about to
-// halt for an event, those that it ends at are due instead, so that they take their turn.
-pub fn Levels.follow(edit self, points: [Point], is_halting: Bool) -> List<Passage> {
+// Looks along a step that hasn't been accepted yet.
+pub fn Levels.overrun(self, points: [Point]) -> Overrun? {
+  curve = Curve(points)
+  var reached = List<(Int, F64)>(), aim: F64? = none
+  for watch in @watches {
+    heights = curve.heights(watch)
+    var trial = copy watch
+    share = trial.pass_along(heights).first() else continue
+    reached.push((watch.event, share))
+    if watch.halts and watch.better_end(heights, share) is some(better) {
+      aim = min(aim else 1.0, better)
+    }
+  }
+
+  share = try aim
+  time = curve.time_at(min(share, 1.0 - F64.epsilon())).nextafter(curve.from.time)
+  Overrun { time, events: reached.filter(((_, when)) => when <= share).map(((event, _)) => event) }
+}
+
+// Where a step that reaches the level at this share of the way should end, unless it already stays
+// at the level from there on.
+fn Watch.better_end(self, heights: [F64], share: F64) -> F64? {
+  is_over =
+    bernstein.first_reach(heights, allowed_excess * @tolerance, share - F64.epsilon()) is not none
+  is_back = bernstein.first_reach(
+    heights.map(height => -height),
+    allowed_shortfall * @tolerance,
+    share,
+  ) is not none
+  if not is_over and not is_back { return none }
+  bernstein.first_reach(heights, aimed_excess * @tolerance, share - F64.epsilon()) else share
+}
+
+// Takes the levels of these events as reached.
+pub fn Levels.make_due(edit self, events: [Int]) {
+  for edit watch in @watches {
+    if events.has(watch.event) { watch.state = :due }
+  }
+}
+
+// Whether there's a level to halt for, and whether one has been reached.
+pub fn Levels.may_halt(self) -> Bool { @watches.any(watch => watch.halts) }
+
+pub fn Levels.is_halting(self) -> Bool {
+  @watches.any(watch => watch.halts and watch.state is :due)
+}
+
+// Follows an accepted step, and returns the levels that it passed and that are only noted, in
+// order. If the run is to halt, for a level or a set time, those that it ends at are due instead,
+// so that they take their turn.
+pub fn Levels.follow(edit self, points: [Point], is_at_set_time: Bool) -> List<Passage> {
   var passages = List<Passage>()
   if @watches.is_empty() { return passages }
 
   curve = Curve(points)
+  var passed = List<List<F64>>()
   for edit watch in @watches {
-    heights = curve.heights(watch)
-    var shares = watch.pass_along(heights)
-    end = watch.height(curve.to.values)
+    shares = watch.pass_along(curve.heights(watch))
+    if watch.halts and not shares.is_empty() { watch.state = :due }
+    passed.push(if watch.halts { [] } else { shares })
+  }
+
+  is_halting = is_at_set_time or @is_halting()
+  for k, edit watch in @watches {
+    (start, end) = (watch.height(curve.from.values), watch.height(curve.to.values))
     if is_halting and watch.near <= end <= allowed_excess * watch.tolerance {
-      is_arriving = watch.state is :waiting and end >= heights[0]
-      if is_arriving or shares.pop() is not none { watch.state = :due }
+      is_arriving = watch.state is :waiting and end >= start
+      if is_arriving or passed[k].pop() is not none { watch.state = :due }
     }
 
-    for share in shares {
+    for share in passed[k] {
       passages.push(Passage { event: watch.event, time: curve.time_at(share) })
     }
   }

@@ -84,6 +84,7 @@ pub type Refusal =
   | constraints_not_met
   | event_not_finite(Int)
   | event_without_variable(Int)
+  | chattering_events(Int, Int)
 
 pub Refusal is Shown {
   fn text(self) -> Text {
@@ -120,6 +121,9 @@ pub Refusal is Shown {
       }
       :event_not_finite(i) => "the time or level of event {i} isn't finite"
       :event_without_variable(i) => "event {i} waits for a variable that doesn't exist"
+      :chattering_events(rising, falling) => {
+        "events {rising} and {falling} would chatter, since their levels are within two tolerances"
+      }
     }
   }
 }

@@ -8,8 +8,8 @@ pub data Effort {
   attempted_steps: Int = 0,
   accepted_steps: Int = 0,
   rejected_steps: Int = 0,
-  // The rejected steps whose inner solve failed. The rest had too large an error, or overshot a
-  // bound.
+  // The rejected steps whose inner solve failed. The rest had too large an error, or went too far
+  // past a bound or a level.
   failed_solves: Int = 0,
   // Every call of the rate function, including those that estimate slopes.
   rate_calls: Int = 0,

@@ -4,7 +4,7 @@ import ./bdf { Point }
 import ./control { Control, Errors }
 import ./events { EventFailure, EventFault }
 import ./fit { Fit }
-import ./levels { Levels }
+import ./levels { Levels, Overrun }
 import ./lu
 import ./newton { Newton }
 import ./problem as problems { Order, Problem, Refusal, Variables }
@@ -27,7 +27,7 @@ pub type StopReason =
   | event_failed(EventFailure)
 
 // Why an attempt came to nothing.
-type Setback = rejected(Rejection) | overshot(Breach)
+type Setback = rejected(Rejection) | overshot(Breach) | overran_level
 
 pub Stopped is Shown {
   fn text(self) -> Text {
@@ -213,15 +213,14 @@ fn Stepper.advance<E>(
     last Stepper.attempt returned some(:overshot(breach)) and identical(breach, named)
   }
 
-  while @solution.last().time < @problem.to {
+  loop {
     invariant @has_counted_its_work() and keeps_to_max_attempts(@solution.effort, @problem)
 
-    if @timetable.next_time() == @solution.last().time
-        and @carry_out_events(rates, change) is some(failure) {
+    if @are_events_due() and @carry_out_events(rates, change) is some(failure) {
       return :event_failed(failure)
     }
 
-    if @solution.finished_by is not none { break }
+    if @solution.finished_by is not none or @solution.last().time == @problem.to { return none }
     if @problem.max_attempts is some(limit) and @solution.effort.attempted_steps >= limit {
       return :out_of_attempts
     }
@@ -237,8 +236,6 @@ fn Stepper.advance<E>(
       else => {}
     }
   }
-
-  none
 }
 
 spec fn Stepper.is_unused(self) -> Bool {
@@ -266,7 +263,7 @@ fn Stepper.new<E>(problem: Problem, rates: fn(F64, [F64]) -> List<F64> fails E) 
 
   variables = problems.check(problem)
   region = regions.check(problem)
-  events.check(problem)
+  events.check(problem, variables)
   timetable = Timetable(problem)
   stretch = timetable.stretch
   Start { values, corrections } = start.consistent(problem, variables, region, (time, y) => {
@@ -292,6 +289,13 @@ fn Stepper.new<E>(problem: Problem, rates: fn(F64, [F64]) -> List<F64> fails E) 
   }
 }
 
+// A level's event waits for the order to come down, unless no step is to follow.
+fn Stepper.are_events_due(self) -> Bool {
+  now = @solution.last().time
+  @timetable.next_time() == now
+    or (@levels.is_halting() and (@control.order == 1 or now == @problem.to))
+}
+
 // Has every event happen that's due at the latest point, and gets ready to go on from there.
 fn Stepper.carry_out_events<E>(
   edit self,
@@ -313,6 +317,7 @@ fn Stepper.carry_out_events<E>(
     queue.append(@levels.after_event(event, @solution.last().values).reversed())
   }
 
+  if now == @problem.to { return none }
   @set_out_again(rates) catch Refusal(why) {
     return EventFailure { event: latest, fault: events.fault_of(why) }
   }
@@ -416,7 +421,8 @@ fn Stepper.attempt<E>(edit self, rates: fn(F64, [F64]) -> List<F64> fails E) -> 
 
   now = @solution.last().time
   order = @control.order
-  until = @latest_end(order)
+  limit = @latest_end(order)
+  until = if @levels.is_halting() { min(control.moment_after(now), limit) } else { limit }
   time = @control.next_time(now, until, @problem)
   equation = bdf.equation(@solution.points.last_items(order), time)
   prediction = @predict(order, time)
@@ -451,6 +457,15 @@ fn Stepper.attempt<E>(edit self, rates: fn(F64, [F64]) -> List<F64> fails E) -> 
     )
   error = if is_astray { F64.infinity() } else { prediction.error_of(values, @variables) }
   prove is_astray or identical(error, @estimated_error(Point { time, values, order }))
+
+  // A step that would do but for a bound shows where a level is too, and the level may come first.
+  reached = if overshoot is none { values[..] } else { solved[..] }
+  if not is_astray and @overrun(time, reached, prediction) is some(found) {
+    @solution.reject(:error_too_large)
+    @aim_for(found)
+    return :overran_level
+  }
+
   if overshoot is not none or not (error <= 1.0) {
     // Rejections in a row mustn't take the order more than one below the last accepted step's.
     may_lower = order > 1 and order >= @solution.last().order
@@ -475,18 +490,40 @@ fn Stepper.attempt<E>(edit self, rates: fn(F64, [F64]) -> List<F64> fails E) -> 
   }
 
   @solution.accept(time, values, order)
-  is_halting = time == until and @timetable.next_time() is not none
-  for passage in @levels.follow(@solution.points.last_items(order + 1), is_halting) {
+  is_at_set_time = time == limit and @timetable.next_time() is not none
+  for passage in @levels.follow(@solution.points.last_items(order + 1), is_at_set_time) {
     @solution.note(passage.event, passage.time)
   }
 
-  if is_halting { @control.wind_down() } else { @control.after_accepted(time - now, errors) }
+  if is_at_set_time or @levels.is_halting() {
+    @control.wind_down()
+  } else {
+    @control.after_accepted(time - now, errors)
+  }
+
   if verdict is some(:bearable(strained)) {
     @control.shorten_to(strained.longest_step)
     @strain = strained
   }
 
   none
+}
+
+// Whether a step that's accurate enough goes too far past a level that the run has to halt for.
+fn Stepper.overrun(self, time: F64, values: [F64], prediction: Prediction) -> Overrun? {
+  if not @levels.may_halt() or @levels.is_halting() { return none }
+  if not (prediction.error_of(values, @variables) <= 1.0) { return none }
+  order = @control.order
+  @levels.overrun(@solution.points.last_items(order) + [Point { time, values, order }])
+}
+
+// Has the next step end at the level. If there's no time for one, the run is there already.
+fn Stepper.aim_for(edit self, overrun: Overrun) {
+  Point { time: now, order: accepted_order, .. } = @solution.last()
+  goal = control.latest_end(overrun.time, max(@control.order, accepted_order))
+  if goal > now { return @control.aim_at(now, goal) }
+  @levels.make_due(overrun.events)
+  if @control.order >= accepted_order { @control.wind_down() }
 }
 
 // Judges the step that was just solved against the bounds, if there are any.

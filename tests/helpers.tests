@@ -21,7 +21,7 @@ pub fn stopped(
   change: fn(Int, F64, [F64]) -> List<F64> = unchanged,
 ) -> Stopped {
   (partial, reason) = watched_run(problem, rates, change)
-  expect partial.last().time < problem.to
+  expect partial.last().time < problem.to or reason is some(:event_failed(_))
   Stopped { reason: reason else panic("the run finished"), partial }
 }
 
@@ -48,7 +48,7 @@ pub fn watched_run(
   if problem.max_attempts is some(limit) { expect effort.attempted_steps <= limit }
   if reason is some(:out_of_attempts) { expect problem.max_attempts == effort.attempted_steps }
   is_over = solution.last().time == problem.to or solution.finished_by is not none
-  expect (reason is none) == is_over
+  expect (reason is none) == is_over or reason is some(:event_failed(_))
   expect solution.points.size == effort.accepted_steps + 1
   expect solution.points[0].time == problem.from
   expect_within_bounds(problem, solution)
