@@ -3,7 +3,7 @@
 // error is estimated again, with none of the package's code.
 
 import random
-import stiff { Point, Problem, Solution }
+import stiff { Event, Point, Problem, Solution }
 import ./helpers { solved, watched_run }
 
 // A constant plus a weighted sum of variables. A one-way factor is never below zero.
@@ -161,11 +161,20 @@ fn solved_at_every_step(problem: Problem, flows: [Flow]) -> Solution {
 
 fn expect_every_step_solved(problem: Problem, flows: [Flow], solution: Solution) {
   var worst = 0.0, worst_estimate = 0.0
-  for n, end in solution.points {
+  var origin = 0
+  for n, point in solution.points {
     if n == 0 { continue }
+
+    // A step ends at the values before any event there, and never looks back past one.
+    halt = solution.events.first_where(happened => happened.time == point.time)
+    end = Point { ..point, values: halt?.before else point.values }
+    is_first = n == origin + 1
+    expect n - end.order - Int(not is_first) >= origin
+    if halt is not none { origin = n }
+
     exact = exact_step(problem, flows, solution.points[n - end.order..n], end)
     worst = max(worst, tolerances_apart(problem, end.values, exact))
-    if n == 1 { continue }
+    if is_first { continue }
     estimate = estimated_error(problem, solution.points[n - end.order - 1..n], end)
     worst_estimate = max(worst_estimate, estimate)
   }
@@ -324,5 +333,37 @@ test "every step is solved while a bound holds a variable back, until the run st
   flows: List<Flow> = [drain, exchange(power_of_ten(edit rng, -3.0, 6.0), 0, 1)]
   (solution, reason) = watched_run(problem, (t, y) => rates_of(flows, t, y))
   expect reason is none | some(:out_of_bounds(_))
+  expect_every_step_solved(problem, flows, solution)
+}
+
+test "every step is solved when events switch a fast flow off and on, and add to a tank" (
+  seed: u32,
+) {
+  var rng = random.new(seed)
+  var problem = drawn_problem(edit rng, [1.0, 1.0, 1.0, 1.0], 12.0)
+  problem.algebraic = [2]
+  problem.events = [
+    Event { when: :rises(0, 1.1 + 0.1 * rng.float()), action: :change },
+    Event { when: :falls(2, 0.9 + 0.1 * rng.float()), action: :change },
+    Event { when: :time(12.0 * rng.float()), action: :change },
+  ]
+
+  // Tank 0 is filled and drained in turn. Variable 3 opens its outlet to tank 1.
+  outlet = exchange(power_of_ten(edit rng, 2.0, 9.0), 0, 1)
+  flows: List<Flow> = [
+    Flow { rate: 1.0, effects: [(0, 1.0)], pace: 0.5 + rng.float() },
+    Flow { ..outlet, factors: [amount(3), difference(0, 1)] },
+    tie(2, 0),
+  ]
+
+  solution = solved(
+    problem,
+    (t, y) => rates_of(flows, t, y),
+    (event, _, y) => {
+      if event == 2 { [y[0], y[1] + 0.05, y[2], y[3]] } else { [y[0], y[1], y[2], F64(event)] }
+    },
+  )
+
+  expect solution.events.size >= 3 and solution.effort.attempted_steps < 400 * solution.events.size
   expect_every_step_solved(problem, flows, solution)
 }
