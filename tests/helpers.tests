@@ -70,10 +70,14 @@ fn expect_true_events(problem: Problem, solution: Solution, reason: stiff.StopRe
     match when {
       :time(time) => expect happened.time == time
       :rises(variable, level) | :falls(variable, level) => {
-        // It's at its level, unless an earlier event at that time has moved it.
-        is_first = k == 0 or solution.events[k - 1].time < happened.time
-        expect not is_first
-          or happened.before[variable].is_near(level, tolerance_of(problem, variable, level))
+        // It's at its level, or as near as any time can take it, unless an earlier event at that
+        // time has moved it.
+        if k == 0 or solution.events[k - 1].time < happened.time {
+          value = happened.before[variable]
+          earlier = solution.at(happened.time.nextafter(-F64.infinity())) else happened.before
+          least_move = (value - earlier[variable]).abs()
+          expect value.is_near(level, max(tolerance_of(problem, variable, level), 1.1 * least_move))
+        }
       }
     }
 

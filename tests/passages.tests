@@ -139,6 +139,10 @@ test "each passage of a level has its event once, among other events" (seed: u32
   check_drawn_run(seed)
 }
 
+test "so it does when a variable moves by over a tolerance from one float of time to the next" {
+  check_drawn_run(each(1_002_903, 1_100_219, 1_200_285))
+}
+
 test "a thermostat keeps its exact times, whatever its band and its tolerances" (seed: u32) {
   var rng = random.new(seed)
   (low, high) = (20.0 - 4.0 * rng.float() - 0.1, 20.0 + 4.0 * rng.float() + 0.1)

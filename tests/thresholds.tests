@@ -102,8 +102,8 @@ test "a tank is refilled each time that it falls to its bound" {
 
 test "so it is at a time so late that one float's worth drains many tolerances" {
   from = each(1e6, 1e7, 1e8, 1.8e9)
-  problem = Problem { ..tank, from, to: from + 3.5, start: [1.0] }
-  solution = stiff.solve(problem, (_, y) => [-0.5 - y[0]], (_, _, _) => [1.0])
+  problem = Problem { ..tank, from, to: from + 3.5 }
+  solution = solved(problem, (_, y) => [-0.5 - y[0]], (_, _, _) => [1.0])
   expect solution.events.size == 3
   for refill in solution.events { expect 0.0 <= refill.before[0] <= max(1e-9, 2e-16 * from) }
 }
