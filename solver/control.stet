@@ -128,7 +128,7 @@ pub fn Control.after_failed_solve(edit self, step: F64) {
 }
 
 pub fn Control.aim_at(edit self, now: F64, goal: F64) {
-  (@goal, @step) = (goal, min(@step, goal - now))
+  (@goal, @step, @steady_steps) = (goal, min(@step, goal - now), 0)
 }
 
 // Brings the order down by one, on the way to an event.

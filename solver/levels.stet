@@ -30,6 +30,9 @@ type Watch {
   near: F64,
   back: F64,
   state: State,
+  // How far short the variable was, if it moves too fast for any time to have it at the level.
+  // Until it does get there, going back is counted from that place.
+  early_by: F64 = 0.0,
 }
 
 // In the order listed.
@@ -90,12 +93,25 @@ fn Curve.time_at(self, share: F64) -> F64 {
   (@from.time + share * (@to.time - @from.time)).clamp(@from.time.nextafter(@to.time), @to.time)
 }
 
+// The last time that's short of a share of the way.
+fn Curve.time_before(self, share: F64) -> F64 {
+  elapsed = (share - F64.epsilon()) * (@to.time - @from.time)
+  time = @from.time + elapsed
+  if time - @from.time > elapsed or time >= @to.time {
+    min(time, @to.time).nextafter(@from.time)
+  } else {
+    time
+  }
+}
+
 // Each share of the way at which a step with these heights reaches the level anew.
 fn Watch.pass_along(edit self, heights: [F64]) -> List<F64> {
+  if heights[0] >= @near { @early_by = 0.0 }
   var shares = List<F64>(), share = 0.0
   while @state is not :due {
     if @state is :spent {
-      share = bernstein.first_reach(heights.map(height => -height), -@back, share) else break
+      share =
+        bernstein.first_reach(heights.map(height => -height), @early_by - @back, share) else break
       @state = :waiting
     }
 
@@ -127,28 +143,32 @@ pub fn Levels.overrun(self, points: [Point]) -> Overrun? {
   }
 
   share = try aim
-  time = curve.time_at(min(share, 1.0 - F64.epsilon())).nextafter(curve.from.time)
-  Overrun { time, events: reached.filter(((_, when)) => when <= share).map(((event, _)) => event) }
+  Overrun {
+    time: curve.time_before(share),
+    events: reached.filter(((_, when)) => when <= share).map(((event, _)) => event),
+  }
 }
 
 // Where a step that reaches the level at this share of the way should end, unless it already stays
 // at the level from there on.
 fn Watch.better_end(self, heights: [F64], share: F64) -> F64? {
-  is_over =
-    bernstein.first_reach(heights, allowed_excess * @tolerance, share - F64.epsilon()) is not none
-  is_back = bernstein.first_reach(
-    heights.map(height => -height),
-    allowed_shortfall * @tolerance,
-    share,
-  ) is not none
-  if not is_over and not is_back { return none }
-  bernstein.first_reach(heights, aimed_excess * @tolerance, share - F64.epsilon()) else share
+  just_before = share - F64.epsilon()
+  leaves =
+    bernstein.first_reach(heights.map(height => -height), allowed_shortfall * @tolerance, share)
+  is_over = bernstein.first_reach(heights, allowed_excess * @tolerance, just_before) is not none
+  if leaves is none and not is_over { return none }
+
+  // It may only graze the level before it leaves.
+  aim = bernstein.first_reach(heights, aimed_excess * @tolerance, just_before) else share
+  if leaves is some(when) and when < aim { share } else { aim }
 }
 
-// Takes the levels of these events as reached.
-pub fn Levels.make_due(edit self, events: [Int]) {
+// Takes the levels of these events as reached, at these values.
+pub fn Levels.make_due(edit self, events: [Int], values: [F64]) {
   for edit watch in @watches {
-    if events.has(watch.event) { watch.state = :due }
+    if not events.has(watch.event) { continue }
+    watch.state = :due
+    if watch.height(values) <= watch.back { watch.early_by = -watch.height(values) }
   }
 }
 
@@ -203,7 +223,7 @@ pub fn Levels.after_event(edit self, event: Int, values: [F64]) -> List<Int> {
   for edit watch in @watches {
     if watch.event == event { watch.state = :spent }
     height = watch.height(values)
-    if watch.state is :spent and height <= watch.back { watch.state = :waiting }
+    if watch.state is :spent and height <= watch.back - watch.early_by { watch.state = :waiting }
     if watch.state is :waiting and height >= 0.0 {
       watch.state = :due
       set_off.push(watch.event)

@@ -88,15 +88,20 @@ pub fn Solution.at(self, time: F64) -> List<F64>? {
   if not (@points[0].time <= time <= @last().time) { return none }
   end = @points.partition_point(point => point.time < time)
   if @points[end].time == time { return @points[end].values }
-  var points = copy @points[end - @points[end].order..end + 1]
+  points = @points[end - @points[end].order..end + 1]
 
   // The step itself ended at the values before any event there.
-  first = @events.partition_point(happened => happened.time < @points[end].time)
-  if @events.get(first) is some(happened) and happened.time == @points[end].time {
-    points[points.size - 1].values = happened.before
+  if @events_from(@points[end].time).first() is some(happened)
+      and happened.time == @points[end].time {
+    arrival = Point { ..@points[end], values: happened.before }
+    return @region.nearest(bdf.polynomial(points[..points.size - 1] + [arrival], time))
   }
 
   @region.nearest(bdf.polynomial(points, time))
+}
+
+fn Solution.events_from(self, time: F64) -> [Occurrence] {
+  @events[@events.partition_point(happened => happened.time < time)..]
 }
 
 internal fn begin(time: F64, values: [F64], corrections: [Correction], region: Region) -> Solution {
@@ -124,8 +129,7 @@ internal fn Solution.note(edit self, event: Int, time: F64) {
 
 // Whether an event has already happened at the latest point.
 internal fn Solution.has_just_had(self, event: Int) -> Bool {
-  first = @events.partition_point(happened => happened.time < @last().time)
-  @events[first..].any(happened => happened.event == event)
+  @events_from(@last().time).any(happened => happened.event == event)
 }
 
 // Lists an event at the latest point, which then has its values.

@@ -522,7 +522,7 @@ fn Stepper.aim_for(edit self, overrun: Overrun) {
   Point { time: now, order: accepted_order, .. } = @solution.last()
   goal = control.latest_end(overrun.time, max(@control.order, accepted_order))
   if goal > now { return @control.aim_at(now, goal) }
-  @levels.make_due(overrun.events)
+  @levels.make_due(overrun.events, @solution.last().values)
   if @control.order >= accepted_order { @control.wind_down() }
 }
 

@@ -108,6 +108,14 @@ test "so it is at a time so late that one float's worth drains many tolerances" 
   for refill in solution.events { expect 0.0 <= refill.before[0] <= max(1e-9, 2e-16 * from) }
 }
 
+test "a level that's reached early, for want of a nearer time, doesn't happen again as it's passed" {
+  from = each(1e8, 1.8e9)
+  events = changing([:falls(0, 0.0)]) + [Event { when: :falls(0, 0.0) }]
+  solution =
+    solved(Problem { start: [0.5], from, to: from + 20.0, events }, (t, _) => [(t - from).cos()])
+  expect happenings(solution) == [0, 1, 0, 1, 0, 1]
+}
+
 test "a refill outside the bounds stops the run" {
   stop = stopped(tank, (_, _) => [-1.0], (_, _, _) => [-1.0])
   expect stop.reason == :event_failed(EventFailure { event: 0, fault: :out_of_bounds(0) })
