@@ -1,7 +1,7 @@
 // Runs the package at sizes that are too slow for the other tests.
 
 import math { pi }
-import stiff { Problem, Stopped }
+import stiff { Event, Problem, Stopped }
 
 data Wrong { what: Text }
 
@@ -100,6 +100,60 @@ fn long_decay() {
   if not left.is_near(0.223130, 1e-5) { fail Wrong { what: "the long decay ended at {left}" } }
 }
 
+// With events, the same thermostat gets through nearly all of the default attempts.
+fn thermostat_with_events() {
+  half_cycle = 10.0 * (11.0 / 9.0).ln()
+  events: List<Event> = [
+    Event { when: :rises(0, 21.0), action: :change },
+    Event { when: :falls(0, 19.0), action: :change },
+  ]
+  problem = Problem { start: [19.0, 1.0], to: 20_000.5 * half_cycle, events }
+  solution = stiff.solve(
+    problem,
+    (_, y) => [2.0 * y[1] - 0.1 * (y[0] - 10.0), 0.0],
+    (event, _, y) => [y[0], F64(event)],
+  )
+
+  Console.print("thermostat: {solution.effort}")
+  if solution.events.size != 20_000 {
+    fail Wrong { what: "it switched {solution.events.size} times" }
+  }
+}
+
+// Doses that are listed out of order, in pairs.
+fn long_course() {
+  count = 50_000
+  events =
+    List.filled_by(2 * count, k => Event { when: :time(F64(k * 7919 % count)), action: :change })
+  problem = Problem { start: [0.0], to: F64(count), max_attempts: none, events }
+  solution = stiff.solve(problem, (_, y) => [-0.1 * y[0]], (_, _, y) => [y[0] + 0.5])
+
+  Console.print("course: {solution.effort}")
+  left = solution.last().values[0]
+  if solution.events.size != 2 * count or not left.is_near(1.0 / 0.1.expm1(), 1e-3) {
+    fail Wrong { what: "{solution.events.size} doses left {left}" }
+  }
+}
+
+// Each of 1,000 amounts has an alarm for half of it, and they're all topped up when the first is
+// low.
+fn many_alarms() {
+  size = 1000
+  alarms = List.filled_by(size, i => Event { when: :falls(i, 0.5) })
+  events = alarms + [Event { when: :falls(0, 0.25), action: :change }]
+  problem = Problem { start: List.filled(size, 1.0), to: 4.0, lower_bounds: :all(0.0), events }
+  solution = stiff.solve(
+    problem,
+    (_, y) => List.filled_by(size, i => -F64(i + 1) * y[i]),
+    (_, _, _) => problem.start,
+  )
+
+  Console.print("alarms: {solution.effort}")
+  if solution.events.size != 3 * size + 2 {
+    fail Wrong { what: "there were {solution.events.size} events" }
+  }
+}
+
 fn main() {
   cooling_rod(none)
   cooling_rod(:all(0.0))
@@ -108,4 +162,7 @@ fn main() {
   spent_reagent(:all(0.0))
   thermostat()
   long_decay()
+  thermostat_with_events()
+  long_course()
+  many_alarms()
 }
