@@ -48,11 +48,11 @@ pub fn solve<E>(
   change: fn(Int, F64, [F64]) -> List<F64> fails E = no_rule,
 ) -> Solution fails Refusal | WrongRateCount | Stopped | E {
   claim if succeeds {
-    is_faithful(result, problem) and result.last().time == problem.to
+    is_faithful(result, problem) and stepper.is_complete(result, problem)
   }
 
   claim if fails Stopped(stop) {
-    is_faithful(stop.partial, problem) and stop.partial.last().time < problem.to
+    is_faithful(stop.partial, problem) and stepper.is_cut_short(stop.partial, stop.reason, problem)
   }
 
   // A run is only out of attempts once it has had every one that it was allowed.
@@ -69,12 +69,16 @@ pub fn no_rule(_event: Int, _time: F64, _values: [F64]) -> List<F64> { [] }
 // The solution begins where the problem does, apart from what it reports, and keeps to its options.
 spec fn is_faithful(found: Solution, problem: Problem) -> Bool {
   identical(found.points[0].time, problem.from)
-    and start.is_reported(problem, found.points[0].values, found.corrections)
+    and start.is_reported(problem, solution.first_values(found), found.corrections)
     and (problem.bad_start is :correct or found.corrections.is_empty())
     and every point in found.points { point.order <= problem.max_order }
     and region.describes(solution.bounds(found), problem)
     and every point in found.points {
       every i, value in point.values { region.allows(problem, i, value) }
+    }
+    and every happened in found.events {
+      every i, value in happened.before { region.allows(problem, i, value) }
+        and every i, value in happened.after { region.allows(problem, i, value) }
     }
     and stepper.keeps_to_max_attempts(found.effort, problem)
     and stepper.keeps_to_max_step(found.points, problem)

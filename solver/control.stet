@@ -80,6 +80,8 @@ pub fn Control.next_time(self, now: F64, until: F64, problem: Problem) -> F64 {
 // A run starts again from order 1 after an event, so the step that reaches one can't be above order
 // 2. This is the latest that a step may end, to leave a moment for each order on the way down.
 pub fn latest_end(event_time: F64, order: Int) -> F64 {
+  claim not (result > event_time) and result.is_nan() == event_time.is_nan()
+
   var time = event_time
   for _ in 2..order {
     time = min(time.nextafter(-F64.infinity()), time - F64.smallest_normal())

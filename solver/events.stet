@@ -32,8 +32,29 @@ pub EventFailure is Shown {
   }
 }
 
+spec fn makes_sense(event: Event, size: Int) -> Bool {
+  match event.when {
+    :time(time) => time.is_finite()
+    :rises(variable, level) | :falls(variable, level) => level.is_finite() and 0 <= variable < size
+  }
+}
+
+spec fn would_chatter(rising: Event, falling: Event, variables: Variables) -> Bool {
+  rising is Event { when: :rises(variable, high), action: :change }
+    and falling is Event { when: :falls(other, low), action: :change }
+    and other == variable
+    and variables.absolute.get(variable) is some(absolute)
+    and (high - low).abs()
+      <= 2.0 * (absolute + variables.relative * max(high.abs(), low.abs()).abs())
+}
+
 // Refuses events that make no sense.
 pub fn check(problem: Problem, variables: Variables) fails Refusal {
+  claim succeeds == every event in problem.events {
+    makes_sense(event, problem.start.size)
+      and every other in problem.events { not would_chatter(event, other, variables) }
+  }
+
   for i, event in problem.events {
     match event.when {
       :time(time) => if not time.is_finite() { fail :event_not_finite(i) }
@@ -70,15 +91,25 @@ pub fn corrected<E>(
   values: [F64],
   rates: fn(F64, [F64]) -> List<F64> fails E,
 ) -> Start fails EventFault | E {
+  proved require region.lower.size == problem.start.size
+  claim if succeeds {
+    region.has(result.values) and every value in result.values { value.is_finite() }
+  }
+
+  claim if succeeds {
+    start.is_reported(leg(problem, time, time, values), result.values, result.corrections)
+  }
+
   if values.size != problem.start.size { fail EventFault.wrong_count(values.size) }
   for i, value in values {
     if not value.is_finite() { fail EventFault.not_finite(i) }
     if region.excludes(i, value) { fail EventFault.out_of_bounds(i) }
   }
 
-  start.consistent(leg(problem, time, time, values), variables, region, rates) catch Refusal(why) {
-    fail fault_of(why)
-  }
+  moment = leg(problem, time, time, values)
+  met = start.consistent(moment, variables, region, rates) catch Refusal(why) { fail fault_of(why) }
+  if not met.values.all(value => value.is_finite()) { fail EventFault.constraints_not_met }
+  met
 }
 
 // What it means for an event, that a start from its values would be refused.

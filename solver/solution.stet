@@ -56,9 +56,15 @@ pub type Solution {
   claim @effort.attempted_steps == @effort.accepted_steps + @effort.rejected_steps
   claim 0 <= @effort.failed_solves <= @effort.rejected_steps
   claim @points.size == @effort.accepted_steps + 1 and @points.size > 0
-  claim @points[0].order == 0
+  claim @points[0].order == 0 and not @points[0].time.is_nan()
   claim every i in 1..@points.size { follows(@points[i - 1], @points[i]) }
+  claim every i in 1..@points.size { @points[0].time < @points[i].time }
   claim every point in @points { @region.has(point.values) }
+  claim every happened in @events { @region.has(happened.before) and @region.has(happened.after) }
+  claim @points.size > 0 and every happened in @events {
+    @points[0].time <= happened.time <= @points[@points.size - 1].time
+  }
+  claim every k in 1..@events.size { @events[k - 1].time <= @events[k].time }
 
 pub Solution is Equal
 
@@ -71,6 +77,16 @@ pub spec fn follows(before: Point, after: Point) -> Bool {
 
 // The bounds that its points and `at` keep to.
 pub spec fn bounds(solution: Solution) -> Region { solution.region }
+
+// The values that the run began with, before any event at its start.
+pub spec fn first_values(solution: Solution) -> [F64] {
+  first = solution.points[0]
+  if solution.events.size > 0 and solution.events[0].time == first.time {
+    solution.events[0].before
+  } else {
+    first.values
+  }
+}
 
 // The latest point. In a finished run, it's at the problem's `to` or at the finishing event.
 pub fn Solution.last(self) -> read Point {
@@ -105,7 +121,7 @@ fn Solution.events_from(self, time: F64) -> [Occurrence] {
 }
 
 internal fn begin(time: F64, values: [F64], corrections: [Correction], region: Region) -> Solution {
-  proved require region.has(values)
+  proved require region.has(values) and not time.is_nan()
 
   Solution { points: [Point { time, values, order: 0 }], effort: Effort {}, corrections, region }
 }
@@ -123,6 +139,10 @@ internal fn Solution.accept(edit self, time: F64, take values: List<F64>, order:
 
 // Lists an event that changed nothing, at a time in the latest step.
 internal fn Solution.note(edit self, event: Int, time: F64) {
+  require @points[0].time < time, (@events.last()?.time else time) <= time
+  claim identical(self, Solution { ..old self, events: @events })
+  claim identical(first_values(self), first_values(old self))
+
   values = @at(time) else panic("the time is in the run")
   @events.push(Occurrence { event, time, before: values, after: values })
 }
@@ -134,7 +154,20 @@ internal fn Solution.has_just_had(self, event: Int) -> Bool {
 
 // Lists an event at the latest point, which then has its values.
 internal fn Solution.jump(edit self, event: Int, values: [F64], corrections: [Correction]) {
+  spec arrival = old @points[old @points.size - 1]
+
   proved require bounds(self).has(values)
+  claim identical(self, Solution { ..old self, points: @points, events: @events })
+  claim identical(first_values(self), first_values(old self))
+
+  // The values only change along with a true report of the old and the new ones.
+  claim identical(@points, old @points[..old @points.size - 1] + [Point { ..arrival, values }])
+  claim identical(
+    @events,
+    old @events + [
+      Occurrence { event, time: arrival.time, before: arrival.values, after: values, corrections },
+    ],
+  )
 
   edit last = @points[@points.size - 1]
   before = replace(edit last.values, values)

@@ -38,6 +38,7 @@ pub fn consistent<E>(
   proved require region.has(problem.start)
   claim if succeeds { is_reported(problem, result.values, result.corrections) }
   claim if succeeds { region.has(result.values) }
+
   claim if fails Refusal.inconsistent_start(needed) {
     every correction in needed {
       0 <= correction.variable < region.lower.size

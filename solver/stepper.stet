@@ -13,7 +13,7 @@ import ./slopes
 import ./solution { Effort, Rejection, Solution }
 import ./start { Start }
 import ./strain { Step, Strain, Verdict }
-import ./timetable { Timetable }
+import ./timetable { Stretch, Timetable }
 import ./zero
 
 // A run that couldn't reach its end. `partial` has the trajectory and the effort up to there.
@@ -74,7 +74,7 @@ type Stepper {
   claim @control.order <= @problem.max_order
   claim identical(@solution.points[0].time, @problem.from)
   claim @problem.from <= @solution.last().time <= @problem.to
-  claim start.is_reported(@problem, @solution.points[0].values, @solution.corrections)
+  claim start.is_reported(@problem, solution.first_values(@solution), @solution.corrections)
   claim if @problem.bad_start is :refuse { @solution.corrections.is_empty() }
   claim every point in @solution.points { point.order <= @problem.max_order }
   claim every i in 1..@solution.points.size { has_every_value(@solution.points[i], @problem) }
@@ -82,6 +82,30 @@ type Stepper {
   // The next step has all the earlier points that its order needs, with no event among them.
   claim @origin < @solution.points.size
   claim @control.order <= max(1, @solution.points.size - 1 - @origin)
+  claim timetable.keeps_to_span(@timetable, @problem)
+  claim if @problem.events.is_empty() { timetable.is_whole_span(@timetable, @problem) }
+
+// The last thing to happen was a finishing event, at the latest point.
+pub spec fn is_finished_by(event: Int, found: Solution, problem: Problem) -> Bool {
+  problem.events.get(event) is some(listed)
+    and listed.action is :finish
+    and found.events.last() is some(happened)
+    and happened.event == event
+    and happened.time == found.points[found.points.size - 1].time
+}
+
+pub spec fn is_complete(found: Solution, problem: Problem) -> Bool {
+  match found.finished_by {
+    some(event) => is_finished_by(event, found, problem)
+    none => found.points[found.points.size - 1].time == problem.to
+  }
+}
+
+// Only an event that fails there can stop a run at its very end.
+pub spec fn is_cut_short(found: Solution, reason: StopReason, problem: Problem) -> Bool {
+  found.finished_by is none
+    and (found.points[found.points.size - 1].time < problem.to or reason is :event_failed(_))
+}
 
 pub spec fn has_every_value(point: Point, problem: Problem) -> Bool {
   point.values.size == problem.start.size and every value in point.values { value.is_finite() }
@@ -111,23 +135,25 @@ pub fn run<E>(
     last Stepper.advance returned some(why) and identical(why, stop.reason)
   }
 
-  // The caller's function only sees times within the span, and finite values.
+  // The caller's function only sees finite values, at the times that a stretch chooses.
   claim before checked_rates(time, values, _) {
-    problem.from <= time <= problem.to and every value in values { value.is_finite() }
-  }
-
-  // During a step it's only asked about that step's own time, whether for the solve, the slopes,
-  // the probe or a crossing.
-  claim before checked_rates(time, _, _) {
-    not Stepper.attempt called or (last bdf.equation(_, end) returned _ and identical(time, end))
+    every value in values { value.is_finite() }
+      and last Stretch.times_to_ask returned (near, far)
+      and (identical(time, near) or identical(time, far))
   }
 
   // Nothing else adds to the trajectory, so the claims about an attempt cover every step.
   claim never uses Solution.accept except [Stepper.attempt]
 
+  // Nothing but an event changes a point.
+  claim never uses Solution.jump except [Stepper.happen]
+
   var rate_calls = 0
   (stepper, stop) = integrate(problem, (time, values) => {
     claim rate_calls == old rate_calls + checked_rates.calls.size
+
+    // The stepper claims this of its stretch, but a proof can't follow that into a closure.
+    if not (problem.from <= time <= problem.to) { panic("a stretch keeps to the span") }
 
     // A trial that has overflowed is hopeless, and the caller's function shouldn't have to expect
     // it.
@@ -148,7 +174,7 @@ spec fn is_true_account(effort: Effort) -> Bool {
   effort.attempted_steps == Stepper.attempt.calls.size
     and effort.failed_solves == failed_solves_so_far()
     and Stepper.advance.calls.size == 1
-    and any Stepper.advance(advanced, _) returned _ {
+    and any Stepper.advance(advanced, _, _) returned _ {
       effort.slope_matrices == advanced.newton.slope_matrices
         and effort.factorizations == advanced.newton.factorizations
     }
@@ -190,7 +216,8 @@ fn Stepper.advance<E>(
   proved require @is_unused()
   claim identical(@problem, old @problem)
   claim if succeeds { @has_counted_its_work() }
-  claim if succeeds { (result is none) == (@solution.last().time == @problem.to) }
+  claim if succeeds and result is none { is_complete(@solution, @problem) }
+  claim if succeeds and result is some(why) { is_cut_short(@solution, why, @problem) }
   claim if succeeds { keeps_to_max_attempts(@solution.effort, @problem) }
   claim if succeeds and result is some(:out_of_attempts) {
     @problem.max_attempts is some(limit) and @solution.effort.attempted_steps == limit
@@ -215,6 +242,7 @@ fn Stepper.advance<E>(
 
   loop {
     invariant @has_counted_its_work() and keeps_to_max_attempts(@solution.effort, @problem)
+    invariant @solution.finished_by is none
 
     if @are_events_due() and @carry_out_events(rates, change) is some(failure) {
       return :event_failed(failure)
@@ -226,8 +254,7 @@ fn Stepper.advance<E>(
     }
 
     is_last_chance = @control.is_at_shortest(@solution.last().time)
-    stretch = @timetable.stretch
-    match @attempt((time, y) => stretch.rates_at(time, asked => rates(asked, y))) {
+    match @attempt_in_stretch(rates) {
       some(:rejected(why)) if is_last_chance => return :step_too_small(why)
       some(:overshot(breach)) => {
         is_spent = @strain.is_spent(breach, @solution.last().values, @variables)
@@ -239,14 +266,21 @@ fn Stepper.advance<E>(
 }
 
 spec fn Stepper.is_unused(self) -> Bool {
-  @solution.effort == Effort {} and @newton.slope_matrices == 0 and @newton.factorizations == 0
+  @solution.effort == Effort {}
+    and @newton.slope_matrices == 0
+    and @newton.factorizations == 0
+    and @solution.finished_by is none
 }
 
+// An event estimates and factors slopes as the start does. So in a run that has any, it's each
+// attempt that claims to count its own, and each event to leave those counts alone.
 spec fn Stepper.has_counted_its_work(self) -> Bool {
   @solution.effort.attempted_steps == Stepper.attempt.calls.size
     and @solution.effort.failed_solves == failed_solves_so_far()
-    and @newton.slope_matrices == slopes.estimate.calls.size
-    and @newton.factorizations == lu.factor.calls.size
+    and if @problem.events.is_empty() {
+      @newton.slope_matrices == slopes.estimate.calls.size
+        and @newton.factorizations == lu.factor.calls.size
+    }
 }
 
 fn Stepper.new<E>(problem: Problem, rates: fn(F64, [F64]) -> List<F64> fails E) -> Stepper
@@ -266,14 +300,12 @@ fn Stepper.new<E>(problem: Problem, rates: fn(F64, [F64]) -> List<F64> fails E) 
   events.check(problem, variables)
   timetable = Timetable(problem)
   stretch = timetable.stretch
-  Start { values, corrections } = start.consistent(problem, variables, region, (time, y) => {
-    stretch.rates_at(time, asked => rates(asked, y))
-  })
+  Start { values, corrections } =
+    start.consistent(problem, variables, region, (time, y) => stretch.rates_at(time, y, rates))
 
   leg = events.leg(problem, problem.from, stretch.to, values)
-  start_rates = start.direction(leg, variables, values, (time, y) => {
-    stretch.rates_at(time, asked => rates(asked, y))
-  })
+  start_rates =
+    start.direction(leg, variables, values, (time, y) => stretch.rates_at(time, y, rates))
 
   Stepper {
     problem,
@@ -291,6 +323,7 @@ fn Stepper.new<E>(problem: Problem, rates: fn(F64, [F64]) -> List<F64> fails E) 
 
 // A level's event waits for the order to come down, unless no step is to follow.
 fn Stepper.are_events_due(self) -> Bool {
+  if @problem.events.is_empty() { return false }
   now = @solution.last().time
   @timetable.next_time() == now
     or (@levels.is_halting() and (@control.order == 1 or now == @problem.to))
@@ -302,11 +335,19 @@ fn Stepper.carry_out_events<E>(
   rates: fn(F64, [F64]) -> List<F64> fails E,
   change: fn(Int, F64, [F64]) -> List<F64> fails E,
 ) -> EventFailure? fails E {
+  proved require @solution.finished_by is none
+  claim @has_only_had_events_since(old self)
+  claim if succeeds and @solution.finished_by is some(event) {
+    result is none and is_finished_by(event, @solution, @problem)
+  }
+
   now = @solution.last().time
 
   // The next to happen is last.
   var queue = (@timetable.take_due(now) + @levels.due()).sorted().reversed(), latest = 0
   while queue.pop() is some(event) {
+    invariant @has_only_had_events_since(old self) and @solution.finished_by is none
+
     @happen(event, rates, change) catch EventFault(fault) { return EventFailure { event, fault } }
     if @problem.events[event].action is :finish {
       @solution.finish(event)
@@ -325,12 +366,46 @@ fn Stepper.carry_out_events<E>(
   none
 }
 
+// Events take no steps, and the order goes on from where it was.
+spec fn Stepper.has_only_had_events_since(self, before: Stepper) -> Bool {
+  identical(@problem, before.problem)
+    and identical(@solution.effort, before.solution.effort)
+    and identical(@newton, before.newton)
+    and @control.order == before.control.order
+}
+
 fn Stepper.happen<E>(
   edit self,
   event: Int,
   rates: fn(F64, [F64]) -> List<F64> fails E,
   change: fn(Int, F64, [F64]) -> List<F64> fails E,
 ) fails EventFault | E {
+  claim @has_only_had_events_since(old self)
+  claim identical(@solution.finished_by, old @solution.finished_by)
+
+  // An event that happens is listed once, and one that fails leaves no trace.
+  claim if succeeds {
+    @solution.events.size == old @solution.events.size + 1
+      and @solution.events.last() is some(happened)
+      and happened.event == event
+      and happened.time == @solution.last().time
+  }
+
+  claim if fails { identical(@solution, old @solution) }
+
+  // Only a change brings new values. Any other difference is a correction that's reported.
+  claim before events.corrected(_, _, _, _, given, _) {
+    (old @problem.events.get(event) is some(listed) and listed.action is :change)
+      or identical(given, (old @solution).last().values)
+  }
+
+  claim before Solution.jump(_, _, values, corrections) {
+    identical(values, (old @solution).last().values)
+      or (last events.corrected returned after
+        and identical(values, after.values)
+        and identical(corrections, after.corrections))
+  }
+
   Point { time: now, values: before, .. } = @solution.last()
   listed = @problem.events[event]
   if listed.when is :time(_) {
@@ -339,11 +414,11 @@ fn Stepper.happen<E>(
     fail EventFault.repeated
   }
 
-  if not listed.is_upsetting() { return @solution.note(event, now) }
+  if not listed.is_upsetting() { return @solution.jump(event, before, []) }
   stretch = @timetable.stretch
   given = if listed.action is :change { change(event, now, before) } else { before }
   after = events.corrected(@problem, @variables, @region, now, given, (time, y) => {
-    stretch.rates_at(time, asked => rates(asked, y))
+    stretch.rates_at(time, y, rates)
   })
 
   @solution.jump(event, after.values, after.corrections)
@@ -354,12 +429,13 @@ fn Stepper.happen<E>(
 fn Stepper.set_out_again<E>(edit self, rates: fn(F64, [F64]) -> List<F64> fails E)
     fails Refusal | E {
   require @control.order == 1
+  claim @has_only_had_events_since(old self) and identical(@solution, old @solution)
+  claim if succeeds { @origin == @solution.points.size - 1 }
 
   stretch = @timetable.stretch
   leg = events.leg(@problem, @solution.last().time, stretch.to, @solution.last().values)
-  @start_rates = start.direction(leg, @variables, leg.start, (time, y) => {
-    stretch.rates_at(time, asked => rates(asked, y))
-  })
+  @start_rates =
+    start.direction(leg, @variables, leg.start, (time, y) => stretch.rates_at(time, y, rates))
 
   @control = Control(leg, @variables.size_of(leg.start, @start_rates))
   @origin = @solution.points.size - 1
@@ -367,7 +443,21 @@ fn Stepper.set_out_again<E>(edit self, rates: fn(F64, [F64]) -> List<F64> fails 
 
 // The latest that the next step may end, at this order.
 fn Stepper.latest_end(self, order: Int) -> F64 {
+  claim result <= (@timetable.next_time() else @problem.to)
+
   if @timetable.next_time() is some(time) { control.latest_end(time, order) } else { @problem.to }
+}
+
+fn Stepper.attempt_in_stretch<E>(edit self, rates: fn(F64, [F64]) -> List<F64> fails E) -> Setback?
+    fails E {
+  // A step only wants the rates at its own time, whether for the solve, the slopes, the probe or a
+  // crossing.
+  claim before Stretch.rates_at(_, time, _, _) {
+    last bdf.equation(_, end) returned _ and identical(time, end)
+  }
+
+  stretch = @timetable.stretch
+  @attempt((time, y) => stretch.rates_at(time, y, rates))
 }
 
 // Tries one step, and returns why it was rejected, if it was.
@@ -406,11 +496,19 @@ fn Stepper.attempt<E>(edit self, rates: fn(F64, [F64]) -> List<F64> fails E) -> 
   claim if Newton.solve returned :failed { identical(@solution.points, earlier) }
   claim if fails or result is not none { identical(@solution.points, earlier) }
 
+  // No step passes the next set time, or looks back past the last event.
+  claim before Solution.accept(_, time, _, _) {
+    time <= ((old @timetable).next_time() else old @problem.to)
+  }
+
+  claim before bdf.equation(history, _) { history.size <= earlier.size - old @origin }
+
   // The order that's chosen is the one that's used, and the one that's recorded.
   claim before bdf.equation(history, _) { history.size == old @control.order }
   claim before Solution.accept(_, _, _, recorded) { recorded == old @control.order }
   claim (@control.order - old @control.order).abs() <= 1
   claim identical(@problem, old @problem)
+  claim identical(@solution.finished_by, old @solution.finished_by)
 
   claim if succeeds {
     @solution.effort.attempted_steps == old @solution.effort.attempted_steps + 1
@@ -491,10 +589,7 @@ fn Stepper.attempt<E>(edit self, rates: fn(F64, [F64]) -> List<F64> fails E) -> 
 
   @solution.accept(time, values, order)
   is_at_set_time = time == limit and @timetable.next_time() is not none
-  for passage in @levels.follow(@solution.points.last_items(order + 1), is_at_set_time) {
-    @solution.note(passage.event, passage.time)
-  }
-
+  @follow_levels(is_at_set_time)
   if is_at_set_time or @levels.is_halting() {
     @control.wind_down()
   } else {
@@ -509,6 +604,19 @@ fn Stepper.attempt<E>(edit self, rates: fn(F64, [F64]) -> List<F64> fails E) -> 
   none
 }
 
+// Lists the levels that the latest step passed, or leaves them due.
+fn Stepper.follow_levels(edit self, is_at_set_time: Bool) {
+  claim identical(self, Stepper { ..old self, levels: @levels, solution: @solution })
+  claim identical(@solution.points, old @solution.points)
+  claim identical(@solution.effort, old @solution.effort)
+  claim identical(@solution.finished_by, old @solution.finished_by)
+
+  points = @solution.points.last_items(@solution.last().order + 1)
+  for passage in @levels.follow(points, is_at_set_time) {
+    @solution.note(passage.event, passage.time)
+  }
+}
+
 // Whether a step that's accurate enough goes too far past a level that the run has to halt for.
 fn Stepper.overrun(self, time: F64, values: [F64], prediction: Prediction) -> Overrun? {
   if not @levels.may_halt() or @levels.is_halting() { return none }
@@ -519,6 +627,9 @@ fn Stepper.overrun(self, time: F64, values: [F64], prediction: Prediction) -> Ov
 
 // Has the next step end at the level. If there's no time for one, the run is there already.
 fn Stepper.aim_for(edit self, overrun: Overrun) {
+  claim identical(self, Stepper { ..old self, levels: @levels, control: @control })
+  claim old @control.order - 1 <= @control.order <= old @control.order
+
   Point { time: now, order: accepted_order, .. } = @solution.last()
   goal = control.latest_end(overrun.time, max(@control.order, accepted_order))
   if goal > now { return @control.aim_at(now, goal) }

@@ -15,7 +15,22 @@ pub type Timetable {
 // set time, or within rounding of it, so they're only asked about from `earliest` to `latest`.
 pub type Stretch { pub readonly to: F64, earliest: F64, latest: F64 }
 
+// The rates are only asked about times in the problem's span.
+pub spec fn keeps_to_span(timetable: Timetable, problem: Problem) -> Bool {
+  identical(timetable.end, problem.to)
+    and problem.from <= timetable.stretch.earliest <= timetable.stretch.latest <= problem.to
+}
+
+// With no events, they're asked about any of those just as it is.
+pub spec fn is_whole_span(timetable: Timetable, problem: Problem) -> Bool {
+  timetable.stretch.earliest == problem.from and timetable.stretch.latest == problem.to
+}
+
 pub fn Timetable.new(problem: Problem) -> Timetable {
+  proved require problem.from <= problem.to and problem.from.is_finite() and problem.to.is_finite()
+  claim keeps_to_span(result, problem)
+  claim if problem.events.is_empty() { is_whole_span(result, problem) }
+
   // An event at the end doesn't happen, but the rates may still jump there.
   var entries = List<Entry>()
   for event, listed in problem.events {
@@ -36,6 +51,8 @@ pub fn Timetable.new(problem: Problem) -> Timetable {
 
 // The next time at which an event is to happen.
 pub fn Timetable.next_time(self) -> F64? {
+  claim if result is some(time) { time < @end }
+
   time = (try @entries.last()).time
   if time < @end { time } else { none }
 }
@@ -49,12 +66,19 @@ pub fn Timetable.take_due(edit self, now: F64) -> List<Int> {
 
 // From now on, the rates are those after this set time.
 pub fn Timetable.pass(edit self, now: F64) {
+  require now <= @end and now.is_finite() and @end.is_finite()
+
   @stretch = stretch_from(now, true, @entries, @end, @stretch.latest)
 }
 
 // `earlier` is the time that the rates were last taken from.
 fn stretch_from(from: F64, is_set: Bool, entries: [Entry], end: F64, earlier: F64) -> Stretch {
-  next = entries.last_where(entry => entry.time > from)?.time
+  proved require from <= end and from.is_finite() and end.is_finite()
+  claim from <= result.earliest <= result.latest <= end
+    or (identical(result.earliest, earlier) and identical(result.latest, earlier))
+  claim if entries.is_empty() and not is_set { result.earliest == from and result.latest == end }
+
+  next = entries.last_where(entry => from < entry.time <= end)?.time
   to = next else end
   earliest = if is_set { from + shortest_step(from) } else { from }
   latest = if next is none { end } else { to - shortest_step(to) }
@@ -73,19 +97,31 @@ fn stretch_from(from: F64, is_set: Bool, entries: [Entry], end: F64, earlier: F6
 
 // The rates at a time in the stretch. Next to a set time they're extended in a straight line from
 // further in. Just holding them would put a kink in a fast input, at a time that's late enough.
-pub inline fn Stretch.rates_at<E>(self, time: F64, rates: fn(F64) -> List<F64> fails E) -> List<F64>
-    fails E {
-  if @earliest <= time <= @latest { return rates(time) }
-
-  (near, far) = if time < @earliest {
-    (@earliest, min(@earliest + shortest_step(@earliest), @latest))
-  } else {
-    (@latest, max(@latest - shortest_step(@latest), @earliest))
-  }
-
-  var results = rates(near)
+pub inline fn Stretch.rates_at<E>(
+  self,
+  time: F64,
+  values: [F64],
+  rates: fn(F64, [F64]) -> List<F64> fails E,
+) -> List<F64> fails E {
+  (near, far) = @times_to_ask(time)
+  var results = rates(near, values)
   if far == near { return results }
   reach = (time - near) / (near - far)
-  for i, further in rates(far) { results[i] += reach * (results[i] - further) }
+  for i, further in rates(far, values) { results[i] += reach * (results[i] - further) }
   results
+}
+
+// The nearest time that's clear of a set one, and if that isn't this time, another that's further
+// in.
+inline fn Stretch.times_to_ask(self, time: F64) -> (F64, F64) {
+  claim if @earliest <= @latest {
+    @earliest <= result.0 <= @latest and @earliest <= result.1 <= @latest
+  }
+
+  claim if @earliest <= time <= @latest { identical(result, (time, time)) }
+
+  if @earliest <= time <= @latest { return (time, time) }
+  (near, inward) = if time < @earliest { (@earliest, 1.0) } else { (@latest, -1.0) }
+  far = near + inward * shortest_step(near)
+  (near, if @earliest <= far <= @latest { far } else { near })
 }
