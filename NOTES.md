@@ -3,6 +3,7 @@
 ## Open questions about the spec
 Each says what happens today, and then what could be done instead.
 1. **Which rates judge the start, when a set time is at the start and a constraint jumps there?** It mustn't matter which side the instant has, and the rates are never asked about a time before the span. So the start is judged by the rates that follow it. The jump is then reported as the start's correction and not the event's, sets off no level, and is refused with `bad_start: :refuse`. The start could instead be judged by the rates a moment before `from`.
+2. **What should happen when no time has a variable within its tolerance of a level?** One that moves at 1 through a level of 0 after time 1e7 goes further than that from one float of time to the next. The event still happens once, within that much of the level, and one that halts the run happens on the near side. The run could instead stop there.
 
 ## Rules that must always hold
 1. A step whose inner solve failed never gets into my trajectory, and nor does one whose estimated error is over my tolerances.
@@ -47,6 +48,8 @@ The owner has settled the first three, which are readings of the spec. Those abo
 - `slope_matrices` and `factorizations` count only the steps' own, including any that came to nothing, as when the matrix was singular. The work of checking and correcting values, at the start or at an event, shows in `rate_calls`.
 - A set time in an empty span doesn't happen, since it's at the end. A level that's reached just at the end does.
 - The rates may jump at a set time that's at the end, though its event doesn't happen.
+- The rates aren't asked about within about 1e-15 of a set time, relative to its size, so a jump may be off it by rounding. They're extended in a straight line from further off. Between set times that only differ by rounding, they're taken from the first later time that isn't a set one.
+- A `:change` event with no rule passed to `solve` stops the run, as one that gave no values.
 - A level's tolerance is its variable's at that level. A level outside the bounds is never reached.
 - A variable that starts short of a level by however little has yet to reach it. One that creeps or comes to rest within a tenth of a tolerance of a level has reached it.
 - Levels that a run is at when it halts for an event count as simultaneous with that event. Once an event is due it happens, even if an earlier one at that time takes its variable away again.

@@ -1,6 +1,6 @@
 # stiff
 
-Integrates equations that mix very fast and very slow changes, such as reaction networks and thermal models. It uses implicit backward differences of order 1 to 5, adjusts its step size and order as it goes, and keeps its slope matrix for as long as that works. Some variables can be fixed by constraints, and any can be given bounds.
+Integrates equations that mix very fast and very slow changes, such as reaction networks and thermal models. It uses implicit backward differences of order 1 to 5, adjusts its step size and order as it goes, and keeps its slope matrix for as long as that works. Some variables can be fixed by constraints, and any can be given bounds. A run can have events, such as doses, switches and thresholds.
 
 Add it to a Stet program with `stet add PATH/TO/THIS/FOLDER local/stiff`. Then:
 
@@ -38,9 +38,10 @@ The rate function returns one number for each variable: its rate of change or, f
 | `lower_bounds`, `upper_bounds` | none | `:all(0.0)`, or `:per_variable([0.0, none, …])` with a place for each variable. **For amounts that can't be negative, set `lower_bounds: :all(0.0)`.** |
 | `relative_tolerance` | `1e-6` | At least 1e-13, and less than 1. |
 | `absolute_tolerance` | `:all(1e-9)` | Or `:per_variable([…])`. Set it below the smallest value that matters, or that can grow to matter. |
-| `max_step` | none | Set it below the briefest pulse or cycle of an input that begins later in the run, since a step can't see one that it jumps over. |
+| `max_step` | none | Set it below the briefest pulse or cycle of an input that begins later in the run and has no event, since a step can't see one that it jumps over. |
 | `max_order` | 5 | Use 2 if a fast oscillation that's barely damped, at a ratio under about 0.01, holds the steps back. |
-| `max_attempts` | 1,000,000 | Stops the run after this many steps, since a rate that chatters, as an on/off thermostat's does, would take billions. A long, sound run may need a higher limit, or `none` to lift it. |
+| `max_attempts` | 1,000,000 | Stops the run after this many steps, since a rate that chatters, as a thermostat's does if it has no events, would take billions. A long, sound run may need a higher limit, or `none` to lift it. |
+| `events` | `[]` | See [Events](#events). |
 
 Each step's estimated error in each variable `y` is held within `absolute + relative * |y|`. Those errors add up, so the error of a whole run is often tens of times that, and more if the system never forgets them.
 
@@ -50,30 +51,78 @@ Give bounds wherever you know them. An error that's well within the tolerances c
 - No value that you get back is outside its bounds, though it may equal one. **Your rate function may still be asked about values outside them.** If it isn't finite there, its results at the bounds are used.
 - A variable may rest on its bound, and leave it again. A step that ends less than a tolerance beyond is brought back, and one that ends further out is tried again shorter.
 - If the equations lead beyond a bound by about a tolerance, in one step or over many, the run stops there. Its reason is `:out_of_bounds(Breach { variable, bound })`.
-- A start or a guess outside its bounds is refused, and so is one whose correction would be more than a tolerance outside.
+- A start or a guess outside its bounds is refused, and so is one for which no correction is found inside them, or within a tolerance of them.
+
+## Events
+```stet
+import local/stiff { Event, Problem }
+
+// A room, and its heater's switch, which is a variable that stays still.
+fn rates(_time: F64, y: [F64]) -> List<F64> { [2.0 * y[1] - 0.1 * (y[0] - 10.0), 0.0] }
+
+fn main() {
+  thermostat: List<Event> = [
+    Event { when: :rises(0, 21.0), action: :change },  // Event 0: variable 0 rises to 21.
+    Event { when: :falls(0, 19.0), action: :change },
+  ]
+
+  problem = Problem { start: [15.0, 1.0], to: 100.0, events: thermostat }
+  solution = stiff.solve(problem, rates, (event, _time, y) => {
+    [y[0], if event == 0 { 0.0 } else { 1.0 }]
+  })
+
+  for happened in solution.events {
+    Console.print("at {happened.time.to_fixed(2)} the switch went to {happened.after[1]}")
+  }
+}
+```
+
+| `when` | It happens |
+|-|-|
+| `:time(t)` | At exactly that time, if it's from `from` up to but not at `to`. The rates may jump there, and the instant itself can be on either side, since they're never asked about it. |
+| `:rises(variable, level)`, `:falls(variable, level)` | When the variable reaches the level, to within its tolerance, or an event makes it jump to or over it. The level may be its bound. Passing and returning within one step counts, and starting at or beyond the level doesn't. It can only happen again once the variable has been more than a tolerance back. |
+
+| `action` | What it does |
+|-|-|
+| `:note`, the default | It's only listed. Noting a level changes no point of the run. |
+| `:change` | The third argument of `solve` is given the event's position in the list, the time and the values, and returns new ones. It may fail, as the rates may. |
+| `:finish` | The run succeeds there, and no later event happens. |
+
+- Events at one time go in the order listed, except that a level which a jump sets off comes next. Each sees the values that the last one left.
+- After a set time or a change, algebraic variables are corrected as at the start, whatever `bad_start` is.
+- The run stops with `:event_failed(EventFailure { event, fault })` if new values are the wrong number, aren't finite, are outside the bounds, can't be made to meet the constraints or have rates that aren't finite. So it does if an event would happen twice at one time.
+- A time or a level that isn't finite is refused, and so is a variable that doesn't exist. So are a rising and a falling event on one variable, both changing values, whose levels are within two tolerances.
 
 ## The solution
 | | |
 |-|-|
-| `points` | The start and each accepted step, with its `time`, `values` and `order`. |
+| `points` | The start and each accepted step, with its `time`, `values` and `order`. A point at an event's time has the values afterward, and the first event there has the step's own as `before`. |
 | `last()` | The last of those. |
-| `at(time)` | The values at any time in the run, or none outside it. |
+| `at(time)` | The values at any time in the run, or none outside it. At an event's time they're those afterward, and the two sides are never blended. |
 | `corrections` | Each starting value that was changed, as `variable`, `given` and `corrected`. |
+| `events` | What happened, in order: the `event`'s position in your list, its `time`, the values `before` and `after`, and its own `corrections`. |
+| `finished_by` | The position of the event that finished the run, if one did. |
 | `effort` | `attempted_steps`, `accepted_steps`, `rejected_steps`, `failed_solves`, `rate_calls`, `slope_matrices` and `factorizations`. |
 
 `solve` can fail with:
 - `Refusal`, before any step, if the problem makes no sense or its start can't be made to meet the constraints within the bounds.
-- `Stopped`, if the end can't be reached, as when the solution blows up or is led beyond a bound. It has the `reason`, and the solution so far as `partial`.
-- `WrongRateCount`, or the rate function's own failure.
+- `Stopped`, if the end can't be reached, as when the solution blows up, it's led beyond a bound or an event fails. It has the `reason`, and the solution so far as `partial`.
+- `WrongRateCount`, or the failure of your own rates or rule.
 
 ## Limits
-- The constraints have to fix the algebraic variables directly (index 1). If one of those would jump, the run stops there. Solve each side of the jump as its own problem, and the second start will be corrected.
+- The constraints have to fix the algebraic variables directly (index 1). If one of those would jump, the run stops there, unless you list an event for it.
+- The search for a correction inside the bounds tries your guess and nine others. It can miss a solution that's next to a pole, so multiply a constraint out where you can.
 - A constraint that only jumps across zero can't be told from a very steep one. So a start is reported as corrected to the jump, though the constraint isn't met there. The run then usually stops at once, but an empty span succeeds.
-- A step can't be shorter than about 1e-15 times the current time. That can stop a run as early as time 10, if an input jumps and sets a variable at zero moving at 1e6. If something very sudden happens, begin a new problem there with its time counted from 0.
+- A step can't be shorter than about 1e-15 times the current time. That can stop a run as early as time 10, if an input jumps and sets a variable at zero moving at 1e6. An event at the jump mends that. If something is too sudden even so, begin a new problem there with its time counted from 0.
 - The answers can't be better than your rates. Adding a slow rate to a huge flow, and then taking off the reverse flow, rounds the slow one away, and a long run may then crawl, or succeed without that rate. Work out a fast equilibrium's net flow first, as in `(forward - back) + slow`.
 - A power below 1 takes its reagent all the way to zero, so give it a lower bound, or a value beyond there as in `max(y, 0.0).sqrt()`. Otherwise the run stops at that point.
-- A run can't tell its own errors from a breach of a bound that's no bigger. A variable that's turning back within its estimated errors is held at the bound, at about a step for each tolerance there, and by no more than 10,000 of them in the whole run. So `y' = sin(t)` from 0, with a lower bound of 0, stops at its second touch. A variable that's algebraic, or that arrives at full speed just as its rate is switched off, gets no such allowance. For either, raise its absolute tolerance to the run's real error, or leave its bound out.
+- A run can't tell its own errors from a breach of a bound that's no bigger. A variable that's turning back within its estimated errors is held at the bound, at about a step for each tolerance there, and by no more than 10,000 of them in the whole run. So `y' = sin(t)` from 0, with a lower bound of 0, stops at its second touch. A variable that's algebraic, or that arrives at full speed just as its rate is switched off, with no set time there, gets no such allowance. For either, raise its absolute tolerance to the run's real error, or leave its bound out.
 - A species that falls below its absolute tolerance may be set to a bound of zero, and one that only grows from itself then never comes back.
+- After each event but a noted level, the steps start again, tiny and at order 1. That costs 25 to 50 attempts and about half as many factorizations, so a run with over 20,000 events may need a higher `max_attempts`. Watching levels makes a small system's steps two or three times slower.
+- A level is judged by the run's own values, whose error is often tens of tolerances. So one that the true solution only just reaches, or only nears, may or may not happen. A variable that creeps to within a tenth of a tolerance has reached it.
+- A variable may move by over its tolerance between one float of time and the next, as one moving at 1 does at a level of 0 after time 1e7. Its event still happens once, but only within that much of the level.
+- A ball whose bounces fall below a tolerance goes through its floor, since it's never far enough back. Make the floor a bound too, and the run stops there.
+- If a constraint jumps at a set time that's at the start, the start is judged by the rates after the jump. So it's the start that's corrected, or refused.
 - The slope matrix is dense. A rod of 1,000 cells takes about half a second, and one of 2,000 about two seconds. A system of two variables takes over a million steps a second, and about half as many with bounds.
 
 ## What's proved, and what's only tested
@@ -84,27 +133,33 @@ These are proved for stopped runs as well as finished ones, in the floating-poin
 - The solve's values are one correction, of at most a tolerance, from a trial at which that same equation passed a check. Either no equation had more than a tenth of a tolerance left and no constraint had anything, or the correction was at most a fiftieth of a tolerance and a probe of the rates nearby confirmed it. That the probe is right, and so that the step is within the tolerances of its equation's exact solution, is only tested.
 - Its error, as estimated for the recorded time and order, is within your tolerances in every variable. That the estimate is close to the true error is only tested.
 - If it takes a variable across zero, the check for a false crossing was made on that very step, and found none. That it recognizes one is only tested.
+- Its equation goes through no point from before the steps last started again, and it doesn't pass the set time that the run takes to be next.
 
 **The run**
-- It begins at `from`. A finished run ends exactly at `to`, and a stopped one before it.
-- The order changes by at most one from each attempt to the next, and from each accepted step to the next. It stays between 1 and `max_order`.
+- It begins at `from`. A finished run ends exactly at `to`, or else at a finishing event, which is the last one listed and the one that `finished_by` names. A stopped one ends before `to`, unless an event failed there.
+- The order changes by at most one from each attempt to the next, and from each accepted step to the next, across events too. It stays between 1 and `max_order`.
 - No point's time is more than `max_step` after the one before.
-- There are never more than `max_attempts` attempts, and a run is only out of attempts when it has had them all. Otherwise it only stops after a rejection, and gives that rejection's reason: either the step overshot a bound, or it was judged to be the shortest. That it really was the shortest is only tested.
-- Your rate function is only called at times within the span, with finite values, and during a step only at that step's time. That its results reach the solver unchanged is only tested.
+- There are never more than `max_attempts` attempts, and a run is only out of attempts when it has had them all. Otherwise, unless an event fails, it only stops after a rejection, and gives that rejection's reason: either the step overshot a bound, or it was judged to be the shortest. That it really was the shortest is only tested.
+- Your rate function is only called with finite values. A step only wants the rates at its own time, and a time is only moved if it's outside the range that's clear of set times. The run's range is always within the span, and with no events it's the whole span. That each call goes by the run's own range, and so is within the span, is only tested, on every call in nearly every test of a whole run. So is that the results reach the solver unchanged, or extended in a straight line next to a set time.
 
 **Bounds**
-- No value of any point, of any correction or from `at` is below the lower bound that you gave it, or above the upper one.
+- No value of any point, of any correction to the start, from before or after an event or from `at` is below the lower bound that you gave it, or above the upper one.
 - That a run stops when its equations lead beyond a bound, that it names the right variable, and that it doesn't stop when they only reach one, is only tested.
 
 **The account**
 - Attempted steps equal accepted plus rejected steps, and there's one point for each accepted step, after the start.
-- `attempted_steps` and `failed_solves` are the numbers of steps that were really tried and of inner solves that really failed. `slope_matrices` and `factorizations` are the numbers of times that the steps really set out to estimate slopes and to factor them. The total of `rate_calls` is only tested, against the real calls in nearly every test of a whole run.
+- `attempted_steps` and `failed_solves` are the numbers of steps that were really tried and of inner solves that really failed. `slope_matrices` and `factorizations` are the numbers of times that the steps really set out to estimate slopes and to factor them. With events, that's proved of each attempt, and that an event leaves the counts alone, but not of their total. The total of `rate_calls` is only tested, against the real calls in nearly every test of a whole run.
 
 **The start**
-- The first point has your starting values, apart from the corrections that are listed. Each of those is to an algebraic variable, and gives its true old and new values. With `:refuse` there are none.
+- The run begins with your starting values, before any event there, apart from the corrections that are listed. Each of those is to an algebraic variable, and gives its true old and new values. With `:refuse` there are none.
 - Every algebraic variable begins within its tolerance of the value that the search for a consistent start found. Those values passed a check that the constraints decide them. That the check is right, that they meet the constraints, and that they're found when they exist, is only tested.
-- A problem's own fields are refused just when they make no sense, such as a backward span, a tolerance of zero or a start outside its bounds. Which `Refusal` you get is only tested.
+- A problem's own fields are refused just when they make no sense, such as a backward span, a tolerance of zero, a start outside its bounds or levels that would chatter. Which `Refusal` you get is only tested.
 
-Checked on every step, with a panic if it's false: time moves forward, and not past `to`. Indexes and counts are guarded, and it isn't proved that a run never panics, that it ends, or that a step which could be accepted is.
+**Events**
+- Only an event changes a point's values, and it's then listed with the true ones before and after. One that fails leaves the solution as it was. The list is in order of time, and within the run.
+- An event that isn't a `:change` alters nothing but algebraic variables, each of which is in its `corrections`. That a change's values are your rule's, apart from those, is only tested.
+- That no event is missed or happens twice, that each is at its set time or its level, their order at one time, that `at` never blends two sides, and that noting a level changes no point, is only tested. Drawn runs are read back, and their passages and set times are counted again.
 
-Everything else that's numerical is only tested, including accuracy at and between the points, the choice of step sizes, and when slopes are reused or replaced. The tests compare with exact answers, with published ones (Robertson, Van der Pol, the Oregonator, HIRES and Akzo Nobel), and with an explicit method on generated reaction networks. In generated systems whose fast processes end, with bounds and without, they solve every accepted step again with exact slopes, and estimate its error again.
+Checked on every step, with a panic if it's false: time moves forward, and not past `to`. At an event it's checked that the order has come down to 1 before the steps start again, and that a level isn't noted before the last event. Indexes and counts are guarded, and it isn't proved that a run never panics, that it ends, or that a step which could be accepted is.
+
+Everything else that's numerical is only tested, including accuracy at and between the points, the choice of step sizes, and when slopes are reused or replaced. The tests compare with exact answers, with published ones (Robertson, Van der Pol, the Oregonator, HIRES and Akzo Nobel), and with an explicit method on generated reaction networks. In generated systems whose fast processes end, with bounds, with events and with neither, they solve every accepted step again with exact slopes, and estimate its error again.
