@@ -1,9 +1,7 @@
 # Notes
 
 ## Open questions about the spec
-Each says what happens today, and then what could be done instead.
-1. **Which rates judge the start, when a set time is at the start and a constraint jumps there?** It mustn't matter which side the instant has, and the rates are never asked about a time before the span. So the start is judged by the rates that follow it. The jump is then reported as the start's correction and not the event's, sets off no level, and is refused with `bad_start: :refuse`. The start could instead be judged by the rates a moment before `from`.
-2. **What should happen when no time has a variable within its tolerance of a level?** One that moves at 1 through a level of 0 after time 1e7 goes further than that from one float of time to the next. The event still happens once, within that much of the level, and one that halts the run happens on the near side. The run could instead stop there.
+None.
 
 ## Rules that must always hold
 1. A step whose inner solve failed never gets into my trajectory, and nor does one whose estimated error is over my tolerances.
@@ -21,12 +19,17 @@ Each says what happens today, and then what could be done instead.
 13. No event is missed or happens twice. Each set time in the run has its event once, and so does each passage from over a tolerance short of a level to over a tolerance beyond.
 14. Values at an event's own time are those afterward, and no value between points blends the two sides.
 15. Noting a level changes no point of the run.
+16. My rates are only asked about finite values, at times in the span. My slopes are only asked about finite values too, at times when my rates could be, so never at a set time where they may jump.
+17. The account gives the true number of calls of my rates and of my slopes.
+18. If I pass no slopes, my code needn't allow for them, and they change no point of my run. If I do, they needn't be exact, and all of these rules still hold.
 
 ## Other rules
-The owner has settled the first three, which are readings of the spec. Those about events come last.
+The owner has settled the first five. The rest of those about events come last.
 - The caller lists the variables that constraints fix, and the rate function returns, in each one's place, an amount that has to be zero. The constraints have to fix those variables directly (index 1). Others, such as a pendulum's length, are refused.
 - A bad start is corrected if that can be done by moving only the constrained variables, and the caller hasn't asked for a refusal. Otherwise it's refused.
 - The order changes by at most one both from one attempt to the next, and from one accepted step to the next.
+- A start at a set time is judged by the rates that follow it. So a constraint's jump there is reported as the start's correction and not the event's, sets off no level, and is refused with `bad_start: :refuse`.
+- A variable may move by over its tolerance from one float of time to the next, so that no time has it at its level. Its event still happens once, within that much of the level, and one that halts the run happens on the near side.
 - A starting value counts as breaking a constraint when it's more than its own tolerance from the value that meets it. A closer one is left as it is, and isn't reported.
 - Where a constraint has several solutions, the correction is whichever one Newton's method reaches from the guess. If that's none, or is outside the bounds, it's sought inside them, first from the guess and then from others that are spread between the bounds. A guess where the constraint is flat may be refused.
 - Constraints count as met where Newton's method settles and comes back to after a push, or where they all change sign together within a tolerance. So one that jumps across zero can be corrected to its jump, and the run then usually stops at its first step.
@@ -42,6 +45,8 @@ The owner has settled the first three, which are readings of the spec. Those abo
 - While an algebraic variable is at a bound, another variable may be moved by up to a tenth of its tolerance in a step, so that the constraints still hold when values are brought back to their bounds.
 - A step counts as having too large an error, however small its estimate, if it takes a variable across zero to where the rates aren't finite, or to where its rate leads further away although it couldn't have carried it across. A rate at zero counts as unable to if it points back or is zero, or if it's both less than half the rate beyond and too slow to cover half the way to zero in the step. One variable's crossing only excuses another's if it was itself carried over, and really carries that one. A crossing has to pass both by the rates as they are, and by what they come to once fast and algebraic variables have settled. But where the rates are straight beyond zero, a crossing is only false if the variables that are leaving do so with no help from the rest, since spent ones die away on either side.
 - The slopes are probed once in 32 solves, and replaced if they're no longer true. So a slow process may stand still for that many steps after a fast one ends.
+- An inner solve that needs a new matrix asks the caller's rule first. It only estimates if an entry isn't finite, or the caller's slopes don't work.
+- Slopes with the wrong number of rows, or of entries in any row, fail the run, even if an entry isn't finite too. The number of rows is reported first, and then the first row that's wrong.
 - A step that's rejected at the shortest size stops the run. Not even a sudden change is crossed by a step that's over the tolerances.
 - The first step is about 1e-16 of the span, or the shortest there is at that time. So is the first after any event but a noted level. So an input that builds up from there is seen without a `max_step`, unless it's over by then.
 - The start's `order` is 0, and the first step's is 1.
