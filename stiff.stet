@@ -6,6 +6,7 @@ import ./solver/bdf
 import ./solver/events
 import ./solver/problem as problems
 import ./solver/region
+import ./solver/slopes as slope_matrices
 import ./solver/solution
 import ./solver/start
 import ./solver/stepper
@@ -28,6 +29,7 @@ pub type Occurrence = solution.Occurrence
 
 pub type Refusal = problems.Refusal
 pub type WrongRateCount = stepper.WrongRateCount
+pub type WrongSlopeCount = slope_matrices.WrongSlopeCount
 pub type Stopped = stepper.Stopped
 pub type StopReason = stepper.StopReason
 pub type Rejection = solution.Rejection
@@ -60,7 +62,37 @@ pub fn solve<E>(
     problem.max_attempts is some(limit) and stop.partial.effort.attempted_steps == limit
   }
 
-  stepper.run(problem, rates, change)
+  stepper.run(problem, rates, slope_matrices.none_given, change)
+}
+
+// As `solve`, but the steps ask `slopes(time, values)` before they estimate a slope matrix. It
+// returns a row for each rate or constraint, with that one's slope in each variable, and they
+// needn't be exact. It's only called where `rates` could be. If it returns a number that isn't
+// finite, that matrix is estimated. If it fails, so does the run.
+pub fn solve_with_slopes<E>(
+  problem: Problem,
+  rates: fn(F64, [F64]) -> List<F64> fails E,
+  slopes: fn(F64, [F64]) -> List<List<F64>> fails E,
+  change: fn(Int, F64, [F64]) -> List<F64> fails E = no_rule,
+) -> Solution fails Refusal | WrongRateCount | WrongSlopeCount | Stopped | E {
+  claim if succeeds {
+    is_faithful(result, problem) and stepper.is_complete(result, problem)
+  }
+
+  claim if fails Stopped(stop) {
+    is_faithful(stop.partial, problem) and stepper.is_cut_short(stop.partial, stop.reason, problem)
+  }
+
+  // A run is only out of attempts once it has had every one that it was allowed.
+  claim if fails Stopped(stop) and stop.reason is :out_of_attempts {
+    problem.max_attempts is some(limit) and stop.partial.effort.attempted_steps == limit
+  }
+
+  stepper.run(problem, rates, (time, values) => {
+    rows = slopes(time, values)
+    slope_matrices.check_shape(rows, values.size)
+    rows
+  }, change)
 }
 
 // Stands in when no rule is passed. It gives no values, so an event that needs some stops the run.

@@ -1,5 +1,5 @@
 // The inner solve: Newton's method for one step's equation. It keeps its slope matrix from step to
-// step, and only estimates a new one when the old one no longer leads to an answer.
+// step, and only gets a new one when the old one no longer leads to an answer.
 
 import ./bdf { Equation }
 import ./lu { Matrix }
@@ -50,12 +50,14 @@ pub type Newton {
 
 pub fn Newton.new() -> Newton { Newton {} }
 
+// `given_slopes` returns the caller's own slopes, if there are any.
 pub fn Newton.solve<E>(
   edit self,
   equation: Equation,
   guess: [F64],
   variables: Variables,
   rates: fn(F64, [F64]) -> List<F64> fails E,
+  given_slopes: fn(F64, [F64]) -> Matrix? fails E = slopes.none_given,
 ) -> Outcome fails E {
   // The answer is one small correction from values at which this very equation passed a check.
   spec own = Residuals { equation, variables }
@@ -75,6 +77,14 @@ pub fn Newton.solve<E>(
   with_old_slopes = @iterate(residuals, edit disposable, rates)
   if with_old_slopes is :converged(_) { return with_old_slopes }
 
+  // The caller's slopes needn't be exact, so a solve doesn't fail until estimated ones have too.
+  if slopes.usable(given_slopes(equation.time, trial.values)) is some(given) {
+    @renew_slopes(given)
+    disposable = copy trial
+    with_given_slopes = @iterate(residuals, edit disposable, rates)
+    if with_given_slopes is :converged(_) { return with_given_slopes }
+  }
+
   for nudging in nudgings {
     invariant @has_counted_work_since(old self)
 
@@ -84,10 +94,9 @@ pub fn Newton.solve<E>(
       :fine => slopes.fine_nudges(trial.values, variables.absolute)
     }
 
-    @slopes =
+    estimated =
       slopes.estimate(trial.values, trial.results, nudges, values => rates(equation.time, values))
-    @factored = none
-    @slope_matrices += 1
+    @renew_slopes(estimated)
     outcome = @iterate(residuals, edit trial, rates)
     if outcome is :converged(_) { return outcome }
   }
@@ -96,9 +105,14 @@ pub fn Newton.solve<E>(
   :failed
 }
 
+fn Newton.renew_slopes(edit self, take matrix: Matrix?) {
+  (@slopes, @factored) = (matrix, none)
+  @slope_matrices += 1
+}
+
 // The counts have gone up by the calls that were really made.
 pub spec fn Newton.has_counted_work_since(self, before: Newton) -> Bool {
-  @slope_matrices == before.slope_matrices + slopes.estimate.calls.size
+  @slope_matrices == before.slope_matrices + slopes.matrices_so_far()
     and @factorizations == before.factorizations + lu.factor.calls.size
 }
 

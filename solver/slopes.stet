@@ -1,4 +1,5 @@
-// Estimates a function's slope matrix (its Jacobian) by nudging one variable at a time.
+// A function's slope matrix (its Jacobian), as the caller gives it, or as it's estimated by nudging
+// one variable at a time.
 
 import ./lu { Matrix }
 
@@ -7,6 +8,43 @@ const relative_nudge = 1.5e-8
 
 // A fine nudge is this share of an ordinary one, at most.
 const fine_share = 1e-4
+
+// The caller's slopes didn't have a row for each variable, or if `row` is given, that one didn't
+// have an entry for each.
+pub data WrongSlopeCount { expected: Int, found: Int, row: Int? = none }
+
+pub WrongSlopeCount is Shown {
+  fn text(self) -> Text {
+    what = match @row {
+      some(i) => "{@found.with_noun("entry", "entries")} in row {i}"
+      none => @found.with_noun("row", "rows")
+    }
+
+    "the slope function returned {what}, and not {@expected}"
+  }
+}
+
+// Stands in when the caller has no slope function.
+pub fn none_given(_time: F64, _values: [F64]) -> Matrix? { none }
+
+// Fails unless the caller's slopes are for this many variables.
+pub fn check_shape(rows: Matrix, size: Int) fails WrongSlopeCount {
+  if rows.size != size { fail WrongSlopeCount { expected: size, found: rows.size } }
+  if rows.find_where(row => row.size != size) is some(i) {
+    fail WrongSlopeCount { expected: size, found: rows[i].size, row: i }
+  }
+}
+
+// The caller's slopes, unless one of them isn't finite.
+pub fn usable(take given: Matrix?) -> Matrix? {
+  rows = try take given
+  if rows.all(row => row.all(slope => slope.is_finite())) { rows } else { none }
+}
+
+// One that's estimated because the caller's wasn't usable only counts once.
+pub spec fn matrices_so_far() -> Int {
+  estimate.calls.size + usable.calls.count(call => call.result is some(some(_)))
+}
 
 // How far to nudge each variable. It's never less than the absolute tolerance, or a variable at
 // zero would be lost in the rounding of a sum such as `a + b - 1`.

@@ -13,7 +13,10 @@ pub data Effort {
   failed_solves: Int = 0,
   // Every call of the rate function, including those that estimate slopes.
   rate_calls: Int = 0,
-  // How often the steps estimated a new slope matrix, and how often they factored one.
+  // Every call of the caller's slope function, if there is one.
+  slope_calls: Int = 0,
+  // How often the steps took a new slope matrix, given or estimated, and how often they factored
+  // one.
   slope_matrices: Int = 0,
   factorizations: Int = 0,
 }
@@ -21,8 +24,9 @@ pub data Effort {
 pub Effort is Shown {
   fn text(self) -> Text {
     steps = "{@accepted_steps} accepted, {@rejected_steps} rejected"
+    given = if @slope_calls > 0 { "slope calls: {@slope_calls}, " } else { "" }
     "attempted steps: {@attempted_steps} ({steps}), failed solves: {@failed_solves}, "
-      + "rate calls: {@rate_calls}, slope matrices: {@slope_matrices}, "
+      + "rate calls: {@rate_calls}, {given}slope matrices: {@slope_matrices}, "
       + "factorizations: {@factorizations}"
   }
 }
@@ -185,8 +189,9 @@ internal fn Solution.reject(edit self, why: Rejection) {
 internal fn Solution.record_work(
   edit self,
   rate_calls: Int,
+  slope_calls: Int,
   slope_matrices: Int,
   factorizations: Int,
 ) {
-  @effort = Effort { ..@effort, rate_calls, slope_matrices, factorizations }
+  @effort = Effort { ..@effort, rate_calls, slope_calls, slope_matrices, factorizations }
 }

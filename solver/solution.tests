@@ -48,9 +48,12 @@ test "a rejected step is counted, and leaves no point" {
   solution.reject(:solve_failed)
   solution.reject(:error_too_large)
   solution.reject(:error_too_large)
-  solution.record_work(30, 5, 6)
+  solution.record_work(30, 0, 5, 6)
   expect solution.points == squares().points
   expect "{solution.effort}"
     == "attempted steps: 7 (4 accepted, 3 rejected), failed solves: 1, rate calls: 30, "
       + "slope matrices: 5, factorizations: 6"
+
+  solution.record_work(30, 2, 5, 6)
+  expect "{solution.effort}".contains("rate calls: 30, slope calls: 2, slope matrices: 5")
 }

@@ -5,7 +5,7 @@ import ./control { Control, Errors }
 import ./events { EventFailure, EventFault }
 import ./fit { Fit }
 import ./levels { Levels, Overrun }
-import ./lu
+import ./lu { Matrix }
 import ./newton { Newton }
 import ./problem as problems { Order, Problem, Refusal, Variables }
 import ./region as regions { Breach, Region }
@@ -121,9 +121,11 @@ pub spec fn keeps_to_max_attempts(effort: Effort, problem: Problem) -> Bool {
   if problem.max_attempts is some(limit) { effort.attempted_steps <= limit }
 }
 
+// `given_slopes` returns none just if the caller has no slope function.
 pub fn run<E>(
   problem: Problem,
   rates: fn(F64, [F64]) -> List<F64> fails E,
+  given_slopes: fn(F64, [F64]) -> Matrix? fails E,
   change: fn(Int, F64, [F64]) -> List<F64> fails E,
 ) -> Solution fails Refusal | WrongRateCount | Stopped | E {
   // The account counts the calls that were really made.
@@ -148,22 +150,34 @@ pub fn run<E>(
   // Nothing but an event changes a point.
   claim never uses Solution.jump except [Stepper.happen]
 
-  var rate_calls = 0
-  (stepper, stop) = integrate(problem, (time, values) => {
-    claim rate_calls == old rate_calls + checked_rates.calls.size
+  var rate_calls = 0, slope_calls = 0
+  (stepper, stop) = integrate(
+    problem,
+    (time, values) => {
+      claim rate_calls == old rate_calls + checked_rates.calls.size
 
-    // The stepper claims this of its stretch, but a proof can't follow that into a closure.
-    if not (problem.from <= time <= problem.to) { panic("a stretch keeps to the span") }
+      // The stepper claims this of its stretch, but a proof can't follow that into a closure.
+      if not (problem.from <= time <= problem.to) { panic("a stretch keeps to the span") }
 
-    // A trial that has overflowed is hopeless, and the caller's function shouldn't have to expect
-    // it.
-    if not values.all(value => value.is_finite()) { return List.filled(values.size, F64.nan()) }
-    rate_calls += 1
-    checked_rates(time, values, rates)
-  }, change)
+      // A trial that has overflowed is hopeless, and the caller's function shouldn't have to expect
+      // it.
+      if not values.all(value => value.is_finite()) { return List.filled(values.size, F64.nan()) }
+      rate_calls += 1
+      checked_rates(time, values, rates)
+    },
+    (time, values) => {
+      if not values.all(value => value.is_finite()) { return none }
+      given = given_slopes(time, values)
+      if given is not none { slope_calls += 1 }
+      given
+    },
+    change,
+  )
 
   var finished = take stepper.solution
-  finished.record_work(rate_calls, stepper.newton.slope_matrices, stepper.newton.factorizations)
+  finished.record_work(
+    rate_calls, slope_calls, stepper.newton.slope_matrices, stepper.newton.factorizations,
+  )
   if stop is some(reason) { fail Stopped { reason, partial: finished } }
   finished
 }
@@ -174,7 +188,7 @@ spec fn is_true_account(effort: Effort) -> Bool {
   effort.attempted_steps == Stepper.attempt.calls.size
     and effort.failed_solves == failed_solves_so_far()
     and Stepper.advance.calls.size == 1
-    and any Stepper.advance(advanced, _, _) returned _ {
+    and any Stepper.advance(advanced, _, _, _) returned _ {
       effort.slope_matrices == advanced.newton.slope_matrices
         and effort.factorizations == advanced.newton.factorizations
     }
@@ -200,10 +214,11 @@ fn checked_rates<E>(
 fn integrate<E>(
   problem: Problem,
   rates: fn(F64, [F64]) -> List<F64> fails E,
+  given_slopes: fn(F64, [F64]) -> Matrix? fails E,
   change: fn(Int, F64, [F64]) -> List<F64> fails E,
 ) -> (Stepper, StopReason?) fails Refusal | E {
   var stepper = Stepper.new(problem, rates)
-  stop = stepper.advance(rates, change)
+  stop = stepper.advance(rates, given_slopes, change)
   (stepper, stop)
 }
 
@@ -211,6 +226,7 @@ fn integrate<E>(
 fn Stepper.advance<E>(
   edit self,
   rates: fn(F64, [F64]) -> List<F64> fails E,
+  given_slopes: fn(F64, [F64]) -> Matrix? fails E,
   change: fn(Int, F64, [F64]) -> List<F64> fails E,
 ) -> StopReason? fails E {
   proved require @is_unused()
@@ -224,7 +240,7 @@ fn Stepper.advance<E>(
   }
 
   // No attempt goes past the limit, even in a run that the rate function then fails.
-  claim before Stepper.attempt(_, _) {
+  claim before Stepper.attempt(_, _, _) {
     if old @problem.max_attempts is some(limit) { Stepper.attempt.calls.size < limit }
   }
 
@@ -254,7 +270,7 @@ fn Stepper.advance<E>(
     }
 
     is_last_chance = @control.is_at_shortest(@solution.last().time)
-    match @attempt_in_stretch(rates) {
+    match @attempt_in_stretch(rates, given_slopes) {
       some(:rejected(why)) if is_last_chance => return :step_too_small(why)
       some(:overshot(breach)) => {
         is_spent = @strain.is_spent(breach, @solution.last().values, @variables)
@@ -448,8 +464,11 @@ fn Stepper.latest_end(self, order: Int) -> F64 {
   if @timetable.next_time() is some(time) { control.latest_end(time, order) } else { @problem.to }
 }
 
-fn Stepper.attempt_in_stretch<E>(edit self, rates: fn(F64, [F64]) -> List<F64> fails E) -> Setback?
-    fails E {
+fn Stepper.attempt_in_stretch<E>(
+  edit self,
+  rates: fn(F64, [F64]) -> List<F64> fails E,
+  given_slopes: fn(F64, [F64]) -> Matrix? fails E,
+) -> Setback? fails E {
   // A step only wants the rates at its own time, whether for the solve, the slopes, the probe or a
   // crossing.
   claim before Stretch.rates_at(_, time, _, _) {
@@ -457,11 +476,18 @@ fn Stepper.attempt_in_stretch<E>(edit self, rates: fn(F64, [F64]) -> List<F64> f
   }
 
   stretch = @timetable.stretch
-  @attempt((time, y) => stretch.rates_at(time, y, rates))
+  @attempt(
+    (time, y) => stretch.rates_at(time, y, rates),
+    (time, y) => stretch.slopes_at(time, y, given_slopes),
+  )
 }
 
 // Tries one step, and returns why it was rejected, if it was.
-fn Stepper.attempt<E>(edit self, rates: fn(F64, [F64]) -> List<F64> fails E) -> Setback? fails E {
+fn Stepper.attempt<E>(
+  edit self,
+  rates: fn(F64, [F64]) -> List<F64> fails E,
+  given_slopes: fn(F64, [F64]) -> Matrix? fails E,
+) -> Setback? fails E {
   spec earlier = old @solution.points
 
   // A step is only accepted with the very values that its inner solve converged to, unless some are
@@ -528,7 +554,7 @@ fn Stepper.attempt<E>(edit self, rates: fn(F64, [F64]) -> List<F64> fails E) -> 
   inside = @region.guess(@solution.last().values, guess)
   outcome = @newton.solve(equation, inside, @variables, (asked, trial) => {
     @region.rates_at(trial, @variables, y => rates(asked, y))
-  })
+  }, given_slopes)
 
   :converged(solved) = outcome else {
     @solution.reject(:solve_failed)

@@ -1,5 +1,6 @@
 // The set times that a run has yet to reach, and which side of each its rates are taken from.
 
+import ./lu { Matrix }
 import ./problem { Problem, shortest_step }
 
 data Entry { time: F64, event: Int }
@@ -109,6 +110,18 @@ pub inline fn Stretch.rates_at<E>(
   reach = (time - near) / (near - far)
   for i, further in rates(far, values) { results[i] += reach * (results[i] - further) }
   results
+}
+
+// The caller's slopes at a time in the stretch. They needn't be exact, so next to a set time
+// they're just held.
+pub inline fn Stretch.slopes_at<E>(
+  self,
+  time: F64,
+  values: [F64],
+  given_slopes: fn(F64, [F64]) -> Matrix? fails E,
+) -> Matrix? fails E {
+  (near, _) = @times_to_ask(time)
+  given_slopes(near, values)
 }
 
 // The nearest time that's clear of a set one, and if that isn't this time, another that's further

@@ -34,16 +34,71 @@ pub fn watched_run(
   var calls = 0, reason: stiff.StopReason? = none
   solution = stiff.solve(problem, (time, values) => {
     calls += 1
-    if not (problem.from <= time <= problem.to) { panic("asked for rates at time {time}") }
-    if not values.all(value => value.is_finite()) { panic("asked for rates at {values}") }
+    check_question(problem, time, values)
     rates(time, values)
   }, change) catch Stopped(stop) {
     reason = stop.reason
     stop.partial
   }
 
+  expect (solution.effort.rate_calls, solution.effort.slope_calls) == (calls, 0)
+  expect_sound_run(problem, solution, reason)
+  (solution, reason)
+}
+
+pub fn solved_with_slopes(
+  problem: Problem,
+  rates: fn(F64, [F64]) -> List<F64>,
+  slopes: fn(F64, [F64]) -> List<List<F64>>,
+  change: fn(Int, F64, [F64]) -> List<F64> = unchanged,
+) -> Solution {
+  (solution, reason) = watched_run_with_slopes(problem, rates, slopes, change)
+  expect reason is none
+  solution
+}
+
+pub fn watched_run_with_slopes(
+  problem: Problem,
+  rates: fn(F64, [F64]) -> List<F64>,
+  slopes: fn(F64, [F64]) -> List<List<F64>>,
+  change: fn(Int, F64, [F64]) -> List<F64> = unchanged,
+) -> (Solution, stiff.StopReason?) {
+  var rate_calls = 0, slope_calls = 0, reason: stiff.StopReason? = none
+  var rate_times = Set<u64>(), slope_times = Set<u64>()
+  solution = stiff.solve_with_slopes(
+    problem,
+    (time, values) => {
+      rate_calls += 1
+      rate_times.add(time.bits())
+      check_question(problem, time, values)
+      rates(time, values)
+    },
+    (time, values) => {
+      slope_calls += 1
+      slope_times.add(time.bits())
+      check_question(problem, time, values)
+      if problem.events.any(event => event.when == :time(time)) { panic("{time} is a set time") }
+      slopes(time, values)
+    },
+    change,
+  ) catch Stopped(stop) {
+    reason = stop.reason
+    stop.partial
+  }
+
+  expect (solution.effort.rate_calls, solution.effort.slope_calls) == (rate_calls, slope_calls)
+  expect rate_times.has_all(slope_times)
+  expect_sound_run(problem, solution, reason)
+  (solution, reason)
+}
+
+fn check_question(problem: Problem, time: F64, values: [F64]) {
+  if not (problem.from <= time <= problem.to) { panic("asked about time {time}") }
+  if not values.all(value => value.is_finite()) { panic("asked about {values}") }
+}
+
+fn expect_sound_run(problem: Problem, solution: Solution, reason: stiff.StopReason?) {
   effort = solution.effort
-  expect effort.rate_calls == calls
   expect effort.attempted_steps == effort.accepted_steps + effort.rejected_steps
   if problem.max_attempts is some(limit) { expect effort.attempted_steps <= limit }
   if reason is some(:out_of_attempts) { expect problem.max_attempts == effort.attempted_steps }
@@ -60,8 +115,6 @@ pub fn watched_run(
     expect 1 <= after.order <= problem.max_order
     expect after.values.all(value => value.is_finite())
   }
-
-  (solution, reason)
 }
 
 fn expect_true_events(problem: Problem, solution: Solution, reason: stiff.StopReason?) {

@@ -1,0 +1,179 @@
+// Slopes that the caller gives.
+
+import math { pi }
+import stiff {
+  Correction, Event, Problem, Refusal, Solution, Stopped, WrongRateCount, WrongSlopeCount,
+}
+import ./helpers { solved, solved_with_slopes, values_at, watched_run_with_slopes }
+
+type Rows = List<List<F64>>
+
+test "a rod's slopes save the two rate calls for each cell" {
+  cells = 500
+  start = List.filled_by(cells, i => 100.0 * (pi * F64(i + 1) / 501.0).sin())
+  problem = Problem { start, to: 10.0 }
+  given = solved_with_slopes(problem, rod, (_, _) => {
+    List.filled_by(cells, i => List.filled_by(cells, j => match (i - j).abs() {
+      0 => -2e4
+      1 => 1e4
+      else => 0.0
+    }))
+  })
+
+  expect given.last().values[249].is_near(1.96027, 1e-4)
+  expect given.effort.rate_calls < 400 and 1 <= given.effort.slope_calls <= 3
+
+  estimated = solved(problem, rod).effort
+  expect (estimated.rate_calls, estimated.slope_calls) == (1196, 0)
+}
+
+fn rod(_time: F64, y: [F64]) -> List<F64> {
+  List.filled_by(
+    y.size,
+    i => 1e4 * ((y.get(i - 1) else 0.0) - 2.0 * y[i] + (y.get(i + 1) else 0.0)),
+  )
+}
+
+const network = Problem { start: [1.0, 0.0, 0.0], to: 40.0 }
+
+fn robertson(_time: F64, y: [F64]) -> List<F64> {
+  (slow, back, fast) = (0.04 * y[0], 1e4 * y[1] * y[2], 3e7 * y[1] * y[1])
+  [back - slow, slow - back - fast, fast]
+}
+
+fn robertson_slopes(_time: F64, y: [F64]) -> Rows {
+  (b, c) = (y[1], y[2])
+  [[-0.04, 1e4 * c, 1e4 * b], [0.04, -1e4 * c - 6e7 * b, -1e4 * b], [0.0, 6e7 * b, 0.0]]
+}
+
+fn expect_robertson_end(solution: Solution) {
+  end = solution.last().values
+  expect end[0].is_near(0.715827, 1e-5) and end[1].is_near(9.18553e-6, 1e-8)
+}
+
+test "Robertson's slopes are reused while they work, and none is estimated" {
+  solution = solved_with_slopes(network, robertson, robertson_slopes)
+  expect_robertson_end(solution)
+  expect 1 <= solution.effort.slope_calls <= 20
+  expect solution.effort.slope_matrices == solution.effort.slope_calls
+}
+
+test "a constraint has its row, and the start is still corrected" {
+  solution = solved_with_slopes(
+    Problem { start: [100.0, 20.0, 0.0], to: 2.0, algebraic: [2] },
+    (_, y) => [-y[2], 1e6 * (y[0] - y[1]), y[2] - 0.5 * (y[0] - 20.0)],
+    (_, _) => [[0.0, 0.0, -1.0], [1e6, -1e6, 0.0], [-0.5, 0.0, 1.0]],
+  )
+
+  expect solution.corrections is [Correction { variable: 2, given, corrected }]
+    and given == 0.0
+    and corrected.is_near(40.0, 1e-6)
+  expect solution.last().values[1].is_near(49.4304, 0.001)
+  expect (solution.effort.slope_calls, solution.effort.slope_matrices) == (1, 1)
+}
+
+test "slopes that jump at a set time aren't asked about it, whichever side has the instant" {
+  jump = each(1.0, 1.0.nextafter(2.0))
+  solution = solved_with_slopes(
+    Problem { start: [0.0], to: 2.0, events: [Event { when: :time(1.0) }] },
+    (t, y) => [(if t < jump { 1.0 } else { 1000.0 }) * (1.0 - y[0])],
+    (t, _) => [[if t < jump { -1.0 } else { -1000.0 }]],
+  )
+
+  expect values_at(solution, 1.0)[0].is_near(0.632121, 1e-5)
+  expect values_at(solution, 1.001)[0].is_near(0.864665, 1e-5)
+  expect solution.effort.slope_calls >= 2
+}
+
+test "nor are they when the very step that reaches it needs a new matrix" {
+  // The pull sets in too late for any earlier step to see it.
+  var asked = List<F64>()
+  _ = solved_with_slopes(
+    Problem { start: [0.0], to: each(1.0, 2.0), events: [Event { when: :time(1.0) }] },
+    (t, y) => [late_pull(t) * (1e-10 - y[0])],
+    (t, _) => {
+      asked.push(t)
+      [[-late_pull(t)]]
+    },
+  )
+
+  expect asked.any(t => 1.0 - 1e-14 < t < 1.0)
+}
+
+fn late_pull(time: F64) -> F64 {
+  if time < 1.0 - 1e-9 { 0.0 } else { 1e6 }
+}
+
+test "a slope that isn't finite at a bound doesn't keep a variable from resting there" {
+  solution = solved_with_slopes(
+    Problem { start: [1.0], to: 3.0, lower_bounds: :all(0.0) },
+    (_, y) => [-y[0].sqrt()],
+    (_, y) => [[-0.5 / y[0].sqrt()]],
+  )
+
+  expect values_at(solution, 1.0)[0].is_near(0.25, 1e-5)
+  expect solution.last().values[0].is_near(0.0, 1e-8)
+}
+
+test "with an entry that's never finite, the run is the one that has no slopes" {
+  (bad, i, j) = (each(F64.nan(), F64.infinity(), -F64.infinity()), each(0, 2), each(0, 2))
+  solution = solved_with_slopes(network, robertson, (t, y) => {
+    var rows = robertson_slopes(t, y)
+    rows[i][j] = bad
+    rows
+  })
+
+  expect_robertson_end(solution)
+  plain = solved(network, robertson)
+  expect solution.points == plain.points and solution.effort.slope_calls > 0
+  expect stiff.Effort { ..solution.effort, slope_calls: 0 } == plain.effort
+}
+
+test "the wrong number of rows fails the run, even if that's none" {
+  count = each(0, 2, 4)
+  expect stiff.solve_with_slopes(network, robertson, (t, y) => {
+    List.filled_by(count, i => robertson_slopes(t, y)[i % 3])
+  }) fails WrongSlopeCount { expected: 3, found: count, row: none }
+}
+
+test "so does the wrong number of entries in any row, finite or not" {
+  (count, i, entry) = (each(0, 2, 4), each(0..3), each(0.0, F64.nan()))
+  expect stiff.solve_with_slopes(network, robertson, (t, y) => {
+    var rows = robertson_slopes(t, y)
+    rows[i] = List.filled(count, entry)
+    rows
+  }) fails WrongSlopeCount { expected: 3, found: count, row: some(i) }
+}
+
+expect "{WrongSlopeCount { expected: 3, found: 2 }}"
+  == "the slope function returned 2 rows, and not 3"
+
+expect "{WrongSlopeCount { expected: 3, found: 4, row: 2 }}"
+  == "the slope function returned 4 entries in row 2, and not 3"
+
+data OffTheTable { call: Int }
+
+test "the slope function's own failure reaches the caller" {
+  var calls = 0
+  fatal = each(1, 2)
+  expect stiff.solve_with_slopes(network, robertson, (t, y) => {
+    calls += 1
+    if calls == fatal { fail OffTheTable { call: calls } }
+    robertson_slopes(t, y)
+  }) fails OffTheTable { call: fatal }
+
+  expect calls == fatal
+}
+
+test "a run that stops counts its slope calls too" {
+  (partial, reason) =
+    watched_run_with_slopes(Problem { ..network, max_attempts: 100 }, robertson, robertson_slopes)
+  expect reason is some(:out_of_attempts) and partial.effort.slope_calls > 0
+}
+
+// This only compiles while a caller who passes no slopes has no failure of theirs to allow for.
+fn solved_without_slopes() -> Solution fails Refusal | WrongRateCount | Stopped {
+  stiff.solve(network, robertson)
+}
+
+expect solved_without_slopes() succeeds
