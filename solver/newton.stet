@@ -80,6 +80,9 @@ pub fn Newton.solve<E>(
   // The caller's slopes needn't be exact, so a solve doesn't fail until estimated ones have too.
   if slopes.usable(given_slopes(equation.time, trial.values)) is some(given) {
     @renew_slopes(given)
+
+    // They may be the very ones that a review has just dropped.
+    @probe_slopes(residuals, trial, rates)
     disposable = copy trial
     with_given_slopes = @iterate(residuals, edit disposable, rates)
     if with_given_slopes is :converged(_) { return with_given_slopes }
@@ -168,7 +171,17 @@ fn Newton.review_slopes<E>(
   claim if succeeds { @has_counted_work_since(old self) }
 
   @solves_since_review = (@solves_since_review + 1) % solves_per_review
-  if @solves_since_review != 0 { return }
+  if @solves_since_review == 0 { @probe_slopes(residuals, trial, rates) }
+}
+
+// Drops the slopes unless they're true at the trial.
+fn Newton.probe_slopes<E>(
+  edit self,
+  residuals: Residuals,
+  trial: Trial,
+  rates: fn(F64, [F64]) -> List<F64> fails E,
+) fails E {
+  claim if succeeds { @has_counted_work_since(old self) }
 
   @factor_for(residuals)
   factored = @factored else return

@@ -4,26 +4,20 @@ import math { pi }
 import stiff {
   Correction, Event, Problem, Refusal, Solution, Stopped, WrongRateCount, WrongSlopeCount,
 }
-import ./helpers { solved, solved_with_slopes, values_at, watched_run_with_slopes }
+import ./helpers { solved, solved_with_slopes, values_at, watched_run_with_slopes, worst_error }
 
 type Rows = List<List<F64>>
 
-test "a rod's slopes save the two rate calls for each cell" {
-  cells = 500
-  start = List.filled_by(cells, i => 100.0 * (pi * F64(i + 1) / 501.0).sin())
-  problem = Problem { start, to: 10.0 }
-  given = solved_with_slopes(problem, rod, (_, _) => {
-    List.filled_by(cells, i => List.filled_by(cells, j => match (i - j).abs() {
-      0 => -2e4
-      1 => 1e4
-      else => 0.0
-    }))
-  })
+fn warm_rod() -> Problem {
+  Problem { start: List.filled_by(500, i => 100.0 * (pi * F64(i + 1) / 501.0).sin()), to: 10.0 }
+}
 
+test "a rod's slopes save the two rate calls for each cell" {
+  given = solved_with_slopes(warm_rod(), rod, rod_slopes)
   expect given.last().values[249].is_near(1.96027, 1e-4)
   expect given.effort.rate_calls < 400 and 1 <= given.effort.slope_calls <= 3
 
-  estimated = solved(problem, rod).effort
+  estimated = solved(warm_rod(), rod).effort
   expect (estimated.rate_calls, estimated.slope_calls) == (1196, 0)
 }
 
@@ -32,6 +26,25 @@ fn rod(_time: F64, y: [F64]) -> List<F64> {
     y.size,
     i => 1e4 * ((y.get(i - 1) else 0.0) - 2.0 * y[i] + (y.get(i + 1) else 0.0)),
   )
+}
+
+fn rod_slopes(_time: F64, y: [F64]) -> Rows {
+  List.filled_by(y.size, i => List.filled_by(y.size, j => match (i - j).abs() {
+    0 => -2e4
+    1 => 1e4
+    else => 0.0
+  }))
+}
+
+test "they still do if they leave out a weak loss, and hold the conductivity constant" {
+  solution = solved_with_slopes(warm_rod(), (t, y) => {
+    flows = rod(t, y)
+    List.filled_by(y.size, i => (1.0 + 0.002 * t) * flows[i] - 0.01 * y[i])
+  }, rod_slopes)
+
+  decay = (200.0 * (pi / 1002.0).sin()).powi(2) * 10.1 + 0.1
+  expect solution.last().values[249].is_near(warm_rod().start[249] * (-decay).exp(), 1e-4)
+  expect solution.effort.rate_calls < 400 and solution.effort.slope_calls <= 3
 }
 
 const network = Problem { start: [1.0, 0.0, 0.0], to: 40.0 }
@@ -56,6 +69,36 @@ test "Robertson's slopes are reused while they work, and none is estimated" {
   expect_robertson_end(solution)
   expect 1 <= solution.effort.slope_calls <= 20
   expect solution.effort.slope_matrices == solution.effort.slope_calls
+}
+
+test "slopes that are rough, or plain wrong, cost no accuracy and few steps" {
+  (on_diagonal, off_diagonal) = (each(1.0, 0.8, 2.0, 0.0, -1.0, 1e9, 1e300), each(1.0, 0.0, 1e9))
+  solution = solved_with_slopes(network, robertson, (t, y) => {
+    var rows = robertson_slopes(t, y)
+    for i, edit row in rows {
+      for j, edit slope in row {
+        slope *= if i == j { on_diagonal } else { off_diagonal }
+      }
+    }
+
+    rows
+  })
+
+  expect_robertson_end(solution)
+  expect solution.effort.attempted_steps < solved(network, robertson).effort.attempted_steps + 50
+}
+
+test "a part cools once its thermostat is off, though its slope still says that it's on" {
+  solution = solved_with_slopes(
+    Problem { start: [900.0], to: 10.0, max_step: each(none, 1e-3) },
+    (t, y) => [if t < 1.0 { 1e9 * (900.0 - y[0]) } else { -5e-5 * y[0] }],
+    (_, _) => [[-1e9]],
+  )
+
+  expect worst_error(solution, 0, t => 900.0 * (-5e-5 * max(t - 1.0, 0.0)).exp()) < 5e-3
+
+  // Once the steps are past the switch, they keep the estimate that took its place.
+  expect solution.effort.slope_calls < solution.effort.slope_matrices < 15
 }
 
 test "a constraint has its row, and the start is still corrected" {

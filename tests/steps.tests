@@ -4,7 +4,7 @@
 
 import random
 import stiff { Event, Point, Problem, Solution }
-import ./helpers { solved, watched_run }
+import ./helpers { solved, solved_with_slopes, watched_run }
 
 // A constant plus a weighted sum of variables. A one-way factor is never below zero.
 data Factor { terms: List<(Int, F64)>, constant: F64 = 0.0, is_one_way: Bool = false }
@@ -223,7 +223,43 @@ test "a frozen difference is noticed even where both variables are jostled by ot
   check_network(1282257906)
 }
 
-fn check_network(seed: u32, has_bounds: Bool = false) {
+// How a caller's slopes differ from the true ones.
+type Flaw = exact | no_weak_terms | held_constant | each_a_little_off | diagonal_only
+
+fn Flaw.slopes(self, problem: Problem, flows: [Flow], time: F64, y: [F64]) -> List<List<F64>> {
+  if self is :held_constant { return slopes_of(flows, problem.from, problem.start) }
+  var rows = slopes_of(flows, time, y), rng = random.new(0)
+  for i, edit row in rows {
+    strength = row.sum(slope => slope.abs())
+    for j, edit slope in row {
+      match self {
+        :no_weak_terms if slope.abs() < 0.01 * strength => slope = 0.0
+        :each_a_little_off => slope *= 0.8 + 0.4 * rng.float()
+        :diagonal_only if i != j => slope = 0.0
+        else => {}
+      }
+    }
+  }
+
+  rows
+}
+
+test "every step is solved with the caller's slopes, however flawed" (
+  flaw: Flaw,
+  has_bounds: Bool,
+  seed: u32,
+) {
+  (problem, flows) = drawn_network(seed, has_bounds)
+  solution = solved_with_slopes(
+    Problem { ..problem, max_attempts: if problem.max_order == 3 { 4000 } else { 2500 } },
+    (t, y) => rates_of(flows, t, y),
+    (t, y) => flaw.slopes(problem, flows, t, y),
+  )
+
+  expect_every_step_solved(problem, flows, solution)
+}
+
+fn drawn_network(seed: u32, has_bounds: Bool) -> (Problem, List<Flow>) {
   var rng = random.new(seed)
   size = 3 + rng.below(3)
   start =
@@ -290,6 +326,11 @@ fn check_network(seed: u32, has_bounds: Bool = false) {
     else => {}
   }
 
+  (problem, flows)
+}
+
+fn check_network(seed: u32, has_bounds: Bool = false) {
+  (problem, flows) = drawn_network(seed, has_bounds)
   effort = solved_at_every_step(problem, flows).effort
   expect effort.attempted_steps < if problem.max_order == 3 { 4000 } else { 2500 }
 
