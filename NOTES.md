@@ -45,7 +45,8 @@ The owner has settled the first five. The rest of those about events come last.
 - While an algebraic variable is at a bound, another variable may be moved by up to a tenth of its tolerance in a step, so that the constraints still hold when values are brought back to their bounds.
 - A step counts as having too large an error, however small its estimate, if it takes a variable across zero to where the rates aren't finite, or to where its rate leads further away although it couldn't have carried it across. A rate at zero counts as unable to if it points back or is zero, or if it's both less than half the rate beyond and too slow to cover half the way to zero in the step. One variable's crossing only excuses another's if it was itself carried over, and really carries that one. A crossing has to pass both by the rates as they are, and by what they come to once fast and algebraic variables have settled. But where the rates are straight beyond zero, a crossing is only false if the variables that are leaving do so with no help from the rest, since spent ones die away on either side.
 - The slopes are probed once in 32 solves, and replaced if they're no longer true. So a slow process may stand still for that many steps after a fast one ends.
-- An inner solve that needs a new matrix asks the caller's rule first. It only estimates if an entry isn't finite, or the caller's slopes don't work.
+- An inner solve that needs a new matrix asks the caller's rule first. It only estimates if an entry isn't finite, or the caller's slopes fail a probe or don't lead to an answer. Finite ones count as a matrix even then, and the estimate as another.
+- Once the pushes beyond the bounds have come to a tenth of a tolerance in a whole run, the caller's slopes are only used where two calls of the rates show that they're exact. Rough ones would misjudge how a push fades, and break rule 12.
 - Slopes with the wrong number of rows, or of entries in any row, fail the run, even if an entry isn't finite too. The number of rows is reported first, and then the first row that's wrong.
 - A step that's rejected at the shortest size stops the run. Not even a sudden change is crossed by a step that's over the tolerances.
 - The first step is about 1e-16 of the span, or the shortest there is at that time. So is the first after any event but a noted level. So an input that builds up from there is seen without a `max_step`, unless it's over by then.

@@ -43,6 +43,8 @@ data Trial { values: List<F64>, results: List<F64> }
 pub type Newton {
   pub readonly slopes: Matrix? = none,
   factored: Factored? = none,
+  are_slopes_given: Bool = false,
+  allows_rough_slopes: Bool = true,
   solves_since_review: Int = 0,
   pub readonly slope_matrices: Int = 0,
   pub readonly factorizations: Int = 0,
@@ -79,10 +81,7 @@ pub fn Newton.solve<E>(
 
   // The caller's slopes needn't be exact, so a solve doesn't fail until estimated ones have too.
   if slopes.usable(given_slopes(equation.time, trial.values)) is some(given) {
-    @renew_slopes(given)
-
-    // They may be the very ones that a review has just dropped.
-    @probe_slopes(residuals, trial, rates)
+    @try_out_slopes(given, residuals, trial, rates)
     disposable = copy trial
     with_given_slopes = @iterate(residuals, edit disposable, rates)
     if with_given_slopes is :converged(_) { return with_given_slopes }
@@ -99,7 +98,7 @@ pub fn Newton.solve<E>(
 
     estimated =
       slopes.estimate(trial.values, trial.results, nudges, values => rates(equation.time, values))
-    @renew_slopes(estimated)
+    @renew_slopes(estimated, are_given: false)
     outcome = @iterate(residuals, edit trial, rates)
     if outcome is :converged(_) { return outcome }
   }
@@ -108,9 +107,35 @@ pub fn Newton.solve<E>(
   :failed
 }
 
-fn Newton.renew_slopes(edit self, take matrix: Matrix?) {
-  (@slopes, @factored) = (matrix, none)
+fn Newton.renew_slopes(edit self, take matrix: Matrix?, are_given: Bool) {
+  (@slopes, @factored, @are_slopes_given) = (matrix, none, are_given)
   @slope_matrices += 1
+}
+
+// Takes the caller's slopes, and drops them again unless they're good enough at the trial.
+fn Newton.try_out_slopes<E>(
+  edit self,
+  take given: Matrix,
+  residuals: Residuals,
+  trial: Trial,
+  rates: fn(F64, [F64]) -> List<F64> fails E,
+) fails E {
+  nudges = slopes.nudges(trial.values, residuals.variables.absolute)
+  are_allowed = @allows_rough_slopes
+    or slopes.are_exact(given, trial.values, trial.results, nudges, values => {
+      rates(residuals.equation.time, values)
+    })
+
+  @renew_slopes(if are_allowed { given } else { none }, are_given: true)
+
+  // They may be the very ones that a review has just dropped.
+  @probe_slopes(residuals, trial, rates)
+}
+
+// From now on, the caller's slopes are only used if they're exact.
+pub fn Newton.insist_on_exact_slopes(edit self) {
+  if @allows_rough_slopes and @are_slopes_given { (@slopes, @factored) = (none, none) }
+  @allows_rough_slopes = false
 }
 
 // The counts have gone up by the calls that were really made.

@@ -1,6 +1,7 @@
 // A function's slope matrix (its Jacobian), as the caller gives it, or as it's estimated by nudging
 // one variable at a time.
 
+import random
 import ./lu { Matrix }
 
 // About the square root of a float's precision.
@@ -8,6 +9,11 @@ const relative_nudge = 1.5e-8
 
 // A fine nudge is this share of an ordinary one, at most.
 const fine_share = 1e-4
+
+// Slopes count as exact if the change that they predict is off by no more than this share of its
+// terms, or by this many roundings of the function's own terms.
+const exact_share = 1e-10
+const exact_roundings = 16.0
 
 // The caller's slopes didn't have a row for each variable, or if `row` is given, that one didn't
 // have an entry for each.
@@ -83,6 +89,35 @@ pub fn estimate<E>(
   }
 
   matrix
+}
+
+// Whether these slopes predict what f does when the variables are all nudged at once, unevenly.
+// That takes two calls, however many there are.
+pub fn are_exact<E>(
+  rows: Matrix,
+  values: [F64],
+  results: [F64],
+  nudges: [F64],
+  f: fn([F64]) -> List<F64> fails E,
+) -> Bool fails E {
+  var rng = random.new(0)
+  way = List.filled_by(
+    values.size,
+    j => ((0.3 + 0.7 * rng.float()) * nudges[j]).copysign(values[j]),
+  )
+  changes = column([0.0], results, 0, 1.0, times => {
+    f(List.filled_by(values.size, j => values[j] + times[0] * way[j]))
+  }) else return false
+
+  for i, row in rows {
+    terms = List.filled_by(row.size, j => row[j] * way[j])
+    var scale = results[i].abs()
+    for j, slope in row { scale += (slope * values[j]).abs() }
+    allowed = exact_share * terms.sum(term => term.abs()) + exact_roundings * F64.epsilon() * scale
+    if not ((terms.sum() - changes[i]).abs() <= allowed) { return false }
+  }
+
+  true
 }
 
 // Fits a parabola through two nudges. That's exact for the products in a reaction's rate, even when

@@ -33,3 +33,19 @@ test "at the edge of a function's domain, the nudge goes the other way" {
 test "there's no slope where neither side is finite" {
   expect slopes_at([0.0], 1e-9, y => [(-y[0] * y[0]).sqrt()]) is none
 }
+
+test "slopes that leave out a term a million times weaker than the rest aren't exact" {
+  values = [each(0.0, 1e-12, 1.0, -300.0), each(0.0, 0.7)]
+  has_weak_term = each(false, true)
+  rows: Matrix = [[-1e6 - F64(Int(has_weak_term)), 1e6], [values[1], values[0]]]
+  verdict = are_exact(rows, values, leaky(values), nudges(values, [1e-9, 1e-9]), leaky)
+
+  // The weak term is lost in rounding if its variable is far smaller than the other.
+  expect verdict == (has_weak_term or values[0].abs() < 1e-3 * values[1])
+}
+
+fn leaky(y: [F64]) -> List<F64> { [1e6 * (y[1] - y[0]) - y[0], y[0] * y[1] + 5.0] }
+
+test "no slopes are exact where the function isn't finite" {
+  expect not are_exact([[0.0]], [0.0], [0.0], [1e-9], y => [(-y[0]).sqrt()])
+}

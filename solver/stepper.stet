@@ -624,6 +624,7 @@ fn Stepper.attempt<E>(
 
   if verdict is some(:bearable(strained)) {
     @control.shorten_to(strained.longest_step)
+    if strained.needs_exact_slopes() { @newton.insist_on_exact_slopes() }
     @strain = strained
   }
 

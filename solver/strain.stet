@@ -18,6 +18,9 @@ const spent_overshoot = 0.85
 // Steps that are excused aim for this, since their errors don't hold them back.
 const excused_overshoot = 0.7
 
+// Until the pushes come to this, it hardly matters how the slopes carry them.
+const slight_pushes = 0.1
+
 // A step whose inner solve has converged.
 pub data Step {
   solved: [F64],
@@ -42,6 +45,8 @@ pub type Verdict = bearable(Strain) | too_far(Overshoot)
 pub type Strain {
   // What would be added to the latest values if there were no bounds, apart from what was excused.
   held: List<F64>,
+  // In tolerances, all that the bounds have held back in the run, with none of it faded or excused.
+  pushes: F64 = 0.0,
   doubt: Doubt,
   // A longer step than this would probably go too far.
   pub readonly longest_step: F64 = F64.infinity(),
@@ -86,6 +91,7 @@ pub fn Strain.judge<E>(
   is_held = @is_near_a_bound(values, region, variables)
   var next = Strain {
     held: if is_held { carried(@held, variables, settled) } else { List.filled(values.size, 0.0) },
+    pushes: @pushes + variables.size_of(values, step.offsets),
     doubt: @doubt.after(values, step.errors, variables, old_errors => {
       carried(old_errors, variables, settled)
     }),
@@ -120,21 +126,25 @@ pub fn Strain.judge<E>(
 fn Strain.hold_back(edit self, i: Int, step: Step, rate: F64, drift: F64, variables: Variables) {
   (bound, length) = (step.end().values[i], step.length())
   (outward, cut) = ((step.solved[i] - bound).sign(), (step.solved[i] - bound).abs())
-  var amount = cut
+  tolerance = variables.tolerance(i, bound)
+  var amount = cut, is_excused = false
   if not variables.is_algebraic[i] {
     // What the drift wouldn't have taken beyond the bound is only the step's error. The rest is
     // scaled up, since a formula's later steps spread a change that's made to one point.
     amount = (outward * drift * length).clamp(0.0, cut * length / step.gamma)
-    tolerance = variables.tolerance(i, bound)
     push = Push { amount, pace: outward * rate, tolerance, step: length, time_left: step.time_left }
     if push.pace > 0.0 and @doubt.excuse(i, push) {
       @longest_step = min(@longest_step, length * excused_overshoot * tolerance / cut)
-      amount = 0.0
+      is_excused = true
     }
   }
 
-  @held[i] = outward * (max(outward * @held[i], 0.0) + amount)
+  @pushes += amount / tolerance
+  @held[i] = outward * (max(outward * @held[i], 0.0) + if is_excused { 0.0 } else { amount })
 }
+
+// Whether so much has been held back that even a weak term in the slopes may decide if it fades.
+pub fn Strain.needs_exact_slopes(self) -> Bool { @pushes > slight_pushes }
 
 // What a small change to the values comes to after a step. An algebraic variable has no memory.
 fn carried(change: [F64], variables: Variables, settled: fn([F64]) -> List<F64>) -> List<F64> {

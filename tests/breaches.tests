@@ -2,7 +2,7 @@
 
 import random
 import stiff { Breach, Problem, Solution }
-import ./helpers { solved, stopped, watched_run }
+import ./helpers { solved, solved_with_slopes, stopped, watched_run, watched_run_with_slopes }
 
 // Expects a prompt stop for this bound, and returns when that was.
 fn stop_time(problem: Problem, breach: Breach, rates: fn(F64, [F64]) -> List<F64>) -> F64 {
@@ -164,4 +164,33 @@ test "what's left of a total stops the run as it runs out, however slowly and ho
 
   time = stop_time(problem, Breach { variable: 1, bound: 0.0 }, (_, y) => [rate, y[0] + y[1] - 1.0])
   expect 1e-8 <= rate * time < 1.3e-8
+}
+
+// Short steps converge with any of the slopes here, but they'd misjudge how a push fades.
+
+test "a weak pull that the caller's slopes leave out still keeps a variable at its bound" {
+  problem = Problem { start: [0.0], to: 1e4, lower_bounds: :all(0.0), max_step: 20.0 }
+  solution = solved_with_slopes(problem, (_, y) => [-1e-3 * (y[0] + 3e-10)], (_, _) => [[0.0]])
+  expect solution.effort.attempted_steps < 1000 and solution.effort.slope_calls <= 2
+}
+
+test "a pull that's only in the caller's slopes doesn't hide a slow leak" {
+  (partial, reason) = watched_run_with_slopes(
+    Problem { start: [0.0], to: 1e3, lower_bounds: :all(0.0), max_step: 0.1 },
+    (_, _) => [-1e-11],
+    (_, _) => [[-1.0]],
+  )
+
+  expect reason == :out_of_bounds(Breach { variable: 0, bound: 0.0 })
+  expect 80.0 < partial.last().time < 120.0
+}
+
+test "exact slopes are still used while a bound holds a variable back" {
+  solution = solved_with_slopes(
+    Problem { start: [0.0, 1.0], to: 1e4, lower_bounds: :all(0.0), max_step: 20.0 },
+    (_, y) => [-1e-3 * (y[0] + 3e-10), 1e3 * y[0] - y[1] * y[1]],
+    (_, y) => [[-1e-3, 0.0], [1e3, -2.0 * y[1]]],
+  )
+
+  expect solution.effort.slope_matrices == solution.effort.slope_calls
 }
