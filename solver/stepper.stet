@@ -167,6 +167,12 @@ pub fn run<E>(
     },
     (time, values) => {
       if not values.all(value => value.is_finite()) { return none }
+
+      // In a span that only has set times, the rates have to be taken from its start. Slopes don't.
+      if time == problem.from and problem.events.any(event => event.when == :time(time)) {
+        return none
+      }
+
       given = given_slopes(time, values)
       if given is not none { slope_calls += 1 }
       given

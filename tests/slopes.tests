@@ -147,6 +147,14 @@ fn late_pull(time: F64) -> F64 {
   if time < 1.0 - 1e-9 { 0.0 } else { 1e6 }
 }
 
+test "nor when the span is so short that it only has set times" {
+  times = [1.0, 1.0.nextafter(2.0)]
+  events = times.map(time => Event { when: :time(time) })
+  problem = Problem { start: [1.0], from: times[0], to: times[1], events }
+  effort = solved_with_slopes(problem, (_, y) => [-y[0]], (_, _) => [[-1.0]]).effort
+  expect (effort.slope_calls, effort.slope_matrices) == (0, 1)
+}
+
 test "a slope that isn't finite at a bound doesn't keep a variable from resting there" {
   solution = solved_with_slopes(
     Problem { start: [1.0], to: 3.0, lower_bounds: :all(0.0) },
