@@ -1,6 +1,6 @@
 # stiff
 
-Integrates equations that mix very fast and very slow changes, such as reaction networks and thermal models. It uses implicit backward differences of order 1 to 5, adjusts its step size and order as it goes, and keeps its slope matrix for as long as that works. Some variables can be fixed by constraints, and any can be given bounds. A run can have events, such as doses, switches and thresholds.
+Integrates equations that mix very fast and very slow changes, such as reaction networks and thermal models. It uses implicit backward differences of order 1 to 5, adjusts its step size and order as it goes, and keeps its slope matrix for as long as that works. Some variables can be fixed by constraints, and any can be given bounds. A run can have events, such as doses, switches and thresholds. Slopes are estimated, unless you give your own.
 
 Add it to a Stet program with `stet add PATH/TO/THIS/FOLDER local/stiff`. Then:
 
@@ -93,6 +93,41 @@ fn main() {
 - The run stops with `:event_failed(EventFailure { event, fault })` if new values are the wrong number, aren't finite, are outside the bounds, can't be made to meet the constraints or have rates that aren't finite. So it does if an event would happen twice at one time.
 - A time or a level that isn't finite is refused, and so is a variable that doesn't exist. So are a rising and a falling event on one variable, both changing values, whose levels are within two tolerances.
 
+## Your own slopes
+Estimating a slope matrix takes two calls of your rates for each variable. If you know the slopes, call `solve_with_slopes` in place of `solve`. A rod of 500 cells then takes about 200 calls, and not 1,196.
+
+```stet
+import local/stiff
+
+// Robertson's three reactions.
+fn rates(_time: F64, y: [F64]) -> List<F64> {
+  (slow, back, fast) = (0.04 * y[0], 1e4 * y[1] * y[2], 3e7 * y[1] * y[1])
+  [back - slow, slow - back - fast, fast]
+}
+
+// There's a row for each rate or constraint, with that one's slope in each variable.
+fn slopes(_time: F64, y: [F64]) -> List<List<F64>> {
+  [
+    [-0.04, 1e4 * y[2], 1e4 * y[1]],
+    [0.04, -1e4 * y[2] - 6e7 * y[1], -1e4 * y[1]],
+    [0.0, 6e7 * y[1], 0.0],
+  ]
+}
+
+fn main() {
+  problem = stiff.Problem { start: [1.0, 0.0, 0.0], to: 40.0 }
+  solution = stiff.solve_with_slopes(problem, rates, slopes)
+  Console.print("A is {solution.last().values[0].to_fixed(4)}")
+  Console.print("the slopes were called {solution.effort.slope_calls} times")
+}
+```
+
+- When a step needs a new matrix, it asks yours first, and that's reused while it works. Corrections, at the start and at events, still estimate their own.
+- **Yours needn't be exact.** You can leave out weak terms, or hold a coefficient constant. Each matrix is probed with a few calls of the rates. One is estimated instead if yours fails that, doesn't lead to an answer, or has an entry that isn't finite. If `slope_matrices` is well above `slope_calls`, yours are often being replaced.
+- Your slopes are only asked about finite values, at times when your rates could be. So they're never asked outside the span, or at a set time.
+- The wrong number of rows, or of entries in a row, fails the run with `WrongSlopeCount { expected, found, row }`, where `row` is none if it's the rows that were counted. Your function can be a closure, and it can fail.
+- A rule for events goes last, as the fourth argument.
+
 ## The solution
 | | |
 |-|-|
@@ -102,12 +137,14 @@ fn main() {
 | `corrections` | Each starting value that was changed, as `variable`, `given` and `corrected`. |
 | `events` | What happened, in order: the `event`'s position in your list, its `time`, the values `before` and `after`, and its own `corrections`. |
 | `finished_by` | The position of the event that finished the run, if one did. |
-| `effort` | `attempted_steps`, `accepted_steps`, `rejected_steps`, `failed_solves`, `rate_calls`, `slope_matrices` and `factorizations`. |
+| `effort` | `attempted_steps`, `accepted_steps`, `rejected_steps`, `failed_solves`, `rate_calls`, `slope_calls`, `slope_matrices` (given or estimated) and `factorizations`. Its text leaves out `slope_calls` if there were none. |
 
 `solve` can fail with:
 - `Refusal`, before any step, if the problem makes no sense or its start can't be made to meet the constraints within the bounds.
 - `Stopped`, if the end can't be reached, as when the solution blows up, it's led beyond a bound or an event fails. It has the `reason`, and the solution so far as `partial`.
 - `WrongRateCount`, or the failure of your own rates or rule.
+
+`solve_with_slopes` can also fail with `WrongSlopeCount`, or the failure of your slopes.
 
 ## Limits
 - The constraints have to fix the algebraic variables directly (index 1). If one of those would jump, the run stops there, unless you list an event for it.
@@ -123,6 +160,8 @@ fn main() {
 - A variable may move by over its tolerance between one float of time and the next, as one moving at 1 does at a level of 0 after time 1e7. Its event still happens once, but only within that much of the level.
 - A ball whose bounces fall below a tolerance goes through its floor, since it's never far enough back. Make the floor a bound too, and the run stops there.
 - If a constraint jumps at a set time that's at the start, the start is judged by the rates after the jump. So it's the start that's corrected, or refused.
+- Rough slopes don't keep a total, such as the sum of a network's amounts, as exactly as true ones do. It can drift within the run's error, and so can a trace that's below its absolute tolerance.
+- Once the rates have pushed a tenth of a tolerance beyond the bounds, in all, your slopes are only used where they're exact, since the slopes say whether such a push fades. They also say how the run's earlier errors fade. So ones that are far off can change whether a touch or a breach that's within those errors stops the run.
 - The slope matrix is dense. A rod of 1,000 cells takes about half a second, and one of 2,000 about two seconds. A system of two variables takes over a million steps a second, and about half as many with bounds.
 
 ## What's proved, and what's only tested

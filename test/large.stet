@@ -30,6 +30,32 @@ fn cooling_rod(lower_bounds: stiff.Bounds?) {
   if solution.effort.attempted_steps > 200 { fail Wrong { what: "the rod took too many steps" } }
 }
 
+// With its slopes, a rod of 2,000 cells takes fewer rate calls than a tenth of one estimate would.
+fn rod_with_slopes() {
+  cells = 2000
+  angle = pi / F64(cells + 1)
+  shape = List.filled_by(cells, i => (F64(i + 1) * angle).sin())
+  solution = stiff.solve_with_slopes(
+    Problem { start: shape, to: 100.0, lower_bounds: :all(0.0) },
+    (_, y) => List.filled_by(cells, i => {
+      1e4 * ((y.get(i - 1) else 0.0) - 2.0 * y[i] + (y.get(i + 1) else 0.0))
+    }),
+    (_, _) => List.filled_by(cells, i => List.filled_by(cells, j => match (i - j).abs() {
+      0 => -2e4
+      1 => 1e4
+      else => 0.0
+    })),
+  )
+
+  Console.print("rod with slopes: {solution.effort}")
+  decay = (-1e6 * (2.0 * (angle / 2.0).sin()).powi(2)).exp()
+  for i, value in solution.last().values {
+    if not value.is_near(decay * shape[i], 1e-5) { fail Wrong { what: "cell {i} is at {value}" } }
+  }
+
+  if solution.effort.rate_calls >= 400 { fail Wrong { what: "the rod's slopes weren't used" } }
+}
+
 // Van der Pol's oscillator changes sign abruptly every 807.2 units of time.
 fn long_oscillation() {
   solution = stiff.solve(Problem { start: [2.0, 0.0], to: 200.5 * 807.2 }, (_, y) => {
@@ -157,6 +183,7 @@ fn many_alarms() {
 fn main() {
   cooling_rod(none)
   cooling_rod(:all(0.0))
+  rod_with_slopes()
   long_oscillation()
   spent_reagent(none)
   spent_reagent(:all(0.0))
