@@ -55,6 +55,7 @@ The owner has settled the first five. The rest of those about events come last.
 - A set time in an empty span doesn't happen, since it's at the end. A level that's reached just at the end does.
 - The rates may jump at a set time that's at the end, though its event doesn't happen.
 - The rates aren't asked about within about 1e-15 of a set time, relative to its size, so a jump may be off it by rounding. They're extended in a straight line from further off. Between set times that only differ by rounding, they're taken from the first later time that isn't a set one.
+- In a span so short that every time in it is a set one, the rates are taken from its start, and the slopes are estimated.
 - A `:change` event with no rule passed to `solve` stops the run, as one that gave no values.
 - A level's tolerance is its variable's at that level. A level outside the bounds is never reached.
 - A variable that starts short of a level by however little has yet to reach it. One that creeps or comes to rest within a tenth of a tolerance of a level has reached it.

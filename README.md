@@ -179,7 +179,8 @@ These are proved for stopped runs as well as finished ones, in the floating-poin
 - The order changes by at most one from each attempt to the next, and from each accepted step to the next, across events too. It stays between 1 and `max_order`.
 - No point's time is more than `max_step` after the one before.
 - There are never more than `max_attempts` attempts, and a run is only out of attempts when it has had them all. Otherwise, unless an event fails, it only stops after a rejection, and gives that rejection's reason: either the step overshot a bound, or it was judged to be the shortest. That it really was the shortest is only tested.
-- Your rate function is only called with finite values. A step only wants the rates at its own time, and a time is only moved if it's outside the range that's clear of set times. The run's range is always within the span, and with no events it's the whole span. That each call goes by the run's own range, and so is within the span, is only tested, on every call in nearly every test of a whole run. So is that the results reach the solver unchanged, or extended in a straight line next to a set time.
+- Your rates and your slopes are only asked about finite values, and never about a time outside the span, with events or without.
+- A step only wants them at its own time, and a time is only moved if it's outside the range that's taken to be clear of set times. With no events that's the whole span. That the range really is clear of them is only tested. So is that the results reach the solver unchanged, or for the rates, extended in a straight line next to a set time.
 
 **Bounds**
 - No value of any point, of any correction to the start, from before or after an event or from `at` is below the lower bound that you gave it, or above the upper one.
@@ -187,7 +188,7 @@ These are proved for stopped runs as well as finished ones, in the floating-poin
 
 **The account**
 - Attempted steps equal accepted plus rejected steps, and there's one point for each accepted step, after the start.
-- `attempted_steps` and `failed_solves` are the numbers of steps that were really tried and of inner solves that really failed. `slope_matrices` and `factorizations` are the numbers of times that the steps really set out to estimate slopes and to factor them. With events, that's proved of each attempt, and that an event leaves the counts alone, but not of their total. The total of `rate_calls` is only tested, against the real calls in nearly every test of a whole run.
+- `attempted_steps` and `failed_solves` are the numbers of steps that were really tried and of inner solves that really failed. `slope_matrices` and `factorizations` are the numbers of times that the steps really took your slopes or set out to estimate some, and set out to factor them. With events, that's proved of each attempt, and that an event leaves the counts alone, but not of their total. The totals of `rate_calls` and `slope_calls` are only tested, against the real calls in nearly every test of a whole run.
 
 **The start**
 - The run begins with your starting values, before any event there, apart from the corrections that are listed. Each of those is to an algebraic variable, and gives its true old and new values. With `:refuse` there are none.
@@ -201,4 +202,4 @@ These are proved for stopped runs as well as finished ones, in the floating-poin
 
 Checked on every step, with a panic if it's false: time moves forward, and not past `to`. At an event it's checked that the order has come down to 1 before the steps start again, and that a level isn't noted before the last event. Indexes and counts are guarded, and it isn't proved that a run never panics, that it ends, or that a step which could be accepted is.
 
-Everything else that's numerical is only tested, including accuracy at and between the points, the choice of step sizes, and when slopes are reused or replaced. The tests compare with exact answers, with published ones (Robertson, Van der Pol, the Oregonator, HIRES and Akzo Nobel), and with an explicit method on generated reaction networks. In generated systems whose fast processes end, with bounds, with events and with neither, they solve every accepted step again with exact slopes, and estimate its error again.
+Everything else that's numerical is only tested, including accuracy at and between the points, the choice of step sizes, and when slopes are reused or replaced. The tests compare with exact answers, with published ones (Robertson, Van der Pol, the Oregonator, HIRES and Akzo Nobel), and with an explicit method on generated reaction networks. In generated systems whose fast processes end, with bounds, with events and with neither, they solve every accepted step again with exact slopes, and estimate its error again. They do the same for networks whose slopes are given, exactly or with four kinds of flaw.

@@ -120,6 +120,11 @@ fn Newton.try_out_slopes<E>(
   trial: Trial,
   rates: fn(F64, [F64]) -> List<F64> fails E,
 ) fails E {
+  claim if succeeds {
+    @slope_matrices == old @slope_matrices + 1
+      and @factorizations == old @factorizations + lu.factor.calls.size
+  }
+
   nudges = slopes.nudges(trial.values, residuals.variables.absolute)
   are_allowed = @allows_rough_slopes
     or slopes.are_exact(given, trial.values, trial.results, nudges, values => {
@@ -140,8 +145,12 @@ pub fn Newton.insist_on_exact_slopes(edit self) {
 
 // The counts have gone up by the calls that were really made.
 pub spec fn Newton.has_counted_work_since(self, before: Newton) -> Bool {
-  @slope_matrices == before.slope_matrices + slopes.matrices_so_far()
+  @slope_matrices == before.slope_matrices + matrices_so_far()
     and @factorizations == before.factorizations + lu.factor.calls.size
+}
+
+pub spec fn matrices_so_far() -> Int {
+  Newton.try_out_slopes.calls.size + slopes.estimate.calls.size
 }
 
 spec fn passed_as_slight(values: [F64], own: Residuals) -> Bool {

@@ -35,6 +35,14 @@ pub fn none_given(_time: F64, _values: [F64]) -> Matrix? { none }
 
 // Fails unless the caller's slopes are for this many variables.
 pub fn check_shape(rows: Matrix, size: Int) fails WrongSlopeCount {
+  claim succeeds == (rows.size == size and every row in rows { row.size == size })
+  claim if fails WrongSlopeCount(wrong) {
+    wrong.expected == size and wrong.found != size and match wrong.row {
+      some(i) => rows.get(i) is some(row) and wrong.found == row.size
+      none => wrong.found == rows.size
+    }
+  }
+
   if rows.size != size { fail WrongSlopeCount { expected: size, found: rows.size } }
   if rows.find_where(row => row.size != size) is some(i) {
     fail WrongSlopeCount { expected: size, found: rows[i].size, row: i }
@@ -45,11 +53,6 @@ pub fn check_shape(rows: Matrix, size: Int) fails WrongSlopeCount {
 pub fn usable(take given: Matrix?) -> Matrix? {
   rows = try take given
   if rows.all(row => row.all(slope => slope.is_finite())) { rows } else { none }
-}
-
-// One that's estimated because the caller's wasn't usable only counts once.
-pub spec fn matrices_so_far() -> Int {
-  estimate.calls.size + usable.calls.count(call => call.result is some(some(_)))
 }
 
 // How far to nudge each variable. It's never less than the absolute tolerance, or a variable at

@@ -9,7 +9,6 @@ import ./lu { Matrix }
 import ./newton { Newton }
 import ./problem as problems { Order, Problem, Refusal, Variables }
 import ./region as regions { Breach, Region }
-import ./slopes
 import ./solution { Effort, Rejection, Solution }
 import ./start { Start }
 import ./strain { Step, Strain, Verdict }
@@ -137,12 +136,11 @@ pub fn run<E>(
     last Stepper.advance returned some(why) and identical(why, stop.reason)
   }
 
-  // The caller's function only sees finite values, at the times that a stretch chooses.
-  claim before checked_rates(time, values, _) {
-    every value in values { value.is_finite() }
-      and last Stretch.times_to_ask returned (near, far)
-      and (identical(time, near) or identical(time, far))
-  }
+  // The caller's functions only see finite values, and times within the span: every call is at a
+  // time that's covered by the stretch that chose it, and every such stretch is in the span.
+  claim before checked_rates(time, values, _) { is_fair_question(time, values) }
+  claim before ask_slopes(time, values, _) { is_fair_question(time, values) }
+  claim before Stretch.times_to_ask(used, _) { used.is_in_span(problem) }
 
   // Nothing else adds to the trajectory, so the claims about an attempt cover every step.
   claim never uses Solution.accept except [Stepper.attempt]
@@ -156,9 +154,6 @@ pub fn run<E>(
     (time, values) => {
       claim rate_calls == old rate_calls + checked_rates.calls.size
 
-      // The stepper claims this of its stretch, but a proof can't follow that into a closure.
-      if not (problem.from <= time <= problem.to) { panic("a stretch keeps to the span") }
-
       // A trial that has overflowed is hopeless, and the caller's function shouldn't have to expect
       // it.
       if not values.all(value => value.is_finite()) { return List.filled(values.size, F64.nan()) }
@@ -166,6 +161,9 @@ pub fn run<E>(
       checked_rates(time, values, rates)
     },
     (time, values) => {
+      claim slope_calls
+        == old slope_calls + ask_slopes.calls.count(call => call.result is some(some(_)))
+
       if not values.all(value => value.is_finite()) { return none }
 
       // In a span that only has set times, the rates have to be taken from its start. Slopes don't.
@@ -173,7 +171,7 @@ pub fn run<E>(
         return none
       }
 
-      given = given_slopes(time, values)
+      given = ask_slopes(time, values, given_slopes)
       if given is not none { slope_calls += 1 }
       given
     },
@@ -204,6 +202,13 @@ spec fn failed_solves_so_far() -> Int {
   Newton.solve.calls.count(call => call.result is some(:failed))
 }
 
+spec fn is_fair_question(time: F64, values: [F64]) -> Bool {
+  every value in values { value.is_finite() }
+    and last Stretch.times_to_ask(used, _) returned (near, far)
+    and (identical(time, near) or identical(time, far))
+    and used.covers(time)
+}
+
 fn checked_rates<E>(
   time: F64,
   values: [F64],
@@ -217,12 +222,30 @@ fn checked_rates<E>(
   found
 }
 
+// A claim can't name the calls of a parameter, so they go through this.
+fn ask_slopes<E>(
+  time: F64,
+  values: [F64],
+  given_slopes: fn(F64, [F64]) -> Matrix? fails E,
+) -> Matrix? fails E {
+  given_slopes(time, values)
+}
+
 fn integrate<E>(
   problem: Problem,
   rates: fn(F64, [F64]) -> List<F64> fails E,
   given_slopes: fn(F64, [F64]) -> Matrix? fails E,
   change: fn(Int, F64, [F64]) -> List<F64> fails E,
 ) -> (Stepper, StopReason?) fails Refusal | E {
+  claim if succeeds and result is (ended, stop) {
+    identical(ended.problem, problem)
+      and keeps_to_max_attempts(ended.solution.effort, problem)
+      and match stop {
+        none => is_complete(ended.solution, problem)
+        some(why) => is_cut_short(ended.solution, why, problem)
+      }
+  }
+
   var stepper = Stepper.new(problem, rates)
   stop = stepper.advance(rates, given_slopes, change)
   (stepper, stop)
@@ -236,6 +259,7 @@ fn Stepper.advance<E>(
   change: fn(Int, F64, [F64]) -> List<F64> fails E,
 ) -> StopReason? fails E {
   proved require @is_unused()
+  claim before Stretch.times_to_ask(used, _) { used.is_in_span(old @problem) }
   claim identical(@problem, old @problem)
   claim if succeeds { @has_counted_its_work() }
   claim if succeeds and result is none { is_complete(@solution, @problem) }
@@ -246,7 +270,7 @@ fn Stepper.advance<E>(
   }
 
   // No attempt goes past the limit, even in a run that the rate function then fails.
-  claim before Stepper.attempt(_, _, _) {
+  claim before Stepper.attempt(_, _, _, _) {
     if old @problem.max_attempts is some(limit) { Stepper.attempt.calls.size < limit }
   }
 
@@ -264,7 +288,7 @@ fn Stepper.advance<E>(
 
   loop {
     invariant @has_counted_its_work() and keeps_to_max_attempts(@solution.effort, @problem)
-    invariant @solution.finished_by is none
+    invariant identical(@problem, old @problem) and @solution.finished_by is none
 
     if @are_events_due() and @carry_out_events(rates, change) is some(failure) {
       return :event_failed(failure)
@@ -276,7 +300,7 @@ fn Stepper.advance<E>(
     }
 
     is_last_chance = @control.is_at_shortest(@solution.last().time)
-    match @attempt_in_stretch(rates, given_slopes) {
+    match @attempt(@timetable.stretch, rates, given_slopes) {
       some(:rejected(why)) if is_last_chance => return :step_too_small(why)
       some(:overshot(breach)) => {
         is_spent = @strain.is_spent(breach, @solution.last().values, @variables)
@@ -300,13 +324,14 @@ spec fn Stepper.has_counted_its_work(self) -> Bool {
   @solution.effort.attempted_steps == Stepper.attempt.calls.size
     and @solution.effort.failed_solves == failed_solves_so_far()
     and if @problem.events.is_empty() {
-      @newton.slope_matrices == slopes.estimate.calls.size
+      @newton.slope_matrices == newton.matrices_so_far()
         and @newton.factorizations == lu.factor.calls.size
     }
 }
 
 fn Stepper.new<E>(problem: Problem, rates: fn(F64, [F64]) -> List<F64> fails E) -> Stepper
     fails Refusal | E {
+  claim before Stretch.times_to_ask(used, _) { used.is_in_span(problem) }
   claim if succeeds { identical(result.problem, problem) and result.is_unused() }
 
   // The run begins with the start that was checked, by the tolerances that its steps will use.
@@ -322,9 +347,7 @@ fn Stepper.new<E>(problem: Problem, rates: fn(F64, [F64]) -> List<F64> fails E) 
   events.check(problem, variables)
   timetable = Timetable(problem)
   stretch = timetable.stretch
-  Start { values, corrections } =
-    start.consistent(problem, variables, region, (time, y) => stretch.rates_at(time, y, rates))
-
+  Start { values, corrections } = start_in_stretch(stretch, problem, variables, region, rates)
   leg = events.leg(problem, problem.from, stretch.to, values)
   start_rates =
     start.direction(leg, variables, values, (time, y) => stretch.rates_at(time, y, rates))
@@ -343,6 +366,21 @@ fn Stepper.new<E>(problem: Problem, rates: fn(F64, [F64]) -> List<F64> fails E) 
   }
 }
 
+// This is apart from `Stepper.new` so that its claim can be about the stretch alone. The
+// prover can't take one that compares it with the problem into the search.
+fn start_in_stretch<E>(
+  stretch: Stretch,
+  problem: Problem,
+  variables: Variables,
+  region: Region,
+  rates: fn(F64, [F64]) -> List<F64> fails E,
+) -> Start fails Refusal | E {
+  proved require region.has(problem.start)
+  claim before Stretch.times_to_ask(used, _) { identical(used, stretch) }
+
+  start.consistent(problem, variables, region, (time, y) => stretch.rates_at(time, y, rates))
+}
+
 // A level's event waits for the order to come down, unless no step is to follow.
 fn Stepper.are_events_due(self) -> Bool {
   if @problem.events.is_empty() { return false }
@@ -358,6 +396,7 @@ fn Stepper.carry_out_events<E>(
   change: fn(Int, F64, [F64]) -> List<F64> fails E,
 ) -> EventFailure? fails E {
   proved require @solution.finished_by is none
+  claim before Stretch.times_to_ask(used, _) { used.is_in_span(old @problem) }
   claim @has_only_had_events_since(old self)
   claim if succeeds and @solution.finished_by is some(event) {
     result is none and is_finished_by(event, @solution, @problem)
@@ -402,6 +441,7 @@ fn Stepper.happen<E>(
   rates: fn(F64, [F64]) -> List<F64> fails E,
   change: fn(Int, F64, [F64]) -> List<F64> fails E,
 ) fails EventFault | E {
+  claim before Stretch.times_to_ask(used, _) { used.is_in_span(old @problem) }
   claim @has_only_had_events_since(old self)
   claim identical(@solution.finished_by, old @solution.finished_by)
 
@@ -451,6 +491,7 @@ fn Stepper.happen<E>(
 fn Stepper.set_out_again<E>(edit self, rates: fn(F64, [F64]) -> List<F64> fails E)
     fails Refusal | E {
   require @control.order == 1
+  claim before Stretch.times_to_ask(used, _) { used.is_in_span(old @problem) }
   claim @has_only_had_events_since(old self) and identical(@solution, old @solution)
   claim if succeeds { @origin == @solution.points.size - 1 }
 
@@ -470,27 +511,10 @@ fn Stepper.latest_end(self, order: Int) -> F64 {
   if @timetable.next_time() is some(time) { control.latest_end(time, order) } else { @problem.to }
 }
 
-fn Stepper.attempt_in_stretch<E>(
-  edit self,
-  rates: fn(F64, [F64]) -> List<F64> fails E,
-  given_slopes: fn(F64, [F64]) -> Matrix? fails E,
-) -> Setback? fails E {
-  // A step only wants the rates at its own time, whether for the solve, the slopes, the probe or a
-  // crossing.
-  claim before Stretch.rates_at(_, time, _, _) {
-    last bdf.equation(_, end) returned _ and identical(time, end)
-  }
-
-  stretch = @timetable.stretch
-  @attempt(
-    (time, y) => stretch.rates_at(time, y, rates),
-    (time, y) => stretch.slopes_at(time, y, given_slopes),
-  )
-}
-
 // Tries one step, and returns why it was rejected, if it was.
 fn Stepper.attempt<E>(
   edit self,
+  stretch: Stretch,
   rates: fn(F64, [F64]) -> List<F64> fails E,
   given_slopes: fn(F64, [F64]) -> Matrix? fails E,
 ) -> Setback? fails E {
@@ -535,6 +559,18 @@ fn Stepper.attempt<E>(
 
   claim before bdf.equation(history, _) { history.size <= earlier.size - old @origin }
 
+  claim before Stretch.times_to_ask(used, _) { identical(used, stretch) }
+
+  // A step only wants the rates at its own time, whether for the solve, the slopes, the probe or a
+  // crossing.
+  claim before Stretch.rates_at(_, time, _, _) {
+    last bdf.equation(_, end) returned _ and identical(time, end)
+  }
+
+  claim before Stretch.slopes_at(_, time, _, _) {
+    last bdf.equation(_, end) returned _ and identical(time, end)
+  }
+
   // The order that's chosen is the one that's used, and the one that's recorded.
   claim before bdf.equation(history, _) { history.size == old @control.order }
   claim before Solution.accept(_, _, _, recorded) { recorded == old @control.order }
@@ -558,9 +594,15 @@ fn Stepper.attempt<E>(
   prediction = @predict(order, time)
   guess = zero.guess(@solution.last().values, prediction.values, @variables)
   inside = @region.guess(@solution.last().values, guess)
-  outcome = @newton.solve(equation, inside, @variables, (asked, trial) => {
-    @region.rates_at(trial, @variables, y => rates(asked, y))
-  }, given_slopes)
+  outcome = @newton.solve(
+    equation,
+    inside,
+    @variables,
+    (asked, trial) => {
+      @region.rates_at(trial, @variables, y => stretch.rates_at(asked, y, rates))
+    },
+    (asked, trial) => stretch.slopes_at(asked, trial, given_slopes),
+  )
 
   :converged(solved) = outcome else {
     @solution.reject(:solve_failed)
@@ -570,7 +612,14 @@ fn Stepper.attempt<E>(
 
   matrix = @newton.slopes else panic("a solve that converges keeps its slopes")
   fitted = fit.within(@region, solved, matrix, @variables)
-  verdict = @judge_bounds(equation, order, prediction, solved, fitted, rates)
+  verdict = @judge_bounds(
+    equation,
+    order,
+    prediction,
+    solved,
+    fitted,
+    (asked, y) => stretch.rates_at(asked, y, rates),
+  )
   values = take fitted.values
   overshoot = if verdict is some(:too_far(found)) { found } else { none }
 
@@ -582,7 +631,7 @@ fn Stepper.attempt<E>(
       solved,
       time - now,
       @variables,
-      trial => @region.rates_at(trial, @variables, y => rates(time, y)),
+      trial => @region.rates_at(trial, @variables, y => stretch.rates_at(time, y, rates)),
       results => @newton.settled_rates(results, @variables),
     )
   error = if is_astray { F64.infinity() } else { prediction.error_of(values, @variables) }

@@ -15,11 +15,21 @@ pub type Timetable {
 // The part of the span between two set times, or between one and an end. The rates may jump at a
 // set time, or within rounding of it, so they're only asked about from `earliest` to `latest`.
 pub type Stretch { pub readonly to: F64, earliest: F64, latest: F64 }
+  claim @earliest <= @latest
+
+pub spec fn Stretch.covers(self, time: F64) -> Bool { @earliest <= time <= @latest }
+
+pub spec fn Stretch.is_in_span(self, problem: Problem) -> Bool {
+  claim every time: F64 {
+    if result and @covers(time) { problem.from <= time <= problem.to }
+  }
+
+  problem.from <= @earliest <= @latest <= problem.to
+}
 
 // The rates are only asked about times in the problem's span.
 pub spec fn keeps_to_span(timetable: Timetable, problem: Problem) -> Bool {
-  identical(timetable.end, problem.to)
-    and problem.from <= timetable.stretch.earliest <= timetable.stretch.latest <= problem.to
+  identical(timetable.end, problem.to) and timetable.stretch.is_in_span(problem)
 }
 
 // With no events, they're asked about any of those just as it is.
@@ -74,7 +84,7 @@ pub fn Timetable.pass(edit self, now: F64) {
 
 // `earlier` is the time that the rates were last taken from.
 fn stretch_from(from: F64, is_set: Bool, entries: [Entry], end: F64, earlier: F64) -> Stretch {
-  proved require from <= end and from.is_finite() and end.is_finite()
+  proved require from <= end and from.is_finite() and end.is_finite() and not earlier.is_nan()
   claim from <= result.earliest <= result.latest <= end
     or (identical(result.earliest, earlier) and identical(result.latest, earlier))
   claim if entries.is_empty() and not is_set { result.earliest == from and result.latest == end }
@@ -127,10 +137,7 @@ pub inline fn Stretch.slopes_at<E>(
 // The nearest time that's clear of a set one, and if that isn't this time, another that's further
 // in.
 inline fn Stretch.times_to_ask(self, time: F64) -> (F64, F64) {
-  claim if @earliest <= @latest {
-    @earliest <= result.0 <= @latest and @earliest <= result.1 <= @latest
-  }
-
+  claim @covers(result.0) and @covers(result.1)
   claim if @earliest <= time <= @latest { identical(result, (time, time)) }
 
   if @earliest <= time <= @latest { return (time, time) }
