@@ -1,7 +1,9 @@
 # Notes
 
 ## Open questions about the spec
-None.
+Each says what happens today, and then what could be done instead.
+1. **May a run without slopes change, so that an old matrix can't hide a slow leak?** `y' = -1e-11 - k y` from a lower bound of 0, where k is 1 until time 1 and then 0, is ten tolerances beyond by time 1,000. With a `max_step` of 0.1 the old matrix still converges, and makes the push fade. So the run succeeds, against rule 12, as it did before slopes could be given. The matrix could instead be checked while a bound holds a variable back, but some runs would then differ from today's.
+2. **Should a run with bounds pay to check rough slopes before it reaches one?** Slopes that are far off misjudge how the run's own errors fade. So `y' = -exp(-t)` from 1 stops at a lower bound of 0 if its slope is given as -1, though not as -0.1. That's taken to be within rule 12's exception. Such a run could instead only ever use exact slopes, and rough ones would then save it nothing.
 
 ## Rules that must always hold
 1. A step whose inner solve failed never gets into my trajectory, and nor does one whose estimated error is over my tolerances.
