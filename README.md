@@ -166,41 +166,45 @@ fn main() {
 - The slope matrix is dense. A rod of 1,000 cells takes about half a second, and one of 2,000 about two seconds. A system of two variables takes over a million steps a second, and about half as many with bounds.
 
 ## What's proved, and what's only tested
-These are proved for stopped runs as well as finished ones, in the floating-point arithmetic that really runs. Each says where its proof stops.
+The proofs are about the floating-point arithmetic that really runs, and they cover stopped runs as well as finished ones. **They don't show that your answers are accurate, or that a problem which can be solved will be.** Those are only tested. Nor is it proved that a run always ends, or never panics.
 
-**A step is only accepted if all of these hold,** and a rejected one leaves the trajectory as it was.
-- Its values are finite, and are the ones that its inner solve converged to if those are within the bounds. Otherwise each that was outside has been moved by at most 0.9 of its tolerance, and all are within a tenth of a tolerance of the nearest values inside. That solve was of the equation through the latest points, for the time and the order that are recorded. That the equation's coefficients are those of backward differences is only tested.
-- The solve's values are one correction, of at most a tolerance, from a trial at which that same equation passed a check. Either no equation had more than a tenth of a tolerance left and no constraint had anything, or the correction was at most a fiftieth of a tolerance and a probe of the rates nearby confirmed it. That the probe is right, and so that the step is within the tolerances of its equation's exact solution, is only tested.
-- Its error, as estimated for the recorded time and order, is within your tolerances in every variable. That the estimate is close to the true error is only tested.
-- If it takes a variable across zero, the check for a false crossing was made on that very step, and found none. That it recognizes one is only tested.
-- Its equation goes through no point from before the steps last started again, and it doesn't pass the set time that the run takes to be next.
+**Each step.** It's proved that a rejected step leaves the trajectory as it was, and that a step is only accepted if all of these hold:
+- Its inner solve converged, on the equation for the time and the order that are recorded.
+- That answer passed a check. Either the equation was already met, to a tenth of a tolerance and with any constraints exact, or a probe of your rates nearby confirmed it. One last correction, of at most a tolerance, follows the check.
+- Its values are finite, and they're that answer if it's within the bounds. If it isn't, each value that was outside has moved by at most 0.9 of its tolerance, and each other by at most a tenth.
+- Its estimated error is within your tolerances, in every variable.
+- If a variable crosses zero, the step passed a check that the crossing is real.
 
-**The run**
-- It begins at `from`. A finished run ends exactly at `to`, or else at a finishing event, which is the last one listed and the one that `finished_by` names. A stopped one ends before `to`, unless an event failed there.
-- The order changes by at most one from each attempt to the next, and from each accepted step to the next, across events too. It stays between 1 and `max_order`.
-- No point's time is more than `max_step` after the one before.
-- There are never more than `max_attempts` attempts, and a run is only out of attempts when it has had them all. Otherwise, unless an event fails, it only stops after a rejection, and gives that rejection's reason: either the step overshot a bound, or it was judged to be the shortest. That it really was the shortest is only tested.
-- Your rates and your slopes are only asked about finite values, and never about a time outside the span, with events or without.
-- A step only wants them at its own time, and a time is only moved if it's outside the range that's taken to be clear of set times. With no events that's the whole span. That the range really is clear of them is only tested. So is that the results reach the solver unchanged, or for the rates, extended in a straight line next to a set time.
+It's only tested that the formulas and the judgments in these are right: the backward differences, the probe, the error estimate and the check of a crossing.
 
-**Bounds**
-- No value of any point, of any correction to the start, from before or after an event or from `at` is below the lower bound that you gave it, or above the upper one.
-- That a run stops when its equations lead beyond a bound, that it names the right variable, and that it doesn't stop when they only reach one, is only tested.
+**The run.** It's proved that:
+- It begins at `from`. A finished run ends exactly at `to`, or at the finishing event that `finished_by` names, which is the last in `events`. A stopped run ends before `to`, unless an event failed there.
+- The order changes by at most one from each attempt to the next, and from each accepted step to the next, across events too. Every step's order is between 1 and `max_order`.
+- No step is longer than `max_step`.
+- There are never more than `max_attempts` attempts, and a run is only out of attempts when it has had them all.
+- A run that stops because a step is too small, or because of a bound, has just had a step rejected for that reason. That no shorter step would have done is only tested.
+
+**Your rates and slopes.** It's proved that they're only asked about finite values, and never about a time outside the span, with events or without. In a run with no events, a step only asks them about its own time. It's only tested that they're never asked about a set time, and that their results reach the solver as they should.
+
+**Bounds.** It's proved that no value you get back is below its lower bound or above its upper one, whether it's in a point, a correction to the start or an event, or comes from `at`. It's only tested that a run stops when its equations lead beyond a bound, that it names the right variable, and that it goes on when they only reach one. [Limits](#limits) has the exceptions.
 
 **The account**
-- Attempted steps equal accepted plus rejected steps, and there's one point for each accepted step, after the start.
-- `attempted_steps` and `failed_solves` are the numbers of steps that were really tried and of inner solves that really failed. `slope_matrices` and `factorizations` are the numbers of times that the steps really took your slopes or set out to estimate some, and set out to factor them. With events, that's proved of each attempt, and that an event leaves the counts alone, but not of their total. The totals of `rate_calls` and `slope_calls` are only tested, against the real calls in nearly every test of a whole run.
+- It's proved that attempted steps equal accepted plus rejected steps, and that there's one point for each accepted step, after the start.
+- `attempted_steps` and `failed_solves` are proved to be the true counts.
+- So are `slope_matrices` and `factorizations`, which include any that came to nothing. In a run with events, that's proved of each attempt, and the totals are only tested.
+- The totals of `rate_calls` and `slope_calls` are only tested, against the real calls in nearly every test of a whole run.
 
 **The start**
-- The run begins with your starting values, before any event there, apart from the corrections that are listed. Each of those is to an algebraic variable, and gives its true old and new values. With `:refuse` there are none.
-- Every algebraic variable begins within its tolerance of the value that the search for a consistent start found. Those values passed a check that the constraints decide them. That the check is right, that they meet the constraints, and that they're found when they exist, is only tested.
-- A problem's own fields are refused just when they make no sense, such as a backward span, a tolerance of zero, a start outside its bounds or levels that would chatter. Which `Refusal` you get is only tested.
+- It's proved that the run begins with your starting values, apart from those in `corrections`. Each of those is an algebraic variable's, and is listed with its true old and new values. With `:refuse` there are none.
+- It's proved that each algebraic variable begins within its tolerance of the answer that a search found for the constraints. It's only tested that this answer meets them, that they allow no other nearby, and that one is found when it exists.
+- The checks of a problem are proved to refuse just what makes no sense, such as a backward span, a tolerance of zero, a start outside its bounds or an event on a variable that doesn't exist. That `solve` makes every one of those checks, and which `Refusal` you get, is only tested.
 
 **Events**
-- Only an event changes a point's values, and it's then listed with the true ones before and after. One that fails leaves the solution as it was. The list is in order of time, and within the run.
-- An event that isn't a `:change` alters nothing but algebraic variables, each of which is in its `corrections`. That a change's values are your rule's, apart from those, is only tested.
-- That no event is missed or happens twice, that each is at its set time or its level, their order at one time, that `at` never blends two sides, and that noting a level changes no point, is only tested. Drawn runs are read back, and their passages and set times are counted again.
+- It's proved that only an event changes a point's values, and that it's then listed with the true ones before and after, at a time within the run.
+- It's proved that an event whose new values are turned down isn't listed, and changes nothing. But if the run stops because the rates afterward aren't finite, the event may already be listed, with its values in the last point.
+- It's proved that an event which isn't a `:change` alters only algebraic variables, and lists each in its `corrections`.
+- The rest is only tested: that a change gives your rule's values, that no event is missed or happens twice, that each is at its set time or its level, and their order at one time. So is that neither a later step nor `at` blends the two sides of an event, and that noting a level changes no point. The tests read drawn runs back, and count their events again.
 
-Checked on every step, with a panic if it's false: time moves forward, and not past `to`. At an event it's checked that the order has come down to 1 before the steps start again, and that a level isn't noted before the last event. Indexes and counts are guarded, and it isn't proved that a run never panics, that it ends, or that a step which could be accepted is.
+**Checked as it runs,** with a panic if it's false: each step moves time forward and not past `to`, events are listed in order of time, and the order has come down to 1 before the steps start again after an event. Indexes and counts are guarded too.
 
-Everything else that's numerical is only tested, including accuracy at and between the points, the choice of step sizes, and when slopes are reused or replaced. The tests compare with exact answers, with published ones (Robertson, Van der Pol, the Oregonator, HIRES and Akzo Nobel), and with an explicit method on generated reaction networks. In generated systems whose fast processes end, with bounds, with events and with neither, they solve every accepted step again with exact slopes, and estimate its error again. They do the same for networks whose slopes are given, exactly or with four kinds of flaw.
+**Everything else is only tested,** including accuracy at and between the points, the choice of step sizes, and when slopes are reused or replaced. The tests compare with exact answers, with published ones (Robertson, Van der Pol, the Oregonator, HIRES and Akzo Nobel), and with an explicit method on generated reaction networks. In generated systems whose fast processes end, with bounds, with events and with neither, they solve every accepted step again with exact slopes, and estimate its error again. They do the same for networks whose slopes are given, exactly or with four kinds of flaw.
