@@ -24,6 +24,7 @@ Each says what happens today, and then what could be done instead.
 16. My rates are only asked about finite values, at times in the span. My slopes are only asked about finite values too, at times when my rates could be, so never at a set time where they may jump.
 17. The account gives the true number of calls of my rates and of my slopes.
 18. If I pass no slopes, my code needn't allow for them, and they change no point of my run. If I do, they needn't be exact, and all of these rules still hold.
+19. A species that's exactly zero, and that nothing makes, stays absent. The slopes that I give may change what a run costs, but they never make it appear.
 
 ## Other rules
 The owner has settled the first five. The rest of those about events come last.
@@ -49,6 +50,7 @@ The owner has settled the first five. The rest of those about events come last.
 - The slopes are probed once in 32 solves, and replaced if they're no longer true. So a slow process may stand still for that many steps after a fast one ends.
 - An inner solve that needs a new matrix asks the caller's rule first. It only estimates if an entry isn't finite, or the caller's slopes fail a probe or don't lead to an answer. Finite ones count as a matrix even then, and the estimate as another.
 - Once the pushes beyond the bounds have come to a tenth of a tolerance in a whole run, the caller's slopes are only used where two calls of the rates show that they're exact. Rough ones would misjudge how a push fades, and break rule 12.
+- A variable only leaves exactly zero once the rates show that it's made. A correction that's within the error of its own last move of zero is to exactly zero.
 - Slopes with the wrong number of rows, or of entries in any row, fail the run, even if an entry isn't finite too. The number of rows is reported first, and then the first row that's wrong.
 - A step that's rejected at the shortest size stops the run. Not even a sudden change is crossed by a step that's over the tolerances.
 - The first step is about 1e-16 of the span, or the shortest there is at that time. So is the first after any event but a noted level. So an input that builds up from there is seen without a `max_step`, unless it's over by then.

@@ -16,6 +16,9 @@ const max_rounds = 1500
 // A change of less than this many tolerances is the last.
 const settled_change = 0.01
 
+// An answer that's less than this share of that change is within the slopes' error of zero.
+const canceled_share = 1e-6
+
 // Nudges are multiplied by each of these until one makes progress. The other side helps at a kink,
 // and a wider nudge helps when a constraint is so far off that a small one is lost in rounding.
 const nudge_scales = [1.0, -1.0, 1e3, -1e3, 1e6, -1e6, 1e9, -1e9, 1e12, -1e12, 1e15, -1e15]
@@ -212,7 +215,7 @@ fn improve<E>(
     if residuals.variables.size_of(values, round.change) <= settled_change {
       if not is_narrow { continue }
       if residuals.are_slight(round) or probe.confirm(residuals, round, factors, constraints) {
-        return :settled(round.moved(1.0))
+        return :settled(last_move(round))
       }
     } else if shortened(residuals, ranges, round, factors, constraints) is some(next) {
       return :closer(next)
@@ -220,6 +223,16 @@ fn improve<E>(
   }
 
   if is_singular { :singular } else { :stuck }
+}
+
+// A search only ever nears an answer of zero, and the trace that's left could seed a species.
+fn last_move(round: Round) -> List<F64> {
+  var answer = round.moved(1.0)
+  for i, edit value in answer {
+    if value.abs() < canceled_share * round.change[i].abs() { value = 0.0 }
+  }
+
+  answer
 }
 
 // Halves a round's change until the change that would follow it is smaller. Comparing changes, and

@@ -46,7 +46,8 @@ fn offset(region: Region, solved: [F64], slopes: Matrix, variables: Variables) -
       upset += row[j] * (value - solved[j])
       if variables.is_algebraic[j] {
         by_algebraic += row[j] * (value - solved[j])
-      } else {
+      } else if value != 0.0 {
+        // A species that's absent has to stay so.
         room = min(largest_offset * variables.tolerance(j, value), region.room(j, value))
         if row[j].abs() * room > reach { (roomiest, reach) = (j, row[j].abs() * room) }
       }

@@ -1,6 +1,7 @@
 // The inner solve: Newton's method for one step's equation. It keeps its slope matrix from step to
 // step, and only gets a new one when the old one no longer leads to an answer.
 
+import ./absence
 import ./bdf { Equation }
 import ./lu { Matrix }
 import ./probe
@@ -125,11 +126,14 @@ fn Newton.try_out_slopes<E>(
       and @factorizations == old @factorizations + lu.factor.calls.size
   }
 
-  nudges = slopes.nudges(trial.values, residuals.variables.absolute)
   are_allowed = @allows_rough_slopes
-    or slopes.are_exact(given, trial.values, trial.results, nudges, values => {
-      rates(residuals.equation.time, values)
-    })
+    or slopes.are_exact(
+      given,
+      trial.values,
+      trial.results,
+      residuals.variables.absolute,
+      values => { rates(residuals.equation.time, values) },
+    )
 
   @renew_slopes(if are_allowed { given } else { none }, are_given: true)
 
@@ -169,9 +173,9 @@ spec fn passed_by_probe(values: [F64], own: Residuals) -> Bool {
 }
 
 // The round has the equation's true residuals, and its change is within the tolerances and ends at
-// `values`.
+// `values`, apart from any that stay at zero.
 spec fn leads_to(values: [F64], round: Round, own: Residuals) -> Bool {
-  identical(values, round.moved(1.0))
+  absence.follows(values, round)
     and own.variables.distance(round.values, values) <= 1.0
     and any try_at(time, tried, _) returned some(trial) {
       identical(time, own.equation.time)
@@ -237,14 +241,17 @@ fn Newton.iterate<E>(
 
   @factor_for(residuals)
   factored = @factored else return :failed
+  rows = @slopes else panic("factors are dropped with their slopes")
+  time = residuals.equation.time
 
   // One correction is never enough: only a second shows how fast they're shrinking.
-  var next = factored.round(residuals, trial).moved(1.0)
+  first = factored.round(residuals, trial)
+  var next = absence.after_round(first, residuals, rows, values => rates(time, values))
   var size_before = residuals.variables.distance(trial.values, next)
   for _ in 1..max_iterations {
-    trial = try_at(residuals.equation.time, next, rates) else return :failed
+    trial = try_at(time, next, rates) else return :failed
     round = factored.round(residuals, trial)
-    next = round.moved(1.0)
+    next = absence.after_round(round, residuals, rows, values => rates(time, values))
     size = residuals.variables.distance(trial.values, next)
     if has_converged(size, size_before) {
       if residuals.are_slight(round) { return :converged(next) }

@@ -11,9 +11,11 @@ const relative_nudge = 1.5e-8
 const fine_share = 1e-4
 
 // Slopes count as exact if the change that they predict is off by no more than this share of its
-// terms, or by this many roundings of the function's own terms.
+// terms.
 const exact_share = 1e-10
-const exact_roundings = 16.0
+
+// A change in a function may be off by this many roundings of its terms.
+const roundings = 16.0
 
 // The caller's slopes didn't have a row for each variable, or if `row` is given, that one didn't
 // have an entry for each.
@@ -95,32 +97,57 @@ pub fn estimate<E>(
 }
 
 // Whether these slopes predict what f does when the variables are all nudged at once, unevenly.
-// That takes two calls, however many there are.
 pub fn are_exact<E>(
   rows: Matrix,
   values: [F64],
   results: [F64],
-  nudges: [F64],
+  absolute_tolerances: [F64],
   f: fn([F64]) -> List<F64> fails E,
 ) -> Bool fails E {
-  var rng = random.new(0)
-  way = List.filled_by(
-    values.size,
-    j => ((0.3 + 0.7 * rng.float()) * nudges[j]).copysign(values[j]),
-  )
-  changes = column([0.0], results, 0, 1.0, times => {
-    f(List.filled_by(values.size, j => values[j] + times[0] * way[j]))
-  }) else return false
+  way = uneven_nudges(values, absolute_tolerances, signs: values)
+  found = misses(rows, values, results, way, f) else return false
+  found.all(miss => miss.size <= exact_share * miss.terms + miss.rounding)
+}
 
-  for i, row in rows {
-    terms = List.filled_by(row.size, j => row[j] * way[j])
-    var scale = results[i].abs()
-    for j, slope in row { scale += (slope * values[j]).abs() }
-    allowed = exact_share * terms.sum(term => term.abs()) + exact_roundings * F64.epsilon() * scale
-    if not ((terms.sum() - changes[i]).abs() <= allowed) { return false }
+// Nudges for all of the variables at once, such that their effects won't cancel.
+pub fn uneven_nudges(values: [F64], absolute_tolerances: [F64], signs: [F64]) -> List<F64> {
+  var way = nudges(values, absolute_tolerances), rng = random.new(0)
+  for j, edit nudge in way {
+    nudge = ((0.3 + 0.7 * rng.float()) * nudge).copysign(signs[j])
   }
 
-  true
+  way
+}
+
+// How far a row's prediction of a change is from the truth, the sum of the sizes of its terms, and
+// how much of the miss could be rounding.
+pub data Miss { size: F64, terms: F64, rounding: F64 }
+
+// How well each row predicts what f does when the values move by `way`. That takes two calls,
+// however many there are. It's none if f isn't finite there.
+pub fn misses<E>(
+  rows: Matrix,
+  values: [F64],
+  results: [F64],
+  way: [F64],
+  f: fn([F64]) -> List<F64> fails E,
+) -> List<Miss>? fails E {
+  near = f(List.filled_by(values.size, j => values[j] + way[j]))
+  far = f(List.filled_by(values.size, j => values[j] + 2.0 * way[j]))
+  var found = List<Miss>()
+  for i, row in rows {
+    terms = List.filled_by(row.size, j => row[j] * way[j])
+    bend = (far[i] - near[i]) - (near[i] - results[i])
+    size = (near[i] - results[i] - bend / 2.0 - terms.sum()).abs()
+    if not size.is_finite() { return none }
+
+    var scale = results[i].abs()
+    for j, slope in row { scale += (slope * values[j]).abs() + terms[j].abs() }
+    rounding = roundings * F64.epsilon() * scale
+    found.push(Miss { size, terms: terms.sum(term => term.abs()), rounding })
+  }
+
+  found
 }
 
 // Fits a parabola through two nudges. That's exact for the products in a reaction's rate, even when

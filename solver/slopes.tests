@@ -38,7 +38,7 @@ test "slopes that leave out a term a million times weaker than the rest aren't e
   values = [each(0.0, 1e-12, 1.0, -300.0), each(0.0, 0.7)]
   has_weak_term = each(false, true)
   rows: Matrix = [[-1e6 - F64(Int(has_weak_term)), 1e6], [values[1], values[0]]]
-  verdict = are_exact(rows, values, leaky(values), nudges(values, [1e-9, 1e-9]), leaky)
+  verdict = are_exact(rows, values, leaky(values), [1e-9, 1e-9], leaky)
 
   // The weak term is lost in rounding if its variable is far smaller than the other.
   expect verdict == (has_weak_term or values[0].abs() < 1e-3 * values[1])
