@@ -1,7 +1,8 @@
 // A slow leak through a bound stops the run, whatever came earlier and whatever the slopes say.
 
+import random
 import stiff { Breach, Problem }
-import ./helpers { stopped, watched_run_with_slopes }
+import ./helpers { solved, stopped, watched_run_with_slopes }
 
 const emptied: stiff.StopReason = :out_of_bounds(Breach { variable: 0, bound: 0.0 })
 
@@ -30,4 +31,60 @@ test "nor does a false link to a variable that's moving fast" {
 
   expect reason == :out_of_bounds(Breach { variable: 1, bound: 273.15 })
   expect 1.18 < partial.last().time < 1.3
+}
+
+// Why the slopes say that variable 0 is held back, when it isn't.
+type Disguise = ended_pull | ended_exchange | inside_pull | given_pull | given_link
+
+test "a leak stops the run within a few tolerances, however the slopes disguise it" (
+  disguise: Disguise,
+  is_upper: Bool,
+  seed: u32,
+) {
+  var rng = random.new(seed)
+  bound = [0.0, 1.0, -300.0][rng.below(3)]
+  (outward, tolerance) = (if is_upper { 1.0 } else { -1.0 }, 1e-9 + 1e-6 * bound.abs())
+  (pull, pace) = (10.0.pow(2.5 * rng.float() - 1.0), 10.0.pow(2.0 * rng.float() - 1.0))
+  bounds: stiff.Bounds = :per_variable([bound, none, none])
+  problem = Problem {
+    start: [bound, bound, 1.0],
+    to: 1.0 + 20.0 / pace,
+    lower_bounds: if is_upper { none } else { bounds },
+    upper_bounds: if is_upper { bounds } else { none },
+    max_step: 0.1,
+  }
+
+  // From time 1, variable 0 leaks at `pace` tolerances. Variable 2 moves steadily.
+  (partial, reason) = watched_run_with_slopes(
+    problem,
+    (t, y) => {
+      flow = pull * (y[0] - y[1])
+      (lost, gained) = match disguise {
+        :ended_pull if t < 1.0 => (flow, 0.0)
+        :ended_exchange if t < 1.0 => (flow, flow)
+        :inside_pull if outward * flow < 0.0 => (flow, 0.0)
+        else => (0.0, 0.0)
+      }
+
+      [F64(Int(t >= 1.0)) * outward * pace * tolerance - lost, gained, 1.0]
+    },
+    (_, _) => {
+      row: List<F64> = match disguise {
+        :given_pull => [-pull, 0.0, 0.0]
+        :given_link => [0.0, 0.0, -outward * pull]
+        else => List.filled(3, F64.nan())
+      }
+
+      [row, [0.0, 0.0, 0.0], [0.0, 0.0, 0.0]]
+    },
+  )
+
+  expect reason == :out_of_bounds(Breach { variable: 0, bound })
+  expect 0.0 < (partial.last().time - 1.0) * pace < 3.0
+}
+
+test "a pull that has only weakened still lets a variable rest at its bound" {
+  problem = Problem { start: [0.0], to: 200.0, lower_bounds: :all(0.0), max_step: 0.1 }
+  weaker = each(0.5, 0.1)
+  _ = solved(problem, (t, y) => [-(y[0] + 3e-10) * if t < 1.0 { 1.0 } else { weaker }])
 }
