@@ -2,8 +2,7 @@
 
 ## Open questions about the spec
 Each says what happens today, and then what could be done instead.
-1. **May a run without slopes change, so that an old matrix can't hide a slow leak?** `y' = -1e-11 - k y` from a lower bound of 0, where k is 1 until time 1 and then 0, is ten tolerances beyond by time 1,000. With a `max_step` of 0.1 the old matrix still converges, and makes the push fade. So the run succeeds, against rule 12, as it did before slopes could be given. The matrix could instead be checked while a bound holds a variable back, but some runs would then differ from today's.
-2. **Should a run with bounds pay to check rough slopes before it reaches one?** Slopes that are far off misjudge how the run's own errors fade. So `y' = -exp(-t)` from 1 stops at a lower bound of 0 if its slope is given as -1, though not as -0.1. That's taken to be within rule 12's exception. Such a run could instead only ever use exact slopes, and rough ones would then save it nothing.
+1. **Should a run with bounds pay to check rough slopes before it reaches one?** Slopes that are far off misjudge how the run's own errors fade. So `y' = -exp(-t)` from 1 stops at a lower bound of 0 if its slope is given as -1, though not as -0.1. That's taken to be within rule 12's exception. Such a run could instead only ever use exact slopes, and rough ones would then save it nothing.
 
 ## Rules that must always hold
 1. A step whose inner solve failed never gets into my trajectory, and nor does one whose estimated error is over my tolerances.
@@ -42,7 +41,7 @@ The owner has settled the first five. The rest of those about events come last.
 - A rate that points outward at a bound is taken from just past it, so `if y < 0` switches it off there as `if y <= 0` would.
 - An infinite bound on its own side is the same as none. A list of bounds is refused unless it has one place for each variable.
 - A correction that's at most a tolerance outside the bounds is to the bound. A step may only be 0.9 of a tolerance outside, so a start beyond that is taken, and the run then stops.
-- What the rates push beyond a bound is added up from step to step, and fades as the equations would make it. The run stops as it nears 0.9 of a tolerance. It's forgotten once the variables have moved a tolerance clear.
+- What the rates push beyond a bound is added up from step to step, and fades as the equations would make it. Unless it's under 1e-7 of a tolerance, that's found by calls of the rates, and not from the slopes alone. The run stops as it nears 0.9 of a tolerance. It's forgotten once the variables have moved a tolerance clear.
 - A push isn't counted if the variable isn't algebraic, and will have turned back, or the run ended, within its estimated errors so far. Those count for at most 50 tolerances at the variable's own size, and a whole run excuses at most 10,000 at the bound.
 - A step that passes more than a tolerance beyond a bound between its ends is rejected. A step that overshoots a bound counts as rejected, and not as a failed solve.
 - While an algebraic variable is at a bound, another variable may be moved by up to a tenth of its tolerance in a step, so that the constraints still hold when values are brought back to their bounds.

@@ -199,6 +199,11 @@ pub fn Newton.settled_rates(self, results: [F64], variables: Variables) -> List<
   }))
 }
 
+// The gamma that `settled_rates` goes by, which is near that of the step that was just solved.
+pub fn Newton.settling_gamma(self) -> F64 {
+  @factored?.gamma else panic("a solve that converges keeps its factors")
+}
+
 // Drops the slopes if it's time to probe them, and they're no longer true.
 fn Newton.review_slopes<E>(
   edit self,

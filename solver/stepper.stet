@@ -742,6 +742,7 @@ fn Stepper.judge_bounds<E>(
       points,
       offsets: fitted.offsets,
       gamma: equation.gamma,
+      settling_gamma: @newton.settling_gamma(),
       errors,
       time_left: @timetable.stretch.to - end.time,
     },

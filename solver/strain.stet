@@ -8,6 +8,7 @@ import ./bernstein
 import ./doubt { Doubt, Push }
 import ./problem { Variables }
 import ./region { Breach, Region }
+import ./response { Response, lasting, negligible }
 
 // Both are in tolerances. A step may be this far beyond a bound, and the rest of the tolerance is
 // for what its inner solve left undone. Once a variable is nearly that far, no shorter step will
@@ -27,7 +28,9 @@ pub data Step {
   // The points of its polynomial. The last has the values of its fit within the bounds.
   points: [Point],
   offsets: [F64],
+  // Its own, and that of the factors that it was solved with.
   gamma: F64,
+  settling_gamma: F64,
   // The estimate for each variable.
   errors: [F64],
   time_left: F64,
@@ -88,18 +91,18 @@ pub fn Strain.judge<E>(
   }
 
   values = step.end().values
-  is_held = @is_near_a_bound(values, region, variables)
+  var in_step = Response { values, gamma: step.settling_gamma, variables }
   var next = Strain {
-    held: if is_held { carried(@held, variables, settled) } else { List.filled(values.size, 0.0) },
+    held: @still_held(edit in_step, region, rates, settled),
     pushes: @pushes + variables.size_of(values, step.offsets),
     doubt: @doubt.after(values, step.errors, variables, old_errors => {
-      carried(old_errors, variables, settled)
+      settled(lasting(old_errors, variables))
     }),
   }
 
   if step.solved != values {
-    results = rates(values)
-    drifts = settled(results)
+    results = in_step.results(rates)
+    drifts = drifts_at_bounds(step.solved, results, edit in_step, rates, settled)
     for i, bound in values {
       invariant every j in 0..i { is_near(values[j], j, step.solved, region, variables) }
 
@@ -146,19 +149,44 @@ fn Strain.hold_back(edit self, i: Int, step: Step, rate: F64, drift: F64, variab
 // Whether so much has been held back that even a weak term in the slopes may decide if it fades.
 pub fn Strain.needs_exact_slopes(self) -> Bool { @pushes > slight_pushes }
 
-// What a small change to the values comes to after a step. An algebraic variable has no memory.
-fn carried(change: [F64], variables: Variables, settled: fn([F64]) -> List<F64>) -> List<F64> {
-  settled(List.filled_by(change.size, i => if variables.is_algebraic[i] { 0.0 } else { change[i] }))
-}
-
-// What was held back is forgotten once every variable has moved clear.
-fn Strain.is_near_a_bound(self, values: [F64], region: Region, variables: Variables) -> Bool {
-  for i, amount in @held {
-    further = values[i] + amount.sign() * variables.tolerance(i, values[i])
-    if region.excludes(i, further) { return true }
+// What the rates come to once fast and algebraic variables have settled, in a step that was solved
+// to be outside the bounds.
+fn drifts_at_bounds<E>(
+  solved: [F64],
+  results: [F64],
+  edit in_step: Response,
+  rates: fn([F64]) -> List<F64> fails E,
+  settled: fn([F64]) -> List<F64>,
+) -> List<F64> fails E {
+  Response { values, gamma, variables, .. } = in_step
+  var watched = List<Int>()
+  for i, value in values {
+    if (solved[i] - value).abs() > negligible * variables.tolerance(i, value) { watched.push(i) }
   }
 
-  false
+  in_step.to(results.map(rate => gamma * rate), watched, rates, settled).map(moved => moved / gamma)
+}
+
+// What was held back comes to this after a step. It's forgotten once every variable has moved
+// clear.
+fn Strain.still_held<E>(
+  self,
+  edit in_step: Response,
+  region: Region,
+  rates: fn([F64]) -> List<F64> fails E,
+  settled: fn([F64]) -> List<F64>,
+) -> List<F64> fails E {
+  Response { values, variables, .. } = in_step
+  var is_near_a_bound = false, watched = List<Int>()
+  for i, amount in @held {
+    tolerance = variables.tolerance(i, values[i])
+    if not region.excludes(i, values[i] + amount.sign() * tolerance) { continue }
+    is_near_a_bound = true
+    if amount.abs() > negligible * tolerance { watched.push(i) }
+  }
+
+  if not is_near_a_bound { return List.filled(values.size, 0.0) }
+  in_step.to(lasting(@held, variables), watched, rates, settled)
 }
 
 // Whether a variable is at this bound, and has been held back all that it may be.
