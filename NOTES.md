@@ -1,8 +1,7 @@
 # Notes
 
 ## Open questions about the spec
-Each says what happens today, and then what could be done instead.
-1. **Should a run with bounds pay to check rough slopes before it reaches one?** Slopes that are far off misjudge how the run's own errors fade. So `y' = -exp(-t)` from 1 stops at a lower bound of 0 if its slope is given as -1, though not as -0.1. That's taken to be within rule 12's exception. Such a run could instead only ever use exact slopes, and rough ones would then save it nothing.
+There are none.
 
 ## Rules that must always hold
 1. A step whose inner solve failed never gets into my trajectory, and nor does one whose estimated error is over my tolerances.
@@ -48,7 +47,7 @@ The owner has settled the first five. The rest of those about events come last.
 - A step counts as having too large an error, however small its estimate, if it takes a variable across zero to where the rates aren't finite, or to where its rate leads further away although it couldn't have carried it across. A rate at zero counts as unable to if it points back or is zero, or if it's both less than half the rate beyond and too slow to cover half the way to zero in the step. One variable's crossing only excuses another's if it was itself carried over, and really carries that one. A crossing has to pass both by the rates as they are, and by what they come to once fast and algebraic variables have settled. But where the rates are straight beyond zero, a crossing is only false if the variables that are leaving do so with no help from the rest, since spent ones die away on either side.
 - The slopes are probed once in 32 solves, and replaced if they're no longer true. So a slow process may stand still for that many steps after a fast one ends.
 - An inner solve that needs a new matrix asks the caller's rule first. It only estimates if an entry isn't finite, or the caller's slopes fail a probe or don't lead to an answer. Finite ones count as a matrix even then, and the estimate as another.
-- Once the pushes beyond the bounds have come to a tenth of a tolerance in a whole run, the caller's slopes are only used where two calls of the rates show that they're exact. Rough ones would misjudge how a push fades, and break rule 12.
+- In a run with bounds, the caller's slopes are only used where two to four calls of the rates show that each row is true to a thousandth.
 - A variable only leaves exactly zero once the rates show that it's made. A correction that's within the error of its own last move of zero is to exactly zero.
 - Slopes with the wrong number of rows, or of entries in any row, fail the run, even if an entry isn't finite too. The number of rows is reported first, and then the first row that's wrong.
 - A step that's rejected at the shortest size stops the run. Not even a sudden change is crossed by a step that's over the tolerances.

@@ -161,7 +161,7 @@ fn main() {
 - A ball whose bounces fall below a tolerance goes through its floor, since it's never far enough back. Make the floor a bound too, and the run stops there.
 - If a constraint jumps at a set time that's at the start, the start is judged by the rates after the jump. So it's the start that's corrected, or refused.
 - Rough slopes don't keep a total, such as the sum of a network's amounts, as exactly as true ones do. It can drift within the run's error, and so can a trace that's below its absolute tolerance.
-- Once the rates have pushed a tenth of a tolerance beyond the bounds, in all, your slopes are only used where they're exact, since the slopes say whether such a push fades. They also say how the run's earlier errors fade. So ones that are far off can change whether a touch or a breach that's within those errors stops the run.
+- In a run with bounds, your slopes are only used where each row is true to about a thousandth, since they say how the run's errors fade. So rougher ones save it nothing. A false term that's weaker than that can still stop a run that only touches a bound.
 - The slope matrix is dense. A rod of 1,000 cells takes about half a second, and one of 2,000 about two seconds. A system of two variables takes over a million steps a second, and about half as many with bounds.
 
 ## What's proved, and what's only tested

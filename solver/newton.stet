@@ -44,14 +44,13 @@ data Trial { values: List<F64>, results: List<F64> }
 pub type Newton {
   pub readonly slopes: Matrix? = none,
   factored: Factored? = none,
-  are_slopes_given: Bool = false,
-  allows_rough_slopes: Bool = true,
+  allows_rough_slopes: Bool,
   solves_since_review: Int = 0,
   pub readonly slope_matrices: Int = 0,
   pub readonly factorizations: Int = 0,
 }
 
-pub fn Newton.new() -> Newton { Newton {} }
+pub fn Newton.new(allows_rough_slopes: Bool = true) -> Newton { Newton { allows_rough_slopes } }
 
 // `given_slopes` returns the caller's own slopes, if there are any.
 pub fn Newton.solve<E>(
@@ -99,7 +98,7 @@ pub fn Newton.solve<E>(
 
     estimated =
       slopes.estimate(trial.values, trial.results, nudges, values => rates(equation.time, values))
-    @renew_slopes(estimated, are_given: false)
+    @renew_slopes(estimated)
     outcome = @iterate(residuals, edit trial, rates)
     if outcome is :converged(_) { return outcome }
   }
@@ -108,8 +107,8 @@ pub fn Newton.solve<E>(
   :failed
 }
 
-fn Newton.renew_slopes(edit self, take matrix: Matrix?, are_given: Bool) {
-  (@slopes, @factored, @are_slopes_given) = (matrix, none, are_given)
+fn Newton.renew_slopes(edit self, take matrix: Matrix?) {
+  (@slopes, @factored) = (matrix, none)
   @slope_matrices += 1
 }
 
@@ -127,7 +126,7 @@ fn Newton.try_out_slopes<E>(
   }
 
   are_allowed = @allows_rough_slopes
-    or slopes.are_exact(
+    or slopes.are_close(
       given,
       trial.values,
       trial.results,
@@ -135,16 +134,10 @@ fn Newton.try_out_slopes<E>(
       values => { rates(residuals.equation.time, values) },
     )
 
-  @renew_slopes(if are_allowed { given } else { none }, are_given: true)
+  @renew_slopes(if are_allowed { given } else { none })
 
   // They may be the very ones that a review has just dropped.
   @probe_slopes(residuals, trial, rates)
-}
-
-// From now on, the caller's slopes are only used if they're exact.
-pub fn Newton.insist_on_exact_slopes(edit self) {
-  if @allows_rough_slopes and @are_slopes_given { (@slopes, @factored) = (none, none) }
-  @allows_rough_slopes = false
 }
 
 // The counts have gone up by the calls that were really made.

@@ -10,9 +10,9 @@ const relative_nudge = 1.5e-8
 // A fine nudge is this share of an ordinary one, at most.
 const fine_share = 1e-4
 
-// Slopes count as exact if the change that they predict is off by no more than this share of its
+// Slopes count as close if the change that they predict is off by no more than this share of its
 // terms.
-const exact_share = 1e-10
+const close_share = 1e-3
 
 // A change in a function may be off by this many roundings of its terms.
 const roundings = 16.0
@@ -97,7 +97,7 @@ pub fn estimate<E>(
 }
 
 // Whether these slopes predict what f does when the variables are all nudged at once, unevenly.
-pub fn are_exact<E>(
+pub fn are_close<E>(
   rows: Matrix,
   values: [F64],
   results: [F64],
@@ -105,8 +105,20 @@ pub fn are_exact<E>(
   f: fn([F64]) -> List<F64> fails E,
 ) -> Bool fails E {
   way = uneven_nudges(values, absolute_tolerances, signs: values)
-  found = misses(rows, values, results, way, f) else return false
-  found.all(miss => miss.size <= exact_share * miss.terms + miss.rounding)
+  var doubted = List.filled_by(rows.size, i => i)
+
+  // A row may be true on just one side of a kink.
+  for side in [1.0, -1.0] {
+    found = misses(rows, values, results, way.map(nudge => side * nudge), f) else continue
+    doubted.retain(i => {
+      Miss { size, terms, rounding, bend } = found[i]
+      not (size <= close_share * terms + rounding + bend)
+    })
+
+    if doubted.is_empty() { return true }
+  }
+
+  false
 }
 
 // Nudges for all of the variables at once, such that their effects won't cancel.
@@ -120,8 +132,8 @@ pub fn uneven_nudges(values: [F64], absolute_tolerances: [F64], signs: [F64]) ->
 }
 
 // How far a row's prediction of a change is from the truth, the sum of the sizes of its terms, and
-// how much of the miss could be rounding.
-pub data Miss { size: F64, terms: F64, rounding: F64 }
+// how much of the miss could come from rounding, or from a sharp curve.
+pub data Miss { size: F64, terms: F64, rounding: F64, bend: F64 }
 
 // How well each row predicts what f does when the values move by `way`. That takes two calls,
 // however many there are. It's none if f isn't finite there.
@@ -144,7 +156,7 @@ pub fn misses<E>(
     var scale = results[i].abs()
     for j, slope in row { scale += (slope * values[j]).abs() + terms[j].abs() }
     rounding = roundings * F64.epsilon() * scale
-    found.push(Miss { size, terms: terms.sum(term => term.abs()), rounding })
+    found.push(Miss { size, terms: terms.sum(term => term.abs()), rounding, bend: bend.abs() })
   }
 
   found

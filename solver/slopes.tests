@@ -34,18 +34,21 @@ test "there's no slope where neither side is finite" {
   expect slopes_at([0.0], 1e-9, y => [(-y[0] * y[0]).sqrt()]) is none
 }
 
-test "slopes that leave out a term a million times weaker than the rest aren't exact" {
-  values = [each(0.0, 1e-12, 1.0, -300.0), each(0.0, 0.7)]
-  has_weak_term = each(false, true)
-  rows: Matrix = [[-1e6 - F64(Int(has_weak_term)), 1e6], [values[1], values[0]]]
-  verdict = are_exact(rows, values, leaky(values), [1e-9, 1e-9], leaky)
-
-  // The weak term is lost in rounding if its variable is far smaller than the other.
-  expect verdict == (has_weak_term or values[0].abs() < 1e-3 * values[1])
+test "true slopes are close, and ones that are a hundredth off aren't" {
+  values = [each(0.0, 1e-12, 1.0, -300.0), 0.01]
+  times = each(1.0, 1.01)
+  rows: Matrix = [[times * (-1e6 - 1.0), 1e6], [values[1], values[0]]]
+  expect are_close(rows, values, leaky(values), [1e-9, 1e-9], leaky) == (times == 1.0)
 }
 
 fn leaky(y: [F64]) -> List<F64> { [1e6 * (y[1] - y[0]) - y[0], y[0] * y[1] + 5.0] }
 
-test "no slopes are exact where the function isn't finite" {
-  expect not are_exact([[0.0]], [0.0], [0.0], [1e-9], y => [(-y[0]).sqrt()])
+test "so are true ones at a sharp curve, on either side of a kink, and where a constant cancels" {
+  expect are_close([[0.0]], [0.0], [0.0], [1e-9], y => [y[0].pow(1.5)])
+  expect are_close([[each(0.0, 1.0)]], [0.0], [0.0], [1e-9], y => [max(y[0], 0.0)])
+  expect are_close([[1.0]], [0.0], [0.0], [1e-9], y => [y[0].exp() - 1.0])
+}
+
+test "no slopes are close where the function isn't finite" {
+  expect not are_close([[0.0]], [0.0], [0.0], [1e-9], y => [(-y[0]).sqrt()])
 }

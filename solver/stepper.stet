@@ -358,7 +358,8 @@ fn Stepper.new<E>(problem: Problem, rates: fn(F64, [F64]) -> List<F64> fails E) 
     region,
     start_rates,
     solution: solution.begin(problem.from, values, corrections, region),
-    newton: Newton(),
+    // Rough slopes would misjudge how the run's errors fade, and so what a bound should excuse.
+    newton: Newton(allows_rough_slopes: not region.has_bounds),
     control: Control(leg, variables.size_of(values, start_rates)),
     strain: Strain(values.size),
     timetable,
@@ -679,7 +680,6 @@ fn Stepper.attempt<E>(
 
   if verdict is some(:bearable(strained)) {
     @control.shorten_to(strained.longest_step)
-    if strained.needs_exact_slopes() { @newton.insist_on_exact_slopes() }
     @strain = strained
   }
 

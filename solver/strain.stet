@@ -19,9 +19,6 @@ const spent_overshoot = 0.85
 // Steps that are excused aim for this, since their errors don't hold them back.
 const excused_overshoot = 0.7
 
-// Until the pushes come to this, it hardly matters how the slopes carry them.
-const slight_pushes = 0.1
-
 // A step whose inner solve has converged.
 pub data Step {
   solved: [F64],
@@ -48,8 +45,6 @@ pub type Verdict = bearable(Strain) | too_far(Overshoot)
 pub type Strain {
   // What would be added to the latest values if there were no bounds, apart from what was excused.
   held: List<F64>,
-  // In tolerances, all that the bounds have held back in the run, with none of it faded or excused.
-  pushes: F64 = 0.0,
   doubt: Doubt,
   // A longer step than this would probably go too far.
   pub readonly longest_step: F64 = F64.infinity(),
@@ -94,7 +89,6 @@ pub fn Strain.judge<E>(
   var in_step = Response { values, gamma: step.settling_gamma, variables }
   var next = Strain {
     held: @still_held(edit in_step, region, rates, settled),
-    pushes: @pushes + variables.size_of(values, step.offsets),
     doubt: @doubt.after(values, step.errors, variables, old_errors => {
       settled(lasting(old_errors, variables))
     }),
@@ -142,12 +136,8 @@ fn Strain.hold_back(edit self, i: Int, step: Step, rate: F64, drift: F64, variab
     }
   }
 
-  @pushes += amount / tolerance
   @held[i] = outward * (max(outward * @held[i], 0.0) + if is_excused { 0.0 } else { amount })
 }
-
-// Whether so much has been held back that even a weak term in the slopes may decide if it fades.
-pub fn Strain.needs_exact_slopes(self) -> Bool { @pushes > slight_pushes }
 
 // What the rates come to once fast and algebraic variables have settled, in a step that was solved
 // to be outside the bounds.

@@ -3,12 +3,18 @@
 import math { pi }
 import random
 import stiff { Breach, Problem }
-import ./helpers { solved, stopped, worst_error }
+import ./helpers { solved, solved_with_slopes, stopped, worst_error }
 
 const unit = Problem { start: [1.0], to: 100.0, lower_bounds: :all(0.0), upper_bounds: :all(1.0) }
 
 test "a stock that's used up on a timetable comes to rest at zero" {
   solution = solved(Problem { ..unit, max_attempts: 1000 }, (t, _) => [-(-t).exp()])
+  expect worst_error(solution, 0, t => (-t).exp()) < 1e-5
+}
+
+test "so it does if its slope says that its errors fade" {
+  slope = each(-0.1, -1.0, -10.0)
+  solution = solved_with_slopes(unit, (t, _) => [-(-t).exp()], (_, _) => [[slope]])
   expect worst_error(solution, 0, t => (-t).exp()) < 1e-5
 }
 
