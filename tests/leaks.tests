@@ -1,7 +1,7 @@
 // A slow leak through a bound stops the run, whatever came earlier and whatever the slopes say.
 
 import random
-import stiff { Breach, Problem }
+import stiff { Breach, Event, Problem }
 import ./helpers { solved, stopped, watched_run_with_slopes }
 
 const emptied: stiff.StopReason = :out_of_bounds(Breach { variable: 0, bound: 0.0 })
@@ -87,4 +87,26 @@ test "a pull that has only weakened still lets a variable rest at its bound" {
   problem = Problem { start: [0.0], to: 200.0, lower_bounds: :all(0.0), max_step: 0.1 }
   weaker = each(0.5, 0.1)
   _ = solved(problem, (t, y) => [-(y[0] + 3e-10) * if t < 1.0 { 1.0 } else { weaker }])
+}
+
+fn tank_with_event(time: F64, to: F64) -> Problem {
+  Problem {
+    start: [1000.0],
+    to,
+    lower_bounds: :all(0.0),
+    events: [Event { when: :time(time), action: :change }],
+  }
+}
+
+test "the errors from before a tank was emptied don't excuse a leak afterward" {
+  waved = stopped(
+    tank_with_event(10.0, to: 20.0),
+    (t, _) => [if t < 10.0 { 100.0 * t.sin() } else { -5e-7 }],
+    (_, _, _) => [0.0],
+  )
+  expect waved.reason == emptied and 10.0 < waved.partial.last().time < 10.01
+
+  decayed =
+    stopped(tank_with_event(1.0, to: 10.0), (_, y) => [-0.1 * y[0] - 1e-7], (_, _, _) => [0.0])
+  expect decayed.reason == emptied and 1.0 < decayed.partial.last().time < 1.05
 }
