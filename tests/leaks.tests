@@ -110,3 +110,31 @@ test "the errors from before a tank was emptied don't excuse a leak afterward" {
     stopped(tank_with_event(1.0, to: 10.0), (_, y) => [-0.1 * y[0] - 1e-7], (_, _, _) => [0.0])
   expect decayed.reason == emptied and 1.0 < decayed.partial.last().time < 1.05
 }
+
+test "a value that any event sets outright has no error to excuse a leak" (
+  is_at_level: Bool,
+  seed: u32,
+) {
+  var rng = random.new(seed)
+  value = [0.0, 10.0.powi(-rng.below(9)), 10.0.pow(-9.0 * rng.float())][rng.below(3)]
+  beyond = 10.0.pow(3.0 * rng.float() - 8.3)
+  problem = Problem {
+    start: [1000.0, 0.0],
+    to: 20.0,
+    lower_bounds: :all(0.0),
+    events: [
+      Event { when: if is_at_level { :falls(0, 1050.0) } else { :time(10.0) }, action: :change },
+    ],
+  }
+
+  // The event also sets variable 1, the time in which a drain would take it that far beyond.
+  stop = stopped(
+    problem,
+    (t, y) => [if y[1] < 0.5 { 100.0 * t.sin() } else { -(value + beyond) / y[1] }, 0.0],
+    (_, t, _) => [value, 20.0 - t],
+  )
+
+  drain = (value + beyond) / stop.partial.last().values[1]
+  expect stop.reason == emptied
+  expect (drain * (20.0 - stop.partial.last().time)).is_near(beyond, 3e-9)
+}

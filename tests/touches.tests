@@ -2,7 +2,7 @@
 
 import math { pi }
 import random
-import stiff { Breach, Problem }
+import stiff { Breach, Event, Problem }
 import ./helpers { solved, solved_with_slopes, stopped, worst_error }
 
 const unit = Problem { start: [1.0], to: 100.0, lower_bounds: :all(0.0), upper_bounds: :all(1.0) }
@@ -16,6 +16,14 @@ test "so it does if its slope says that its errors fade" {
   slope = each(-0.1, -1.0, -10.0)
   solution = solved_with_slopes(unit, (t, _) => [-(-t).exp()], (_, _) => [[slope]])
   expect worst_error(solution, 0, t => (-t).exp()) < 1e-5
+}
+
+test "so it does if an event tops it up, scales it or leaves it alone, and its errors with it" {
+  ((dose, times), when) = (each((0.0, 1.0), (0.001, 1.0), (0.0, 2.0)), each(1.0, 5.0))
+  lacking = (-when).exp() - ((-when).exp() - dose) / times
+  events: List<Event> = [Event { when: :time(when), action: :change }]
+  problem = Problem { ..unit, start: [1.0 - lacking], events }
+  _ = solved(problem, (t, _) => [-(-t).exp()], (_, _, y) => [times * y[0] + dose])
 }
 
 test "a wave touches both of its bounds again and again" {
