@@ -1,7 +1,8 @@
 # Notes
 
 ## Open questions about the spec
-There are none.
+Each says what happens today, and then what could be done instead.
+1. **Should I be able to say which values my event sets outright?** Those have no error, and one that's only topped up keeps its own. My rule is only called once for each event, so the run judges by the numbers: a changed value keeps its error only if it was moved or scaled by a number of at most nine digits, and isn't such a number itself. That never hides a breach by more than chance, but a touch after a dose of 1/3 may stop the run. An event could instead list what it sets.
 
 ## Rules that must always hold
 1. A step whose inner solve failed never gets into my trajectory, and nor does one whose estimated error is over my tolerances.
@@ -15,7 +16,7 @@ There are none.
 9. No step is longer than my `max_step`, even by rounding, and no more steps are attempted than my `max_attempts`, which is 1,000,000 unless I set or lift it.
 10. No value that I get back is outside the bounds that I gave, even by rounding.
 11. Bounds excuse nothing: every accepted step still solves its equation, and keeps its error, within my tolerances. A run that can't do that inside them fails.
-12. If my equations really lead beyond a bound, by more than the tolerances, the run stops promptly where they reach it and names the variable. It's never held there and passed off as a success. A variable that only comes near its bound, or rests on it, neither stops the run nor makes it crawl. The exception is where the run's own error is thousands of tolerances at the bound. A touch may then take thousands of steps or stop the run, as `y' = sin(t)` from 0 does at a lower bound of 0, and a breach that's smaller than that error may pass.
+12. If my equations really lead beyond a bound, by more than the tolerances, the run stops promptly where they reach it and names the variable, whatever came earlier and whatever slopes I give. It's never held there and passed off as a success. A variable that only comes near its bound, or rests on it, neither stops the run nor makes it crawl. The exception is where the run's own error really is thousands of tolerances at the bound. A value that my event sets outright has none. With such an error, a touch may take thousands of steps or stop the run, as `y' = sin(t)` from 0 does at a lower bound of 0, and a breach that's smaller than that error may pass.
 13. No event is missed or happens twice. Each set time in the run has its event once, and so does each passage from over a tolerance short of a level to over a tolerance beyond.
 14. Values at an event's own time are those afterward, and no value between points blends the two sides.
 15. Noting a level changes no point of the run.

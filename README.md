@@ -154,6 +154,7 @@ fn main() {
 - The answers can't be better than your rates. Adding a slow rate to a huge flow, and then taking off the reverse flow, rounds the slow one away, and a long run may then crawl, or succeed without that rate. Work out a fast equilibrium's net flow first, as in `(forward - back) + slow`.
 - A power below 1 takes its reagent all the way to zero, so give it a lower bound, or a value beyond there as in `max(y, 0.0).sqrt()`. Otherwise the run stops at that point.
 - A run can't tell its own errors from a breach of a bound that's no bigger. A variable that's turning back within its estimated errors is held at the bound, at about a step for each tolerance there, and by no more than 10,000 of them in the whole run. So `y' = sin(t)` from 0, with a lower bound of 0, stops at its second touch. A variable that's algebraic, or that arrives at full speed just as its rate is switched off, with no set time there, gets no such allowance. For either, raise its absolute tolerance to the run's real error, or leave its bound out.
+- A value that an event changes is taken to have no error, unless it was moved or scaled by a number of at most nine digits. So after a dose of 1/3, only later errors can excuse a touch of a bound.
 - A species that falls below its absolute tolerance may be set to a bound of zero, and one that only grows from itself then never comes back.
 - After each event but a noted level, the steps start again, tiny and at order 1. That costs 25 to 50 attempts and about half as many factorizations, so a run with over 20,000 events may need a higher `max_attempts`. Watching levels makes a small system's steps two or three times slower.
 - A level is judged by the run's own values, whose error is often tens of tolerances. So one that the true solution only just reaches, or only nears, may or may not happen. A variable that creeps to within a tenth of a tolerance has reached it.

@@ -14,6 +14,9 @@ const max_doubt = 50.0
 // In tolerances at the bound, over the whole run. Each takes about a step.
 const max_excused = 1e4
 
+// People write numbers with at most this many digits. One that has the run's errors in it has 16.
+const round_digits = 9.0
+
 // One step's push beyond a bound. `pace` is the variable's rate outward at the bound.
 pub data Push { amount: F64, pace: F64, tolerance: F64, step: F64, time_left: F64 }
 
@@ -47,6 +50,28 @@ pub fn Doubt.after(
   }
 
   Doubt { amounts, excused: @excused, paces: List.filled(values.size, 0.0), paces_before: @paces }
+}
+
+// An event's rule has changed the values from `before` to `after`.
+pub fn Doubt.follow_change(edit self, before: [F64], after: [F64]) {
+  for i, edit amount in @amounts { amount *= kept_share(before[i], after[i]) }
+}
+
+// How much of a value's error outlasts a change. One that's set outright has none, and the rule
+// can't be asked again to see if it was. So it's taken to be, unless it has plainly been moved or
+// scaled by a round number. Keeping too little can stop a run, but too much would hide a breach.
+fn kept_share(before: F64, after: F64) -> F64 {
+  if after == before { return 1.0 }
+  if is_round(after, after.abs()) { return 0.0 }
+  if is_round(after - before, max(before.abs(), after.abs())) { return 1.0 }
+  ratio = (after / before).abs()
+  if is_round(ratio, ratio) { ratio } else { 0.0 }
+}
+
+// Whether a number only has a few digits, apart from the rounding in numbers of this size.
+fn is_round(number: F64, size: F64) -> Bool {
+  unit = 10.0.pow(number.abs().log10().ceil() - round_digits)
+  number == 0.0 or (number - unit * (number / unit).round()).abs() <= 4.0 * F64.epsilon() * size
 }
 
 // Uses up some of the doubt in variable i to excuse a push, if there's enough for that and for all

@@ -484,6 +484,7 @@ fn Stepper.happen<E>(
     stretch.rates_at(time, y, rates)
   })
 
+  @strain.follow_change(before, after.values)
   @solution.jump(event, after.values, after.corrections)
 }
 

@@ -179,6 +179,11 @@ fn Strain.still_held<E>(
   in_step.to(lasting(@held, variables), watched, rates, settled)
 }
 
+// An event's rule has changed the values from `before` to `after`.
+pub fn Strain.follow_change(edit self, before: [F64], after: [F64]) {
+  @doubt.follow_change(before, after)
+}
+
 // Whether a variable is at this bound, and has been held back all that it may be.
 pub fn Strain.is_spent(self, breach: Breach, values: [F64], variables: Variables) -> Bool {
   Breach { variable: i, bound } = breach
