@@ -138,3 +138,9 @@ test "a value that any event sets outright has no error to excuse a leak" (
   expect stop.reason == emptied
   expect (drain * (20.0 - stop.partial.last().time)).is_near(beyond, 3e-9)
 }
+
+test "the errors that a decay has forgotten don't excuse a leak once it ends" {
+  problem = Problem { start: [1000.0], to: 33.0, lower_bounds: :all(0.0) }
+  stop = stopped(problem, (t, y) => [if t < 23.0 { -y[0] } else { -2.2e-8 }])
+  expect stop.reason == emptied and 27.0 < stop.partial.last().time < 29.0
+}
