@@ -1,8 +1,9 @@
 // A slow leak through a bound stops the run, whatever came earlier and whatever the slopes say.
 
+import math { pi }
 import random
 import stiff { Breach, Event, Problem }
-import ./helpers { solved, stopped, watched_run_with_slopes }
+import ./helpers { solved, stopped, values_at, watched_run, watched_run_with_slopes }
 
 const emptied: stiff.StopReason = :out_of_bounds(Breach { variable: 0, bound: 0.0 })
 
@@ -143,4 +144,39 @@ test "the errors that a decay has forgotten don't excuse a leak once it ends" {
   problem = Problem { start: [1000.0], to: 33.0, lower_bounds: :all(0.0) }
   stop = stopped(problem, (t, y) => [if t < 23.0 { -y[0] } else { -2.2e-8 }])
   expect stop.reason == emptied and 27.0 < stop.partial.last().time < 29.0
+}
+
+// How a tank is emptied between times 10 and 40.
+type Emptying = decay | outlet | timetable
+
+test "a leak isn't excused by old errors, however the tank was emptied" (
+  emptying: Emptying,
+  has_short_steps: Bool,
+  seed: u32,
+) {
+  var rng = random.new(seed)
+  size = 10.0.pow(if emptying is :timetable { -rng.float() } else { 3.0 * rng.float() })
+  beyond = 10.0.pow(1.7 * rng.float() - 7.0)
+  problem = Problem {
+    start: [size],
+    to: 50.0,
+    lower_bounds: :all(0.0),
+    max_step: if has_short_steps { 0.05 } else { none },
+    events: [Event { when: :time(10.0) }, Event { when: :time(40.0) }],
+  }
+
+  (solution, reason) = watched_run(problem, (t, y) => {
+    if t < 10.0 { return [size * (pi * t).sin()] }
+    if t > 40.0 { return [-beyond / 10.0] }
+    match emptying {
+      :decay => [-y[0]]
+      :outlet => [-size * y[0].sqrt()]
+      :timetable => [-size * (10.0 - t).exp()]
+    }
+  })
+
+  // The run's own error may have left something in the tank.
+  left = values_at(solution, 40.0)[0]
+  expect reason == emptied or (reason is none and beyond < left + 3e-9)
+  expect (beyond * (solution.last().time - 40.0) / 10.0).is_near(min(left, beyond), 3e-9)
 }
