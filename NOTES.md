@@ -42,7 +42,7 @@ The owner has settled the first five. The rest of those about events come last.
 - An infinite bound on its own side is the same as none. A list of bounds is refused unless it has one place for each variable.
 - A correction that's at most a tolerance outside the bounds is to the bound. A step may only be 0.9 of a tolerance outside, so a start beyond that is taken, and the run then stops.
 - What the rates push beyond a bound is added up from step to step, and fades as the equations would make it. Unless it's under 1e-7 of a tolerance, that's found by calls of the rates, and not from the slopes alone. The run stops as it nears 0.9 of a tolerance. It's forgotten once the variables have moved a tolerance clear.
-- A push isn't counted if the variable isn't algebraic, and will have turned back, or the run ended, within its estimated errors so far. Those count for at most 50 tolerances at the variable's own size, and a whole run excuses at most 10,000 at the bound.
+- A push isn't counted if the variable isn't algebraic, and will have turned back, or the run ended, within its estimated errors so far. Those count for at most 50 tolerances at the variable's own size, and a whole run excuses at most 10,000 at the bound. Once a variable has come to rest within its errors of a bound, they count for at most 50 tolerances there.
 - A step that passes more than a tolerance beyond a bound between its ends is rejected. A step that overshoots a bound counts as rejected, and not as a failed solve.
 - While an algebraic variable is at a bound, another variable may be moved by up to a tenth of its tolerance in a step, so that the constraints still hold when values are brought back to their bounds.
 - A step counts as having too large an error, however small its estimate, if it takes a variable across zero to where the rates aren't finite, or to where its rate leads further away although it couldn't have carried it across. A rate at zero counts as unable to if it points back or is zero, or if it's both less than half the rate beyond and too slow to cover half the way to zero in the step. One variable's crossing only excuses another's if it was itself carried over, and really carries that one. A crossing has to pass both by the rates as they are, and by what they come to once fast and algebraic variables have settled. But where the rates are straight beyond zero, a crossing is only false if the variables that are leaving do so with no help from the rest, since spent ones die away on either side.

@@ -2,7 +2,8 @@
 // tolerances, so they can take a variable beyond a bound that its true solution only touches. It's
 // excused if it's slowing down, and will have turned back within that distance.
 
-import ./problem { Variables }
+import ./region { Region }
+import ./response { Response, lasting }
 
 // A step's estimated error is counted this many times over, since it can be too small.
 const error_margin = 1.5
@@ -16,6 +17,13 @@ const max_excused = 1e4
 
 // People write numbers with at most this many digits. One that has the run's errors in it has 16.
 const round_digits = 9.0
+
+// Doubt that's under this share of the way to a bound is left to fade as the slopes say.
+const usual_share = 1e-3
+
+// A variable at its bound keeps the doubt of one of that size, and this many times what it needs to
+// go on at its pace.
+const lingering_margin = 2.0
 
 // One step's push beyond a bound. `pace` is the variable's rate outward at the bound.
 pub data Push { amount: F64, pace: F64, tolerance: F64, step: F64, time_left: F64 }
@@ -33,23 +41,55 @@ pub fn Doubt.new(size: Size) -> Doubt {
   Doubt { amounts: zeros, excused: zeros, paces: zeros, paces_before: zeros }
 }
 
-// The doubt after a step to `values` with these errors. `carried` says what a small change comes to
-// in the step, since equations that forget one forget the old errors too.
-pub fn Doubt.after(
+// The doubt after a step of this length, with these errors. Equations that forget a small change
+// forget the old errors too.
+pub fn Doubt.after<E>(
   self,
-  values: [F64],
+  length: F64,
   errors: [F64],
-  variables: Variables,
-  carried: fn([F64]) -> List<F64>,
-) -> Doubt {
-  var amounts = carried(@amounts)
+  edit in_step: Response,
+  region: Region,
+  rates: fn([F64]) -> List<F64> fails E,
+  settled: fn([F64]) -> List<F64>,
+) -> Doubt fails E {
+  watched = @outsized(in_step, region)
+  var amounts = in_step.to(lasting(@amounts, in_step.variables), watched, rates, settled)
+  Response { values, gamma, variables, .. } = in_step
   for i, edit amount in amounts {
-    kept = amount.max_ignoring_nan(0.0).min_ignoring_nan(@amounts[i])
+    var kept = amount.max_ignoring_nan(0.0).min_ignoring_nan(@amounts[i])
+
+    // That's what is left after gamma, which at a high order is less than half of the step.
+    if kept < @amounts[i] {
+      kept = @amounts[i] * (kept / @amounts[i]).pow(length / gamma)
+    }
+
     room = max_doubt * variables.tolerance(i, values[i]) - kept
     amount = kept + (error_margin * errors[i]).clamp(0.0, room)
   }
 
   Doubt { amounts, excused: @excused, paces: List.filled(values.size, 0.0), paces_before: @paces }
+}
+
+// The variables that have neared their bounds without their doubt fading, as they would seem to if
+// the slopes left out a pull.
+fn Doubt.outsized(self, in_step: Response, region: Region) -> List<Int> {
+  Response { values, variables, .. } = in_step
+  var found = List<Int>()
+  for i, amount in @amounts {
+    usual =
+      max(max_doubt * variables.tolerance(i, values[i]), usual_share * region.room(i, values[i]))
+    if amount > usual and not variables.is_algebraic[i] { found.push(i) }
+  }
+
+  found
+}
+
+// Old errors may explain how a variable arrives at its bound, but not a new push once it has come
+// to rest within them of it. Variable i has just spent a step within `room` of one, at this pace.
+pub fn Doubt.linger(edit self, i: Int, room: F64, pace: F64, time_left: F64, tolerance: F64) {
+  if room > @amounts[i] { return }
+  to_come = max(pace, @paces_before[i]) * time_left
+  @amounts[i] = @amounts[i].min_ignoring_nan(max_doubt * tolerance + lingering_margin * to_come)
 }
 
 // An event's rule has changed the values from `before` to `after`.

@@ -746,6 +746,7 @@ fn Stepper.judge_bounds<E>(
       settling_gamma: @newton.settling_gamma(),
       errors,
       time_left: @timetable.stretch.to - end.time,
+      run_left: @problem.to - end.time,
     },
     @region,
     @variables,

@@ -30,7 +30,9 @@ pub data Step {
   settling_gamma: F64,
   // The estimate for each variable.
   errors: [F64],
+  // From its end to the next set time or the run's end, and to the run's end in any case.
   time_left: F64,
+  run_left: F64,
 }
 
 fn Step.end(self) -> read Point { @points[@points.size - 1] }
@@ -89,11 +91,10 @@ pub fn Strain.judge<E>(
   var in_step = Response { values, gamma: step.settling_gamma, variables }
   var next = Strain {
     held: @still_held(edit in_step, region, rates, settled),
-    doubt: @doubt.after(values, step.errors, variables, old_errors => {
-      settled(lasting(old_errors, variables))
-    }),
+    doubt: @doubt.after(step.length(), step.errors, edit in_step, region, rates, settled),
   }
 
+  next.note_lingering(step, region, variables)
   if step.solved != values {
     results = in_step.results(rates)
     drifts = drifts_at_bounds(step.solved, results, edit in_step, rates, settled)
@@ -116,6 +117,18 @@ pub fn Strain.judge<E>(
   for i, offset in step.offsets { next.held[i] += offset }
   if dip(step.points, region, variables) is some(found) { return :too_far(found) }
   :bearable(next)
+}
+
+// Cuts down the doubt of each variable that has come to rest by a bound.
+fn Strain.note_lingering(edit self, step: Step, region: Region, variables: Variables) {
+  before = step.points[step.points.size - 2].values
+  for i, value in step.end().values {
+    room = max(region.room(i, before[i]), region.room(i, value))
+
+    // The step may be too short for its move to show.
+    pace = ((step.solved[i] - before[i]).abs() + F64.epsilon() * value.abs()) / step.length()
+    @doubt.linger(i, room, pace, step.length() + step.run_left, variables.tolerance(i, value))
+  }
 }
 
 // Counts what the step took variable i beyond its bound by. `rate` is its rate at the bound, and
