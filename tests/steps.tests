@@ -4,7 +4,7 @@
 
 import random
 import stiff { Event, Point, Problem, Solution }
-import ./helpers { solved, solved_with_slopes, watched_run }
+import ./helpers { solved, solved_with_slopes, watched_run, worst_error_from }
 
 // A constant plus a weighted sum of variables. A one-way factor is never below zero.
 data Factor { terms: List<(Int, F64)>, constant: F64 = 0.0, is_one_way: Bool = false }
@@ -407,4 +407,25 @@ test "every step is solved when events switch a fast flow off and on, and add to
 
   expect solution.events.size >= 3 and solution.effort.attempted_steps < 400 * solution.events.size
   expect_every_step_solved(problem, flows, solution)
+}
+
+test "every step is solved, and few are needed, when any well-damped spring follows a slow wave" (
+  seed: u32,
+) {
+  var rng = random.new(seed)
+  pace = power_of_ten(edit rng, -2.0, 0.0)
+  (fast, ratio) = (pace * power_of_ten(edit rng, 4.0, 6.0), power_of_ten(edit rng, -0.5, 0.7))
+
+  // Variable 0 is its position, and variable 1 its speed.
+  flows: List<Flow> = [
+    Flow { rate: fast * fast, effects: [(1, 1.0)], pace },
+    Flow { rate: -fast * fast, factors: [amount(0)], effects: [(1, 1.0)] },
+    Flow { rate: 1.0, factors: [amount(1)], effects: [(0, 1.0), (1, -2.0 * ratio * fast)] },
+  ]
+
+  solution = solved_at_every_step(Problem { start: [0.0, 0.0], to: 10.0 / pace }, flows)
+  lag = 2.0 * ratio / fast
+  expect worst_error_from(1.0 / pace, solution, 0, t => (pace * (t - lag)).cos()) < 1e-5
+  expect worst_error_from(1.0 / pace, solution, 1, t => -pace * (pace * (t - lag)).sin())
+    < 1e-4 * pace
 }
