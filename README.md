@@ -152,6 +152,7 @@ fn main() {
 - A constraint that only jumps across zero can't be told from a very steep one. So a start is reported as corrected to the jump, though the constraint isn't met there. The run then usually stops at once, but an empty span succeeds.
 - A step can't be shorter than about 1e-15 times the current time. That can stop a run as early as time 10, if an input jumps and sets a variable at zero moving at 1e6. An event at the jump mends that. If something is too sudden even so, begin a new problem there with its time counted from 0.
 - The answers can't be better than your rates. Adding a slow rate to a huge flow, and then taking off the reverse flow, rounds the slow one away, and a long run may then crawl, or succeed without that rate. Work out a fast equilibrium's net flow first, as in `(forward - back) + slow`.
+- A stiff spring that follows an input crawls for a few hundred attempts before its steps grow, at the start and after each event. Its speed can't be known better than the rounding in its position times its frequency, which is 1e-8 at a position of 100 and a frequency of 1e6. Set the speed's absolute tolerance above that, or the run may crawl where the speed is near zero.
 - A power below 1 takes its reagent all the way to zero, so give it a lower bound, or a value beyond there as in `max(y, 0.0).sqrt()`. Otherwise the run stops at that point.
 - A run can't tell its own errors from a breach of a bound that's no bigger. A variable that's turning back within its estimated errors is held at the bound, at about a step for each tolerance there, and by no more than 10,000 of them in the whole run. So `y' = sin(t)` from 0, with a lower bound of 0, stops at its second touch. Once it has come to rest there, its old errors excuse at most 50. A variable that's algebraic, or that arrives at full speed just as its rate is switched off, with no set time there, gets no such allowance. For either, raise its absolute tolerance to the run's real error, or leave its bound out.
 - A fast drain that's shut off outright at its bound, as by `if y > 0`, can stop or crawl just short of it. That happens to about 1% of runs that drain at 1 to 1,000 near time 10. Let it taper, as `y / (1e-7 + y)` does.

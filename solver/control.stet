@@ -1,6 +1,7 @@
 // Chooses the size and the order of each step. Errors here are in tolerances, so 1 is just
 // acceptable.
 
+import ./crawl { Crawl }
 import ./problem { Order, Problem, highest_order, shortest_step }
 
 // Aiming well under the tolerance costs fewer steps than being rejected does.
@@ -24,6 +25,16 @@ const stability_ratio = 0.25
 // An accepted step with more error than this is followed by a shorter one.
 const worrying_error = 0.5
 
+// Patient steps wait this long for the jolt of a change to pass, and only grow by this much or
+// more.
+const patient_steps = 12
+const patient_growth = 2.0
+
+// An error that's over this share of the one at the order below comes from ringing or rounding, and
+// not from the curve. So a patient step may be this many times longer, whatever that error is.
+const rough_ratio = 0.5
+const leap = 4.0
+
 // The first step covers no more than this much of the span. The rates at the start say nothing of
 // an input that builds up from there, so the steps have to climb through every time scale.
 const first_step_share = F64.epsilon()
@@ -35,11 +46,18 @@ pub type Control {
   steady_steps: Int = 0,
   // A time that the steps are to land on, unless it's past.
   goal: F64 = -F64.infinity(),
+  crawl: Crawl = Crawl(),
 }
 
 // A step's estimated error, and what it would have been at the orders on either side, if those can
 // be used next.
-pub data Errors { own: F64, lower: F64? = none, higher: F64? = none }
+pub data Errors {
+  own: F64,
+  lower: F64? = none,
+  higher: F64? = none,
+  // Whether it went too far beyond a bound, which `own` then takes in.
+  is_overshoot: Bool = false,
+}
 
 // The order only moves by one, and only to a side that has an estimate.
 pub spec fn is_offered(next: Int, order: Int, errors: Errors) -> Bool {
@@ -100,27 +118,42 @@ pub fn Control.is_at_shortest(self, now: F64) -> Bool { @step <= shortest_step(n
 
 // Whether the step that's being taken completes a steady run, after which steps may grow or change
 // their order. The formulas are only stable with such a run between changes.
-pub fn Control.is_change_due(self) -> Bool { @steady_steps >= @order }
+pub fn Control.is_change_due(self) -> Bool {
+  @steady_steps >= if @crawl.needs_patience() { patient_steps } else { @order }
+}
 
 pub fn Control.after_accepted(edit self, step: F64, errors: Errors) {
   claim is_offered(@order, old @order, errors)
 
-  if @is_change_due() {
-    (order, factor) = best_order(@order, errors)
-    if order != @order or factor >= worthwhile_growth {
+  (is_due, is_patient) = (@is_change_due(), @crawl.needs_patience())
+  @crawl.count(step, @order, is_setback: errors.own > worrying_error)
+  if is_due {
+    (order, factor) = if is_patient {
+      patient_order(@order, errors)
+    } else {
+      best_order(@order, errors)
+    }
+
+    least_growth = if is_patient { patient_growth } else { worthwhile_growth }
+    if order != @order or factor >= least_growth {
       (@order, @step, @steady_steps) = (order, step * factor, 0)
       return
     }
   }
 
   @steady_steps += 1
-  if errors.own > worrying_error { @step = step * step_factor(errors.own, @order) }
+  if errors.own > worrying_error and not is_patient {
+    @step = step * step_factor(errors.own, @order)
+  }
 }
 
 pub fn Control.after_large_error(edit self, step: F64, errors: Errors) {
   claim is_offered(@order, old @order, errors)
 
-  (order, factor) = best_order(@order, errors)
+  // A jolt makes the order below look better than it is.
+  trusted = if @crawl.needs_patience() { Errors { own: errors.own } } else { errors }
+  (order, factor) = best_order(@order, trusted)
+  @crawl.count(0.0, @order, is_setback: not errors.is_overshoot)
   (@order, @step, @steady_steps) = (order, step * min(factor, shrink_after_large_error), 0)
 }
 
@@ -161,6 +194,26 @@ fn best_order(order: Order, errors: Errors) -> (Order, F64) {
   }
 
   (best, best_merit.0)
+}
+
+// The same, for patient steps. The higher the order, the smaller its jolts, so they lean that way.
+fn patient_order(order: Order, errors: Errors) -> (Order, F64) {
+  claim is_offered(result.0, order, errors)
+
+  factor = step_factor(errors.own, order)
+  if order == 1 and errors.higher is not none { return (2, min(factor, 1.0)) }
+
+  // A lower order damps ringing, and once it's down to 2, so does a longer step.
+  is_rough = errors.lower is some(error) and errors.own > rough_ratio * error
+  if is_rough and order > 2 and factor < patient_growth { return (order - 1, factor) }
+  if is_rough { return (order, max(factor, leap)) }
+
+  if order < highest_order and errors.higher is some(error) {
+    higher = step_factor(error, order + 1)
+    if higher > factor or error < stability_ratio * errors.own { return (order + 1, higher) }
+  }
+
+  (order, factor)
 }
 
 // An order is better for a longer step, and then for a smaller error. Steps that `max_step` holds

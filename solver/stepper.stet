@@ -653,7 +653,8 @@ fn Stepper.attempt<E>(
     lower = if may_lower { @error_at(order - 1, time, values) } else { none }
     @solution.reject(:error_too_large)
     own = max(error, overshoot?.tolerances else 0.0)
-    @control.after_large_error(time - now, Errors { own, lower })
+    errors = Errors { own, lower, is_overshoot: overshoot is not none }
+    @control.after_large_error(time - now, errors)
     return if overshoot is some(found) {
       :overshot(found.breach)
     } else {
