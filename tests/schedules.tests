@@ -73,6 +73,26 @@ test "a jump may be off its set time by rounding" {
   expect solution.events[1..].all(happened => happened.corrections.size == 1)
 }
 
+test "a set time that's one float past the end still allows for a jump there" {
+  events = noted([1.0, 2.0, 3.0].map(k => k * 0.1))
+  problem = Problem { start: [0.0, 0.0], to: 0.3, algebraic: [1], events }
+  solution = solved(problem, (t, y) => [y[1], y[1] - (10.0 * t).floor()])
+  expect solution.events.size == 2 and solution.last().values[0].is_near(0.3, 1e-6)
+}
+
+test "so does one that's one float before the start" {
+  problem = Problem {
+    start: [0.0, 0.0],
+    from: 3.0 * 0.1,
+    to: 1.0,
+    algebraic: [1],
+    events: noted([0.3]),
+  }
+
+  solution = solved(problem, (t, y) => [y[1], y[1] - F64(Int(t > problem.from))])
+  expect solution.events.is_empty() and solution.last().values[0].is_near(0.7, 1e-6)
+}
+
 test "a fast input can begin and end at times so late that rounding them matters" {
   (from, to) = (1.8e9, 1.8e9 + 2.0)
   problem = Problem {
