@@ -1,5 +1,6 @@
 // Events at set times, where the rates may jump.
 
+import random
 import stiff { Correction, Event, EventFailure, Problem, Refusal }
 import ./helpers { solved, stopped, values_at, worst_error }
 
@@ -91,6 +92,35 @@ test "so does one that's one float before the start" {
 
   solution = solved(problem, (t, y) => [y[1], y[1] - F64(Int(t > problem.from))])
   expect solution.events.is_empty() and solution.last().values[0].is_near(0.7, 1e-6)
+}
+
+test "a set time that's outside any end by rounding gives the points that one at that end does" (
+  is_at_start: Bool,
+  is_included: Bool,
+  seed: u32,
+) {
+  var rng = random.new(seed)
+  from = (2.0 * rng.float() - 1.0) * 10.0.pow(6.0 * rng.float())
+  problem = Problem { ..room, from, to: from + 1.0 + rng.float() }
+  (end, outward) = if is_at_start { (from, -1e9) } else { (problem.to, 1e9) }
+  jump = end.nextafter([end, outward, -outward][rng.below(3)])
+  var outside = end
+  for _ in 0..=rng.below(4) { outside = outside.nextafter(outward) }
+
+  [at_end, beyond] = [end, outside].map(time => {
+    solved(
+      Problem { ..problem, events: noted([time]) },
+      (t, y) => heated(is_past(t, jump, is_included), y),
+    )
+  }) else panic("there are two")
+
+  expect beyond.events.is_empty()
+  expect (beyond.points, beyond.corrections) == (at_end.points, at_end.corrections)
+}
+
+test "one that's further out doesn't excuse a jump at the end" {
+  problem = Problem { ..room, events: noted([200.0 + 1e-9]) }
+  expect stopped(problem, (t, y) => heated(t >= 200.0, y)).reason is :step_too_small(_)
 }
 
 test "a fast input can begin and end at times so late that rounding them matters" {
