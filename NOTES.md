@@ -56,7 +56,7 @@ The owner has settled the first five. The rest of those about events come last.
 - The start's `order` is 0, and the first step's is 1.
 - `slope_matrices` and `factorizations` count only the steps' own, including any that came to nothing, as when the matrix was singular. The work of checking and correcting values, at the start or at an event, shows in `rate_calls`.
 - A set time in an empty span doesn't happen, since it's at the end. A level that's reached just at the end does.
-- The rates may jump at a set time that's at the end, though its event doesn't happen.
+- The rates may jump at a set time that's at the end, though its event doesn't happen. The same goes for one that's outside either end by rounding, which is about 1e-15 of the larger end.
 - The rates aren't asked about within about 1e-15 of a set time, relative to its size, so a jump may be off it by rounding. They're extended in a straight line from further off. Between set times that only differ by rounding, they're taken from the first later time that isn't a set one.
 - In a span so short that every time in it is a set one, the rates are taken from its start, and the slopes are estimated.
 - A `:change` event with no rule passed to `solve` stops the run, as one that gave no values.

@@ -79,7 +79,7 @@ fn main() {
 
 | `when` | It happens |
 |-|-|
-| `:time(t)` | At exactly that time, if it's from `from` up to but not at `to`. The rates may jump there, and the instant itself can be on either side, since they're never asked about it. |
+| `:time(t)` | At exactly that time, if it's from `from` up to but not at `to`. The rates may jump there, and the instant itself can be on either side, since they're never asked about it. One that's at `to`, or outside either end only by rounding, allows for a jump at that end, but doesn't happen. |
 | `:rises(variable, level)`, `:falls(variable, level)` | When the variable reaches the level, to within its tolerance, or an event makes it jump to or over it. The level may be its bound. Passing and returning within one step counts, and starting at or beyond the level doesn't. It can only happen again once the variable has been more than a tolerance back. |
 
 | `action` | What it does |

@@ -42,17 +42,20 @@ pub fn Timetable.new(problem: Problem) -> Timetable {
   claim keeps_to_span(result, problem)
   claim if problem.events.is_empty() { is_whole_span(result, problem) }
 
-  // An event at the end doesn't happen, but the rates may still jump there.
-  var entries = List<Entry>()
+  // An event at the end doesn't happen, and nor does one that's outside the span by rounding. But
+  // the rates may still jump at that end.
+  rounding = shortest_step(max(problem.from.abs(), problem.to.abs()))
+  var entries = List<Entry>(), is_set = false
   for event, listed in problem.events {
-    if listed.when is :time(time) and problem.from <= time <= problem.to {
-      entries.push(Entry { time, event })
+    :time(time) = listed.when else continue
+    if problem.from - rounding <= time <= problem.from { is_set = true }
+    if problem.from <= time <= problem.to + rounding {
+      entries.push(Entry { time: min(time, problem.to), event })
     }
   }
 
   entries.sort_with((a, b) => a.time < b.time)
   entries.reverse()
-  is_set = entries.last()?.time == problem.from
   Timetable {
     entries,
     end: problem.to,
