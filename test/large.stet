@@ -180,6 +180,27 @@ fn many_alarms() {
   }
 }
 
+// The mains, with events that change nothing, one in each `period`.
+fn mains(to: F64, events: [Event], period: F64, count: Int) {
+  solution = stiff.solve(
+    Problem { start: [0.0], to, algebraic: [0], events },
+    (t, y) => [y[0] - 325.0 * (100.0 * pi * t).sin()],
+    (_, _, y) => y,
+  )
+
+  Console.print("mains: {solution.effort}")
+  for k, happened in solution.events {
+    if not happened.time.is_near(F64(k + 1) * period, 1e-6) {
+      fail Wrong { what: "crossing {k} was at time {happened.time}" }
+    }
+  }
+
+  end = solution.last().values[0]
+  if solution.events.size != count or not end.is_near(325.0 * (100.0 * pi * to).sin(), 0.001) {
+    fail Wrong { what: "the mains ended at {end}, after {solution.events.size} events" }
+  }
+}
+
 fn main() {
   cooling_rod(none)
   cooling_rod(:all(0.0))
@@ -192,4 +213,7 @@ fn main() {
   thermostat_with_events()
   long_course()
   many_alarms()
+  mains(20.005, [Event { when: :rises(0, 0.0), action: :change }], period: 0.02, count: 1000)
+  crossings = List.filled_by(5999, k => Event { when: :time(F64(k + 1) * 0.01) })
+  mains(60.0, crossings, period: 0.01, count: 5999)
 }
