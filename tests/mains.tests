@@ -2,8 +2,9 @@
 // its tolerance.
 
 import math { pi }
+import random
 import stiff { Event, Problem }
-import ./helpers { solved }
+import ./helpers { solved, unchanged, worst_error }
 
 fn mains(time: F64, y: [F64]) -> List<F64> { [y[0] - 325.0 * (100.0 * pi * time).sin()] }
 
@@ -21,4 +22,40 @@ test "nor do set times at each crossing" {
   solution =
     solved(Problem { start: [325.0], from: 53.005, to: 60.0, algebraic: [0], events }, mains)
   expect solution.events.size == 699
+}
+
+type Halt = rising | falling | set_times
+
+test "no halt at zero stops any wave whose rounding is within its tolerance" (
+  halt: Halt,
+  seed: u32,
+) {
+  var rng = random.new(seed)
+  (height, period) = (10.0.pow(1.0 + 3.0 * rng.float()), 10.0.pow(-4.0 * rng.float()))
+  lag = period * 10.0.pow(-6.0 * rng.float())
+
+  // After this many cycles, its values near zero come in steps of up to 0.05 to 1.2 tolerances.
+  cycles = ((0.05 + 1.15 * rng.float()) * 1e-9 / (2.0 * pi * height * F64.epsilon())).floor()
+  problem = Problem {
+    start: [height, height],
+    from: (cycles - 9.75) * period,
+    to: (cycles + 0.25) * period,
+    algebraic: [0],
+    max_attempts: 5000,
+    events: match halt {
+      :rising => [Event { when: :rises(0, 0.0), action: :change }]
+      :falling => [Event { when: :falls(0, 0.0), action: :change }]
+      :set_times => List.filled_by(20, k => Event { when: :time((cycles - 0.5 * F64(k)) * period) })
+    },
+  }
+
+  // Variable 1 follows the wave.
+  pace = 2.0 * pi / period
+  solution = stiff.solve(
+    problem,
+    (t, y) => [y[0] - height * (pace * t).sin(), (y[0] - y[1]) / lag],
+    unchanged,
+  )
+  expect solution.events.size == if halt is :set_times { 20 } else { 10 }
+  expect worst_error(solution, 0, t => height * (pace * t).sin()) < 1e-5 * height
 }
