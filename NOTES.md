@@ -3,6 +3,7 @@
 ## Open questions about the spec
 Each says what happens today, and then what could be done instead.
 1. **Should I be able to say which values my event sets outright?** Those have no error, and one that's only topped up keeps its own. My rule is only called once for each event, so the run judges by the numbers: a changed value keeps its error only if it was moved or scaled by a number of at most nine digits, and isn't such a number itself. That never hides a breach by more than chance, but a touch after a dose of 1/3 may stop the run. An event could instead list what it sets.
+2. **May a step be over my tolerances where my rates' own rounding is?** After time 104, `325 sin(100 π t)` comes in steps of over two absolute tolerances, so a run that halts where it's zero stops there, by rule 1. With no events it leaps over those places. The tolerance could instead be widened to that rounding.
 
 ## Rules that must always hold
 1. A step whose inner solve failed never gets into my trajectory, and nor does one whose estimated error is over my tolerances.
@@ -52,6 +53,7 @@ The owner has settled the first five. The rest of those about events come last.
 - A variable only leaves exactly zero once the rates show that it's made. A correction that's within the error of its own last move of zero is to exactly zero.
 - Slopes with the wrong number of rows, or of entries in any row, fail the run, even if an entry isn't finite too. The number of rows is reported first, and then the first row that's wrong.
 - A step that's rejected at the shortest size stops the run. Not even a sudden change is crossed by a step that's over the tolerances.
+- The shortest step is about 1e-15 of the time. But where one float of time moves a variable by 0.02 to 10 tolerances, it's one float, and the order comes down until the steps are through.
 - The first step is about 1e-16 of the span, or the shortest there is at that time. So is the first after any event but a noted level. So an input that builds up from there is seen without a `max_step`, unless it's over by then.
 - The start's `order` is 0, and the first step's is 1.
 - `slope_matrices` and `factorizations` count only the steps' own, including any that came to nothing, as when the matrix was singular. The work of checking and correcting values, at the start or at an event, shows in `rate_calls`.

@@ -161,6 +161,7 @@ fn main() {
 - After each event but a noted level, the steps start again, tiny and at order 1. That costs 25 to 50 attempts and about half as many factorizations, so a run with over 20,000 events may need a higher `max_attempts`. Watching levels makes a small system's steps two or three times slower.
 - A level is judged by the run's own values, whose error is often tens of tolerances. So one that the true solution only just reaches, or only nears, may or may not happen. A variable that creeps to within a tenth of a tolerance has reached it.
 - A variable may move by over its tolerance between one float of time and the next, as one moving at 1 does at a level of 0 after time 1e7. Its event still happens once, but only within that much of the level.
+- A run can't halt where the rounding in your rates moves a variable by more than about 1.4 tolerances. With `325 sin(100 π t)` as a constraint, events at its zeros work until time 104, and a longer run needs a larger absolute tolerance. From about half a tolerance of rounding, a level's event may be up to two from its level.
 - A ball whose bounces fall below a tolerance goes through its floor, since it's never far enough back. Make the floor a bound too, and the run stops there.
 - If a constraint jumps at a set time that's at the start, the start is judged by the rates after the jump. So it's the start that's corrected, or refused.
 - Rough slopes don't keep a total, such as the sum of a network's amounts, as exactly as true ones do. It can drift within the run's error, and so can a trace that's below its absolute tolerance.

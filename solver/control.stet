@@ -1,6 +1,7 @@
 // Chooses the size and the order of each step. Errors here are in tolerances, so 1 is just
 // acceptable.
 
+import ./blur { Blur }
 import ./crawl { Crawl }
 import ./problem { Order, Problem, highest_order, shortest_step }
 
@@ -35,6 +36,14 @@ const patient_growth = 2.0
 const rough_ratio = 0.5
 const leap = 4.0
 
+// Through a blur, steps of order 1 grow by the first, and rejected ones shrink by the second,
+// whatever their errors are.
+const blurred_growth = 2.0
+const blurred_shrink = 0.7
+
+// A blur that the steps haven't left after this many attempts is too wide to cross at order 1.
+const max_blurred_attempts = 100
+
 // The first step covers no more than this much of the span. The rates at the start say nothing of
 // an input that builds up from there, so the steps have to climb through every time scale.
 const first_step_share = F64.epsilon()
@@ -47,6 +56,8 @@ pub type Control {
   // A time that the steps are to land on, unless it's past.
   goal: F64 = -F64.infinity(),
   crawl: Crawl = Crawl(),
+  // How many attempts in a row have been in a blur.
+  blurred_attempts: Int = 0,
 }
 
 // A step's estimated error, and what it would have been at the orders on either side, if those can
@@ -57,6 +68,7 @@ pub data Errors {
   higher: F64? = none,
   // Whether it went too far beyond a bound, which `own` then takes in.
   is_overshoot: Bool = false,
+  blur: Blur = :clear,
 }
 
 // The order only moves by one, and only to a side that has an estimate.
@@ -82,7 +94,7 @@ pub fn Control.next_time(self, now: F64, until: F64, problem: Problem) -> F64 {
   claim is_short_enough(now, result, problem)
 
   longest = problem.max_step else F64.infinity()
-  step = max(min(@step, longest), shortest_step(now))
+  step = max(min(@step, longest), @shortest(now))
   end = if now < @goal < until { @goal } else { until }
   left = end - now
 
@@ -114,7 +126,13 @@ pub fn moment_after(now: F64) -> F64 {
 }
 
 // Whether the next step is already as short as it can be while moving the time forward.
-pub fn Control.is_at_shortest(self, now: F64) -> Bool { @step <= shortest_step(now) }
+pub fn Control.is_at_shortest(self, now: F64) -> Bool { @step <= @shortest(now) }
+
+// In a blur, a step that's several times as long as the last magnifies that one's rounding. So
+// there, a moment may have to be followed by another.
+fn Control.shortest(self, now: F64) -> F64 {
+  if @blurred_attempts > 0 { moment_after(now) - now } else { shortest_step(now) }
+}
 
 // Whether the step that's being taken completes a steady run, after which steps may grow or change
 // their order. The formulas are only stable with such a run between changes.
@@ -124,6 +142,8 @@ pub fn Control.is_change_due(self) -> Bool {
 
 pub fn Control.after_accepted(edit self, step: F64, errors: Errors) {
   claim is_offered(@order, old @order, errors)
+
+  if @press_through_blur(if @order == 1 { step * blurred_growth } else { step }, errors) { return }
 
   (is_due, is_patient) = (@is_change_due(), @crawl.needs_patience())
   @crawl.count(step, @order, is_setback: errors.own > worrying_error)
@@ -150,11 +170,26 @@ pub fn Control.after_accepted(edit self, step: F64, errors: Errors) {
 pub fn Control.after_large_error(edit self, step: F64, errors: Errors) {
   claim is_offered(@order, old @order, errors)
 
+  if @press_through_blur(step * blurred_shrink, errors) { return }
+
   // A jolt makes the order below look better than it is.
   trusted = if @crawl.needs_patience() { Errors { own: errors.own } } else { errors }
   (order, factor) = best_order(@order, trusted)
   @crawl.count(0.0, @order, is_setback: not errors.is_overshoot)
   (@order, @step, @steady_steps) = (order, step * min(factor, shrink_after_large_error), 0)
+}
+
+// If a step's error is only blur, it's no guide, and a high order just magnifies it. So this has
+// the next step be of this size, and of a lower order. It returns whether it did.
+fn Control.press_through_blur(edit self, step: F64, errors: Errors) -> Bool {
+  claim is_offered(@order, old @order, errors) and (result or @order == old @order)
+
+  @blurred_attempts = if errors.blur is :clear { 0 } else { @blurred_attempts + 1 }
+  is_only_blur = errors.blur is :straight and errors.own.is_finite() and not errors.is_overshoot
+  if not is_only_blur or @blurred_attempts > max_blurred_attempts { return false }
+  if errors.lower is not none { @wind_down() }
+  (@step, @steady_steps) = (step, 0)
+  true
 }
 
 pub fn Control.after_failed_solve(edit self, step: F64) {

@@ -2,6 +2,7 @@
 
 import ./bdf { Point }
 import ./bernstein
+import ./control
 import ./problem { Problem, Variables }
 import ./region { Region }
 
@@ -87,6 +88,13 @@ fn Curve.heights(self, watch: Watch) -> List<F64> {
   heights
 }
 
+// How much further these heights go after the step, in the moments that bring its order down.
+fn Curve.run_on(self, heights: [F64]) -> F64 {
+  [.., before, end] = heights else panic("a step has two ends")
+  moments = @to.time - control.latest_end(@to.time, @to.order)
+  F64(@to.order) * (end - before) * (moments / (@to.time - @from.time))
+}
+
 // The time at a share of the way, which is never rounded back to the step before.
 fn Curve.time_at(self, share: F64) -> F64 {
   if share == 1.0 { return @to.time }
@@ -137,7 +145,7 @@ pub fn Levels.overrun(self, points: [Point]) -> Overrun? {
     var trial = copy watch
     share = trial.pass_along(heights).first() else continue
     reached.push((watch.event, share))
-    if watch.halts and watch.better_end(heights, share) is some(better) {
+    if watch.halts and watch.better_end(heights, share, curve.run_on(heights)) is some(better) {
       aim = min(aim else 1.0, better)
     }
   }
@@ -150,12 +158,13 @@ pub fn Levels.overrun(self, points: [Point]) -> Overrun? {
 }
 
 // Where a step that reaches the level at this share of the way should end, unless it already stays
-// at the level from there on.
-fn Watch.better_end(self, heights: [F64], share: F64) -> F64? {
+// at the level from there on, and will when it has run on by this much.
+fn Watch.better_end(self, heights: [F64], share: F64, run_on: F64) -> F64? {
   just_before = share - F64.epsilon()
   leaves =
     bernstein.first_reach(heights.map(height => -height), allowed_shortfall * @tolerance, share)
   is_over = bernstein.first_reach(heights, allowed_excess * @tolerance, just_before) is not none
+    or heights[heights.size - 1] + run_on > allowed_excess * @tolerance
   if leaves is none and not is_over { return none }
 
   // It may only graze the level before it leaves.

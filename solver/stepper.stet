@@ -1,6 +1,7 @@
 // Carries a problem from its start to its end, one attempted step at a time.
 
 import ./bdf { Point }
+import ./blur as blurs
 import ./control { Control, Errors }
 import ./events { EventFailure, EventFault }
 import ./fit { Fit }
@@ -647,13 +648,14 @@ fn Stepper.attempt<E>(
     return :overran_level
   }
 
+  blur = blurs.judge(@solution.points[@origin..], time, values, @variables)
   if overshoot is not none or not (error <= 1.0) {
     // Rejections in a row mustn't take the order more than one below the last accepted step's.
     may_lower = order > 1 and order >= @solution.last().order
     lower = if may_lower { @error_at(order - 1, time, values) } else { none }
     @solution.reject(:error_too_large)
     own = max(error, overshoot?.tolerances else 0.0)
-    errors = Errors { own, lower, is_overshoot: overshoot is not none }
+    errors = Errors { own, lower, is_overshoot: overshoot is not none, blur }
     @control.after_large_error(time - now, errors)
     return if overshoot is some(found) {
       :overshot(found.breach)
@@ -662,8 +664,8 @@ fn Stepper.attempt<E>(
     }
   }
 
-  var errors = Errors { own: error }
-  if @control.is_change_due() {
+  var errors = Errors { own: error, blur }
+  if @control.is_change_due() or blur is :straight {
     if order > 1 { errors.lower = @error_at(order - 1, time, values) }
     has_room = order + 2 <= @solution.points.size - @origin and time < @latest_end(order + 1)
     if order < @problem.max_order and has_room {
@@ -715,7 +717,15 @@ fn Stepper.aim_for(edit self, overrun: Overrun) {
   claim old @control.order - 1 <= @control.order <= old @control.order
 
   Point { time: now, order: accepted_order, .. } = @solution.last()
-  goal = control.latest_end(overrun.time, max(@control.order, accepted_order))
+  var goal = control.latest_end(overrun.time, max(@control.order, accepted_order))
+  there = @predict(@control.order, overrun.time).values
+  blur = blurs.judge(@solution.points[@origin..], overrun.time, there, @variables)
+  if blur is not :clear and @control.order > 2 {
+    // The level may come a few moments early, so the order has to come down on the way there.
+    sooner = max(overrun.time - blurs.approach(overrun.time), now + (overrun.time - now) / 4.0)
+    if now < sooner < goal { goal = sooner }
+  }
+
   if goal > now { return @control.aim_at(now, goal) }
   @levels.make_due(overrun.events, @solution.last().values)
   if @control.order >= accepted_order { @control.wind_down() }

@@ -59,3 +59,12 @@ test "no halt at zero stops any wave whose rounding is within its tolerance" (
   expect solution.events.size == if halt is :set_times { 20 } else { 10 }
   expect worst_error(solution, 0, t => height * (pace * t).sin()) < 1e-5 * height
 }
+
+test "a level's event is within a tolerance of it, though each float of time moves a third of one" {
+  (height, pace) = (each(210.0, 230.0, 250.0, 270.0), each(301.0, 307.0, 311.0))
+  events: List<Event> = [Event { when: :rises(0, 0.0), action: :change }]
+  problem = Problem { start: [0.0], from: 22.0, to: 23.0, algebraic: [0], events }
+  solution = solved(problem, (t, y) => [y[0] - height * (pace * t).sin()])
+  expect solution.events.size > 40
+  expect solution.events.all(happened => happened.before[0].abs() <= 1e-9)
+}
