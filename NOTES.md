@@ -3,7 +3,8 @@
 ## Open questions about the spec
 Each says what happens today, and then what could be done instead.
 1. **Should I be able to say which values my event sets outright?** Those have no error, and one that's only topped up keeps its own. My rule is only called once for each event, so the run judges by the numbers: a changed value keeps its error only if it was moved or scaled by a number of at most nine digits, and isn't such a number itself. That never hides a breach by more than chance, but a touch after a dose of 1/3 may stop the run. An event could instead list what it sets.
-2. **May a step be over my tolerances where my rates' own rounding is?** After time 104, `325 sin(100 π t)` comes in steps of over two absolute tolerances, so a run that halts where it's zero stops there, by rule 1. With no events it leaps over those places. The tolerance could instead be widened to that rounding.
+2. **May a step be over my tolerances where my rates' own rounding is?** After time 104, `325 sin(100 π t)` comes in steps of over two absolute tolerances, so a run that halts where it's zero stops there, by rule 1. With no events it leaps over those places. Likewise a spring at a position of 100 and a frequency of 1e6 can crawl where its speed is near zero. The tolerance could instead be widened to that rounding.
+3. **May a step whose equation has no solution end on a bound?** With a fast drain that `if y > 0` shuts off, about one run in a hundred comes nearer to a lower bound of 0 than its shortest step, and then stops or crawls there, against rule 12. It could instead be put on the bound, as an exception to rule 1.
 
 ## Rules that must always hold
 1. A step whose inner solve failed never gets into my trajectory, and nor does one whose estimated error is over my tolerances.
@@ -13,7 +14,7 @@ Each says what happens today, and then what could be done instead.
 5. Starting values that break a constraint are corrected and reported, or refused. Nothing changes my values without my being told, at the start or at an event.
 6. A run that succeeds goes forward in time from my start to exactly my end, or to a finishing event. One that can't get there fails, and never passes for a finished one.
 7. My answers are about as accurate as I asked. Once a fast process is over, the slow ones go on at their true rates, and what should stay still does, however long the span.
-8. Fast processes that have died away don't make the solver crawl or cost me accuracy, with bounds or without, and the slope matrix is reused while it works. The one exception is an oscillation that's barely damped, for which I lower `max_order` myself.
+8. Fast processes that have died away don't make the solver crawl or cost me accuracy, with bounds or without, even if they follow an input that's written in terms of time. No step over my tolerances is accepted to achieve that, and the slope matrix is reused while it works. The exceptions are an oscillation that's barely damped, for which I lower `max_order` myself, and rounding in my rates that's over my tolerances.
 9. No step is longer than my `max_step`, even by rounding, and no more steps are attempted than my `max_attempts`, which is 1,000,000 unless I set or lift it.
 10. No value that I get back is outside the bounds that I gave, even by rounding.
 11. Bounds excuse nothing: every accepted step still solves its equation, and keeps its error, within my tolerances. A run that can't do that inside them fails.

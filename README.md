@@ -124,6 +124,7 @@ fn main() {
 
 - When a step needs a new matrix, it asks yours first, and that's reused while it works. Corrections, at the start and at events, still estimate their own.
 - **Yours needn't be exact.** You can leave out weak terms, or hold a coefficient constant. Each matrix is probed with a few calls of the rates. One is estimated instead if yours fails that, doesn't lead to an answer, or has an entry that isn't finite. If `slope_matrices` is well above `slope_calls`, yours are often being replaced.
+- They never make a species appear that's exactly zero, and that nothing makes. A run with bounds only uses slopes that are nearly exact. [Limits](#limits) has more on both.
 - Your slopes are only asked about finite values, at times when your rates could be. So they're never asked outside the span, or at a set time.
 - The wrong number of rows, or of entries in a row, fails the run with `WrongSlopeCount { expected, found, row }`, where `row` is none if it's the rows that were counted. Your function can be a closure, and it can fail.
 - A rule for events goes last, as the fourth argument.
@@ -165,6 +166,7 @@ fn main() {
 - A ball whose bounces fall below a tolerance goes through its floor, since it's never far enough back. Make the floor a bound too, and the run stops there.
 - If a constraint jumps at a set time that's at the start, the start is judged by the rates after the jump. So it's the start that's corrected, or refused.
 - Rough slopes don't keep a total, such as the sum of a network's amounts, as exactly as true ones do. It can drift within the run's error, and so can a trace that's below its absolute tolerance.
+- A species only counts as absent while it and its rate are exactly zero. So give an algebraic variable that feeds it a guess of 0, and not a trace that's too small to be corrected. Where there are several constraints, return that variable's in its own place, or false slopes may pair it with another.
 - In a run with bounds, your slopes are only used where each row is true to about a thousandth, since they say how the run's errors fade. So rougher ones save it nothing. A false term that's weaker than that can still stop a run that only touches a bound.
 - The slope matrix is dense. A rod of 1,000 cells takes about half a second, and one of 2,000 about two seconds. A system of two variables takes over a million steps a second, and about half as many with bounds.
 
@@ -173,7 +175,7 @@ The proofs are about the floating-point arithmetic that really runs, and they co
 
 **Each step.** It's proved that a rejected step leaves the trajectory as it was, and that a step is only accepted if all of these hold:
 - Its inner solve converged, on the equation for the time and the order that are recorded.
-- That answer passed a check. Either the equation was already met, to a tenth of a tolerance and with any constraints exact, or a probe of your rates nearby confirmed it. One last correction, of at most a tolerance, follows the check.
+- That answer passed a check. Either the equation was already met, to a tenth of a tolerance and with any constraints exact, or a probe of your rates nearby confirmed it. One last correction, of at most a tolerance, follows the check. It may leave out a variable that's at zero.
 - Its values are finite, and they're that answer if it's within the bounds. If it isn't, each value that was outside has moved by at most 0.9 of its tolerance, and each other by at most a tenth.
 - Its estimated error is within your tolerances, in every variable.
 - If a variable crosses zero, the step passed a check that the crossing is real.
@@ -210,4 +212,4 @@ It's only tested that the formulas and the judgments in these are right: the bac
 
 **Checked as it runs,** with a panic if it's false: each step moves time forward and not past `to`, events are listed in order of time, and the order has come down to 1 before the steps start again after an event. Indexes and counts are guarded too.
 
-**Everything else is only tested,** including accuracy at and between the points, the choice of step sizes, and when slopes are reused or replaced. The tests compare with exact answers, with published ones (Robertson, Van der Pol, the Oregonator, HIRES and Akzo Nobel), and with an explicit method on generated reaction networks. In generated systems whose fast processes end, with bounds, with events and with neither, they solve every accepted step again with exact slopes, and estimate its error again. They do the same for networks whose slopes are given, exactly or with four kinds of flaw.
+**Everything else is only tested,** including accuracy at and between the points, the choice of step sizes, that an absent species stays so, and when slopes are reused or replaced. The tests compare with exact answers, with published ones (Robertson, Van der Pol, the Oregonator, HIRES and Akzo Nobel), and with an explicit method on generated reaction networks. In generated systems whose fast processes end, with bounds, with events and with neither, they solve every accepted step again with exact slopes, and estimate its error again. They do the same for networks whose slopes are given, exactly or with four kinds of flaw.
