@@ -412,6 +412,14 @@ test "every step is solved when events switch a fast flow off and on, and add to
 test "every step is solved, and few are needed, when any well-damped spring follows a slow wave" (
   seed: u32,
 ) {
+  check_spring(seed)
+}
+
+test "so it is for springs whose order goes up and down with few rejections" {
+  check_spring(each(u32(6492), u32(7683)))
+}
+
+fn check_spring(seed: u32) {
   var rng = random.new(seed)
   pace = power_of_ten(edit rng, -2.0, 0.0)
   (fast, ratio) = (pace * power_of_ten(edit rng, 4.0, 6.0), power_of_ten(edit rng, -0.5, 0.7))
