@@ -18,7 +18,7 @@ const long_chain = 4
 const real_share = 1e-6
 
 // Each value is where the round's change takes it, or was zero and still is.
-pub spec fn follows(values: [F64], round: Round) -> Bool {
+spec fn follows(values: [F64], round: Round) -> Bool {
   values.size == round.values.size and every i, value in values {
     identical(value, round.moved(1.0)[i]) or (value == 0.0 and round.values[i] == 0.0)
   }

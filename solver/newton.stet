@@ -168,7 +168,9 @@ spec fn passed_by_probe(values: [F64], own: Residuals) -> Bool {
 // The round has the equation's true residuals, and its change is within the tolerances and ends at
 // `values`, apart from any that stay at zero.
 spec fn leads_to(values: [F64], round: Round, own: Residuals) -> Bool {
-  absence.follows(values, round)
+  last absence.after_round(followed, _, _, _) returned moved
+    and identical(followed, round)
+    and identical(moved, values)
     and own.variables.distance(round.values, values) <= 1.0
     and any try_at(time, tried, _) returned some(trial) {
       identical(time, own.equation.time)
