@@ -60,6 +60,18 @@ fn value_at(solution: stiff.Solution, time: F64) -> F64 {
   (solution.at(time) else panic("{time} is in the run"))[0]
 }
 
+test "infinite bounds give the very same run as none" {
+  free = Problem { start: [1.0], to: 50.0 }
+  bounded = Problem {
+    ..free,
+    lower_bounds: :all(-F64.infinity()),
+    upper_bounds: :all(F64.infinity()),
+  }
+
+  (expected, found) = (solved(free, (_, y) => [-y[0]]), solved(bounded, (_, y) => [-y[0]]))
+  expect found.points == expected.points and found.effort == expected.effort
+}
+
 test "a conversion creeps up to its upper bound, and doesn't blow up" {
   problem = Problem { start: [0.0], to: 1e12, upper_bounds: :all(1.0) }
   solution = solved(problem, (_, y) => [(1.0 - y[0]).powi(2)])

@@ -1,7 +1,7 @@
 // Events that change the values or finish the run, at set times.
 
 import stiff { Event, EventFailure, EventFault, Problem, Stopped }
-import ./helpers { solved, stopped, values_at, worst_error }
+import ./helpers { happenings, solved, stopped, values_at, worst_error }
 
 fn doses(times: [F64]) -> List<Event> {
   times.map(time => Event { when: :time(time), action: :change })
@@ -98,6 +98,19 @@ test "a dose of base is corrected to the acidity that's inside the bounds" {
     and dose.corrections is [only]
     and only.given.is_near(0.00133267, 1e-8)
     and only.corrected.is_near(2e-13, 2e-15)
+}
+
+fn absorbed(_time: F64, y: [F64]) -> List<F64> { [-1e6 * y[0], 1e6 * y[0] - 1e-5 * y[1]] }
+
+test "a late dose into a fast reaction stops the run, unless the absolute tolerance is raised" {
+  problem = Problem { start: [0.0, 0.0], to: 172_800.0, events: doses([86_400.0]) }
+  stop = stopped(problem, absorbed, (_, _, y) => [y[0] + 100.0, y[1]])
+  expect stop.reason == :step_too_small(:error_too_large)
+  expect stop.partial.last().time == 86_400.0 and happenings(stop.partial) == [0]
+
+  looser = Problem { ..problem, absolute_tolerance: :all(1e-4) }
+  solution = solved(looser, absorbed, (_, _, y) => [y[0] + 100.0, y[1]])
+  expect solution.last().values[1].is_near(42.1473, 0.001)
 }
 
 test "bad new values stop the run, which names the event and keeps the old ones" {

@@ -2,13 +2,15 @@ import stiff { Event, Problem, Solution, Stopped }
 
 pub fn unchanged(_event: Int, _time: F64, values: [F64]) -> List<F64> { values }
 
-// Solves a problem, and checks the rules that every run has to keep.
+// Solves a problem, and checks the rules that every run has to keep. A level's event has to be
+// within `level_tolerances` of its level.
 pub fn solved(
   problem: Problem,
   rates: fn(F64, [F64]) -> List<F64>,
   change: fn(Int, F64, [F64]) -> List<F64> = unchanged,
+  level_tolerances: F64 = 1.0,
 ) -> Solution {
-  (solution, reason) = watched_run(problem, rates, change)
+  (solution, reason) = watched_run(problem, rates, change, level_tolerances)
   expect reason is none
   expect solution.last().time == problem.to or solution.finished_by is not none
   solution
@@ -19,8 +21,9 @@ pub fn stopped(
   problem: Problem,
   rates: fn(F64, [F64]) -> List<F64>,
   change: fn(Int, F64, [F64]) -> List<F64> = unchanged,
+  level_tolerances: F64 = 1.0,
 ) -> Stopped {
-  (partial, reason) = watched_run(problem, rates, change)
+  (partial, reason) = watched_run(problem, rates, change, level_tolerances)
   expect partial.last().time < problem.to or reason is some(:event_failed(_))
   Stopped { reason: reason else panic("the run finished"), partial }
 }
@@ -30,6 +33,7 @@ pub fn watched_run(
   problem: Problem,
   rates: fn(F64, [F64]) -> List<F64>,
   change: fn(Int, F64, [F64]) -> List<F64> = unchanged,
+  level_tolerances: F64 = 1.0,
 ) -> (Solution, stiff.StopReason?) {
   var calls = 0, reason: stiff.StopReason? = none
   solution = stiff.solve(problem, (time, values) => {
@@ -42,7 +46,7 @@ pub fn watched_run(
   }
 
   expect (solution.effort.rate_calls, solution.effort.slope_calls) == (calls, 0)
-  expect_sound_run(problem, solution, reason)
+  expect_sound_run(problem, solution, reason, level_tolerances)
   (solution, reason)
 }
 
@@ -88,7 +92,7 @@ pub fn watched_run_with_slopes(
 
   expect (solution.effort.rate_calls, solution.effort.slope_calls) == (rate_calls, slope_calls)
   expect rate_times.has_all(slope_times)
-  expect_sound_run(problem, solution, reason)
+  expect_sound_run(problem, solution, reason, level_tolerances: 1.0)
   (solution, reason)
 }
 
@@ -97,7 +101,12 @@ fn check_question(problem: Problem, time: F64, values: [F64]) {
   if not values.all(value => value.is_finite()) { panic("asked about {values}") }
 }
 
-fn expect_sound_run(problem: Problem, solution: Solution, reason: stiff.StopReason?) {
+fn expect_sound_run(
+  problem: Problem,
+  solution: Solution,
+  reason: stiff.StopReason?,
+  level_tolerances: F64,
+) {
   effort = solution.effort
   expect effort.attempted_steps == effort.accepted_steps + effort.rejected_steps
   if problem.max_attempts is some(limit) { expect effort.attempted_steps <= limit }
@@ -107,7 +116,7 @@ fn expect_sound_run(problem: Problem, solution: Solution, reason: stiff.StopReas
   expect solution.points.size == effort.accepted_steps + 1
   expect solution.points[0].time == problem.from
   expect_within_bounds(problem, solution)
-  expect_true_events(problem, solution, reason)
+  expect_true_events(problem, solution, reason, level_tolerances)
   for i in 1..solution.points.size {
     (before, after) = (solution.points[i - 1], solution.points[i])
     expect before.time < after.time and (after.order - before.order).abs() <= 1
@@ -117,7 +126,12 @@ fn expect_sound_run(problem: Problem, solution: Solution, reason: stiff.StopReas
   }
 }
 
-fn expect_true_events(problem: Problem, solution: Solution, reason: stiff.StopReason?) {
+fn expect_true_events(
+  problem: Problem,
+  solution: Solution,
+  reason: stiff.StopReason?,
+  level_tolerances: F64,
+) {
   for k, happened in solution.events {
     Event { when, action } = problem.events[happened.event]
     match when {
@@ -129,7 +143,8 @@ fn expect_true_events(problem: Problem, solution: Solution, reason: stiff.StopRe
           value = happened.before[variable]
           earlier = solution.at(happened.time.nextafter(-F64.infinity())) else happened.before
           least_move = (value - earlier[variable]).abs()
-          expect value.is_near(level, max(tolerance_of(problem, variable, level), 1.1 * least_move))
+          allowed = level_tolerances * tolerance_of(problem, variable, level)
+          expect value.is_near(level, max(allowed, 1.1 * least_move))
         }
       }
     }

@@ -101,6 +101,20 @@ test "the levels that a jump sets off come next, in the order listed" {
   expect happenings(solution) == [2, 0, 4, 3, 1]
 }
 
+test "each level that a jump sets off is followed at once by any that it sets off itself" {
+  events = [Event { when: :rises(0, 1.0), action: :change }]
+    + noted([:rises(0, 2.0), :rises(1, 1.0)])
+    + [dose]
+  solution = solved(
+    Problem { start: [0.0, 0.0], to: 2.0, events },
+    (_, _) => [0.0, 0.0],
+    (event, _, y) => if event == 0 { [y[0], 5.0] } else { [3.0, y[1]] },
+  )
+
+  expect happenings(solution) == [3, 0, 2, 1] and solution.last().values == [3.0, 5.0]
+  expect solution.events.all(happened => happened.time == 1.0)
+}
+
 test "a level that's reached at a set time takes its turn, whichever way that's rounded" {
   level = 1.0 + each(-1e-12, 0.0, 1e-12)
   events = noted([:rises(0, level)]) + [dose] + noted([:rises(0, level)])

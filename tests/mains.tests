@@ -4,9 +4,13 @@
 import math { pi }
 import random
 import stiff { Event, Problem }
-import ./helpers { solved, unchanged, worst_error }
+import ./helpers { solved, stopped, worst_error }
 
 fn mains(time: F64, y: [F64]) -> List<F64> { [y[0] - 325.0 * (100.0 * pi * time).sin()] }
+
+// From about half a tolerance of rounding in the rates, a level's event may be this many tolerances
+// from its level, as the README's limits say.
+const blurred_level = 2.0
 
 // These two are the ends of runs that test/large.stet has in full.
 
@@ -22,6 +26,16 @@ test "nor do set times at each crossing" {
   solution =
     solved(Problem { start: [325.0], from: 53.005, to: 60.0, algebraic: [0], events }, mains)
   expect solution.events.size == 699
+}
+
+test "after time 104 a halt at zero stops the mains, unless the absolute tolerance is raised" {
+  events: List<Event> = [Event { when: :rises(0, 0.0), action: :change }]
+  problem = Problem { start: [325.0], from: 104.005, to: 105.005, algebraic: [0], events }
+  stop = stopped(problem, mains, level_tolerances: blurred_level)
+  expect stop.reason == :step_too_small(:error_too_large)
+
+  solution = solved(Problem { ..problem, absolute_tolerance: :all(1e-6) }, mains)
+  expect solution.events.size == 50 and solution.last().values[0].is_near(325.0, 0.001)
 }
 
 type Halt = rising | falling | set_times
@@ -51,11 +65,12 @@ test "no halt at zero stops any wave whose rounding is within its tolerance" (
 
   // Variable 1 follows the wave.
   pace = 2.0 * pi / period
-  solution = stiff.solve(
+  solution = solved(
     problem,
     (t, y) => [y[0] - height * (pace * t).sin(), (y[0] - y[1]) / lag],
-    unchanged,
+    level_tolerances: blurred_level,
   )
+
   expect solution.events.size == if halt is :set_times { 20 } else { 10 }
   expect worst_error(solution, 0, t => height * (pace * t).sin()) < 1e-5 * height
 }

@@ -59,6 +59,39 @@ test "an algebraic variable jumps at a set time, and that's reported" {
   expect solution.last().values[0].is_near(39.6735, 0.001)
 }
 
+test "a jump at a set time at the start is the start's correction, and sets off no level" {
+  problem = Problem {
+    ..room,
+    events: [Event { when: :time(0.0) }, Event { when: :rises(1, 30.0) }],
+  }
+
+  solution = solved(problem, (t, y) => heated(t > 0.0, y))
+  expect solution.corrections is [Correction { variable: 1, given, corrected }]
+    and given == 20.0
+    and corrected.is_near(45.0, 1e-6)
+  expect solution.events is [only] and only.event == 0 and only.corrections.is_empty()
+  expect solution.last().values[0].is_near(51.606, 0.001)
+
+  strict = Problem { ..problem, bad_start: :refuse }
+  _ = stiff.solve(strict, (t, y) => heated(t > 0.0, y)) catch Refusal(why) {
+    expect why == :inconsistent_start(solution.corrections)
+    return
+  }
+
+  panic("the start was taken")
+}
+
+test "a set time that finishes the run is corrected too" {
+  problem = Problem { ..room, events: [Event { when: :time(100.0), action: :finish }] }
+  solution = solved(problem, (t, y) => heated(t > 100.0, y))
+  end = solution.last()
+  expect solution.finished_by == 0 and end.time == 100.0
+  expect end.values[0].is_near(20.0, 1e-6) and end.values[1].is_near(45.0, 1e-6)
+  expect solution.events is [only]
+    and only.corrections is [Correction { variable: 1, given, corrected }]
+    and (given, corrected) == (20.0, end.values[1])
+}
+
 test "the run is the very same whichever side an instant has, even at an end or beside another" {
   jump = each(-50.0, 0.0, 0.3, 200.0)
   times = [jump, jump.nextafter(each(-1e3, jump, 1e3))]

@@ -196,6 +196,15 @@ test "so does the wrong number of entries in any row, finite or not" {
   }) fails WrongSlopeCount { expected: 3, found: count, row: some(i) }
 }
 
+test "slopes that are wrong in two ways fail for their rows first, and then for the first bad row" {
+  (sizes, row) = each<(List<Size>, Int?)>(([2, 4], none), ([3, 2, 4], 1))
+  expect stiff.solve_with_slopes(
+    Problem { start: [1.0, 1.0, 1.0], to: 1.0 },
+    (_, y) => y.map(value => -value),
+    (_, _) => sizes.map(size => List.filled(size, 0.0)),
+  ) fails WrongSlopeCount { expected: 3, found: 2, row }
+}
+
 expect "{WrongSlopeCount { expected: 3, found: 2 }}"
   == "the slope function returned 2 rows, and not 3"
 

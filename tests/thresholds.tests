@@ -1,6 +1,6 @@
 // Levels that change the values or finish the run.
 
-import stiff { Event, EventFailure, Problem, Refusal, Trigger }
+import stiff { Correction, Event, EventFailure, Problem, Refusal, Trigger }
 import ./helpers { happenings, solved, stopped, values_at }
 
 fn changing(triggers: [Trigger]) -> List<Event> {
@@ -156,6 +156,31 @@ test "an algebraic variable's level switches a heater, which makes it jump" {
   expect solution.events is [only]
     and only.time.is_near(200.0 * 1.25.ln(), 0.01)
     and only.after[1].is_near(25.0, 1e-4)
+}
+
+test "an algebraic variable can't jump merely at a level, but can by that level's change" {
+  problem = Problem {
+    start: [0.0, 0.0],
+    to: 2.0,
+    algebraic: [1],
+    events: [Event { when: :rises(0, 1.0) }],
+  }
+
+  stop = stopped(problem, (_, y) => [1.0, y[1] - if y[0] < 1.0 { 0.0 } else { 1.0 }])
+  expect stop.partial.last().time.is_near(1.0, 1e-5)
+
+  // Variable 2 is a switch.
+  solution = solved(
+    Problem { ..problem, start: [0.0, 0.0, 0.0], events: changing([:rises(0, 1.0)]) },
+    (_, y) => [1.0, y[1] - y[2], 0.0],
+    (_, _, y) => [y[0], y[1], 1.0],
+  )
+
+  for i, value in [2.0, 1.0, 1.0] { expect solution.last().values[i].is_near(value, 1e-6) }
+  expect solution.events is [only]
+    and only.corrections is [Correction { variable: 1, given, corrected }]
+    and given == 0.0
+    and corrected.is_near(1.0, 1e-6)
 }
 
 test "events at one level go in the order listed, and each happens though the first has moved it" {
