@@ -3,6 +3,8 @@
 pub module
 
 import ./solver/bdf
+import ./solver/caller
+import ./solver/ending
 import ./solver/events
 import ./solver/problem as problems
 import ./solver/region
@@ -28,10 +30,10 @@ pub type Correction = problems.Correction
 pub type Occurrence = solution.Occurrence
 
 pub type Refusal = problems.Refusal
-pub type WrongRateCount = stepper.WrongRateCount
+pub type WrongRateCount = caller.WrongRateCount
 pub type WrongSlopeCount = slope_matrices.WrongSlopeCount
-pub type Stopped = stepper.Stopped
-pub type StopReason = stepper.StopReason
+pub type Stopped = ending.Stopped
+pub type StopReason = ending.StopReason
 pub type Rejection = solution.Rejection
 pub type Breach = region.Breach
 pub type EventFailure = events.EventFailure
@@ -50,11 +52,11 @@ pub fn solve<E>(
   change: fn(Int, F64, [F64]) -> List<F64> fails E = no_rule,
 ) -> Solution fails Refusal | WrongRateCount | Stopped | E {
   claim if succeeds {
-    is_faithful(result, problem) and stepper.is_complete(result, problem)
+    is_faithful(result, problem) and ending.is_complete(result, problem)
   }
 
   claim if fails Stopped(stop) {
-    is_faithful(stop.partial, problem) and stepper.is_cut_short(stop.partial, stop.reason, problem)
+    is_faithful(stop.partial, problem) and ending.is_cut_short(stop.partial, stop.reason, problem)
   }
 
   // A run is only out of attempts once it has had every one that it was allowed.
@@ -62,7 +64,7 @@ pub fn solve<E>(
     problem.max_attempts is some(limit) and stop.partial.effort.attempted_steps == limit
   }
 
-  stepper.run(problem, rates, slope_matrices.none_given, change)
+  caller.run(problem, rates, slope_matrices.none_given, change)
 }
 
 // As `solve`, but the steps ask `slopes(time, values)` before they estimate a slope matrix. It
@@ -76,11 +78,11 @@ pub fn solve_with_slopes<E>(
   change: fn(Int, F64, [F64]) -> List<F64> fails E = no_rule,
 ) -> Solution fails Refusal | WrongRateCount | WrongSlopeCount | Stopped | E {
   claim if succeeds {
-    is_faithful(result, problem) and stepper.is_complete(result, problem)
+    is_faithful(result, problem) and ending.is_complete(result, problem)
   }
 
   claim if fails Stopped(stop) {
-    is_faithful(stop.partial, problem) and stepper.is_cut_short(stop.partial, stop.reason, problem)
+    is_faithful(stop.partial, problem) and ending.is_cut_short(stop.partial, stop.reason, problem)
   }
 
   // A run is only out of attempts once it has had every one that it was allowed.
@@ -88,7 +90,7 @@ pub fn solve_with_slopes<E>(
     problem.max_attempts is some(limit) and stop.partial.effort.attempted_steps == limit
   }
 
-  stepper.run(problem, rates, (time, values) => {
+  caller.run(problem, rates, (time, values) => {
     rows = slopes(time, values)
     slope_matrices.check_shape(rows, values.size)
     rows

@@ -3,6 +3,7 @@
 import ./bdf { Point }
 import ./blur as blurs
 import ./control { Control, Errors }
+import ./ending { StopReason }
 import ./events { EventFailure, EventFault }
 import ./fit { Fit }
 import ./levels { Levels, Overrun }
@@ -16,53 +17,19 @@ import ./strain { Step, Strain, Verdict }
 import ./timetable { Stretch, Timetable }
 import ./zero
 
-// A run that couldn't reach its end. `partial` has the trajectory and the effort up to there.
-pub data Stopped { reason: StopReason, partial: Solution }
-
-// `step_too_small` says why the last and shortest step was rejected.
-pub type StopReason =
-  | step_too_small(Rejection)
-  | out_of_attempts
-  | out_of_bounds(Breach)
-  | event_failed(EventFailure)
-
 // Why an attempt came to nothing.
 type Setback = rejected(Rejection) | overshot(Breach) | overran_level
 
-pub Stopped is Shown {
-  fn text(self) -> Text {
-    why = match @reason {
-      :step_too_small(:solve_failed) => "the inner solve fails even for the shortest step"
-      :step_too_small(:error_too_large) => "the error is too large even for the shortest step"
-      :out_of_attempts => "max_attempts steps have been attempted"
-      :out_of_bounds(Breach { variable, bound }) =>
-        "variable {variable} is led beyond its bound of {bound}"
-      :event_failed(failure) => "{failure}"
-    }
-
-    "stopped at time {@partial.last().time}: {why}"
-  }
-}
-
-// The rate function didn't return one number for each variable.
-pub data WrongRateCount { expected: Int, found: Int }
-
-pub WrongRateCount is Shown {
-  fn text(self) -> Text {
-    "the rate function returned {@found.with_noun("number", "numbers")}, and not {@expected}"
-  }
-}
-
-type Stepper {
-  problem: read Problem,
+pub type Stepper {
+  pub readonly problem: read Problem,
   variables: Variables,
   region: Region,
   // The position of the point that the steps last set out from, at the start or after an event.
   // Earlier ones are no guide, so the first step from it is predicted from its rates.
   origin: Size = 0,
   start_rates: List<F64>,
-  solution: Solution,
-  newton: Newton,
+  pub readonly solution: Solution,
+  pub readonly newton: Newton,
   control: Control,
   strain: Strain,
   timetable: Timetable,
@@ -85,28 +52,6 @@ type Stepper {
   claim timetable.keeps_to_span(@timetable, @problem)
   claim if @problem.events.is_empty() { timetable.is_whole_span(@timetable, @problem) }
 
-// The last thing to happen was a finishing event, at the latest point.
-pub spec fn is_finished_by(event: Int, found: Solution, problem: Problem) -> Bool {
-  problem.events.get(event) is some(listed)
-    and listed.action is :finish
-    and found.events.last() is some(happened)
-    and happened.event == event
-    and happened.time == found.points[found.points.size - 1].time
-}
-
-pub spec fn is_complete(found: Solution, problem: Problem) -> Bool {
-  match found.finished_by {
-    some(event) => is_finished_by(event, found, problem)
-    none => found.points[found.points.size - 1].time == problem.to
-  }
-}
-
-// Only an event that fails there can stop a run at its very end.
-pub spec fn is_cut_short(found: Solution, reason: StopReason, problem: Problem) -> Bool {
-  found.finished_by is none
-    and (found.points[found.points.size - 1].time < problem.to or reason is :event_failed(_))
-}
-
 pub spec fn has_every_value(point: Point, problem: Problem) -> Bool {
   point.values.size == problem.start.size and every value in point.values { value.is_finite() }
 }
@@ -121,139 +66,8 @@ pub spec fn keeps_to_max_attempts(effort: Effort, problem: Problem) -> Bool {
   if problem.max_attempts is some(limit) { effort.attempted_steps <= limit }
 }
 
-// `given_slopes` returns none just if the caller has no slope function.
-pub fn run<E>(
-  problem: Problem,
-  rates: fn(F64, [F64]) -> List<F64> fails E,
-  given_slopes: fn(F64, [F64]) -> Matrix? fails E,
-  change: fn(Int, F64, [F64]) -> List<F64> fails E,
-) -> Solution fails Refusal | WrongRateCount | Stopped | E {
-  // The account counts the calls that were really made.
-  claim if succeeds { is_true_account(result.effort) }
-  claim if fails Stopped(stop) { is_true_account(stop.partial.effort) }
-
-  // A run that stops gives the reason that its steps did.
-  claim if fails Stopped(stop) {
-    last Stepper.advance returned some(why) and identical(why, stop.reason)
-  }
-
-  // The caller's functions only see finite values, and times within the span: every call is at a
-  // time that's covered by the stretch that chose it, and every such stretch is in the span.
-  claim before checked_rates(time, values, _) { is_fair_question(time, values) }
-  claim before ask_slopes(time, values, _) { is_fair_question(time, values) }
-  claim before Stretch.times_to_ask(used, _) { used.is_in_span(problem) }
-
-  // Nothing else adds to the trajectory, so the claims about an attempt cover every step.
-  claim never uses Solution.accept except [Stepper.attempt]
-
-  // Nothing but an event changes a point.
-  claim never uses Solution.jump except [Stepper.happen]
-
-  var rate_calls = 0, slope_calls = 0
-  (stepper, stop) = integrate(
-    problem,
-    (time, values) => {
-      claim rate_calls == old rate_calls + checked_rates.calls.size
-
-      // A trial that has overflowed is hopeless, and the caller's function shouldn't have to expect
-      // it.
-      if not values.all(value => value.is_finite()) { return List.filled(values.size, F64.nan()) }
-      rate_calls += 1
-      checked_rates(time, values, rates)
-    },
-    (time, values) => {
-      claim slope_calls
-        == old slope_calls + ask_slopes.calls.count(call => call.result is some(some(_)))
-
-      if not values.all(value => value.is_finite()) { return none }
-
-      // In a span that only has set times, the rates have to be taken from its start. Slopes don't.
-      if time == problem.from and problem.events.any(event => event.when == :time(time)) {
-        return none
-      }
-
-      given = ask_slopes(time, values, given_slopes)
-      if given is not none { slope_calls += 1 }
-      given
-    },
-    change,
-  )
-
-  var finished = take stepper.solution
-  finished.record_work(
-    rate_calls, slope_calls, stepper.newton.slope_matrices, stepper.newton.factorizations,
-  )
-  if stop is some(reason) { fail Stopped { reason, partial: finished } }
-  finished
-}
-
-// The start estimates and factors slopes too, which isn't counted. So those two counts are the ones
-// that `advance` left, and it claims that they're true of the steps.
-spec fn is_true_account(effort: Effort) -> Bool {
-  effort.attempted_steps == Stepper.attempt.calls.size
-    and effort.failed_solves == failed_solves_so_far()
-    and Stepper.advance.calls.size == 1
-    and any Stepper.advance(advanced, _, _, _) returned _ {
-      effort.slope_matrices == advanced.newton.slope_matrices
-        and effort.factorizations == advanced.newton.factorizations
-    }
-}
-
-spec fn failed_solves_so_far() -> Int {
-  Newton.solve.calls.count(call => call.result is some(:failed))
-}
-
-spec fn is_fair_question(time: F64, values: [F64]) -> Bool {
-  every value in values { value.is_finite() }
-    and last Stretch.times_to_ask(used, _) returned (near, far)
-    and (identical(time, near) or identical(time, far))
-    and used.covers(time)
-}
-
-fn checked_rates<E>(
-  time: F64,
-  values: [F64],
-  rates: fn(F64, [F64]) -> List<F64> fails E,
-) -> List<F64> fails WrongRateCount | E {
-  found = rates(time, values)
-  if found.size != values.size {
-    fail WrongRateCount { expected: values.size, found: found.size }
-  }
-
-  found
-}
-
-// A claim can't name the calls of a parameter, so they go through this.
-fn ask_slopes<E>(
-  time: F64,
-  values: [F64],
-  given_slopes: fn(F64, [F64]) -> Matrix? fails E,
-) -> Matrix? fails E {
-  given_slopes(time, values)
-}
-
-fn integrate<E>(
-  problem: Problem,
-  rates: fn(F64, [F64]) -> List<F64> fails E,
-  given_slopes: fn(F64, [F64]) -> Matrix? fails E,
-  change: fn(Int, F64, [F64]) -> List<F64> fails E,
-) -> (Stepper, StopReason?) fails Refusal | E {
-  claim if succeeds and result is (ended, stop) {
-    identical(ended.problem, problem)
-      and keeps_to_max_attempts(ended.solution.effort, problem)
-      and match stop {
-        none => is_complete(ended.solution, problem)
-        some(why) => is_cut_short(ended.solution, why, problem)
-      }
-  }
-
-  var stepper = Stepper.new(problem, rates)
-  stop = stepper.advance(rates, given_slopes, change)
-  (stepper, stop)
-}
-
 // Attempts steps until the run is over, and returns why it stopped short, if it did.
-fn Stepper.advance<E>(
+pub fn Stepper.advance<E>(
   edit self,
   rates: fn(F64, [F64]) -> List<F64> fails E,
   given_slopes: fn(F64, [F64]) -> Matrix? fails E,
@@ -263,8 +77,8 @@ fn Stepper.advance<E>(
   claim before Stretch.times_to_ask(used, _) { used.is_in_span(old @problem) }
   claim identical(@problem, old @problem)
   claim if succeeds { @has_counted_its_work() }
-  claim if succeeds and result is none { is_complete(@solution, @problem) }
-  claim if succeeds and result is some(why) { is_cut_short(@solution, why, @problem) }
+  claim if succeeds and result is none { ending.is_complete(@solution, @problem) }
+  claim if succeeds and result is some(why) { ending.is_cut_short(@solution, why, @problem) }
   claim if succeeds { keeps_to_max_attempts(@solution.effort, @problem) }
   claim if succeeds and result is some(:out_of_attempts) {
     @problem.max_attempts is some(limit) and @solution.effort.attempted_steps == limit
@@ -312,7 +126,14 @@ fn Stepper.advance<E>(
   }
 }
 
-spec fn Stepper.is_unused(self) -> Bool {
+// The trajectory, with its account filled in.
+pub fn Stepper.into_solution(take self, rate_calls: Int, slope_calls: Int) -> Solution {
+  var finished = take @solution
+  finished.record_work(rate_calls, slope_calls, @newton.slope_matrices, @newton.factorizations)
+  finished
+}
+
+pub spec fn Stepper.is_unused(self) -> Bool {
   @solution.effort == Effort {}
     and @newton.slope_matrices == 0
     and @newton.factorizations == 0
@@ -330,7 +151,11 @@ spec fn Stepper.has_counted_its_work(self) -> Bool {
     }
 }
 
-fn Stepper.new<E>(problem: Problem, rates: fn(F64, [F64]) -> List<F64> fails E) -> Stepper
+pub spec fn failed_solves_so_far() -> Int {
+  Newton.solve.calls.count(call => call.result is some(:failed))
+}
+
+pub fn Stepper.new<E>(problem: Problem, rates: fn(F64, [F64]) -> List<F64> fails E) -> Stepper
     fails Refusal | E {
   claim before Stretch.times_to_ask(used, _) { used.is_in_span(problem) }
   claim if succeeds { identical(result.problem, problem) and result.is_unused() }
@@ -401,7 +226,7 @@ fn Stepper.carry_out_events<E>(
   claim before Stretch.times_to_ask(used, _) { used.is_in_span(old @problem) }
   claim @has_only_had_events_since(old self)
   claim if succeeds and @solution.finished_by is some(event) {
-    result is none and is_finished_by(event, @solution, @problem)
+    result is none and ending.is_finished_by(event, @solution, @problem)
   }
 
   now = @solution.last().time

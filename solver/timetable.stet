@@ -14,7 +14,14 @@ pub type Timetable {
 
 // The part of the span between two set times, or between one and an end. The rates may jump at a
 // set time, or within rounding of it, so they're only asked about from `earliest` to `latest`.
-pub type Stretch { pub readonly to: F64, earliest: F64, latest: F64 }
+pub type Stretch {
+  pub readonly to: F64,
+  earliest: F64,
+  latest: F64,
+  // A span may be so short that every time in it is a set one. The rates then have to be taken from
+  // its start all the same.
+  is_at_set_time: Bool = false,
+}
   claim @earliest <= @latest
 
 pub spec fn Stretch.covers(self, time: F64) -> Bool { @earliest <= time <= @latest }
@@ -56,10 +63,13 @@ pub fn Timetable.new(problem: Problem) -> Timetable {
 
   entries.sort_with((a, b) => a.time < b.time)
   entries.reverse()
+
+  is_at_set_time = problem.events.any(event => event.when == :time(problem.from))
+  start = Stretch { to: problem.from, earliest: problem.from, latest: problem.from, is_at_set_time }
   Timetable {
     entries,
     end: problem.to,
-    stretch: stretch_from(problem.from, is_set, entries, problem.to, problem.from),
+    stretch: stretch_from(problem.from, is_set, entries, problem.to, start),
   }
 }
 
@@ -82,14 +92,14 @@ pub fn Timetable.take_due(edit self, now: F64) -> List<Int> {
 pub fn Timetable.pass(edit self, now: F64) {
   require now <= @end and now.is_finite() and @end.is_finite()
 
-  @stretch = stretch_from(now, true, @entries, @end, @stretch.latest)
+  @stretch = stretch_from(now, true, @entries, @end, @stretch)
 }
 
-// `earlier` is the time that the rates were last taken from.
-fn stretch_from(from: F64, is_set: Bool, entries: [Entry], end: F64, earlier: F64) -> Stretch {
-  proved require from <= end and from.is_finite() and end.is_finite() and not earlier.is_nan()
+// If only set times are left, the rates go on being taken from the last time of `earlier`.
+fn stretch_from(from: F64, is_set: Bool, entries: [Entry], end: F64, earlier: Stretch) -> Stretch {
+  proved require from <= end and from.is_finite() and end.is_finite()
   claim from <= result.earliest <= result.latest <= end
-    or (identical(result.earliest, earlier) and identical(result.latest, earlier))
+    or (identical(result.earliest, earlier.latest) and identical(result.latest, earlier.latest))
   claim if entries.is_empty() and not is_set { result.earliest == from and result.latest == end }
 
   next = entries.last_where(entry => from < entry.time <= end)?.time
@@ -105,7 +115,7 @@ fn stretch_from(from: F64, is_set: Bool, entries: [Entry], end: F64, earlier: F6
     if entry.time == clear { clear = clear.nextafter(F64.infinity()) }
   }
 
-  if clear > end { clear = earlier }
+  if clear > end { return Stretch { ..earlier, to, earliest: earlier.latest } }
   Stretch { to, earliest: clear, latest: clear }
 }
 
@@ -126,13 +136,14 @@ pub inline fn Stretch.rates_at<E>(
 }
 
 // The caller's slopes at a time in the stretch. They needn't be exact, so next to a set time
-// they're just held.
+// they're just held. They can be estimated too, so they're never asked about a set time itself.
 pub inline fn Stretch.slopes_at<E>(
   self,
   time: F64,
   values: [F64],
   given_slopes: fn(F64, [F64]) -> Matrix? fails E,
 ) -> Matrix? fails E {
+  if @is_at_set_time { return none }
   (near, _) = @times_to_ask(time)
   given_slopes(near, values)
 }
