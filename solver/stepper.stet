@@ -9,6 +9,7 @@ import ./fit { Fit }
 import ./levels { Levels, Overrun }
 import ./lu { Matrix }
 import ./newton { Newton }
+import ./prediction { Origin, Prediction }
 import ./problem as problems { Order, Problem, Refusal, Variables }
 import ./region as regions { Breach, Region }
 import ./solution { Effort, Rejection, Solution }
@@ -24,10 +25,7 @@ pub type Stepper {
   pub readonly problem: read Problem,
   variables: Variables,
   region: Region,
-  // The position of the point that the steps last set out from, at the start or after an event.
-  // Earlier ones are no guide, so the first step from it is predicted from its rates.
-  origin: Size = 0,
-  start_rates: List<F64>,
+  origin: Origin,
   pub readonly solution: Solution,
   pub readonly newton: Newton,
   control: Control,
@@ -47,8 +45,8 @@ pub type Stepper {
   claim every i in 1..@solution.points.size { has_every_value(@solution.points[i], @problem) }
   claim keeps_to_max_step(@solution.points, @problem)
   // The next step has all the earlier points that its order needs, with no event among them.
-  claim @origin < @solution.points.size
-  claim @control.order <= max(1, @solution.points.size - 1 - @origin)
+  claim @origin.position < @solution.points.size
+  claim @control.order <= max(1, @solution.points.size - 1 - @origin.position)
   claim timetable.keeps_to_span(@timetable, @problem)
   claim if @problem.events.is_empty() { timetable.is_whole_span(@timetable, @problem) }
 
@@ -174,19 +172,18 @@ pub fn Stepper.new<E>(problem: Problem, rates: fn(F64, [F64]) -> List<F64> fails
   timetable = Timetable(problem)
   stretch = timetable.stretch
   Start { values, corrections } = start_in_stretch(stretch, problem, variables, region, rates)
-  leg = events.leg(problem, problem.from, stretch.to, values)
-  start_rates =
-    start.direction(leg, variables, values, (time, y) => stretch.rates_at(time, y, rates))
+  begun = solution.begin(problem.from, values, corrections, region)
+  (origin, control) = set_out(begun.points, stretch, problem, variables, rates)
 
   Stepper {
     problem,
     variables,
     region,
-    start_rates,
-    solution: solution.begin(problem.from, values, corrections, region),
+    origin,
+    solution: begun,
     // Rough slopes would misjudge how the run's errors fade, and so what a bound should excuse.
     newton: Newton(allows_rough_slopes: not region.has_bounds),
-    control: Control(leg, variables.size_of(values, start_rates)),
+    control,
     strain: Strain(values.size),
     timetable,
     levels: Levels(problem, variables, region, values),
@@ -321,15 +318,27 @@ fn Stepper.set_out_again<E>(edit self, rates: fn(F64, [F64]) -> List<F64> fails 
   require @control.order == 1
   claim before Stretch.times_to_ask(used, _) { used.is_in_span(old @problem) }
   claim @has_only_had_events_since(old self) and identical(@solution, old @solution)
-  claim if succeeds { @origin == @solution.points.size - 1 }
+  claim if succeeds { @origin.position == @solution.points.size - 1 }
 
-  stretch = @timetable.stretch
-  leg = events.leg(@problem, @solution.last().time, stretch.to, @solution.last().values)
-  @start_rates =
-    start.direction(leg, @variables, leg.start, (time, y) => stretch.rates_at(time, y, rates))
+  (@origin, @control) = set_out(@solution.points, @timetable.stretch, @problem, @variables, rates)
+}
 
-  @control = Control(leg, @variables.size_of(leg.start, @start_rates))
-  @origin = @solution.points.size - 1
+// Gets ready for a first step from the last of these points, whether that's the start or an event.
+fn set_out<E>(
+  points: [Point],
+  stretch: Stretch,
+  problem: Problem,
+  variables: Variables,
+  rates: fn(F64, [F64]) -> List<F64> fails E,
+) -> (Origin, Control) fails Refusal | E {
+  claim before Stretch.times_to_ask(used, _) { identical(used, stretch) }
+  claim if succeeds { result.0.position == points.size - 1 and result.1.order == 1 }
+
+  position = points.size - 1
+  Point { time: now, values, .. } = points[position]
+  leg = events.leg(problem, now, stretch.to, values)
+  direction = start.direction(leg, variables, values, (time, y) => stretch.rates_at(time, y, rates))
+  (Origin { position, rates: direction }, Control(leg, variables.size_of(values, direction)))
 }
 
 // The latest that the next step may end, at this order.
@@ -385,7 +394,7 @@ fn Stepper.attempt<E>(
     time <= ((old @timetable).next_time() else old @problem.to)
   }
 
-  claim before bdf.equation(history, _) { history.size <= earlier.size - old @origin }
+  claim before bdf.equation(history, _) { history.size <= earlier.size - old @origin.position }
 
   claim before Stretch.times_to_ask(used, _) { identical(used, stretch) }
 
@@ -473,7 +482,7 @@ fn Stepper.attempt<E>(
     return :overran_level
   }
 
-  blur = blurs.judge(@solution.points[@origin..], time, values, @variables)
+  blur = blurs.judge(@solution.points[@origin.position..], time, values, @variables)
   if overshoot is not none or not (error <= 1.0) {
     // Rejections in a row mustn't take the order more than one below the last accepted step's.
     may_lower = order > 1 and order >= @solution.last().order
@@ -492,7 +501,8 @@ fn Stepper.attempt<E>(
   var errors = Errors { own: error, blur }
   if @control.is_change_due() or blur is :straight {
     if order > 1 { errors.lower = @error_at(order - 1, time, values) }
-    has_room = order + 2 <= @solution.points.size - @origin and time < @latest_end(order + 1)
+    has_room =
+      order + 2 <= @solution.points.size - @origin.position and time < @latest_end(order + 1)
     if order < @problem.max_order and has_room {
       errors.higher = @error_at(order + 1, time, values)
     }
@@ -544,7 +554,7 @@ fn Stepper.aim_for(edit self, overrun: Overrun) {
   Point { time: now, order: accepted_order, .. } = @solution.last()
   var goal = control.latest_end(overrun.time, max(@control.order, accepted_order))
   there = @predict(@control.order, overrun.time).values
-  blur = blurs.judge(@solution.points[@origin..], overrun.time, there, @variables)
+  blur = blurs.judge(@solution.points[@origin.position..], overrun.time, there, @variables)
   if blur is not :clear and @control.order > 2 {
     // The level may come a few moments early, so the order has to come down on the way there.
     sooner = max(overrun.time - blurs.approach(overrun.time), now + (overrun.time - now) / 4.0)
@@ -595,8 +605,12 @@ fn Stepper.judge_bounds<E>(
 // or the first from the origin against the tangent.
 spec fn Stepper.estimated_error(self, end: Point) -> F64 {
   points = @solution.points
-  if points.size == @origin + 1 {
-    tangent = start.along(points[@origin].values, @start_rates, end.time - points[@origin].time)
+  if points.size == @origin.position + 1 {
+    tangent = start.along(
+      points[@origin.position].values,
+      @origin.rates,
+      end.time - points[@origin.position].time,
+    )
     return 0.5 * @variables.distance(tangent, end.values)
   }
 
@@ -610,29 +624,6 @@ fn Stepper.error_at(self, order: Order, time: F64, values: [F64]) -> F64 {
   @predict(order, time).error_of(values, @variables)
 }
 
-// Where the trajectory seems to be going. A step's error is a known share of its distance from
-// that.
-data Prediction { values: List<F64>, error_share: F64 }
-
-fn Prediction.error_of(self, values: [F64], variables: Variables) -> F64 {
-  // A value that isn't finite never passes for one within the tolerances.
-  claim if result <= 1.0 and not (@error_share <= 0.0) {
-    every value in values { value.is_finite() }
-  }
-
-  @error_share * variables.distance(@values, values)
-}
-
 fn Stepper.predict(self, order: Order, time: F64) -> Prediction {
-  claim not (result.error_share <= 0.0)
-
-  if @solution.points[@origin..] is [first] {
-    values = start.along(first.values, @start_rates, time - first.time)
-
-    // The tangent and a step of order 1 miss the curve by the same amount, on opposite sides.
-    return Prediction { values, error_share: 0.5 }
-  }
-
-  history = @solution.points.last_items(order + 1)
-  Prediction { values: bdf.polynomial(history, time), error_share: bdf.error_share(history, time) }
+  @origin.predict(@solution.points, order, time)
 }
