@@ -3,7 +3,7 @@
 // such a place, but an event makes the run halt there, and take its shortest ones.
 
 import ./bdf { Point }
-import ./problem { Variables, shortest_step }
+import ./problem { Variables }
 
 // Both are in tolerances. Less blur does no harm, and no step could get through more.
 const least_blur = 0.02
@@ -32,6 +32,3 @@ pub fn judge(points: [Point], time: F64, values: [F64], variables: Variables) ->
   scatter = variables.distance(bdf.polynomial(points.last_items(2), time), values)
   if scatter <= widest_scatter * size { :straight } else { :curved }
 }
-
-// How long before a blurred level the steps have to slow down, to leave room for one of each order.
-pub fn approach(time: F64) -> F64 { 8.0 * shortest_step(time) }

@@ -1,48 +1,19 @@
-// Chooses the size and the order of each step. Errors here are in tolerances, so 1 is just
-// acceptable.
+// Chooses the size and the order of each step. After an attempt, one of three ways is asked for the
+// next, and each has its own file in control/:
+// - blurred, while the errors only come from the rounding of time
+// - patient, while the steps would otherwise crawl
+// - ordinary, the rest of the time
 
+import ./bdf { Point }
 import ./blur { Blur }
-import ./crawl { Crawl }
-import ./problem { Order, Problem, highest_order, shortest_step }
+import ./control/blurred { Streak }
+import ./control/choice { Choice, Errors, is_offered }
+import ./control/crawl { Crawl }
+import ./control/ordinary
+import ./control/patient
+import ./problem { Order, Problem, shortest_step }
 
-// Aiming well under the tolerance costs fewer steps than being rejected does.
-const target_error = 0.2
-
-const max_growth = 10.0
-const max_shrink = 0.1
-const shrink_after_large_error = 0.8
 const shrink_after_failed_solve = 0.25
-
-// A smaller gain isn't worth factoring the matrix again.
-const worthwhile_growth = 1.3
-
-// Another order's error is counted this many times over, so that a near tie changes nothing.
-const change_penalty = 1.5
-
-// An order that doesn't cut the error of the one below to this share is near its limit of
-// stability.
-const stability_ratio = 0.25
-
-// An accepted step with more error than this is followed by a shorter one.
-const worrying_error = 0.5
-
-// Patient steps wait this long for the jolt of a change to pass, and only grow by this much or
-// more.
-const patient_steps = 12
-const patient_growth = 2.0
-
-// An error that's over this share of the one at the order below comes from ringing or rounding, and
-// not from the curve. So a patient step may be this many times longer, whatever that error is.
-const rough_ratio = 0.5
-const leap = 4.0
-
-// Through a blur, steps of order 1 grow by the first, and rejected ones shrink by the second,
-// whatever their errors are.
-const blurred_growth = 2.0
-const blurred_shrink = 0.7
-
-// A blur that the steps haven't left after this many attempts is too wide to cross at order 1.
-const max_blurred_attempts = 100
 
 // The first step covers no more than this much of the span. The rates at the start say nothing of
 // an input that builds up from there, so the steps have to climb through every time scale.
@@ -56,26 +27,7 @@ pub type Control {
   // A time that the steps are to land on, unless it's past.
   goal: F64 = -F64.infinity(),
   crawl: Crawl = Crawl(),
-  // How many attempts in a row have been in a blur.
-  blurred_attempts: Int = 0,
-}
-
-// A step's estimated error, and what it would have been at the orders on either side, if those can
-// be used next.
-pub data Errors {
-  own: F64,
-  lower: F64? = none,
-  higher: F64? = none,
-  // Whether it went too far beyond a bound, which `own` then takes in.
-  is_overshoot: Bool = false,
-  blur: Blur = :clear,
-}
-
-// The order only moves by one, and only to a side that has an estimate.
-pub spec fn is_offered(next: Int, order: Int, errors: Errors) -> Bool {
-  next == order
-    or (next == order - 1 and errors.lower is not none)
-    or (next == order + 1 and errors.higher is not none)
+  streak: Streak = Streak(),
 }
 
 pub spec fn is_short_enough(from: F64, to: F64, problem: Problem) -> Bool {
@@ -131,65 +83,71 @@ pub fn Control.is_at_shortest(self, now: F64) -> Bool { @step <= @shortest(now) 
 // In a blur, a step that's several times as long as the last magnifies that one's rounding. So
 // there, a moment may have to be followed by another.
 fn Control.shortest(self, now: F64) -> F64 {
-  if @blurred_attempts > 0 { moment_after(now) - now } else { shortest_step(now) }
+  if @streak.is_under_way() { moment_after(now) - now } else { shortest_step(now) }
 }
 
-// Whether the step that's being taken completes a steady run, after which steps may grow or change
-// their order. The formulas are only stable with such a run between changes.
-pub fn Control.is_change_due(self) -> Bool {
-  @steady_steps >= if @crawl.needs_patience() { patient_steps } else { @order }
+// Whether the choice after the step that's being taken could use the errors at other orders.
+pub fn Control.may_change_order(self, blur: Blur) -> Bool {
+  if blur is :straight { return true }
+  if @crawl.needs_patience() { return patient.is_change_due(@steady_steps) }
+  ordinary.is_change_due(@order, @steady_steps)
 }
 
-pub fn Control.after_accepted(edit self, step: F64, errors: Errors) {
+pub fn Control.after_accepted(edit self, step: F64, errors: Errors, blur: Blur) {
   claim is_offered(@order, old @order, errors)
 
-  if @press_through_blur(if @order == 1 { step * blurred_growth } else { step }, errors) { return }
+  @streak.count(blur)
+  if @streak.explains(errors) { return @follow(blurred.after_accepted(@order, errors), step) }
 
-  (is_due, is_patient) = (@is_change_due(), @crawl.needs_patience())
-  @crawl.count(step, @order, is_setback: errors.own > worrying_error)
-  if is_due {
-    (order, factor) = if is_patient {
-      patient_order(@order, errors)
-    } else {
-      best_order(@order, errors)
-    }
-
-    least_growth = if is_patient { patient_growth } else { worthwhile_growth }
-    if order != @order or factor >= least_growth {
-      (@order, @step, @steady_steps) = (order, step * factor, 0)
-      return
-    }
+  chosen = if @crawl.needs_patience() {
+    patient.after_accepted(@order, @steady_steps, errors)
+  } else {
+    ordinary.after_accepted(@order, @steady_steps, errors)
   }
 
-  @steady_steps += 1
-  if errors.own > worrying_error and not is_patient {
-    @step = step * step_factor(errors.own, @order)
-  }
+  @crawl.count(step, @order, is_setback: errors.are_worrying())
+  @follow(chosen, step)
 }
 
-pub fn Control.after_large_error(edit self, step: F64, errors: Errors) {
+pub fn Control.after_large_error(edit self, step: F64, errors: Errors, blur: Blur) {
   claim is_offered(@order, old @order, errors)
 
-  if @press_through_blur(step * blurred_shrink, errors) { return }
+  @streak.count(blur)
+  if @streak.explains(errors) {
+    return @follow(blurred.after_large_error(@order, errors), step)
+  }
 
-  // A jolt makes the order below look better than it is.
-  trusted = if @crawl.needs_patience() { Errors { own: errors.own } } else { errors }
-  (order, factor) = best_order(@order, trusted)
-  @crawl.count(0.0, @order, is_setback: not errors.is_overshoot)
-  (@order, @step, @steady_steps) = (order, step * min(factor, shrink_after_large_error), 0)
+  @retry(step, errors, is_setback: true)
 }
 
-// If a step's error is only blur, it's no guide, and a high order just magnifies it. So this has
-// the next step be of this size, and of a lower order. It returns whether it did.
-fn Control.press_through_blur(edit self, step: F64, errors: Errors) -> Bool {
-  claim is_offered(@order, old @order, errors) and (result or @order == old @order)
+// The step went too far beyond a bound, which its errors take in. Neither a blur nor a jolt
+// explains that.
+pub fn Control.after_overshoot(edit self, step: F64, errors: Errors, blur: Blur) {
+  claim is_offered(@order, old @order, errors)
 
-  @blurred_attempts = if errors.blur is :clear { 0 } else { @blurred_attempts + 1 }
-  is_only_blur = errors.blur is :straight and errors.own.is_finite() and not errors.is_overshoot
-  if not is_only_blur or @blurred_attempts > max_blurred_attempts { return false }
-  if errors.lower is not none { @wind_down() }
-  (@step, @steady_steps) = (step, 0)
-  true
+  @streak.count(blur)
+  @retry(step, errors, is_setback: false)
+}
+
+fn Control.retry(edit self, step: F64, errors: Errors, is_setback: Bool) {
+  claim is_offered(@order, old @order, errors)
+
+  chosen = if @crawl.needs_patience() {
+    patient.after_large_error(@order, errors)
+  } else {
+    ordinary.after_large_error(@order, errors)
+  }
+
+  @crawl.count(0.0, @order, is_setback)
+  @follow(chosen, step)
+}
+
+fn Control.follow(edit self, chosen: Choice, step: F64) {
+  match chosen {
+    :keep => @steady_steps += 1
+    :trim(factor) => (@step, @steady_steps) = (step * factor, @steady_steps + 1)
+    :change(order, factor) => (@order, @step, @steady_steps) = (order, step * factor, 0)
+  }
 }
 
 pub fn Control.after_failed_solve(edit self, step: F64) {
@@ -197,65 +155,24 @@ pub fn Control.after_failed_solve(edit self, step: F64) {
   @steady_steps = 0
 }
 
-pub fn Control.aim_at(edit self, now: F64, goal: F64) {
+// Has the steps from the latest point land just short of a level, with time for the order to come
+// down. It returns false if there's no time for a step before then.
+pub fn Control.aim_for(edit self, level_time: F64, latest: Point, blur: Blur) -> Bool {
+  claim @order == old @order
+
+  now = latest.time
+  var goal = latest_end(level_time, max(@order, latest.order))
+  if blurred.stop_before_level(now, level_time, @order, blur) is some(sooner)
+      and now < sooner < goal {
+    goal = sooner
+  }
+
+  if not (goal > now) { return false }
   (@goal, @step, @steady_steps) = (goal, min(@step, goal - now), 0)
+  true
 }
 
 // Brings the order down by one, on the way to an event.
 pub fn Control.wind_down(edit self) { @order = max(@order - 1, 1) }
 
 pub fn Control.shorten_to(edit self, longest: F64) { @step = min(@step, longest) }
-
-// The order that allows the longest step, and what to multiply the step by for it.
-fn best_order(order: Order, errors: Errors) -> (Order, F64) {
-  claim is_offered(result.0, order, errors)
-
-  // Above order 2, a fast oscillation that should have died away can be kept alive by the formula
-  // itself, and would then limit every step. A lower order damps it, even if it looks no better
-  // now.
-  if order > 2 and errors.lower is some(error) and errors.own > stability_ratio * error {
-    return (order - 1, step_factor(error, order - 1))
-  }
-
-  var best = order, best_merit = merit(errors.own, order)
-  if order > 1 and errors.lower is some(error) {
-    lower = merit(error * change_penalty, order - 1)
-    if lower > best_merit { (best, best_merit) = (order - 1, lower) }
-  }
-
-  if order < highest_order and errors.higher is some(error) {
-    higher = merit(error * change_penalty, order + 1)
-    if higher > best_merit { (best, best_merit) = (order + 1, higher) }
-  }
-
-  (best, best_merit.0)
-}
-
-// The same, for patient steps. The higher the order, the smaller its jolts, so they lean that way.
-fn patient_order(order: Order, errors: Errors) -> (Order, F64) {
-  claim is_offered(result.0, order, errors)
-
-  factor = step_factor(errors.own, order)
-  if order == 1 and errors.higher is not none { return (2, min(factor, 1.0)) }
-
-  // A lower order damps ringing, and once it's down to 2, so does a longer step.
-  is_rough = errors.lower is some(error) and errors.own > rough_ratio * error
-  if is_rough and order > 2 and factor < patient_growth { return (order - 1, factor) }
-  if is_rough { return (order, max(factor, leap)) }
-
-  if order < highest_order and errors.higher is some(error) {
-    higher = step_factor(error, order + 1)
-    if higher > factor or error < stability_ratio * errors.own { return (order + 1, higher) }
-  }
-
-  (order, factor)
-}
-
-// An order is better for a longer step, and then for a smaller error. Steps that `max_step` holds
-// back could grow all that they're allowed at any order, and their errors still add up.
-fn merit(error: F64, order: Int) -> (F64, F64) { (step_factor(error, order), -error) }
-
-// What to multiply a step by, to bring its error to the target.
-fn step_factor(error: F64, order: Int) -> F64 {
-  (target_error / error).pow(1.0 / F64(order + 1)).clamp(max_shrink, max_growth)
-}

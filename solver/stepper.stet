@@ -1,8 +1,9 @@
 // Carries a problem from its start to its end, one attempted step at a time.
 
 import ./bdf { Point }
-import ./blur as blurs
-import ./control { Control, Errors }
+import ./blur as blurs { Blur }
+import ./control { Control }
+import ./control/choice { Errors }
 import ./ending { StopReason }
 import ./events { EventFailure, EventFault }
 import ./fit { Fit }
@@ -482,24 +483,27 @@ fn Stepper.attempt<E>(
     return :overran_level
   }
 
-  blur = blurs.judge(@solution.points[@origin.position..], time, values, @variables)
+  blur = @blur_at(time, values)
   if overshoot is not none or not (error <= 1.0) {
     // Rejections in a row mustn't take the order more than one below the last accepted step's.
     may_lower = order > 1 and order >= @solution.last().order
     lower = if may_lower { @error_at(order - 1, time, values) } else { none }
     @solution.reject(:error_too_large)
-    own = max(error, overshoot?.tolerances else 0.0)
-    errors = Errors { own, lower, is_overshoot: overshoot is not none, blur }
-    @control.after_large_error(time - now, errors)
-    return if overshoot is some(found) {
-      :overshot(found.breach)
-    } else {
-      :rejected(:error_too_large)
+    if overshoot is some(found) {
+      @control.after_overshoot(
+        time - now,
+        Errors { own: max(error, found.tolerances), lower },
+        blur,
+      )
+      return :overshot(found.breach)
     }
+
+    @control.after_large_error(time - now, Errors { own: error, lower }, blur)
+    return :rejected(:error_too_large)
   }
 
-  var errors = Errors { own: error, blur }
-  if @control.is_change_due() or blur is :straight {
+  var errors = Errors { own: error }
+  if @control.may_change_order(blur) {
     if order > 1 { errors.lower = @error_at(order - 1, time, values) }
     has_room =
       order + 2 <= @solution.points.size - @origin.position and time < @latest_end(order + 1)
@@ -514,7 +518,7 @@ fn Stepper.attempt<E>(
   if is_at_set_time or @levels.is_halting() {
     @control.wind_down()
   } else {
-    @control.after_accepted(time - now, errors)
+    @control.after_accepted(time - now, errors, blur)
   }
 
   if verdict is some(:bearable(strained)) {
@@ -551,19 +555,14 @@ fn Stepper.aim_for(edit self, overrun: Overrun) {
   claim identical(self, Stepper { ..old self, levels: @levels, control: @control })
   claim old @control.order - 1 <= @control.order <= old @control.order
 
-  Point { time: now, order: accepted_order, .. } = @solution.last()
-  var goal = control.latest_end(overrun.time, max(@control.order, accepted_order))
   there = @predict(@control.order, overrun.time).values
-  blur = blurs.judge(@solution.points[@origin.position..], overrun.time, there, @variables)
-  if blur is not :clear and @control.order > 2 {
-    // The level may come a few moments early, so the order has to come down on the way there.
-    sooner = max(overrun.time - blurs.approach(overrun.time), now + (overrun.time - now) / 4.0)
-    if now < sooner < goal { goal = sooner }
-  }
-
-  if goal > now { return @control.aim_at(now, goal) }
+  if @control.aim_for(overrun.time, @solution.last(), @blur_at(overrun.time, there)) { return }
   @levels.make_due(overrun.events, @solution.last().values)
-  if @control.order >= accepted_order { @control.wind_down() }
+  if @control.order >= @solution.last().order { @control.wind_down() }
+}
+
+fn Stepper.blur_at(self, time: F64, values: [F64]) -> Blur {
+  blurs.judge(@solution.points[@origin.position..], time, values, @variables)
 }
 
 // Judges the step that was just solved against the bounds, if there are any.
