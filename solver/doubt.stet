@@ -1,6 +1,7 @@
 // How far each variable may have strayed through the run's own errors. Those add up to many
 // tolerances, so they can take a variable beyond a bound that its true solution only touches. It's
-// excused if it's slowing down, and will have turned back within that distance.
+// excused if it's slowing down, and will have turned back within that distance. strain.stet
+// says how this fits in.
 
 import ./region { Region }
 import ./response { Response, lasting }
@@ -25,13 +26,15 @@ const usual_share = 1e-3
 // go on at its pace.
 const lingering_margin = 2.0
 
-// One step's push beyond a bound. `pace` is the variable's rate outward at the bound.
-pub data Push { amount: F64, pace: F64, tolerance: F64, step: F64, time_left: F64 }
+// How far the rates took a variable beyond its bound in one step. `pace` is its rate outward at the
+// bound.
+pub data Thrust { amount: F64, pace: F64, tolerance: F64, step: F64, time_left: F64 }
 
 pub type Doubt {
   amounts: List<F64>,
+  // How much each variable has been excused in the whole run.
   excused: List<F64>,
-  // Each variable's pace in the latest step and in the one before, or 0 if it wasn't pushed.
+  // Each variable's pace in the latest step and in the one before, or 0 if it had no thrust.
   paces: List<F64>,
   paces_before: List<F64>,
 }
@@ -42,7 +45,7 @@ pub fn Doubt.new(size: Size) -> Doubt {
 }
 
 // The doubt after a step of this length, with these errors. Equations that forget a small change
-// forget the old errors too.
+// forget the old errors too. The step has no paces until they're noted.
 pub fn Doubt.after<E>(
   self,
   length: F64,
@@ -50,17 +53,16 @@ pub fn Doubt.after<E>(
   edit in_step: Response,
   region: Region,
   rates: fn([F64]) -> List<F64> fails E,
-  settled: fn([F64]) -> List<F64>,
 ) -> Doubt fails E {
   watched = @outsized(in_step, region)
-  var amounts = in_step.to(lasting(@amounts, in_step.variables), watched, rates, settled)
-  Response { values, gamma, variables, .. } = in_step
+  var amounts = in_step.carry(lasting(@amounts, in_step.variables), watched, rates)
+  Response { values, settling, variables, .. } = in_step
   for i, edit amount in amounts {
     var kept = amount.max_ignoring_nan(0.0).min_ignoring_nan(@amounts[i])
 
     // That's what is left after gamma, which at a high order is less than half of the step.
     if kept < @amounts[i] {
-      kept = @amounts[i] * (kept / @amounts[i]).pow(length / gamma)
+      kept = @amounts[i] * (kept / @amounts[i]).pow(length / settling.gamma)
     }
 
     room = max_doubt * variables.tolerance(i, values[i]) - kept
@@ -84,7 +86,7 @@ fn Doubt.outsized(self, in_step: Response, region: Region) -> List<Int> {
   found
 }
 
-// Old errors may explain how a variable arrives at its bound, but not a new push once it has come
+// Old errors may explain how a variable arrives at its bound, but not a new thrust once it has come
 // to rest within them of it. Variable i has just spent a step within `room` of one, at this pace.
 pub fn Doubt.linger(edit self, i: Int, room: F64, pace: F64, time_left: F64, tolerance: F64) {
   if room > @amounts[i] { return }
@@ -114,11 +116,14 @@ fn is_round(number: F64, size: F64) -> Bool {
   number == 0.0 or (number - unit * (number / unit).round()).abs() <= 4.0 * F64.epsilon() * size
 }
 
-// Uses up some of the doubt in variable i to excuse a push, if there's enough for that and for all
-// that's still to come.
-pub fn Doubt.excuse(edit self, i: Int, push: Push) -> Bool {
-  Push { amount, pace, tolerance, step, time_left } = push
-  @paces[i] = pace
+// Variable i had a thrust at this pace in the latest step. Whether or not that's excused, the next
+// step needs it to see whether the variable is slowing down, or has come to rest.
+pub fn Doubt.note_pace(edit self, i: Int, pace: F64) { @paces[i] = pace }
+
+// Uses up some of the doubt in variable i to excuse a thrust, if there's enough for that and for
+// all that's still to come.
+pub fn Doubt.excuse(edit self, i: Int, thrust: Thrust) -> Bool {
+  Thrust { amount, pace, tolerance, step, time_left } = thrust
 
   // It takes two steps to see how fast it's slowing.
   slowing = max(@paces_before[i] - pace, 0.0) / step

@@ -7,6 +7,7 @@ import ./lu { Matrix }
 import ./probe
 import ./problem { Variables }
 import ./residuals { Residuals, Round }
+import ./settling { Settling }
 import ./slopes
 
 // A solve that needs more than this is better served by new slopes or a shorter step.
@@ -185,18 +186,14 @@ spec fn was_tried(trial: Trial, time: F64) -> Bool {
   }
 }
 
-// The average rates over a step like the one that was just solved, from values where the rate
-// function has these results. Fast and algebraic variables settle in such a step.
-pub fn Newton.settled_rates(self, results: [F64], variables: Variables) -> List<F64> {
+// How the variables settle in a step like the one that was just solved.
+pub fn Newton.settling(self, variables: Variables) -> Settling {
   factored = @factored else panic("a solve that converges keeps its factors")
-  factored.factors.solve(List.filled_by(results.size, i => {
-    if variables.is_algebraic[i] { results[i] / factored.gamma } else { results[i] }
-  }))
-}
-
-// The gamma that `settled_rates` goes by, which is near that of the step that was just solved.
-pub fn Newton.settling_gamma(self) -> F64 {
-  @factored?.gamma else panic("a solve that converges keeps its factors")
+  Settling {
+    factors: factored.factors,
+    gamma: factored.gamma,
+    is_algebraic: variables.is_algebraic,
+  }
 }
 
 // Drops the slopes if it's time to probe them, and they're no longer true.

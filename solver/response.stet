@@ -1,25 +1,26 @@
-// What a small change to the values comes to in one step.
+// What a small change to the values comes to in one step. strain.stet says what that's for.
 //
 // The slope matrix gives an answer. But short steps converge with slopes that are far from true,
 // such as those of a pull that has ended. So where the answer matters, it's corrected by the rates
 // themselves, as a step's own is.
 
 import ./problem { Variables }
+import ./settling { Settling }
 
 // In tolerances. Even a million steps that each misjudge this much do no harm.
 pub const negligible = 1e-7
 
 // Short of that, the last correction is at most this share of what the step does to the change.
-const settled_share = 0.05
+const converged_share = 0.05
 
 // Enough for the steepest false slope that a step converges with, which leaves three quarters of
 // the mistake after each round.
 const max_rounds = 60
 
-// `gamma` is that of the factors behind `settled`, which is as for `Newton.settled_rates`.
+// How a step that ends at these values responds to small changes.
 pub data Response {
   values: [F64],
-  gamma: F64,
+  settling: Settling,
   variables: read Variables,
   known_results: List<F64>? = none,
 }
@@ -32,23 +33,23 @@ pub fn Response.results<E>(edit self, rates: fn([F64]) -> List<F64> fails E) -> 
   found
 }
 
-// The answer is only corrected as far as the `watched` variables need, so with none it's free.
-pub fn Response.to<E>(
+// What's left at the end of the step, of a change at its beginning. The answer is only corrected as
+// far as the `watched` variables need, so with none it takes no call of the rates.
+pub fn Response.carry<E>(
   edit self,
   change: [F64],
   watched: [Int],
   rates: fn([F64]) -> List<F64> fails E,
-  settled: fn([F64]) -> List<F64>,
 ) -> List<F64> fails E {
-  var answer = settled(change)
+  var answer = @settling.rates(change)
   if watched.is_empty() { return answer }
 
   unchanged = @results(rates)
   var size_before = @variables.size_of(@values, answer) + @variables.size_of(@values, change)
   for _ in 0..max_rounds {
     changed = rates(List.filled_by(answer.size, i => @values[i] + answer[i]))
-    correction = settled(List.filled_by(answer.size, i => {
-      left = change[i] + @gamma * (changed[i] - unchanged[i])
+    correction = @settling.rates(List.filled_by(answer.size, i => {
+      left = change[i] + @settling.gamma * (changed[i] - unchanged[i])
       if @variables.is_algebraic[i] { left } else { left - answer[i] }
     }))
 
@@ -57,12 +58,12 @@ pub fn Response.to<E>(
     if not (size < size_before) { break }
     size_before = size
     for i, amount in correction { answer[i] += amount }
-    is_settled = watched.all(i => {
+    has_converged = watched.all(i => {
       least = negligible * @variables.tolerance(i, @values[i])
-      correction[i].abs() <= max(least, settled_share * (change[i] - answer[i]).abs())
+      correction[i].abs() <= max(least, converged_share * (change[i] - answer[i]).abs())
     })
 
-    if is_settled { break }
+    if has_converged { break }
   }
 
   answer

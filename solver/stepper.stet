@@ -470,7 +470,7 @@ fn Stepper.attempt<E>(
       time - now,
       @variables,
       trial => @region.rates_at(trial, @variables, y => stretch.rates_at(time, y, rates)),
-      results => @newton.settled_rates(results, @variables),
+      results => @newton.settling(@variables).rates(results),
     )
   error = if is_astray { F64.infinity() } else { prediction.error_of(values, @variables) }
   prove is_astray or identical(error, @estimated_error(Point { time, values, order }))
@@ -588,7 +588,7 @@ fn Stepper.judge_bounds<E>(
       points,
       offsets: fitted.offsets,
       gamma: equation.gamma,
-      settling_gamma: @newton.settling_gamma(),
+      settling: @newton.settling(@variables),
       errors,
       time_left: @timetable.stretch.to - end.time,
       run_left: @problem.to - end.time,
@@ -596,7 +596,6 @@ fn Stepper.judge_bounds<E>(
     @region,
     @variables,
     trial => @region.rates_at(trial, @variables, y => rates(equation.time, y)),
-    results => @newton.settled_rates(results, @variables),
   )
 }
 

@@ -2,13 +2,23 @@
 // bound, but many short ones could hide any drift that way. So the drift is added up, and it's
 // carried from step to step as the equations would carry any small change. It then only grows if
 // they go on leading outward.
+//
+// Three files share that job, and the stepper only deals with this one:
+// - A Strain has what's been held back, and judges whether a step may add to it.
+// - Its Doubt (doubt.stet) has the run's own errors, which may excuse what a step would add.
+// - A Response (response.stet) carries both of those through a step, so that they fade truly.
+//
+// `Strain.judge` first carries them to the end of the step. Then for each variable that overshot a
+// bound, it finds the thrust, which is the part that the rates caused. That's excused or held, and
+// the step goes too far if too much is then held.
 
 import ./bdf { Point }
 import ./bernstein
-import ./doubt { Doubt, Push }
+import ./doubt { Doubt, Thrust }
 import ./problem { Variables }
 import ./region { Breach, Region }
 import ./response { Response, lasting, negligible }
+import ./settling { Settling }
 
 // Both are in tolerances. A step may be this far beyond a bound, and the rest of the tolerance is
 // for what its inner solve left undone. Once a variable is nearly that far, no shorter step will
@@ -25,9 +35,8 @@ pub data Step {
   // The points of its polynomial. The last has the values of its fit within the bounds.
   points: [Point],
   offsets: [F64],
-  // Its own, and that of the factors that it was solved with.
   gamma: F64,
-  settling_gamma: F64,
+  settling: Settling,
   // The estimate for each variable.
   errors: [F64],
   // From its end to the next set time or the run's end, and to the run's end in any case.
@@ -73,31 +82,29 @@ spec fn is_near(value: F64, i: Int, solved: [F64], region: Region, variables: Va
       or (wanted - value).abs() / variables.tolerance(i, value) <= 0.9)
 }
 
-// Whether a step may be accepted as far as the bounds go, and the strain afterward if so. `settled`
-// is as for `Newton.settled_rates`.
+// Whether a step may be accepted as far as the bounds go, and the strain afterward if so.
 pub fn Strain.judge<E>(
   self,
   step: Step,
   region: Region,
   variables: Variables,
   rates: fn([F64]) -> List<F64> fails E,
-  settled: fn([F64]) -> List<F64>,
 ) -> Verdict fails E {
   claim if succeeds and result is :bearable(_) {
     is_near_enough(step.points[step.points.size - 1].values, step.solved, region, variables)
   }
 
   values = step.end().values
-  var in_step = Response { values, gamma: step.settling_gamma, variables }
+  var in_step = Response { values, settling: step.settling, variables }
   var next = Strain {
-    held: @still_held(edit in_step, region, rates, settled),
-    doubt: @doubt.after(step.length(), step.errors, edit in_step, region, rates, settled),
+    held: @still_held(edit in_step, region, rates),
+    doubt: @doubt.after(step.length(), step.errors, edit in_step, region, rates),
   }
 
   next.note_lingering(step, region, variables)
   if step.solved != values {
     results = in_step.results(rates)
-    drifts = drifts_at_bounds(step.solved, results, edit in_step, rates, settled)
+    drifts = drifts_at_bounds(step.solved, results, edit in_step, rates)
     for i, bound in values {
       invariant every j in 0..i { is_near(values[j], j, step.solved, region, variables) }
 
@@ -142,11 +149,16 @@ fn Strain.hold_back(edit self, i: Int, step: Step, rate: F64, drift: F64, variab
     // What the drift wouldn't have taken beyond the bound is only the step's error. The rest is
     // scaled up, since a formula's later steps spread a change that's made to one point.
     amount = (outward * drift * length).clamp(0.0, cut * length / step.gamma)
-    push = Push { amount, pace: outward * rate, tolerance, step: length, time_left: step.time_left }
-    if push.pace > 0.0 and @doubt.excuse(i, push) {
-      @longest_step = min(@longest_step, length * excused_overshoot * tolerance / cut)
-      is_excused = true
+    pace = outward * rate
+    if pace > 0.0 {
+      @doubt.note_pace(i, pace)
+      thrust = Thrust { amount, pace, tolerance, step: length, time_left: step.time_left }
+      is_excused = @doubt.excuse(i, thrust)
     }
+  }
+
+  if is_excused {
+    @longest_step = min(@longest_step, length * excused_overshoot * tolerance / cut)
   }
 
   @held[i] = outward * (max(outward * @held[i], 0.0) + if is_excused { 0.0 } else { amount })
@@ -159,15 +171,15 @@ fn drifts_at_bounds<E>(
   results: [F64],
   edit in_step: Response,
   rates: fn([F64]) -> List<F64> fails E,
-  settled: fn([F64]) -> List<F64>,
 ) -> List<F64> fails E {
-  Response { values, gamma, variables, .. } = in_step
+  Response { values, settling, variables, .. } = in_step
   var watched = List<Int>()
   for i, value in values {
     if (solved[i] - value).abs() > negligible * variables.tolerance(i, value) { watched.push(i) }
   }
 
-  in_step.to(results.map(rate => gamma * rate), watched, rates, settled).map(moved => moved / gamma)
+  moves = in_step.carry(results.map(rate => settling.gamma * rate), watched, rates)
+  moves.map(moved => moved / settling.gamma)
 }
 
 // What was held back comes to this after a step. It's forgotten once every variable has moved
@@ -177,7 +189,6 @@ fn Strain.still_held<E>(
   edit in_step: Response,
   region: Region,
   rates: fn([F64]) -> List<F64> fails E,
-  settled: fn([F64]) -> List<F64>,
 ) -> List<F64> fails E {
   Response { values, variables, .. } = in_step
   var is_near_a_bound = false, watched = List<Int>()
@@ -189,7 +200,7 @@ fn Strain.still_held<E>(
   }
 
   if not is_near_a_bound { return List.filled(values.size, 0.0) }
-  in_step.to(lasting(@held, variables), watched, rates, settled)
+  in_step.carry(lasting(@held, variables), watched, rates)
 }
 
 // An event's rule has changed the values from `before` to `after`.
