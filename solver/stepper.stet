@@ -1,7 +1,7 @@
 // Carries a problem from its start to its end, one attempted step at a time. This file has the
 // state and the loop, and its parts have what the loop does.
 
-part stepper/attempt, stepper/halts
+part stepper/attempt, stepper/judgment, stepper/halts
 
 import ./bdf { Point }
 import ./blur as blurs { Blur }
@@ -18,7 +18,7 @@ import ./problem as problems { Order, Problem, Refusal, Variables }
 import ./region as regions { Breach, Region }
 import ./solution { Effort, Rejection, Solution }
 import ./start { Start }
-import ./strain { Step, Strain, Verdict }
+import ./strain { Overshoot, Step, Strain, Verdict }
 import ./timetable { Stretch, Timetable }
 import ./zero
 

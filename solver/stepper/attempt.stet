@@ -5,11 +5,17 @@ part of stepper
 // Why an attempt came to nothing.
 type Setback = rejected(Rejection) | overshot(Breach) | overran_level
 
-// The latest that the next step may end, at this order.
-fn Stepper.latest_end(self, order: Int) -> F64 {
-  claim result <= (@timetable.next_time() else @problem.to)
+// The rates as a step sees them: from its own side of any set time, and such that a variable can
+// come to rest on a bound.
+data StepRates { stretch: Stretch, region: read Region, variables: read Variables }
 
-  if @timetable.next_time() is some(time) { control.latest_end(time, order) } else { @problem.to }
+inline fn StepRates.at<E>(
+  self,
+  time: F64,
+  values: [F64],
+  rates: fn(F64, [F64]) -> List<F64> fails E,
+) -> List<F64> fails E {
+  @region.rates_at(values, @variables, y => @stretch.rates_at(time, y, rates))
 }
 
 // Tries one step, and returns why it was rejected, if it was.
@@ -86,110 +92,93 @@ fn Stepper.attempt<E>(
       and @newton.has_counted_work_since(old @newton)
   }
 
-  now = @solution.last().time
-  order = @control.order
-  limit = @latest_end(order)
-  until = if @levels.is_halting() { min(control.moment_after(now), limit) } else { limit }
-  time = @control.next_time(now, until, @problem)
-  equation = bdf.equation(@solution.points.last_items(order), time)
-  prediction = @predict(order, time)
-  guess = zero.guess(@solution.last().values, prediction.values, @variables)
-  inside = @region.guess(@solution.last().values, guess)
+  time = @next_time()
+  equation = bdf.equation(@solution.points.last_items(@control.order), time)
+  prediction = @predict(@control.order, time)
+  seen = StepRates { stretch, region: @region, variables: @variables }
   outcome = @newton.solve(
     equation,
-    inside,
+    @guess(prediction),
     @variables,
-    (asked, trial) => {
-      @region.rates_at(trial, @variables, y => stretch.rates_at(asked, y, rates))
-    },
+    (asked, trial) => seen.at(asked, trial, rates),
     (asked, trial) => stretch.slopes_at(asked, trial, given_slopes),
   )
 
   :converged(solved) = outcome else {
     @solution.reject(:solve_failed)
-    @control.after_failed_solve(time - now)
+    @control.after_failed_solve(time - @solution.last().time)
     return :rejected(:solve_failed)
   }
 
-  matrix = @newton.slopes else panic("a solve that converges keeps its slopes")
-  fitted = fit.within(@region, solved, matrix, @variables)
-  verdict = @judge_bounds(
-    equation,
-    order,
-    prediction,
-    solved,
-    fitted,
-    (asked, y) => stretch.rates_at(asked, y, rates),
-  )
-  values = take fitted.values
-  overshoot = if verdict is some(:too_far(found)) { found } else { none }
-
-  // No error is small enough if it leaves a variable on the wrong side of zero for good. That's
-  // judged as the step was solved, since a bound that holds another variable back would hide it.
-  is_astray = zero.is_crossed(@solution.last().values, values)
-    and zero.is_falsely_crossed(
-      @solution.last().values,
-      solved,
-      time - now,
-      @variables,
-      trial => @region.rates_at(trial, @variables, y => stretch.rates_at(time, y, rates)),
-      results => @newton.settling(@variables).rates(results),
-    )
-  error = if is_astray { F64.infinity() } else { prediction.error_of(values, @variables) }
-  prove is_astray or identical(error, @estimated_error(Point { time, values, order }))
-
-  // A step that would do but for a bound shows where a level is too, and the level may come first.
-  reached = if overshoot is none { values[..] } else { solved[..] }
-  if not is_astray and @overrun(time, reached, prediction) is some(found) {
-    @solution.reject(:error_too_large)
-    @aim_for(found)
-    return :overran_level
-  }
-
-  blur = @blur_at(time, values)
-  if overshoot is not none or not (error <= 1.0) {
-    // Rejections in a row mustn't take the order more than one below the last accepted step's.
-    may_lower = order > 1 and order >= @solution.last().order
-    lower = if may_lower { @error_at(order - 1, time, values) } else { none }
-    @solution.reject(:error_too_large)
-    if overshoot is some(found) {
-      @control.after_overshoot(
-        time - now,
-        Errors { own: max(error, found.tolerances), lower },
-        blur,
-      )
-      return :overshot(found.breach)
+  Judgment { end, error, finding } =
+    @judge(equation, prediction, solved, trial => seen.at(time, trial, rates))
+  match take finding {
+    :acceptable(strain) => {
+      @accept(end, error, strain)
+      none
     }
-
-    @control.after_large_error(time - now, Errors { own: error, lower }, blur)
-    return :rejected(:error_too_large)
-  }
-
-  var errors = Errors { own: error }
-  if @control.may_change_order(blur) {
-    if order > 1 { errors.lower = @error_at(order - 1, time, values) }
-    has_room =
-      order + 2 <= @solution.points.size - @origin.position and time < @latest_end(order + 1)
-    if order < @problem.max_order and has_room {
-      errors.higher = @error_at(order + 1, time, values)
+    :past_level(overrun) => {
+      @reject_for_level(overrun)
+      :overran_level
+    }
+    :beyond_bound(overshoot) => {
+      @reject_for_bound(end, max(error, overshoot.tolerances))
+      :overshot(overshoot.breach)
+    }
+    :inaccurate => {
+      @reject_for_error(end, error)
+      :rejected(:error_too_large)
     }
   }
+}
 
-  @solution.accept(time, values, order)
-  is_at_set_time = time == limit and @timetable.next_time() is not none
+// Where the next step is to end. Once a level is due, steps only bring the order down.
+fn Stepper.next_time(self) -> F64 {
+  (now, limit) = (@solution.last().time, @latest_end(@control.order))
+  until = if @levels.is_halting() { min(control.moment_after(now), limit) } else { limit }
+  @control.next_time(now, until, @problem)
+}
+
+// The latest that the next step may end, at this order.
+fn Stepper.latest_end(self, order: Int) -> F64 {
+  claim result <= (@timetable.next_time() else @problem.to)
+
+  if @timetable.next_time() is some(time) { control.latest_end(time, order) } else { @problem.to }
+}
+
+// Where the inner solve begins.
+fn Stepper.guess(self, prediction: Prediction) -> List<F64> {
+  before = @solution.last().values
+  @region.guess(before, zero.guess(before, prediction.values, @variables))
+}
+
+// Adds a step to the trajectory, and chooses the next. `strain` is none if there are no bounds.
+fn Stepper.accept(edit self, take end: Point, error: F64, take strain: Strain?) {
+  proved require end.order == @control.order and has_every_value(end, @problem)
+  proved require @region.has(end.values) and @solution.last().time < end.time <= @problem.to
+  proved require control.is_short_enough(@solution.last().time, end.time, @problem)
+  claim @has_attempted_once_since(old self)
+
+  (step, blur) = (end.time - @solution.last().time, @blur_at(end.time, end.values))
+  errors = if @control.may_change_order(blur) {
+    Errors { own: error, lower: @lower_error(end), higher: @higher_error(end) }
+  } else {
+    Errors { own: error }
+  }
+
+  is_at_set_time = @timetable.next_time() is not none and end.time == @latest_end(end.order)
+  @solution.accept(end.time, take end.values, end.order)
   @follow_levels(is_at_set_time)
   if is_at_set_time or @levels.is_halting() {
     @control.wind_down()
   } else {
-    @control.after_accepted(time - now, errors, blur)
+    @control.after_accepted(step, errors, blur)
   }
 
-  if verdict is some(:bearable(strained)) {
+  if take strain is some(strained) {
     @control.shorten_to(strained.longest_step)
     @strain = strained
   }
-
-  none
 }
 
 // Lists the levels that the latest step passed, or leaves them due.
@@ -205,84 +194,70 @@ fn Stepper.follow_levels(edit self, is_at_set_time: Bool) {
   }
 }
 
-// Whether a step that's accurate enough goes too far past a level that the run has to halt for.
-fn Stepper.overrun(self, time: F64, values: [F64], prediction: Prediction) -> Overrun? {
-  if not @levels.may_halt() or @levels.is_halting() { return none }
-  if not (prediction.error_of(values, @variables) <= 1.0) { return none }
-  order = @control.order
-  @levels.overrun(@solution.points.last_items(order) + [Point { time, values, order }])
-}
+// The next step is to end at the level. If there's no time for one, the run is there already.
+fn Stepper.reject_for_level(edit self, overrun: Overrun) {
+  claim @has_attempted_once_since(old self) and identical(@solution.points, old @solution.points)
 
-// Has the next step end at the level. If there's no time for one, the run is there already.
-fn Stepper.aim_for(edit self, overrun: Overrun) {
-  claim identical(self, Stepper { ..old self, levels: @levels, control: @control })
-  claim old @control.order - 1 <= @control.order <= old @control.order
-
+  @solution.reject(:error_too_large)
   there = @predict(@control.order, overrun.time).values
   if @control.aim_for(overrun.time, @solution.last(), @blur_at(overrun.time, there)) { return }
   @levels.make_due(overrun.events, @solution.last().values)
-  if @control.order >= @solution.last().order { @control.wind_down() }
+  if @may_lower_after_rejection() { @control.wind_down() }
+}
+
+fn Stepper.reject_for_bound(edit self, end: Point, error: F64) {
+  claim @has_attempted_once_since(old self) and identical(@solution.points, old @solution.points)
+
+  (step, blur) = (end.time - @solution.last().time, @blur_at(end.time, end.values))
+  @solution.reject(:error_too_large)
+  @control.after_overshoot(step, @errors_of_rejected(end, error), blur)
+}
+
+fn Stepper.reject_for_error(edit self, end: Point, error: F64) {
+  claim @has_attempted_once_since(old self) and identical(@solution.points, old @solution.points)
+
+  (step, blur) = (end.time - @solution.last().time, @blur_at(end.time, end.values))
+  @solution.reject(:error_too_large)
+  @control.after_large_error(step, @errors_of_rejected(end, error), blur)
+}
+
+// One more step has been counted, whose inner solve didn't fail.
+spec fn Stepper.has_attempted_once_since(self, before: Stepper) -> Bool {
+  @solution.effort.attempted_steps == before.solution.effort.attempted_steps + 1
+    and @solution.effort.failed_solves == before.solution.effort.failed_solves
+    and (@control.order - before.control.order).abs() <= 1
+    and identical(@problem, before.problem)
+    and identical(@newton, before.newton)
+    and identical(@solution.finished_by, before.solution.finished_by)
+}
+
+// Rejections in a row mustn't take the order more than one below the last accepted step's.
+fn Stepper.may_lower_after_rejection(self) -> Bool { @control.order >= @solution.last().order }
+
+fn Stepper.errors_of_rejected(self, end: Point, own: F64) -> Errors {
+  Errors { own, lower: if @may_lower_after_rejection() { @lower_error(end) } else { none } }
+}
+
+// The error that the step would have had at the order below, if there is one.
+fn Stepper.lower_error(self, end: Point) -> F64? {
+  if end.order == 1 { return none }
+  @predict(end.order - 1, end.time).error_of(end.values, @variables)
+}
+
+// The same for the order above, if that's allowed, has the points that it needs and would have time
+// to come down for the next set time.
+fn Stepper.higher_error(self, end: Point) -> F64? {
+  order = end.order + 1
+  has_points = order + 1 <= @solution.points.size - @origin.position
+  if not (order <= @problem.max_order and has_points and end.time < @latest_end(order)) {
+    return none
+  }
+
+  @predict(order, end.time).error_of(end.values, @variables)
 }
 
 fn Stepper.blur_at(self, time: F64, values: [F64]) -> Blur {
   blurs.judge(@solution.points[@origin.position..], time, values, @variables)
-}
-
-// Judges the step that was just solved against the bounds, if there are any.
-fn Stepper.judge_bounds<E>(
-  self,
-  equation: bdf.Equation,
-  order: Order,
-  prediction: Prediction,
-  solved: [F64],
-  fitted: Fit,
-  rates: fn(F64, [F64]) -> List<F64> fails E,
-) -> Verdict? fails E {
-  if not @region.has_bounds { return none }
-  end = Point { time: equation.time, values: fitted.values, order }
-  points = @solution.points.last_items(order) + [end]
-  errors = List.filled_by(solved.size, i => {
-    prediction.error_share * (end.values[i] - prediction.values[i]).abs()
-  })
-
-  @strain.judge(
-    Step {
-      solved,
-      points,
-      offsets: fitted.offsets,
-      gamma: equation.gamma,
-      settling: @newton.settling(@variables),
-      errors,
-      time_left: @timetable.stretch.to - end.time,
-      run_left: @problem.to - end.time,
-    },
-    @region,
-    @variables,
-    trial => @region.rates_at(trial, @variables, y => rates(equation.time, y)),
-  )
-}
-
-// In tolerances. A step is measured against the polynomial through one more point than its order,
-// or the first from the origin against the tangent.
-spec fn Stepper.estimated_error(self, end: Point) -> F64 {
-  points = @solution.points
-  if points.size == @origin.position + 1 {
-    tangent = start.along(
-      points[@origin.position].values,
-      @origin.rates,
-      end.time - points[@origin.position].time,
-    )
-    return 0.5 * @variables.distance(tangent, end.values)
-  }
-
-  history = points.last_items(end.order + 1)
-  bdf.error_share(history, end.time)
-    * @variables.distance(bdf.polynomial(history, end.time), end.values)
-}
-
-// The error that a step of this order would have had, in tolerances.
-fn Stepper.error_at(self, order: Order, time: F64, values: [F64]) -> F64 {
-  @predict(order, time).error_of(values, @variables)
 }
 
 fn Stepper.predict(self, order: Order, time: F64) -> Prediction {
