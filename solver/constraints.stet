@@ -9,12 +9,13 @@ import ./problem { Problem, Variables }
 import ./region { Region }
 import ./residuals { Residuals, Round }
 import ./slopes
+import ./uneven
 
 // Coming down an exponential takes one round for each factor of e, and floats span about 1,400.
 const max_rounds = 1500
 
 // A change of less than this many tolerances is the last.
-const settled_change = 0.01
+const last_change = 0.01
 
 // An answer that's less than this share of that change is within the slopes' error of zero.
 const canceled_share = 1e-6
@@ -54,7 +55,7 @@ pub type Search = found(List<F64>) | singular | not_found(List<F64>)
 // The least and the most that each algebraic variable may be.
 type Ranges = List<(F64, F64)>
 
-type Progress = settled(List<F64>) | closer(List<F64>) | singular | stuck
+type Progress = converged(List<F64>) | closer(List<F64>) | singular | stuck
 
 // As `satisfy`, but it prefers a solution that's inside the bounds, or within a tolerance of them.
 pub fn satisfy_within<E>(
@@ -114,6 +115,9 @@ pub fn satisfy<E>(
   positions = problem.algebraic
   if positions.is_empty() { return :found(values) }
 
+  // The search shares a step's residuals and probe, which need a step's equation. But only the
+  // algebraic variables are left in, whose residuals use nothing of it but its time. So this is a
+  // step of no length.
   equation = Equation { time, base: List.filled(positions.size, 0.0), gamma: 0.0 }
   algebraic = variables.only(positions)
   residuals = Residuals { equation, variables: algebraic }
@@ -147,7 +151,7 @@ pub fn is_isolated<E>(
     while returns < 2 {
       var pushed = copy answer
       for i in problem.algebraic {
-        share = (0.3 + 0.7 * rng.float()).copysign(answer[i])
+        share = uneven.share(edit rng).copysign(answer[i])
         pushed[i] += push * share * variables.tolerance(i, answer[i])
       }
 
@@ -184,7 +188,7 @@ fn search<E>(
   var values = copy guess
   for round in 0..max_rounds {
     match improve(residuals, ranges, values, constraints) {
-      :settled(answer) => return :found(answer)
+      :converged(answer) => return :found(answer)
       :closer(next) => values = next
       :singular if round == 0 => return :singular
       :singular | :stuck => break
@@ -212,10 +216,10 @@ fn improve<E>(
     if is_narrow { is_singular = false }
 
     round = Round { values: copy values, left: copy left, change: factors.solve(left) }
-    if residuals.variables.size_of(values, round.change) <= settled_change {
+    if residuals.variables.size_of(values, round.change) <= last_change {
       if not is_narrow { continue }
       if residuals.are_slight(round) or probe.confirm(residuals, round, factors, constraints) {
-        return :settled(last_move(round))
+        return :converged(last_move(round))
       }
     } else if shortened(residuals, ranges, round, factors, constraints) is some(next) {
       return :closer(next)
@@ -248,7 +252,7 @@ fn shortened<E>(
   if not size.is_finite() { return none }
 
   var share = 1.0
-  while share * size > settled_change {
+  while share * size > last_change {
     var next = round.moved(share)
     if ranges is some(limits) {
       for k, (lower, upper) in limits {

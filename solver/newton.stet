@@ -220,11 +220,11 @@ fn Newton.probe_slopes<E>(
 
   @factor_for(residuals)
   factored = @factored else return
-  equation = factored.stretch(residuals.equation, trial.values)
-  stretched = Residuals { equation, variables: residuals.variables }
-  if not probe.undoes_pushes(stretched, factored.round(stretched, trial), factored.factors, rates) {
-    (@slopes, @factored) = (none, none)
-  }
+  are_true = factored.check_stretched(residuals, trial, (stretched, round) => {
+    probe.undoes_pushes(stretched, round, factored.factors, rates)
+  })
+
+  if not are_true { (@slopes, @factored) = (none, none) }
 }
 
 // Corrects the trial with the slopes that are at hand, and leaves it at the last values it tried.
@@ -321,13 +321,24 @@ fn Factored.confirm<E>(
       and identical(factors, @factors)
   }
 
-  equation = @stretch(residuals.equation, trial.values)
-  stretched = Residuals { equation, variables: residuals.variables }
-  probe.confirm(stretched, @round(stretched, trial), @factors, rates)
+  @check_stretched(residuals, trial, (stretched, round) => {
+    probe.confirm(stretched, round, @factors, rates)
+  })
 }
 
-// So that a drift in gamma isn't held against these factors, they're probed on the same step,
-// stretched about the trial's values to their own gamma.
+// So that a drift in gamma isn't held against these factors, they're checked on the same step,
+// stretched about the trial's values to their own gamma. `check` gets that and the trial's round.
+inline fn Factored.check_stretched<E>(
+  self,
+  residuals: Residuals,
+  trial: Trial,
+  check: fn(Residuals, Round) -> Bool fails E,
+) -> Bool fails E {
+  equation = @stretch(residuals.equation, trial.values)
+  stretched = Residuals { equation, variables: residuals.variables }
+  check(stretched, @round(stretched, trial))
+}
+
 fn Factored.stretch(self, equation: Equation, about: [F64]) -> Equation {
   claim is_stretched(result, equation, about, @gamma)
 

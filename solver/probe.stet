@@ -9,6 +9,7 @@
 import random
 import ./lu
 import ./residuals { Residuals, Round }
+import ./uneven
 
 // Both are in tolerances. A push has to reach well past the round's own correction, since that may
 // cross a kink, and yet stay within the tolerance.
@@ -32,8 +33,8 @@ const max_drift_rounds = 12
 
 // How far the round's own change is followed, in search of a change of sign. The first is in
 // tolerances, and the second in changes.
-const overshoot = 0.1
-const least_overshoot = 4.0
+const extension = 0.1
+const least_extension = 4.0
 
 type Probe { residuals: Residuals, round: read Round, factors: read lu.Factors }
 
@@ -58,26 +59,25 @@ pub fn undoes_pushes<E>(
 ) -> Bool fails E {
   probe = Probe { residuals, round, factors }
 
-  // Uneven pushes disturb a difference between two variables too. The same time gives the same
-  // ones.
+  // The same time gives the same pushes.
   var rng = random.new(residuals.equation.time.bits())
-  shares = round.left.map(left => (0.3 + 0.7 * rng.float()).copysign(left))
+  shares = round.left.map(left => uneven.share(edit rng).copysign(left))
 
   // Slopes may be true on just one side of a kink.
   probe.passes(shares, rates) and probe.passes(shares.map(share => -share), rates)
 }
 
-// Whether overshooting the change passes a place where all the equations are met. This doesn't rely
+// Whether extending the change passes a place where all the equations are met. This doesn't rely
 // on slopes, so it also serves where there are none, as at a jump or at the tip of a square root.
 fn Probe.straddles_answer<E>(self, rates: fn(F64, [F64]) -> List<F64> fails E) -> Bool fails E {
   var times = 1.0 / F64.epsilon()
   for i, change in @round.change {
     // A trace would be swamped by a share of its tolerance.
-    room = min(overshoot * @tolerance(i), 0.5 * @round.values[i].abs())
+    room = min(extension * @tolerance(i), 0.5 * @round.values[i].abs())
     if change != 0.0 { times = min(times, room / change.abs()) }
   }
 
-  values = @round.moved(max(times, least_overshoot))
+  values = @round.moved(max(times, least_extension))
   (near, far) = (@round.left, @residuals.at(values, rates(@residuals.equation.time, values)))
   slight = List.filled_by(near.size, i => @residuals.slight_size(@round, i))
 

@@ -3,6 +3,7 @@
 
 import random
 import ./lu { Matrix }
+import ./uneven
 
 // About the square root of a float's precision.
 const relative_nudge = 1.5e-8
@@ -124,9 +125,7 @@ pub fn are_close<E>(
 // Nudges for all of the variables at once, such that their effects won't cancel.
 pub fn uneven_nudges(values: [F64], absolute_tolerances: [F64], signs: [F64]) -> List<F64> {
   var way = nudges(values, absolute_tolerances), rng = random.new(0)
-  for j, edit nudge in way {
-    nudge = ((0.3 + 0.7 * rng.float()) * nudge).copysign(signs[j])
-  }
+  for j, edit nudge in way { nudge = (uneven.share(edit rng) * nudge).copysign(signs[j]) }
 
   way
 }

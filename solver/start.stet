@@ -23,7 +23,7 @@ pub spec fn is_reported(problem: Problem, values: [F64], corrections: [Correctio
     }
 }
 
-spec fn is_settled(value: F64, met: F64, tolerance: F64) -> Bool {
+spec fn is_close_enough(value: F64, met: F64, tolerance: F64) -> Bool {
   identical(value, met) or not ((met - value).abs() > tolerance)
 }
 
@@ -57,7 +57,9 @@ pub fn consistent<E>(
         identical(time, problem.from) and identical(given, problem.start) and identical(answer, met)
       }
       and every i, value in result.values {
-        if problem.algebraic.has(i) { is_settled(value, met[i], variables.tolerance(i, met[i])) }
+        if problem.algebraic.has(i) {
+          is_close_enough(value, met[i], variables.tolerance(i, met[i]))
+        }
       }
   }
 

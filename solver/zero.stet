@@ -30,7 +30,7 @@ pub fn guess(before: [F64], predicted: [F64], variables: Variables) -> List<F64>
 
 // Whether a step takes a variable across zero, where it wouldn't have gone and can't come back
 // from. Another variable may lag behind and seem to carry it, so it's also judged by what `settled`
-// says that the rates come to once the fast and the algebraic variables have caught up. That goes
+// says that the rates come to once the fast and the algebraic variables have settled. That goes
 // by old slopes, so it can't excuse a crossing.
 pub fn is_falsely_crossed<E>(
   before: [F64],
