@@ -17,11 +17,17 @@ const long_chain = 4
 // A slope is real if its whole row is true to within this share of its own term.
 const real_share = 1e-6
 
-// Each value is where the round's change takes it, or was zero and still is.
-spec fn follows(values: [F64], round: Round) -> Bool {
+// Each value is where the round's change takes it, or was absent and still is.
+pub spec fn follows(values: [F64], round: Round, variables: Variables) -> Bool {
   values.size == round.values.size and every i, value in values {
-    identical(value, round.moved(1.0)[i]) or (value == 0.0 and round.values[i] == 0.0)
+    identical(value, round.moved(1.0)[i]) or (value == 0.0 and may_be_absent(i, round, variables))
   }
+}
+
+// It's at zero, and if it has a rate, its own equation is exactly met. An algebraic variable's
+// constraint may be in any place.
+spec fn may_be_absent(i: Int, round: Round, variables: Variables) -> Bool {
+  round.values.get(i) == 0.0 and (variables.is_algebraic.get(i) == true or round.left.get(i) == 0.0)
 }
 
 // The values after a round's change, which was found with the slopes in `rows`.
@@ -31,13 +37,12 @@ pub fn after_round<E>(
   rows: Matrix,
   rates: fn([F64]) -> List<F64> fails E,
 ) -> List<F64> fails E {
-  claim if succeeds { follows(result, round) }
+  claim if succeeds { follows(result, round, residuals.variables) }
 
   var values = round.moved(1.0)
   for i in unmade(round, residuals, rows, rates) {
-    invariant follows(values, round)
+    invariant follows(values, round, residuals.variables)
 
-    if round.values[i] != 0.0 { panic("only a variable at zero is absent") }
     values[i] = 0.0
   }
 
@@ -47,6 +52,12 @@ pub fn after_round<E>(
 // A variable at zero, and the position of the rate or the constraint that decides it.
 data Absent { variable: Int, row: Int }
 
+// One with a rate is decided by its own row.
+spec fn is_at_zero(one: Absent, round: Round, variables: Variables) -> Bool {
+  round.values.get(one.variable) == 0.0
+    and (variables.is_algebraic.get(one.variable) == true or one.row == one.variable)
+}
+
 // The variables that the round would take off zero, though their equations are met without that.
 fn unmade<E>(
   round: Round,
@@ -54,11 +65,17 @@ fn unmade<E>(
   rows: Matrix,
   rates: fn([F64]) -> List<F64> fails E,
 ) -> List<Int> fails E {
+  claim if succeeds {
+    every i in result { may_be_absent(i, round, residuals.variables) }
+  }
+
   var absent = newcomers(round, rows, residuals.variables), has_checked_slopes = false
   absolute = residuals.variables.absolute
   while absent.any(
     one => round.change[one.variable].abs() > negligible_change * absolute[one.variable]
   ) {
+    invariant every one in absent { may_be_absent(one.variable, round, residuals.variables) }
+
     var without = round.moved(1.0)
     for one in absent { without[one.variable] = 0.0 }
     results = rates(without)
@@ -82,14 +99,22 @@ fn unmade<E>(
 
 // The variables that the round would take off zero, where their equations are exactly met so far.
 fn newcomers(round: Round, rows: Matrix, variables: Variables) -> List<Absent> {
+  claim every one in result { may_be_absent(one.variable, round, variables) }
+
   var found = List<Absent>()
   for i, value in round.values {
+    invariant every one in found { is_at_zero(one, round, variables) }
+
     if value == 0.0 and round.change[i] != 0.0 { found.push(Absent { variable: i, row: i }) }
   }
 
   if found.any(one => variables.is_algebraic[one.variable]) {
     deciding = deciding_rows(rows, variables)
-    for edit one in found { one.row = deciding[one.variable] else one.row }
+    for edit one in found {
+      invariant every other in found { is_at_zero(other, round, variables) }
+
+      if variables.is_algebraic[one.variable] { one.row = deciding[one.variable] else one.row }
+    }
   }
 
   found.retain(one => round.left[one.row] == 0.0)
@@ -103,6 +128,8 @@ fn unlinked(
   way: [F64],
   misses: [slopes.Miss],
 ) -> List<Absent> {
+  claim every one in result { (old absent).has(one) }
+
   var rest = take absent, makers = List.filled_by(rows.size, j => j)
   makers.retain(j => not rest.any(one => one.variable == j))
   while makers.pop() is some(j) {

@@ -167,10 +167,12 @@ spec fn passed_by_probe(values: [F64], own: Residuals) -> Bool {
 }
 
 // The round has the equation's true residuals, and its change is within the tolerances and ends at
-// `values`, apart from any that stay at zero.
+// `values`. Only a variable at zero may skip it, and one with a rate only if its own equation was
+// exactly met. That's what `absence.after_round` claims of the call that's named here.
 spec fn leads_to(values: [F64], round: Round, own: Residuals) -> Bool {
-  last absence.after_round(followed, _, _, _) returned moved
+  last absence.after_round(followed, judged_by, _, _) returned moved
     and identical(followed, round)
+    and identical(judged_by, own)
     and identical(moved, values)
     and own.variables.distance(round.values, values) <= 1.0
     and any try_at(time, tried, _) returned some(trial) {
