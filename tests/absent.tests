@@ -2,7 +2,7 @@
 
 import random
 import stiff { Event, Problem }
-import ./helpers { solved, solved_with_slopes, worst_error }
+import ./helpers { power_of_ten, solved, solved_with_slopes, worst_error }
 
 test "a sterile reactor stays so, though its slopes hold the culture constant" {
   (c, has_bounds) = (each(1.0, 0.1), each(false, true))
@@ -50,7 +50,7 @@ test "no slopes bring in a culture that was never there, or that an event has ki
   seed: u32,
 ) {
   var rng = random.new(seed)
-  (strength, flaw) = (10.0.pow(3.0 * rng.float() - 1.0), 10.0.pow(-40.0 * rng.float().powi(4)))
+  (strength, flaw) = (power_of_ten(edit rng, -1.0, 2.0), 10.0.pow(-40.0 * rng.float().powi(4)))
   (since, alive) = if is_killed { (20.0 * rng.float(), 0.01) } else { (0.0, 0.0) }
   problem = Problem {
     start: [alive, alive, 10.0, if has_constraint { 0.1 + rng.float() } else { alive }],

@@ -2,7 +2,7 @@
 
 import random
 import stiff { Problem, Refusal }
-import ./helpers { solved, watched_run }
+import ./helpers { power_of_ten, solved, values_at, watched_run }
 
 const mixture = Problem { start: [0.1, 0.2, 1.0], to: 1.0, algebraic: [2], lower_bounds: :all(0.0) }
 
@@ -56,10 +56,6 @@ test "a correction that's refused is within the bounds too" {
   panic("the start was taken")
 }
 
-fn value_at(solution: stiff.Solution, time: F64) -> F64 {
-  (solution.at(time) else panic("{time} is in the run"))[0]
-}
-
 test "infinite bounds give the very same run as none" {
   free = Problem { start: [1.0], to: 50.0 }
   bounded = Problem {
@@ -76,16 +72,17 @@ test "a conversion creeps up to its upper bound, and doesn't blow up" {
   problem = Problem { start: [0.0], to: 1e12, upper_bounds: :all(1.0) }
   solution = solved(problem, (_, y) => [(1.0 - y[0]).powi(2)])
   expect solution.effort.attempted_steps < 1000
-  expect value_at(solution, 1.0).is_near(0.5, 1e-4) and value_at(solution, 1e12).is_near(1.0, 1e-5)
+  expect values_at(solution, 1.0)[0].is_near(0.5, 1e-4)
+    and values_at(solution, 1e12)[0].is_near(1.0, 1e-5)
 }
 
 test "a tank drains, rests at its bound and then fills again" {
   problem = Problem { start: [1.0], to: 4.0, lower_bounds: :all(0.0) }
   solution = solved(problem, (t, y) => [max(t - 3.0, 0.0) - max(y[0], 0.0).sqrt()])
   expect solution.effort.attempted_steps < 2000
-  expect value_at(solution, 1.0).is_near(0.25, 1e-4)
-  expect value_at(solution, 2.5) <= 1e-7
-  expect value_at(solution, 4.0).is_near(0.25, 1e-4)
+  expect values_at(solution, 1.0)[0].is_near(0.25, 1e-4)
+  expect values_at(solution, 2.5)[0] <= 1e-7
+  expect values_at(solution, 4.0)[0].is_near(0.25, 1e-4)
 }
 
 const titration = Problem {
@@ -127,7 +124,7 @@ test "a start is corrected to the solution that's inside the bounds" {
 
 test "so it is for any amount of base, and from any guess" (seed: u32) {
   var rng = random.new(seed)
-  start = [0.3 * rng.float(), 10.0.pow(-15.0 * rng.float())]
+  start = [0.3 * rng.float(), power_of_ten(edit rng, 0.0, -15.0)]
   solution =
     solved(Problem { ..titration, start, to: 0.0, absolute_tolerance: :all(1e-16) }, titrated)
   [base, acidity] = solution.last().values else panic("there are two")
@@ -138,7 +135,7 @@ test "so it is when the equilibrium is written as three constraints" (seed: u32)
   var rng = random.new(seed)
   base = 0.3 * rng.float()
   problem = Problem {
-    start: List.filled_by(3, _ => 10.0.pow(-1.0 - 12.0 * rng.float())),
+    start: List.filled_by(3, _ => power_of_ten(edit rng, -1.0, -13.0)),
     to: 0.0,
     algebraic: [0, 1, 2],
     lower_bounds: :all(0.0),
@@ -199,16 +196,16 @@ test "a variable comes to rest on its bound and leaves it again, however its rat
     [inward * if t > 1000.0 { 1.0 } else { -ending.outflow(inward * (y[0] - bound)) }]
   })
 
-  expect value_at(solution, 500.0).is_near(bound, 1e-9 + 1e-6 * bound)
-  expect value_at(solution, 1001.0).is_near(bound + inward, 1e-4)
+  expect values_at(solution, 500.0)[0].is_near(bound, 1e-9 + 1e-6 * bound)
+  expect values_at(solution, 1001.0)[0].is_near(bound + inward, 1e-4)
 }
 
 test "bringing a spent reagent back to zero doesn't drive the rest of a total below it" (
   seed: u32,
 ) {
   var rng = random.new(seed)
-  (decay, loss) = (10.0.pow(5.0 * rng.float()), 10.0.pow(5.0 * rng.float()))
-  catalysis = 10.0.pow(8.0 * rng.float() - 1.0)
+  (decay, loss) = (power_of_ten(edit rng, 0.0, 5.0), power_of_ten(edit rng, 0.0, 5.0))
+  catalysis = power_of_ten(edit rng, -1.0, 7.0)
   problem = Problem {
     start: [0.0, 0.7, 0.0, 0.8, 0.0],
     to: 1e5,

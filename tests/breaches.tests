@@ -2,7 +2,9 @@
 
 import random
 import stiff { Breach, Problem, Solution }
-import ./helpers { solved, solved_with_slopes, stopped, watched_run, watched_run_with_slopes }
+import ./helpers {
+  power_of_ten, solved, solved_with_slopes, stopped, watched_run, watched_run_with_slopes,
+}
 
 // Expects a prompt stop for this bound, and returns when that was.
 fn stop_time(problem: Problem, breach: Breach, rates: fn(F64, [F64]) -> List<F64>) -> F64 {
@@ -53,7 +55,7 @@ test "any drift stops the run if it adds up to a few tolerances, and not if to a
   // It would end this many tolerances beyond the bound, and it begins on it or as far inside.
   beyond = if is_too_far { 10.0.pow(0.5 + 8.0 * rng.float().powi(2)) } else { 0.3 * rng.float() }
   inside = F64(rng.below(2)) * beyond
-  to = 10.0.pow(6.0 * rng.float())
+  to = power_of_ten(edit rng, 0.0, 6.0)
   bounds: stiff.Bounds = if route is :shared_with_bounded {
     :all(bound)
   } else {
@@ -113,7 +115,7 @@ test "so does a dip of any width, unless it stays inside" (
   seed: u32,
 ) {
   var rng = random.new(seed)
-  (depth, when) = (10.0.pow(-8.5 + 8.0 * rng.float()), 10.0.pow(4.0 * rng.float() - 2.0))
+  (depth, when) = (power_of_ten(edit rng, -8.5, -0.5), power_of_ten(edit rng, -2.0, 2.0))
   (power, outward) = (2 + 2 * rng.below(2), if is_upper { 1.0 } else { -1.0 })
   problem = Problem {
     start: [-outward],

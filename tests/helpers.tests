@@ -1,3 +1,7 @@
+// What the tests of the whole package share. Nearly every run goes through `watched_run`, which
+// checks the rules that always hold with none of the package's code.
+
+import random
 import stiff { Event, Problem, Solution, Stopped }
 
 pub fn unchanged(_event: Int, _time: F64, values: [F64]) -> List<F64> { values }
@@ -35,17 +39,12 @@ pub fn watched_run(
   change: fn(Int, F64, [F64]) -> List<F64> = unchanged,
   level_tolerances: F64 = 1.0,
 ) -> (Solution, stiff.StopReason?) {
-  var calls = 0, reason: stiff.StopReason? = none
-  solution = stiff.solve(problem, (time, values) => {
-    calls += 1
-    check_question(problem, time, values)
-    rates(time, values)
-  }, change) catch Stopped(stop) {
-    reason = stop.reason
-    stop.partial
-  }
+  var of_rates = Questions {}
+  (solution, reason) = outcome_of(() => {
+    stiff.solve(problem, (t, y) => of_rates.ask(problem, t, y, rates), change)
+  })
 
-  expect (solution.effort.rate_calls, solution.effort.slope_calls) == (calls, 0)
+  expect_true_calls(problem, solution, of_rates, of_slopes: Questions {})
   expect_sound_run(problem, solution, reason, level_tolerances)
   (solution, reason)
 }
@@ -67,38 +66,56 @@ pub fn watched_run_with_slopes(
   slopes: fn(F64, [F64]) -> List<List<F64>>,
   change: fn(Int, F64, [F64]) -> List<F64> = unchanged,
 ) -> (Solution, stiff.StopReason?) {
-  var rate_calls = 0, slope_calls = 0, reason: stiff.StopReason? = none
-  var rate_times = Set<u64>(), slope_times = Set<u64>()
-  solution = stiff.solve_with_slopes(
-    problem,
-    (time, values) => {
-      rate_calls += 1
-      rate_times.add(time.bits())
-      check_question(problem, time, values)
-      rates(time, values)
-    },
-    (time, values) => {
-      slope_calls += 1
-      slope_times.add(time.bits())
-      check_question(problem, time, values)
-      if problem.events.any(event => event.when == :time(time)) { panic("{time} is a set time") }
-      slopes(time, values)
-    },
-    change,
-  ) catch Stopped(stop) {
-    reason = stop.reason
-    stop.partial
-  }
+  var of_rates = Questions {}, of_slopes = Questions {}
+  (solution, reason) = outcome_of(
+    () => stiff.solve_with_slopes(
+      problem,
+      (t, y) => of_rates.ask(problem, t, y, rates),
+      (t, y) => of_slopes.ask(problem, t, y, slopes),
+      change,
+    )
+  )
 
-  expect (solution.effort.rate_calls, solution.effort.slope_calls) == (rate_calls, slope_calls)
-  expect rate_times.has_all(slope_times)
+  expect_true_calls(problem, solution, of_rates, of_slopes)
   expect_sound_run(problem, solution, reason, level_tolerances: 1.0)
   (solution, reason)
 }
 
-fn check_question(problem: Problem, time: F64, values: [F64]) {
+// A run's solution, or as much as there is of it and why it stopped.
+fn outcome_of<E>(run: fn() -> Solution fails Stopped | E) -> (Solution, stiff.StopReason?) fails E {
+  solution = run() catch Stopped(stop) { return (stop.partial, stop.reason) }
+  (solution, none)
+}
+
+// The calls of one of the caller's functions, and the bits of their times.
+data Questions { count: Int = 0, times: Set<u64> = Set() }
+
+fn Questions.ask<T>(
+  edit self,
+  problem: Problem,
+  time: F64,
+  values: [F64],
+  answer: fn(F64, [F64]) -> List<T>,
+) -> List<T> {
   if not (problem.from <= time <= problem.to) { panic("asked about time {time}") }
   if not values.all(value => value.is_finite()) { panic("asked about {values}") }
+  @count += 1
+  @times.add(time.bits())
+  answer(time, values)
+}
+
+fn expect_true_calls(
+  problem: Problem,
+  solution: Solution,
+  of_rates: Questions,
+  of_slopes: Questions,
+) {
+  expect solution.effort.rate_calls == of_rates.count
+  expect solution.effort.slope_calls == of_slopes.count
+  expect of_rates.times.has_all(of_slopes.times)
+  for bits in of_slopes.times {
+    expect not problem.events.any(event => event.when == :time(F64.from_bits(bits)))
+  }
 }
 
 fn expect_sound_run(
@@ -200,7 +217,7 @@ fn expect_within_bounds(problem: Problem, solution: Solution) {
   if problem.lower_bounds is none and problem.upper_bounds is none { return }
   var before = problem.from
   for point in solution.points {
-    halfway = solution.at(before + (point.time - before) / 2.0) else panic("it's in the run")
+    halfway = values_at(solution, before + (point.time - before) / 2.0)
     for i, value in point.values {
       if bound_of(problem.lower_bounds, i) is some(lower) { expect min(value, halfway[i]) >= lower }
       if bound_of(problem.upper_bounds, i) is some(upper) { expect max(value, halfway[i]) <= upper }
@@ -237,12 +254,22 @@ pub fn worst_error_from(
   for point in solution.points {
     if point.time < from { continue }
     for time in [before + (point.time - before) / 2.0, point.time] {
-      values = solution.at(time) else panic("{time} is in the run")
-      worst = max(worst, (values[variable] - exact(time)).abs())
+      worst = max(worst, (values_at(solution, time)[variable] - exact(time)).abs())
     }
 
     before = point.time
   }
 
   worst
+}
+
+// Robertson's three reactions.
+pub fn robertson(_time: F64, y: [F64]) -> List<F64> {
+  (slow, back, fast) = (0.04 * y[0], 1e4 * y[1] * y[2], 3e7 * y[1] * y[1])
+  [back - slow, slow - back - fast, fast]
+}
+
+// Its exponent is drawn evenly between these two, either of which may be the larger.
+pub fn power_of_ten(edit rng: random.Rng, from: F64, to: F64) -> F64 {
+  10.0.pow(from + (to - from) * rng.float())
 }

@@ -3,7 +3,7 @@
 import math { pi }
 import random
 import stiff { Breach, Event, Problem }
-import ./helpers { solved, stopped, values_at, watched_run, watched_run_with_slopes }
+import ./helpers { power_of_ten, solved, stopped, values_at, watched_run, watched_run_with_slopes }
 
 const emptied: stiff.StopReason = :out_of_bounds(Breach { variable: 0, bound: 0.0 })
 
@@ -45,7 +45,7 @@ test "a leak stops the run within a few tolerances, however the slopes disguise 
   var rng = random.new(seed)
   bound = [0.0, 1.0, -300.0][rng.below(3)]
   (outward, tolerance) = (if is_upper { 1.0 } else { -1.0 }, 1e-9 + 1e-6 * bound.abs())
-  (pull, pace) = (10.0.pow(2.5 * rng.float() - 1.0), 10.0.pow(2.0 * rng.float() - 1.0))
+  (pull, pace) = (power_of_ten(edit rng, -1.0, 1.5), power_of_ten(edit rng, -1.0, 1.0))
   bounds: stiff.Bounds = :per_variable([bound, none, none])
   problem = Problem {
     start: [bound, bound, 1.0],
@@ -117,8 +117,8 @@ test "a value that any event sets outright has no error to excuse a leak" (
   seed: u32,
 ) {
   var rng = random.new(seed)
-  value = [0.0, 10.0.powi(-rng.below(9)), 10.0.pow(-9.0 * rng.float())][rng.below(3)]
-  beyond = 10.0.pow(3.0 * rng.float() - 8.3)
+  value = [0.0, 10.0.powi(-rng.below(9)), power_of_ten(edit rng, 0.0, -9.0)][rng.below(3)]
+  beyond = power_of_ten(edit rng, -8.3, -5.3)
   problem = Problem {
     start: [1000.0, 0.0],
     to: 20.0,
@@ -155,8 +155,8 @@ test "a leak isn't excused by old errors, however the tank was emptied" (
   seed: u32,
 ) {
   var rng = random.new(seed)
-  size = 10.0.pow(if emptying is :timetable { -rng.float() } else { 3.0 * rng.float() })
-  beyond = 10.0.pow(1.7 * rng.float() - 7.0)
+  size = power_of_ten(edit rng, 0.0, if emptying is :timetable { -1.0 } else { 3.0 })
+  beyond = power_of_ten(edit rng, -7.0, -5.3)
   problem = Problem {
     start: [size],
     to: 50.0,

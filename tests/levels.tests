@@ -2,14 +2,9 @@
 
 import math { tau }
 import stiff { Event, EventFailure, Problem, Refusal, Trigger }
-import ./helpers { happenings, solved, stopped, watched_run }
+import ./helpers { happenings, robertson, solved, stopped, watched_run }
 
 fn noted(triggers: [Trigger]) -> List<Event> { triggers.map(when => Event { when }) }
-
-fn robertson(_time: F64, y: [F64]) -> List<F64> {
-  (slow, back, fast) = (0.04 * y[0], 1e4 * y[1] * y[2], 3e7 * y[1] * y[1])
-  [back - slow, slow - back - fast, fast]
-}
 
 test "noting a level changes no point of the run" {
   plain = Problem { start: [1.0, 0.0, 0.0], to: 1e6 }

@@ -4,7 +4,7 @@
 import math { pi }
 import random
 import stiff { Event, Problem }
-import ./helpers { solved, stopped, worst_error }
+import ./helpers { power_of_ten, solved, stopped, worst_error }
 
 fn mains(time: F64, y: [F64]) -> List<F64> { [y[0] - 325.0 * (100.0 * pi * time).sin()] }
 
@@ -45,8 +45,8 @@ test "no halt at zero stops any wave whose rounding is within its tolerance" (
   seed: u32,
 ) {
   var rng = random.new(seed)
-  (height, period) = (10.0.pow(1.0 + 3.0 * rng.float()), 10.0.pow(-4.0 * rng.float()))
-  lag = period * 10.0.pow(-6.0 * rng.float())
+  (height, period) = (power_of_ten(edit rng, 1.0, 4.0), power_of_ten(edit rng, 0.0, -4.0))
+  lag = period * power_of_ten(edit rng, 0.0, -6.0)
 
   // After this many cycles, its values near zero come in steps of up to 0.05 to 1.2 tolerances.
   cycles = ((0.05 + 1.15 * rng.float()) * 1e-9 / (2.0 * pi * height * F64.epsilon())).floor()

@@ -2,7 +2,7 @@
 
 import random
 import stiff { Problem }
-import ./helpers { solved, worst_error }
+import ./helpers { power_of_ten, solved, worst_error }
 
 // Two species become two others, so the total never changes.
 data Reaction { from: (Int, Int), to: (Int, Int), rate: F64 }
@@ -42,7 +42,7 @@ test "a reaction network agrees with an explicit method, with or without a const
   reactions = List.filled_by(1 + rng.below(8), _ => Reaction {
     from: (rng.below(size), rng.below(size)),
     to: (rng.below(size), rng.below(size)),
-    rate: 10.0.pow(3.0 * rng.float() - 1.0),
+    rate: power_of_ten(edit rng, -1.0, 2.0),
   })
 
   wanted = runge_kutta(start, 1000, y => network_rates(reactions, y))
@@ -66,11 +66,11 @@ test "a reaction network agrees with an explicit method, with or without a const
 test "a coupled system of fast, slow and algebraic variables follows its known answer" (seed: u32) {
   var rng = random.new(seed)
   size = 1 + rng.below(6)
-  pulls = List.filled_by(size, _ => 10.0.pow(9.0 * rng.float()))
+  pulls = List.filled_by(size, _ => power_of_ten(edit rng, 0.0, 9.0))
   paces = List.filled_by(size, _ => 3.0 * rng.float())
   pushes = List.filled_by(size, _ => List.filled_by(size, _ => (rng.float() - 0.5) / F64(size)))
   algebraic = List.filled_by(size, i => i).filter(_ => rng.below(3) == 0)
-  tolerance = 10.0.pow(-3.0 - 6.0 * rng.float())
+  tolerance = power_of_ten(edit rng, -3.0, -9.0)
   problem = Problem {
     start: List.filled_by(size, i => if algebraic.has(i) { 4.0 * rng.float() } else { 0.0 }),
     to: 3.0,

@@ -2,7 +2,7 @@
 
 import random
 import stiff { Problem, Solution }
-import ./helpers { solved, worst_error }
+import ./helpers { power_of_ten, solved, worst_error }
 
 fn orders(solution: Solution) -> List<Int> { solution.points.map(point => point.order) }
 
@@ -102,11 +102,11 @@ test "a short max_step doesn't make the answer worse" {
 
 test "steps that are far shorter than they need be give an answer within a tolerance" (seed: u32) {
   var rng = random.new(seed)
-  tolerance = 10.0.pow(-5.0 - 5.0 * rng.float())
-  rate = 10.0.pow(6.0 * rng.float() - 3.0) * [1.0, -1.0][rng.below(2)]
+  tolerance = power_of_ten(edit rng, -5.0, -10.0)
+  rate = power_of_ten(edit rng, -3.0, 3.0) * [1.0, -1.0][rng.below(2)]
 
   // At order 1, each of these 3,000 steps would be off by 0.0005 to 0.05 tolerances.
-  longest = (tolerance * 10.0.pow(2.0 * rng.float() - 3.0)).sqrt() / rate.abs()
+  longest = (tolerance * power_of_ten(edit rng, -3.0, -1.0)).sqrt() / rate.abs()
   problem = Problem {
     start: [1.0],
     to: 3000.0 * longest,

@@ -3,7 +3,7 @@
 
 import random
 import stiff { Action, Event, Problem, Refusal, Solution, Trigger }
-import ./helpers { solved, tolerance_of, values_at, watched_run }
+import ./helpers { power_of_ten, solved, tolerance_of, values_at, watched_run }
 
 // The values in order of time, at eighths of each step and on both sides of each event.
 fn samples(solution: Solution) -> List<(F64, List<F64>)> {
@@ -66,7 +66,7 @@ fn drawn_level(edit rng: random.Rng) -> Trigger {
 fn check_drawn_run(seed: u32) {
   var rng = random.new(seed)
   from = [0.0, -2.0, 1000.0][rng.below(3)]
-  relative_tolerance = 10.0.pow(-2.0 - 5.0 * rng.float())
+  relative_tolerance = power_of_ten(edit rng, -2.0, -7.0)
   var problem = Problem {
     start: [rng.float(), rng.float(), 0.0, 0.0],
     from,
@@ -93,7 +93,7 @@ fn check_drawn_run(seed: u32) {
     problem.events.push(Event { when, action })
   }
 
-  (pace, fast) = (0.5 + 3.0 * rng.float(), 10.0.pow(7.0 * rng.float()))
+  (pace, fast) = (0.5 + 3.0 * rng.float(), power_of_ten(edit rng, 0.0, 7.0))
   plain = run(problem, pace, fast) else return
 
   // More levels, which are only noted, change no point.
@@ -148,7 +148,7 @@ test "a thermostat keeps its exact times, whatever its band and its tolerances" 
   (low, high) = (20.0 - 4.0 * rng.float() - 0.1, 20.0 + 4.0 * rng.float() + 0.1)
   (on, off) =
     (10.0 * ((30.0 - low) / (30.0 - high)).ln(), 10.0 * ((high - 10.0) / (low - 10.0)).ln())
-  relative_tolerance = 10.0.pow(-5.0 - 6.0 * rng.float())
+  relative_tolerance = power_of_ten(edit rng, -5.0, -11.0)
   problem = Problem {
     start: [low, 1.0],
     to: 3.0 * (on + off) + on / 2.0,

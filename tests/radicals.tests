@@ -2,7 +2,7 @@
 
 import random
 import stiff { Problem, Solution }
-import ./helpers { solved }
+import ./helpers { power_of_ten, solved }
 
 // A becomes B, and two of B become C.
 fn paired_off(amount: F64, making: F64, pairing: F64, to: F64) -> Solution {
@@ -21,8 +21,8 @@ test "radicals that can't be negative pair off to the end of the run" {
 
 test "they do at any rates, and over any span" (is_dilute: Bool, seed: u32) {
   var rng = random.new(seed)
-  (making, pairing) = (10.0.pow(7.0 * rng.float() - 6.0), 10.0.pow(5.0 + 6.0 * rng.float()))
-  (amount, lifetimes) = (if is_dilute { 0.01 } else { 1.0 }, 10.0.pow(1.0 + 4.0 * rng.float()))
+  (making, pairing) = (power_of_ten(edit rng, -6.0, 1.0), power_of_ten(edit rng, 5.0, 11.0))
+  (amount, lifetimes) = (if is_dilute { 0.01 } else { 1.0 }, power_of_ten(edit rng, 1.0, 5.0))
   solution = paired_off(amount, making, pairing, lifetimes / making)
   end = solution.last().values
   expect solution.effort.attempted_steps < 2000
@@ -37,8 +37,8 @@ test "they do at any rates, and over any span" (is_dilute: Bool, seed: u32) {
 
 test "they also do where their amount is what's left of a total" (seed: u32) {
   var rng = random.new(seed)
-  (making, pairing) = (10.0.pow(7.0 * rng.float() - 6.0), 10.0.pow(5.0 + 4.0 * rng.float()))
-  to = 10.0.pow(2.0 + 3.0 * rng.float()) / making
+  (making, pairing) = (power_of_ten(edit rng, -6.0, 1.0), power_of_ten(edit rng, 5.0, 9.0))
+  to = power_of_ten(edit rng, 2.0, 5.0) / making
   problem = Problem { start: [1.0, 0.0, 0.0], to, algebraic: [1], lower_bounds: :all(0.0) }
   solution = solved(problem, (_, y) => {
     [-making * y[0], y[0] + y[1] + 2.0 * y[2] - 1.0, pairing * y[1] * y[1]]

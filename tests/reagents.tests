@@ -3,7 +3,7 @@
 
 import random
 import stiff { Problem, Solution }
-import ./helpers { solved, worst_error_from }
+import ./helpers { power_of_ten, solved, worst_error_from }
 
 // The reagent is long gone by this time.
 const used_up = 0.001
@@ -114,7 +114,7 @@ test "a reagent whose rate is a power of it dies away, and doesn't stop the run"
 
 test "a reagent of any order from 1 to 3 is followed to the end of a long run" (seed: u32) {
   var rng = random.new(seed)
-  (k, amount) = (10.0.pow(4.0 + 5.0 * rng.float()), 0.5 + rng.float())
+  (k, amount) = (power_of_ten(edit rng, 4.0, 9.0), 0.5 + rng.float())
 
   // Only a whole power is defined below zero.
   order = if rng.chance(0.5) { F64(2 + rng.below(2)) } else { 1.01 + 2.0 * rng.float() }
@@ -146,7 +146,7 @@ test "what's left of a spent reagent doesn't take its product across zero" {
 
 test "an intermediate that reacts with itself is followed to the end of a long run" (seed: u32) {
   var rng = random.new(seed)
-  check_intermediate(10.0.pow(4.0 + 5.0 * rng.float()), 10.0.pow(4.0 + 5.0 * rng.float()), 1e-9)
+  check_intermediate(power_of_ten(edit rng, 4.0, 9.0), power_of_ten(edit rng, 4.0, 9.0), 1e-9)
 }
 
 // How a reagent's reaction with itself depends on a second variable.
@@ -183,8 +183,8 @@ test "a reagent doesn't blow up where it reacts with itself by way of another va
 
 test "nor does it by any route, at any rates" (route: Route, seed: u32) {
   var rng = random.new(seed)
-  (using, back) = (10.0.pow(5.0 + 3.0 * rng.float()), 10.0.pow(2.0 + 4.0 * rng.float()))
-  check_route(route, using, back * 10.0.pow(2.0 * rng.float() - 1.0), back)
+  (using, back) = (power_of_ten(edit rng, 5.0, 8.0), power_of_ten(edit rng, 2.0, 6.0))
+  check_route(route, using, back * power_of_ten(edit rng, -1.0, 1.0), back)
 }
 
 test "nor does a bound on either variable, or on both, stop it" (
@@ -193,10 +193,10 @@ test "nor does a bound on either variable, or on both, stop it" (
   seed: u32,
 ) {
   var rng = random.new(seed)
-  (using, back) = (10.0.pow(5.0 + 3.0 * rng.float()), 10.0.pow(2.0 + 4.0 * rng.float()))
+  (using, back) = (power_of_ten(edit rng, 5.0, 8.0), power_of_ten(edit rng, 2.0, 6.0))
   bounds: List<F64?> = [
     if is_bounded.0 { 0.0 } else { none },
     if is_bounded.1 { 0.0 } else { none },
   ]
-  check_route(route, using, back * 10.0.pow(2.0 * rng.float() - 1.0), back, :per_variable(bounds))
+  check_route(route, using, back * power_of_ten(edit rng, -1.0, 1.0), back, :per_variable(bounds))
 }

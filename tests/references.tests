@@ -2,7 +2,7 @@
 // initial value problem solvers).
 
 import stiff { Problem, Solution }
-import ./helpers { solved }
+import ./helpers { robertson, solved }
 
 fn expect_end(solution: Solution, published: [F64], relative_error: F64) {
   for i, value in published {
@@ -12,11 +12,6 @@ fn expect_end(solution: Solution, published: [F64], relative_error: F64) {
 
 fn tight(start: [F64], to: F64) -> Problem {
   Problem { start, to, relative_tolerance: 1e-8, absolute_tolerance: :all(1e-12) }
-}
-
-fn robertson(_time: F64, y: [F64]) -> List<F64> {
-  (slow, back, fast) = (0.04 * y[0], 1e4 * y[1] * y[2], 3e7 * y[1] * y[1])
-  [back - slow, slow - back - fast, fast]
 }
 
 const robertson_end = [0.2083340149701255e-7, 0.8333360770334713e-13, 0.9999999791665050]

@@ -2,7 +2,7 @@
 
 import random
 import stiff { Problem, Refusal, WrongRateCount }
-import ./helpers { solved, stopped, watched_run, worst_error }
+import ./helpers { power_of_ten, solved, stopped, watched_run, worst_error }
 
 const plain = Problem { start: [1.0], to: 1.0, relative_tolerance: 1e-4 }
 
@@ -42,8 +42,8 @@ test "rounding a late time doesn't take a step past max_step" {
 
 test "steps grow to max_step and no further, wherever the span lies" (seed: u32) {
   var rng = random.new(seed)
-  span = 10.0.pow(20.0 * rng.float() - 10.0)
-  from = span * 10.0.pow(12.0 * rng.float()) * [0.0, -0.5, 1.0, -1.0][rng.below(4)]
+  span = power_of_ten(edit rng, -10.0, 10.0)
+  from = span * power_of_ten(edit rng, 0.0, 12.0) * [0.0, -0.5, 1.0, -1.0][rng.below(4)]
   longest = span / (10.0 + 90.0 * rng.float())
   problem = Problem { ..plain, from, to: from + span, max_step: longest }
   solution = solved(problem, (_, _) => [0.0])

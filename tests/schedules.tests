@@ -2,7 +2,7 @@
 
 import random
 import stiff { Correction, Event, EventFailure, Problem, Refusal }
-import ./helpers { solved, stopped, values_at, worst_error }
+import ./helpers { power_of_ten, solved, stopped, values_at, worst_error }
 
 fn noted(times: [F64]) -> List<Event> { times.map(time => Event { when: :time(time) }) }
 
@@ -133,7 +133,7 @@ test "a set time that's outside any end by rounding gives the points that one at
   seed: u32,
 ) {
   var rng = random.new(seed)
-  from = (2.0 * rng.float() - 1.0) * 10.0.pow(6.0 * rng.float())
+  from = (2.0 * rng.float() - 1.0) * power_of_ten(edit rng, 0.0, 6.0)
   problem = Problem { ..room, from, to: from + 1.0 + rng.float() }
   (end, outward) = if is_at_start { (from, -1e9) } else { (problem.to, 1e9) }
   jump = end.nextafter([end, outward, -outward][rng.below(3)])

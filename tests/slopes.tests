@@ -4,7 +4,9 @@ import math { pi }
 import stiff {
   Correction, Event, Problem, Refusal, Solution, Stopped, WrongRateCount, WrongSlopeCount,
 }
-import ./helpers { solved, solved_with_slopes, values_at, watched_run_with_slopes, worst_error }
+import ./helpers {
+  robertson, solved, solved_with_slopes, values_at, watched_run_with_slopes, worst_error,
+}
 
 type Rows = List<List<F64>>
 
@@ -48,11 +50,6 @@ test "they still do if they leave out a weak loss, and hold the conductivity con
 }
 
 const network = Problem { start: [1.0, 0.0, 0.0], to: 40.0 }
-
-fn robertson(_time: F64, y: [F64]) -> List<F64> {
-  (slow, back, fast) = (0.04 * y[0], 1e4 * y[1] * y[2], 3e7 * y[1] * y[1])
-  [back - slow, slow - back - fast, fast]
-}
 
 fn robertson_slopes(_time: F64, y: [F64]) -> Rows {
   (b, c) = (y[1], y[2])

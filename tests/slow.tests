@@ -3,7 +3,7 @@
 
 import random
 import stiff { Problem }
-import ./helpers { solved, worst_error }
+import ./helpers { power_of_ten, solved, values_at, worst_error }
 
 test "a part cools once its thermostat is switched off, though max_step keeps the steps short" {
   solution = solved(Problem { start: [900.0], to: 10.0, max_step: 1e-3 }, (t, y) => {
@@ -25,11 +25,11 @@ test "a slow process keeps its true rate after any fast one, however short the s
   seed: u32,
 ) {
   var rng = random.new(seed)
-  (fast, level) = (10.0.pow(7.0 + 5.0 * rng.float()), 10.0.pow(3.0 * rng.float()))
-  tolerance = 10.0.pow(-6.0 + 2.0 * rng.float())
+  (fast, level) = (power_of_ten(edit rng, 7.0, 12.0), power_of_ten(edit rng, 0.0, 3.0))
+  tolerance = power_of_ten(edit rng, -6.0, -4.0)
 
   // There are some hundreds of steps. In all of them, the loss is from 0.01 to 100 tolerances.
-  loss = level * tolerance * 10.0.pow(4.0 * rng.float() - 2.0)
+  loss = level * tolerance * power_of_ten(edit rng, -2.0, 2.0)
   pace = if has_max_step { 0.0 } else { 100.0 }
   is_tied = anchor is :through_constraint
   problem = Problem {
@@ -56,6 +56,6 @@ test "a slow process keeps its true rate after any fast one, however short the s
 
   expect worst_error(solution, 0, t => level - loss * t) < 5.0 * tolerance * level
 
-  halfway = solution.at(0.5) else panic("it's in the run")
+  halfway = values_at(solution, 0.5)
   expect (halfway[0] - solution.last().values[0]).is_near(0.5 * loss, 0.01 * loss)
 }

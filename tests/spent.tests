@@ -2,12 +2,8 @@
 // what each inner solve leaves undone, which is on either side of zero by chance.
 
 import random
-import stiff { Problem, Solution }
-import ./helpers { solved }
-
-fn value_at(solution: Solution, time: F64, variable: Int) -> F64 {
-  (solution.at(time) else panic("{time} is in the run"))[variable]
-}
+import stiff { Problem }
+import ./helpers { power_of_ten, solved, values_at }
 
 test "a spent catalyst and its intermediate don't hold back a slow reaction" {
   problem = Problem { start: [1.0, 0.2, 0.9, 0.0], to: 1e5, lower_bounds: each(none, :all(0.0)) }
@@ -17,7 +13,7 @@ test "a spent catalyst and its intermediate don't hold back a slow reaction" {
   })
 
   expect solution.effort.attempted_steps < 1000
-  expect value_at(solution, 100.0, 2).is_near(0.404667, 1e-5)
+  expect values_at(solution, 100.0)[2].is_near(0.404667, 1e-5)
   expect solution.last().values[0].is_near(2.1, 1e-5)
 }
 
@@ -31,9 +27,9 @@ test "no cycle of spent species slows a run, or costs it accuracy" (
   seed: u32,
 ) {
   var rng = random.new(seed)
-  (slow, making) = (10.0.pow(rng.float() - 2.5), 10.0.pow(2.0 * rng.float() - 2.0))
-  links = List.filled_by(2 + rng.below(3), _ => 10.0.pow(3.0 + 4.0 * rng.float()))
-  pairing = if does_pair_off { 10.0.pow(7.0 * rng.float()) } else { 0.0 }
+  (slow, making) = (power_of_ten(edit rng, -2.5, -1.5), power_of_ten(edit rng, -2.0, 0.0))
+  links = List.filled_by(2 + rng.below(3), _ => power_of_ten(edit rng, 3.0, 7.0))
+  pairing = if does_pair_off { power_of_ten(edit rng, 0.0, 7.0) } else { 0.0 }
   start = [1.0, 0.5, 0.1 + rng.float()] + List.filled(links.size - 1, 0.0)
 
   // Variable 1 slowly becomes variable 0. The rest are a chain that drains into variable 1, and the
@@ -55,7 +51,7 @@ test "no cycle of spent species slows a run, or costs it accuracy" (
     rates
   })
 
-  left = value_at(solution, 1.0, 1) * (-99.0 * slow).exp()
-  expect value_at(solution, 100.0, 1).is_near(left, 1e-5)
+  left = values_at(solution, 1.0)[1] * (-99.0 * slow).exp()
+  expect values_at(solution, 100.0)[1].is_near(left, 1e-5)
   expect solution.last().values[0].is_near(start.sum(), 1e-5)
 }

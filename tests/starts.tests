@@ -2,7 +2,7 @@
 
 import random
 import stiff { Correction, Problem, Refusal }
-import ./helpers { solved, worst_error }
+import ./helpers { power_of_ten, solved, worst_error }
 
 // Variable 1 is the square of variable 0, and variable 2 is 3.
 fn squared(_time: F64, y: [F64]) -> List<F64> { [-y[1], y[1] - y[0] * y[0], y[2] - 3.0] }
@@ -118,11 +118,11 @@ test "a network's levels are found if one is tied down, and refused if none is" 
 ) {
   var rng = random.new(seed)
   size = 2 + rng.below(4)
-  links = List.filled_by(size, _ => List.filled_by(size, _ => 10.0.pow(4.0 * rng.float() - 2.0)))
+  links = List.filled_by(size, _ => List.filled_by(size, _ => power_of_ten(edit rng, -2.0, 2.0)))
   curve = F64(rng.below(2))
   levels = List.filled_by(size, _ => if rng.chance(0.2) { 0.0 } else { 3.0 * rng.float() })
   drains = inflows(links, curve, levels)
-  tolerance = 10.0.pow(-2.0 - 5.0 * rng.float())
+  tolerance = power_of_ten(edit rng, -2.0, -7.0)
   problem = Problem {
     start: if is_start_right { levels } else { levels.map(level => level + rng.float()) },
     to: 0.0,

@@ -4,7 +4,7 @@
 
 import random
 import stiff { Event, Point, Problem, Solution }
-import ./helpers { solved, solved_with_slopes, watched_run, worst_error_from }
+import ./helpers { power_of_ten, solved, solved_with_slopes, watched_run, worst_error_from }
 
 // A constant plus a weighted sum of variables. A one-way factor is never below zero.
 data Factor { terms: List<(Int, F64)>, constant: F64 = 0.0, is_one_way: Bool = false }
@@ -199,10 +199,6 @@ fn exchange(rate: F64, i: Int, j: Int) -> Flow {
 // The constraint that variable i equals variable j.
 fn tie(i: Int, j: Int) -> Flow {
   Flow { rate: 1.0, factors: [difference(i, j)], effects: [(i, 1.0)] }
-}
-
-fn power_of_ten(edit rng: random.Rng, low: F64, high: F64) -> F64 {
-  10.0.pow(low + (high - low) * rng.float())
 }
 
 // Half of the problems keep the default options.

@@ -1,7 +1,7 @@
 // Levels that change the values or finish the run.
 
 import stiff { Correction, Event, EventFailure, Problem, Refusal, Trigger }
-import ./helpers { happenings, solved, stopped, values_at }
+import ./helpers { happenings, robertson, solved, stopped, values_at }
 
 fn changing(triggers: [Trigger]) -> List<Event> {
   triggers.map(when => Event { when, action: :change })
@@ -61,14 +61,8 @@ test "they're taken if they're further apart or on two variables, or if one chan
 }
 
 test "a run finishes when half of a reagent is gone" {
-  solution = solved(
-    Problem { start: [1.0, 0.0, 0.0], to: 1e6, events: finishing(:falls(0, 0.5)) },
-    (_, y) => {
-      (slow, back, fast) = (0.04 * y[0], 1e4 * y[1] * y[2], 3e7 * y[1] * y[1])
-      [back - slow, slow - back - fast, fast]
-    },
-  )
-
+  problem = Problem { start: [1.0, 0.0, 0.0], to: 1e6, events: finishing(:falls(0, 0.5)) }
+  solution = solved(problem, robertson)
   expect solution.finished_by == 0 and solution.last().time.is_near(268.325, 0.02)
   expect solution.last().values[0].is_near(0.5, 1e-6) and solution.at(300.0) is none
 }

@@ -3,7 +3,7 @@
 import math { pi }
 import random
 import stiff { Breach, Event, Problem }
-import ./helpers { solved, solved_with_slopes, stopped, worst_error }
+import ./helpers { power_of_ten, solved, solved_with_slopes, stopped, worst_error }
 
 const unit = Problem { start: [1.0], to: 100.0, lower_bounds: :all(0.0), upper_bounds: :all(1.0) }
 
@@ -75,7 +75,7 @@ test "a curve that touches its bound is finished, and one that's a little too bi
   seed: u32,
 ) {
   var rng = random.new(seed)
-  (size, lifetime) = (10.0.pow(rng.float() - 1.0), 10.0.pow(6.0 * rng.float() - 3.0))
+  (size, lifetime) = (power_of_ten(edit rng, -1.0, 0.0), power_of_ten(edit rng, -3.0, 3.0))
   (bound, inward) = (F64(rng.below(2)), if is_upper { -1.0 } else { 1.0 })
   problem = Problem {
     start: [bound + inward * size],
@@ -84,7 +84,7 @@ test "a curve that touches its bound is finished, and one that's a little too bi
     upper_bounds: if is_upper { :all(bound) } else { none },
   }
 
-  scale = inward * (size + if is_too_big { 10.0.pow(3.0 * rng.float() - 4.0) } else { 0.0 })
+  scale = inward * (size + if is_too_big { power_of_ten(edit rng, -4.0, -1.0) } else { 0.0 })
   if is_too_big {
     stop = stopped(problem, (t, _) => [scale * curve.at(t / lifetime).1 / lifetime])
     expect stop.reason == :out_of_bounds(Breach { variable: 0, bound })
