@@ -54,7 +54,7 @@ test "a steep kink beside the guess isn't taken for a root" {
   expect_root(0.0, -1.0, z => steepness * max(z, 0.0) + z + 1.0)
 }
 
-test "nor is it when its constraint is steep in another variable too" {
+test "a steep kink isn't taken for a root when its constraint is steep in another variable too" {
   steepness = each(1e6, 1e12, 1e18)
   search = search_from([0.0, 0.0], z => [steepness * (max(z[0], 0.0) + z[1]) + z[0] + 1.0, z[1]])
   expect search is :found([a, b]) and a.is_near(-1.0, 1e-8) and b.is_near(0.0, 1e-10)

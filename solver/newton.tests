@@ -64,7 +64,7 @@ test "old slopes that are far too steep don't pass for convergence" {
   expect is_close(newton.solve_one(1.0, 1.0, 1.0, _ => 1.0), 2.0)
 }
 
-test "nor do they where the rates around the guess aren't finite, so that no push comes back" {
+test "steep old slopes don't pass for convergence where the rates nearby aren't finite" {
   var newton = Newton()
   bad = each(F64.nan(), F64.infinity())
   expect is_close(newton.solve_one(1.0, 1.0, 1.0, y => -1e15 * (y - 1.0)), 1.0)

@@ -43,7 +43,7 @@ test "true slopes are close, and ones that are a hundredth off aren't" {
 
 fn leaky(y: [F64]) -> List<F64> { [1e6 * (y[1] - y[0]) - y[0], y[0] * y[1] + 5.0] }
 
-test "so are true ones at a sharp curve, on either side of a kink, and where a constant cancels" {
+test "true slopes are close at a sharp curve, on either side of a kink and where a constant cancels" {
   expect are_close([[0.0]], [0.0], [0.0], [1e-9], y => [y[0].pow(1.5)])
   expect are_close([[each(0.0, 1.0)]], [0.0], [0.0], [1e-9], y => [max(y[0], 0.0)])
   expect are_close([[1.0]], [0.0], [0.0], [1e-9], y => [y[0].exp() - 1.0])

@@ -32,7 +32,7 @@ test "a rate at zero that's far too feeble doesn't explain a crossing" {
   expect is_false(-1e-10, 1e-10, y => 1e-12 + 1e10 * y * y)
 }
 
-test "it does if it could reach zero in the step, or if the rate beyond is no greater" {
+test "a rate explains a crossing if it could reach zero in the step, or the one beyond is no greater" {
   expect not is_false(1e-10, -1e-10, y => if y < 0.0 { -1.0 } else { -1e-10 })
   expect not is_false(1e-10, -1e-10, y => if y > 0.0 { -1.0 } else { -1e-20 })
 }
@@ -75,7 +75,7 @@ test "each variable in a chain may be taken across by the one before it" {
   expect not is_false_by([1e-10; 3], [-1e-10; 3], 1.0, variables, y => [y[1], y[2], -1.0])
 }
 
-test "but not by one that only crossed by its own error" {
+test "a variable isn't taken across zero by one that only crossed by its own error" {
   variables = problem.check(Problem { start: [0.0, 0.0], to: 1.0 })
   expect is_false_by([1e-10; 2], [-1e-10; 2], 1.0, variables, y => [-y[0], y[0]])
 }

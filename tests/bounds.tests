@@ -26,7 +26,7 @@ test "a correction that's only beyond a bound by rounding is brought back to it"
   expect solution.last().values[2].is_near(0.189636, 1e-5)
 }
 
-test "so is one that's beyond it by part of a tolerance, and the run goes on" {
+test "a correction that's beyond a bound by part of a tolerance is brought back, and the run goes on" {
   solution = solved(mixture, (_, y) => make_up(0.3 - 8e-10, y))
   expect solution.corrections is [only] and only.corrected == 0.0
 }
@@ -46,7 +46,7 @@ test "a start is refused if its correction would be more than a tolerance outsid
   ) fails Refusal.correction_out_of_bounds(2)
 }
 
-test "a correction that's refused is within the bounds too" {
+test "the correction in a refusal is within the bounds" {
   problem = Problem { ..mixture, bad_start: :refuse }
   _ = stiff.solve(problem, (_, y) => make_up(0.3 - 5e-10, y)) catch Refusal(why) {
     expect why is :inconsistent_start([only]) and only.corrected == 0.0
@@ -102,7 +102,7 @@ test "a titration never finishes on its constraint's negative solution" {
   expect reason is not none or solution.last().values[1] <= 1e-8
 }
 
-test "it finishes on the true one if its tolerance is small enough" {
+test "a titration finishes on its true solution if its tolerance is small enough" {
   solution = solved(Problem { ..titration, absolute_tolerance: :all(1e-16) }, titrated)
   expect solution.last().values[1].is_near(1e-13, 1e-15)
 }
@@ -122,7 +122,9 @@ test "a start is corrected to the solution that's inside the bounds" {
     and only.corrected.is_near(2e-13, 2e-15)
 }
 
-test "so it is for any amount of base, and from any guess" (seed: u32) {
+test "a titration's start is corrected inside the bounds, for any amount of base and any guess" (
+  seed: u32,
+) {
   var rng = random.new(seed)
   start = [0.3 * rng.float(), power_of_ten(edit rng, 0.0, -15.0)]
   solution =
@@ -131,7 +133,7 @@ test "so it is for any amount of base, and from any guess" (seed: u32) {
   expect titrated(0.0, [base, 0.99 * acidity])[1] < 0.0 < titrated(0.0, [base, 1.01 * acidity])[1]
 }
 
-test "so it is when the equilibrium is written as three constraints" (seed: u32) {
+test "a start is corrected inside the bounds when an equilibrium is three constraints" (seed: u32) {
   var rng = random.new(seed)
   base = 0.3 * rng.float()
   problem = Problem {
@@ -155,7 +157,7 @@ test "so it is when the equilibrium is written as three constraints" (seed: u32)
   expect titrated(0.0, [base, 0.99 * acidity])[1] < 0.0 < titrated(0.0, [base, 1.01 * acidity])[1]
 }
 
-test "so it is when the way from the guess leads only to a solution outside" {
+test "a start is corrected inside the bounds, though the guess leads only to a solution outside" {
   (side, size, is_enclosed) = (each(1.0, -1.0), each(1e-4, 1.0, 1e7), each(false, true))
   far: stiff.Bounds? = if is_enclosed { :all(side * 4.0 * size) } else { none }
   problem = Problem {

@@ -20,7 +20,7 @@ test "a variable that falls through its bound stops the run there, however slowl
   expect time.is_near(lifetime, 1e-5 * lifetime)
 }
 
-test "the reason names the variable and its bound" {
+test "a breach's text names the variable and its bound" {
   stop =
     stopped(Problem { start: [1.0, 1.0], to: 9.0, upper_bounds: :all(2.5) }, (_, _) => [0.0, 1.0])
   expect "{stop}".ends_with(": variable 1 is led beyond its bound of 2.5")
@@ -109,7 +109,7 @@ test "a brief dip beyond a bound stops the run, though one step could have leapt
 }
 
 // Steps follow a polynomial exactly, so they grow as long as they're allowed to.
-test "so does a dip of any width, unless it stays inside" (
+test "a dip of any width stops the run, unless it stays inside the bounds" (
   is_upper: Bool,
   is_inside: Bool,
   seed: u32,
@@ -136,13 +136,13 @@ test "so does a dip of any width, unless it stays inside" (
   expect solution.last().time < when and solution.last().values[0].abs() < 1e-9
 }
 
-test "the variable is named even if its rate has no value beyond the bound" {
+test "a breach is named even if the variable's rate has no value beyond the bound" {
   problem = Problem { start: [1.0], to: 2.0, lower_bounds: :all(0.0) }
   time = stop_time(problem, Breach { variable: 0, bound: 0.0 }, (_, y) => [-1.0 - y[0].sqrt()])
   expect time.is_near(2.0 - 2.0 * 2.0.ln(), 1e-5)
 }
 
-test "it's named if it jumps beyond, or if the time is so late that any step takes it too far" {
+test "a breach is named if it's a jump, or so late that any step takes the variable too far" {
   late = 10.0.pow(F64(each(4..=12)))
   problem = Problem { start: [late], to: 2.0 * late, lower_bounds: :all(0.0) }
   breach = Breach { variable: 0, bound: 0.0 }

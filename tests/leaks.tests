@@ -13,7 +13,7 @@ test "a pull that has ended doesn't hide a leak" {
   expect stop.reason == emptied and 1.0 < stop.partial.last().time < 5.0
 }
 
-test "nor does a false slope that's far weaker than the rest of its row" {
+test "a false slope that's far weaker than the rest of its row doesn't hide a leak" {
   (partial, reason) = watched_run_with_slopes(
     Problem { start: [0.0, 300.0, 300.0], to: 1e3, lower_bounds: :all(0.0), max_step: 0.1 },
     (_, y) => [-1e-10 + 1e4 * (y[1] - y[2]), 0.0, 0.0],
@@ -23,7 +23,7 @@ test "nor does a false slope that's far weaker than the rest of its row" {
   expect reason == emptied and 5.0 < partial.last().time < 20.0
 }
 
-test "nor does a false link to a variable that's moving fast" {
+test "a false link to a variable that's moving fast doesn't hide a leak" {
   (partial, reason) = watched_run_with_slopes(
     Problem { start: [0.0, 273.12], to: 2.5, upper_bounds: :per_variable([none, 273.15]) },
     (_, y) => [2.0 * (y[1] - y[0]), 0.025],

@@ -21,7 +21,7 @@ test "a level that changes nothing doesn't stop the mains" {
   expect solution.events.size == 350 and solution.last().values[0].is_near(325.0, 0.001)
 }
 
-test "nor do set times at each crossing" {
+test "set times at each crossing of zero don't stop the mains" {
   events = List.filled_by(699, k => Event { when: :time(F64(5301 + k) * 0.01) })
   solution =
     solved(Problem { start: [325.0], from: 53.005, to: 60.0, algebraic: [0], events }, mains)

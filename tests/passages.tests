@@ -139,7 +139,7 @@ test "each passage of a level has its event once, among other events" (seed: u32
   check_drawn_run(seed)
 }
 
-test "so it does when a variable moves by over a tolerance from one float of time to the next" {
+test "each passage has its event once, though one float of time moves it by over a tolerance" {
   check_drawn_run(each(1_002_903, 1_100_219, 1_200_285))
 }
 

@@ -19,7 +19,10 @@ test "radicals that can't be negative pair off to the end of the run" {
   expect end[1] <= 1e-8 and end[2].is_near(0.5, 1e-5)
 }
 
-test "they do at any rates, and over any span" (is_dilute: Bool, seed: u32) {
+test "radicals that can't be negative pair off at any rates, and over any span" (
+  is_dilute: Bool,
+  seed: u32,
+) {
   var rng = random.new(seed)
   (making, pairing) = (power_of_ten(edit rng, -6.0, 1.0), power_of_ten(edit rng, 5.0, 11.0))
   (amount, lifetimes) = (if is_dilute { 0.01 } else { 1.0 }, power_of_ten(edit rng, 1.0, 5.0))
@@ -35,7 +38,7 @@ test "they do at any rates, and over any span" (is_dilute: Bool, seed: u32) {
   expect end[1] <= 1e-8 + kept_up + making / (pairing * lifetimes)
 }
 
-test "they also do where their amount is what's left of a total" (seed: u32) {
+test "radicals pair off to the end where their amount is what's left of a total" (seed: u32) {
   var rng = random.new(seed)
   (making, pairing) = (power_of_ten(edit rng, -6.0, 1.0), power_of_ten(edit rng, 5.0, 9.0))
   to = power_of_ten(edit rng, 2.0, 5.0) / making

@@ -41,7 +41,7 @@ test "the products of two fast reactions stay as they were left" {
   expect worst_error_from(used_up, solution, 2, _ => final_c) < 1e-4
 }
 
-test "they stay there when the mass balance is a constraint" {
+test "the products of two fast reactions stay as they were when their balance is a constraint" {
   problem = Problem { ..mixture, start: [1.0, 2.0, 5.0], algebraic: [2] }
   solution = briskly_solved(problem, (_, y) => {
     two_reactions(1e6, y)[..2] + [y[0] + y[1] + 2.0 * y[2] - 3.0]
@@ -54,7 +54,7 @@ test "they stay there when the mass balance is a constraint" {
   expect worst_error_from(used_up, solution, 2, _ => final_c) < 1e-4
 }
 
-test "they stay there with other options" {
+test "the products of two fast reactions stay as they were with other options" {
   (problem, bound) = each(
     (Problem { ..mixture, relative_tolerance: 1e-3, absolute_tolerance: :all(1e-6) }, 0.02),
     (Problem { ..mixture, max_order: 2 }, 1e-3),
@@ -94,7 +94,7 @@ test "a reagent that reacts with itself dies away, and doesn't go negative and b
   expect worst_error_from(used_up, solution, 0, t => 1.0 / (1.0 + 2.0 * k * t)) < 1e-6
 }
 
-test "it doesn't do so when some other variable passes zero in the same step" {
+test "a reagent doesn't blow up when some other variable passes zero in the same step" {
   (k, level, tolerance) = each(
     (86686.94779083495, 1.3863838655981875, 3.8628550291216224e-5),
     (2201460.099721145, 7.215711398056561, 2.686484793522328e-7),
@@ -181,13 +181,16 @@ test "a reagent doesn't blow up where it reacts with itself by way of another va
   check_route(:with_its_isomer, 2e7, 1e4, 1e5)
 }
 
-test "nor does it by any route, at any rates" (route: Route, seed: u32) {
+test "a reagent that reacts with itself doesn't blow up by any route, at any rates" (
+  route: Route,
+  seed: u32,
+) {
   var rng = random.new(seed)
   (using, back) = (power_of_ten(edit rng, 5.0, 8.0), power_of_ten(edit rng, 2.0, 6.0))
   check_route(route, using, back * power_of_ten(edit rng, -1.0, 1.0), back)
 }
 
-test "nor does a bound on either variable, or on both, stop it" (
+test "no bounds stop a reagent that reacts with itself by way of another variable" (
   route: Route,
   is_bounded: (Bool, Bool),
   seed: u32,

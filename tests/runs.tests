@@ -82,7 +82,7 @@ test "no step is accepted where the inner solve fails" {
   expect stop.partial.effort.failed_solves > 0
 }
 
-test "the first step is rejected too if its error is too large" {
+test "even the first step is rejected if its error is too large" {
   // The start is so flat and the span so long that the first try ends at about time 1.
   solution = solved(Problem { start: [0.0], to: 5e15, max_order: each(1, 5) }, (t, _) => {
     [min(t, 1.0) * (-t).exp()]

@@ -81,7 +81,7 @@ test "a jump at a set time at the start is the start's correction, and sets off 
   panic("the start was taken")
 }
 
-test "a set time that finishes the run is corrected too" {
+test "the values are corrected at a set time that finishes the run" {
   problem = Problem { ..room, events: [Event { when: :time(100.0), action: :finish }] }
   solution = solved(problem, (t, y) => heated(t > 100.0, y))
   end = solution.last()
@@ -114,7 +114,7 @@ test "a set time that's one float past the end still allows for a jump there" {
   expect solution.events.size == 2 and solution.last().values[0].is_near(0.3, 1e-6)
 }
 
-test "so does one that's one float before the start" {
+test "a set time that's one float before the start still allows for a jump there" {
   problem = Problem {
     start: [0.0, 0.0],
     from: 3.0 * 0.1,
@@ -151,7 +151,7 @@ test "a set time that's outside any end by rounding gives the points that one at
   expect (beyond.points, beyond.corrections) == (at_end.points, at_end.corrections)
 }
 
-test "one that's further out doesn't excuse a jump at the end" {
+test "a set time that's past the end by more than rounding doesn't excuse a jump there" {
   problem = Problem { ..room, events: noted([200.0 + 1e-9]) }
   expect stopped(problem, (t, y) => heated(t >= 200.0, y)).reason is :step_too_small(_)
 }

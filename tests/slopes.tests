@@ -38,7 +38,7 @@ fn rod_slopes(_time: F64, y: [F64]) -> Rows {
   }))
 }
 
-test "they still do if they leave out a weak loss, and hold the conductivity constant" {
+test "a rod's slopes save calls though they leave out a weak loss and hold a factor constant" {
   solution = solved_with_slopes(warm_rod(), (t, y) => {
     flows = rod(t, y)
     List.filled_by(y.size, i => (1.0 + 0.002 * t) * flows[i] - 0.01 * y[i])
@@ -125,7 +125,7 @@ test "slopes that jump at a set time aren't asked about it, whichever side has t
   expect solution.effort.slope_calls >= 2
 }
 
-test "nor are they when the very step that reaches it needs a new matrix" {
+test "slopes aren't asked about a set time when the step that reaches it needs a new matrix" {
   // The pull sets in too late for any earlier step to see it.
   var asked = List<F64>()
   _ = solved_with_slopes(
@@ -144,7 +144,7 @@ fn late_pull(time: F64) -> F64 {
   if time < 1.0 - 1e-9 { 0.0 } else { 1e6 }
 }
 
-test "nor when the span is so short that it only has set times" {
+test "slopes aren't asked at all in a span so short that it only has set times" {
   times = [1.0, 1.0.nextafter(2.0)]
   events = times.map(time => Event { when: :time(time) })
   problem = Problem { start: [1.0], from: times[0], to: times[1], events }
@@ -184,7 +184,7 @@ test "the wrong number of rows fails the run, even if that's none" {
   }) fails WrongSlopeCount { expected: 3, found: count, row: none }
 }
 
-test "so does the wrong number of entries in any row, finite or not" {
+test "the wrong number of entries in any row fails the run, whether or not they're finite" {
   (count, i, entry) = (each(0, 2, 4), each(0..3), each(0.0, F64.nan()))
   expect stiff.solve_with_slopes(network, robertson, (t, y) => {
     var rows = robertson_slopes(t, y)

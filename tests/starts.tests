@@ -18,7 +18,7 @@ test "a start that breaks a constraint is corrected, and that's reported" {
   expect worst_error(solution, 0, t => 2.0 / (1.0 + 2.0 * t)) < 2e-5
 }
 
-test "a caller can have it refused instead, and is told what would meet it" {
+test "a caller can have a bad start refused, and is told what would meet its constraints" {
   expect stiff.solve(
     Problem { ..broken, bad_start: :refuse },
     squared,

@@ -213,7 +213,9 @@ test "every step is solved in a network whose fast reagent runs out" (seed: u32)
   check_network(seed)
 }
 
-test "so it is when no amount can be negative" (seed: u32) { check_network(seed, has_bounds: true) }
+test "every step is solved in a network where no amount can be negative" (seed: u32) {
+  check_network(seed, has_bounds: true)
+}
 
 test "a frozen difference is noticed even where both variables are jostled by others" {
   check_network(1282257906)
@@ -411,7 +413,7 @@ test "every step is solved, and few are needed, when any well-damped spring foll
   check_spring(seed)
 }
 
-test "so it is for springs whose order goes up and down with few rejections" {
+test "every step is solved for springs whose order goes up and down with few rejections" {
   check_spring(each(u32(6492), u32(7683)))
 }
 

@@ -44,7 +44,7 @@ test "levels that would chatter are refused" {
   )
 }
 
-test "they're taken if they're further apart or on two variables, or if one changes nothing" {
+test "two levels are taken if they're far enough apart or on two variables, or one changes nothing" {
   other = each(
     Event { when: :falls(0, 20.0 - 4.1e-5), action: :change },
     Event { when: :falls(1, 20.0), action: :change },
@@ -94,7 +94,7 @@ test "a tank is refilled each time that it falls to its bound" {
   for k, refill in solution.events { expect refill.time.is_near(F64(k + 1), 1e-5) }
 }
 
-test "so it is at a time so late that one float's worth drains many tolerances" {
+test "a tank is refilled at a time so late that one float's worth drains many tolerances" {
   from = each(1e6, 1e7, 1e8, 1.8e9)
   problem = Problem { ..tank, from, to: from + 3.5 }
   solution = solved(problem, (_, y) => [-0.5 - y[0]], (_, _, _) => [1.0])

@@ -12,13 +12,13 @@ test "a stock that's used up on a timetable comes to rest at zero" {
   expect worst_error(solution, 0, t => (-t).exp()) < 1e-5
 }
 
-test "so it does if its slope says that its errors fade" {
+test "a stock comes to rest at zero though its slope says that its errors fade" {
   slope = each(-0.1, -1.0, -10.0)
   solution = solved_with_slopes(unit, (t, _) => [-(-t).exp()], (_, _) => [[slope]])
   expect worst_error(solution, 0, t => (-t).exp()) < 1e-5
 }
 
-test "so it does if an event tops it up, scales it or leaves it alone, and its errors with it" {
+test "a stock comes to rest at zero after an event tops it up, scales it or leaves it alone" {
   ((dose, times), when) = (each((0.0, 1.0), (0.001, 1.0), (0.0, 2.0)), each(1.0, 5.0))
   lacking = (-when).exp() - ((-when).exp() - dose) / times
   events: List<Event> = [Event { when: :time(when), action: :change }]
