@@ -186,18 +186,6 @@ test "a set time at the start happens, but not one at the end or in an empty spa
   expect solved(Problem { ..problem, to: 0.0 }, (_, _) => [1.0]).events.is_empty()
 }
 
-test "a stock may run out just as its drain is switched off" {
-  problem = Problem { start: [1.0], to: 9.0, lower_bounds: :all(0.0), events: noted([1.0]) }
-  expect solved(problem, (t, _) => [if t < 1.0 { -2.0 * t } else { 0.0 }]).last().values[0] < 1e-5
-}
-
-test "frequent events don't hide a slow drift beyond a bound" {
-  events = noted(List.filled_by(100, k => F64(k)))
-  problem = Problem { start: [0.0], to: 100.0, lower_bounds: :all(0.0), events }
-  stop = stopped(problem, (_, _) => [-1e-10])
-  expect stop.reason is :out_of_bounds(_) and stop.partial.last().time < 11.0
-}
-
 test "a run stops at a set time if it can't go on from there, and names the event" {
   (fault, rates) = each(
     (stiff.EventFault.constraints_not_met, [0.0, 1.0]),

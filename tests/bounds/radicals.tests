@@ -2,7 +2,7 @@
 
 import random
 import stiff { Problem, Solution }
-import ./helpers { power_of_ten, solved }
+import ../helpers { power_of_ten, solved }
 
 // A becomes B, and two of B become C.
 fn paired_off(amount: F64, making: F64, pairing: F64, to: F64) -> Solution {

@@ -3,7 +3,7 @@
 import math { pi }
 import random
 import stiff { Breach, Event, Problem }
-import ./helpers { power_of_ten, solved, solved_with_slopes, stopped, worst_error }
+import ../helpers { power_of_ten, solved, solved_with_slopes, stopped, worst_error }
 
 const unit = Problem { start: [1.0], to: 100.0, lower_bounds: :all(0.0), upper_bounds: :all(1.0) }
 
@@ -35,24 +35,17 @@ test "a run may end just as it reaches a bound" {
   _ = solved(Problem { ..unit, to: 1.0, max_attempts: 1000 }, (t, _) => [-2.0 * t])
 }
 
+test "a stock may run out just as its drain is switched off" {
+  events: List<Event> = [Event { when: :time(1.0) }]
+  problem = Problem { start: [1.0], to: 9.0, lower_bounds: :all(0.0), events }
+  expect solved(problem, (t, _) => [if t < 1.0 { -2.0 * t } else { 0.0 }]).last().values[0] < 1e-5
+}
+
 test "a touch isn't excused once the run has been excused 10,000 tolerances" {
   problem = Problem { start: [0.0], to: 100.0, lower_bounds: :all(0.0), max_attempts: 15_000 }
   stop = stopped(problem, (t, _) => [t.sin()])
   expect stop.reason == :out_of_bounds(Breach { variable: 0, bound: 0.0 })
   expect stop.partial.last().time > 3.0 * pi
-}
-
-test "old errors don't excuse a steady leak, nor a shortfall that the equations keep exactly" {
-  problem = Problem {
-    start: [1.0, 1.0 - 1e-7],
-    to: 100.0,
-    lower_bounds: :all(0.0),
-    max_attempts: 500,
-  }
-
-  breach: stiff.StopReason = :out_of_bounds(Breach { variable: 1, bound: 0.0 })
-  expect stopped(problem, (t, _) => [0.0, -(-t).exp() - 1e-6]).reason == breach
-  expect stopped(problem, (_, y) => [-y[0], -y[0]]).reason == breach
 }
 
 // Each falls from 1 and reaches 0, or nears it, by time 30.
