@@ -2,7 +2,7 @@
 
 import random
 import stiff { Event, Problem }
-import ./helpers { power_of_ten, solved, solved_with_slopes, worst_error }
+import ../helpers { power_of_ten, solved, solved_with_slopes, worst_error }
 
 test "a sterile reactor stays so, though its slopes hold the culture constant" {
   (c, has_bounds) = (each(1.0, 0.1), each(false, true))

@@ -2,7 +2,7 @@
 
 import random
 import stiff { Correction, Event, EventFailure, Problem, Refusal }
-import ./helpers { power_of_ten, solved, stopped, values_at, worst_error }
+import ../helpers { power_of_ten, solved, stopped, values_at, worst_error }
 
 fn noted(times: [F64]) -> List<Event> { times.map(time => Event { when: :time(time) }) }
 

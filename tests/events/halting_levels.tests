@@ -1,7 +1,7 @@
 // Levels that change the values or finish the run.
 
 import stiff { Correction, Event, EventFailure, Problem, Refusal, Trigger }
-import ./helpers { happenings, robertson, solved, stopped, values_at }
+import ../helpers { happenings, robertson, solved, stopped, values_at }
 
 fn changing(triggers: [Trigger]) -> List<Event> {
   triggers.map(when => Event { when, action: :change })

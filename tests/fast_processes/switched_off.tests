@@ -3,7 +3,7 @@
 
 import math { pi }
 import stiff { Problem }
-import ./helpers { solved, worst_error }
+import ../helpers { solved, worst_error }
 
 fn any_stiffness() -> F64 { each(1e7, 1e9, 1e12, 1e15, 1e18) }
 

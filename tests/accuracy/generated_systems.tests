@@ -2,7 +2,7 @@
 
 import random
 import stiff { Problem }
-import ./helpers { power_of_ten, solved, worst_error }
+import ../helpers { power_of_ten, solved, worst_error }
 
 // Two species become two others, so the total never changes.
 data Reaction { from: (Int, Int), to: (Int, Int), rate: F64 }

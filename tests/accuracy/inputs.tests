@@ -4,7 +4,7 @@
 import math { tau }
 import random
 import stiff { Problem }
-import ./helpers { solved, watched_run, worst_error }
+import ../helpers { solved, watched_run, worst_error }
 
 test "a heater on the mains warms a part, over a whole number of cycles" {
   problem = Problem { start: [20.0], to: 10.0, relative_tolerance: 1e-5 }

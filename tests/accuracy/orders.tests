@@ -2,7 +2,7 @@
 
 import random
 import stiff { Problem, Solution }
-import ./helpers { power_of_ten, solved, worst_error }
+import ../helpers { power_of_ten, solved, worst_error }
 
 fn orders(solution: Solution) -> List<Int> { solution.points.map(point => point.order) }
 

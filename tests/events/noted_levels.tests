@@ -2,7 +2,7 @@
 
 import math { tau }
 import stiff { Event, EventFailure, Problem, Refusal, Trigger }
-import ./helpers { happenings, robertson, solved, stopped, watched_run }
+import ../helpers { happenings, robertson, solved, stopped, watched_run }
 
 fn noted(triggers: [Trigger]) -> List<Event> { triggers.map(when => Event { when }) }
 

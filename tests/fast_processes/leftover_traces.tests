@@ -3,7 +3,7 @@
 
 import random
 import stiff { Problem }
-import ./helpers { power_of_ten, solved, values_at }
+import ../helpers { power_of_ten, solved, values_at }
 
 test "a spent catalyst and its intermediate don't hold back a slow reaction" {
   problem = Problem { start: [1.0, 0.2, 0.9, 0.0], to: 1e5, lower_bounds: each(none, :all(0.0)) }

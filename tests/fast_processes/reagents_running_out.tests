@@ -3,7 +3,7 @@
 
 import random
 import stiff { Problem, Solution }
-import ./helpers { power_of_ten, solved, worst_error_from }
+import ../helpers { power_of_ten, solved, worst_error_from }
 
 // The reagent is long gone by this time.
 const used_up = 0.001

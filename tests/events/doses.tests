@@ -1,7 +1,7 @@
 // Events that change the values or finish the run, at set times.
 
 import stiff { Event, EventFailure, EventFault, Problem, Stopped }
-import ./helpers { happenings, solved, stopped, values_at, worst_error }
+import ../helpers { happenings, solved, stopped, values_at, worst_error }
 
 fn doses(times: [F64]) -> List<Event> {
   times.map(time => Event { when: :time(time), action: :change })

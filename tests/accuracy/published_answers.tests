@@ -2,7 +2,7 @@
 // initial value problem solvers).
 
 import stiff { Problem, Solution }
-import ./helpers { robertson, solved }
+import ../helpers { robertson, solved }
 
 fn expect_end(solution: Solution, published: [F64], relative_error: F64) {
   for i, value in published {

@@ -3,7 +3,7 @@
 
 import random
 import stiff { Action, Event, Problem, Refusal, Solution, Trigger }
-import ./helpers { power_of_ten, solved, tolerance_of, values_at, watched_run }
+import ../helpers { power_of_ten, solved, tolerance_of, values_at, watched_run }
 
 // The values in order of time, at eighths of each step and on both sides of each event.
 fn samples(solution: Solution) -> List<(F64, List<F64>)> {

@@ -4,7 +4,7 @@
 import math { pi }
 import random
 import stiff { Event, Problem }
-import ./helpers { power_of_ten, solved, stopped, worst_error }
+import ../helpers { power_of_ten, solved, stopped, worst_error }
 
 fn mains(time: F64, y: [F64]) -> List<F64> { [y[0] - 325.0 * (100.0 * pi * time).sin()] }
 

@@ -3,7 +3,7 @@
 
 import random
 import stiff { Problem }
-import ./helpers { power_of_ten, solved, values_at, worst_error }
+import ../helpers { power_of_ten, solved, values_at, worst_error }
 
 test "a part cools once its thermostat is switched off, though max_step keeps the steps short" {
   solution = solved(Problem { start: [900.0], to: 10.0, max_step: 1e-3 }, (t, y) => {
