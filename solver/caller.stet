@@ -17,6 +17,7 @@ pub WrongRateCount is Shown {
   }
 }
 
+// Runs a problem with the caller's functions, and fills in the account of their calls.
 // `given_slopes` returns none just if the caller has no slope function.
 pub fn run<E>(
   problem: Problem,

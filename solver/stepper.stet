@@ -154,6 +154,7 @@ pub spec fn failed_solves_so_far() -> Int {
   Newton.solve.calls.count(call => call.result is some(:failed))
 }
 
+// Checks the problem and corrects its start, or refuses it.
 pub fn Stepper.new<E>(problem: Problem, rates: fn(F64, [F64]) -> List<F64> fails E) -> Stepper
     fails Refusal | E {
   claim before Stretch.times_to_ask(used, _) { used.is_in_span(problem) }
@@ -172,7 +173,8 @@ pub fn Stepper.new<E>(problem: Problem, rates: fn(F64, [F64]) -> List<F64> fails
   events.check(problem, variables)
   timetable = Timetable(problem)
   stretch = timetable.stretch
-  Start { values, corrections } = start_in_stretch(stretch, problem, variables, region, rates)
+  Start { values, corrections } =
+    start.consistent(problem, variables, region, (time, y) => stretch.rates_at(time, y, rates))
   begun = solution.begin(problem.from, values, corrections, region)
   (origin, control) = set_out(begun.points, stretch, problem, variables, rates)
 
@@ -189,21 +191,6 @@ pub fn Stepper.new<E>(problem: Problem, rates: fn(F64, [F64]) -> List<F64> fails
     timetable,
     levels: Levels(problem, variables, region, values),
   }
-}
-
-// This is apart from `Stepper.new` so that its claim can be about the stretch alone. The
-// prover can't take one that compares it with the problem into the search.
-fn start_in_stretch<E>(
-  stretch: Stretch,
-  problem: Problem,
-  variables: Variables,
-  region: Region,
-  rates: fn(F64, [F64]) -> List<F64> fails E,
-) -> Start fails Refusal | E {
-  proved require region.has(problem.start)
-  claim before Stretch.times_to_ask(used, _) { identical(used, stretch) }
-
-  start.consistent(problem, variables, region, (time, y) => stretch.rates_at(time, y, rates))
 }
 
 // Gets ready for a first step from the last of these points, whether that's the start or an event.

@@ -29,9 +29,9 @@ pub fn guess(before: [F64], predicted: [F64], variables: Variables) -> List<F64>
 }
 
 // Whether a step takes a variable across zero, where it wouldn't have gone and can't come back
-// from. Another variable may lag behind and seem to carry it, so it's also judged by what `settled`
-// says that the rates come to once the fast and the algebraic variables have settled. That goes
-// by old slopes, so it can't excuse a crossing.
+// from. Another variable may lag behind and seem to carry it, so it's also judged by the
+// `settled` rates, which are as for `Settling.rates`. Those go by old slopes, so they can't excuse
+// a crossing.
 pub fn is_falsely_crossed<E>(
   before: [F64],
   after: [F64],

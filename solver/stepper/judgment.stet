@@ -17,6 +17,14 @@ fn Stepper.judge<E>(
   solved: [F64],
   rates: fn([F64]) -> List<F64> fails E,
 ) -> Judgment fails E {
+  proved require not (prediction.error_share <= 0.0)
+  claim if succeeds and result.finding is :acceptable(_) {
+    has_every_value(result.end, @problem)
+      and @region.has(result.end.values)
+      and identical(result.end.time, equation.time)
+      and result.end.order == @control.order
+  }
+
   matrix = @newton.slopes else panic("a solve that converges keeps its slopes")
   fitted = fit.within(@region, solved, matrix, @variables)
   at_bounds = @judge_bounds(equation, prediction, solved, fitted, rates)
