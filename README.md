@@ -4,7 +4,7 @@ This is a Stet package that works out how a system changes over time, when some 
 
 You give it the starting values, and a function that says how fast each is changing. It returns the values through time, and an account of the work that took. A variable can also be fixed by a constraint or kept within bounds, and a run can have events, such as doses and switches. Inside, it uses implicit backward differences of order 1 to 5, and chooses its own steps.
 
-It's proved that a step is only accepted once it has been solved and its estimated error is within your tolerances, that no value is outside your bounds, and that the steps are counted truly. The accuracy of the answers is only tested. [The last section](#whats-proved-and-whats-only-tested) has the details, and [Limits](#limits) says what to do if a run stops or crawls.
+It's proved that a step is only accepted once the search for its values has converged and its estimated error is within your tolerances, that no value is outside your bounds, and that the steps are counted truly. The accuracy of the answers is only tested. [The last section](#whats-proved-and-whats-only-tested) has the details, and [Limits](#limits) says what to do if a run stops or crawls.
 
 ## A first run
 Make a program, and add this package to it:
@@ -203,7 +203,7 @@ The subjects that you're likeliest to meet come first, and so do the likeliest l
 
 ### Constraints
 - The constraints have to fix the algebraic variables directly (index 1). Others, such as a pendulum's length, are refused.
-- An algebraic variable can jump at a set time or by an event's change, but not merely at a level. Any other jump stops the run. To have one at a level, put a switch in the constraint, which is a variable that stays still, and have the level's event change that.
+- An algebraic variable can jump at a set time or by an event's change, but not merely at a level. Any other jump that's well over its tolerance stops the run. To have one at a level, put a switch in the constraint, which is a variable that stays still, and have the level's event change that.
 - The search for a correction inside the bounds tries your guess and nine others. It can miss a solution that's next to a pole, so multiply a constraint out where you can.
 - A chain of linear constraints from 1e5 to -1e5, with a cell at zero, can be refused from guesses of 0. Raise the absolute tolerance, which at 1e-6 was enough for 101 cells. Guesses of 1e5 only help a short chain.
 - A constraint that only jumps across zero can't be told from a very steep one. So a start is reported as corrected to the jump, though the constraint isn't met there. The run then usually stops at once, but an empty span succeeds.
