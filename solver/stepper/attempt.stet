@@ -197,6 +197,14 @@ fn Stepper.follow_levels(edit self, is_at_set_time: Bool) {
 // The next step is to end at the level. If there's no time for one, the run is there already.
 fn Stepper.reject_for_level(edit self, overrun: Overrun) {
   claim @has_attempted_once_since(old self) and identical(@solution.points, old @solution.points)
+  claim identical(self, Stepper {
+    ..old self,
+    solution: @solution,
+    levels: @levels,
+    control: @control,
+  })
+
+  claim @control.order <= old @control.order
 
   @solution.reject(:error_too_large)
   there = @predict(@control.order, overrun.time).values
