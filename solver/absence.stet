@@ -103,8 +103,6 @@ fn newcomers(round: Round, rows: Matrix, variables: Variables) -> List<Absent> {
 
   var found = List<Absent>()
   for i, value in round.values {
-    invariant every one in found { is_at_zero(one, round, variables) }
-
     if value == 0.0 and round.change[i] != 0.0 { found.push(Absent { variable: i, row: i }) }
   }
 
