@@ -114,6 +114,8 @@ fn Stepper.attempt<E>(
     @judge(equation, prediction, solved, trial => seen.at(time, trial, rates))
   match take finding {
     :acceptable(strain) => {
+      // The judged error is the one that the claims mean, which the prover is slow to see alone.
+      prove identical(error, @estimated_error(end))
       @accept(end, error, strain)
       none
     }
